@@ -1,0 +1,42 @@
+# Notes
+
+## Open questions
+The brief is silent on these. Each says what the app does today.
+
+- **Is a duty's first publication a change?** Yes. A day with no published duty is a day off, so a roster that first comes out at short notice is paid for like any other. Otherwise publishing late would be the cheapest way to plan. A unit that is moving over from paper should begin beyond the scale's longest notice.
+- **What is the scale, and the minimum rest?** An admin sets both. They begin at 11 hours of rest, and at 100% of the time that's changed for under 24 hours' notice, 50% for under 3 days, 25% for under 7 days and 10% for under 14 days.
+- **Does a cancelled duty earn anything?** Yes, as much as an added one, since the officer had planned around it.
+- **May officers see each other's published duties?** No. Anyone who watched them change could work out a colleague's compensation.
+
+## Rules that must always hold
+Who may do what. Each role may also do all that those above it may.
+
+| Role | May |
+|-|-|
+| Officer | See their own published duties, changes and compensation, and the scale. Say that they've seen a change. |
+| Planner | See and edit the draft. See everyone's duties and compensation, and what has been published. |
+| Supervisor | Publish. Record time off that's been taken. Invite officers, and disable officers and planners. |
+| Admin | Set the scale, the minimum rest and the time zone. Give out roles. |
+
+1. No published roster gives an officer less than the minimum rest between two duties.
+2. Notice is measured from publication. Editing the draft earns nothing, and changes nothing that an officer sees.
+3. Every published change is told to its officer, and priced against what they were last told.
+4. Shorter notice never pays less for the same change.
+5. Compensation that's been earned is never changed or erased, even if the duty is changed back.
+6. Officers never see the draft, or a colleague's compensation.
+7. Only a supervisor publishes, and only the changes and the price that they were shown.
+8. Nobody publishes a change to their own duties, or records their own time off.
+9. A duty that has started is never changed, and none is added in the past.
+10. Nobody takes more time off than they've earned.
+
+## Other rules
+- An officer has at most one duty that starts on each day. It lasts less than 24 hours by the clock, and may run past midnight. Moving it to another day is two changes.
+- The time that a change disturbs is the longer of the old and new duties, less the time that they share. A change of post alone is told, but disturbs nothing.
+- Notice runs to the old start or the new one, whichever is earlier. Exactly 24 hours isn't "under 24 hours". A price is rounded up to a whole minute.
+- Times are those of the unit's time zone, and rest and notice are the time that really passes when the clocks change. A time that the clocks skip is refused, and one that they repeat means the first.
+- The time zone can't be changed once there's a duty, in the draft or published.
+- The minimum rest can't be raised while a published duty that hasn't started would break it.
+- A new scale applies to later publications only.
+- The planners share one draft. It may break the minimum rest, which is flagged. A supervisor can publish all of it, or just the changes up to a date.
+- A drafted change whose duty has started in the meantime has to be undone before the rest can be published.
+- Nobody joins without an invitation. Only officers are given duties, and they can be given them before they accept. Someone who is promoted or disabled keeps their duties until those are cancelled, and keeps their compensation.
