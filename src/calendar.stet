@@ -1,0 +1,25 @@
+// Turns the unit's dates and clock times into instants.
+import calls
+import time { Date, TimeOfDay }
+import zone { LocalTime, Zone }
+import ../share/shift { Shift }
+import ../share/words
+import ./duty { Duty }
+
+pub fn place(local: Zone, day: Date, shift: Shift) -> Duty {
+  last_day = if shift.is_overnight() { day.plus_days(1) } else { day }
+  starts = instant(local, day, shift.start)
+  ends = instant(local, last_day else fail calls.invalid("The calendar ends that day."), shift.end)
+  Duty { day, shift, starts, ends }
+}
+
+fn instant(local: Zone, day: Date, clock: TimeOfDay) -> Moment {
+  match local.to_moment(LocalTime { date: day, time: clock }) {
+    :unique(moment) | :ambiguous(moment, _) => moment
+    :skipped(_, _) => {
+      fail calls.invalid(
+        "The clocks skip {words.clock(clock)} on {words.day(day)}. Choose another time."
+      )
+    }
+  }
+}

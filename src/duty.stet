@@ -1,0 +1,74 @@
+// A duty is a shift on a particular day, and a change replaces one day's duty. Nothing here knows
+// about the store or the clock.
+import time { Date }
+import ../share/scale { Band, minutes_off, percent_for }
+import ../share/shift { Shift }
+
+// `shift` is what the officer is told, and `starts` and `ends` are the instants that it stands for.
+pub data Duty { day: Date, shift: Shift, starts: Moment, ends: Moment } where starts < ends
+
+pub fn Duty.length(self) -> Duration { @ends - @starts }
+
+// `was` is what the officer was last told about the day. None is a day off.
+pub data Change { day: Date, was: Duty?, now: Duty? } where was != now
+
+// `minutes` of time off is `percent` of the time that's disturbed.
+pub data Price { notice: Duration, disturbed: Duration, percent: Int, minutes: Size }
+
+// When the change first touches the officer's life.
+pub fn Change.begins(self) -> Moment {
+  claim if @was is some(duty) { result <= duty.starts }
+  claim if @now is some(duty) { result <= duty.starts }
+  claim @was?.starts == result or @now?.starts == result
+
+  match (@was, @now) {
+    (some(was), some(now)) => min(was.starts, now.starts)
+    (some(duty), none) | (none, some(duty)) => duty.starts
+    (none, none) => panic("a change has a duty on one side")
+  }
+}
+
+// The longer of the two duties, less the time that they share. So a duty that's moved by an hour
+// disturbs an hour, and so does one that's made an hour longer.
+pub fn Change.disturbed(self) -> Duration {
+  claim result >= 0s
+  claim (result == 0s) == (@was?.starts == @now?.starts and @was?.ends == @now?.ends)
+  claim if @was is none { result == @now?.length() }
+  claim if @now is none { result == @was?.length() }
+
+  match (@was, @now) {
+    (some(was), some(now)) => {
+      shared = max(0s, min(was.ends, now.ends) - max(was.starts, now.starts))
+      max(was.length(), now.length()) - shared
+    }
+    (some(duty), none) | (none, some(duty)) => duty.length()
+    (none, none) => panic("a change has a duty on one side")
+  }
+}
+
+pub fn Change.price(self, scale: [Band], published_at: Moment) -> Price {
+  notice = @begins() - published_at
+  percent = percent_for(scale, notice)
+  Price { notice, disturbed: @disturbed(), percent, minutes: minutes_off(@disturbed(), percent) }
+}
+
+// The unit never saves anything by sitting on a change.
+pub proof fn publishing_later_never_pays_less(
+  change: Change,
+  scale: [Band],
+  early: Moment,
+  late: Moment,
+) {
+  claim if early <= late {
+    change.price(scale, early).minutes <= change.price(scale, late).minutes
+  }
+}
+
+// An officer whose hours are changed by even a minute, at notice that the scale covers, is paid.
+pub proof fn short_notice_is_never_free(change: Change, scale: [Band], published_at: Moment) {
+  claim every band in scale {
+    if band.covers(change.begins() - published_at) and change.disturbed() >= 1m {
+      change.price(scale, published_at).minutes >= 1
+    }
+  }
+}

@@ -1,0 +1,58 @@
+import time { TimeOfDay }
+import tzdata
+import zone { Zone }
+import ./calendar
+
+// Scenes begin on Monday 1 March 2027, just after 09:00 UTC.
+pub fn march(day: Int) -> Date {
+  Date.of(2027, 3, 1)?.plus_days(day - 1) else panic("that's in the calendar")
+}
+
+pub fn hours(start: Int, end: Int, post: Str = "") -> Shift {
+  Shift { start: o_clock(start), end: o_clock(end), post }
+}
+
+pub fn o_clock(hour: Int) -> TimeOfDay { TimeOfDay.from_ms_since_midnight(hour * 3_600_000) }
+
+pub fn duty(day: Int, start: Int, end: Int, post: Str = "") -> Duty {
+  calendar.place(Zone.new_utc(), march(day), hours(start, end, post)) catch _ {
+    panic("UTC skips no times")
+  }
+}
+
+fn on_the_third(was: Duty?, now: Duty?) -> Change { Change { day: march(3), was, now } }
+
+test "a change disturbs the time that isn't as it was" {
+  early = duty(3, 6, 14)
+  expect on_the_third(none, early).disturbed() == 8h
+  expect on_the_third(early, none).disturbed() == 8h
+  expect on_the_third(early, duty(3, 7, 15)).disturbed() == 1h
+  expect on_the_third(early, duty(3, 6, 16)).disturbed() == 2h
+  expect on_the_third(early, duty(3, 8, 11)).disturbed() == 5h
+  expect on_the_third(early, duty(3, 22, 8)).disturbed() == 10h
+  expect on_the_third(early, duty(3, 6, 14, "Custody")).disturbed() == 0s
+}
+
+test "notice runs to the earlier of the two starts" {
+  scale = [Band { under_hours: 24, percent: 100 }, Band { under_hours: 72, percent: 50 }]
+  (early, late, told) = (duty(3, 6, 14), duty(3, 14, 22), march(2).at(o_clock(10)))
+  expected = Price { notice: 20h, disturbed: 8h, percent: 100, minutes: 480 }
+  expect on_the_third(early, late).price(scale, told) == expected
+  expect on_the_third(late, early).price(scale, told) == expected
+  expect on_the_third(late, none).price(scale, told).minutes == 240
+}
+
+test "a duty lasts the time that really passes when the clocks change" {
+  london = tzdata.load("Europe/London") else panic("that's a zone")
+  autumn = Date.of(2027, 10, 30) else panic("that's a date")
+  expect calendar.place(london, march(27), hours(22, 6)).length() == 7h
+  expect calendar.place(london, autumn, hours(22, 6)).length() == 9h
+  expect calendar.place(london, autumn, hours(22, 1)).length() == 3h
+  expect calendar.place(london, march(27), hours(22, 1)) fails e
+    and e.message == "The clocks skip 01:00 on Sun 28 Mar. Choose another time."
+}
+
+test "a night can't run off the end of the calendar" {
+  last_day = Date.of(9999, 12, 31) else panic("that's a date")
+  expect calendar.place(Zone.new_utc(), last_day, hours(22, 6)) fails _
+}
