@@ -3,6 +3,7 @@
 import server/members
 import server/saved_state
 import server/store
+import ../share/scale { Band, Scale }
 import ./roles { Role }
 
 // A form shows the message that follows each `where`.
@@ -12,7 +13,26 @@ pub type UserName = Text
 // Someone is rostered while they're an officer whose account isn't disabled.
 pub data Person { name: UserName, is_rostered: Bool }
 
+pub type RestHours = Int where 1 <= it <= 24, "Enter from 1 to 24 hours."
+
+// What the unit has agreed with its officers.
+pub data Policy { zone: Text, rest_hours: RestHours, scale: Scale }
+
+pub fn Policy.minimum_rest(self) -> Duration { 1h * @rest_hours }
+
+const first_policy = Policy {
+  zone: "UTC",
+  rest_hours: 11,
+  scale: [
+    Band { under_hours: 24, percent: 100 },
+    Band { under_hours: 72, percent: 50 },
+    Band { under_hours: 168, percent: 25 },
+    Band { under_hours: 336, percent: 10 },
+  ],
+}
+
 pub type State {
+  pub policy: Policy = first_policy,
   pub people: store.Table<Text, Person> = store.Table(),  // by account id
 }
 
@@ -38,12 +58,17 @@ pub State is saved_state.Stored {
   // This runs after every change, whichever mutation or job made it. If a rule is broken, nothing
   // is saved.
   fn rules(before: State, after: State, edit tx: saved_state.Tx) {
-    State { people } = after
+    State { policy, people } = after
 
     only_own_row = people.all_changes(before.people, (id, _, _) => id == tx.user_id)
     tx.guard_rule(
       "only a supervisor adds or changes someone else",
       only_own_row or tx.role >= Role.supervisor.rank(),
+    )
+
+    tx.guard_rule(
+      "only an admin changes the policy",
+      policy == before.policy or tx.role >= Role.admin.rank(),
     )
   }
 }

@@ -15,3 +15,9 @@ test "only a supervisor adds or changes someone else" {
   expect broken_by(:planner, State {}, db => db.people.put("ann", ann))
     == "only a supervisor adds or changes someone else"
 }
+
+test "only an admin changes the policy" {
+  expect broken_by(:admin, State {}, db => db.policy.rest_hours = 8) is none
+  expect broken_by(:supervisor, State {}, db => db.policy.rest_hours = 8)
+    == "only an admin changes the policy"
+}

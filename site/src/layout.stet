@@ -35,6 +35,7 @@ pub view Shell(children: view()) in Layout {
         if @me.may.has(:manage_people) {
           <NavLink section="people"><Icon name={icons.users}/>"People"</NavLink>
         }
+        <NavLink section="rules"><Icon name={icons.scale}/>"Rules"</NavLink>
       </nav>
       <div class="row">
         <a class="me" href="/account" aria-label="Your account">

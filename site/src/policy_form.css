@@ -1,0 +1,2 @@
+.band-row { display: flex; flex-wrap: wrap; align-items: center; gap: .5rem }
+.band-row input { width: 4.5rem; text-align: end }

@@ -1,0 +1,28 @@
+// The scale, the minimum rest and the time zone. Everyone may read them, and an admin sets them.
+import calls { Edit }
+import tzdata
+import server/backend { Tx, User }
+import ../share/scale { Scale }
+import ./access
+import ./state { Policy, RestHours, State }
+
+pub data Terms { zone: Text, rest_hours: RestHours, scale: Scale }
+
+fn shown(policy: Policy) -> Terms {
+  Terms { zone: policy.zone, rest_hours: policy.rest_hours, scale: policy.scale }
+}
+
+export query current(_: User, db: State) -> Terms { shown(db.policy) }
+
+export query zones(_: User) -> List<Text> { tzdata.names() }
+
+export mutation change(edit db: State, edit tx: Tx, edited: Edit<Terms>) -> Terms {
+  access.permit(tx.role, :set_policy)
+  terms = edited.over(shown(db.policy))
+  if tzdata.load(terms.zone) is none {
+    fail calls.invalid("Choose a time zone from the list, such as Europe/London.")
+  }
+
+  db.policy = Policy { zone: terms.zone, rest_hours: terms.rest_hours, scale: terms.scale }
+  terms
+}
