@@ -1,6 +1,10 @@
-// Who may do what. Queries and mutations ask these functions, and don't test the user themselves.
+// Who may see and do what. Queries and mutations ask these functions, and don't test the user
+// themselves.
 import calls
+import server/backend { User }
+import server/private_rows { Private }
 import ./roles { Role }
+import ./state { DraftEntry }
 
 // Each action is open to its `least` role and to those above it.
 pub table Action  | least: Role | refusal: Str {
@@ -21,4 +25,12 @@ pub fn may(rank: Int, action: Action) -> Bool {
 // A mutation passes `tx.role`, which is what `State.rules` goes by.
 pub fn permit(rank: Int, action: Action) {
   if not may(rank, action) { fail calls.forbidden(action.refusal) }
+}
+
+// This is the only way to look inside the draft.
+pub fn draft_entry(user: User, stored: Private<DraftEntry>) -> DraftEntry {
+  claim if succeeds { user.role >= Role.planner.rank() }
+
+  permit(user.role, :plan)
+  stored.read(private_rows.read_as(state.planners)) else panic("the planners own the draft")
 }

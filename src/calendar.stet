@@ -1,10 +1,20 @@
 // Turns the unit's dates and clock times into instants.
 import calls
 import time { Date, TimeOfDay }
+import tzdata
 import zone { LocalTime, Zone }
 import ../share/shift { Shift }
 import ../share/words
 import ./duty { Duty }
+
+pub fn zone_named(name: Str) -> Zone {
+  tzdata.load(name) else panic("the policy's zone was found when it was saved")
+}
+
+// At either end of the calendar, this is `day` itself.
+pub fn days_after(day: Date, count: Int) -> Date { day.plus_days(count) else day }
+
+pub fn week_of(day: Date) -> List<Date> { day.monday().through(days_after(day.monday(), 6)) }
 
 pub fn place(local: Zone, day: Date, shift: Shift) -> Duty {
   last_day = if shift.is_overnight() { day.plus_days(1) } else { day }

@@ -23,6 +23,12 @@ export mutation change(edit db: State, edit tx: Tx, edited: Edit<Terms>) -> Term
     fail calls.invalid("Choose a time zone from the list, such as Europe/London.")
   }
 
+  if terms.zone != db.policy.zone and (db.duties.size() > 0 or db.draft.size() > 0) {
+    fail calls.invalid(
+      "The time zone can't be changed once there's a duty, since that would move it."
+    )
+  }
+
   db.policy = Policy { zone: terms.zone, rest_hours: terms.rest_hours, scale: terms.scale }
   terms
 }

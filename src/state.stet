@@ -1,9 +1,12 @@
 // What the server saves, and the rules that it follows. Rows are held in memory, and each change is
 // synced to a log on disk before the reply is sent.
+import time { Date }
 import server/members
+import server/private_rows { Private }
 import server/saved_state
 import server/store
 import ../share/scale { Band, Scale }
+import ./duty { Duty }
 import ./roles { Role }
 
 // A form shows the message that follows each `where`.
@@ -31,9 +34,19 @@ const first_policy = Policy {
   ],
 }
 
+// A day on which the draft differs from the published roster. A `duty` of none is a day off.
+pub data DraftEntry { duty: Duty?, editor_id: Text }
+
+// The owner of every row in the draft, which is no account's id.
+pub const planners = "planners"
+
 pub type State {
   pub policy: Policy = first_policy,
   pub people: store.Table<Text, Person> = store.Table(),  // by account id
+
+  // The published roster and the draft, by officer and day.
+  pub duties: store.Table<(Text, Date), Duty> = store.Table(),
+  pub draft: store.Table<(Text, Date), Private<DraftEntry>> = store.Table(),
 }
 
 pub State is store.Tables
@@ -58,7 +71,7 @@ pub State is saved_state.Stored {
   // This runs after every change, whichever mutation or job made it. If a rule is broken, nothing
   // is saved.
   fn rules(before: State, after: State, edit tx: saved_state.Tx) {
-    State { policy, people } = after
+    State { policy, people, duties: _, draft } = after
 
     only_own_row = people.all_changes(before.people, (id, _, _) => id == tx.user_id)
     tx.guard_rule(
@@ -70,5 +83,9 @@ pub State is saved_state.Stored {
       "only an admin changes the policy",
       policy == before.policy or tx.role >= Role.admin.rank(),
     )
+
+    is_planner = tx.role >= Role.planner.rank()
+    only_planners = draft.all_changes(before.draft, (_, _, _) => is_planner)
+    tx.guard_rule("only a planner edits the draft", only_planners)
   }
 }

@@ -1,0 +1,67 @@
+// The planners' view of one week: the draft, what it costs, and where it leaves too little rest.
+import fields
+import time { Date }
+import server/backend { Now, User }
+import ./access
+import ./calendar
+import ./draft { Slot }
+import ./outlook { ShownRest }
+import ./state { State }
+
+pub data Cell {
+  slot: Slot,
+  minutes: Int,     // What this day's change would earn, if it were published now.
+  obstacle: Text?,  // Why that change can't be published.
+  short_rests: List<ShownRest>,
+  is_locked: Bool,
+}
+
+pub data Row { key id: Text, name: Text, is_rostered: Bool, cells: List<Cell> }
+
+pub Row is fields.Fields
+
+pub data Week { monday: Date, today: Date, rest_hours: Int, rows: List<Row> }
+
+// The week that `day` is in, or else this one. Someone who is no longer rostered is only listed
+// where they still have a duty.
+export query week(user: User, db: State, now: Now, day: Date?) -> Week {
+  access.permit(user.role, :plan)
+  today = calendar.zone_named(db.policy.zone).to_local(now).date
+  monday = (day else today).monday()
+  days = calendar.week_of(monday)
+  var rows = List<Row>()
+  for id, person in db.people.all().to_map() {
+    cells = cells_of(db, user, id, days, today, now)
+    if person.is_rostered or cells.any(has_duty) {
+      rows.push(Row { id, name: person.name, is_rostered: person.is_rostered, cells })
+    }
+  }
+
+  rows.sort_by(row => row.name)
+  Week { monday, today, rest_hours: db.policy.rest_hours, rows }
+}
+
+fn has_duty(cell: Cell) -> Bool {
+  cell.slot.planned is not none or cell.slot.published is not none
+}
+
+fn cells_of(db: State, user: User, id: Str, days: [Date], today: Date, now: Moment) -> List<Cell> {
+  changes = draft.changes(db, user, id)
+  short_rests = outlook.short_rests(db, id, changes, now)
+  days.map(day => {
+    var cell = Cell {
+      slot: draft.slot(db, user, id, day),
+      minutes: 0,
+      obstacle: none,
+      short_rests: short_rests.filter(rest => rest.earlier_day == day or rest.later_day == day),
+      is_locked: day < today or (db.duties.get((id, day)) is some(duty) and duty.starts <= now),
+    }
+
+    if changes.first_where(change => change.day == day) is some(change) {
+      cell.obstacle = draft.obstacle(db, id, change, now).map(reason => Text(reason))
+      if cell.obstacle is none { cell.minutes = change.price(db.policy.scale, now).minutes }
+    }
+
+    cell
+  })
+}

@@ -1,0 +1,64 @@
+// The draft, which is saved as just the days on which it differs from the published roster.
+import calls
+import time { Date }
+import server/backend { User }
+import server/private_rows { Private }
+import ../share/shift { Shift }
+import ./access
+import ./calendar
+import ./duty { Change, Duty }
+import ./state { DraftEntry, State }
+
+// One officer's day, as a planner sees it. An edit sends this back, and is refused if someone else
+// has changed or published the day since.
+pub data Slot { officer_id: Text, day: Date, published: Shift?, planned: Shift? }
+
+pub fn slot(db: State, user: User, officer_id: Str, day: Date) -> Slot {
+  access.permit(user.role, :plan)
+  published = db.duties.get((officer_id, day))
+  planned = match db.draft.get((officer_id, day)) {
+    some(stored) => access.draft_entry(user, stored).duty
+    none => published
+  }
+
+  Slot { officer_id, day, published: published?.shift, planned: planned?.shift }
+}
+
+// What the draft would change for one officer, in order of days.
+pub fn changes(db: State, user: User, officer_id: Str) -> List<Change> {
+  var found = List<Change>()
+  for row in db.draft.all().under(officer_id) {
+    (was, now) = (db.duties.get(row.key()), access.draft_entry(user, row.value()).duty)
+    found.push(Change { day: row.key().1, was, now })
+  }
+
+  found
+}
+
+// What it would change to plan `shift` for this day, or none if that's what is published.
+pub fn change_to(db: State, officer_id: Str, day: Date, shift: Shift?) -> Change? {
+  was = db.duties.get((officer_id, day))
+  if was?.shift == shift { return none }
+  local = calendar.zone_named(db.policy.zone)
+  now: Duty? = if shift is some(wanted) { calendar.place(local, day, wanted) } else { none }
+  Change { day, was, now }
+}
+
+// Why this change can't be drafted or published now, or none if it can.
+pub fn obstacle(db: State, officer_id: Str, change: Change, now: Moment) -> Str? {
+  if change.was is some(duty) and duty.starts <= now { return "This duty has already started." }
+  if change.now is some(duty) and duty.starts <= now { return "That start time has passed." }
+  if change.now is not none and db.people.get(officer_id)?.is_rostered != true {
+    return "Only a serving officer can be given a duty."
+  }
+
+  none
+}
+
+// Planning what's published takes the day out of the draft, so edits that cancel out cost nothing.
+pub fn plan(edit db: State, user: User, officer_id: Str, day: Date, shift: Shift?, now: Moment) {
+  change = change_to(db, officer_id, day, shift) else return db.draft.remove((officer_id, day))
+  if obstacle(db, officer_id, change, now) is some(reason) { fail calls.invalid(reason) }
+  entry = DraftEntry { duty: change.now, editor_id: user.id }
+  db.draft.put((officer_id, day), Private(state.planners, entry))
+}
