@@ -13,6 +13,10 @@ pub fn day_and_month(date: Date) -> Text {
 
 pub fn day(date: Date) -> Text { "{weekday(date)} {day_and_month(date)}" }
 
+pub fn period(first: Date, last: Date) -> Text {
+  "{day_and_month(first)} – {day_and_month(last)} {last.year}"
+}
+
 pub fn clock(of_day: TimeOfDay) -> Text { "{of_day.hour.zero_pad(2)}:{of_day.minute.zero_pad(2)}" }
 
 pub fn hours(shift: Shift) -> Text { "{clock(shift.start)}–{clock(shift.end)}" }

@@ -13,3 +13,12 @@
 .sign-in-again[open] { display: grid; gap: 1rem }
 .sign-in-again > .row { order: -1 }
 .sign-in-again::backdrop { background: var(--background) }
+
+/* A shift's color goes by when it starts, and is the same on every screen. */
+.morning { --shift: oklch(.62 .13 195) }
+.daytime { --shift: oklch(.62 .14 145) }
+.evening { --shift: oklch(.6 .16 255) }
+.night { --shift: oklch(.5 .19 305) }
+.morning, .daytime, .evening, .night { --shift-fill: color-mix(in oklab, var(--shift) 15%, var(--background)) }
+:root { --changed: light-dark(#a85a00, #f5b04c); --changed-fill: light-dark(#fff3dc, #3b2a0e) }
+.hours { font-variant-numeric: tabular-nums; white-space: nowrap }

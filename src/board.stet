@@ -2,10 +2,11 @@
 import fields
 import time { Date }
 import server/backend { Now, User }
+import ../share/shift { Shift }
 import ./access
 import ./calendar
 import ./draft { Slot }
-import ./outlook { ShownRest }
+import ./outlook { ShownChange, ShownRest }
 import ./state { State }
 
 pub data Cell {
@@ -53,7 +54,7 @@ fn cells_of(db: State, user: User, id: Str, days: [Date], today: Date, now: Mome
       slot: draft.slot(db, user, id, day),
       minutes: 0,
       obstacle: none,
-      short_rests: short_rests.filter(rest => rest.earlier_day == day or rest.later_day == day),
+      short_rests: short_rests.filter(rest => rest.touches(day)),
       is_locked: day < today or (db.duties.get((id, day)) is some(duty) and duty.starts <= now),
     }
 
@@ -63,5 +64,30 @@ fn cells_of(db: State, user: User, id: Str, days: [Date], today: Date, now: Mome
     }
 
     cell
+  })
+}
+
+pub type Preview = as_published | refused(Text) | priced(PricedEdit)
+
+pub data PricedEdit { change: ShownChange, short_rests: List<ShownRest> }
+
+// What an edit would cost, before it's made.
+export query preview(
+  user: User,
+  db: State,
+  now: Now,
+  officer_id: Text,
+  day: Date,
+  shift: Shift?,
+) -> Preview {
+  access.permit(user.role, :plan)
+  proposed = draft.change_to(db, officer_id, day, shift) catch e { return :refused(e.message) }
+  change = proposed else return :as_published
+  if draft.obstacle(db, officer_id, change, now) is some(reason) { return :refused(reason) }
+  changes = draft.changes(db, user, officer_id).filter(other => other.day != day) + [change]
+  :priced(PricedEdit {
+    change: outlook.shown(change, change.price(db.policy.scale, now)),
+    short_rests: outlook.short_rests(db, officer_id, changes, now)
+      .filter(rest => rest.touches(day)),
   })
 }

@@ -38,6 +38,8 @@ pub data ShownRest {
   minutes: Int,
 }
 
+pub fn ShownRest.touches(self, day: time.Date) -> Bool { @earlier_day == day or @later_day == day }
+
 pub fn short_rests(db: State, officer_id: Str, changes: [Change], now: Moment) -> List<ShownRest> {
   duties = with_changes(current_duties(db, officer_id, now), changes)
   rest.short_rests(duties, db.policy.minimum_rest(), now).map(shown_rest)

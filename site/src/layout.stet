@@ -32,6 +32,9 @@ pub view Shell(children: view()) in Layout {
     <header>
       <a class="brand" href="/"><Icon name={icons.shield_half}/>"Duty Roster"</a>
       <nav>
+        if @me.may.has(:plan) {
+          <NavLink section="roster"><Icon name={icons.calendar_range}/>"Roster"</NavLink>
+        }
         if @me.may.has(:manage_people) {
           <NavLink section="people"><Icon name={icons.users}/>"People"</NavLink>
         }

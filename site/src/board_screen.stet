@@ -1,0 +1,103 @@
+// The planners' week: a row for each officer, and a button for each day.
+import icons { Icon }
+import time { Date }
+import extra/data_table
+import ../../share/words
+import ../../src/board { Week }
+import ./board_cell { DayButton }
+import ./day_editor { DayEditor }
+import ./layout { Shell }
+
+view BoardScreen(week: Date? = none) at "/roster" in Shell {
+  live board = await Server.board.week(week)
+  live sunday = @board.monday.plus_days(6) else @board.monday
+  live cells = @board.rows.flat_map(row => row.cells)
+  live changes = @cells.count(cell => cell.slot.planned != cell.slot.published)
+
+  <title>"Roster"</title>
+  <header>
+    <hgroup>
+      <h1>{words.period(@board.monday, @sunday)}</h1>
+      <p role="status">
+        if @changes == 0 {
+          "This week is as officers were last told. Edits go into a private draft."
+        } else {
+          cost = words.minutes(@cells.sum(cell => cell.minutes))
+          "This week has {@changes.with_noun("change", "changes")} in the draft, costing {cost} if published now."
+        }
+      </p>
+    </hgroup>
+    <div class="row">
+      <a
+        class="button icon"
+        href="/roster?week={@board.monday.plus_days(-7) else @board.monday}"
+        aria-label="Previous week"
+      >
+        <Icon name={icons.chevron_left}/>
+      </a>
+      <a class="button" href="/roster">"This week"</a>
+      <a
+        class="button icon"
+        href="/roster?week={@board.monday.plus_days(7) else @board.monday}"
+        aria-label="Next week"
+      >
+        <Icon name={icons.chevron_right}/>
+      </a>
+    </div>
+  </header>
+  <Grid week={@board}/>
+}
+
+view Grid(week: Week) {
+  live days = week.monday.through(week.monday.plus_days(6) else week.monday)
+  live columns = [data_table.column("name", "Officer")]
+    + @days.map(day => data_table.column("{day}", words.day(day), has_data: false))
+  live table = data_table.table(week.rows, row => row.id, @columns, default_sort: "name")
+  var editing: (Text, Size)? = none  // The officer's id and the day's place in the week.
+
+  <data_table.Search table={@table}/>
+  <data_table.Table
+    table={@table}
+    label="Roster"
+    empty="There are no officers yet. A supervisor invites them on the People screen."
+    cards={false}
+    class="board pin-first"
+  >
+    view header(index, column) {
+      if Date.parse(column.field) is some(day) {
+        <DayHeading week={week} day={day}/>
+      } else {
+        <data_table.Header table={@table} index={index} column={column}/>
+      }
+    }
+    view cell(row, field) {
+      if row.cells.find_where(cell => "{cell.slot.day}" == field) is some(at) {
+        <DayButton name={row.name} cell={row.cells[at]} on.click={@editing = (row.id, at)}/>
+      } else {
+        <span class="officer">{row.name}</span>
+        if not row.is_rostered { <small class="muted">"No longer rostered"</small> }
+      }
+    }
+  </data_table.Table>
+  if week.rows.size > 25 { <data_table.Footer table={@table}/> }
+  if @editing is some((id, at)) and week.rows.first_where(row => row.id == id) is some(row) {
+    <DayEditor
+      key={(id, week.monday, at)}
+      row={row}
+      at={at}
+      rows={week.rows}
+      on.close={@editing = none}
+    />
+  }
+}
+
+view DayHeading(week: Week, day: Date) {
+  live on_duty = week.rows.count(row => {
+    row.cells.any(cell => cell.slot.day == day and cell.slot.planned is not none)
+  })
+
+  <th scope="col" class="day" aria-current={if day == week.today { "date" }}>
+    {words.day(day)}
+    <small>"{@on_duty} on duty"</small>
+  </th>
+}

@@ -1,0 +1,122 @@
+// The dialog for one officer's day, which prices an edit as it's typed.
+import calls { Seen }
+import time { TimeOfDay }
+import widgets/dialog
+import widgets/menus
+import ../../share/shift { Shift }
+import ../../share/words
+import ../../src/board { Row }
+import ../../src/draft { Slot }
+import ../../src/planning
+import ./layout { Field }
+import ./shifts
+
+pub view DayEditor(row: Row, at: Size, rows: List<Row>, on.close) {
+  live slot = row.cells[at].slot
+  live decision = calls.deciding_on(@slot)
+  live colleagues = rows.filter(other => {
+    other.is_rostered
+      and not other.cells[at].is_locked
+      and other.cells[at].slot.planned != @slot.planned
+  })
+
+  var is_off = false
+  var start: TimeOfDay? = @slot.planned?.start
+  var end: TimeOfDay? = @slot.planned?.end
+  var post: Text = @slot.planned?.post else ""
+  live typed = shift_of(@start, @end, @post)
+
+  fn save(shift: Shift?) {
+    await Server.planning.set(@decision.seen, shift)
+    await on.close()
+  }
+
+  fn swap_with(other: Slot) {
+    await Server.planning.swap(@decision.seen, Seen.of(other))
+    await on.close()
+  }
+
+  <dialog.Dialog aria-label="Edit a day" class="day-editor" on.close={on.close()}>
+    <hgroup>
+      <h2>"{row.name}, {words.day(@slot.day)}"</h2>
+      <p>"Last told: {shifts.describe(@slot.published)}"</p>
+    </hgroup>
+    <form
+      on.submit={
+        if not @is_off and @typed is none {
+          fail calls.invalid("Enter a start and a different end.")
+        }
+        await save(if @is_off { none } else { @typed })
+      }
+    >
+      <div class="segmented" role="group" aria-label="On duty or off">
+        <button type="button" aria-pressed={not @is_off} on.click={@is_off = false}>
+          "On duty"
+        </button>
+        <button type="button" aria-pressed={@is_off} on.click={@is_off = true}>"Day off"</button>
+      </div>
+      if not @is_off {
+        <div class="times">
+          <Field label="Starts" type="time" value={edit @start} required/>
+          <Field label="Ends" type="time" value={edit @end} required/>
+        </div>
+        <Field label="Post" value={edit @post} maxlength="40" placeholder="Response, Custody…"/>
+      }
+      <div class="preview" role="status">
+        if @is_off or @typed is not none {
+          <Preview slot={@slot} shift={if @is_off { none } else { @typed }}/>
+        } else {
+          <p class="alert">"Choose the hours to see what they'd cost."</p>
+        }
+      </div>
+      <footer>
+        if @slot.planned != @slot.published {
+          <button type="button" class="ghost" on.click={await save(@slot.published)}>
+            "Undo change"
+          </button>
+        }
+        if not @colleagues.is_empty() {
+          <menus.Menu class="ghost" type="button">
+            view label() { "Swap with…" }
+            for other in @colleagues {
+              <menus.MenuItem on.click={await swap_with(other.cells[at].slot)}>
+                "{other.name}: {shifts.describe(other.cells[at].slot.planned)}"
+              </menus.MenuItem>
+            }
+          </menus.Menu>
+        }
+        <button type="button" class="end" on.click={on.close()}>"Cancel"</button>
+        <button class="primary">"Save to draft"</button>
+      </footer>
+    </form>
+  </dialog.Dialog>
+}
+
+fn shift_of(start: TimeOfDay?, end: TimeOfDay?, post: Str) -> Shift? {
+  (from, to) = (try shift.ClockTime.of(try start), try shift.ClockTime.of(try end))
+  if from == to { return none }
+  Shift { start: from, end: to, post: try shift.Post.of(post.trim()) }
+}
+
+view Preview(slot: Slot, shift: Shift?) {
+  live preview = Server.board.preview(slot.officer_id, slot.day, shift)
+
+  match @preview {
+    none => <p class="alert">"Working out the price…"</p>
+    some(:as_published) => <p class="alert">
+      "That's what they were last told, so it costs nothing."
+    </p>
+    some(:refused(reason)) => <p class="alert danger">{reason}</p>
+    some(:priced(priced)) => {
+      <div class="alert price" class.warning={priced.change.minutes > 0}>
+        <div>
+          <strong>"Costs {words.minutes(priced.change.minutes)} if published now"</strong>
+          <small>{shifts.working(priced.change)}</small>
+        </div>
+      </div>
+      for rest in priced.short_rests key rest.later_day {
+        <p class="alert danger">{shifts.rest_warning(rest)}</p>
+      }
+    }
+  }
+}

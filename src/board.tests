@@ -1,0 +1,81 @@
+import test_tabs { BrowserTab, css }
+import server/scenarios { becomes_true }
+import ./duty { hours }
+import ./main { play }
+import ./people { invited }
+import ./planning { cell_of, plan }
+
+with scenarios, test_tabs
+
+// What a day's button shows, piece by piece.
+pub fn day_on(tab: BrowserTab, label: Str) -> List<Text> {
+  tab.texts(css("[aria-label='{label}'] :is(strong, .muted, .post, .change > *, .flag)"))
+}
+
+test "a planner sees what a duty would cost and that it leaves too little rest, and drafts it" {
+  play(() => {
+    (pat, ann, _) = (invited("pat", :planner).0, invited("Ann").1, invited("Bo"))
+    plan(pat, ann, 2, hours(14, 22))
+    tab = pat.open_tab("/roster")
+    tab.click("Ann, Wed 3 Mar")
+    tab.type("Starts", "06:00")
+    tab.type("Ends", "12:30")
+    tab.type("Post", "Custody")
+    expect tab.texts(css(".preview :is(strong, small, p)")) == [
+      "Costs 3 h 15 min if published now",
+      "44 h 59 min of notice: 50% of 6 h 30 min",
+      "Only 8 h of rest between Tue 2 Mar 14:00–22:00 and Wed 3 Mar 06:00–12:30.",
+    ]
+
+    tab.click("Save to draft")
+    expect day_on(tab, "Ann, Wed 3 Mar")
+      == ["06:00–12:30", "Custody", "New", "+3 h 15 min", "8 h rest"]
+    expect day_on(tab, "Bo, Wed 3 Mar") == ["Off"]
+    expect tab.count(css(".flagged")) == 2
+    expect tab.is_visible(
+      "This week has 2 changes in the draft, costing 7 h 15 min if published now."
+    )
+    expect tab.texts(css("th small"))[..4] == ["0 on duty", "1 on duty", "1 on duty", "0 on duty"]
+  })
+}
+
+test "a planner swaps a day, and undoes it" {
+  play(() => {
+    (pat, ann, _) = (invited("pat", :planner).0, invited("Ann").1, invited("Bo"))
+    plan(pat, ann, 9, hours(22, 6))
+    tab = pat.open_tab("/roster")
+    tab.click("Next week")
+    expect tab.is_visible("8 Mar – 14 Mar 2027")
+    tab.click("Ann, Tue 9 Mar")
+    tab.click("Swap with…")
+    tab.click("Bo: Off")
+    expect day_on(tab, "Ann, Tue 9 Mar") == ["Off"]
+    expect day_on(tab, "Bo, Tue 9 Mar") == ["22:00–06:00", "New", "+48 min"]
+    tab.click("Bo, Tue 9 Mar")
+    tab.click("Undo change")
+    expect tab.count(css(".changed")) == 0
+  })
+}
+
+test "an open editor doesn't overwrite another planner's edit unnoticed" {
+  play(() => {
+    (pat, kim, ann) = (invited("pat", :planner).0, invited("kim", :planner).0, invited("Ann").1)
+    plan(pat, ann, 3, hours(6, 14))
+    tab = pat.open_tab("/roster")
+    tab.click("Ann, Wed 3 Mar")
+    tab.type("Post", "Custody")
+    plan(kim, ann, 3, hours(14, 22))
+    expect becomes_true(5s, () => day_on(tab, "Ann, Wed 3 Mar")[0] == "14:00–22:00")
+    tab.click("Save to draft")
+    expect tab.has_text(css("dialog"), "has changed since")
+    expect cell_of(kim, ann, 3).slot.planned == hours(14, 22)
+  })
+}
+
+test "the past is locked, and an officer is kept off the board" {
+  play(() => {
+    (pat, ann) = (invited("pat", :planner).0, invited("Ann").0)
+    expect pat.open_tab("/roster?week=2027-02-24").is_disabled("Ann, Sun 28 Feb")
+    expect ann.open_tab("/roster").is_visible(access.Action.plan.refusal)
+  })
+}
