@@ -1,7 +1,7 @@
 // Who may see and do what. Queries and mutations ask these functions, and don't test the user
 // themselves.
 import calls
-import server/backend { User }
+import server/backend { Tx, User }
 import server/private_rows { Private }
 import ./roles { Role }
 import ./state { DraftEntry }
@@ -25,6 +25,15 @@ pub fn may(rank: Int, action: Action) -> Bool {
 // A mutation passes `tx.role`, which is what `State.rules` goes by.
 pub fn permit(rank: Int, action: Action) {
   if not may(rank, action) { fail calls.forbidden(action.refusal) }
+}
+
+// Nobody decides on their own compensation, as a supervisor who used to be an officer otherwise
+// could.
+pub fn permit_for(tx: Tx, action: Action, officer_id: Str) {
+  permit(tx.role, action)
+  if officer_id == tx.user_id {
+    fail calls.forbidden("That affects your own time off, so another supervisor has to do it.")
+  }
 }
 
 // This is the only way to look inside the draft.

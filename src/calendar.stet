@@ -16,6 +16,8 @@ pub fn days_after(day: Date, count: Int) -> Date { day.plus_days(count) else day
 
 pub fn week_of(day: Date) -> List<Date> { day.monday().through(days_after(day.monday(), 6)) }
 
+pub fn stamp(local: Zone, moment: Moment) -> Text { local.format("%a %-d %b %Y, %H:%M", moment) }
+
 pub fn place(local: Zone, day: Date, shift: Shift) -> Duty {
   last_day = if shift.is_overnight() { day.plus_days(1) } else { day }
   starts = instant(local, day, shift.start)

@@ -15,6 +15,8 @@ pub data Change { day: Date, was: Duty?, now: Duty? } where was != now
 // `minutes` of time off is `percent` of the time that's disturbed.
 pub data Price { notice: Duration, disturbed: Duration, percent: Int, minutes: Size }
 
+pub data PricedChange { change: Change, price: Price }
+
 // When the change first touches the officer's life.
 pub fn Change.begins(self) -> Moment {
   claim if @was is some(duty) { result <= duty.starts }

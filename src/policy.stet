@@ -3,7 +3,9 @@ import calls { Edit }
 import tzdata
 import server/backend { Tx, User }
 import ../share/scale { Scale }
+import ../share/words
 import ./access
+import ./outlook
 import ./state { Policy, RestHours, State }
 
 pub data Terms { zone: Text, rest_hours: RestHours, scale: Scale }
@@ -30,5 +32,17 @@ export mutation change(edit db: State, edit tx: Tx, edited: Edit<Terms>) -> Term
   }
 
   db.policy = Policy { zone: terms.zone, rest_hours: terms.rest_hours, scale: terms.scale }
+  check_rest(db, tx.now)
   terms
+}
+
+// A higher minimum mustn't leave the published roster breaking it.
+fn check_rest(db: State, now: Moment) {
+  for id, person in db.people.all().to_map() {
+    if outlook.short_rests(db, id, [], now).first() is some(rest) {
+      fail calls.invalid(
+        "{person.name}'s published duty on {words.day(rest.later_day)} follows only {words.minutes(rest.minutes)} of rest. Publish a change to that first."
+      )
+    }
+  }
 }

@@ -7,6 +7,7 @@ import ./board
 import ./people
 import ./planning
 import ./policy
+import ./review
 import ./reset
 import ./state { database }
 
@@ -23,6 +24,7 @@ pub fn add(edit router: backend.Router) {
   people.add_routes(edit router)
   planning.add_routes(edit router)
   policy.add_routes(edit router)
+  review.add_routes(edit router)
   reset.add_routes(edit router)
   backend.add_sign_out(edit router, database)
   router.background(() => account_mail.send_links(database))

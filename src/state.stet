@@ -6,7 +6,7 @@ import server/private_rows { Private }
 import server/saved_state
 import server/store
 import ../share/scale { Band, Scale }
-import ./duty { Duty }
+import ./duty { Duty, PricedChange }
 import ./roles { Role }
 
 // A form shows the message that follows each `where`.
@@ -40,6 +40,21 @@ pub data DraftEntry { duty: Duty?, editor_id: Text }
 // The owner of every row in the draft, which is no account's id.
 pub const planners = "planners"
 
+pub type Reason = Text where it.char_count() <= 300, "Keep the reason to 300 characters."
+
+// What one officer was told by one publication, and what it earned them.
+pub data Bulletin { published_at: Moment, reason: Reason, changes: List<PricedChange> }
+
+pub fn Bulletin.minutes(self) -> Int { @changes.sum(priced => priced.price.minutes) }
+
+// One publication, with the keys of the bulletins that it sent.
+pub data Revision {
+  published_at: Moment,
+  publisher_id: Text,
+  reason: Reason,
+  bulletins: List<(Text, Int)>,
+}
+
 pub type State {
   pub policy: Policy = first_policy,
   pub people: store.Table<Text, Person> = store.Table(),  // by account id
@@ -47,6 +62,10 @@ pub type State {
   // The published roster and the draft, by officer and day.
   pub duties: store.Table<(Text, Date), Duty> = store.Table(),
   pub draft: store.Table<(Text, Date), Private<DraftEntry>> = store.Table(),
+
+  // Each officer's bulletins are numbered from 1, so that a number says nothing of anyone else's.
+  pub bulletins: store.Table<(Text, Int), Private<Bulletin>> = store.Table(),
+  pub revisions: store.Table<Int, Revision> = store.Table(),  // numbered from 1
 }
 
 pub State is store.Tables
@@ -71,7 +90,7 @@ pub State is saved_state.Stored {
   // This runs after every change, whichever mutation or job made it. If a rule is broken, nothing
   // is saved.
   fn rules(before: State, after: State, edit tx: saved_state.Tx) {
-    State { policy, people, duties: _, draft } = after
+    State { policy, people, duties: _, draft, bulletins: _, revisions: _ } = after
 
     only_own_row = people.all_changes(before.people, (id, _, _) => id == tx.user_id)
     tx.guard_rule(

@@ -1,0 +1,52 @@
+// The part of the draft that's up for publication, priced as of one moment.
+import codec
+import json { Json }
+import sha256
+import time { Date }
+import server/backend { User }
+import ../share/shift { Shift }
+import ./access
+import ./draft
+import ./duty { PricedChange }
+import ./state { State }
+
+// One officer's changes, of which there's at least one.
+pub data Part { officer_id: Text, changes: List<PricedChange> }
+
+// The changes up to and including the day `through`, or else all of them.
+pub fn parts(db: State, user: User, through: Date?, now: Moment) -> List<Part> {
+  access.permit(user.role, :plan)
+  var found = List<Part>()
+  for officer_id in db.people.all().keys() {
+    changes = draft.changes(db, user, officer_id)
+      .filter(change => change.day <= (through else change.day))
+      .map(change => PricedChange { change, price: change.price(db.policy.scale, now) })
+    if not changes.is_empty() { found.push(Part { officer_id, changes }) }
+  }
+
+  found
+}
+
+// What a supervisor agrees to by publishing. The fingerprint stands for every change and its price,
+// so it differs after any edit, and once time has moved a change into a dearer band.
+pub data Quote { through: Date?, changes: Int, minutes: Int, fingerprint: Text }
+
+data Term { officer_id: Text, day: Date, was: Shift?, now: Shift?, minutes: Int }
+Term is Json
+
+pub fn quote(parts: [Part], through: Date?) -> Quote {
+  terms = parts.flat_map(part => part.changes.map(priced => Term {
+    officer_id: part.officer_id,
+    day: priced.change.day,
+    was: priced.change.was?.shift,
+    now: priced.change.now?.shift,
+    minutes: priced.price.minutes,
+  }))
+
+  Quote {
+    through,
+    changes: terms.size,
+    minutes: terms.sum(term => term.minutes),
+    fingerprint: codec.hex(sha256.sha256(json.encode(terms))),
+  }
+}

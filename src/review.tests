@@ -1,0 +1,153 @@
+import tasks
+import server/scenarios { TestClient, kill, start, wait }
+import ./account { signed_in }
+import ./duty { hours, march }
+import ./main { play }
+import ./people { invited }
+import ./planning { cell_of, plan }
+import ./policy { edit_policy }
+
+with scenarios
+
+pub fn quote_of(planner: TestClient, through: Date? = none) -> Quote {
+  copy planner.send(Server.review.current(through)).quote
+}
+
+// Publishes the draft, and returns what that cost.
+pub fn publish_draft(supervisor: TestClient, reason: Reason = "", through: Date? = none) -> Int {
+  quote = quote_of(supervisor, through)
+  supervisor.send(Server.review.publish(Seen.of(quote), reason))
+  quote.minutes
+}
+
+// A supervisor, and the id of an officer called Ann.
+fn small_unit() -> (TestClient, Text) { (invited("Sam", :supervisor).0, invited("Ann").1) }
+
+test "edits are compared with what was last published, so those that cancel out are free" {
+  play(() => {
+    (sam, ann) = small_unit()
+    plan(sam, ann, 3, hours(6, 14))
+    expect publish_draft(sam) == 240
+    plan(sam, ann, 3, hours(14, 22))
+    plan(sam, ann, 3, hours(6, 15))
+    expect quote_of(sam).minutes == 30
+    plan(sam, ann, 3, hours(6, 14))
+    expect quote_of(sam).changes == 0
+    expect publish_draft(sam) fails e and e.message.contains("no longer in the draft")
+  })
+}
+
+test "a planner can't publish" {
+  play(() => {
+    (pat, ann) = (invited("Pat", :planner).0, invited("Ann").1)
+    plan(pat, ann, 3, hours(6, 14))
+    expect publish_draft(pat) fails e and e.message == "Only a supervisor can publish the roster."
+  })
+}
+
+test "too little rest stops publication, whether the other duty is drafted, published or over" {
+  play(() => {
+    (sam, ann) = small_unit()
+    plan(sam, ann, 1, hours(14, 22))
+    stage = each("drafted", "published", "over")
+    if stage != "drafted" { _ = publish_draft(sam) }
+    if stage == "over" { wait(16h) }
+    plan(sam, ann, 2, hours(8, 16))
+    expect publish_draft(sam) fails e and e.message == "Ann would get less than 11 hours of rest."
+    plan(sam, ann, 2, hours(9, 17))
+    _ = publish_draft(sam)
+  })
+}
+
+test "publishing up to a date leaves the rest, which mustn't be what makes room for it" {
+  play(() => {
+    (sam, ann) = small_unit()
+    plan(sam, ann, 8, hours(6, 14))
+    plan(sam, ann, 20, hours(6, 14))
+    expect publish_draft(sam, through: march(8)) == 120
+    expect cell_of(sam, ann, 20).slot.published is none and quote_of(sam).changes == 1
+
+    plan(sam, ann, 7, hours(14, 22))
+    plan(sam, ann, 8, hours(14, 22))
+    expect publish_draft(sam, through: march(7)) fails e and e.message.contains("hours of rest")
+    expect publish_draft(sam) == 240
+  })
+}
+
+test "a supervisor doesn't publish an edit or a price that they haven't seen" {
+  play(() => {
+    (sam, ann) = small_unit()
+    plan(sam, ann, 2, hours(10, 18))
+    seen = Seen.of(quote_of(sam))
+    if each(true, false) { plan(sam, ann, 2, hours(10, 18, "Custody")) } else { wait(1h) }
+    expect sam.send(Server.review.publish(seen, "")) fails e
+      and e.message.contains("has changed since you looked")
+  })
+}
+
+test "a change that waits until its duty has started can only be undone" {
+  play(() => {
+    (sam, ann) = small_unit()
+    plan(sam, ann, 1, hours(10, 18))
+    _ = publish_draft(sam)
+    plan(sam, ann, 1, hours(14, 22))
+    wait(2h)
+    expect publish_draft(sam) fails e and e.message.contains("This duty has already started.")
+    expect plan(sam, ann, 1, none) fails e and e.message == "This duty has already started."
+    plan(sam, ann, 1, hours(10, 18))
+    expect quote_of(sam).changes == 0
+  })
+}
+
+test "of two supervisors who publish at once, one succeeds" {
+  play(() => {
+    (sam, ann) = small_unit()
+    plan(sam, ann, 3, hours(6, 14))
+    (both, seen) = ([copy sam, signed_in("admin")], Seen.of(quote_of(sam)))
+    replies = tasks.map(both, it => it.post_call(Server.review.publish(seen, "")))
+    expect replies.count(reply => reply.status() < 300) == 1
+    expect replies.count(reply => reply.contains("Someone may have just published them.")) == 1
+  })
+}
+
+test "the draft and the roster outlast a restart" {
+  play(() => {
+    (sam, ann) = small_unit()
+    plan(sam, ann, 3, hours(6, 14))
+    _ = publish_draft(sam)
+    plan(sam, ann, 3, hours(7, 15))
+    kill()
+    start([])
+    slot = cell_of(sam, ann, 3).slot
+    expect slot.published == hours(6, 14) and slot.planned == hours(7, 15)
+  })
+}
+
+test "a promoted officer's duties can only be cancelled, and not by them" {
+  play(() => {
+    (admin, (ann, id)) = (signed_in("admin"), invited("Ann"))
+    plan(admin, id, 3, hours(6, 14))
+    _ = publish_draft(admin)
+    plan(admin, id, 3, hours(7, 15))
+    admin.send(Server.people.set_role(id, :supervisor))
+    expect publish_draft(admin) fails e and e.message.contains("Only a serving officer")
+    plan(ann, id, 3, none)
+    expect publish_draft(ann) fails e and e.message.contains("another supervisor has to do it")
+    expect publish_draft(admin) == 240
+  })
+}
+
+test "the minimum rest can't be raised past a published duty, until that has started" {
+  play(() => {
+    (admin, ann) = (signed_in("admin"), invited("Ann").1)
+    plan(admin, ann, 1, hours(14, 22))
+    plan(admin, ann, 2, hours(9, 17))
+    _ = publish_draft(admin)
+    expect edit_policy(admin, terms => terms.rest_hours = 12) fails e
+      and e.message.starts_with("Ann's published duty on Tue 2 Mar follows only 11 h of rest.")
+    wait(24h)
+    edit_policy(admin, terms => terms.rest_hours = 12)
+    plan(admin, ann, 3, hours(9, 17))
+    expect publish_draft(admin) == 480
+  })
+}
