@@ -46,7 +46,8 @@ pub fn change_to(db: State, officer_id: Str, day: Date, shift: Shift?) -> Change
 
 // Why this change can't be drafted or published now, or none if it can.
 pub fn obstacle(db: State, officer_id: Str, change: Change, now: Moment) -> Str? {
-  if change.was is some(duty) and duty.starts <= now { return "This duty has already started." }
+  published = db.duties.get((officer_id, change.day))
+  if published is some(duty) and duty.starts <= now { return "This duty has already started." }
   if change.now is some(duty) and duty.starts <= now { return "That start time has passed." }
   if change.now is not none and db.people.get(officer_id)?.is_rostered != true {
     return "Only a serving officer can be given a duty."

@@ -6,6 +6,7 @@ import server/private_rows { Private }
 import ./access
 import ./account
 import ./draft
+import ./duty { Duty }
 import ./outlook { ShownChange, ShownRest }
 import ./proposal { Part, Quote }
 import ./state { Bulletin, Reason, Revision, State }
@@ -52,7 +53,8 @@ export mutation publish(
 ) {
   access.permit(tx.role, :publish)
   parts = as_quoted(db, user, seen, tx.now)
-  for part in parts { check_publishable(db, part, tx.now) }
+  for part in parts { check_rest(db, part, tx.now) }
+  move_to_roster(edit db, tx, parts)
 
   var bulletins = List<(Text, Int)>()
   for part in parts { bulletins.push(tell(edit db, tx, part, reason)) }
@@ -82,37 +84,44 @@ fn as_quoted(db: State, user: User, seen: Seen<Quote>, now: Moment) -> List<Part
   parts
 }
 
-fn check_publishable(db: State, part: Part, now: Moment) {
+fn check_rest(db: State, part: Part, now: Moment) {
   officer = reviewed(db, part, now)
   if not officer.short_rests.is_empty() {
     fail calls.invalid("{officer.name} would get less than {db.policy.rest_hours} hours of rest.")
   }
+}
 
-  if officer.lines.filter_map(line => line.obstacle).first() is some(reason) {
-    fail calls.invalid("A change for {officer.name} can't be published. {reason}")
+fn move_to_roster(edit db: State, tx: Tx, parts: [Part]) {
+  changes = parts.flat_map(part => part.changes.map(priced => (part.officer_id, priced.change)))
+  for (id, change) in changes {
+    invariant every key: (Text, Date) {
+      db.duties.row(key) == (old db).duties.row(key)
+        or (key.0 != tx.user_id
+          and is_to_come((old db).duties.row(key), tx.now)
+          and is_to_come(db.duties.row(key), tx.now))
+    }
+
+    access.permit_for(tx, :publish, id)
+    if draft.obstacle(db, id, change, tx.now) is some(reason) {
+      fail calls.invalid("A change for {account.name_of(db, id)} can't be published. {reason}")
+    }
+
+    key = (id, change.day)
+    db.draft.remove(key)
+    if change.now is some(duty) { db.duties.put(key, duty) } else { db.duties.remove(key) }
   }
 }
 
-// Moves an officer's changes from the draft to the roster, and returns their bulletin's key.
+spec fn is_to_come(day: Duty?, now: Moment) -> Bool {
+  if day is some(duty) { duty.starts > now }
+}
+
+// Returns the key of the officer's new bulletin.
 fn tell(edit db: State, tx: Tx, part: Part, reason: Reason) -> (Text, Int) {
   id = part.officer_id
   access.permit_for(tx, :publish, id)
-  for priced in part.changes {
-    day_key = (id, priced.change.day)
-    db.draft.remove(day_key)
-    if priced.change.now is some(duty) {
-      db.duties.put(day_key, duty)
-    } else {
-      db.duties.remove(day_key)
-    }
-  }
-
   key = (id, db.bulletins.count_under(id) + 1)
-  db.bulletins.insert(key, Private(id, Bulletin {
-    published_at: tx.now,
-    reason,
-    changes: part.changes,
-  }))
-
+  bulletin = Bulletin { published_at: tx.now, reason, changes: part.changes }
+  db.bulletins.insert(key, Private(id, bulletin))
   key
 }

@@ -8,6 +8,7 @@ import server/store
 import ../share/scale { Band, Scale }
 import ./duty { Duty, PricedChange }
 import ./roles { Role }
+import ./rules
 
 // A form shows the message that follows each `where`.
 pub type UserName = Text
@@ -88,23 +89,60 @@ pub State is saved_state.Stored {
   staff_role = Role.supervisor.rank()  // The lowest rank for an export that takes `Staff`.
 
   // This runs after every change, whichever mutation or job made it. If a rule is broken, nothing
-  // is saved.
+  // is saved. Each that's followed by `proved require` is also proved for every mutation.
   fn rules(before: State, after: State, edit tx: saved_state.Tx) {
-    State { policy, people, duties: _, draft, bulletins: _, revisions: _ } = after
+    State { policy, people, duties, draft, bulletins, revisions } = after
+    is_supervisor = tx.role >= Role.supervisor.rank()
+
+    // ## Who may change what
 
     only_own_row = people.all_changes(before.people, (id, _, _) => id == tx.user_id)
-    tx.guard_rule(
-      "only a supervisor adds or changes someone else",
-      only_own_row or tx.role >= Role.supervisor.rank(),
+    tx.guard_rule("only a supervisor adds or changes someone else", only_own_row or is_supervisor)
+
+    by_admin = policy == before.policy or tx.role >= Role.admin.rank()
+    kept_by_admin = tx.keeps_rule("only an admin changes the policy", by_admin)
+    proved require kept_by_admin
+
+    by_planner = draft.all_changes(before.draft, (_, _, _) => tx.role >= Role.planner.rank())
+    kept_by_planner = tx.keeps_rule("only a planner edits the draft", by_planner)
+    proved require kept_by_planner
+
+    by_supervisor = duties.all_changes(
+      before.duties,
+      (key, _, _) => is_supervisor and key.0 != tx.user_id,
     )
+      and bulletins.all_changes(
+        before.bulletins,
+        (key, _, _) => is_supervisor and key.0 != tx.user_id,
+      )
+      and revisions.all_changes(before.revisions, (_, _, _) => is_supervisor)
+    kept_by_supervisor =
+      tx.keeps_rule("only a supervisor publishes, and not for themselves", by_supervisor)
+    proved require kept_by_supervisor
+
+    // ## The roster
+
+    stays_earned = bulletins.all_old_rows(before.bulletins, _ => false)
+      and revisions.all_old_rows(before.revisions, _ => false)
+    kept_stays_earned = tx.keeps_rule("what's been earned is never changed or erased", stays_earned)
+    proved require kept_stays_earned
+
+    spares_the_past = duties.all_old_rows(before.duties, duty => duty.starts > tx.now)
+      and duties.all_new_values(before.duties, duty => duty.starts, starts => starts > tx.now)
+    kept_the_past = tx.keeps_rule("a duty that has started is never changed", spares_the_past)
+    proved require kept_the_past
 
     tx.guard_rule(
-      "only an admin changes the policy",
-      policy == before.policy or tx.role >= Role.admin.rank(),
+      "no published roster breaks the minimum rest",
+      rules.keeps_rest(before, after, tx.now),
     )
-
-    is_planner = tx.role >= Role.planner.rank()
-    only_planners = draft.all_changes(before.draft, (_, _, _) => is_planner)
-    tx.guard_rule("only a planner edits the draft", only_planners)
+    tx.guard_rule(
+      "every published change is told to its officer",
+      rules.tells_each_change(before, after),
+    )
+    tx.guard_rule(
+      "time off is only earned by a published change, at the notice that it really gives",
+      rules.prices_each_change(before, after, tx.now),
+    )
   }
 }

@@ -1,10 +1,12 @@
 // These tests break each rule in `State.rules` on purpose. The mutations never do, so nothing else
 // would notice if a rule were weakened or removed.
-import ./duty { duty, march }
+import ./duty { Change, duty, march, o_clock }
+
+fn the_time() -> Moment { march(2).at(o_clock(12)) }
 
 // Returns the name of the rule that this edit breaks, if Sam makes it in this role.
 fn broken_by(role: Role, before: State, make_edit: fn(edit State)) -> Text? {
-  var after = copy before, tx = saved_state.fake_tx("sam", Moment.epoch(), role.rank())
+  var after = copy before, tx = saved_state.fake_tx("sam", the_time(), role.rank())
   make_edit(edit after)
   saved_state.run_rules(before, after, edit tx)
   tx.broken_rule.map(rule => Text(rule.text()))
@@ -28,4 +30,86 @@ test "only a planner edits the draft" {
   expect broken_by(:planner, State {}, db => db.draft.put(("ann", march(3)), entry)) is none
   expect broken_by(:officer, State {}, db => db.draft.put(("sam", march(3)), entry))
     == "only a planner edits the draft"
+}
+
+// Publishes one change as the server would, or as if that were done at another time.
+fn publish(edit db: State, id: Str, day: Int, now: Duty?, at: Moment = the_time()) {
+  change = Change { day: march(day), was: db.duties.get((id, march(day))), now }
+  priced = PricedChange { change, price: change.price(db.policy.scale, at) }
+  bulletin = Bulletin { published_at: at, reason: "", changes: [priced] }
+  db.bulletins.insert((id, db.bulletins.count_under(id) + 1), Private(id, bulletin))
+  if now is some(duty) {
+    db.duties.put((id, duty.day), duty)
+  } else {
+    db.duties.remove((id, march(day)))
+  }
+}
+
+// Ann is on duty now, and has a late on the 4th and an early on the 6th.
+fn roster() -> State {
+  var db = State {}
+  for it in [duty(2, 6, 14), duty(4, 14, 22), duty(6, 6, 14)] {
+    publish(edit db, "ann", it.day.day, it)
+  }
+
+  db
+}
+
+fn broken(make_edit: fn(edit State)) -> Text? { broken_by(:admin, roster(), make_edit) }
+
+test "only a supervisor publishes, and not for themselves" {
+  rule = "only a supervisor publishes, and not for themselves"
+  expect broken_by(:supervisor, roster(), db => publish(edit db, "ann", 4, none)) is none
+  expect broken_by(:planner, roster(), db => publish(edit db, "ann", 4, none)) == rule
+  expect broken(db => publish(edit db, "sam", 4, duty(4, 6, 14))) == rule
+}
+
+test "what's been earned is never changed or erased" {
+  rule = "what's been earned is never changed or erased"
+  emptied = Private("ann", Bulletin { published_at: the_time(), reason: "", changes: [] })
+  expect broken(db => db.bulletins.remove(("ann", 2))) == rule
+  expect broken(db => db.bulletins.put(("ann", 2), emptied)) == rule
+}
+
+test "a duty that has started is never changed" {
+  rule = "a duty that has started is never changed"
+  expect broken(db => publish(edit db, "ann", 2, each(none, some(duty(2, 14, 22))))) == rule
+  expect broken(db => publish(edit db, "bo", 2, duty(2, 12, 20))) == rule
+}
+
+test "no published roster breaks the minimum rest" {
+  rule = "no published roster breaks the minimum rest"
+  expect broken(db => publish(edit db, "ann", 5, duty(5, 9, 19))) is none
+  expect broken(db => publish(edit db, "ann", 5, duty(5, 8, 19))) == rule
+  expect broken(db => publish(edit db, "ann", 5, duty(5, 9, 20))) == rule
+  expect broken(db => publish(edit db, each("al", "bo"), 5, duty(5, 1, 23))) is none
+
+  var tight = roster()
+  publish(edit tight, "ann", 5, duty(5, 9, 17))
+  expect broken_by(:admin, tight, db => db.policy.rest_hours = 12) == rule
+}
+
+test "every published change is told to its officer" {
+  rule = "every published change is told to its officer"
+  expect broken(db => db.duties.remove(("ann", march(4)))) == rule
+  expect broken(db => {
+    publish(edit db, "ann", 6, none)
+    db.duties.remove(("ann", march(4)))
+  }) == rule
+}
+
+test "time off is only earned by a published change, at the notice that it really gives" {
+  rule = "time off is only earned by a published change, at the notice that it really gives"
+  expect broken(db => publish(edit db, "ann", 4, none, at: the_time() - 240h)) == rule
+  expect broken(db => {
+    publish(edit db, "ann", 4, none)
+    db.duties.put(("ann", march(4)), duty(4, 14, 22))
+  }) == rule
+
+  expect broken(db => {
+    scale = copy db.policy.scale
+    db.policy.scale = [Band { under_hours: 1, percent: 1 }]
+    publish(edit db, "ann", 4, none)
+    db.policy.scale = scale
+  }) == rule
 }

@@ -32,6 +32,7 @@ pub view DayEditor(row: Row, at: Size, rows: List<Row>, on.close) {
   }
 
   fn swap_with(other: Slot) {
+    // allow(unchecked-edit): the menu shows the colleague's duty as it is when it's picked.
     await Server.planning.swap(@decision.seen, Seen.of(other))
     await on.close()
   }

@@ -1,0 +1,61 @@
+// The longer tests in `State.rules`. Each compares the data before a change with the data after it,
+// and doesn't rely on the code that made the change.
+import time { Date }
+import server/private_rows { Private }
+import ./duty { Change, Duty }
+import ./state { State }
+
+// A new duty has to be clear of the one before it and the one after. A new minimum has to suit
+// every duty that hasn't started.
+pub fn keeps_rest(before: State, after: State, now: Moment) -> Bool {
+  if after.policy.rest_hours != before.policy.rest_hours {
+    for row in after.duties.all() {
+      if row.value().starts > now and not is_rested(after, row.key(), row.value()) { return false }
+    }
+  }
+
+  after.duties.all_changes(before.duties, (key, _, changed) => {
+    is_rested(after, key, changed else return true)
+  })
+}
+
+fn is_rested(db: State, key: (Text, Date), duty: Duty) -> Bool {
+  minimum = db.policy.minimum_rest()
+  previous = db.duties.all().under(key.0).before(key).reversed().limit(1).values()
+  next = db.duties.all().under(key.0).after(key).limit(1).values()
+  previous.all(other => other.ends + minimum <= duty.starts)
+    and next.all(other => duty.ends + minimum <= other.starts)
+}
+
+pub fn tells_each_change(before: State, after: State) -> Bool {
+  after.duties.all_changes(before.duties, (key, was, now) => {
+    (officer_id, day) = key
+    stored = after.bulletins.get(next_key(before, officer_id)) else return false
+    opened(stored).changes.count(priced => priced.change == Change { day, was, now }) == 1
+  })
+}
+
+pub fn prices_each_change(before: State, after: State, now: Moment) -> Bool {
+  after.bulletins.all_changes(before.bulletins, (key, _, added) => {
+    stored = added else return true
+    (officer_id, bulletin) = (key.0, opened(stored))
+    key == next_key(before, officer_id)
+      and stored.owner == officer_id
+      and bulletin.published_at == now
+      and bulletin.changes.all(priced => {
+        priced.change.was == before.duties.get((officer_id, priced.change.day))
+          and priced.change.now == after.duties.get((officer_id, priced.change.day))
+          and priced.price == priced.change.price(before.policy.scale, now)
+      })
+  })
+}
+
+fn next_key(before: State, officer_id: Str) -> (Text, Int) {
+  (officer_id, before.bulletins.count_under(officer_id) + 1)
+}
+
+fn opened<T>(stored: Private<T>) -> read T {
+  from stored
+
+  stored.read(private_rows.read_as(stored.owner)) else panic("an owner can read their row")
+}
