@@ -22,3 +22,4 @@
 .morning, .daytime, .evening, .night { --shift-fill: color-mix(in oklab, var(--shift) 15%, var(--background)) }
 :root { --changed: light-dark(#a85a00, #f5b04c); --changed-fill: light-dark(#fff3dc, #3b2a0e) }
 .hours { font-variant-numeric: tabular-nums; white-space: nowrap }
+.earned { color: var(--changed); font-weight: 600; white-space: nowrap }

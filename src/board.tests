@@ -23,7 +23,7 @@ test "a planner sees what a duty would cost and that it leaves too little rest, 
     tab.type("Post", "Custody")
     expect tab.texts(css(".preview :is(strong, small, p)")) == [
       "Costs 3 h 15 min if published now",
-      "44 h 59 min of notice: 50% of 6 h 30 min",
+      "44 h 59 min of notice · 50% of 6 h 30 min",
       "Only 8 h of rest between Tue 2 Mar 14:00–22:00 and Wed 3 Mar 06:00–12:30.",
     ]
 

@@ -22,7 +22,7 @@ pub fn shown(change: Change, price: Price) -> ShownChange {
     day: change.day,
     was: change.was?.shift,
     now: change.now?.shift,
-    notice: price.notice / 1m,
+    notice: max(0, price.notice / 1m),
     disturbed: price.disturbed / 1m,
     percent: price.percent,
     minutes: price.minutes,

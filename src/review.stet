@@ -5,29 +5,50 @@ import server/backend { Now, Tx, User }
 import server/private_rows { Private }
 import ./access
 import ./account
+import ./calendar
 import ./draft
 import ./duty { Duty }
 import ./outlook { ShownChange, ShownRest }
 import ./proposal { Part, Quote }
-import ./state { Bulletin, Reason, Revision, State }
+import ./state { Bulletin, Revision, State }
+
+pub type Reason = state.Reason
 
 pub data Line { change: ShownChange, obstacle: Text? }
 
 pub data OfficerReview { key id: Text, name: Text, lines: List<Line>, short_rests: List<ShownRest> }
 
-pub fn OfficerReview.problems(self) -> Int {
+fn OfficerReview.problems(self) -> Int {
   @short_rests.size + @lines.count(line => line.obstacle is not none)
 }
 
+// The draft will cost `minutes` if it isn't published by `deadline`.
+pub data Rise { deadline: Text, minutes: Int }
+
 // `left_over` counts the changes after the quote's last day, which would stay in the draft.
-pub data Review { quote: Quote, officers: List<OfficerReview>, problems: Int, left_over: Int }
+pub data Review {
+  quote: Quote,
+  officers: List<OfficerReview>,
+  problems: Int,
+  left_over: Int,
+  rise: Rise?,
+}
+
+// How many days the draft changes, for the navigation bar.
+export query size(user: User, db: State) -> Int {
+  access.permit(user.role, :plan)
+  db.draft.size()
+}
 
 export query current(user: User, db: State, now: Now, through: Date?) -> Review {
   parts = proposal.parts(db, user, through, now)
   quote = proposal.quote(parts, through)
   officers = parts.map(part => reviewed(db, part, now)).sorted_by(officer => officer.name)
   problems = officers.sum(officer => officer.problems())
-  Review { quote, officers, problems, left_over: db.draft.size() - quote.changes }
+  local = calendar.zone_named(db.policy.zone)
+  rise = proposal.next_rise(parts, db.policy.scale, now)
+    .map(((deadline, minutes)) => Rise { deadline: calendar.stamp(local, deadline), minutes })
+  Review { quote, officers, problems, left_over: db.draft.size() - quote.changes, rise }
 }
 
 fn reviewed(db: State, part: Part, now: Moment) -> OfficerReview {

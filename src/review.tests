@@ -1,5 +1,6 @@
 import tasks
-import server/scenarios { TestClient, kill, start, wait }
+import test_tabs { css }
+import server/scenarios { TestClient, becomes_true, kill, start, wait }
 import ./account { signed_in }
 import ./duty { hours, march }
 import ./main { play }
@@ -149,5 +150,65 @@ test "the minimum rest can't be raised past a published duty, until that has sta
     edit_policy(admin, terms => terms.rest_hours = 12)
     plan(admin, ann, 3, hours(9, 17))
     expect publish_draft(admin) == 480
+  })
+}
+
+// ## Through the page
+
+test "a supervisor reads the price, mends a short rest and publishes" with test_tabs {
+  play(() => {
+    ((sam, ann), bo) = (small_unit(), invited("Bo").1)
+    plan(sam, ann, 3, hours(6, 14))
+    _ = publish_draft(sam)
+    plan(sam, ann, 3, hours(6, 16, "Match day"))
+    plan(sam, bo, 5, hours(22, 6))
+    plan(sam, bo, 6, hours(14, 22))
+
+    tab = sam.open_tab("/draft")
+    expect tab.texts(css(".stats dd"))
+      == ["5 h", "Rises to 6 h after Tue 2 Mar 2027, 06:00", "3", "2"]
+    expect tab.texts(css(".problems li"))
+      == ["Bo: Only 8 h of rest between Fri 5 Mar 22:00–06:00 and Sat 6 Mar 14:00–22:00."]
+    expect tab.is_disabled("Publish")
+
+    tab.click("Undo Bo, Sat 6 Mar")
+    expect tab.texts(css(".shift-chip"))
+      == ["06:00–14:00", "06:00–16:00, Match day", "Off", "22:00–06:00"]
+    expect tab.texts(css(".earned, .working")) == ["1 h", "50% of 2 h", "2 h", "25% of 8 h"]
+    expect tab.has_text(css("tbody"), "44 h 59 min") and tab.has_text(css("tbody"), "4 days 12 h")
+    tab.click("Publish")
+    expect tab.is_visible("Publish 2 changes, at a cost of 3 h?")
+    tab.click("Publish now")
+    expect tab.is_visible("The roster has been published.")
+    expect cell_of(sam, bo, 5).slot.published == hours(22, 6)
+  })
+}
+
+test "an edit that arrives while a supervisor is deciding stops their press" with test_tabs {
+  play(() => {
+    (sam, ann) = small_unit()
+    plan(sam, ann, 3, hours(6, 14))
+    tab = sam.open_tab("/draft")
+    tab.click("Publish")
+    plan(signed_in("admin"), ann, 4, hours(6, 14))
+    expect becomes_true(5s, () => tab.count(css("tbody tr")) == 2)
+    tab.click("Publish now")
+    expect tab.has_text(css("main"), "has changed since")
+    expect quote_of(sam).changes == 2
+  })
+}
+
+test "a planner discards the draft up to a day, and isn't offered Publish" with test_tabs {
+  play(() => {
+    (pat, ann) = (invited("Pat", :planner).0, invited("Ann").1)
+    for day in [3, 4, 20] { plan(pat, ann, day, hours(6, 14)) }
+    tab = pat.open_tab("/draft")
+    expect tab.texts(css("nav .badge")) == ["3"] and not tab.is_visible("Publish")
+    tab.type("Only up to", "2027-03-04")
+    expect tab.is_visible("1 more will stay in the draft")
+    tab.click("Discard")
+    tab.click("Discard them")
+    expect tab.is_visible("Every change in the draft is after that day.")
+    expect quote_of(pat).changes == 1
   })
 }

@@ -9,6 +9,7 @@ import ./home_screen
 import ./people_screen
 import ./policy_screen
 import ./reset_screens
+import ./review_screen
 import ./sign_in { SignInForm }
 
 const config = site.Config {}

@@ -43,6 +43,9 @@ view BoardScreen(week: Date? = none) at "/roster" in Shell {
       >
         <Icon name={icons.chevron_right}/>
       </a>
+      if @changes > 0 {
+        <a class="button primary" href="/draft">"Review the draft"</a>
+      }
     </div>
   </header>
   <Grid week={@board}/>

@@ -112,7 +112,7 @@ view Preview(slot: Slot, shift: Shift?) {
       <div class="alert price" class.warning={priced.change.minutes > 0}>
         <div>
           <strong>"Costs {words.minutes(priced.change.minutes)} if published now"</strong>
-          <small>{shifts.working(priced.change)}</small>
+          <small>{shifts.notice_and_working(priced.change)}</small>
         </div>
       </div>
       for rest in priced.short_rests key rest.later_day {

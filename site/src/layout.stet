@@ -5,6 +5,7 @@ import router
 import widgets/dialog
 import widgets/toasts
 import ../../src/account
+import ../../src/review
 import ./sign_in { SignInAgain }
 
 // Goes around every screen.
@@ -34,6 +35,7 @@ pub view Shell(children: view()) in Layout {
       <nav>
         if @me.may.has(:plan) {
           <NavLink section="roster"><Icon name={icons.calendar_range}/>"Roster"</NavLink>
+          <NavLink section="draft"><Icon name={icons.file_pen_line}/>"Draft"<DraftSize/></NavLink>
         }
         if @me.may.has(:manage_people) {
           <NavLink section="people"><Icon name={icons.users}/>"People"</NavLink>
@@ -52,6 +54,12 @@ pub view Shell(children: view()) in Layout {
   </div>
   <dialog.ConfirmDialog/>
   <toasts.ToastList/>
+}
+
+view DraftSize() {
+  live size = Server.review.size()
+
+  if @size is some(count) and count > 0 { <span class="badge warning">"{count}"</span> }
 }
 
 view NavLink(section: Str, children: view()) {

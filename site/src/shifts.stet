@@ -1,4 +1,5 @@
 // How shifts, prices and short rests read, on every screen.
+import icons { Icon }
 import ../../share/shift { Shift }
 import ../../share/words
 import ../../src/outlook { ShownChange, ShownRest }
@@ -19,12 +20,28 @@ pub fn describe(planned: Shift?) -> Text {
   if shift.post.is_blank() { words.hours(shift) } else { "{words.hours(shift)}, {shift.post}" }
 }
 
+view Chip(shift: Shift?, ...span) {
+  <span class="shift-chip {tone(shift)}" ...>{describe(shift)}</span>
+}
+
+// What an officer had been told about a day, and what takes its place.
+pub view BeforeAndAfter(change: ShownChange) {
+  <span class="before-and-after">
+    <Chip shift={change.was} class="was"/>
+    <span role="img" aria-label="becomes"><Icon name={icons.arrow_right}/></span>
+    <Chip shift={change.now}/>
+  </span>
+}
+
 // The sum behind a price.
 pub fn working(change: ShownChange) -> Text {
-  notice = "{words.length(1m * change.notice)} of notice"
-  if change.disturbed == 0 { return "{notice}: same hours" }
-  if change.percent == 0 { return "{notice}: enough warning" }
-  "{notice}: {change.percent}% of {words.minutes(change.disturbed)}"
+  if change.disturbed == 0 { return "Same hours" }
+  if change.percent == 0 { return "Enough notice" }
+  "{change.percent}% of {words.minutes(change.disturbed)}"
+}
+
+pub fn notice_and_working(change: ShownChange) -> Text {
+  "{words.length(1m * change.notice)} of notice · {working(change)}"
 }
 
 pub fn rest_warning(rest: ShownRest) -> Text {
