@@ -43,3 +43,19 @@ pub fn draft_entry(user: User, stored: Private<DraftEntry>) -> DraftEntry {
   permit(user.role, :plan)
   stored.read(private_rows.read_as(state.planners)) else panic("the planners own the draft")
 }
+
+// This is the only way to look inside a row of someone's compensation.
+pub fn compensation<T>(user: User, stored: Private<T>) -> read T {
+  from stored
+
+  claim if succeeds { stored.owner == user.id or user.role >= Role.planner.rank() }
+
+  permit_to_see(user, stored.owner)
+  stored.read(private_rows.read_as(stored.owner)) else panic("an owner can read their row")
+}
+
+pub fn permit_to_see(user: User, officer_id: Str) {
+  if officer_id != user.id and not may(user.role, :plan) {
+    fail calls.not_found("You can only see your own time off.")
+  }
+}

@@ -27,7 +27,7 @@ pub data Week { monday: Date, today: Date, rest_hours: Int, rows: List<Row> }
 // where they still have a duty.
 export query week(user: User, db: State, now: Now, day: Date?) -> Week {
   access.permit(user.role, :plan)
-  today = calendar.zone_named(db.policy.zone).to_local(now).date
+  today = calendar.today(db.policy.zone, now)
   monday = (day else today).monday()
   days = calendar.week_of(monday)
   var rows = List<Row>()

@@ -16,6 +16,8 @@ pub fn days_after(day: Date, count: Int) -> Date { day.plus_days(count) else day
 
 pub fn week_of(day: Date) -> List<Date> { day.monday().through(days_after(day.monday(), 6)) }
 
+pub fn today(zone_name: Str, now: Moment) -> Date { zone_named(zone_name).to_local(now).date }
+
 pub fn stamp(local: Zone, moment: Moment) -> Text { local.format("%a %-d %b %Y, %H:%M", moment) }
 
 pub fn place(local: Zone, day: Date, shift: Shift) -> Duty {

@@ -18,7 +18,11 @@ import ./routes
 import ./state { database }
 
 // Only these can look inside a private row, whatever queries are added later.
-claim never uses private_rows.read_as except [access.draft_entry, state.State.rules]
+claim never uses private_rows.read_as except [
+  access.draft_entry,
+  access.compensation,
+  state.State.rules,
+]
 
 fn main() {
   system.private_file_modes()  // so that this machine's other users can't read what it saves

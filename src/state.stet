@@ -67,6 +67,7 @@ pub type State {
   // Each officer's bulletins are numbered from 1, so that a number says nothing of anyone else's.
   pub bulletins: store.Table<(Text, Int), Private<Bulletin>> = store.Table(),
   pub revisions: store.Table<Int, Revision> = store.Table(),  // numbered from 1
+  pub seen: store.Table<Text, Int> = store.Table(),  // the last bulletin that each officer has seen
 }
 
 pub State is store.Tables
@@ -91,7 +92,7 @@ pub State is saved_state.Stored {
   // This runs after every change, whichever mutation or job made it. If a rule is broken, nothing
   // is saved. Each that's followed by `proved require` is also proved for every mutation.
   fn rules(before: State, after: State, edit tx: saved_state.Tx) {
-    State { policy, people, duties, draft, bulletins, revisions } = after
+    State { policy, people, duties, draft, bulletins, revisions, seen } = after
     is_supervisor = tx.role >= Role.supervisor.rank()
 
     // ## Who may change what
@@ -119,6 +120,11 @@ pub State is saved_state.Stored {
     kept_by_supervisor =
       tx.keeps_rule("only a supervisor publishes, and not for themselves", by_supervisor)
     proved require kept_by_supervisor
+
+    by_its_officer = seen.all_changes(before.seen, (id, _, _) => id == tx.user_id)
+    kept_by_its_officer =
+      tx.keeps_rule("only its officer says that a change has been seen", by_its_officer)
+    proved require kept_by_its_officer
 
     // ## The roster
 

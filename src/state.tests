@@ -113,3 +113,8 @@ test "time off is only earned by a published change, at the notice that it reall
     db.policy.scale = scale
   }) == rule
 }
+
+test "only its officer says that a change has been seen" {
+  expect broken(db => db.seen.put("sam", 1)) is none
+  expect broken(db => db.seen.put("ann", 1)) == "only its officer says that a change has been seen"
+}

@@ -5,6 +5,7 @@ import site
 import ./layout { Plain }
 import ./account_screen
 import ./board_screen
+import ./duties_screen
 import ./home_screen
 import ./people_screen
 import ./policy_screen

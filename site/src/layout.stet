@@ -36,6 +36,8 @@ pub view Shell(children: view()) in Layout {
         if @me.may.has(:plan) {
           <NavLink section="roster"><Icon name={icons.calendar_range}/>"Roster"</NavLink>
           <NavLink section="draft"><Icon name={icons.file_pen_line}/>"Draft"<DraftSize/></NavLink>
+        } else {
+          <NavLink section="duties"><Icon name={icons.calendar_days}/>"My duties"</NavLink>
         }
         if @me.may.has(:manage_people) {
           <NavLink section="people"><Icon name={icons.users}/>"People"</NavLink>

@@ -1,0 +1,96 @@
+// An officer's next duty, what has changed, and their next four weeks.
+import icons { Icon }
+import time { Date }
+import ../../share/words
+import ../../src/bulletins { ShownBulletin }
+import ../../src/my_duties { Day, NextDuty }
+import ./bulletin_card { BulletinCard }
+import ./layout { Shell }
+import ./shifts
+
+view DutiesScreen(from: Date? = none) at "/duties" in Shell {
+  live schedule = await Server.my_duties.schedule(from)
+  live unseen = await Server.my_duties.unseen()
+  live first = @schedule.days.first()?.date else @schedule.today
+  live last = @schedule.days.last()?.date else @schedule.today
+  live changed_days = @unseen.flat_map(bulletin => bulletin.changes.map(change => change.day))
+
+  <title>"My duties"</title>
+  <h1>"My duties"</h1>
+  <dl class="stats"><Next next={@schedule.next}/></dl>
+  if not @unseen.is_empty() { <News unseen={@unseen}/> }
+  <section>
+    <header>
+      <h2>{words.period(@first, @last)}</h2>
+      <div class="row">
+        <a
+          class="button icon"
+          href="/duties?from={@first.plus_days(-28) else @first}"
+          aria-label="Earlier"
+        >
+          <Icon name={icons.chevron_left}/>
+        </a>
+        <a class="button" href="/duties">"Today"</a>
+        <a
+          class="button icon"
+          href="/duties?from={@first.plus_days(28) else @first}"
+          aria-label="Later"
+        >
+          <Icon name={icons.chevron_right}/>
+        </a>
+      </div>
+    </header>
+    <ol class="calendar">
+      for day in @schedule.days {
+        <DayTile day={day} today={@schedule.today} is_changed={@changed_days.has(day.date)}/>
+      }
+    </ol>
+  </section>
+}
+
+view Next(next: NextDuty?) {
+  <div class="next">
+    if next is some(duty) {
+      <dt>
+        if duty.has_started { "On duty now" } else { "Next duty" }
+      </dt>
+      <dd>{words.day(duty.date)}</dd>
+      <dd>{shifts.describe(duty.shift)}</dd>
+    } else {
+      <dt>"Next duty"</dt>
+      <dd>"None published"</dd>
+    }
+  </div>
+}
+
+view News(unseen: List<ShownBulletin>) {
+  <section>
+    <header>
+      <h2>"Your roster has changed"</h2>
+      if unseen.first() is some(newest) {
+        <button class="primary" on.click={await Server.my_duties.mark_seen(newest.number)}>
+          <Icon name={icons.check}/>
+          "I've seen this"
+        </button>
+      }
+    </header>
+    for bulletin in unseen { <BulletinCard bulletin={bulletin}/> }
+  </section>
+}
+
+view DayTile(day: Day, today: Date, is_changed: Bool) {
+  <li
+    class={shifts.tone(day.shift)}
+    class.past={day.date < today}
+    aria-current={if day.date == today { "date" }}
+  >
+    <time datetime="{day.date}">{words.day(day.date)}</time>
+    if day.shift is some(shift) {
+      <strong class="hours">{words.hours(shift)}</strong>
+      if not shift.post.is_blank() { <small>{shift.post}</small> }
+    } else {
+      <span class="muted">"Off"</span>
+    }
+    if is_changed { <span class="badge warning">"Changed"</span> }
+  </li>
+}

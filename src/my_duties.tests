@@ -1,0 +1,84 @@
+import test_tabs { css }
+import server/scenarios { becomes_true, wait }
+import ./account { signed_in }
+import ./duty { hours }
+import ./main { play }
+import ./people { invited }
+import ./planning { plan }
+import ./review { publish_draft }
+
+with scenarios
+
+test "an officer sees nothing until publication, and then just their own changes" with test_tabs {
+  play(() => {
+    (admin, (ann, id), bo) = (signed_in("admin"), invited("Ann"), invited("Bo").1)
+    plan(admin, id, 3, hours(6, 14, "Custody"))
+    plan(admin, id, 28, hours(22, 6))
+    plan(admin, bo, 2, hours(14, 22))
+    tab = ann.open_tab("/")
+    expect tab.address() == "/duties" and tab.is_visible("None published")
+    expect tab.count(css(".calendar strong")) == 0
+
+    _ = publish_draft(admin, "March roster")
+    expect becomes_true(5s, () => tab.is_visible("Your roster has changed"))
+    expect tab.texts(css(".next > *")) == ["Next duty", "Wed 3 Mar", "06:00–14:00, Custody"]
+    expect tab.texts(css(".bulletin :is(h3, small, .badge, .price)")) == [
+      "March roster",
+      "Published Mon 1 Mar 2027, 09:00",
+      "Earned 4 h",
+      "44 h 59 min of notice · 50% of 8 h",
+      "4 h",
+      "27 days 12 h of notice · Enough notice",
+      "0 min",
+    ]
+    expect tab.texts(css(".calendar li:not(.off) > *"))
+      == ["Wed 3 Mar", "06:00–14:00", "Custody", "Changed", "Sun 28 Mar", "22:00–06:00", "Changed"]
+
+    wait(1s)
+    tab.click("I've seen this")
+    expect tab.count(css(".bulletin, .badge")) == 0
+    tab.click("Later")
+    expect tab.is_visible("29 Mar – 25 Apr 2027")
+  })
+}
+
+test "a long bulletin is folded" with test_tabs {
+  play(() => {
+    (admin, (ann, id)) = (signed_in("admin"), invited("Ann"))
+    for day in 20..26 { plan(admin, id, day, hours(6, 14)) }
+    _ = publish_draft(admin)
+    tab = ann.open_tab("/duties")
+    expect tab.count(css(".bulletin li")) == 4
+    tab.click("Show all 6 changes")
+    expect tab.count(css(".bulletin li")) == 6
+  })
+}
+
+test "a change that comes after the screen was drawn stays unseen" {
+  play(() => {
+    (admin, (ann, id)) = (signed_in("admin"), invited("Ann"))
+    for day in [3, 4] {
+      plan(admin, id, day, hours(6, 14))
+      _ = publish_draft(admin)
+    }
+
+    ann.send(Server.my_duties.mark_seen(1))
+    expect ann.send(Server.my_duties.unseen()).map(it => it.number) == [2]
+    expect ann.send(Server.my_duties.mark_seen(3)) fails e and e.kind is :not_found
+    ann.send(Server.my_duties.mark_seen(2))
+    ann.send(Server.my_duties.mark_seen(1))
+    expect ann.send(Server.my_duties.unseen()).is_empty()
+  })
+}
+
+test "a night's duty is the current one until it ends" {
+  play(() => {
+    (admin, (ann, id)) = (signed_in("admin"), invited("Ann"))
+    plan(admin, id, 1, hours(22, 6))
+    _ = publish_draft(admin)
+    wait(18h)
+    expect ann.send(Server.my_duties.schedule(none)).next?.has_started == true
+    wait(3h)
+    expect ann.send(Server.my_duties.schedule(none)).next is none
+  })
+}
