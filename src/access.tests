@@ -1,9 +1,14 @@
+import calls { Seen }
 import server/access_test { Customer }
 import server/scenarios { anonymous }
 import server/two_worlds
 import ./account { signed_in }
+import ./duty { hours, march }
 import ./main { play }
 import ./people { invited }
+import ./planning { cell_of, plan }
+import ./review { publish_draft, quote_of }
+import ./my_duties
 
 // This fails if a user can see or change what's another's, or use what's only for staff. It finds
 // each export by itself.
@@ -29,27 +34,81 @@ test "only a supervisor can tell what an officer's email address is" with scenar
   })
 }
 
+test "an officer can't tell what's in the draft, even about themselves" with scenarios {
+  set_time_limit(5m)
+  two_worlds.run(play, worlds => {
+    (admin, (ann, id)) = (signed_in("admin"), invited("ann"))
+    plan(admin, id, 3, hours(6, 14))
+    _ = publish_draft(admin)
+    seen = Seen.of(cell_of(admin, id, 3).slot)
+    _ = worlds.secretly(
+      owner: admin,
+      outsiders: [ann, anonymous()],
+      () => admin.post_call(Server.planning.set(seen, hours(14, 22))),
+    )
+
+    // What she's told next mustn't give it away either.
+    plan(admin, id, 2, hours(6, 14))
+    _ = publish_draft(admin, through: march(2))
+  })
+}
+
+test "an officer can't tell that a colleague has been compensated" with scenarios {
+  set_time_limit(5m)
+  two_worlds.run(play, worlds => {
+    (admin, (ann, ann_id), (bo, bo_id)) = (signed_in("admin"), invited("ann"), invited("bo"))
+    plan(admin, ann_id, 3, hours(6, 14))
+    seen = Seen.of(quote_of(admin))
+    _ = worlds.secretly(
+      owner: ann,
+      outsiders: [bo, anonymous()],
+      () => admin.post_call(Server.review.publish(seen, "Cover")),
+    )
+
+    plan(admin, bo_id, 2, hours(6, 14))
+    _ = publish_draft(admin, through: march(2))
+  })
+}
+
 // List what a lower role may use after `except`, so that a route that's added later is refused too.
 const only_for_admins = """
   /_calls/policy/change /_calls/people/* except /_calls/people/list /_calls/people/invite /_calls/people/withdraw
   /_calls/people/set_disabled
   """
 
-// This is called for each of two users, on one server. If the test can't make an export work, it
-// prints a line to add here, and a release waits for that.
+// Everything that an officer may use. A route that's added later has to refuse them.
+const only_for_staff = """
+  /_calls/* except /_calls/account/* /_calls/reset/* /_calls/sign_out /_calls/my_duties/*
+  /_calls/policy/current /_calls/policy/zones /_calls/compensation/account
+  /_calls/compensation/statement /_calls/session
+  """
+
+const only_for_supervisors = "/_calls/people/* /_calls/review/publish /_calls/policy/change"
+
+// This is called for each of two officers, on one server. Each has a duty that's been published
+// and one that's only drafted.
 fn set_up_users(name: Str) -> Customer {
-  (user, signed_out, admin) = (invited(name).0, invited("old-{name}").0, signed_in("admin"))
+  ((officer, id), signed_out, admin) = (invited(name), invited("old-{name}").0, signed_in("admin"))
   expect signed_out.post("/_calls/sign_out", "").status() == 204
-  ((clerk, _), (leaver, leaver_id)) =
-    (invited("clerk-{name}", :supervisor), invited("left-{name}", :supervisor))
+  (planner, _) = invited("planner-{name}", :planner)
+  (supervisor, _) = invited("supervisor-{name}", :supervisor)
+  (leaver, leaver_id) = invited("left-{name}", :supervisor)
+  plan(planner, id, 3, hours(6, 14, "Post {name}"))
+  _ = publish_draft(supervisor, "Reason {name}", through: march(4))
+  officer.send(Server.my_duties.mark_seen(1))
+  plan(planner, id, 4, hours(6, 14, "Second post {name}"))
+  _ = publish_draft(supervisor, "Second reason {name}", through: march(4))
+  plan(planner, id, 5, hours(6, 14, "Draft {name}"))
+
   Customer {
-    people: [user],
-    staff: [copy admin, copy clerk],  // They may see every user's data.
-    staff_only: [
-      "/_calls/people/*", "/_calls/policy/change", "/_calls/planning/*", "/_calls/board/*",
-      "/_calls/review/*",
+    people: [officer],
+    staff: [copy admin, copy supervisor, copy planner],  // They may see every officer's data.
+    staff_only: [only_for_staff],
+    refused: [
+      (signed_out, "/_calls/account/me"),
+      (planner, only_for_supervisors),
+      (supervisor, only_for_admins),
     ],
-    refused: [(signed_out, "/_calls/account/me"), (clerk, only_for_admins)],
     leavers: [(leaver, admin.new_call(Server.people.set_disabled(leaver_id, true)))],
   }
 }

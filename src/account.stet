@@ -9,10 +9,11 @@ pub type UserName = state.UserName
 pub fn name_of(db: State, user_id: Str) -> Text { db.people.get(user_id)?.name else "" }
 
 // The page offers only what's in `may`.
-pub data Me { name: Text, role: Role, may: List<Action> }
+pub data Me { id: Text, name: Text, role: Role, may: List<Action> }
 
 export query me(user: User, db: State) -> Me {
   Me {
+    id: user.id,
     name: name_of(db, user.id),
     role: roles.with_rank(user.role),
     may: Action.all.filter(action => access.may(user.role, action)),

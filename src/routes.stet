@@ -4,6 +4,7 @@ import server/http
 import ./account
 import ./account_mail
 import ./board
+import ./compensation
 import ./my_duties
 import ./people
 import ./planning
@@ -22,6 +23,7 @@ pub fn config() -> http.Config {
 pub fn add(edit router: backend.Router) {
   account.add_routes(edit router)
   board.add_routes(edit router)
+  compensation.add_routes(edit router)
   my_duties.add_routes(edit router)
   people.add_routes(edit router)
   planning.add_routes(edit router)

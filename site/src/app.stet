@@ -7,11 +7,13 @@ import ./account_screen
 import ./board_screen
 import ./duties_screen
 import ./home_screen
+import ./ledger_screen
 import ./people_screen
 import ./policy_screen
 import ./reset_screens
 import ./review_screen
 import ./sign_in { SignInForm }
+import ./statement_screen
 
 const config = site.Config {}
 

@@ -1,11 +1,10 @@
 // What the screens share.
 import avatar { Avatar }
 import icons { Icon }
-import router
 import widgets/dialog
 import widgets/toasts
 import ../../src/account
-import ../../src/review
+import ./navigation { Navigation }
 import ./sign_in { SignInAgain }
 
 // Goes around every screen.
@@ -32,18 +31,7 @@ pub view Shell(children: view()) in Layout {
   <div class="shell">
     <header>
       <a class="brand" href="/"><Icon name={icons.shield_half}/>"Duty Roster"</a>
-      <nav>
-        if @me.may.has(:plan) {
-          <NavLink section="roster"><Icon name={icons.calendar_range}/>"Roster"</NavLink>
-          <NavLink section="draft"><Icon name={icons.file_pen_line}/>"Draft"<DraftSize/></NavLink>
-        } else {
-          <NavLink section="duties"><Icon name={icons.calendar_days}/>"My duties"</NavLink>
-        }
-        if @me.may.has(:manage_people) {
-          <NavLink section="people"><Icon name={icons.users}/>"People"</NavLink>
-        }
-        <NavLink section="rules"><Icon name={icons.scale}/>"Rules"</NavLink>
-      </nav>
+      <Navigation me={@me}/>
       <div class="row">
         <a class="me" href="/account" aria-label="Your account">
           <Avatar name={@me.name}/>
@@ -56,18 +44,6 @@ pub view Shell(children: view()) in Layout {
   </div>
   <dialog.ConfirmDialog/>
   <toasts.ToastList/>
-}
-
-view DraftSize() {
-  live size = Server.review.size()
-
-  if @size is some(count) and count > 0 { <span class="badge warning">"{count}"</span> }
-}
-
-view NavLink(section: Str, children: view()) {
-  <a href="/{section}" aria-current={if router.segments().first() == section { "page" }}>
-    children()
-  </a>
 }
 
 // An input and its label. If what's typed is refused, Stet puts the reason after the label, inside

@@ -1,0 +1,39 @@
+// The links in the top bar, which lead only to screens that this person may open.
+import icons { Icon }
+import router
+import ../../src/account { Me }
+import ../../src/review
+
+pub view Navigation(me: Me) {
+  <nav>
+    if me.may.has(:plan) {
+      <Link section="roster"><Icon name={icons.calendar_range}/>"Roster"</Link>
+      <Link section="draft"><Icon name={icons.file_pen_line}/>"Draft"<DraftSize/></Link>
+      <Link section="time-off"><Icon name={icons.hourglass}/>"Time off"</Link>
+    } else {
+      <Link section="duties"><Icon name={icons.calendar_days}/>"My duties"</Link>
+      <a href="/time-off/{me.id}" aria-current={if is_in("time-off") { "page" }}>
+        <Icon name={icons.hourglass}/>
+        "My time off"
+      </a>
+    }
+    if me.may.has(:manage_people) {
+      <Link section="people"><Icon name={icons.users}/>"People"</Link>
+    }
+    <Link section="rules"><Icon name={icons.scale}/>"Rules"</Link>
+  </nav>
+}
+
+fn is_in(section: Str) -> Bool { router.segments().first() == section }
+
+view Link(section: Str, children: view()) {
+  <a href="/{section}" aria-current={if is_in(section) { "page" }}>
+    children()
+  </a>
+}
+
+view DraftSize() {
+  live size = Server.review.size()
+
+  if @size is some(count) and count > 0 { <span class="badge warning">"{count}"</span> }
+}

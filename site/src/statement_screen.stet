@@ -1,0 +1,35 @@
+// One officer's time off, and each change that earned it.
+import ../../share/words
+import ../../src/account
+import ../../src/compensation
+import ./bulletin_card { BulletinCard }
+import ./layout { Shell }
+
+view StatementScreen(id: Text, from: Int? = none) at "/time-off/{id}" in Shell {
+  live me = await Server.account.me()
+  live totals = await Server.compensation.account(id)
+  live statement = await Server.compensation.statement(id, from)
+  live heading = if id == @me.id { "My time off" } else { @totals.name }
+
+  <title>{@heading}</title>
+  <header>
+    <hgroup>
+      <h1>{@heading}</h1>
+      <p>"Each published change is priced by its notice. " <a href="/rules">"See the scale"</a></p>
+    </hgroup>
+  </header>
+  <dl class="stats">
+    <div><dt>"Earned"</dt><dd>{words.minutes(@totals.earned)}</dd></div>
+  </dl>
+  <section>
+    <h2>"Changes"</h2>
+    if @statement.bulletins.is_empty() { <p class="empty">"No duties have been published yet."</p> }
+    for bulletin in @statement.bulletins { <BulletinCard bulletin={bulletin}/> }
+    <nav class="row" aria-label="Pages">
+      if from is not none { <a href="/time-off/{id}">"Newest changes"</a> }
+      if @statement.older is some(older) {
+        <a class="end" href="/time-off/{id}?from={older}">"Older changes"</a>
+      }
+    </nav>
+  </section>
+}

@@ -1,0 +1,57 @@
+// The time off that each officer has earned. It's always added up from their bulletins, so there's
+// no total that could disagree with them.
+import calls
+import fields
+import server/backend { User }
+import ./access
+import ./bulletins { ShownBulletin }
+import ./state { State }
+
+pub data Account { key id: Text, name: Text, earned: Int, unseen: Int }
+
+pub Account is fields.Fields
+
+// Every officer, and anyone else who has ever had a duty.
+export query ledger(user: User, db: State) -> List<Account> {
+  access.permit(user.role, :plan)
+  var accounts = List<Account>()
+  for id, person in db.people.all().to_map() {
+    if person.is_rostered or db.bulletins.count_under(id) > 0 {
+      accounts.push(account_of(db, user, id))
+    }
+  }
+
+  accounts
+}
+
+export query account(user: User, db: State, officer_id: Text) -> Account {
+  account_of(db, user, officer_id)
+}
+
+fn account_of(db: State, user: User, id: Str) -> Account {
+  access.permit_to_see(user, id)
+  person = db.people.get(id) else fail calls.not_found("There's no such officer.")
+  var earned = 0
+  for row in db.bulletins.all().under(id) {
+    earned += access.compensation(user, row.value()).minutes()
+  }
+
+  unseen = db.bulletins.count_under(id) - bulletins.last_seen(db, id)
+  Account { id, name: person.name, earned, unseen }
+}
+
+const page_size = 10
+
+// `older` is what to pass as `from` for the next page, if there is one.
+pub data Statement { bulletins: List<ShownBulletin>, older: Int? }
+
+// An officer's bulletins, going back from the number `from`, or else from their newest.
+export query statement(user: User, db: State, officer_id: Text, from: Int?) -> Statement {
+  access.permit_to_see(user, officer_id)
+  count = db.bulletins.count_under(officer_id)
+  newest = (from else count).clamp(0, count)
+  Statement {
+    bulletins: bulletins.between(db, user, officer_id, newest - page_size + 1, newest),
+    older: if newest > page_size { newest - page_size } else { none },
+  }
+}
