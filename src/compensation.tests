@@ -58,7 +58,7 @@ test "a publication is paid once, whatever the network does" with test_tabs {
     )
     tab.click("Publish now")
     wait(45s)
-    expect account_for(admin, id).earned == 240 and tab.address() == "/roster"
+    expect account_for(admin, id).earned == 240 and tab.address() == "/published"
   })
 }
 

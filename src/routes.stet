@@ -5,6 +5,7 @@ import ./account
 import ./account_mail
 import ./board
 import ./compensation
+import ./history
 import ./my_duties
 import ./people
 import ./planning
@@ -24,6 +25,7 @@ pub fn add(edit router: backend.Router) {
   account.add_routes(edit router)
   board.add_routes(edit router)
   compensation.add_routes(edit router)
+  history.add_routes(edit router)
   my_duties.add_routes(edit router)
   people.add_routes(edit router)
   planning.add_routes(edit router)

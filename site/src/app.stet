@@ -6,6 +6,7 @@ import ./layout { Plain }
 import ./account_screen
 import ./board_screen
 import ./duties_screen
+import ./history_screens
 import ./home_screen
 import ./ledger_screen
 import ./people_screen

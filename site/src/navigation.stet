@@ -9,6 +9,7 @@ pub view Navigation(me: Me) {
     if me.may.has(:plan) {
       <Link section="roster"><Icon name={icons.calendar_range}/>"Roster"</Link>
       <Link section="draft"><Icon name={icons.file_pen_line}/>"Draft"<DraftSize/></Link>
+      <Link section="published"><Icon name={icons.history}/>"Published"</Link>
       <Link section="time-off"><Icon name={icons.hourglass}/>"Time off"</Link>
     } else {
       <Link section="duties"><Icon name={icons.calendar_days}/>"My duties"</Link>

@@ -109,7 +109,7 @@ view Decision(quote: Quote, may_publish: Bool, is_blocked: Bool) {
     if not await dialog.confirm(question, detail, accept: "Publish now") { return }
     await Server.review.publish(@decision.seen, reason)
     toasts.show("The roster has been published.", kind: :success)
-    router.push("/roster")
+    router.push("/published")
   }
 
   fn discard() {
