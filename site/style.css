@@ -4,6 +4,7 @@
 
 .me { display: flex; align-items: center; gap: .5rem; color: inherit; text-decoration: none }
 .short-form { max-width: 28rem }
+.pair { display: grid; grid-template-columns: 1fr 1fr; gap: 1rem }
 
 .sign-in { width: 100%; max-width: 24rem; margin: 8vh auto 0 }
 .sign-in hgroup { text-align: center }

@@ -9,6 +9,7 @@ import ./people { invited }
 import ./planning { cell_of, plan }
 import ./review { publish_draft, quote_of }
 import ./my_duties
+import ./leave
 
 // This fails if a user can see or change what's another's, or use what's only for staff. It finds
 // each export by itself.
@@ -80,10 +81,13 @@ const only_for_admins = """
 const only_for_staff = """
   /_calls/* except /_calls/account/* /_calls/reset/* /_calls/sign_out /_calls/my_duties/*
   /_calls/policy/current /_calls/policy/zones /_calls/compensation/account
-  /_calls/compensation/statement /_calls/session
+  /_calls/compensation/statement /_calls/leave/list /_calls/session
   """
 
-const only_for_supervisors = "/_calls/people/* /_calls/review/publish /_calls/policy/change"
+const only_for_supervisors = """
+  /_calls/people/* /_calls/review/publish /_calls/policy/change /_calls/leave/record
+  /_calls/leave/strike_out
+  """
 
 // This is called for each of two officers, on one server. Each has a duty that's been published
 // and one that's only drafted.
@@ -95,6 +99,7 @@ fn set_up_users(name: Str) -> Customer {
   (leaver, leaver_id) = invited("left-{name}", :supervisor)
   plan(planner, id, 3, hours(6, 14, "Post {name}"))
   _ = publish_draft(supervisor, "Reason {name}", through: march(4))
+  supervisor.send(Server.leave.record(id, march(9), 1, 0))
   officer.send(Server.my_duties.mark_seen(1))
   plan(planner, id, 4, hours(6, 14, "Second post {name}"))
   _ = publish_draft(supervisor, "Second reason {name}", through: march(4))

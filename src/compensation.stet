@@ -1,13 +1,13 @@
-// The time off that each officer has earned. It's always added up from their bulletins, so there's
-// no total that could disagree with them.
+// The time off that each officer has earned and taken. It's always added up from their own rows, so
+// there's no total that could disagree with them.
 import calls
 import fields
 import server/backend { User }
 import ./access
 import ./bulletins { ShownBulletin }
-import ./state { State }
+import ./state { Leave, State }
 
-pub data Account { key id: Text, name: Text, earned: Int, unseen: Int }
+pub data Account { key id: Text, name: Text, earned: Int, taken: Int, left: Int, unseen: Int }
 
 pub Account is fields.Fields
 
@@ -28,7 +28,7 @@ export query account(user: User, db: State, officer_id: Text) -> Account {
   account_of(db, user, officer_id)
 }
 
-fn account_of(db: State, user: User, id: Str) -> Account {
+pub fn account_of(db: State, user: User, id: Str) -> Account {
   access.permit_to_see(user, id)
   person = db.people.get(id) else fail calls.not_found("There's no such officer.")
   var earned = 0
@@ -36,8 +36,18 @@ fn account_of(db: State, user: User, id: Str) -> Account {
     earned += access.compensation(user, row.value()).minutes()
   }
 
+  taken = leave_of(db, user, id).sum(((_, leave)) => leave.minutes_taken())
   unseen = db.bulletins.count_under(id) - bulletins.last_seen(db, id)
-  Account { id, name: person.name, earned, unseen }
+  Account { id, name: person.name, earned, taken, left: earned - taken, unseen }
+}
+
+// An officer's leave, with the number of each row.
+pub fn leave_of(db: State, user: User, id: Str) -> List<(Int, Leave)> {
+  access.permit_to_see(user, id)
+  db.leave.all()
+    .under(id)
+    .to_list()
+    .map(((key, stored)) => (key.1, copy access.compensation(user, stored)))
 }
 
 const page_size = 10

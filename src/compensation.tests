@@ -1,13 +1,14 @@
 import test_tabs { css }
 import server/scenarios { TestClient, wait }
 import ./account { signed_in }
-import ./duty { hours }
+import ./duty { hours, march }
 import ./main { play }
 import ./people { invited }
 import ./planning { plan }
 import ./policy { edit_policy }
 import ./review { publish_draft }
 import ./my_duties
+import ./leave
 
 with scenarios
 
@@ -71,15 +72,19 @@ test "the ledger has each officer's total, and an officer has only their own" wi
     plan(admin, id, 2, hours(6, 15))
     _ = publish_draft(admin, "Court")
     ann.send(Server.my_duties.mark_seen(2))
+    admin.send(Server.leave.record(id, march(9), 0, 30))
 
     office = admin.open_tab("/time-off")
-    expect office.texts(css(".stats dd")) == ["11 h 15 min"]
-    expect office.texts(css("tbody td"))
-      == ["Ann", "Seen", "9 h", "Bo", "Not seen", "2 h 15 min", "Cy", "Seen", "0 min"]
+    expect office.texts(css(".stats dd")) == ["10 h 45 min", "11 h 15 min", "30 min"]
+    expect office.texts(css("tbody td")).chunks(5).list() == [
+      ["Ann", "Seen", "9 h", "30 min", "8 h 30 min"],
+      ["Bo", "Not seen", "2 h 15 min", "0 min", "2 h 15 min"],
+      ["Cy", "Seen", "0 min", "0 min", "0 min"],
+    ]
 
     tab = ann.open_tab("/")
     tab.click("My time off")
-    expect tab.texts(css(".stats dd")) == ["9 h"]
+    expect tab.texts(css(".stats dd")) == ["8 h 30 min", "9 h", "30 min"]
     expect tab.texts(css(".bulletin :is(h3, .badge)"))
       == ["Court", "Earned 1 h", "Roster published", "Earned 8 h"]
     tab.visit("/time-off/{bo}")

@@ -5,6 +5,7 @@ import server/backend { Now, Tx, User }
 import ../share/shift { Shift }
 import ./bulletins { ShownBulletin }
 import ./calendar
+import ./compensation { Account }
 import ./state { State }
 
 pub data Day { key date: Date, shift: Shift? }
@@ -32,6 +33,10 @@ fn next_duty(db: State, id: Str, today: Date, now: Moment) -> NextDuty? {
   }
 
   none
+}
+
+export query balance(user: User, db: State) -> Account {
+  compensation.account_of(db, user, user.id)
 }
 
 export query unseen(user: User, db: State) -> List<ShownBulletin> {

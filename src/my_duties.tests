@@ -22,6 +22,7 @@ test "an officer sees nothing until publication, and then just their own changes
     _ = publish_draft(admin, "March roster")
     expect becomes_true(5s, () => tab.is_visible("Your roster has changed"))
     expect tab.texts(css(".next > *")) == ["Next duty", "Wed 3 Mar", "06:00–14:00, Custody"]
+    expect tab.texts(css(".balance dd"))[0] == "4 h"
     expect tab.texts(css(".bulletin :is(h3, small, .badge, .price)")) == [
       "March roster",
       "Published Mon 1 Mar 2027, 09:00",

@@ -6,6 +6,7 @@ import ./account_mail
 import ./board
 import ./compensation
 import ./history
+import ./leave
 import ./my_duties
 import ./people
 import ./planning
@@ -26,6 +27,7 @@ pub fn add(edit router: backend.Router) {
   board.add_routes(edit router)
   compensation.add_routes(edit router)
   history.add_routes(edit router)
+  leave.add_routes(edit router)
   my_duties.add_routes(edit router)
   people.add_routes(edit router)
   planning.add_routes(edit router)

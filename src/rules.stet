@@ -50,6 +50,13 @@ pub fn prices_each_change(before: State, after: State, now: Moment) -> Bool {
   })
 }
 
+pub fn covers_leave(before: State, after: State) -> Bool {
+  after.leave.all_changes(before.leave, (key, _, _) => {
+    earned = after.bulletins.all().under(key.0).values().sum(stored => opened(stored).minutes())
+    after.leave.all().under(key.0).values().sum(stored => opened(stored).minutes_taken()) <= earned
+  })
+}
+
 fn next_key(before: State, officer_id: Str) -> (Text, Int) {
   (officer_id, before.bulletins.count_under(officer_id) + 1)
 }

@@ -56,6 +56,14 @@ pub data Revision {
   bulletins: List<(Text, Int)>,
 }
 
+// Time off that an officer has taken. A mistake is struck out, so that they can still see it.
+pub data Leave { day: Date, minutes: Int, recorder_id: Text, is_struck_out: Bool = false }
+  where minutes > 0
+
+pub fn Leave.minutes_taken(self) -> Int {
+  if @is_struck_out { 0 } else { @minutes }
+}
+
 pub type State {
   pub policy: Policy = first_policy,
   pub people: store.Table<Text, Person> = store.Table(),  // by account id
@@ -68,6 +76,7 @@ pub type State {
   pub bulletins: store.Table<(Text, Int), Private<Bulletin>> = store.Table(),
   pub revisions: store.Table<Int, Revision> = store.Table(),  // numbered from 1
   pub seen: store.Table<Text, Int> = store.Table(),  // the last bulletin that each officer has seen
+  pub leave: store.Table<(Text, Int), Private<Leave>> = store.Table(),  // numbered as bulletins are
 }
 
 pub State is store.Tables
@@ -92,7 +101,7 @@ pub State is saved_state.Stored {
   // This runs after every change, whichever mutation or job made it. If a rule is broken, nothing
   // is saved. Each that's followed by `proved require` is also proved for every mutation.
   fn rules(before: State, after: State, edit tx: saved_state.Tx) {
-    State { policy, people, duties, draft, bulletins, revisions, seen } = after
+    State { policy, people, duties, draft, bulletins, revisions, seen, leave } = after
     is_supervisor = tx.role >= Role.supervisor.rank()
 
     // ## Who may change what
@@ -126,7 +135,13 @@ pub State is saved_state.Stored {
       tx.keeps_rule("only its officer says that a change has been seen", by_its_officer)
     proved require kept_by_its_officer
 
-    // ## The roster
+    by_another =
+      leave.all_changes(before.leave, (key, _, _) => is_supervisor and key.0 != tx.user_id)
+    kept_by_another =
+      tx.keeps_rule("only a supervisor records time off, and not their own", by_another)
+    proved require kept_by_another
+
+    // ## The roster and its cost
 
     stays_earned = bulletins.all_old_rows(before.bulletins, _ => false)
       and revisions.all_old_rows(before.revisions, _ => false)
@@ -149,6 +164,10 @@ pub State is saved_state.Stored {
     tx.guard_rule(
       "time off is only earned by a published change, at the notice that it really gives",
       rules.prices_each_change(before, after, tx.now),
+    )
+    tx.guard_rule(
+      "nobody takes more time off than they've earned",
+      rules.covers_leave(before, after),
     )
   }
 }

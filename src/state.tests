@@ -118,3 +118,24 @@ test "only its officer says that a change has been seen" {
   expect broken(db => db.seen.put("sam", 1)) is none
   expect broken(db => db.seen.put("ann", 1)) == "only its officer says that a change has been seen"
 }
+
+fn take_leave(edit db: State, id: Str, minutes: Int) {
+  leave = Leave { day: march(9), minutes, recorder_id: "sam" }
+  db.leave.insert((id, db.leave.count_under(id) + 1), Private(id, leave))
+}
+
+test "only a supervisor records time off, and not their own" {
+  rule = "only a supervisor records time off, and not their own"
+  expect broken_by(:supervisor, roster(), db => take_leave(edit db, "ann", 60)) is none
+  expect broken_by(:planner, roster(), db => take_leave(edit db, "ann", 60)) == rule
+  expect broken(db => take_leave(edit db, "sam", 60)) == rule
+}
+
+test "nobody takes more time off than they've earned" {
+  // Ann's three duties have earned 8, 4 and 2 hours.
+  var before = roster()
+  take_leave(edit before, "ann", 800)
+  expect broken_by(:admin, before, db => take_leave(edit db, "ann", 40)) is none
+  expect broken_by(:admin, before, db => take_leave(edit db, "ann", 41))
+    == "nobody takes more time off than they've earned"
+}

@@ -57,7 +57,7 @@ pub view DayEditor(row: Row, at: Size, rows: List<Row>, on.close) {
         <button type="button" aria-pressed={@is_off} on.click={@is_off = true}>"Day off"</button>
       </div>
       if not @is_off {
-        <div class="times">
+        <div class="pair">
           <Field label="Starts" type="time" value={edit @start} required/>
           <Field label="Ends" type="time" value={edit @end} required/>
         </div>

@@ -11,13 +11,21 @@ import ./shifts
 view DutiesScreen(from: Date? = none) at "/duties" in Shell {
   live schedule = await Server.my_duties.schedule(from)
   live unseen = await Server.my_duties.unseen()
+  live totals = await Server.my_duties.balance()
   live first = @schedule.days.first()?.date else @schedule.today
   live last = @schedule.days.last()?.date else @schedule.today
   live changed_days = @unseen.flat_map(bulletin => bulletin.changes.map(change => change.day))
 
   <title>"My duties"</title>
   <h1>"My duties"</h1>
-  <dl class="stats"><Next next={@schedule.next}/></dl>
+  <dl class="stats">
+    <Next next={@schedule.next}/>
+    <div class="balance">
+      <dt>"Time off left to take"</dt>
+      <dd>{words.minutes(@totals.left)}</dd>
+      <dd><a href="/time-off/{@totals.id}">"See how it was earned"</a></dd>
+    </div>
+  </dl>
   if not @unseen.is_empty() { <News unseen={@unseen}/> }
   <section>
     <header>

@@ -10,6 +10,8 @@ view LedgerScreen() at "/time-off" in Shell {
     data_table.column("name", "Officer"),
     data_table.column("unseen", "Latest changes", numeric: false, searchable: false),
     data_table.column("earned", "Earned", searchable: false),
+    data_table.column("taken", "Taken", searchable: false),
+    data_table.column("left", "Left", searchable: false),
   ]
   live table = data_table.table(@accounts, account => account.id, @columns, default_sort: "name")
 
@@ -20,15 +22,15 @@ view LedgerScreen() at "/time-off" in Shell {
       <p>"What changes to the roster have earned. Each officer sees only their own."</p>
     </hgroup>
   </header>
-  <dl class="stats">
-    <div><dt>"Earned in all"</dt><dd>{words.minutes(@accounts.sum(it => it.earned))}</dd></div>
-  </dl>
+  <Totals earned={@accounts.sum(it => it.earned)} taken={@accounts.sum(it => it.taken)}/>
   <DataTable table={@table} label="Time off" empty="There are no officers yet.">
     view cell(account, field) {
       match field {
         "name" => <a class="row-link" href="/time-off/{account.id}">{account.name}</a>
         "unseen" => <SeenStatus is_seen={account.unseen == 0}/>
-        else => "{words.minutes(account.earned)}"
+        "earned" => "{words.minutes(account.earned)}"
+        "taken" => "{words.minutes(account.taken)}"
+        else => <strong>{words.minutes(account.left)}</strong>
       }
     }
   </DataTable>
@@ -40,4 +42,12 @@ pub view SeenStatus(is_seen: Bool) {
   } else {
     <span class="status warning">"Not seen"</span>
   }
+}
+
+pub view Totals(earned: Int, taken: Int) {
+  <dl class="stats">
+    <div><dt>"Left to take"</dt><dd>{words.minutes(earned - taken)}</dd></div>
+    <div><dt>"Earned"</dt><dd>{words.minutes(earned)}</dd></div>
+    <div><dt>"Taken"</dt><dd>{words.minutes(taken)}</dd></div>
+  </dl>
 }

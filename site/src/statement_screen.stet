@@ -1,14 +1,18 @@
 // One officer's time off, and each change that earned it.
-import ../../share/words
 import ../../src/account
 import ../../src/compensation
+import ../../src/leave
 import ./bulletin_card { BulletinCard }
 import ./layout { Shell }
+import ./leave_list { LeaveList }
+import ./ledger_screen { Totals }
 
 view StatementScreen(id: Text, from: Int? = none) at "/time-off/{id}" in Shell {
   live me = await Server.account.me()
   live totals = await Server.compensation.account(id)
   live statement = await Server.compensation.statement(id, from)
+  live taken = await Server.leave.list(id)
+  live may_record = @me.may.has(:record_time_off) and id != @me.id
   live heading = if id == @me.id { "My time off" } else { @totals.name }
 
   <title>{@heading}</title>
@@ -18,9 +22,10 @@ view StatementScreen(id: Text, from: Int? = none) at "/time-off/{id}" in Shell {
       <p>"Each published change is priced by its notice. " <a href="/rules">"See the scale"</a></p>
     </hgroup>
   </header>
-  <dl class="stats">
-    <div><dt>"Earned"</dt><dd>{words.minutes(@totals.earned)}</dd></div>
-  </dl>
+  <Totals earned={@totals.earned} taken={@totals.taken}/>
+  if @may_record or not @taken.is_empty() {
+    <LeaveList officer_id={id} taken={@taken} may_record={@may_record}/>
+  }
   <section>
     <h2>"Changes"</h2>
     if @statement.bulletins.is_empty() { <p class="empty">"No duties have been published yet."</p> }

@@ -1,0 +1,65 @@
+// Time off that's been taken, which a supervisor records against what an officer has earned.
+import calls
+import time { Date }
+import server/backend { Tx, User }
+import server/private_rows { Private }
+import ../share/words
+import ./access
+import ./account
+import ./compensation
+import ./state { Leave, State }
+
+pub data Taken { key number: Int, day: Date, minutes: Int, recorder: Text, is_struck_out: Bool }
+
+// The latest day comes first.
+export query list(user: User, db: State, officer_id: Text) -> List<Taken> {
+  taken = compensation.leave_of(db, user, officer_id).map(((number, leave)) => Taken {
+    number,
+    day: leave.day,
+    minutes: leave.minutes,
+    recorder: account.name_of(db, leave.recorder_id),
+    is_struck_out: leave.is_struck_out,
+  })
+
+  taken.sorted_by(it => it.day).reversed()
+}
+
+pub type Hours = Int where 0 <= it <= 23, "Enter from 0 to 23 hours."
+pub type Minutes = Int where 0 <= it <= 59, "Enter from 0 to 59 minutes."
+
+// Each day is recorded once, so that two supervisors can't both charge for the same afternoon.
+export mutation record(
+  user: User,
+  edit db: State,
+  edit tx: Tx,
+  officer_id: Text,
+  day: Date,
+  hours: Hours,
+  minutes: Minutes,
+) {
+  access.permit_for(tx, :record_time_off, officer_id)
+  (length, totals) = (hours * 60 + minutes, compensation.account_of(db, user, officer_id))
+  if length == 0 {
+    fail calls.invalid("Say how long they took.", field: "hours")
+  }
+
+  recorded = compensation.leave_of(db, user, officer_id)
+  if recorded.any(((_, leave)) => leave.day == day and not leave.is_struck_out) {
+    fail calls.invalid("Time off is already recorded for that day.", field: "day")
+  }
+
+  if length > totals.left {
+    fail calls.invalid("{totals.name} has only {words.minutes(totals.left)} left to take.")
+  }
+
+  leave = Leave { day, minutes: length, recorder_id: tx.user_id }
+  db.leave.insert((officer_id, recorded.size + 1), Private(officer_id, leave))
+}
+
+// A row's day and length never change, so its number says exactly what the supervisor saw.
+export mutation strike_out(user: User, edit db: State, edit tx: Tx, officer_id: Text, number: Int) {
+  access.permit_for(tx, :record_time_off, officer_id)
+  stored = db.leave.get((officer_id, number)) else fail calls.not_found("There's no such time off.")
+  leave = Leave { ..access.compensation(user, stored), is_struck_out: true }
+  db.leave.put((officer_id, number), Private(officer_id, leave))
+}

@@ -1,0 +1,71 @@
+import tasks
+import test_tabs { css }
+import server/scenarios { TestClient }
+import ./account { signed_in }
+import ./compensation { account_for }
+import ./duty { hours, march }
+import ./main { play }
+import ./people { invited }
+import ./planning { plan }
+import ./review { publish_draft }
+
+with scenarios
+
+// A supervisor, and Ann, who has earned 8 hours.
+fn owed_a_day() -> (TestClient, TestClient, Text) {
+  (sam, (ann, id)) = (invited("Sam", :supervisor).0, invited("Ann"))
+  plan(sam, id, 2, hours(6, 14))
+  _ = publish_draft(sam)
+  (sam, ann, id)
+}
+
+test "a supervisor records time off and strikes it out, and the officer sees both" with test_tabs {
+  play(() => {
+    (sam, ann, id) = owed_a_day()
+    tab = sam.open_tab("/time-off/{id}")
+    tab.click("Record time off")
+    tab.type("Day", "2027-03-12")
+    tab.type("Hours", "8")
+    tab.type("Minutes", "15")
+    tab.click("Record")
+    expect tab.is_visible("Ann has only 8 h left to take.")
+    tab.type("Hours", "2")
+    tab.click("Record")
+    expect tab.texts(css(".stats dd")) == ["5 h 45 min", "8 h", "2 h 15 min"]
+
+    hers = ann.open_tab("/time-off/{id}")
+    expect hers.texts(css(".leave :is(span, small, strong)"))
+      == ["Fri 12 Mar 2027", "Recorded by Sam", "2 h 15 min"]
+    expect hers.count(css("main button")) == 0
+
+    tab.click("Strike out Fri 12 Mar 2027")
+    tab.click("Strike it out")
+    hers.reload()
+    expect hers.texts(css(".stats dd")) == ["8 h", "8 h", "0 min"] and hers.is_visible("Struck out")
+    sam.send(Server.leave.record(id, march(12), 8, 0))
+  })
+}
+
+test "two supervisors at once can't charge for one day twice, or overdraw a balance" {
+  play(() => {
+    (sam, ann, id) = owed_a_day()
+    both = [sam, signed_in("admin")]
+    (days_apart, length) = each((0, 1), (1, 5))
+    _ = tasks.map(
+      [0, 1],
+      i => both[i].post_call(Server.leave.record(id, march(12 + i * days_apart), length, 0)),
+    )
+    expect account_for(ann, id).taken == length * 60
+  })
+}
+
+test "no time at all is refused, and so is a supervisor's own" {
+  play(() => {
+    (sam, ann, id) = owed_a_day()
+    expect sam.send(Server.leave.record(id, march(12), 0, 0)) fails e and e.field == "hours"
+    sam.send(Server.leave.record(id, march(12), 1, 0))
+    signed_in("admin").send(Server.people.set_role(id, :supervisor))
+    expect ann.send(Server.leave.strike_out(id, 1)) fails e
+      and e.message.contains("your own time off")
+  })
+}
