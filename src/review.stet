@@ -10,6 +10,7 @@ import ./draft
 import ./duty { Duty }
 import ./outlook { ShownChange, ShownRest }
 import ./proposal { Part, Quote }
+import ./roster_mail
 import ./state { Bulletin, Revision, State }
 
 pub type Reason = state.Reason
@@ -78,7 +79,7 @@ export mutation publish(
   move_to_roster(edit db, tx, parts)
 
   var bulletins = List<(Text, Int)>()
-  for part in parts { bulletins.push(tell(edit db, tx, part, reason)) }
+  for part in parts { bulletins.push(tell(edit db, edit tx, part, reason)) }
   revision = Revision { published_at: tx.now, publisher_id: tx.user_id, reason, bulletins }
   db.revisions.insert(db.revisions.size() + 1, revision)
 }
@@ -138,11 +139,12 @@ spec fn is_to_come(day: Duty?, now: Moment) -> Bool {
 }
 
 // Returns the key of the officer's new bulletin.
-fn tell(edit db: State, tx: Tx, part: Part, reason: Reason) -> (Text, Int) {
+fn tell(edit db: State, edit tx: Tx, part: Part, reason: Reason) -> (Text, Int) {
   id = part.officer_id
   access.permit_for(tx, :publish, id)
   key = (id, db.bulletins.count_under(id) + 1)
   bulletin = Bulletin { published_at: tx.now, reason, changes: part.changes }
   db.bulletins.insert(key, Private(id, bulletin))
+  roster_mail.queue(edit tx, id)
   key
 }

@@ -13,6 +13,7 @@ import ./planning
 import ./policy
 import ./review
 import ./reset
+import ./roster_mail
 import ./state { database }
 
 pub fn config() -> http.Config {
@@ -36,6 +37,7 @@ pub fn add(edit router: backend.Router) {
   reset.add_routes(edit router)
   backend.add_sign_out(edit router, database)
   router.background(() => account_mail.send_links(database))
+  router.background(() => roster_mail.send_queued())
 }
 
 // Says who sent each request.

@@ -1,0 +1,39 @@
+// Tells an officer by email that their roster has changed, since their notice runs from that
+// moment. Email isn't private, so it says nothing of the duties or their price.
+import error
+import smtp
+import server/backend { Tx }
+import server/jobs
+import server/mail
+import ./mail_settings { Mailer }
+import ./state { database }
+
+// Each job holds an officer's id.
+data RosterMails {}
+RosterMails is jobs.Queue { name = "roster_mails" }
+
+// The job is saved with the publication, so a crash can't lose one without the other.
+pub fn queue(edit tx: Tx, officer_id: Str) { RosterMails {}.add(edit tx, officer_id, officer_id) }
+
+// Runs until the server stops. `account_mail.send_links` logs what's wrong with the settings.
+pub fn send_queued() {
+  mailer = mail_settings.mailer() catch _ { return }
+  site_url = mail_settings.site_url() catch _ { return }
+  RosterMails {}.run_calls(database, :one_peer, job => send(mailer, site_url, job))
+}
+
+fn send(mailer: Mailer, site_url: Href, job: jobs.Job<Text>) {
+  officer = database.members().get(job.value) else return
+  if officer.disabled { return }
+  address = smtp.Address.parse_international(officer.name)
+    else fail jobs.give_up(error.other("an officer's address can't be mailed"))
+  link: Href = "{site_url}/duties"
+  message = smtp.Mail {
+    sender: smtp.Mailbox { name: "Duty Roster", address: mailer.sender },
+    to: [smtp.Mailbox { name: "", address }],
+    subject: "Your roster has changed",
+    text: "Your duties have changed. See what's new, and any time off that it has earned you:\n\n{link}\n",
+  }
+
+  jobs.require_sent(mail.try_send_smtp(mailer.relay, job.idempotency_key, message))
+}

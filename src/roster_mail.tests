@@ -1,0 +1,25 @@
+import server/scenarios { checkpoint, wait }
+import ./account { signed_in }
+import ./duty { hours, march }
+import ./main { play }
+import ./people { invited }
+import ./planning { plan }
+import ./review { publish_draft }
+
+test "publication mails each affected officer once, and drafting mails nobody" with scenarios {
+  play(() => {
+    (admin, ann, bo) = (signed_in("admin"), invited("Ann").1, invited("Bo").1)
+    since = checkpoint()
+    plan(admin, ann, 3, hours(6, 14, "Custody"))
+    plan(admin, ann, 4, hours(6, 14))
+    plan(admin, bo, 20, hours(6, 14))
+    wait(1m)
+    expect since.outgoing_calls("MAIL").is_empty()
+
+    _ = publish_draft(admin, through: march(4))
+    wait(1m)
+    sent = since.outgoing_calls("MAIL ann@example.com")
+    expect sent.size == 1 and since.outgoing_calls("MAIL").size == 1
+    expect sent[0].contains("https://app.example/duties") and not sent[0].contains("Custody")
+  })
+}
