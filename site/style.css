@@ -24,3 +24,8 @@
 :root { --changed: light-dark(#a85a00, #f5b04c); --changed-fill: light-dark(#fff3dc, #3b2a0e) }
 .hours { font-variant-numeric: tabular-nums; white-space: nowrap }
 .earned { color: var(--changed); font-weight: 600; white-space: nowrap }
+
+/* A row of buttons, one of which is pressed. */
+.choices { display: flex; flex-wrap: wrap; align-items: center; gap: .375rem }
+.choices > [aria-pressed] { color: var(--foreground); background: var(--shift-fill, var(--muted)) }
+.choices > [aria-pressed=true] { box-shadow: inset 0 0 0 2px var(--shift, var(--foreground)) }

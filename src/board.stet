@@ -2,7 +2,7 @@
 import fields
 import time { Date }
 import server/backend { Now, User }
-import ../share/shift { Shift }
+import ../share/shift { Patterns, Shift }
 import ./access
 import ./calendar
 import ./draft { Slot }
@@ -21,7 +21,7 @@ pub data Row { key id: Text, name: Text, is_rostered: Bool, cells: List<Cell> }
 
 pub Row is fields.Fields
 
-pub data Week { monday: Date, today: Date, rest_hours: Int, rows: List<Row> }
+pub data Week { monday: Date, today: Date, patterns: Patterns, rows: List<Row> }
 
 // The week that `day` is in, or else this one. Someone who is no longer rostered is only listed
 // where they still have a duty.
@@ -39,7 +39,7 @@ export query week(user: User, db: State, now: Now, day: Date?) -> Week {
   }
 
   rows.sort_by(row => row.name)
-  Week { monday, today, rest_hours: db.policy.rest_hours, rows }
+  Week { monday, today, patterns: db.patterns, rows }
 }
 
 fn has_duty(cell: Cell) -> Bool {

@@ -72,6 +72,49 @@ test "an open editor doesn't overwrite another planner's edit unnoticed" {
   })
 }
 
+test "a planner adds a usual shift, and paints days with it" {
+  play(() => {
+    (pat, ann) = (invited("pat", :planner).0, invited("Ann").1)
+    plan(pat, ann, 3, hours(6, 14, "Custody"))
+    plan(pat, ann, 5, hours(6, 14))
+    tab = pat.open_tab("/roster")
+    tab.click("Edit the usual shifts")
+    tab.click("Add a shift")
+    tab.type("Name of shift 5", "Court")
+    tab.type("Start of shift 5", "10:00")
+    tab.type("End of shift 5", "16:00")
+    tab.type("Post of shift 5", "Crown Court")
+    tab.click("Save")
+
+    for (brush, day) in [("Late", "Wed 3"), ("Court", "Thu 4"), ("Day off", "Fri 5")] {
+      tab.click(brush)
+      tab.click("Ann, {day} Mar")
+    }
+
+    expect [3, 4, 5].map(day => cell_of(pat, ann, day).slot.planned)
+      == [hours(14, 22, "Custody"), hours(10, 16, "Crown Court"), none]
+
+    tab.click("Early")
+    tab.click("Ann, Mon 1 Mar")
+    expect tab.has_text(css("body"), "That start time has passed.")
+  })
+}
+
+test "the editor fills in a usual shift" {
+  play(() => {
+    (pat, ann) = (invited("pat", :planner).0, invited("Ann").1)
+    tab = pat.open_tab("/roster")
+    tab.click("Ann, Wed 3 Mar")
+    tab.click(css("dialog button", text: "Night"))
+    expect tab.is_visible("It ends the next day.")
+    tab.click("Save to draft")
+    expect cell_of(pat, ann, 3).slot.planned == hours(22, 6)
+    tab.click("Ann, Wed 3 Mar")
+    tab.click(css("dialog button", text: "Day off"))
+    expect tab.is_visible("That's what they were last told, so it costs nothing.")
+  })
+}
+
 test "the past is locked, and an officer is kept off the board" {
   play(() => {
     (pat, ann) = (invited("pat", :planner).0, invited("Ann").0)

@@ -1,6 +1,6 @@
-import time { TimeOfDay }
 import tzdata
 import zone { Zone }
+import ../share/shift { o_clock }
 import ./calendar
 
 // Scenes begin on Monday 1 March 2027, just after 09:00 UTC.
@@ -11,8 +11,6 @@ pub fn march(day: Int) -> Date {
 pub fn hours(start: Int, end: Int, post: Str = "") -> Shift {
   Shift { start: o_clock(start), end: o_clock(end), post }
 }
-
-pub fn o_clock(hour: Int) -> TimeOfDay { TimeOfDay.from_ms_since_midnight(hour * 3_600_000) }
 
 pub fn duty(day: Int, start: Int, end: Int, post: Str = "") -> Duty {
   calendar.place(Zone.new_utc(), march(day), hours(start, end, post)) catch _ {

@@ -1,7 +1,7 @@
 // A planner's edits. They go to the draft, which no officer sees.
-import calls { Seen }
+import calls { Edit, Seen }
 import server/backend { Tx, User }
-import ../share/shift { Shift }
+import ../share/shift { Patterns, Shift }
 import ./access
 import ./draft { Slot }
 import ./state { State }
@@ -19,6 +19,13 @@ export mutation swap(user: User, edit db: State, edit tx: Tx, one: Seen<Slot>, o
   (first, second) = (unchanged(db, user, one), unchanged(db, user, other))
   draft.plan(edit db, user, first.officer_id, first.day, second.planned, tx.now)
   draft.plan(edit db, user, second.officer_id, second.day, first.planned, tx.now)
+}
+
+// allow(mass-assignment): a planner sets all of a pattern.
+export mutation set_patterns(edit db: State, edit tx: Tx, edited: Edit<Patterns>) -> Patterns {
+  access.permit(tx.role, :plan)
+  db.patterns = edited.over(db.patterns)
+  db.patterns
 }
 
 fn unchanged(db: State, user: User, seen: Seen<Slot>) -> Slot {

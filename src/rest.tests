@@ -1,4 +1,5 @@
-import ./duty { duty, march, o_clock }
+import ../share/shift { o_clock }
+import ./duty { duty, march }
 
 fn rests(duties: [Duty], now: Moment = Moment.epoch()) -> List<Duration> {
   short_rests(duties, 11h, now).map(rest => rest.length())

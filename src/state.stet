@@ -6,6 +6,7 @@ import server/private_rows { Private }
 import server/saved_state
 import server/store
 import ../share/scale { Band, Scale }
+import ../share/shift { Patterns }
 import ./duty { Duty, PricedChange }
 import ./roles { Role }
 import ./rules
@@ -66,6 +67,7 @@ pub fn Leave.minutes_taken(self) -> Int {
 
 pub type State {
   pub policy: Policy = first_policy,
+  pub patterns: Patterns = shift.first_patterns(),
   pub people: store.Table<Text, Person> = store.Table(),  // by account id
 
   // The published roster and the draft, by officer and day.
@@ -101,7 +103,7 @@ pub State is saved_state.Stored {
   // This runs after every change, whichever mutation or job made it. If a rule is broken, nothing
   // is saved. Each that's followed by `proved require` is also proved for every mutation.
   fn rules(before: State, after: State, edit tx: saved_state.Tx) {
-    State { policy, people, duties, draft, bulletins, revisions, seen, leave } = after
+    State { policy, patterns, people, duties, draft, bulletins, revisions, seen, leave } = after
     is_supervisor = tx.role >= Role.supervisor.rank()
 
     // ## Who may change what
@@ -113,8 +115,10 @@ pub State is saved_state.Stored {
     kept_by_admin = tx.keeps_rule("only an admin changes the policy", by_admin)
     proved require kept_by_admin
 
-    by_planner = draft.all_changes(before.draft, (_, _, _) => tx.role >= Role.planner.rank())
-    kept_by_planner = tx.keeps_rule("only a planner edits the draft", by_planner)
+    by_planner = tx.role >= Role.planner.rank()
+      or (patterns == before.patterns and draft.all_changes(before.draft, (_, _, _) => false))
+    kept_by_planner =
+      tx.keeps_rule("only a planner edits the draft or the usual shifts", by_planner)
     proved require kept_by_planner
 
     by_supervisor = duties.all_changes(

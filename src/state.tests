@@ -1,6 +1,7 @@
 // These tests break each rule in `State.rules` on purpose. The mutations never do, so nothing else
 // would notice if a rule were weakened or removed.
-import ./duty { Change, duty, march, o_clock }
+import ../share/shift { o_clock }
+import ./duty { Change, duty, march }
 
 fn the_time() -> Moment { march(2).at(o_clock(12)) }
 
@@ -25,11 +26,12 @@ test "only an admin changes the policy" {
     == "only an admin changes the policy"
 }
 
-test "only a planner edits the draft" {
+test "only a planner edits the draft or the usual shifts" {
+  rule = "only a planner edits the draft or the usual shifts"
   entry = Private(planners, DraftEntry { duty: duty(3, 6, 14), editor_id: "sam" })
   expect broken_by(:planner, State {}, db => db.draft.put(("ann", march(3)), entry)) is none
-  expect broken_by(:officer, State {}, db => db.draft.put(("sam", march(3)), entry))
-    == "only a planner edits the draft"
+  expect broken_by(:officer, State {}, db => db.draft.put(("sam", march(3)), entry)) == rule
+  expect broken_by(:officer, State {}, db => db.patterns = []) == rule
 }
 
 // Publishes one change as the server would, or as if that were done at another time.

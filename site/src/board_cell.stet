@@ -16,7 +16,7 @@ pub view DayButton(name: Str, cell: Cell, on.click) {
     aria-label="{name}, {words.day(@slot.day)}"
     aria-description={shifts.describe(@slot.planned)}
     disabled={cell.is_locked and not @is_changed}
-    on.click={on.click()}
+    on.click={await on.click()}
   >
     if @slot.planned is some(shift) {
       <strong class="hours">{words.hours(shift)}</strong>

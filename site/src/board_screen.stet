@@ -1,10 +1,14 @@
 // The planners' week: a row for each officer, and a button for each day.
+import calls { Seen }
 import icons { Icon }
 import time { Date }
 import extra/data_table
+import ../../share/shift { Shift }
 import ../../share/words
-import ../../src/board { Week }
+import ../../src/board { Row, Week }
+import ../../src/planning
 import ./board_cell { DayButton }
+import ./brushes { Brush, Brushes }
 import ./day_editor { DayEditor }
 import ./layout { Shell }
 
@@ -57,8 +61,25 @@ view Grid(week: Week) {
     + @days.map(day => data_table.column("{day}", words.day(day), has_data: false))
   live table = data_table.table(week.rows, row => row.id, @columns, default_sort: "name")
   var editing: (Text, Size)? = none  // The officer's id and the day's place in the week.
+  var brush = Brush.editor
 
-  <data_table.Search table={@table}/>
+  fn press(row: Row, at: Size) {
+    cell = row.cells[at]
+    if @brush is :editor or cell.is_locked {
+      @editing = (row.id, at)
+      return
+    }
+
+    shift: Shift? = if @brush is :pattern(pattern) { pattern.over(cell.slot.planned) } else { none }
+
+    // allow(unchecked-edit): planners paint the board as it changes, and the server still compares.
+    await Server.planning.set(Seen.of(cell.slot), shift)
+  }
+
+  <div class="row">
+    <Brushes patterns={week.patterns} brush={edit @brush}/>
+    <div class="end wide-only"><data_table.Search table={@table}/></div>
+  </div>
   <data_table.Table
     table={@table}
     label="Roster"
@@ -75,7 +96,7 @@ view Grid(week: Week) {
     }
     view cell(row, field) {
       if row.cells.find_where(cell => "{cell.slot.day}" == field) is some(at) {
-        <DayButton name={row.name} cell={row.cells[at]} on.click={@editing = (row.id, at)}/>
+        <DayButton name={row.name} cell={row.cells[at]} on.click={await press(row, at)}/>
       } else {
         <span class="officer">{row.name}</span>
         if not row.is_rostered { <small class="muted">"No longer rostered"</small> }
@@ -88,7 +109,7 @@ view Grid(week: Week) {
       key={(id, week.monday, at)}
       row={row}
       at={at}
-      rows={week.rows}
+      week={week}
       on.close={@editing = none}
     />
   }

@@ -3,18 +3,19 @@ import calls { Seen }
 import time { TimeOfDay }
 import widgets/dialog
 import widgets/menus
-import ../../share/shift { Shift }
+import ../../share/shift { Pattern, Shift }
 import ../../share/words
-import ../../src/board { Row }
+import ../../src/board { Row, Week }
 import ../../src/draft { Slot }
 import ../../src/planning
+import ./brushes { PatternButton }
 import ./layout { Field }
 import ./shifts
 
-pub view DayEditor(row: Row, at: Size, rows: List<Row>, on.close) {
+pub view DayEditor(row: Row, at: Size, week: Week, on.close) {
   live slot = row.cells[at].slot
   live decision = calls.deciding_on(@slot)
-  live colleagues = rows.filter(other => {
+  live colleagues = week.rows.filter(other => {
     other.is_rostered
       and not other.cells[at].is_locked
       and other.cells[at].slot.planned != @slot.planned
@@ -25,6 +26,11 @@ pub view DayEditor(row: Row, at: Size, rows: List<Row>, on.close) {
   var end: TimeOfDay? = @slot.planned?.end
   var post: Text = @slot.planned?.post else ""
   live typed = shift_of(@start, @end, @post)
+
+  fn fill_in(pattern: Pattern) {
+    (@is_off, @start, @end) = (false, pattern.shift.start, pattern.shift.end)
+    if not pattern.shift.post.is_blank() { @post = pattern.shift.post }
+  }
 
   fn save(shift: Shift?) {
     await Server.planning.set(@decision.seen, shift)
@@ -50,17 +56,28 @@ pub view DayEditor(row: Row, at: Size, rows: List<Row>, on.close) {
         await save(if @is_off { none } else { @typed })
       }
     >
-      <div class="segmented" role="group" aria-label="On duty or off">
-        <button type="button" aria-pressed={not @is_off} on.click={@is_off = false}>
-          "On duty"
+      <div class="choices" role="group" aria-label="Usual shifts">
+        for i, pattern in week.patterns key i {
+          <PatternButton
+            pattern={pattern}
+            aria-pressed={
+              not @is_off and @start == pattern.shift.start and @end == pattern.shift.end
+            }
+            on.click={fill_in(pattern)}
+          />
+        }
+        <button type="button" aria-pressed={@is_off} on.click={@is_off = not @is_off}>
+          "Day off"
         </button>
-        <button type="button" aria-pressed={@is_off} on.click={@is_off = true}>"Day off"</button>
       </div>
       if not @is_off {
         <div class="pair">
           <Field label="Starts" type="time" value={edit @start} required/>
           <Field label="Ends" type="time" value={edit @end} required/>
         </div>
+        if @typed is some(shift) and shift.is_overnight() {
+          <small class="muted">"It ends the next day."</small>
+        }
         <Field label="Post" value={edit @post} maxlength="40" placeholder="Response, Custody…"/>
       }
       <div class="preview" role="status">
