@@ -33,17 +33,13 @@ export query week(user: User, db: State, now: Now, day: Date?) -> Week {
   var rows = List<Row>()
   for id, person in db.people.all().to_map() {
     cells = cells_of(db, user, id, days, today, now)
-    if person.is_rostered or cells.any(has_duty) {
+    if person.is_rostered or cells.any(cell => cell.slot.has_duty()) {
       rows.push(Row { id, name: person.name, is_rostered: person.is_rostered, cells })
     }
   }
 
   rows.sort_by(row => row.name)
   Week { monday, today, patterns: db.patterns, rows }
-}
-
-fn has_duty(cell: Cell) -> Bool {
-  cell.slot.planned is not none or cell.slot.published is not none
 }
 
 fn cells_of(db: State, user: User, id: Str, days: [Date], today: Date, now: Moment) -> List<Cell> {

@@ -115,6 +115,18 @@ test "the editor fills in a usual shift" {
   })
 }
 
+test "a planner repeats last week" {
+  play(() => {
+    (pat, ann) = (invited("pat", :planner).0, invited("Ann").1)
+    plan(pat, ann, 16, hours(6, 14))
+    tab = pat.open_tab("/roster?week=2027-03-22")
+    tab.click("Repeat a week")
+    tab.click("Week of 15 Mar")
+    expect tab.is_visible("Copied 1 duty into the draft.")
+    expect day_on(tab, "Ann, Tue 23 Mar") == ["06:00–14:00", "New"]
+  })
+}
+
 test "the past is locked, and an officer is kept off the board" {
   play(() => {
     (pat, ann) = (invited("pat", :planner).0, invited("Ann").0)

@@ -13,6 +13,8 @@ import ./state { DraftEntry, State }
 // has changed or published the day since.
 pub data Slot { officer_id: Text, day: Date, published: Shift?, planned: Shift? }
 
+pub fn Slot.has_duty(self) -> Bool { @published is not none or @planned is not none }
+
 pub fn slot(db: State, user: User, officer_id: Str, day: Date) -> Slot {
   access.permit(user.role, :plan)
   published = db.duties.get((officer_id, day))

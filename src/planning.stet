@@ -1,8 +1,10 @@
 // A planner's edits. They go to the draft, which no officer sees.
 import calls { Edit, Seen }
+import time { Date }
 import server/backend { Tx, User }
 import ../share/shift { Patterns, Shift }
 import ./access
+import ./calendar
 import ./draft { Slot }
 import ./state { State }
 
@@ -20,6 +22,42 @@ export mutation swap(user: User, edit db: State, edit tx: Tx, one: Seen<Slot>, o
   draft.plan(edit db, user, first.officer_id, first.day, second.planned, tx.now)
   draft.plan(edit db, user, second.officer_id, second.day, first.planned, tx.now)
 }
+
+pub type WeeksAgo = Int where 1 <= it <= 52
+
+// Copies an earlier week to each officer who has nothing in this one, so it overwrites nobody's
+// work. It passes over a duty that can't be planned, such as one whose start has passed.
+export mutation repeat_week(
+  user: User,
+  edit db: State,
+  edit tx: Tx,
+  week: Date,
+  weeks_ago: WeeksAgo,
+) -> Copied {
+  access.permit(tx.role, :plan)
+  days = calendar.week_of(week)
+  var copied = Copied {}
+  for id, person in db.people.all().to_map() {
+    if not person.is_rostered or days.any(day => draft.slot(db, user, id, day).has_duty()) {
+      continue
+    }
+
+    for day in days {
+      shift =
+        draft.slot(db, user, id, calendar.days_after(day, -7 * weeks_ago)).planned else continue
+      draft.plan(edit db, user, id, day, shift, tx.now) catch _ {
+        copied.passed_over += 1
+        continue
+      }
+
+      copied.duties += 1
+    }
+  }
+
+  copied
+}
+
+pub data Copied { duties: Int = 0, passed_over: Int = 0 }
 
 // allow(mass-assignment): a planner sets all of a pattern.
 export mutation set_patterns(edit db: State, edit tx: Tx, edited: Edit<Patterns>) -> Patterns {

@@ -83,6 +83,24 @@ test "two officers swap a day" {
   })
 }
 
+test "repeating a week fills only the empty weeks, and passes over the past" {
+  play(() => {
+    (pat, ann, bo) = (invited("pat", :planner).0, invited("ann").1, invited("bo").1)
+    for id in [copy ann, copy bo] {
+      plan(pat, id, 1, hours(10, 18))
+      plan(pat, id, 7, hours(22, 6, "Custody"))
+    }
+
+    plan(pat, bo, 17, hours(6, 14))
+    wait(14 * 24h + 2h)
+    expect pat.send(Server.planning.repeat_week(march(16), 2))
+      == Copied { duties: 1, passed_over: 1 }
+    expect cell_of(pat, ann, 21).slot.planned == hours(22, 6, "Custody")
+    expect cell_of(pat, bo, 21).slot.planned is none
+    expect pat.send(Server.planning.repeat_week(march(16), 2)) == Copied {}
+  })
+}
+
 test "the board follows the unit's time zone, which is fixed once there's a duty" {
   play(() => {
     (admin, ann) = (signed_in("admin"), invited("ann").1)

@@ -11,6 +11,7 @@ import ./board_cell { DayButton }
 import ./brushes { Brush, Brushes }
 import ./day_editor { DayEditor }
 import ./layout { Shell }
+import ./repeat_menu { RepeatMenu }
 
 view BoardScreen(week: Date? = none) at "/roster" in Shell {
   live board = await Server.board.week(week)
@@ -47,6 +48,7 @@ view BoardScreen(week: Date? = none) at "/roster" in Shell {
       >
         <Icon name={icons.chevron_right}/>
       </a>
+      if @sunday >= @board.today { <RepeatMenu monday={@board.monday}/> }
       if @changes > 0 {
         <a class="button primary" href="/draft">"Review the draft"</a>
       }
