@@ -149,6 +149,10 @@ pub State is saved_state.Stored {
 
     stays_earned = bulletins.all_old_rows(before.bulletins, _ => false)
       and revisions.all_old_rows(before.revisions, _ => false)
+      and people.all_changes(
+        before.people,
+        (id, _, _) => people.has(id) or bulletins.count_under(id) == 0,
+      )
     kept_stays_earned = tx.keeps_rule("what's been earned is never changed or erased", stays_earned)
     proved require kept_stays_earned
 

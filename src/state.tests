@@ -50,6 +50,7 @@ fn publish(edit db: State, id: Str, day: Int, now: Duty?, at: Moment = the_time(
 // Ann is on duty now, and has a late on the 4th and an early on the 6th.
 fn roster() -> State {
   var db = State {}
+  db.people.put("ann", Person { name: "Ann", is_rostered: true })
   for it in [duty(2, 6, 14), duty(4, 14, 22), duty(6, 6, 14)] {
     publish(edit db, "ann", it.day.day, it)
   }
@@ -71,6 +72,7 @@ test "what's been earned is never changed or erased" {
   emptied = Private("ann", Bulletin { published_at: the_time(), reason: "", changes: [] })
   expect broken(db => db.bulletins.remove(("ann", 2))) == rule
   expect broken(db => db.bulletins.put(("ann", 2), emptied)) == rule
+  expect broken(db => db.people.remove("ann")) == rule
 }
 
 test "a duty that has started is never changed" {
