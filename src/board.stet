@@ -21,7 +21,15 @@ pub data Row { key id: Text, name: Text, is_rostered: Bool, cells: List<Cell> }
 
 pub Row is fields.Fields
 
-pub data Week { monday: Date, today: Date, patterns: Patterns, rows: List<Row> }
+// `is_new` means that there are no duties at all, so the time zone can still be changed.
+pub data Week {
+  monday: Date,
+  today: Date,
+  zone: Text,
+  is_new: Bool,
+  patterns: Patterns,
+  rows: List<Row>,
+}
 
 // The week that `day` is in, or else this one. Someone who is no longer rostered is only listed
 // where they still have a duty.
@@ -39,7 +47,14 @@ export query week(user: User, db: State, now: Now, day: Date?) -> Week {
   }
 
   rows.sort_by(row => row.name)
-  Week { monday, today, patterns: db.patterns, rows }
+  Week {
+    monday,
+    today,
+    zone: db.policy.zone,
+    is_new: not db.has_duties(),
+    patterns: db.patterns,
+    rows,
+  }
 }
 
 fn cells_of(db: State, user: User, id: Str, days: [Date], today: Date, now: Moment) -> List<Cell> {

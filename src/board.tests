@@ -130,7 +130,8 @@ test "a planner repeats last week" {
 test "the past is locked, and an officer is kept off the board" {
   play(() => {
     (pat, ann) = (invited("pat", :planner).0, invited("Ann").0)
-    expect pat.open_tab("/roster?week=2027-02-24").is_disabled("Ann, Sun 28 Feb")
+    tab = pat.open_tab("/roster?week=2027-02-24")
+    expect tab.is_disabled("Ann, Sun 28 Feb") and tab.has_text(css(".alert"), "Times are in UTC")
     expect ann.open_tab("/roster").is_visible(access.Action.plan.refusal)
   })
 }

@@ -59,9 +59,8 @@ pub fn obstacle(db: State, officer_id: Str, change: Change, now: Moment) -> Str?
 }
 
 // Planning what's published takes the day out of the draft, so edits that cancel out cost nothing.
-pub fn plan(edit db: State, user: User, officer_id: Str, day: Date, shift: Shift?, now: Moment) {
+pub fn plan(edit db: State, officer_id: Str, day: Date, shift: Shift?, now: Moment) {
   change = change_to(db, officer_id, day, shift) else return db.draft.remove((officer_id, day))
   if obstacle(db, officer_id, change, now) is some(reason) { fail calls.invalid(reason) }
-  entry = DraftEntry { duty: change.now, editor_id: user.id }
-  db.draft.put((officer_id, day), Private(state.planners, entry))
+  db.draft.put((officer_id, day), Private(state.planners, DraftEntry { duty: change.now }))
 }

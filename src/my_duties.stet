@@ -12,7 +12,8 @@ pub data Day { key date: Date, shift: Shift? }
 
 pub data NextDuty { date: Date, shift: Shift, has_started: Bool }
 
-pub data Schedule { today: Date, days: List<Day>, next: NextDuty? }
+// `last_duty` is the day of their last published duty. The days after it may not be planned yet.
+pub data Schedule { today: Date, days: List<Day>, next: NextDuty?, last_duty: Date? }
 
 // Four weeks, from the one that `from` is in, or else from this one.
 export query schedule(user: User, db: State, now: Now, from: Date?) -> Schedule {
@@ -20,7 +21,8 @@ export query schedule(user: User, db: State, now: Now, from: Date?) -> Schedule 
   monday = (from else today).monday()
   days = monday.through(calendar.days_after(monday, 27))
     .map(date => Day { date, shift: db.duties.get((user.id, date))?.shift })
-  Schedule { today, days, next: next_duty(db, user.id, today, now) }
+  last_duty = db.duties.all().under(user.id).reversed().limit(1).values().first()?.day
+  Schedule { today, days, next: next_duty(db, user.id, today, now), last_duty }
 }
 
 // Last night's duty may still be going on.

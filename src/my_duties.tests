@@ -38,7 +38,9 @@ test "an officer sees nothing until publication, and then just their own changes
     wait(1s)
     tab.click("I've seen this")
     expect tab.count(css(".bulletin, .badge")) == 0
+    expect tab.count(css(".calendar .muted", text: "Off")) == 26
     tab.click("Later")
+    expect tab.count(css(".calendar .muted", text: "No duty yet")) == 28
     expect tab.is_visible("29 Mar – 25 Apr 2027")
   })
 }

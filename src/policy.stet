@@ -25,7 +25,7 @@ export mutation change(edit db: State, edit tx: Tx, edited: Edit<Terms>) -> Term
     fail calls.invalid("Choose a time zone from the list, such as Europe/London.")
   }
 
-  if terms.zone != db.policy.zone and (db.duties.size() > 0 or db.draft.size() > 0) {
+  if terms.zone != db.policy.zone and db.has_duties() {
     fail calls.invalid(
       "The time zone can't be changed once there's a duty, since that would move it."
     )

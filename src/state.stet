@@ -37,7 +37,7 @@ const first_policy = Policy {
 }
 
 // A day on which the draft differs from the published roster. A `duty` of none is a day off.
-pub data DraftEntry { duty: Duty?, editor_id: Text }
+pub data DraftEntry { duty: Duty? }
 
 // The owner of every row in the draft, which is no account's id.
 pub const planners = "planners"
@@ -82,6 +82,8 @@ pub type State {
 }
 
 pub State is store.Tables
+
+pub fn State.has_duties(self) -> Bool { @duties.size() > 0 or @draft.size() > 0 }
 
 pub const database = saved_state.Database<State>.new()
 

@@ -28,7 +28,7 @@ test "only an admin changes the policy" {
 
 test "only a planner edits the draft or the usual shifts" {
   rule = "only a planner edits the draft or the usual shifts"
-  entry = Private(planners, DraftEntry { duty: duty(3, 6, 14), editor_id: "sam" })
+  entry = Private(planners, DraftEntry { duty: duty(3, 6, 14) })
   expect broken_by(:planner, State {}, db => db.draft.put(("ann", march(3)), entry)) is none
   expect broken_by(:officer, State {}, db => db.draft.put(("sam", march(3)), entry)) == rule
   expect broken_by(:officer, State {}, db => db.patterns = []) == rule

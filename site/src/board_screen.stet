@@ -50,10 +50,20 @@ view BoardScreen(week: Date? = none) at "/roster" in Shell {
       </a>
       if @sunday >= @board.today { <RepeatMenu monday={@board.monday}/> }
       if @changes > 0 {
-        <a class="button primary" href="/draft">"Review the draft"</a>
+        <a class="button primary wide-only" href="/draft">"Review the draft"</a>
       }
     </div>
   </header>
+  if @board.is_new {
+    <p class="alert primary">
+      <Icon name={icons.globe}/>
+      <span>
+        "Times are in {@board.zone}, and the first duty fixes that. If it's wrong, have an admin change it in the "
+        <a href="/rules">"rules"</a>
+        " before you plan."
+      </span>
+    </p>
+  }
   <Grid week={@board}/>
 }
 

@@ -5,6 +5,7 @@
   background: var(--shift-fill, transparent); box-shadow: inset 3px 0 var(--shift, transparent);
 }
 .calendar time { font-size: .8rem; color: var(--muted-foreground) }
+.calendar .beyond { border-style: dashed }
 .calendar .past { opacity: .55 }
 .calendar [aria-current] { outline: 2px solid var(--primary) }
 .calendar [aria-current] time { font-weight: 600; color: var(--primary-text) }

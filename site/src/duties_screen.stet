@@ -3,7 +3,7 @@ import icons { Icon }
 import time { Date }
 import ../../share/words
 import ../../src/bulletins { ShownBulletin }
-import ../../src/my_duties { Day, NextDuty }
+import ../../src/my_duties { Day, NextDuty, Schedule }
 import ./bulletin_card { BulletinCard }
 import ./layout { Shell }
 import ./shifts
@@ -50,7 +50,7 @@ view DutiesScreen(from: Date? = none) at "/duties" in Shell {
     </header>
     <ol class="calendar">
       for day in @schedule.days {
-        <DayTile day={day} today={@schedule.today} is_changed={@changed_days.has(day.date)}/>
+        <DayTile day={day} schedule={@schedule} is_changed={@changed_days.has(day.date)}/>
       }
     </ol>
   </section>
@@ -86,18 +86,24 @@ view News(unseen: List<ShownBulletin>) {
   </section>
 }
 
-view DayTile(day: Day, today: Date, is_changed: Bool) {
+view DayTile(day: Day, schedule: Schedule, is_changed: Bool) {
+  live is_beyond =
+    day.date >= schedule.today and not (schedule.last_duty is some(last) and day.date <= last)
+
   <li
     class={shifts.tone(day.shift)}
-    class.past={day.date < today}
-    aria-current={if day.date == today { "date" }}
+    class.past={day.date < schedule.today}
+    class.beyond={@is_beyond}
+    aria-current={if day.date == schedule.today { "date" }}
   >
     <time datetime="{day.date}">{words.day(day.date)}</time>
     if day.shift is some(shift) {
       <strong class="hours">{words.hours(shift)}</strong>
       if not shift.post.is_blank() { <small>{shift.post}</small> }
     } else {
-      <span class="muted">"Off"</span>
+      <span class="muted">
+        if @is_beyond { "No duty yet" } else { "Off" }
+      </span>
     }
     if is_changed { <span class="badge warning">"Changed"</span> }
   </li>
