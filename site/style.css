@@ -3,6 +3,13 @@
 @palette { color: #1e4b9c; gray: cool }
 
 .me { display: flex; align-items: center; gap: .5rem; color: inherit; text-decoration: none }
+.brand { white-space: nowrap }
+
+/* A supervisor's six links need the room on a tablet. */
+@media (width < 70rem) { .me .name { display: none } }
+@media (48rem <= width < 60rem) { .shell > header nav svg { display: none } }
+
+.stats { margin-bottom: .75rem }
 .short-form { max-width: 28rem }
 .pair { display: grid; grid-template-columns: 1fr 1fr; gap: 1rem }
 
@@ -20,7 +27,12 @@
 .daytime { --shift: oklch(.62 .14 145) }
 .evening { --shift: oklch(.6 .16 255) }
 .night { --shift: oklch(.5 .19 305) }
-.morning, .daytime, .evening, .night { --shift-fill: color-mix(in oklab, var(--shift) 15%, var(--background)) }
+.morning, .daytime, .evening, .night {
+  --shift-fill: light-dark(
+    color-mix(in oklab, var(--shift) 15%, var(--background)),
+    color-mix(in oklab, var(--shift) 26%, var(--background))
+  );
+}
 :root { --changed: light-dark(#a85a00, #f5b04c); --changed-fill: light-dark(#fff3dc, #3b2a0e) }
 .hours { font-variant-numeric: tabular-nums; white-space: nowrap }
 .earned { color: var(--changed); font-weight: 600; white-space: nowrap }

@@ -29,7 +29,7 @@ test "an officer sees nothing until publication, and then just their own changes
       "Earned 4 h",
       "44 h 59 min of notice · 50% of 8 h",
       "4 h",
-      "27 days 12 h of notice · Enough notice",
+      "27 days 12 h of notice · Nothing due",
       "0 min",
     ]
     expect tab.texts(css(".calendar li:not(.off) > *"))

@@ -1,6 +1,7 @@
+/* There's room for a change's extra line, so that rows don't jump while a planner paints them. */
 .day-button {
   display: flex; flex-direction: column; align-items: stretch; justify-content: center; gap: 1px;
-  width: 100%; height: 100%; min-height: 3.1rem; padding: .3rem .5rem;
+  width: 100%; height: 100%; min-height: 3.9rem; padding: .3rem .5rem;
   border: 1.5px solid transparent; border-radius: 6px; text-align: start; line-height: 1.25;
   background: var(--shift-fill, transparent); box-shadow: inset 3px 0 var(--shift, transparent);
 }

@@ -1,7 +1,12 @@
 .board :global(table) { table-layout: fixed; min-width: 62rem }
 .board :global(td) { padding: 3px; height: 1px }
-.board :global(td:first-child) { padding-inline: .75rem; white-space: normal }
+.board :global(td:first-child) { padding-inline: 0 .75rem; white-space: normal }
 .officer { display: block; font-weight: 550 }
 .day { padding: .5rem .6rem; text-align: start }
 .day small { display: block; font-weight: 400; color: var(--muted-foreground) }
 .day[aria-current] { color: var(--primary-text); box-shadow: inset 0 -2px var(--primary) }
+
+/* The days' headings stay in view in a long roster. */
+@media screen and (height > 40rem) and (width > 52rem) {
+  .board { max-height: calc(100dvh - 17.5rem) }
+}

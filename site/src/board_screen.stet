@@ -115,7 +115,7 @@ view Grid(week: Week) {
       }
     }
   </data_table.Table>
-  if week.rows.size > 25 { <data_table.Footer table={@table}/> }
+  <data_table.Footer table={@table}/>
   if @editing is some((id, at)) and week.rows.first_where(row => row.id == id) is some(row) {
     <DayEditor
       key={(id, week.monday, at)}

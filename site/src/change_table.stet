@@ -1,23 +1,29 @@
 // A table of priced changes, for the draft and for a revision that's been published.
+import calls
 import fields
+import icons { Icon }
 import extra/data_table
 import ../../share/words
+import ../../src/draft { Slot }
 import ../../src/outlook { ShownChange }
+import ../../src/planning
+import ./ledger_screen { SeenStatus }
 import ./shifts { BeforeAndAfter }
 
-pub data ChangeRow { officer_id: Text, name: Text, change: ShownChange }
+pub type Stage = drafted | published | seen
+
+pub data ChangeRow { officer_id: Text, name: Text, change: ShownChange, stage: Stage }
 
 pub ChangeRow is fields.Fields
 
-// `extra` draws the last cell of each row.
-pub view ChangeTable(rows: List<ChangeRow>, extra_label: Str, extra: view(ChangeRow)) {
+pub view ChangeTable(rows: List<ChangeRow>) {
   live columns = [
     data_table.column("name", "Officer"),
     data_table.column("change.day", "Day"),
     data_table.column("duty", "Change", has_data: false),
     data_table.column("change.notice", "Notice", searchable: false),
     data_table.column("change.minutes", "Time off", searchable: false),
-    data_table.actions_column(extra_label, width: 110),
+    data_table.actions_column("Status", width: 110),
   ]
   live table = data_table.table(
     rows,
@@ -26,8 +32,7 @@ pub view ChangeTable(rows: List<ChangeRow>, extra_label: Str, extra: view(Change
     default_sort: "change.day,name",
   )
 
-  if rows.size > 10 { <data_table.Toolbar table={@table}/> }
-  <data_table.Table table={@table} label="Changes">
+  <data_table.DataTable table={@table} label="Changes">
     view cell(row, field) {
       match field {
         "name" => "{row.name}"
@@ -38,9 +43,30 @@ pub view ChangeTable(rows: List<ChangeRow>, extra_label: Str, extra: view(Change
           <span class.earned={row.change.minutes > 0}>{words.minutes(row.change.minutes)}</span>
           <small class="working muted">{shifts.working(row.change)}</small>
         }
-        else => extra(row)
+        else => if row.stage is :drafted {
+          <UndoButton row={row}/>
+        } else {
+          <SeenStatus is_seen={row.stage is :seen}/>
+        }
       }
     }
-  </data_table.Table>
-  if rows.size > 25 { <data_table.Footer table={@table}/> }
+  </data_table.DataTable>
+}
+
+view UndoButton(row: ChangeRow) {
+  live decision = calls.deciding_on(Slot {
+    officer_id: row.officer_id,
+    day: row.change.day,
+    published: row.change.was,
+    planned: row.change.now,
+  })
+
+  <button
+    class="ghost small"
+    aria-label="Undo {row.name}, {words.day(row.change.day)}"
+    on.click={await Server.planning.set(@decision.seen, row.change.was)}
+  >
+    <Icon name={icons.undo_2}/>
+    "Undo"
+  </button>
 }

@@ -2,7 +2,7 @@
 import extra/data_table
 import ../../share/words
 import ../../src/history
-import ./change_table { ChangeRow, ChangeTable }
+import ./change_table { ChangeRow, ChangeTable, Stage }
 import ./layout { Shell }
 import ./ledger_screen { SeenStatus }
 
@@ -58,10 +58,9 @@ view RevisionScreen(number: Int) at "/published/{number}" in Shell {
   live details = await Server.history.one(number)
   live summary = @details.summary
   live rows = @details.recipients.flat_map(officer => officer.bulletin.changes.map(change => {
-    ChangeRow { officer_id: officer.id, name: officer.name, change }
+    stage: Stage = if officer.bulletin.is_seen { :seen } else { :published }
+    ChangeRow { officer_id: officer.id, name: officer.name, change, stage }
   }))
-
-  live seen_by = @details.recipients.filter(it => it.bulletin.is_seen).map(it => it.id)
 
   <title>"Revision {number}"</title>
   <header>
@@ -75,7 +74,5 @@ view RevisionScreen(number: Int) at "/published/{number}" in Shell {
     <div><dt>"Changes"</dt><dd>"{@summary.changes}"</dd></div>
     <div><dt>"Seen by"</dt><dd>"{@summary.seen_by} of {@summary.officers}"</dd></div>
   </dl>
-  <ChangeTable rows={@rows} extra_label="Seen">
-    view extra(row) { <SeenStatus is_seen={@seen_by.has(row.officer_id)}/> }
-  </ChangeTable>
+  <ChangeTable rows={@rows}/>
 }

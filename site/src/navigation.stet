@@ -36,5 +36,5 @@ view Link(section: Str, children: view()) {
 view DraftSize() {
   live size = Server.review.size()
 
-  if @size is some(count) and count > 0 { <span class="badge warning">"{count}"</span> }
+  if @size is some(count) and count > 0 { <span class="badge">"{count}"</span> }
 }

@@ -3,3 +3,4 @@
 .problems a { color: inherit; font-weight: 600 }
 .decision { display: flex; flex-flow: row wrap; align-items: end; gap: .5rem; max-width: none }
 .decision > :global(:first-child) { flex: 1 1 22rem }
+.decision > button { align-self: end }

@@ -7,8 +7,6 @@ import widgets/dialog
 import widgets/toasts
 import ../../share/words
 import ../../src/account
-import ../../src/draft { Slot }
-import ../../src/planning
 import ../../src/proposal { Quote }
 import ../../src/review { OfficerReview, Review }
 import ./change_table { ChangeRow, ChangeTable }
@@ -19,7 +17,7 @@ view ReviewScreen(edit through: Date? = none) at "/draft" in Shell {
   live review = await Server.review.current(@through)
   live me = await Server.account.me()
   live rows = @review.officers.flat_map(officer => officer.lines.map(line => {
-    ChangeRow { officer_id: officer.id, name: officer.name, change: line.change }
+    ChangeRow { officer_id: officer.id, name: officer.name, change: line.change, stage: :drafted }
   }))
 
   <title>"Draft"</title>
@@ -52,9 +50,7 @@ view ReviewScreen(edit through: Date? = none) at "/draft" in Shell {
       may_publish={@me.may.has(:publish)}
       is_blocked={@review.problems > 0}
     />
-    <ChangeTable rows={@rows} extra_label="Undo">
-      view extra(row) { <UndoButton row={row}/> }
-    </ChangeTable>
+    <ChangeTable rows={@rows}/>
   }
 }
 
@@ -137,22 +133,4 @@ view Decision(quote: Quote, may_publish: Bool, is_blocked: Bool) {
     }
     <button type="button" class="ghost" on.click={await discard()}>"Discard"</button>
   </form>
-}
-
-view UndoButton(row: ChangeRow) {
-  live decision = calls.deciding_on(Slot {
-    officer_id: row.officer_id,
-    day: row.change.day,
-    published: row.change.was,
-    planned: row.change.now,
-  })
-
-  <button
-    class="ghost small"
-    aria-label="Undo {row.name}, {words.day(row.change.day)}"
-    on.click={await Server.planning.set(@decision.seen, row.change.was)}
-  >
-    <Icon name={icons.undo_2}/>
-    "Undo"
-  </button>
 }

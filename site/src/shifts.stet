@@ -36,7 +36,7 @@ pub view BeforeAndAfter(change: ShownChange) {
 // The sum behind a price.
 pub fn working(change: ShownChange) -> Text {
   if change.disturbed == 0 { return "Same hours" }
-  if change.percent == 0 { return "Enough notice" }
+  if change.percent == 0 { return "Nothing due" }
   "{change.percent}% of {words.minutes(change.disturbed)}"
 }
 
