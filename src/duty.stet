@@ -49,6 +49,15 @@ pub fn Change.disturbed(self) -> Duration {
 }
 
 pub fn Change.price(self, scale: [Band], published_at: Moment) -> Price {
+  // Notice runs from publication, and never past the start of either duty.
+  claim if @was is some(duty) { result.notice <= duty.starts - published_at }
+  claim if @now is some(duty) { result.notice <= duty.starts - published_at }
+
+  // A change that's made with enough notice costs the unit nothing.
+  claim if scale.all(band => @begins() - published_at >= 1h * band.under_hours) {
+    result.minutes == 0
+  }
+
   notice = @begins() - published_at
   percent = percent_for(scale, notice)
   Price { notice, disturbed: @disturbed(), percent, minutes: minutes_off(@disturbed(), percent) }
