@@ -1,9 +1,10 @@
 import test_tabs { BrowserTab, css }
-import server/scenarios { becomes_true }
+import server/scenarios { becomes_true, wait }
 import ./duty { hours }
 import ./main { play }
 import ./people { invited }
 import ./planning { cell_of, plan }
+import ./review { publish_draft }
 
 with scenarios, test_tabs
 
@@ -124,6 +125,23 @@ test "a planner repeats last week" {
     tab.click("Week of 15 Mar")
     expect tab.is_visible("Copied 1 duty into the draft.")
     expect day_on(tab, "Ann, Tue 23 Mar") == ["06:00–14:00", "New"]
+  })
+}
+
+test "the board shows what a change replaces, and locks a duty as it starts" {
+  play(() => {
+    (sam, ann) = (invited("sam", :supervisor).0, invited("Ann").1)
+    for day in [1, 3, 4] { plan(sam, ann, day, hours(10, 18)) }
+    _ = publish_draft(sam)
+    plan(sam, ann, 3, hours(12, 20))
+    plan(sam, ann, 4, none)
+    wait(2h)
+
+    tab = sam.open_tab("/roster")
+    expect day_on(tab, "Ann, Wed 3 Mar") == ["12:00–20:00", "10:00–18:00", "+1 h"]
+    expect day_on(tab, "Ann, Thu 4 Mar") == ["Off", "10:00–18:00", "+4 h"]
+    expect tab.texts(css("th small"))[..4] == ["1 on duty", "0 on duty", "1 on duty", "0 on duty"]
+    expect tab.is_disabled("Ann, Mon 1 Mar")
   })
 }
 
