@@ -8,5 +8,5 @@
 
 /* The days' headings stay in view in a long roster. */
 @media screen and (height > 40rem) and (width > 52rem) {
-  .board { max-height: calc(100dvh - 17.5rem) }
+  .board { max-height: calc(100dvh - 5rem) }
 }
