@@ -10,6 +10,7 @@ import ./planning { cell_of, plan }
 import ./review { publish_draft, quote_of }
 import ./my_duties
 import ./leave
+import ./board
 
 // This fails if a user can see or change what's another's, or use what's only for staff. It finds
 // each export by itself.
@@ -68,6 +69,25 @@ test "an officer can't tell that a colleague has been compensated" with scenario
 
     plan(admin, bo_id, 2, hours(6, 14))
     _ = publish_draft(admin, through: march(2))
+  })
+}
+
+// The tests above can't make up arguments for these calls.
+test "an officer who has the right arguments is still refused the planners' calls" with scenarios {
+  play(() => {
+    (admin, (ann, id)) = (signed_in("admin"), invited("ann"))
+    plan(admin, id, 3, hours(6, 14))
+    (slot, quote) = (Seen.of(cell_of(admin, id, 3).slot), Seen.of(quote_of(admin)))
+    replies = [
+      ann.post_call(Server.board.preview(id, march(3), none)),
+      ann.post_call(Server.planning.set(slot, none)),
+      ann.post_call(Server.planning.swap(slot, slot)),
+      ann.post_call(Server.review.publish(quote, "")),
+      ann.post_call(Server.review.discard(quote)),
+      ann.post_call(Server.leave.record(id, march(9), 1, 0)),
+    ]
+
+    expect replies.all(reply => reply.status() == 403)
   })
 }
 
