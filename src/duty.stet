@@ -35,8 +35,13 @@ pub fn Change.begins(self) -> Moment {
 pub fn Change.disturbed(self) -> Duration {
   claim result >= 0s
   claim (result == 0s) == (@was?.starts == @now?.starts and @was?.ends == @now?.ends)
-  claim if @was is none { result == @now?.length() }
-  claim if @now is none { result == @was?.length() }
+  claim if @was is none and @now is some(added) { result == added.ends - added.starts }
+  claim if @now is none and @was is some(cancelled) { result == cancelled.ends - cancelled.starts }
+
+  // It's the free time that the officer loses or the duty that they're spared, whichever is more.
+  claim if @was is some(was) and @now is some(now) {
+    result == max(time_outside(now, was), time_outside(was, now))
+  }
 
   match (@was, @now) {
     (some(was), some(now)) => {
@@ -48,10 +53,33 @@ pub fn Change.disturbed(self) -> Duration {
   }
 }
 
+// How much of `duty` is before `other` starts or after it ends.
+spec fn time_outside(duty: Duty, other: Duty) -> Duration {
+  max(0s, min(duty.ends, other.starts) - duty.starts)
+    + max(0s, duty.ends - max(duty.starts, other.ends))
+}
+
 pub fn Change.price(self, scale: [Band], published_at: Moment) -> Price {
-  // Notice runs from publication, and never past the start of either duty.
+  // Notice runs from publication to the old start or the new one, whichever is earlier.
   claim if @was is some(duty) { result.notice <= duty.starts - published_at }
   claim if @now is some(duty) { result.notice <= duty.starts - published_at }
+  claim (@was is some(was) and result.notice == was.starts - published_at)
+    or (@now is some(now) and result.notice == now.starts - published_at)
+
+  // The rate is that of the best band that the notice is under, or nothing if there's none.
+  claim every band in scale {
+    if result.notice < 1h * band.under_hours { result.percent >= band.percent }
+  }
+
+  claim result.percent == 0 or any band in scale {
+    result.notice < 1h * band.under_hours and result.percent == band.percent
+  }
+
+  // The time off is that share of the time that's disturbed, rounded up to a whole minute.
+  claim result.disturbed == @disturbed()
+  claim (result.minutes - 1) * 6_000
+    < result.disturbed.seconds() * result.percent
+    <= result.minutes * 6_000
 
   // A change that's made with enough notice costs the unit nothing.
   claim if scale.all(band => @begins() - published_at >= 1h * band.under_hours) {
@@ -81,5 +109,25 @@ pub proof fn short_notice_is_never_free(change: Change, scale: [Band], published
     if band.covers(change.begins() - published_at) and change.disturbed() >= 1m {
       change.price(scale, published_at).minutes >= 1
     }
+  }
+}
+
+// Sliding a duty disturbs as much as it's moved by, up to its whole length.
+pub proof fn a_moved_duty_disturbs_its_distance(change: Change) {
+  claim if change.was is some(was) and change.now is some(now) and was.length() == now.length() {
+    change.disturbed() == min((now.starts - was.starts).abs(), was.ends - was.starts)
+  }
+}
+
+// Changing a duty back is no refund. It earns the officer at least as much again.
+pub proof fn changing_back_earns_as_much_again(
+  there: Change,
+  back: Change,
+  scale: [Band],
+  first: Moment,
+  second: Moment,
+) {
+  claim if back.was == there.now and back.now == there.was and first <= second {
+    back.price(scale, second).minutes >= there.price(scale, first).minutes
   }
 }
