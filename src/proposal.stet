@@ -35,21 +35,58 @@ pub data Quote { through: Date?, changes: Int, minutes: Int, fingerprint: Text }
 data Term { officer_id: Text, day: Date, was: Shift?, now: Shift?, minutes: Int }
 Term is Json
 
-pub fn quote(parts: [Part], through: Date?) -> Quote {
-  terms = parts.flat_map(part => part.changes.map(priced => Term {
+fn terms(parts: [Part]) -> List<Term> {
+  parts.flat_map(part => part.changes.map(priced => Term {
     officer_id: part.officer_id,
     day: priced.change.day,
     was: priced.change.was?.shift,
     now: priced.change.now?.shift,
     minutes: priced.price.minutes,
   }))
+}
+
+pub fn quote(parts: [Part], through: Date?) -> Quote {
+  claim result.through == through
+  claim result.changes == parts.sum(part => part.changes.size)
+  claim result.minutes == parts.sum(part => part.changes.sum(priced => priced.price.minutes))
+  claim result.fingerprint == codec.hex(sha256.sha256(json.encode(terms(parts))))
 
   Quote {
     through,
-    changes: terms.size,
-    minutes: terms.sum(term => term.minutes),
-    fingerprint: codec.hex(sha256.sha256(json.encode(terms))),
+    changes: parts.sum(part => part.changes.size),
+    minutes: parts.sum(part => part.changes.sum(priced => priced.price.minutes)),
+    fingerprint: codec.hex(sha256.sha256(json.encode(terms(parts)))),
   }
+}
+
+// Short of a collision in SHA-256, a quote only fits changes that were shown with it: for the same
+// officer and day, from and to the same shifts, and at the same price.
+pub fn a_quote_fits_only_what_was_shown(shown: [Part], published: [Part]) -> ProofOnly<Bool> {
+  claim result
+
+  (agreed, proposed) = (terms(shown), terms(published))
+  (agreed_text, proposed_text) = (json.encode(agreed), json.encode(proposed))
+  if agreed_text != proposed_text { return proof_only(true) }
+  if json.try_decode<List<Term>>(agreed_text) != agreed { return proof_only(false) }
+  prove agreed == proposed
+  proof_only(is_within(published, shown) and is_within(shown, published))
+}
+
+spec fn is_within(some_parts: [Part], all_parts: [Part]) -> Bool {
+  every part in some_parts {
+    every priced in part.changes {
+      any other in all_parts {
+        other.officer_id == part.officer_id and any it in other.changes { reads_as(it, priced) }
+      }
+    }
+  }
+}
+
+spec fn reads_as(one: PricedChange, other: PricedChange) -> Bool {
+  one.change.day == other.change.day
+    and one.change.was?.shift == other.change.was?.shift
+    and one.change.now?.shift == other.change.now?.shift
+    and one.price.minutes == other.price.minutes
 }
 
 // The last moment at which the price still holds, and what it is after that.

@@ -86,6 +86,52 @@ test "a supervisor doesn't publish an edit or a price that they haven't seen" {
   })
 }
 
+// Each of these drafts has one change that costs nothing, as the one that was shown has.
+test "a quote doesn't fit the same change for another officer, on another day or to other hours" {
+  play(() => {
+    ((sam, ann), bo) = (small_unit(), invited("Bo").1)
+    plan(sam, ann, 20, hours(6, 14))
+    seen = Seen.of(quote_of(sam))
+    plan(sam, ann, 20, none)
+    (id, day, shift) =
+      each((copy bo, 20, hours(6, 14)), (copy ann, 21, hours(6, 14)), (copy ann, 20, hours(7, 15)))
+    plan(sam, id, day, shift)
+    for call in [Server.review.publish(seen, ""), Server.review.discard(seen)] {
+      expect sam.send(call) fails e and e.message.contains("has changed since you looked")
+    }
+  })
+}
+
+test "a quote doesn't fit a change to a duty that was published since" {
+  play(() => {
+    (sam, ann) = small_unit()
+    plan(sam, ann, 20, hours(6, 14))
+    seen = Seen.of(quote_of(sam))
+    plan(sam, ann, 20, hours(14, 22))
+    _ = publish_draft(sam)
+    plan(sam, ann, 20, hours(6, 14))
+    expect sam.send(Server.review.publish(seen, "")) fails e
+      and e.message.contains("has changed since you looked")
+  })
+}
+
+test "a quote doesn't fit the same total, shared out differently" {
+  play(() => {
+    (admin, ann, bo) = (signed_in("admin"), invited("Ann").1, invited("Bo").1)
+    plan(admin, ann, 2, hours(6, 14))
+    plan(admin, bo, 3, hours(6, 14))
+    shown = quote_of(admin)
+    edit_policy(admin, terms => {
+      terms.scale[0].percent = 90
+      terms.scale[1].percent = 60
+    })
+
+    expect quote_of(admin).minutes == shown.minutes
+    expect admin.send(Server.review.publish(Seen.of(shown), "")) fails e
+      and e.message.contains("has changed since you looked")
+  })
+}
+
 test "a change that waits until its duty has started can only be undone" {
   play(() => {
     (sam, ann) = small_unit()
