@@ -21,10 +21,14 @@ pub fn today(zone_name: Str, now: Moment) -> Date { zone_named(zone_name).to_loc
 pub fn stamp(local: Zone, moment: Moment) -> Text { local.format("%a %-d %b %Y, %H:%M", moment) }
 
 pub fn place(local: Zone, day: Date, shift: Shift) -> Duty {
+  claim if succeeds { result.is_on(day) and result.shift == shift }
+
   last_day = if shift.is_overnight() { day.plus_days(1) } else { day }
   starts = instant(local, day, shift.start)
   ends = instant(local, last_day else fail calls.invalid("The calendar ends that day."), shift.end)
-  Duty { day, shift, starts, ends }
+  duty = Duty { day, shift, starts, ends }
+  if not duty.is_on(day) { panic("no zone is a day from UTC") }
+  duty
 }
 
 fn instant(local: Zone, day: Date, clock: TimeOfDay) -> Moment {

@@ -7,6 +7,7 @@ import ../share/shift { Shift }
 import ./access
 import ./calendar
 import ./duty { Change, Duty }
+import ./guarantees
 import ./state { DraftEntry, State }
 
 // One officer's day, as a planner sees it. An edit sends this back, and is refused if someone else
@@ -28,13 +29,31 @@ pub fn slot(db: State, user: User, officer_id: Str, day: Date) -> Slot {
 
 // What the draft would change for one officer, in order of days.
 pub fn changes(db: State, user: User, officer_id: Str) -> List<Change> {
+  claim if succeeds { result.all_distinct(change => change.day) }
+  claim if succeeds {
+    every change in result { is_drafted(db, officer_id, change) }
+  }
+
   var found = List<Change>()
   for row in db.draft.all().under(officer_id) {
+    invariant found.all_distinct(change => change.day)
+    invariant every change in found {
+      is_drafted(db, officer_id, change) and _rest.rows_left().get((officer_id, change.day)) is none
+    }
+
     (was, now) = (db.duties.get(row.key()), access.draft_entry(user, row.value()).duty)
     found.push(Change { day: row.key().1, was, now })
   }
 
   found
+}
+
+// Whether the change leads from what's published to what's in the draft.
+pub spec fn is_drafted(db: State, officer_id: Str, change: Change) -> Bool {
+  change.was == db.duties.row((officer_id, change.day))
+    and db.draft.row((officer_id, change.day)) is some(stored)
+    and guarantees.inside(stored) is some(entry)
+    and change.now == entry.duty
 }
 
 // What it would change to plan `shift` for this day, or none if that's what is published.
@@ -60,6 +79,9 @@ pub fn obstacle(db: State, officer_id: Str, change: Change, now: Moment) -> Str?
 
 // Planning what's published takes the day out of the draft, so edits that cancel out cost nothing.
 pub fn plan(edit db: State, officer_id: Str, day: Date, shift: Shift?, now: Moment) {
+  claim identical(db, State { ..old db, draft: db.draft })
+  claim if guarantees.has_valid_draft(old db) { guarantees.has_valid_draft(db) }
+
   change = change_to(db, officer_id, day, shift) else return db.draft.remove((officer_id, day))
   if obstacle(db, officer_id, change, now) is some(reason) { fail calls.invalid(reason) }
   db.draft.put((officer_id, day), Private(state.planners, DraftEntry { duty: change.now }))

@@ -9,6 +9,9 @@ pub data Duty { day: Date, shift: Shift, starts: Moment, ends: Moment } where st
 
 pub fn Duty.length(self) -> Duration { @ends - @starts }
 
+// Whether this can be that day's duty. It ends by the next day, in a zone less than a day from UTC.
+pub fn Duty.is_on(self, day: Date) -> Bool { @day == day and @ends <= day.start_of_day() + 72h }
+
 // `was` is what the officer was last told about the day. None is a day off.
 pub data Change { day: Date, was: Duty?, now: Duty? } where was != now
 

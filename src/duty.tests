@@ -54,3 +54,10 @@ test "a night can't run off the end of the calendar" {
   last_day = Date.of(9999, 12, 31) else panic("that's a date")
   expect calendar.place(Zone.new_utc(), last_day, hours(22, 6)) fails _
 }
+
+test "the longest and latest duty is still that day's, in every time zone" {
+  shift = Shift { start: o_clock(23), end: o_clock(22) }
+  for name in tzdata.names() {
+    expect calendar.place(calendar.zone_named(name), march(2), shift).is_on(march(2))
+  }
+}

@@ -22,6 +22,7 @@ claim never uses private_rows.read_as except [
   access.draft_entry,
   access.compensation,
   state.State.rules,
+  state.State.invariants,
 ]
 
 fn main() {

@@ -16,9 +16,20 @@ pub data Part { officer_id: Text, changes: List<PricedChange> }
 
 // The changes up to and including the day `through`, or else all of them.
 pub fn parts(db: State, user: User, through: Date?, now: Moment) -> List<Part> {
+  claim if succeeds { are_current(result, db, now) }
+  claim if succeeds and through is some(last) {
+    every part in result {
+      every priced in part.changes { priced.change.day <= last }
+    }
+  }
+
   access.permit(user.role, :plan)
   var found = List<Part>()
-  for officer_id in db.people.all().keys() {
+  ids = db.people.all().keys()
+  for done, officer_id in ids {
+    invariant are_current(found, db, now)
+    invariant every part in found { ids[..done].has(part.officer_id) }
+
     changes = draft.changes(db, user, officer_id)
       .filter(change => change.day <= (through else change.day))
       .map(change => PricedChange { change, price: change.price(db.policy.scale, now) })
@@ -26,6 +37,21 @@ pub fn parts(db: State, user: User, through: Date?, now: Moment) -> List<Part> {
   }
 
   found
+}
+
+// Nobody is listed twice, and nor is any of their days. Each change is the draft's, and is priced
+// as of `now`.
+pub spec fn are_current(parts: [Part], db: State, now: Moment) -> Bool {
+  parts.all_distinct(part => part.officer_id) and every part in parts { part.is_current(db, now) }
+}
+
+pub spec fn Part.is_current(self, db: State, now: Moment) -> Bool {
+  db.people.row(@officer_id) is not none
+    and @changes.all_distinct(priced => priced.change.day)
+    and every priced in @changes {
+      draft.is_drafted(db, @officer_id, priced.change)
+        and priced.price == priced.change.price(db.policy.scale, now)
+    }
 }
 
 // What a supervisor agrees to by publishing. The fingerprint stands for every change and its price,

@@ -7,7 +7,7 @@ import ./access
 import ./account
 import ./calendar
 import ./draft
-import ./duty { Duty }
+import ./duty { Duty, PricedChange }
 import ./outlook { ShownChange, ShownRest }
 import ./proposal { Part, Quote }
 import ./roster_mail
@@ -92,6 +92,8 @@ export mutation discard(user: User, edit db: State, edit tx: Tx, seen: Seen<Quot
 }
 
 fn as_quoted(db: State, user: User, seen: Seen<Quote>, now: Moment) -> List<Part> {
+  claim if succeeds { proposal.are_current(result, db, now) }
+
   parts = proposal.parts(db, user, seen.value.through, now)
   if parts.is_empty() {
     fail calls.invalid(
@@ -114,16 +116,47 @@ fn check_rest(db: State, part: Part, now: Moment) {
 }
 
 fn move_to_roster(edit db: State, tx: Tx, parts: [Part]) {
-  changes = parts.flat_map(part => part.changes.map(priced => (part.officer_id, priced.change)))
-  for (id, change) in changes {
+  proved require parts.all_distinct(part => part.officer_id)
+  proved require every part in parts { part.changes.all_distinct(priced => priced.change.day) }
+  claim identical(db, State { ..old db, duties: db.duties, draft: db.draft })
+  claim if succeeds { has_moved(old db, db, parts) }
+  claim if succeeds {
+    every key: (Text, Date) { may_move(old db, db, key, tx) }
+  }
+
+  for done, part in parts {
+    invariant has_moved(old db, db, parts[..done])
+    invariant every key: (Text, Date) { may_move(old db, db, key, tx) }
+
+    move_part(edit db, tx, part)
+  }
+}
+
+fn move_part(edit db: State, tx: Tx, part: Part) {
+  proved require part.changes.all_distinct(priced => priced.change.day)
+  claim identical(db, State { ..old db, duties: db.duties, draft: db.draft })
+  claim if succeeds { has_made(db, part.officer_id, part.changes) }
+  claim if succeeds {
+    every key: (Text, Date) {
+      is_untouched(old db, db, key) or (key.0 == part.officer_id and has_day(part.changes, key.1))
+    }
+  }
+
+  claim if succeeds {
+    every key: (Text, Date) { may_move(old db, db, key, tx) }
+  }
+
+  id = part.officer_id
+  access.permit_for(tx, :publish, id)
+  for done, priced in part.changes {
+    invariant has_made(db, id, part.changes[..done])
     invariant every key: (Text, Date) {
-      db.duties.row(key) == (old db).duties.row(key)
-        or (key.0 != tx.user_id
-          and is_to_come((old db).duties.row(key), tx.now)
-          and is_to_come(db.duties.row(key), tx.now))
+      is_untouched(old db, db, key) or (key.0 == id and has_day(part.changes[..done], key.1))
     }
 
-    access.permit_for(tx, :publish, id)
+    invariant every key: (Text, Date) { may_move(old db, db, key, tx) }
+
+    change = priced.change
     if draft.obstacle(db, id, change, tx.now) is some(reason) {
       fail calls.invalid("A change for {account.name_of(db, id)} can't be published. {reason}")
     }
@@ -132,6 +165,36 @@ fn move_to_roster(edit db: State, tx: Tx, parts: [Part]) {
     db.draft.remove(key)
     if change.now is some(duty) { db.duties.put(key, duty) } else { db.duties.remove(key) }
   }
+}
+
+// Whether just these changes have gone from the draft to the roster.
+spec fn has_moved(before: State, after: State, parts: [Part]) -> Bool {
+  (every part in parts { has_made(after, part.officer_id, part.changes) })
+    and every key: (Text, Date) {
+      is_untouched(before, after, key)
+        or any part in parts { key.0 == part.officer_id and has_day(part.changes, key.1) }
+    }
+}
+
+spec fn has_made(db: State, id: Str, changes: [PricedChange]) -> Bool {
+  every priced in changes {
+    db.duties.row((id, priced.change.day)) == priced.change.now
+      and db.draft.row((id, priced.change.day)) is none
+  }
+}
+
+spec fn has_day(changes: [PricedChange], day: Date) -> Bool {
+  any priced in changes { priced.change.day == day }
+}
+
+spec fn is_untouched(before: State, after: State, key: (Text, Date)) -> Bool {
+  identical(after.duties.row(key), before.duties.row(key))
+    and identical(after.draft.row(key), before.draft.row(key))
+}
+
+spec fn may_move(before: State, after: State, key: (Text, Date), tx: Tx) -> Bool {
+  (was, now) = (before.duties.row(key), after.duties.row(key))
+  now == was or (key.0 != tx.user_id and is_to_come(was, tx.now) and is_to_come(now, tx.now))
 }
 
 spec fn is_to_come(day: Duty?, now: Moment) -> Bool {

@@ -3,6 +3,7 @@
 import time { Date }
 import server/private_rows { Private }
 import ./duty { Change, Duty }
+import ./guarantees
 import ./state { State }
 
 // A new duty has to be clear of the one before it and the one after. A new minimum has to suit
@@ -55,6 +56,26 @@ pub fn covers_leave(before: State, after: State) -> Bool {
     earned = after.bulletins.all().under(key.0).values().sum(stored => opened(stored).minutes())
     after.leave.all().under(key.0).values().sum(stored => opened(stored).minutes_taken()) <= earned
   })
+}
+
+pub fn has_valid_rows(db: State) -> Bool {
+  claim if result { guarantees.is_valid(db) }
+
+  for key in db.duties.all().keys() {
+    if db.duties.get(key) is some(duty) and not (duty.is_on(key.1) and db.people.has(key.0)) {
+      return false
+    }
+  }
+
+  for key in db.draft.all().keys() {
+    if db.draft.get(key) is some(stored)
+        and opened(stored).duty is some(duty)
+        and not duty.is_on(key.1) {
+      return false
+    }
+  }
+
+  true
 }
 
 fn next_key(before: State, officer_id: Str) -> (Text, Int) {

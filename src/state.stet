@@ -8,6 +8,7 @@ import server/store
 import ../share/scale { Band, Scale }
 import ../share/shift { Patterns }
 import ./duty { Duty, PricedChange }
+import ./guarantees
 import ./roles { Role }
 import ./rules
 
@@ -179,5 +180,17 @@ pub State is saved_state.Stored {
       "nobody takes more time off than they've earned",
       rules.covers_leave(before, after),
     )
+  }
+
+  // A new release tests the rows that it finds, starting from an empty `before`. From then on,
+  // every mutation is proved to keep them valid.
+  fn invariants(before: State, after: State, edit checks: saved_state.Checks) {
+    checks.guard_rule(
+      "each duty is saved under its own day, and a published one is someone's",
+      before.has_duties() or rules.has_valid_rows(after),
+    )
+    proved require if guarantees.is_valid(before) and checks.have_passed() {
+      guarantees.is_valid(after)
+    }
   }
 }

@@ -143,3 +143,18 @@ test "nobody takes more time off than they've earned" {
   expect broken_by(:admin, before, db => take_leave(edit db, "ann", 41))
     == "nobody takes more time off than they've earned"
 }
+
+test "a release doesn't start on a duty that's misfiled, or is nobody's" {
+  expect rules.has_valid_rows(roster())
+
+  var db = roster()
+  endless = Duty { ..duty(8, 6, 14), ends: march(12).start_of_day() }
+  match each("another day", "too long", "drafted", "nobody's") {
+    "another day" => db.duties.put(("ann", march(9)), duty(8, 6, 14))
+    "too long" => db.duties.put(("ann", march(8)), endless)
+    "drafted" => db.draft.put(("ann", march(8)), Private(planners, DraftEntry { duty: endless }))
+    else => db.duties.put(("bo", march(8)), duty(8, 6, 14))
+  }
+
+  expect not rules.has_valid_rows(db)
+}
