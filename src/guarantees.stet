@@ -2,7 +2,8 @@
 // written from NOTES.md and not from the code that it judges.
 import time { Date }
 import server/private_rows { Private }
-import ./state { State }
+import ./duty { Duty }
+import ./state { RestHours, State }
 
 // ## What the other proofs rest on
 
@@ -24,5 +25,34 @@ pub spec fn has_valid_draft(db: State) -> Bool {
 }
 
 pub proof fn a_new_unit_is_valid() { claim is_valid(State {}) }
+
+// ## Rule 1: the minimum rest
+
+// Each duty that hasn't started is at least the minimum rest after all its officer's earlier ones.
+pub spec fn is_rested(db: State, now: Moment) -> Bool {
+  every id: Text { officer_is_rested(db, id, now) }
+}
+
+pub spec fn officer_is_rested(db: State, id: Text, now: Moment) -> Bool {
+  every one: Date, other: Date {
+    if one != other
+        and db.duties.row((id, one)) is some(earlier)
+        and db.duties.row((id, other)) is some(later) {
+      leaves_rest(earlier, later, db.policy.rest_hours, now)
+    }
+  }
+}
+
+pub spec fn leaves_rest(earlier: Duty, later: Duty, hours: RestHours, now: Moment) -> Bool {
+  if earlier.starts <= later.starts and now < later.starts {
+    later.starts - earlier.ends >= 1h * hours
+  }
+}
+
+pub proof fn a_new_unit_is_rested(now: Moment) { claim is_rested(State {}, now) }
+
+pub proof fn waiting_keeps_a_unit_rested(db: State, now: Moment, later: Moment) {
+  claim if is_rested(db, now) and now <= later { is_rested(db, later) }
+}
 
 pub spec fn inside<T>(stored: Private<T>) -> T? { stored.read(private_rows.read_as(stored.owner)) }

@@ -1,8 +1,8 @@
 // What some changes would mean for an officer, if they were published now.
-import time
+import time { Date }
 import ../share/shift { Shift }
-import ./calendar
 import ./duty { Change, Duty, Price }
+import ./guarantees
 import ./rest { ShortRest }
 import ./state { State }
 
@@ -41,8 +41,26 @@ pub data ShownRest {
 pub fn ShownRest.touches(self, day: time.Date) -> Bool { @earlier_day == day or @later_day == day }
 
 pub fn short_rests(db: State, officer_id: Str, changes: [Change], now: Moment) -> List<ShownRest> {
+  // If none is found, then no two of the officer's duties would be too close, however old one is.
+  claim if result.is_empty() and guarantees.has_valid_roster(db) {
+    every earlier: Duty, later: Duty {
+      if earlier != later
+          and would_have(db, officer_id, changes, earlier)
+          and would_have(db, officer_id, changes, later) {
+        guarantees.leaves_rest(earlier, later, db.policy.rest_hours, now)
+      }
+    }
+  }
+
   duties = with_changes(current_duties(db, officer_id, now), changes)
   rest.short_rests(duties, db.policy.minimum_rest(), now).map(shown_rest)
+}
+
+// Whether the officer would have this duty after the changes.
+pub spec fn would_have(db: State, officer_id: Str, changes: [Change], duty: Duty) -> Bool {
+  (any change in changes { change.now == duty })
+    or (db.duties.row((officer_id, duty.day)) == duty
+      and every change in changes { change.day != duty.day })
 }
 
 fn shown_rest(short: ShortRest) -> ShownRest {
@@ -58,11 +76,44 @@ fn shown_rest(short: ShortRest) -> ShownRest {
 // The published duties that could be too close to one that hasn't started. A duty, the rest after
 // it and a zone's distance from UTC are each a day at most, and one more allows for a clock change.
 fn current_duties(db: State, officer_id: Str, now: Moment) -> List<Duty> {
-  since = calendar.days_after(time.date(now), -4)
-  db.duties.all().under(officer_id).from((officer_id, since)).values()
+  claim every day: Date {
+    if db.duties.row((officer_id, day)) is some(duty) and duty.is_on(day) {
+      result.has(duty) or duty.ends <= now - 24h
+    }
+  }
+
+  since = time.date(now - 96h)
+  prove every day: Date { day >= since or day.start_of_day() + 72h <= now - 24h } by {
+    time.epoch_day_is_monotonic(day, since)
+  }
+
+  // A proof can follow this walk, but not one that starts `from` a date.
+  var found = List<Duty>()
+  for row in db.duties.all().under(officer_id).reversed() {
+    invariant every day: Date {
+      if db.duties.row((officer_id, day)) is some(duty) {
+        found.has(duty) or _rest.rows_left().get((officer_id, day)) is not none
+      }
+    }
+
+    if row.key().1 < since { break }
+    found.push(row.value())
+  }
+
+  found
 }
 
 fn with_changes(published: [Duty], changes: [Change]) -> List<Duty> {
+  claim every change in changes {
+    if change.now is some(duty) { result.has(duty) }
+  }
+
+  claim every duty in published {
+    result.has(duty) or any change in changes { change.day == duty.day }
+  }
+
+  claim every i in 0..result.size, j in i..result.size { result[i].starts <= result[j].starts }
+
   changed_days = Set.of(changes.map(change => change.day))
   kept = published.filter(duty => not changed_days.has(duty.day))
   (kept + changes.filter_map(change => change.now)).sorted_by(duty => duty.starts)

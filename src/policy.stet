@@ -5,6 +5,7 @@ import server/backend { Tx, User }
 import ../share/scale { Scale }
 import ../share/words
 import ./access
+import ./guarantees
 import ./outlook
 import ./state { Policy, RestHours, State }
 
@@ -38,6 +39,8 @@ export mutation change(edit db: State, edit tx: Tx, edited: Edit<Terms>) -> Term
 
 // A higher minimum mustn't leave the published roster breaking it.
 fn check_rest(db: State, now: Moment) {
+  claim if succeeds and guarantees.has_valid_roster(db) { guarantees.is_rested(db, now) }
+
   for id, person in db.people.all().to_map() {
     if outlook.short_rests(db, id, [], now).first() is some(rest) {
       fail calls.invalid(

@@ -8,6 +8,7 @@ import ./account
 import ./calendar
 import ./draft
 import ./duty { Duty, PricedChange }
+import ./guarantees
 import ./outlook { ShownChange, ShownRest }
 import ./proposal { Part, Quote }
 import ./roster_mail
@@ -77,6 +78,7 @@ export mutation publish(
   parts = as_quoted(db, user, seen, tx.now)
   for part in parts { check_rest(db, part, tx.now) }
   move_to_roster(edit db, tx, parts)
+  proof moving_keeps_rest(old db, db, parts, tx.now)
 
   var bulletins = List<(Text, Int)>()
   for part in parts { bulletins.push(tell(edit db, edit tx, part, reason)) }
@@ -109,9 +111,51 @@ fn as_quoted(db: State, user: User, seen: Seen<Quote>, now: Moment) -> List<Part
 }
 
 fn check_rest(db: State, part: Part, now: Moment) {
-  officer = reviewed(db, part, now)
-  if not officer.short_rests.is_empty() {
-    fail calls.invalid("{officer.name} would get less than {db.policy.rest_hours} hours of rest.")
+  claim if succeeds and guarantees.has_valid_roster(db) { would_be_rested(db, part, now) }
+
+  changes = part.changes.map(priced => priced.change)
+  if not outlook.short_rests(db, part.officer_id, changes, now).is_empty() {
+    name = account.name_of(db, part.officer_id)
+    fail calls.invalid("{name} would get less than {db.policy.rest_hours} hours of rest.")
+  }
+}
+
+spec fn would_be_rested(db: State, part: Part, now: Moment) -> Bool {
+  every earlier: Duty, later: Duty {
+    if earlier != later and would_have(db, part, earlier) and would_have(db, part, later) {
+      guarantees.leaves_rest(earlier, later, db.policy.rest_hours, now)
+    }
+  }
+}
+
+spec fn would_have(db: State, part: Part, duty: Duty) -> Bool {
+  (any priced in part.changes { priced.change.now == duty })
+    or (db.duties.row((part.officer_id, duty.day)) == duty and not has_day(part.changes, duty.day))
+}
+
+proof fn moving_keeps_rest(before: State, after: State, parts: [Part], now: Moment) {
+  require proposal.are_current(parts, before, now) and has_moved(before, after, parts)
+  require after.policy.rest_hours == before.policy.rest_hours
+  claim if guarantees.is_valid(before)
+      and guarantees.is_rested(before, now)
+      and every part in parts { would_be_rested(before, part, now) } {
+    guarantees.is_rested(after, now)
+  }
+
+  if guarantees.is_valid(before) {
+    prove every part in parts {
+      every day: Date {
+        if after.duties.row((part.officer_id, day)) is some(duty) {
+          duty.day == day and would_have(before, part, duty)
+        }
+      }
+    }
+
+    prove every part in parts {
+      if would_be_rested(before, part, now) {
+        guarantees.officer_is_rested(after, part.officer_id, now)
+      }
+    }
   }
 }
 

@@ -168,6 +168,12 @@ pub State is saved_state.Stored {
       "no published roster breaks the minimum rest",
       rules.keeps_rest(before, after, tx.now),
     )
+    if not tx.skips_proof {
+      proved require if guarantees.is_valid(before) and guarantees.is_rested(before, tx.now) {
+        guarantees.is_rested(after, tx.now)
+      }
+    }
+
     tx.guard_rule(
       "every published change is told to its officer",
       rules.tells_each_change(before, after),
