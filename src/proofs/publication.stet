@@ -1,0 +1,79 @@
+// The steps of a publication, as its proofs see them.
+part of publication
+
+// ## Moving the changes
+
+// Whether just these changes have gone from the draft to the roster.
+spec fn has_moved(before: State, after: State, parts: [Part]) -> Bool {
+  (every part in parts { has_made(after, part.officer_id, part.changes) })
+    and every key: (Text, Date) {
+      is_untouched(before, after, key)
+        or any part in parts { key.0 == part.officer_id and has_day(part.changes, key.1) }
+    }
+}
+
+spec fn has_made(db: State, id: Str, changes: [PricedChange]) -> Bool {
+  every priced in changes {
+    db.duties.row((id, priced.change.day)) == priced.change.now
+      and db.draft.row((id, priced.change.day)) is none
+  }
+}
+
+spec fn has_day(changes: [PricedChange], day: Date) -> Bool {
+  any priced in changes { priced.change.day == day }
+}
+
+spec fn is_untouched(before: State, after: State, key: (Text, Date)) -> Bool {
+  identical(after.duties.row(key), before.duties.row(key))
+    and identical(after.draft.row(key), before.draft.row(key))
+}
+
+spec fn may_move(before: State, after: State, key: (Text, Date), tx: Tx) -> Bool {
+  (was, now) = (before.duties.row(key), after.duties.row(key))
+  now == was or (key.0 != tx.user_id and is_to_come(was, tx.now) and is_to_come(now, tx.now))
+}
+
+spec fn is_to_come(day: Duty?, now: Moment) -> Bool {
+  if day is some(duty) { duty.starts > now }
+}
+
+// ## The minimum rest
+
+spec fn would_be_rested(db: State, part: Part, now: Moment) -> Bool {
+  every earlier: Duty, later: Duty {
+    if earlier != later and would_have(db, part, earlier) and would_have(db, part, later) {
+      guarantees.leaves_rest(earlier, later, db.policy.rest_hours, now)
+    }
+  }
+}
+
+spec fn would_have(db: State, part: Part, duty: Duty) -> Bool {
+  (any priced in part.changes { priced.change.now == duty })
+    or (db.duties.row((part.officer_id, duty.day)) == duty and not has_day(part.changes, duty.day))
+}
+
+proof fn moving_keeps_rest(before: State, after: State, parts: [Part], now: Moment) {
+  require proposal.are_current(parts, before, now) and has_moved(before, after, parts)
+  require after.policy.rest_hours == before.policy.rest_hours
+  claim if guarantees.is_valid(before)
+      and guarantees.is_rested(before, now)
+      and every part in parts { would_be_rested(before, part, now) } {
+    guarantees.is_rested(after, now)
+  }
+
+  if guarantees.is_valid(before) {
+    prove every part in parts {
+      every day: Date {
+        if after.duties.row((part.officer_id, day)) is some(duty) {
+          duty.day == day and would_have(before, part, duty)
+        }
+      }
+    }
+
+    prove every part in parts {
+      if would_be_rested(before, part, now) {
+        guarantees.officer_is_rested(after, part.officer_id, now)
+      }
+    }
+  }
+}

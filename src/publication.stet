@@ -1,0 +1,102 @@
+// Moves changes from the draft to the published roster, and tells and credits their officers.
+part proofs/publication
+
+import calls
+import time { Date }
+import server/backend { Tx }
+import server/private_rows { Private }
+import ./access
+import ./account
+import ./draft
+import ./duty { Duty, PricedChange }
+import ./guarantees
+import ./outlook
+import ./proposal { Part }
+import ./roster_mail
+import ./state { Bulletin, Reason, Revision, State }
+
+pub fn publish(edit db: State, edit tx: Tx, parts: [Part], reason: Reason) {
+  proved require proposal.are_current(parts, db, tx.now)
+
+  for part in parts { check_rest(db, part, tx.now) }
+  move_to_roster(edit db, tx, parts)
+  proof moving_keeps_rest(old db, db, parts, tx.now)
+
+  var bulletins = List<(Text, Int)>()
+  for part in parts { bulletins.push(tell(edit db, edit tx, part, reason)) }
+  revision = Revision { published_at: tx.now, publisher_id: tx.user_id, reason, bulletins }
+  db.revisions.insert(db.revisions.size() + 1, revision)
+}
+
+fn check_rest(db: State, part: Part, now: Moment) {
+  claim if succeeds and guarantees.has_valid_roster(db) { would_be_rested(db, part, now) }
+
+  changes = part.changes.map(priced => priced.change)
+  if not outlook.short_rests(db, part.officer_id, changes, now).is_empty() {
+    name = account.name_of(db, part.officer_id)
+    fail calls.invalid("{name} would get less than {db.policy.rest_hours} hours of rest.")
+  }
+}
+
+fn move_to_roster(edit db: State, tx: Tx, parts: [Part]) {
+  proved require parts.all_distinct(part => part.officer_id)
+  proved require every part in parts { part.changes.all_distinct(priced => priced.change.day) }
+  claim identical(db, State { ..old db, duties: db.duties, draft: db.draft })
+  claim if succeeds { has_moved(old db, db, parts) }
+  claim if succeeds {
+    every key: (Text, Date) { may_move(old db, db, key, tx) }
+  }
+
+  for done, part in parts {
+    invariant has_moved(old db, db, parts[..done])
+    invariant every key: (Text, Date) { may_move(old db, db, key, tx) }
+
+    move_part(edit db, tx, part)
+  }
+}
+
+fn move_part(edit db: State, tx: Tx, part: Part) {
+  proved require part.changes.all_distinct(priced => priced.change.day)
+  claim identical(db, State { ..old db, duties: db.duties, draft: db.draft })
+  claim if succeeds { has_made(db, part.officer_id, part.changes) }
+  claim if succeeds {
+    every key: (Text, Date) {
+      is_untouched(old db, db, key) or (key.0 == part.officer_id and has_day(part.changes, key.1))
+    }
+  }
+
+  claim if succeeds {
+    every key: (Text, Date) { may_move(old db, db, key, tx) }
+  }
+
+  id = part.officer_id
+  access.permit_for(tx, :publish, id)
+  for done, priced in part.changes {
+    invariant has_made(db, id, part.changes[..done])
+    invariant every key: (Text, Date) {
+      is_untouched(old db, db, key) or (key.0 == id and has_day(part.changes[..done], key.1))
+    }
+
+    invariant every key: (Text, Date) { may_move(old db, db, key, tx) }
+
+    change = priced.change
+    if draft.obstacle(db, id, change, tx.now) is some(reason) {
+      fail calls.invalid("A change for {account.name_of(db, id)} can't be published. {reason}")
+    }
+
+    key = (id, change.day)
+    db.draft.remove(key)
+    if change.now is some(duty) { db.duties.put(key, duty) } else { db.duties.remove(key) }
+  }
+}
+
+// Returns the key of the officer's new bulletin.
+fn tell(edit db: State, edit tx: Tx, part: Part, reason: Reason) -> (Text, Int) {
+  id = part.officer_id
+  access.permit_for(tx, :publish, id)
+  key = (id, db.bulletins.count_under(id) + 1)
+  bulletin = Bulletin { published_at: tx.now, reason, changes: part.changes }
+  db.bulletins.insert(key, Private(id, bulletin))
+  roster_mail.queue(edit tx, id)
+  key
+}
