@@ -17,13 +17,41 @@ import ./state { Bulletin, Reason, Revision, State }
 
 pub fn publish(edit db: State, edit tx: Tx, parts: [Part], reason: Reason) {
   proved require proposal.are_current(parts, db, tx.now)
+  claim if succeeds {
+    has_moved(old db, db, parts) and has_told(old db, db, parts, reason, tx.now)
+  }
+
+  // The rest is what `State.rules` needs.
+  claim identical(db, State {
+    ..old db,
+    duties: db.duties,
+    draft: db.draft,
+    bulletins: db.bulletins,
+    revisions: db.revisions,
+  })
+
+  claim every number: Int {
+    (old db).revisions.row(number) is none
+      or identical(db.revisions.row(number), (old db).revisions.row(number))
+  }
+
+  claim if succeeds {
+    every part in parts { part.officer_id != tx.user_id }
+  }
+
+  claim if succeeds {
+    every key: (Text, Date) { may_move(old db, db, key, tx) }
+  }
+
+  claim if succeeds and guarantees.is_valid(old db) and guarantees.is_rested(old db, tx.now) {
+    guarantees.is_rested(db, tx.now)
+  }
 
   for part in parts { check_rest(db, part, tx.now) }
   move_to_roster(edit db, tx, parts)
   proof moving_keeps_rest(old db, db, parts, tx.now)
 
-  var bulletins = List<(Text, Int)>()
-  for part in parts { bulletins.push(tell(edit db, edit tx, part, reason)) }
+  bulletins = tell_each(edit db, edit tx, parts, reason)
   revision = Revision { published_at: tx.now, publisher_id: tx.user_id, reason, bulletins }
   db.revisions.insert(db.revisions.size() + 1, revision)
 }
@@ -90,8 +118,38 @@ fn move_part(edit db: State, tx: Tx, part: Part) {
   }
 }
 
+fn tell_each(edit db: State, edit tx: Tx, parts: [Part], reason: Reason) -> List<(Text, Int)> {
+  proved require parts.all_distinct(part => part.officer_id)
+  claim identical(db, State { ..old db, bulletins: db.bulletins })
+  claim if succeeds { has_told(old db, db, parts, reason, tx.now) }
+  claim if succeeds {
+    every part in parts { part.officer_id != tx.user_id }
+  }
+
+  var keys = List<(Text, Int)>()
+  for done, part in parts {
+    invariant has_told(old db, db, parts[..done], reason, tx.now)
+    invariant every earlier in parts[..done] { earlier.officer_id != tx.user_id }
+
+    prove every earlier in parts[..done] { earlier.officer_id != part.officer_id }
+    prove db.bulletins.count_in(:under(part.officer_id))
+      == (old db).bulletins.count_in(:under(part.officer_id))
+    keys.push(tell(edit db, edit tx, part, reason))
+  }
+
+  keys
+}
+
 // Returns the key of the officer's new bulletin.
 fn tell(edit db: State, edit tx: Tx, part: Part, reason: Reason) -> (Text, Int) {
+  claim identical(db, State { ..old db, bulletins: db.bulletins })
+  claim if succeeds {
+    part.officer_id != tx.user_id
+      and result == (part.officer_id, (old db).bulletins.count_in(:under(part.officer_id)) + 1)
+      and db.bulletins.differs_only_at((old db).bulletins, result)
+      and was_told(old db, db, part, reason, tx.now)
+  }
+
   id = part.officer_id
   access.permit_for(tx, :publish, id)
   key = (id, db.bulletins.count_under(id) + 1)

@@ -2,7 +2,7 @@
 // and doesn't rely on the code that made the change.
 import time { Date }
 import server/private_rows { Private }
-import ./duty { Change, Duty }
+import ./duty { Change, Duty, PricedChange }
 import ./guarantees
 import ./state { State }
 
@@ -28,15 +28,27 @@ fn is_rested(db: State, key: (Text, Date), duty: Duty) -> Bool {
     and next.all(other => duty.ends + minimum <= other.starts)
 }
 
-pub fn tells_each_change(before: State, after: State) -> Bool {
+pub inline fn tells_each_change(before: State, after: State) -> Bool {
   after.duties.all_changes(before.duties, (key, was, now) => {
     (officer_id, day) = key
     stored = after.bulletins.get(next_key(before, officer_id)) else return false
-    opened(stored).changes.count(priced => priced.change == Change { day, was, now }) == 1
+    is_listed_once(opened(stored).changes, Change { day, was, now })
   })
 }
 
-pub fn prices_each_change(before: State, after: State, now: Moment) -> Bool {
+fn is_listed_once(changes: [PricedChange], change: Change) -> Bool {
+  claim if result {
+    any priced in changes { priced.change == change }
+  }
+
+  claim if changes.all_distinct(priced => priced.change.day) {
+    result == any priced in changes { priced.change == change }
+  }
+
+  changes.count(priced => priced.change == change) == 1
+}
+
+pub inline fn prices_each_change(before: State, after: State, now: Moment) -> Bool {
   after.bulletins.all_changes(before.bulletins, (key, _, added) => {
     stored = added else return true
     (officer_id, bulletin) = (key.0, opened(stored))

@@ -174,14 +174,18 @@ pub State is saved_state.Stored {
       }
     }
 
-    tx.guard_rule(
+    kept_told = tx.keeps_rule(
       "every published change is told to its officer",
       rules.tells_each_change(before, after),
     )
-    tx.guard_rule(
+    proved require kept_told
+
+    kept_priced = tx.keeps_rule(
       "time off is only earned by a published change, at the notice that it really gives",
       rules.prices_each_change(before, after, tx.now),
     )
+    proved require kept_priced
+
     tx.guard_rule(
       "nobody takes more time off than they've earned",
       rules.covers_leave(before, after),

@@ -102,6 +102,16 @@ test "every published change is told to its officer" {
   }) == rule
 }
 
+test "a change isn't paid twice by listing it twice" {
+  change = Change { day: march(4), was: duty(4, 14, 22), now: none }
+  priced = PricedChange { change, price: change.price(first_policy.scale, the_time()) }
+  bulletin = Bulletin { published_at: the_time(), reason: "", changes: [priced, priced] }
+  expect broken(db => {
+    db.duties.remove(("ann", march(4)))
+    db.bulletins.insert(("ann", 4), Private("ann", bulletin))
+  }) == "every published change is told to its officer"
+}
+
 test "time off is only earned by a published change, at the notice that it really gives" {
   rule = "time off is only earned by a published change, at the notice that it really gives"
   expect broken(db => publish(edit db, "ann", 4, none, at: the_time() - 240h)) == rule

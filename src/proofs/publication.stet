@@ -4,7 +4,7 @@ part of publication
 // ## Moving the changes
 
 // Whether just these changes have gone from the draft to the roster.
-spec fn has_moved(before: State, after: State, parts: [Part]) -> Bool {
+pub spec fn has_moved(before: State, after: State, parts: [Part]) -> Bool {
   (every part in parts { has_made(after, part.officer_id, part.changes) })
     and every key: (Text, Date) {
       is_untouched(before, after, key)
@@ -28,13 +28,50 @@ spec fn is_untouched(before: State, after: State, key: (Text, Date)) -> Bool {
     and identical(after.draft.row(key), before.draft.row(key))
 }
 
-spec fn may_move(before: State, after: State, key: (Text, Date), tx: Tx) -> Bool {
+pub spec fn may_move(before: State, after: State, key: (Text, Date), tx: Tx) -> Bool {
   (was, now) = (before.duties.row(key), after.duties.row(key))
   now == was or (key.0 != tx.user_id and is_to_come(was, tx.now) and is_to_come(now, tx.now))
 }
 
 spec fn is_to_come(day: Duty?, now: Moment) -> Bool {
   if day is some(duty) { duty.starts > now }
+}
+
+// ## Telling the officers
+
+// Whether each of these officers has one more bulletin, with just their changes, and nobody else
+// has.
+pub spec fn has_told(
+  before: State,
+  after: State,
+  parts: [Part],
+  reason: Reason,
+  now: Moment,
+) -> Bool {
+  (every part in parts { was_told(before, after, part, reason, now) })
+    and (every key: (Text, Int) {
+      identical(after.bulletins.row(key), before.bulletins.row(key)) or any part in parts {
+        key.0 == part.officer_id and key.1 == before.bulletins.count_in(:under(key.0)) + 1
+      }
+    })
+    and every id: Text {
+      after.bulletins.count_in(:under(id)) == before.bulletins.count_in(:under(id))
+        or any part in parts { id == part.officer_id }
+    }
+}
+
+spec fn was_told(before: State, after: State, part: Part, reason: Reason, now: Moment) -> Bool {
+  id = part.officer_id
+  number = before.bulletins.count_in(:under(id)) + 1
+  number <= Int.max_value()
+    and after.bulletins.count_in(:under(id)) == number
+    and before.bulletins.row((id, number)) is none
+    and after.bulletins.row((id, number)) is some(stored)
+    and stored.owner == id
+    and guarantees.inside(stored) is some(bulletin)
+    and bulletin.published_at == now
+    and bulletin.reason == reason
+    and identical(bulletin.changes, part.changes)
 }
 
 // ## The minimum rest
