@@ -17,6 +17,13 @@ pub data ShownChange {
   minutes: Int,
 }
 
+pub spec fn ShownChange.shows(self, change: Change, price: Price) -> Bool {
+  @day == change.day
+    and @was == change.was?.shift
+    and @now == change.now?.shift
+    and @minutes == price.minutes
+}
+
 pub fn shown(change: Change, price: Price) -> ShownChange {
   ShownChange {
     day: change.day,

@@ -40,6 +40,15 @@ export query size(user: User, db: State) -> Int {
 }
 
 export query current(user: User, db: State, now: Now, through: Date?) -> Review {
+  // The quote is for just the changes that are shown with it.
+  claim if succeeds and proposal.parts(db, user, through, now) returns parts {
+    result.quote == proposal.quote(parts, through)
+      and result.officers.size == parts.size
+      and every part in parts {
+        any officer in result.officers { officer.shows(part) }
+      }
+  }
+
   parts = proposal.parts(db, user, through, now)
   quote = proposal.quote(parts, through)
   officers = parts.map(part => reviewed(db, part, now)).sorted_by(officer => officer.name)
@@ -50,7 +59,15 @@ export query current(user: User, db: State, now: Now, through: Date?) -> Review 
   Review { quote, officers, problems, left_over: db.draft.size() - quote.changes, rise }
 }
 
+spec fn OfficerReview.shows(self, part: Part) -> Bool {
+  @id == part.officer_id
+    and @lines.size == part.changes.size
+    and every i, priced in part.changes { @lines[i].change.shows(priced.change, priced.price) }
+}
+
 fn reviewed(db: State, part: Part, now: Moment) -> OfficerReview {
+  claim result.shows(part)
+
   id = part.officer_id
   OfficerReview {
     id,
@@ -71,6 +88,11 @@ export mutation publish(
   seen: Seen<Quote>,
   reason: Reason,
 ) {
+  // What goes out is just the part of the draft that has the quote that the supervisor sent back.
+  claim before publication.publish(parts: published) {
+    last as_quoted(seen: quoted) returned published and quoted.value == seen.value
+  }
+
   access.permit(tx.role, :publish)
   parts = as_quoted(db, user, seen, tx.now)
   publication.publish(edit db, edit tx, parts, reason)
@@ -85,6 +107,12 @@ export mutation discard(user: User, edit db: State, edit tx: Tx, seen: Seen<Quot
 
 fn as_quoted(db: State, user: User, seen: Seen<Quote>, now: Moment) -> List<Part> {
   claim if succeeds { proposal.are_current(result, db, now) }
+  claim if succeeds { seen.value == proposal.quote(result, seen.value.through) }
+  claim if succeeds and seen.value.through is some(last) {
+    every part in result {
+      every priced in part.changes { priced.change.day <= last }
+    }
+  }
 
   parts = proposal.parts(db, user, seen.value.through, now)
   if parts.is_empty() {
