@@ -3,6 +3,7 @@
 import calls
 import server/backend { Tx, User }
 import server/private_rows { Private }
+import ./guarantees
 import ./roles { Role }
 import ./state { DraftEntry }
 
@@ -49,6 +50,7 @@ pub fn compensation<T>(user: User, stored: Private<T>) -> read T {
   from stored
 
   claim if succeeds { stored.owner == user.id or user.role >= Role.planner.rank() }
+  claim if succeeds { identical(guarantees.inside(stored), some(result)) }
 
   permit_to_see(user, stored.owner)
   stored.read(private_rows.read_as(stored.owner)) else panic("an owner can read their row")

@@ -3,9 +3,12 @@
 import calls
 import fields
 import server/backend { User }
+import server/private_rows { Private }
 import ./access
 import ./bulletins { ShownBulletin }
-import ./state { Leave, State }
+import ./guarantees
+import ./own_rows
+import ./state { Bulletin, Leave, State }
 
 pub data Account { key id: Text, name: Text, earned: Int, taken: Int, left: Int, unseen: Int }
 
@@ -29,25 +32,45 @@ export query account(user: User, db: State, officer_id: Text) -> Account {
 }
 
 pub fn account_of(db: State, user: User, id: Str) -> Account {
-  access.permit_to_see(user, id)
-  person = db.people.get(id) else fail calls.not_found("There's no such officer.")
-  var earned = 0
-  for row in db.bulletins.all().under(id) {
-    earned += access.compensation(user, row.value()).minutes()
+  // Every one of their rows is counted, and nobody else's.
+  claim if succeeds {
+    result.earned == guarantees.earned(db.bulletins, id)
+      and result.taken == guarantees.taken(db.leave, id)
+      and result.left == result.earned - result.taken
   }
 
-  taken = leave_of(db, user, id).sum(((_, leave)) => leave.minutes_taken())
+  access.permit_to_see(user, id)
+  person = db.people.get(id) else fail calls.not_found("There's no such officer.")
+  earned = total_earned(user, own_rows.all(db.bulletins, id))
+  taken = total_taken(user, own_rows.all(db.leave, id))
   unseen = db.bulletins.count_under(id) - bulletins.last_seen(db, id)
   Account { id, name: person.name, earned, taken, left: earned - taken, unseen }
+}
+
+fn total_earned(user: User, rows: [((Text, Int), Private<Bulletin>)]) -> Int {
+  claim if succeeds { result == rows.sum(row => guarantees.minutes_earned(row.1)) }
+
+  var total = 0
+  for row in rows { total += access.compensation(user, row.1).minutes() }
+  total
+}
+
+fn total_taken(user: User, rows: [((Text, Int), Private<Leave>)]) -> Int {
+  claim if succeeds { result == rows.sum(row => guarantees.minutes_taken(row.1)) }
+
+  var total = 0
+  for row in rows { total += access.compensation(user, row.1).minutes_taken() }
+  total
 }
 
 // An officer's leave, with the number of each row.
 pub fn leave_of(db: State, user: User, id: Str) -> List<(Int, Leave)> {
   access.permit_to_see(user, id)
-  db.leave.all()
-    .under(id)
-    .to_list()
-    .map(((key, stored)) => (key.1, copy access.compensation(user, stored)))
+  opened(user, own_rows.all(db.leave, id))
+}
+
+fn opened(user: User, rows: [((Text, Int), Private<Leave>)]) -> List<(Int, Leave)> {
+  rows.map(((key, stored)) => (key.1, copy access.compensation(user, stored)))
 }
 
 const page_size = 10

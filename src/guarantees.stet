@@ -3,7 +3,8 @@
 import time { Date }
 import server/private_rows { Private }
 import ./duty { Duty }
-import ./state { RestHours, State }
+import ./own_rows { Numbered }
+import ./state { Bulletin, Leave, RestHours, State }
 
 // ## What the other proofs rest on
 
@@ -54,5 +55,50 @@ pub proof fn a_new_unit_is_rested(now: Moment) { claim is_rested(State {}, now) 
 pub proof fn waiting_keeps_a_unit_rested(db: State, now: Moment, later: Moment) {
   claim if is_rested(db, now) and now <= later { is_rested(db, later) }
 }
+
+// ## Rule 10: nobody is overdrawn
+
+pub spec fn is_in_credit(db: State) -> Bool {
+  every id: Text { taken(db.leave, id) <= earned(db.bulletins, id) }
+}
+
+pub spec fn earned(bulletins: Numbered<Private<Bulletin>>, id: Str) -> Int {
+  bulletins.entries().sum(row => if row.0.0 == id { minutes_earned(row.1) } else { 0 })
+}
+
+pub spec fn minutes_earned(stored: Private<Bulletin>) -> Int {
+  claim result >= 0
+
+  if inside(stored) is some(bulletin) {
+    bulletin.changes.sum(priced => priced.price.minutes)
+  } else {
+    0
+  }
+}
+
+pub spec fn taken(leave: Numbered<Private<Leave>>, id: Str) -> Int {
+  leave.entries().sum(row => if row.0.0 == id { minutes_taken(row.1) } else { 0 })
+}
+
+pub spec fn minutes_taken(stored: Private<Leave>) -> Int {
+  if inside(stored) is some(leave) and not leave.is_struck_out { leave.minutes } else { 0 }
+}
+
+pub proof fn one_row_moves_one_total(
+  before: Numbered<Private<Leave>>,
+  after: Numbered<Private<Leave>>,
+  key: (Text, Int),
+) {
+  require after.differs_only_at(before, key) and after.row(key) is not none
+  claim every id: Text { id == key.0 or taken(after, id) == taken(before, id) }
+  claim if after.row(key) is some(now) {
+    taken(after, key.0)
+      == taken(before, key.0)
+        + minutes_taken(now)
+        - if before.row(key) is some(was) { minutes_taken(was) } else { 0 }
+  }
+}
+
+pub proof fn a_new_unit_is_in_credit() { claim is_in_credit(State {}) }
 
 pub spec fn inside<T>(stored: Private<T>) -> T? { stored.read(private_rows.read_as(stored.owner)) }

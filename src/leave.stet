@@ -7,6 +7,7 @@ import ../share/words
 import ./access
 import ./account
 import ./compensation
+import ./guarantees
 import ./state { Leave, State }
 
 pub data Taken { key number: Int, day: Date, minutes: Int, recorder: Text, is_struck_out: Bool }
@@ -53,7 +54,9 @@ export mutation record(
   }
 
   leave = Leave { day, minutes: length, recorder_id: tx.user_id }
-  db.leave.insert((officer_id, recorded.size + 1), Private(officer_id, leave))
+  key = (officer_id, recorded.size + 1)
+  db.leave.insert(key, sealed(officer_id, leave))
+  proof guarantees.one_row_moves_one_total((old db).leave, db.leave, key)
 }
 
 // A row's day and length never change, so its number says exactly what the supervisor saw.
@@ -61,5 +64,13 @@ export mutation strike_out(user: User, edit db: State, edit tx: Tx, officer_id: 
   access.permit_for(tx, :record_time_off, officer_id)
   stored = db.leave.get((officer_id, number)) else fail calls.not_found("There's no such time off.")
   leave = Leave { ..access.compensation(user, stored), is_struck_out: true }
-  db.leave.put((officer_id, number), Private(officer_id, leave))
+  db.leave.put((officer_id, number), sealed(officer_id, leave))
+  proof guarantees.one_row_moves_one_total((old db).leave, db.leave, (officer_id, number))
+}
+
+fn sealed(officer_id: Str, leave: Leave) -> Private<Leave> {
+  claim result.owner == officer_id and guarantees.inside(result) == leave
+  claim guarantees.minutes_taken(result) == if leave.is_struck_out { 0 } else { leave.minutes }
+
+  Private(officer_id, leave)
 }

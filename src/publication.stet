@@ -21,6 +21,10 @@ pub fn publish(edit db: State, edit tx: Tx, parts: [Part], reason: Reason) {
     has_moved(old db, db, parts) and has_told(old db, db, parts, reason, tx.now)
   }
 
+  claim every id: Text {
+    guarantees.earned(db.bulletins, id) >= guarantees.earned((old db).bulletins, id)
+  }
+
   // The rest is what `State.rules` needs.
   claim identical(db, State {
     ..old db,
@@ -121,6 +125,10 @@ fn move_part(edit db: State, tx: Tx, part: Part) {
 fn tell_each(edit db: State, edit tx: Tx, parts: [Part], reason: Reason) -> List<(Text, Int)> {
   proved require parts.all_distinct(part => part.officer_id)
   claim identical(db, State { ..old db, bulletins: db.bulletins })
+  claim every id: Text {
+    guarantees.earned(db.bulletins, id) >= guarantees.earned((old db).bulletins, id)
+  }
+
   claim if succeeds { has_told(old db, db, parts, reason, tx.now) }
   claim if succeeds {
     every part in parts { part.officer_id != tx.user_id }
@@ -130,6 +138,9 @@ fn tell_each(edit db: State, edit tx: Tx, parts: [Part], reason: Reason) -> List
   for done, part in parts {
     invariant has_told(old db, db, parts[..done], reason, tx.now)
     invariant every earlier in parts[..done] { earlier.officer_id != tx.user_id }
+    invariant every id: Text {
+      guarantees.earned(db.bulletins, id) >= guarantees.earned((old db).bulletins, id)
+    }
 
     prove every earlier in parts[..done] { earlier.officer_id != part.officer_id }
     prove db.bulletins.count_in(:under(part.officer_id))
@@ -143,6 +154,10 @@ fn tell_each(edit db: State, edit tx: Tx, parts: [Part], reason: Reason) -> List
 // Returns the key of the officer's new bulletin.
 fn tell(edit db: State, edit tx: Tx, part: Part, reason: Reason) -> (Text, Int) {
   claim identical(db, State { ..old db, bulletins: db.bulletins })
+  claim every id: Text {
+    guarantees.earned(db.bulletins, id) >= guarantees.earned((old db).bulletins, id)
+  }
+
   claim if succeeds {
     part.officer_id != tx.user_id
       and result == (part.officer_id, (old db).bulletins.count_in(:under(part.officer_id)) + 1)

@@ -4,7 +4,7 @@ import time { Date }
 import server/private_rows { Private }
 import ./duty { Change, Duty, PricedChange }
 import ./guarantees
-import ./state { State }
+import ./state { Leave, State }
 
 // A new duty has to be clear of the one before it and the one after. A new minimum has to suit
 // every duty that hasn't started.
@@ -60,6 +60,18 @@ pub inline fn prices_each_change(before: State, after: State, now: Moment) -> Bo
           and priced.change.now == after.duties.get((officer_id, priced.change.day))
           and priced.price == priced.change.price(before.policy.scale, now)
       })
+  })
+}
+
+pub inline fn keeps_leave(before: State, after: State) -> Bool {
+  after.leave.all_changes(before.leave, (key, was, now) => {
+    stored = now else return false
+    stored.owner == key.0
+      and if was is some(earlier) {
+        opened(stored) == Leave { ..opened(earlier), is_struck_out: true }
+      } else {
+        true
+      }
   })
 }
 

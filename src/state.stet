@@ -186,10 +186,19 @@ pub State is saved_state.Stored {
     )
     proved require kept_priced
 
+    kept_leave = tx.keeps_rule(
+      "time off stays on its officer's record, and can only be struck out",
+      rules.keeps_leave(before, after),
+    )
+    proved require kept_leave
+
     tx.guard_rule(
       "nobody takes more time off than they've earned",
       rules.covers_leave(before, after),
     )
+    if not tx.skips_proof {
+      proved require if guarantees.is_in_credit(before) { guarantees.is_in_credit(after) }
+    }
   }
 
   // A new release tests the rows that it finds, starting from an empty `before`. From then on,

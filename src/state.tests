@@ -145,6 +145,20 @@ test "only a supervisor records time off, and not their own" {
   expect broken(db => take_leave(edit db, "sam", 60)) == rule
 }
 
+test "time off stays on its officer's record, and can only be struck out" {
+  rule = "time off stays on its officer's record, and can only be struck out"
+  var before = roster()
+  take_leave(edit before, "ann", 60)
+  key: (Text, Int) = ("ann", 1)
+  taken = Leave { day: march(9), minutes: 60, recorder_id: "sam" }
+  struck_out = Leave { ..taken, is_struck_out: true }
+  expect broken_by(:admin, before, db => db.leave.put(key, Private("ann", struck_out))) is none
+  expect broken_by(:admin, before, db => db.leave.remove(key)) == rule
+  expect broken_by(:admin, before, db => db.leave.put(key, Private("bo", struck_out))) == rule
+  shortened = Private("ann", Leave { ..taken, minutes: 30 })
+  expect broken_by(:admin, before, db => db.leave.put(key, shortened)) == rule
+}
+
 test "nobody takes more time off than they've earned" {
   // Ann's three duties have earned 8, 4 and 2 hours.
   var before = roster()
