@@ -97,11 +97,14 @@ const only_for_admins = """
   /_calls/people/set_disabled
   """
 
-// Everything that an officer may use. A route that's added later has to refuse them.
+// Everything that an officer may use. A route that's added later has to refuse them, or be listed
+// here. If it takes `db`, add it to the proofs in privacy.stet too.
 const only_for_staff = """
-  /_calls/* except /_calls/account/* /_calls/reset/* /_calls/sign_out /_calls/my_duties/*
-  /_calls/policy/current /_calls/policy/zones /_calls/compensation/account
-  /_calls/compensation/statement /_calls/leave/list /_calls/session
+  /_calls/* except /_calls/session /_calls/sign_out /_calls/account/me /_calls/account/sign_in
+  /_calls/account/change_password /_calls/reset/send_link /_calls/reset/set_password
+  /_calls/my_duties/schedule /_calls/my_duties/balance /_calls/my_duties/unseen
+  /_calls/my_duties/mark_seen /_calls/policy/current /_calls/policy/zones
+  /_calls/compensation/account /_calls/compensation/statement /_calls/leave/list
   """
 
 const only_for_supervisors = """

@@ -1,9 +1,11 @@
 // Reads what officers have been told, and what it earned them.
 import server/backend { User }
+import server/private_rows { Private }
 import ./access
 import ./calendar
 import ./outlook { ShownChange }
-import ./state { State }
+import ./own_rows
+import ./state { Bulletin, State }
 
 pub data ShownBulletin {
   key number: Int,
@@ -24,10 +26,20 @@ pub fn between(
   first: Int,
   last: Int,
 ) -> List<ShownBulletin> {
-  local = calendar.zone_named(db.policy.zone)
+  rows = own_rows.between(db.bulletins, officer_id, first, last)
+  shown(user, rows, db.policy.zone, last_seen(db, officer_id))
+}
+
+// This isn't given the State, so it can't depend on any other rows.
+fn shown(
+  user: User,
+  rows: [((Text, Int), Private<Bulletin>)],
+  zone: Str,
+  seen: Int,
+) -> List<ShownBulletin> {
+  local = calendar.zone_named(zone)
   var found = List<ShownBulletin>()
-  for row in db.bulletins.all().from((officer_id, first)).through((officer_id, last)).reversed() {
-    (number, stored) = (row.key().1, row.value())
+  for ((_, number), stored) in reverse rows {
     bulletin = access.compensation(user, stored)
     found.push(ShownBulletin {
       number,
@@ -35,7 +47,7 @@ pub fn between(
       reason: bulletin.reason,
       changes: bulletin.changes.map(priced => outlook.shown(priced.change, priced.price)),
       minutes: bulletin.minutes(),
-      is_seen: number <= last_seen(db, officer_id),
+      is_seen: number <= seen,
     })
   }
 

@@ -21,20 +21,55 @@ export query schedule(user: User, db: State, now: Now, from: Date?) -> Schedule 
   monday = (from else today).monday()
   days = monday.through(calendar.days_after(monday, 27))
     .map(date => Day { date, shift: db.duties.get((user.id, date))?.shift })
-  last_duty = db.duties.all().under(user.id).reversed().limit(1).values().first()?.day
-  Schedule { today, days, next: next_duty(db, user.id, today, now), last_duty }
-}
 
-// Last night's duty may still be going on.
-fn next_duty(db: State, id: Str, today: Date, now: Moment) -> NextDuty? {
-  for row in db.duties.all().under(id).from((id, calendar.days_after(today, -1))) {
-    duty = row.value()
-    if duty.ends > now {
-      return NextDuty { date: duty.day, shift: duty.shift, has_started: duty.starts <= now }
-    }
+  // Last night's duty may still be going on.
+  next = match first_unfinished(db, user.id, calendar.days_after(today, -1), now) {
+    some(date) => db.duties.get((user.id, date))
+      .map(duty => NextDuty { date, shift: duty.shift, has_started: duty.starts <= now })
+    none => none
   }
 
-  none
+  Schedule { today, days, next, last_duty: last_day(db, user.id) }
+}
+
+// The first day from `since` on whose duty hasn't ended.
+fn first_unfinished(db: State, id: Str, since: Date, now: Moment) -> Date? {
+  claim if result is some(day) { day >= since and is_unfinished(db, id, day, now) }
+  claim every day: Date {
+    if day >= since and is_unfinished(db, id, day, now) { result is some(first) and first <= day }
+  }
+
+  var found: Date? = none
+  for row in db.duties.all().under(id).reversed() {
+    invariant if found is some(day) { day >= since and is_unfinished(db, id, day, now) }
+    invariant every day: Date {
+      if _rest.rows_left().get((id, day)) is not none and found is some(first) { day < first }
+    }
+
+    invariant every day: Date {
+      if is_unfinished(db, id, day, now) and _rest.rows_left().get((id, day)) is none {
+        found is some(first) and first <= day
+      }
+    }
+
+    if row.key().1 < since { break }
+    if row.value().ends > now { found = row.key().1 }
+  }
+
+  found
+}
+
+spec fn is_unfinished(db: State, id: Str, day: Date, now: Moment) -> Bool {
+  db.duties.row((id, day)) is some(duty) and duty.ends > now
+}
+
+fn last_day(db: State, id: Str) -> Date? {
+  claim if result is some(day) { db.duties.row((id, day)) is not none }
+  claim every day: Date {
+    if db.duties.row((id, day)) is not none { result is some(last) and day <= last }
+  }
+
+  db.duties.all().under(id).reversed().limit(1).keys().first().map(key => key.1)
 }
 
 export query balance(user: User, db: State) -> Account {

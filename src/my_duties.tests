@@ -1,7 +1,7 @@
 import test_tabs { css }
 import server/scenarios { becomes_true, wait }
 import ./account { signed_in }
-import ./duty { hours }
+import ./duty { hours, march }
 import ./main { play }
 import ./people { invited }
 import ./planning { plan }
@@ -71,6 +71,20 @@ test "a change that comes after the screen was drawn stays unseen" {
     ann.send(Server.my_duties.mark_seen(2))
     ann.send(Server.my_duties.mark_seen(1))
     expect ann.send(Server.my_duties.unseen()).is_empty()
+  })
+}
+
+test "the next duty is the first that hasn't ended, and the last is the latest" {
+  play(() => {
+    (admin, (ann, id), bo) = (signed_in("admin"), invited("Ann"), invited("Bo").1)
+    for day in [1, 4, 9] { plan(admin, id, day, hours(10, 18)) }
+    for day in [3, 12] { plan(admin, bo, day, hours(10, 18)) }
+    _ = publish_draft(admin)
+    plan(admin, id, 2, hours(10, 18))
+    wait(9h)
+    schedule = ann.send(Server.my_duties.schedule(none))
+    expect schedule.next == NextDuty { date: march(4), shift: hours(10, 18), has_started: false }
+    expect schedule.last_duty == march(9)
   })
 }
 

@@ -1,4 +1,5 @@
-// Reads one officer's rows from a table that has everyone's, so that a proof knows just which.
+// Reads one officer's rows from a table that has everyone's. Each function's claim says that its
+// result depends on no other row, which is what privacy.stet rests on.
 import server/store
 
 pub type Numbered<V: Copy + Owned> = store.Table<(Text, Int), V>
@@ -19,19 +20,7 @@ pub fn between<V: Copy + Owned>(
   }
 
   prove every row in found {
-    any other in table.entries() { other.0 == row.0 }
-  }
-
-  prove every row in found {
-    any other in table.entries() { identical(row, other) }
-  }
-
-  prove every row in found {
     any other in wanted { identical(row, other) }
-  }
-
-  prove every row in wanted {
-    row.0.0 == id and first <= row.0.1 <= last and identical(table.row(row.0), some(row.1))
   }
 
   prove every row in wanted { found.map(it => it.0).has(row.0) }
@@ -40,17 +29,6 @@ pub fn between<V: Copy + Owned>(
   }
 
   prove every i in 1..found.size { found[i - 1].0.1 < found[i].0.1 }
-  spec entries = table.entries()
-  prove every i in 1..entries.size { entries[i - 1].0 < entries[i].0 }
-  prove every j in 0..entries.size {
-    every i in 0..j { entries[i].0 < entries[j].0 }
-  }
-
-  prove every j in 0..wanted.size {
-    every i in 0..j { wanted[i].0 < wanted[j].0 }
-  }
-
-  prove every i in 1..wanted.size { wanted[i - 1].0.1 < wanted[i].0.1 }
   proof same_members_sorted(found, wanted, (a, b) => a.0.1 < b.0.1)
   found
 }
@@ -65,5 +43,63 @@ pub spec fn listed<V: Copy + Owned>(
   first: Int,
   last: Int,
 ) -> [((Text, Int), V)] {
-  table.entries().filter(row => row.0.0 == id and first <= row.0.1 <= last)
+  claim every row in result {
+    row.0.0 == id and first <= row.0.1 <= last and identical(table.row(row.0), some(row.1))
+  }
+
+  claim every number: Int {
+    if first <= number <= last and table.row((id, number)) is not none {
+      any row in result { row.0.0 == id and row.0.1 == number }
+    }
+  }
+
+  claim every i in 1..result.size { result[i - 1].0.1 < result[i].0.1 }
+
+  entries = table.entries()
+  found = entries.filter(row => row.0.0 == id and first <= row.0.1 <= last)
+  prove every i in 1..entries.size { entries[i - 1].0 < entries[i].0 }
+  prove every j in 0..entries.size {
+    every i in 0..j { entries[i].0 < entries[j].0 }
+  }
+
+  prove every j in 0..found.size {
+    every i in 0..j { found[i].0 < found[j].0 }
+  }
+
+  found
+}
+
+pub spec fn are_same<V: Copy + Owned>(one: Numbered<V>, other: Numbered<V>, id: Text) -> Bool {
+  every number: Int { identical(one.row((id, number)), other.row((id, number))) }
+}
+
+pub proof fn same_rows_list_alike<V: Copy + Owned>(one: Numbered<V>, other: Numbered<V>, id: Text) {
+  claim every first: Int, last: Int {
+    if are_same(one, other, id) {
+      identical(listed(one, id, first, last), listed(other, id, first, last))
+    }
+  } by {
+    (these, those) = (listed(one, id, first, last), listed(other, id, first, last))
+    prove every row in these {
+      any it in those { identical(row, it) }
+    }
+
+    prove every row in those {
+      any it in these { identical(row, it) }
+    }
+
+    same_members_sorted(these, those, (a, b) => a.0.1 < b.0.1)
+  }
+}
+
+// This isn't a lemma, since only code can suppose that `keys_in` returns.
+pub fn same_rows_count_alike<V: Copy + Owned>(one: Numbered<V>, other: Numbered<V>, id: Text) {
+  claim if are_same(one, other, id) { one.count_in(:under(id)) == other.count_in(:under(id)) }
+
+  (these, those) = (one.keys_in(:under(id)), other.keys_in(:under(id)))
+  prove if are_same(one, other, id) { identical(these, those) } by {
+    prove every key in these { those.has(key) }
+    prove every key in those { these.has(key) }
+    same_members_sorted(these, those, (a, b) => a.1 < b.1)
+  }
 }

@@ -49,6 +49,7 @@ export query current(user: User, db: State, now: Now, through: Date?) -> Review 
       }
   }
 
+  access.permit(user.role, :plan)
   parts = proposal.parts(db, user, through, now)
   quote = proposal.quote(parts, through)
   officers = parts.map(part => reviewed(db, part, now)).sorted_by(officer => officer.name)

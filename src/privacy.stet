@@ -1,0 +1,179 @@
+// Proves rule 6: nothing that an officer is sent depends on the draft, or on a colleague's duties,
+// compensation or time off. Nothing calls this code. Add each new export that takes `db` to it.
+import calls { Edit, Seen }
+import time { Date }
+import server/backend { Now, Tx, User }
+import ../share/shift { Patterns, Shift }
+import ./account
+import ./board
+import ./compensation
+import ./draft { Slot }
+import ./history
+import ./leave
+import ./my_duties
+import ./own_rows
+import ./planning
+import ./policy
+import ./proposal { Quote }
+import ./review
+import ./roles { Role }
+import ./state { State }
+
+// Two units that have the same rules and people, and the same rows for this one officer. Everything
+// else may differ, including any table that's added later.
+spec fn differ_only_in_secrets(one: State, other: State, id: Text) -> Bool {
+  identical(one.policy, other.policy)
+    and (every anyone: Text { identical(one.people.row(anyone), other.people.row(anyone)) })
+    and (every day: Date {
+      identical(one.duties.row((id, day)), other.duties.row((id, day)))
+    })
+    and own_rows.are_same(one.bulletins, other.bulletins, id)
+    and own_rows.are_same(one.leave, other.leave, id)
+    and one.seen.row(id) == other.seen.row(id)
+}
+
+type Outcome<T, E> = replied(T) | refused(E)
+
+fn outcome<T, E>(call: fn() -> T fails E) -> Outcome<T, E> {
+  :replied(call() catch refusal { return :refused(refusal) })
+}
+
+// Whether this user gets the same reply or the same refusal from both units, if they're an officer.
+inline fn is_blind<T, E>(
+  user: User,
+  one: State,
+  other: State,
+  ask: fn(State) -> T fails E,
+) -> ProofOnly<Bool> {
+  (first, second) = (outcome(() => ask(one)), outcome(() => ask(other)))
+  own_rows.same_rows_count_alike(one.bulletins, other.bulletins, user.id)
+  proof own_rows.same_rows_list_alike(one.bulletins, other.bulletins, user.id)
+  proof own_rows.same_rows_list_alike(one.leave, other.leave, user.id)
+  proof_only(
+    if user.role < Role.planner.rank() and differ_only_in_secrets(one, other, user.id) {
+      identical(first, second)
+    }
+  )
+}
+
+// Every query that takes `db`, with its arguments.
+pub type Query =
+  | me
+  | week(Date?)
+  | preview(Text, Date, Shift?)
+  | ledger
+  | account(Text)
+  | statement(Text, Int?)
+  | revisions(Int?)
+  | revision(Int)
+  | leave(Text)
+  | schedule(Date?)
+  | balance
+  | unseen
+  | policy
+  | draft_size
+  | review(Date?)
+
+pub fn no_query_tells(
+  user: User,
+  one: State,
+  other: State,
+  now: Now,
+  query: Query,
+) -> ProofOnly<Bool> fails nothing {
+  claim result
+
+  match query {
+    :me => is_blind(user, one, other, db => account.me(user, db))
+    :week(day) => is_blind(user, one, other, db => board.week(user, db, now, day))
+    :preview(id, day, shift) =>
+      is_blind(user, one, other, db => board.preview(user, db, now, id, day, shift))
+    :ledger => is_blind(user, one, other, db => compensation.ledger(user, db))
+    :account(id) => is_blind(user, one, other, db => compensation.account(user, db, id))
+    :statement(id, from) =>
+      is_blind(user, one, other, db => compensation.statement(user, db, id, from))
+    :revisions(from) => is_blind(user, one, other, db => history.list(user, db, from))
+    :revision(number) => is_blind(user, one, other, db => history.one(user, db, number))
+    :leave(id) => is_blind(user, one, other, db => leave.list(user, db, id))
+    :schedule(from) => is_blind(user, one, other, db => my_duties.schedule(user, db, now, from))
+    :balance => is_blind(user, one, other, db => my_duties.balance(user, db))
+    :unseen => is_blind(user, one, other, db => my_duties.unseen(user, db))
+    :policy => is_blind(user, one, other, db => policy.current(user, db))
+    :draft_size => is_blind(user, one, other, db => review.size(user, db))
+    :review(through) => is_blind(user, one, other, db => review.current(user, db, now, through))
+  }
+}
+
+// Every mutation that takes `db` and doesn't take `Staff`, with its arguments.
+pub type Mutation =
+  | record(Text, Date, leave.Hours, leave.Minutes)
+  | strike_out(Text, Int)
+  | mark_seen(Int)
+  | set(Seen<Slot>, Shift?)
+  | swap(Seen<Slot>, Seen<Slot>)
+  | repeat_week(Date, planning.WeeksAgo)
+  | set_patterns(Edit<Patterns>)
+  | change_policy(Edit<policy.Terms>)
+  | publish(Seen<Quote>, review.Reason)
+  | discard(Seen<Quote>)
+
+fn run(user: User, edit db: State, edit tx: Tx, mutation: Mutation) {
+  match mutation {
+    :record(id, day, hours, minutes) =>
+      leave.record(user, edit db, edit tx, id, day, hours, minutes)
+    :strike_out(id, number) => leave.strike_out(user, edit db, edit tx, id, number)
+    :mark_seen(number) => my_duties.mark_seen(edit db, edit tx, number)
+    :set(seen, shift) => planning.set(user, edit db, edit tx, seen, shift)
+    :swap(first, second) => planning.swap(user, edit db, edit tx, first, second)
+    :repeat_week(week, weeks_ago) =>
+      _ = planning.repeat_week(user, edit db, edit tx, week, weeks_ago)
+    :set_patterns(edited) => _ = planning.set_patterns(edit db, edit tx, edited)
+    :change_policy(edited) => _ = policy.change(edit db, edit tx, edited)
+    :publish(seen, reason) => review.publish(user, edit db, edit tx, seen, reason)
+    :discard(seen) => review.discard(user, edit db, edit tx, seen)
+  }
+}
+
+// An officer's mutation ends in the same way in both units, and copies no secret to where they
+// could read it later. Only one can succeed, and that one returns nothing.
+pub fn no_mutation_tells(
+  user: User,
+  edit one: State,
+  edit other: State,
+  edit tx: Tx,
+  mutation: Mutation,
+) -> ProofOnly<Bool> fails nothing {
+  claim result
+
+  if tx.user_id != user.id or tx.role >= Role.planner.rank() { return proof_only(true) }
+  first = outcome(() => run(user, edit one, edit tx, mutation))
+  second = outcome(() => run(user, edit other, edit tx, mutation))
+  proof_only(
+    if differ_only_in_secrets(old one, old other, user.id) {
+      identical(first, second)
+        and differ_only_in_secrets(one, other, user.id)
+        and (first is :refused(_) or mutation is :mark_seen(_))
+    }
+  )
+}
+
+// Rule 2: whoever edits or discards the draft changes nothing but secrets. So by the proofs above,
+// it earns an officer nothing, and changes nothing that they see.
+pub fn drafting_is_secret(
+  user: User,
+  edit db: State,
+  edit tx: Tx,
+  mutation: Mutation,
+  officer_id: Text,
+) -> ProofOnly<Bool> fails nothing {
+  claim result
+
+  match mutation {
+    :set(..) | :swap(..) | :repeat_week(..) | :set_patterns(_) | :discard(_) => {
+      _ = outcome(() => run(user, edit db, edit tx, mutation))
+      proof_only(differ_only_in_secrets(old db, db, officer_id))
+    }
+    :record(..) | :strike_out(..) | :mark_seen(_) | :change_policy(_) | :publish(..) =>
+      proof_only(true)
+  }
+}
