@@ -1,12 +1,15 @@
-import calls { Seen }
+import calls { Edit, Seen }
 import server/access_test { Customer }
-import server/scenarios { anonymous }
+import server/scenarios { Reply, TestClient, anonymous }
 import server/two_worlds
 import ./account { signed_in }
+import ./draft { Slot }
 import ./duty { hours, march }
 import ./main { play }
 import ./people { invited }
 import ./planning { cell_of, plan }
+import ./policy { Terms }
+import ./proposal { Quote }
 import ./review { publish_draft, quote_of }
 import ./my_duties
 import ./leave
@@ -42,12 +45,14 @@ test "an officer can't tell what's in the draft, even about themselves" with sce
     (admin, (ann, id)) = (signed_in("admin"), invited("ann"))
     plan(admin, id, 3, hours(6, 14))
     _ = publish_draft(admin)
-    seen = Seen.of(cell_of(admin, id, 3).slot)
+    guesses = guesses_about(admin, id)
     _ = worlds.secretly(
       owner: admin,
       outsiders: [ann, anonymous()],
-      () => admin.post_call(Server.planning.set(seen, hours(14, 22))),
+      () => admin.post_call(Server.planning.set(guesses.slot, hours(14, 22))),
     )
+
+    _ = staff_calls(ann, guesses)
 
     // What she's told next mustn't give it away either.
     plan(admin, id, 2, hours(6, 14))
@@ -60,35 +65,79 @@ test "an officer can't tell that a colleague has been compensated" with scenario
   two_worlds.run(play, worlds => {
     (admin, (ann, ann_id), (bo, bo_id)) = (signed_in("admin"), invited("ann"), invited("bo"))
     plan(admin, ann_id, 3, hours(6, 14))
-    seen = Seen.of(quote_of(admin))
+    guesses = guesses_about(admin, ann_id)
     _ = worlds.secretly(
       owner: ann,
       outsiders: [bo, anonymous()],
-      () => admin.post_call(Server.review.publish(seen, "Cover")),
+      () => admin.post_call(Server.review.publish(guesses.quote, "Cover")),
     )
 
+    _ = staff_calls(bo, guesses)
     plan(admin, bo_id, 2, hours(6, 14))
     _ = publish_draft(admin, through: march(2))
   })
 }
 
-// The tests above can't make up arguments for these calls.
-test "an officer who has the right arguments is still refused the planners' calls" with scenarios {
+test "an officer can't tell that a colleague has taken time off, or had it struck out"
+    with scenarios {
+  set_time_limit(5m)
+  is_struck_out = each(false, true)
+  two_worlds.run(play, worlds => {
+    (admin, (ann, ann_id), (bo, bo_id)) = (signed_in("admin"), invited("ann"), invited("bo"))
+    for id in [copy ann_id, copy bo_id] { plan(admin, id, 3, hours(6, 14)) }
+    _ = publish_draft(admin)
+    recording = Server.leave.record(ann_id, march(9), 4, 0)
+    if is_struck_out { admin.send(recording) }
+    guesses = guesses_about(admin, ann_id)
+    _ = worlds.secretly(
+      owner: ann,
+      outsiders: [bo, anonymous()],
+      () => admin.post_call(
+        if is_struck_out { Server.leave.strike_out(ann_id, 1) } else { recording }
+      ),
+    )
+
+    _ = staff_calls(bo, guesses)
+
+    // Nor from the number of his own, on the same day.
+    admin.send(Server.leave.record(bo_id, march(9), 1, 0))
+  })
+}
+
+test "an officer who has the right arguments is still refused the staff's calls" with scenarios {
   play(() => {
     (admin, (ann, id)) = (signed_in("admin"), invited("ann"))
     plan(admin, id, 3, hours(6, 14))
-    (slot, quote) = (Seen.of(cell_of(admin, id, 3).slot), Seen.of(quote_of(admin)))
-    replies = [
-      ann.post_call(Server.board.preview(id, march(3), none)),
-      ann.post_call(Server.planning.set(slot, none)),
-      ann.post_call(Server.planning.swap(slot, slot)),
-      ann.post_call(Server.review.publish(quote, "")),
-      ann.post_call(Server.review.discard(quote)),
-      ann.post_call(Server.leave.record(id, march(9), 1, 0)),
-    ]
-
-    expect replies.all(reply => reply.status() == 403)
+    expect staff_calls(ann, guesses_about(admin, id)).all(reply => reply.status() == 403)
   })
+}
+
+// The arguments that would work for a supervisor, about one officer's 3 March.
+data Guesses { officer_id: Text, slot: Seen<Slot>, quote: Seen<Quote>, terms: Edit<Terms> }
+
+fn guesses_about(admin: TestClient, officer_id: Str) -> Guesses {
+  terms = admin.send(Server.policy.current())
+  Guesses {
+    officer_id,
+    slot: Seen.of(cell_of(admin, officer_id, 3).slot),
+    quote: Seen.of(quote_of(admin)),
+    terms: Edit.of(terms, Terms { ..terms, zone: "Europe/Oslo", rest_hours: 24 }),
+  }
+}
+
+// The generated tests can't make up arguments for these calls.
+fn staff_calls(officer: TestClient, guesses: Guesses) -> List<Reply> {
+  Guesses { officer_id, slot, quote, terms } = guesses
+  [
+    officer.post_call(Server.board.preview(officer_id, march(3), none)),
+    officer.post_call(Server.planning.set(slot, none)),
+    officer.post_call(Server.planning.swap(slot, slot)),
+    officer.post_call(Server.review.publish(quote, "")),
+    officer.post_call(Server.review.discard(quote)),
+    officer.post_call(Server.policy.change(terms)),
+    officer.post_call(Server.leave.record(officer_id, march(9), 1, 0)),
+    officer.post_call(Server.leave.strike_out(officer_id, 1)),
+  ]
 }
 
 // List what a lower role may use after `except`, so that a route that's added later is refused too.
