@@ -1,101 +1,260 @@
-// Plays random edits, waits and publications against the real server and a plain model, which
-// counts in whole hours from the start of 1 March and shares no code with it.
-import server/scenarios { TestClient, wait }
+// Plays random steps against the real server and a plain model. They're on the days around a change
+// of the clocks and a week later, so that they often meet.
+import calls { CallError, Seen }
+import time { TimeOfDay }
+import server/scenarios { TestClient, checkpoint, move_clock }
+import ../share/scale { Band }
 import ./account { signed_in }
 import ./compensation { account_for }
-import ./duty { hours, march }
+import ./draft { Slot }
+import ./duty { march }
+import ./leave
 import ./main { play }
 import ./my_duties
 import ./people { invited }
-import ./planning { plan }
-import ./review { publish_draft }
+import ./plain_model { Hours, Model, Place }
+import ./planning { Copied }
+import ./policy { edit_policy }
+import ./review { publish_draft, quote_of }
 
 type Officer = Int where 0 <= it <= 1
-type Day = Int where 2 <= it <= 5
 type Hour = Int where 0 <= it <= 23
-type Length = Int where 1 <= it <= 23
+type RestHours = Int where 1 <= it <= 24
+type WeeksAgo = Int where 1 <= it <= 2
+type DaysAhead = Int where 0 <= it <= 12
 
-type Step =
-  | work(Officer, Day, Hour, Length)
+table Day     | after_sunday: Int {
+  saturday    | -1
+  sunday      | 0
+  monday      | 1
+  next_sunday | 7
+  next_monday | 8
+}
+
+table Minute  | past: Int {
+  sharp       | 0
+  just_after  | 1
+  half        | 30
+  just_before | 59
+}
+
+table Rates | bands: List<(Int, Int)> {
+  flat      | [(8_784, 7)]
+  steep     | [(1, 1_000), (30, 333), (200, 1)]
+  doubled   | [(24, 200), (72, 100), (168, 50), (336, 20)]
+}
+
+data Clock { hour: Hour, minute: Minute }
+
+fn Clock.minutes(self) -> Int { @hour * 60 + @minute.past }
+
+type Edit =
+  | work(Officer, Day, start: Clock, length: Clock)
+  | slide(Officer, Day, Minute)
+  | change_post(Officer, Day)
   | day_off(Officer, Day)
-  | publish_through(Day)
-  | pass(Length)
+  | undo(Officer, Day)
+  | swap(Day, Day)
+  | repeat_week(Day, WeeksAgo)
 
-// A duty is the list of hours that it covers, and a day off is an empty one.
-type Roster = Map<(Int, Int), List<Int>>
+type Event =
+  | discard(Day?)
+  | set_rest(RestHours)
+  | set_scale(Rates)
+  | set_serving(Officer, Bool)
+  | wait_for_rise(stops_short: Bool)
 
-// A scene begins a moment after 09:00, so the hour `now` has always started.
-type Model { now: Int = 9, told: Roster = Map(), draft: Roster = Map(), earned: List<Int> = [0, 0] }
+type Share = a_third | all_that_is_left | a_minute_too_much
+type Leave = take_off(Officer, Day, Share) | strike_out_latest
 
-fn on(roster: Roster, officer: Int, day: Int) -> List<Int> { roster.get((officer, day)) else [] }
-
-fn Model.plan(edit self, officer: Int, day: Int, duty: List<Int>) -> Bool {
-  was = on(@told, officer, day)
-  if was != duty and (was + duty).any(hour => hour <= @now) { return false }
-  @draft[(officer, day)] = duty
-  true
+// Every round has new duties and a publication, so that the other steps have something to act on.
+data Round {
+  duties: [(Officer, Day, Clock, Clock); 2],
+  edits: [Edit; 2],
+  event: Event,
+  passing: Clock,
+  through: Day?,
+  leave: [Leave; 2],
 }
 
-fn Model.publish(edit self, through: Int) -> Bool {
-  var told = copy @told, earned = copy @earned, changes = 0
-  for (officer, day), duty in @draft {
-    was = on(@told, officer, day)
-    if day > through or was == duty { continue }
-    notice = ((was + duty).min() else panic("one of them is a duty")) - @now
-    if notice <= 0 { return false }
-    disturbed = max(was.count(hour => not duty.has(hour)), duty.count(hour => not was.has(hour)))
-    earned[officer] += disturbed * if notice <= 24 { 60 } else if notice <= 72 { 30 } else { 15 }
-    told[(officer, day)] = duty
-    changes += 1
-  }
+data Unit { admin: TestClient, officers: List<(TestClient, Text)>, model: Model }
 
-  if changes == 0 or not is_rested(told) { return false }
-  (@told, @earned) = (told, earned)
-  true
-}
-
-fn is_rested(roster: Roster) -> Bool {
-  roster.all((one, duty) => roster.all((other, its_duty) => {
-    one == other or one.0 != other.0 or duty.all(hour => its_duty.all(it => (hour - it).abs() > 11))
-  }))
-}
-
-fn take_step(edit model: Model, admin: TestClient, ids: [Text], step: Step) {
-  match step {
-    :work(officer, day, start, length) => {
-      is_allowed = model.plan(officer, day, List.filled_by(length, i => (day - 1) * 24 + start + i))
-      expect is_allowed
-        != (plan(admin, ids[officer], day, hours(start, start + length)) fails e
-          and e.kind is :invalid)
-    }
-    :day_off(officer, day) => {
-      expect model.plan(officer, day, [])
-        != (plan(admin, ids[officer], day, none) fails e and e.kind is :invalid)
-    }
-    :publish_through(day) => {
-      expect model.publish(day)
-        != (publish_draft(admin, through: march(day)) fails e and e.kind is :invalid)
-    }
-    :pass(length) => {
-      wait(1h * length)
-      model.now += length
-    }
-  }
-}
-
-test "officers are told and paid just what a plain model says" (steps: [Step; 24]) with scenarios {
+test "officers are told and paid just what a plain model says" (
+  place: Place,
+  ahead: DaysAhead,
+  rounds: [Round; 6],
+) with scenarios {
   set_time_limit(5m)
   play(() => {
-    (admin, officers) = (signed_in("admin"), [invited("ann"), invited("bo")])
-    var model = Model {}
-    for step in steps { take_step(edit model, admin, officers.map(it => it.1), step) }
-
-    for number, (officer, id) in officers {
-      expect account_for(officer, id).earned == model.earned[number]
-      for day in officer.send(Server.my_duties.schedule(march(1))).days {
-        duty = on(model.told, number, day.date.day)
-        expect day.shift == duty.first().map(start => hours(start, start + duty.size))
+    model = Model { place, now: (place.sunday - 2 - ahead) * 1_440 + 10 * 60 }
+    set_clock(model.now)
+    var unit = Unit { admin: signed_in("admin"), officers: [invited("ann"), invited("bo")], model }
+    edit_policy(unit.admin, terms => terms.zone = place.zone)
+    for round in rounds {
+      for (officer, day, start, length) in round.duties {
+        unit.edit(:work(officer, day, start, length))
       }
+
+      for it in round.edits { unit.edit(it) }
+      unit.model.now += round.passing.minutes() + 1
+      set_clock(unit.model.now)
+      unit.act(round.event)
+      unit.compare_draft()
+      unit.publish(round.through)
+      for it in round.leave { unit.record(it) }
+      unit.compare_officers()
     }
   })
+}
+
+// Sets the server's clock to a second into that minute.
+fn set_clock(minute: Int) {
+  move_clock(march(1).start_of_day() + 1m * minute + 1s - Moment.from_ms(checkpoint().at))
+}
+
+fn shift_of(hours: Hours?) -> Shift? {
+  it = try hours
+  (start, end) = (it.start * 60_000, it.end * 60_000)
+  Shift {
+    start: TimeOfDay.from_ms_since_midnight(start),
+    end: TimeOfDay.from_ms_since_midnight(end),
+    post: it.post,
+  }
+}
+
+// A call that breaks one of `State.rules` gets another kind of error, which fails the test.
+fn is_accepted(call: fn() fails CallError) -> Bool {
+  call() catch e {
+    expect e.kind is :invalid
+    return false
+  }
+
+  true
+}
+
+fn Unit.day(self, day: Day) -> Int { @model.place.sunday + day.after_sunday }
+fn Unit.id(self, officer: Int) -> Text { copy @officers[officer].1 }
+
+// The server refuses an edit unless it has the day as the model does.
+fn Unit.slot(self, officer: Int, day: Day) -> Seen<Slot> {
+  Seen.of(Slot {
+    officer_id: @id(officer),
+    day: march(@day(day)),
+    published: shift_of(@model.published(officer, @day(day))),
+    planned: shift_of(@model.planned(officer, @day(day))),
+  })
+}
+
+fn Unit.plan(edit self, officer: Int, day: Day, hours: Hours?) {
+  setting = Server.planning.set(@slot(officer, day), shift_of(hours))
+  expect @model.plan(officer, @day(day), hours) == is_accepted(() => @admin.send(setting))
+}
+
+fn Unit.edit(edit self, it: Edit) {
+  match it {
+    :work(officer, day, start, length) => {
+      end = (start.minutes() + max(1, length.minutes())) % 1_440
+      @plan(officer, day, Hours { start: start.minutes(), end, post: "" })
+    }
+    :slide(officer, day, by) => {
+      was = @model.planned(officer, @day(day)) else return
+      (start, end) = ((was.start + by.past) % 1_440, (was.end + by.past) % 1_440)
+      @plan(officer, day, Hours { start, end, post: was.post })
+    }
+    :change_post(officer, day) => {
+      was = @model.planned(officer, @day(day)) else return
+      @plan(officer, day, Hours { ..was, post: "{was.post}!" })
+    }
+    :day_off(officer, day) => @plan(officer, day, none)
+    :undo(officer, day) => @plan(officer, day, @model.published(officer, @day(day)))
+    :swap(anns, bos) => {
+      swapping = Server.planning.swap(@slot(0, anns), @slot(1, bos))
+      expect @model.swap(@day(anns), @day(bos)) == is_accepted(() => @admin.send(swapping))
+    }
+    :repeat_week(day, weeks_ago) => {
+      next_week = @day(day) + 7
+      (duties, passed_over) = @model.repeat_week(next_week - (next_week - 1) % 7, weeks_ago)
+      expect @admin.send(Server.planning.repeat_week(march(next_week), weeks_ago))
+        == Copied { duties, passed_over }
+    }
+  }
+}
+
+fn Unit.act(edit self, event: Event) {
+  match event {
+    :discard(last) => {
+      through = last.map(day => @day(day))
+      seen = Seen.of(quote_of(@admin, through.map(march)))
+      expect @model.discard(through) == is_accepted(() => @admin.send(Server.review.discard(seen)))
+    }
+    :set_rest(hours) => {
+      expect @model.set_rest(hours)
+        == is_accepted(() => edit_policy(@admin, terms => terms.rest_hours = hours))
+    }
+    :set_scale(rates) => {
+      @model.scale = rates.bands
+      scale = rates.bands.map(((under_hours, percent)) => Band { under_hours, percent })
+      edit_policy(@admin, terms => terms.scale = scale)
+    }
+    :set_serving(officer, is_serving) => {
+      @model.is_serving[officer] = is_serving
+      @admin.send(
+        Server.people.set_role(@id(officer), if is_serving { :officer } else { :planner })
+      )
+    }
+    :wait_for_rise(stops_short) => {
+      @model.now = (@model.at_next_rise()?.now else return) - Int(stops_short)
+      set_clock(@model.now)
+    }
+  }
+}
+
+fn Unit.record(edit self, it: Leave) {
+  match it {
+    :take_off(officer, day, share) => {
+      left = @model.earned[officer] - @model.taken(officer)
+      minutes = min(1_439, match share {
+        :a_third => left / 3
+        :all_that_is_left => left
+        :a_minute_too_much => left + 1
+      })
+
+      recording = Server.leave.record(@id(officer), march(@day(day)), minutes / 60, minutes % 60)
+      expect @model.record(officer, @day(day), minutes) == is_accepted(() => @admin.send(recording))
+    }
+    :strike_out_latest => {
+      officer = @model.time_off.last()?.officer else return
+      number = @model.time_off.count(row => row.officer == officer)
+      @model.time_off[@model.time_off.size - 1].is_struck_out = true
+      @admin.send(Server.leave.strike_out(@id(officer), number))
+    }
+  }
+}
+
+// If that's refused, this discards the draft, or one short rest would stop every later round.
+fn Unit.publish(edit self, last: Day?) {
+  through = last.map(day => @day(day))
+  review = @admin.send(Server.review.current(through.map(march)))
+  is_published = @model.publish(through)
+  expect is_published == (review.problems == 0 and review.quote.changes > 0)
+  expect is_published
+    == is_accepted(() => { _ = publish_draft(@admin, through: through.map(march)) })
+  if not is_published { @act(:discard(last)) }
+}
+
+fn Unit.compare_draft(self) {
+  review = @admin.send(Server.review.current(none))
+  expect review.quote.changes == @model.changed(none).size and review.quote.minutes == @model.cost()
+  expect review.rise?.minutes == @model.at_next_rise()?.cost()
+}
+
+fn Unit.compare_officers(self) {
+  first = @model.place.sunday - 6
+  for number, (officer, id) in @officers {
+    account = account_for(officer, id)
+    expect account.earned == @model.earned[number] and account.taken == @model.taken(number)
+    for i, day in officer.send(Server.my_duties.schedule(march(first))).days {
+      expect day.shift == shift_of(@model.published(number, first + i))
+    }
+  }
 }
