@@ -54,7 +54,7 @@ export mutation record(
   }
 
   leave = Leave { day, minutes: length, recorder_id: tx.user_id }
-  key = (officer_id, recorded.size + 1)
+  key = (officer_id, db.leave.count_under(officer_id) + 1)
   db.leave.insert(key, sealed(officer_id, leave))
   proof guarantees.one_row_moves_one_total((old db).leave, db.leave, key)
 }

@@ -1,16 +1,16 @@
 // The roster as NOTES.md describes it, slowly, and with none of the server's code. An instant is a
 // count of minutes from the start of 1 March 2027 in UTC, and day 1 is that Monday.
 
-// Each zone is `before` minutes ahead of UTC until the instant `switch`, and then `after`. That's on
-// the `sunday`, which is any Sunday if its clocks stay as they are.
-pub table Place | zone: Str | sunday: Int | switch: Int | before: Int | after: Int {
-  utc       | "UTC"                 | 21 | 0      | 0    | 0
-  london    | "Europe/London"       | 28 | 38_940 | 0    | 60
-  new_york  | "America/New_York"    | 14 | 19_140 | -300 | -240
-  sydney    | "Australia/Sydney"    | 35 | 48_480 | 660  | 600
-  lord_howe | "Australia/Lord_Howe" | 35 | 48_420 | 660  | 630
-  pago_pago | "Pacific/Pago_Pago"   | 21 | 0      | -660 | -660
-  kathmandu | "Asia/Kathmandu"      | 21 | 0      | 345  | 345
+// Each zone is `before` minutes ahead of UTC until the instant `switch`, and then `after`. That's
+// on the `sunday`, which is any Sunday if its clocks stay as they are.
+pub table Place | zone: Str             | sunday: Int | switch: Int | before: Int | after: Int {
+  utc           | "UTC"                 | 21          | 0           | 0           | 0
+  london        | "Europe/London"       | 28          | 38_940      | 0           | 60
+  new_york      | "America/New_York"    | 14          | 19_140      | -300        | -240
+  sydney        | "Australia/Sydney"    | 35          | 48_480      | 660         | 600
+  lord_howe     | "Australia/Lord_Howe" | 35          | 48_420      | 660         | 630
+  pago_pago     | "Pacific/Pago_Pago"   | 21          | 0           | -660        | -660
+  kathmandu     | "Asia/Kathmandu"      | 21          | 0           | 345         | 345
 }
 
 // The first instant at which the clocks show this minute of this day, if they ever do.

@@ -135,7 +135,7 @@ fn run(user: User, edit db: State, edit tx: Tx, mutation: Mutation) {
 }
 
 // An officer's mutation ends in the same way in both units, and copies no secret to where they
-// could read it later. Only one can succeed, and that one returns nothing.
+// could read it later. They are refused all but `mark_seen`, which returns nothing.
 pub fn no_mutation_tells(
   user: User,
   edit one: State,
@@ -157,9 +157,10 @@ pub fn no_mutation_tells(
   )
 }
 
-// Rule 2: whoever edits or discards the draft changes nothing but secrets. So by the proofs above,
-// it earns an officer nothing, and changes nothing that they see.
-pub fn drafting_is_secret(
+// Editing the draft changes nothing but secrets, whoever does it (rule 2), and nor does what's done
+// for a colleague. So by the proofs above, it earns this officer nothing, and changes nothing they
+// see.
+pub fn leaves_no_trace(
   user: User,
   edit db: State,
   edit tx: Tx,
@@ -168,12 +169,14 @@ pub fn drafting_is_secret(
 ) -> ProofOnly<Bool> fails nothing {
   claim result
 
-  match mutation {
-    :set(..) | :swap(..) | :repeat_week(..) | :set_patterns(_) | :discard(_) => {
-      _ = outcome(() => run(user, edit db, edit tx, mutation))
-      proof_only(differ_only_in_secrets(old db, db, officer_id))
-    }
-    :record(..) | :strike_out(..) | :mark_seen(_) | :change_policy(_) | :publish(..) =>
-      proof_only(true)
+  is_secret = match mutation {
+    :set(..) | :swap(..) | :repeat_week(..) | :set_patterns(_) | :discard(_) => true
+    :record(id, ..) | :strike_out(id, _) => id != officer_id
+    :mark_seen(_) => tx.user_id != officer_id
+    :publish(..) => db.draft.count_under(officer_id) == 0
+    :change_policy(_) => false
   }
+
+  run(user, edit db, edit tx, mutation) catch _ { return proof_only(true) }  // Nothing is saved.
+  proof_only(if is_secret { differ_only_in_secrets(old db, db, officer_id) })
 }

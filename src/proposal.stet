@@ -47,6 +47,7 @@ pub spec fn are_current(parts: [Part], db: State, now: Moment) -> Bool {
 
 pub spec fn Part.is_current(self, db: State, now: Moment) -> Bool {
   db.people.row(@officer_id) is not none
+    and @changes.size > 0
     and @changes.all_distinct(priced => priced.change.day)
     and every priced in @changes {
       draft.is_drafted(db, @officer_id, priced.change)

@@ -25,6 +25,14 @@ pub fn publish(edit db: State, edit tx: Tx, parts: [Part], reason: Reason) {
     guarantees.earned(db.bulletins, id) >= guarantees.earned((old db).bulletins, id)
   }
 
+  claim if succeeds {
+    every id: Text {
+      if (old db).draft.count_in(:under(id)) == 0 {
+        every part in parts { part.officer_id != id }
+      }
+    }
+  }
+
   // The rest is what `State.rules` needs.
   claim identical(db, State {
     ..old db,
@@ -49,6 +57,10 @@ pub fn publish(edit db: State, edit tx: Tx, parts: [Part], reason: Reason) {
 
   claim if succeeds and guarantees.is_valid(old db) and guarantees.is_rested(old db, tx.now) {
     guarantees.is_rested(db, tx.now)
+  }
+
+  prove every part in parts {
+    db.draft.row((part.officer_id, part.changes[0].change.day)) is not none
   }
 
   for part in parts { check_rest(db, part, tx.now) }

@@ -63,6 +63,7 @@ pub inline fn prices_each_change(before: State, after: State, now: Moment) -> Bo
   })
 }
 
+// A new row takes its officer's next number, which says nothing of anyone else's time off.
 pub inline fn keeps_leave(before: State, after: State) -> Bool {
   after.leave.all_changes(before.leave, (key, was, now) => {
     stored = now else return false
@@ -70,7 +71,7 @@ pub inline fn keeps_leave(before: State, after: State) -> Bool {
       and if was is some(earlier) {
         opened(stored) == Leave { ..opened(earlier), is_struck_out: true }
       } else {
-        true
+        key.1 == before.leave.count_under(key.0) + 1
       }
   })
 }

@@ -155,6 +155,7 @@ test "time off stays on its officer's record, and can only be struck out" {
   expect broken_by(:admin, before, db => db.leave.put(key, Private("ann", struck_out))) is none
   expect broken_by(:admin, before, db => db.leave.remove(key)) == rule
   expect broken_by(:admin, before, db => db.leave.put(key, Private("bo", struck_out))) == rule
+  expect broken_by(:admin, before, db => db.leave.put(("ann", 3), Private("ann", taken))) == rule
   shortened = Private("ann", Leave { ..taken, minutes: 30 })
   expect broken_by(:admin, before, db => db.leave.put(key, shortened)) == rule
 }
