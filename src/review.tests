@@ -1,6 +1,6 @@
 import tasks
 import test_tabs { css }
-import server/scenarios { TestClient, becomes_true, kill, start, wait }
+import server/scenarios { TestClient, becomes_true, kill, start_build, wait }
 import ./account { signed_in }
 import ./duty { hours, march }
 import ./main { play }
@@ -157,14 +157,14 @@ test "of two supervisors who publish at once, one succeeds" {
   })
 }
 
-test "the draft and the roster outlast a restart" {
+test "the draft and the roster outlast a restart, and a new release accepts them" {
   play(() => {
     (sam, ann) = small_unit()
     plan(sam, ann, 3, hours(6, 14))
     _ = publish_draft(sam)
     plan(sam, ann, 3, hours(7, 15))
     kill()
-    start([])
+    start_build(each(0, 1), [])
     slot = cell_of(sam, ann, 3).slot
     expect slot.published == hours(6, 14) and slot.planned == hours(7, 15)
   })

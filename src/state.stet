@@ -164,6 +164,12 @@ pub State is saved_state.Stored {
     kept_the_past = tx.keeps_rule("a duty that has started is never changed", spares_the_past)
     proved require kept_the_past
 
+    // A duty's instants are worked out once, so another zone would leave them at odds with its
+    // hours.
+    is_in_place = policy.zone == before.policy.zone or not before.has_duties()
+    kept_the_zone = tx.keeps_rule("the time zone is fixed once there's a duty", is_in_place)
+    proved require kept_the_zone
+
     tx.guard_rule(
       "no published roster breaks the minimum rest",
       rules.keeps_rest(before, after, tx.now),

@@ -81,6 +81,15 @@ test "a duty that has started is never changed" {
   expect broken(db => publish(edit db, "bo", 2, duty(2, 12, 20))) == rule
 }
 
+test "the time zone is fixed once there's a duty" {
+  rule = "the time zone is fixed once there's a duty"
+  var drafted = State {}
+  expect broken_by(:admin, drafted, db => db.policy.zone = "Europe/Oslo") is none
+  drafted.draft.put(("ann", march(3)), Private(planners, DraftEntry { duty: duty(3, 6, 14) }))
+  expect broken_by(:admin, drafted, db => db.policy.zone = "Europe/Oslo") == rule
+  expect broken(db => db.policy.zone = "Europe/Oslo") == rule
+}
+
 test "no published roster breaks the minimum rest" {
   rule = "no published roster breaks the minimum rest"
   expect broken(db => publish(edit db, "ann", 5, duty(5, 9, 19))) is none
