@@ -101,4 +101,5 @@ pub proof fn one_row_moves_one_total(
 
 pub proof fn a_new_unit_is_in_credit() { claim is_in_credit(State {}) }
 
+// What a private row holds, which is never none.
 pub spec fn inside<T>(stored: Private<T>) -> T? { stored.read(private_rows.read_as(stored.owner)) }

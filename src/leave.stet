@@ -68,6 +68,7 @@ export mutation strike_out(user: User, edit db: State, edit tx: Tx, officer_id: 
   proof guarantees.one_row_moves_one_total((old db).leave, db.leave, (officer_id, number))
 }
 
+// This is `Private(…)`, with what the proofs need to know of its contents.
 fn sealed(officer_id: Str, leave: Leave) -> Private<Leave> {
   claim result.owner == officer_id and guarantees.inside(result) == leave
   claim guarantees.minutes_taken(result) == if leave.is_struck_out { 0 } else { leave.minutes }

@@ -13,24 +13,34 @@ pub fn between<V: Copy + Owned>(
 ) -> List<((Text, Int), V)> {
   claim identical(result, listed(table, id, first, last))
 
-  found = table.all().under(id).from((id, first)).through((id, last)).to_list()
+  found = walk(table, id, first, last)
   spec wanted = listed(table, id, first, last)
-  prove every row in found {
-    row.0.0 == id and first <= row.0.1 <= last and identical(table.row(row.0), some(row.1))
-  }
-
   prove every row in found {
     any other in wanted { identical(row, other) }
   }
 
-  prove every row in wanted { found.map(it => it.0).has(row.0) }
-  prove every row in wanted {
-    any other in found { identical(row, other) }
-  }
-
-  prove every i in 1..found.size { found[i - 1].0.1 < found[i].0.1 }
   proof same_members_sorted(found, wanted, (a, b) => a.0.1 < b.0.1)
   found
+}
+
+fn walk<V: Copy + Owned>(
+  table: Numbered<V>,
+  id: Str,
+  first: Int,
+  last: Int,
+) -> List<((Text, Int), V)> {
+  claim every i in 1..result.size { result[i - 1].0.1 < result[i].0.1 }
+  claim every number: Int {
+    if first <= number <= last and table.row((id, number)) is not none {
+      result.map(row => row.0).has((id, number))
+    }
+  }
+
+  claim every row in result {
+    row.0.0 == id and first <= row.0.1 <= last and identical(table.row(row.0), some(row.1))
+  }
+
+  table.all().under(id).from((id, first)).through((id, last)).to_list()
 }
 
 pub fn all<V: Copy + Owned>(table: Numbered<V>, id: Str) -> List<((Text, Int), V)> {

@@ -79,6 +79,8 @@ Invitation is backend.Change {
 // Removes someone who hasn't accepted, which ends their link and frees their address.
 export mutation withdraw(staff: Staff, edit db: State, edit tx: Tx, id: Text) {
   members.withdraw_invitation(edit tx, id, members.as_staff(staff), database)
+
+  // Anyone with a duty also has a bulletin. Testing both proves that no duty is left to nobody.
   if db.bulletins.count_under(id) > 0
       or db.duties.count_under(id) > 0
       or db.draft.count_under(id) > 0 {

@@ -17,14 +17,18 @@ import ./state { Bulletin, Reason, Revision, State }
 
 pub fn publish(edit db: State, edit tx: Tx, parts: [Part], reason: Reason) {
   proved require proposal.are_current(parts, db, tx.now)
+
+  // Just these changes reach the roster, and each officer is told just theirs.
   claim if succeeds {
     has_moved(old db, db, parts) and has_told(old db, db, parts, reason, tx.now)
   }
 
+  // Nobody loses what they've earned.
   claim every id: Text {
     guarantees.earned(db.bulletins, id) >= guarantees.earned((old db).bulletins, id)
   }
 
+  // Someone who has nothing in the draft is left out.
   claim if succeeds {
     every id: Text {
       if (old db).draft.count_in(:under(id)) == 0 {
@@ -33,7 +37,7 @@ pub fn publish(edit db: State, edit tx: Tx, parts: [Part], reason: Reason) {
     }
   }
 
-  // The rest is what `State.rules` needs.
+  // The proofs of `State.rules` need these too.
   claim identical(db, State {
     ..old db,
     duties: db.duties,
