@@ -17,22 +17,43 @@ Open http://127.0.0.1:8081 and sign in. Choose the time zone under Rules, and in
     stet prove && stet test --scripts    # checks everything
     stet accept                          # records the saved types, after they change
 
-The server is in src/, the page in site/, and what both use in share/. Start with src/duty.stet, which prices a change, src/state.stet, which has the data and its rules, and src/access.stet.
+The server is in src/, the page in site/, and what both use in share/. Start with src/duty.stet, which prices a change, src/state.stet, which has the data and its rules, and src/access.stet. Commit what `stet prove` saves in proofs/.
 
 ## What's proved, and what's tested
-**Proved, for every call that anyone can make:**
-- Only a planner or above edits the draft, only a supervisor or above publishes or records time off, and only an admin changes the rules. Nobody publishes their own duties or records their own time off.
-- What a publication has earned is never changed or erased.
-- A duty that has started is never changed, and none is added in the past.
-- Only a planner or above can open a saved row of the draft, or of someone else's compensation. That nothing leaks in another way, such as through a count, is only tested.
+The numbers are those of the rules in NOTES.md. Every proof takes Stet's word for its store and its sign-in, and says nothing of a call that panics, which saves nothing.
 
-**Proved, for the arithmetic:**
-- On the same scale, publishing a change later never pays less. Disturbing even a minute at short notice earns something, and a change with enough notice earns nothing. How much time a moved duty disturbs is only tested.
-- In a list of an officer's duties, the rest check misses no short rest before a duty that hasn't started, and raises no false alarm. Gathering that list is only tested.
+**Proved for every mutation,** even one that's added later (src/state.stet and src/guarantees.stet). Each is also checked on every save.
+- Only a planner or above edits the draft, only a supervisor or above publishes or records time off, and only an admin changes the rules. Nobody publishes their own duties or records their own time off (7, 8).
+- No mutation leaves a published duty that hasn't started with less than the minimum rest after any earlier one, whether by publishing or by raising the minimum (1).
+- Every published change is in a bulletin to its officer, once. It's priced against the duty that it replaced, on the scale of the time, as of the moment of publication. Nothing else earns time off (2, 3).
+- What a publication has earned is never changed or erased (5).
+- A duty that has started is never changed, and none is added in the past (9). The time zone is fixed once there's a duty.
+- Nobody takes more time off than they've earned (10). What's been recorded can only be struck out.
 
-**Checked on every save,** which is refused if one is broken: no published roster breaks the minimum rest, every published change is told to its officer and priced as of its publication, and nobody takes more time off than they've earned.
+The proofs of 1 and 10 show that a new unit keeps the rule and that no mutation breaks it. They don't cover rows that another release saved, and 1 supposes that the server's clock isn't set back. They rest on each duty's being saved under its own day, which is proved too, and tested when a release starts.
 
-**Only tested:** that a supervisor publishes just what they were shown, time zones and clock changes, mail, and everything on the page. The tests include people acting at once, lost replies, a restart, random edits compared with a plain model, and a quarter's roster for 150 officers.
+**Proved of the price** (src/duty.stet and share/scale.stet):
+- Notice runs exactly to the earlier of the old and new starts. A change disturbs the free time that's lost or the duty that's spared, whichever is more. It earns the best rate of any band that the notice is under, rounded up to a whole minute.
+- On the same scale, publishing a change later never pays less (4), and changing it back earns at least as much again. Disturbing even a minute at short notice earns something, and a change with enough notice earns nothing.
+- An officer's totals count all of their own rows, and nobody else's.
+
+**Proved of publishing** (7, in src/review.stet and src/proposal.stet): the review lists just the changes of its quote, and Publish moves just the changes that have the quote that was sent back. Short of a collision in SHA-256, a quote only fits the same officers, days, shifts and prices. That the page draws that list and sends back that quote is only tested.
+
+**Proved of what an officer can learn** (2 and 6, in src/privacy.stet):
+- Each reply and refusal that they get is the same whatever is in the draft, and whatever a colleague's duties, compensation and time off are. That covers any count or order.
+- Editing the draft, recording a colleague's time off and publishing while they have nothing drafted all leave their own rows as they were.
+- Only a planner or above can open a saved row of the draft, or of someone else's compensation.
+
+The first two cover the exports that privacy.stet lists, which today are all that take `db`, apart from those in src/people.stet that take `Staff`. A test fails if any new export is open to officers, until it's listed in src/access.tests, which says to add it to the proofs. They say nothing of how long a reply takes, of mail, or of what a supervisor writes as a publication's reason.
+
+**Checked when it runs,** and not proved: only a supervisor adds or changes someone else, and a duty ends within three days of its day's start in UTC, which the look back for short rests relies on.
+
+**Only tested:**
+- Turning a shift's hours into instants, in the unit's time zone and when the clocks change. The proofs above take those instants as given.
+- That a fair request is accepted, since a server that refused everything would keep most of these rules. That includes raising no false alarm about rest.
+- Swapping, repeating a week, the board's prices and flags, the next rise in price, accounts, mail, and everything on the page.
+
+The tests include people acting at once, lost replies, a restart, scenes that are played with and without a secret, and a quarter's roster for 150 officers. Random edits, publications, discards, new rules and time off are compared with a plain model (src/plain_model.tests), to the minute, in seven time zones and over four changes of the clocks.
 
 ## Page parts
 Every table is extra/data_table, the week's board included. Its `grid` was left, since a day is several fields with a price and not one typed value. So was extra/sortable, since duties have no order to drag them into, and extra/diff_view, which compares text and not shifts.
