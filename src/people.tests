@@ -15,9 +15,11 @@ pub fn invited(name: Str, role: Role = :officer) -> (TestClient, Text) {
   (signed_in(login), id_of(admin, login))
 }
 
-fn id_of(staff: TestClient, name: Str) -> Text {
+fn id_of(staff: TestClient, name: Str) -> Text { copy listed(staff, name).id }
+
+fn listed(staff: TestClient, name: Str) -> Person {
   everyone = staff.send(Server.people.list())
-  copy (everyone.first_where(it => it.email == "{name}@example.com") else panic("not listed")).id
+  copy (everyone.first_where(it => it.email == "{name}@example.com") else panic("not listed"))
 }
 
 test "an admin invites someone as a supervisor, demotes them, and disables them"
@@ -51,6 +53,20 @@ test "a supervisor can't give a role, or change their equals or an admin" with s
     for person in ann.send(Server.people.list()) {
       expect ann.send(Server.people.set_disabled(person.id, true)) fails e and e.kind is :forbidden
     }
+  })
+}
+
+test "only an admin changes someone's role by inviting them again" with scenarios {
+  play(() => {
+    (admin, (sam, _)) = (signed_in("admin"), invited("sam", :supervisor))
+    admin.send(Server.people.invite("Pat", "pat@example.com", :planner))
+    as_officer = Server.people.invite("Pat", "pat@example.com", :officer)
+    expect sam.send(as_officer) fails e and e.kind is :forbidden
+    expect listed(admin, "pat").role is :planner
+
+    admin.send(as_officer)
+    expect listed(admin, "pat").role is :officer
+    sam.send(as_officer)
   })
 }
 
