@@ -42,5 +42,6 @@ Who may do what. Each role may also do all that those above it may.
 - Nobody joins without an invitation. Only officers are given duties, and they can be given them before they accept. Someone who is promoted or disabled keeps their duties until those are cancelled, and keeps their compensation.
 - Time off is recorded once for each officer and day, and is under 24 hours. It doesn't alter the roster, so a duty that's cancelled to make room for it is priced like any other. A mistake is struck out, and stays visible.
 - Each publication emails the officers that it affects, with a link and no details. Notice runs from publication, whenever they read it.
+- Inviting someone again before they accept sends a new link. Only an admin can do that for anyone but an officer, or change their role by it. A supervisor can withdraw the invitation of an officer or a planner.
 - An invitation can't be withdrawn once its officer has a drafted duty or has ever had a published one. Disable them instead.
 - Repeating a week copies it only to officers who have no duty in the new one.

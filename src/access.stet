@@ -13,7 +13,7 @@ pub table Action  | least: Role | refusal: Str {
   publish         | :supervisor | "Only a supervisor can publish the roster."
   record_time_off | :supervisor | "Only a supervisor can record time off."
   manage_people   | :supervisor | "Only a supervisor can manage people."
-  give_roles      | :admin      | "Only an admin can give out roles."
+  give_roles      | :admin      | "Only an admin can give or change a role."
   set_policy      | :admin      | "Only an admin can change the rules."
 }
 

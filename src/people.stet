@@ -70,9 +70,11 @@ Invitation is backend.Change {
   fn save(self, staff: Staff, edit db: State, edit tx: Tx) {
     if @role is not :officer { access.permit(staff.role, :give_roles) }
     member = password_reset.invite(edit tx, @email, members.as_staff(staff), database)
-    members.set_role(edit tx, member.id, @role.rank(), members.as_staff(staff), database)
     db.people.put(member.id, state.Person { name: @name, is_rostered: false })
     follow_account(edit db, tx, member.id)
+
+    // Someone new begins as an officer, but someone who's invited again may have any role.
+    if member.role != @role.rank() { set_role(staff, edit db, edit tx, member.id, @role) }
   }
 }
 
