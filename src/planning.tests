@@ -6,6 +6,7 @@ import ./duty { hours, march }
 import ./main { play }
 import ./people { invited }
 import ./policy { edit_policy }
+import ./review { publish_draft }
 
 with scenarios
 
@@ -125,5 +126,28 @@ test "an invitation isn't withdrawn from under a duty" {
     plan(admin, ann, 3, none)
     admin.send(Server.people.withdraw(ann))
     expect admin.send(Server.board.week(none)).rows.is_empty()
+  })
+}
+
+test "inviting an address again doesn't put its duties and time off under another name" {
+  play(() => {
+    admin = signed_in("admin")
+    for name in ["Jo Smiht", "Jo Smith"] {
+      admin.send(Server.people.invite(name, "j.smith@example.com", :officer))
+    }
+
+    jo = copy admin.send(Server.board.week(none)).rows[0].id
+    plan(admin, jo, 3, hours(6, 14))
+    stage = each("drafted", "published", "cancelled")
+    if stage != "drafted" { _ = publish_draft(admin) }
+    if stage == "cancelled" {
+      plan(admin, jo, 3, none)
+      _ = publish_draft(admin)
+    }
+
+    expect admin.send(Server.people.invite("Jim Smith", "J.Smith@example.com", :officer)) fails e
+      and e.message.contains("Jo Smith")
+    admin.send(Server.people.invite("Jo Smith", "j.smith@example.com", :officer))
+    expect admin.send(Server.board.week(none)).rows.map(row => row.name) == ["Jo Smith"]
   })
 }
