@@ -86,6 +86,11 @@ pub State is store.Tables
 
 pub fn State.has_duties(self) -> Bool { @duties.size() > 0 or @draft.size() > 0 }
 
+// Whether they have a duty, in the draft or published, or have ever been told of one.
+pub fn State.is_on_record(self, id: Str) -> Bool {
+  @draft.count_under(id) > 0 or @duties.count_under(id) > 0 or @bulletins.count_under(id) > 0
+}
+
 pub const database = saved_state.Database<State>.new()
 
 // Users sign in with an email address that they've shown is theirs. Their session is in a cookie.
@@ -158,6 +163,14 @@ pub State is saved_state.Stored {
       )
     kept_stays_earned = tx.keeps_rule("what's been earned is never changed or erased", stays_earned)
     proved require kept_stays_earned
+
+    // Staff know an officer's rows only by the name that's shown with them.
+    stays_theirs = people.all_changes(before.people, (id, was, now) => {
+      was is none or now?.name == was?.name or not before.is_on_record(id)
+    })
+
+    kept_stays_theirs = tx.keeps_rule("duties and time off stay under the same name", stays_theirs)
+    proved require kept_stays_theirs
 
     spares_the_past = duties.all_old_rows(before.duties, duty => duty.starts > tx.now)
       and duties.all_new_values(before.duties, duty => duty.starts, starts => starts > tx.now)

@@ -75,6 +75,20 @@ test "what's been earned is never changed or erased" {
   expect broken(db => db.people.remove("ann")) == rule
 }
 
+test "duties and time off stay under the same name" {
+  rule = "duties and time off stay under the same name"
+  bo = Person { name: "Bo", is_rostered: true }
+  expect broken(db => db.people.put("ann", bo)) == rule
+  expect broken(db => db.people.put("ann", Person { name: "Ann", is_rostered: false })) is none
+
+  var before = State {}
+  before.people.put("ann", Person { name: "Ann", is_rostered: true })
+  expect broken_by(:admin, before, db => db.people.put("ann", bo)) is none
+  before.draft.put(("ann", march(3)), Private(planners, DraftEntry { duty: duty(3, 6, 14) }))
+  expect broken_by(:admin, before, db => db.people.put("ann", bo)) == rule
+  expect broken_by(:admin, before, db => db.people.remove("ann")) == rule
+}
+
 test "a duty that has started is never changed" {
   rule = "a duty that has started is never changed"
   expect broken(db => publish(edit db, "ann", 2, each(none, some(duty(2, 14, 22))))) == rule
