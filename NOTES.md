@@ -28,6 +28,7 @@ Who may do what. Each role may also do all that those above it may.
 8. Nobody publishes a change to their own duties, or records their own time off.
 9. A duty that has started is never changed, and none is added in the past.
 10. Nobody takes more time off than they've earned.
+11. An officer's duties and compensation stay under the same name.
 
 ## Other rules
 - An officer has at most one duty that starts on each day. It lasts less than 24 hours by the clock, and may run past midnight. Moving it to another day is two changes.
@@ -43,5 +44,5 @@ Who may do what. Each role may also do all that those above it may.
 - Time off is recorded once for each officer and day, and is under 24 hours. It doesn't alter the roster, so a duty that's cancelled to make room for it is priced like any other. A mistake is struck out, and stays visible.
 - Each publication emails the officers that it affects, with a link and no details. Notice runs from publication, whenever they read it.
 - Inviting someone again before they accept sends a new link. Only an admin can do that for anyone but an officer, or change their role by it. A supervisor can withdraw the invitation of an officer or a planner.
-- An invitation can't be withdrawn once its officer has a drafted duty or has ever had a published one. Disable them instead.
+- Once an officer has a drafted duty or has ever had a published one, their invitation can't be withdrawn, or sent again under another name. Disable them instead.
 - Repeating a week copies it only to officers who have no duty in the new one.

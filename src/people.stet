@@ -6,6 +6,7 @@
 // read what's private to them. People choose their own passwords, by a link that's mailed to them.
 import calls
 import fields
+import unicode
 import server/backend { After, Staff, Tx }
 import server/members
 import server/password_reset
@@ -70,7 +71,8 @@ Invitation is backend.Change {
   fn save(self, staff: Staff, edit db: State, edit tx: Tx) {
     if @role is not :officer { access.permit(staff.role, :give_roles) }
     member = password_reset.invite(edit tx, @email, members.as_staff(staff), database)
-    db.people.put(member.id, state.Person { name: @name, is_rostered: false })
+    name = name_to_save(db, member.id, @name)
+    db.people.put(member.id, state.Person { name, is_rostered: false })
     follow_account(edit db, tx, member.id)
 
     // Someone new begins as an officer, but someone who's invited again may have any role.
@@ -78,14 +80,25 @@ Invitation is backend.Change {
   }
 }
 
+// A new invitation can correct a name, but only until there are duties under it.
+fn name_to_save(db: State, id: Str, typed: UserName) -> UserName {
+  known = db.people.get(id) else return typed
+  if not db.is_on_record(id) { return typed }
+
+  // Nobody can see how a saved name is spaced, so they needn't match that.
+  if unicode.words(unicode.name_key(typed)) != unicode.words(unicode.name_key(known.name)) {
+    fail calls.invalid(
+      "That's the address of {known.name}, who is on the roster. To send them a new link, give that name."
+    )
+  }
+
+  known.name
+}
+
 // Removes someone who hasn't accepted, which ends their link and frees their address.
 export mutation withdraw(staff: Staff, edit db: State, edit tx: Tx, id: Text) {
   members.withdraw_invitation(edit tx, id, members.as_staff(staff), database)
-
-  // Anyone with a duty also has a bulletin. Testing both proves that no duty is left to nobody.
-  if db.bulletins.count_under(id) > 0
-      or db.duties.count_under(id) > 0
-      or db.draft.count_under(id) > 0 {
+  if db.is_on_record(id) {
     fail calls.invalid("They're already on the roster, so disable them instead.")
   }
 

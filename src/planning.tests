@@ -147,7 +147,10 @@ test "inviting an address again doesn't put its duties and time off under anothe
 
     expect admin.send(Server.people.invite("Jim Smith", "J.Smith@example.com", :officer)) fails e
       and e.message.contains("Jo Smith")
-    admin.send(Server.people.invite("Jo Smith", "j.smith@example.com", :officer))
+    for name in ["Jo Smith", "jo  smith "] {
+      admin.send(Server.people.invite(name, "j.smith@example.com", :officer))
+    }
+
     expect admin.send(Server.board.week(none)).rows.map(row => row.name) == ["Jo Smith"]
   })
 }
