@@ -101,6 +101,25 @@ test "a planner adds a usual shift, and paints days with it" {
   })
 }
 
+test "saving a painted day as it is drafts nothing, even if its post has a stray space" {
+  play(() => {
+    (sam, _) = (invited("sam", :supervisor).0, invited("Ann"))
+    tab = sam.open_tab("/roster")
+    tab.click("Edit the usual shifts")
+    tab.type("Post of shift 1", "Custody ")
+    tab.click("Save")
+    tab.click("Early")
+    tab.click("Ann, Wed 3 Mar")
+    _ = publish_draft(sam)
+
+    tab.reload()
+    tab.click("Ann, Wed 3 Mar")
+    tab.click("Save to draft")
+    expect day_on(tab, "Ann, Wed 3 Mar") == ["06:00–14:00", "Custody"]
+    expect sam.send(Server.review.size()) == 0
+  })
+}
+
 test "the editor fills in a usual shift" {
   play(() => {
     (pat, ann) = (invited("pat", :planner).0, invited("Ann").1)
