@@ -33,6 +33,7 @@ Who may do what. Each role may also do all that those above it may.
 ## Other rules
 - An officer has at most one duty that starts on each day. It lasts less than 24 hours by the clock, and may run past midnight. Moving it to another day is two changes.
 - The time that a change disturbs is the longer of the old and new duties, less the time that they share. A change of post alone is told, but disturbs nothing.
+- Spaces around a post, or extra ones between its words, aren't a change.
 - Notice runs to the old start or the new one, whichever is earlier. Exactly 24 hours isn't "under 24 hours". A price is rounded up to a whole minute.
 - Times are those of the unit's time zone, and rest and notice are the time that really passes when the clocks change. A time that the clocks skip is refused, and one that they repeat means the first.
 - The time zone can't be changed once there's a duty, in the draft or published.

@@ -24,6 +24,12 @@ fn Place.instant(self, day: Int, minute: Int) -> Int? {
 // `start` and `end` are minutes after midnight, by the clock.
 pub data Hours { start: Int, end: Int, post: Text }
 
+// What an officer can read of a duty, which isn't how its post is spaced.
+fn Hours.as_read(self) -> (Int, Int, List<Text>) {
+  parts = @post.replace("\u{a0}", " ").split(' ').list()
+  (@start, @end, parts.filter(part => part != "").map(part => Text(part)))
+}
+
 data Work { hours: Hours, from: Int, to: Int }
 
 fn minutes_outside(work: Work?, other: Work?) -> Int {
@@ -74,6 +80,7 @@ pub fn Model.plan(edit self, officer: Int, day: Int, hours: Hours?) -> Bool {
   }
 
   key = (officer, day)
+  if work?.hours.as_read() == @told.get(key)?.hours.as_read() { work = @told.get(key) }
   if work != @told.get(key) and not @may_change(key, work) { return false }
   set(edit @draft, key, work)
   true

@@ -44,6 +44,12 @@ table Rates | bands: List<(Int, Int)> {
   doubled   | [(24, 200), (72, 100), (168, 50), (336, 20)]
 }
 
+table Gap  | text: Str {
+  nothing  | ""
+  space    | " "
+  no_break | "\u{a0}"
+}
+
 data Clock { hour: Hour, minute: Minute }
 
 fn Clock.minutes(self) -> Int { @hour * 60 + @minute.past }
@@ -52,6 +58,7 @@ type Edit =
   | work(Officer, Day, start: Clock, length: Clock)
   | slide(Officer, Day, Minute)
   | change_post(Officer, Day)
+  | space_post(Officer, Day, before: Gap, between: Gap, after: Gap)
   | day_off(Officer, Day)
   | undo(Officer, Day)
   | swap(Day, Day)
@@ -164,6 +171,11 @@ fn Unit.edit(edit self, it: Edit) {
     :change_post(officer, day) => {
       was = @model.planned(officer, @day(day)) else return
       @plan(officer, day, Hours { ..was, post: "{was.post}!" })
+    }
+    :space_post(officer, day, before, between, after) => {
+      was = @model.planned(officer, @day(day)) else return
+      post = List.filled(was.post.bytes.count(byte => byte == '!'), "!").join(between.text)
+      @plan(officer, day, Hours { ..was, post: "{before.text}{post}{after.text}" })
     }
     :day_off(officer, day) => @plan(officer, day, none)
     :undo(officer, day) => @plan(officer, day, @model.published(officer, @day(day)))
