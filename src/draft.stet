@@ -1,6 +1,7 @@
 // The draft, which is saved as just the days on which it differs from the published roster.
 import calls
 import time { Date }
+import unicode
 import server/backend { User }
 import server/private_rows { Private }
 import ../share/shift { Shift }
@@ -59,10 +60,17 @@ pub spec fn is_drafted(db: State, officer_id: Str, change: Change) -> Bool {
 // What it would change to plan `shift` for this day, or none if that's what is published.
 pub fn change_to(db: State, officer_id: Str, day: Date, shift: Shift?) -> Change? {
   was = db.duties.get((officer_id, day))
-  if was?.shift == shift { return none }
+  if reads_the_same(was?.shift, shift) { return none }
   local = calendar.zone_named(db.policy.zone)
   now: Duty? = if shift is some(wanted) { calendar.place(local, day, wanted) } else { none }
   Change { day, was, now }
+}
+
+// A page doesn't show how a post is spaced, so an officer couldn't see a change to that.
+fn reads_the_same(told: Shift?, wanted: Shift?) -> Bool {
+  told?.start == wanted?.start
+    and told?.end == wanted?.end
+    and unicode.words(told?.post else "") == unicode.words(wanted?.post else "")
 }
 
 // Why this change can't be drafted or published now, or none if it can.
