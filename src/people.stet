@@ -106,7 +106,7 @@ export mutation withdraw(staff: Staff, edit db: State, edit tx: Tx, id: Text) {
 }
 
 export mutation set_role(staff: Staff, edit db: State, edit tx: Tx, id: Text, role: Role) {
-  claim if succeeds { staff.role >= Role.admin.rank() }
+  claim before members.set_role { staff.role >= Role.admin.rank() }
 
   access.permit(staff.role, :give_roles)
   members.set_role(edit tx, id, role.rank(), members.as_staff(staff), database)
