@@ -7,6 +7,12 @@ The brief is silent on these. Each says what the app does today.
 - **What is the scale, and the minimum rest?** An admin sets both. They begin at 11 hours of rest, and at 100% of the time that's changed for under 24 hours' notice, 50% for under 3 days, 25% for under 7 days and 10% for under 14 days.
 - **Does a cancelled duty earn anything?** Yes, as much as an added one, since the officer had planned around it.
 - **May officers see each other's published duties?** No. Anyone who watched them change could work out a colleague's compensation.
+- **Should a change to the scale be recorded, or wait before it applies?** Neither happens. So an admin can lower the scale, publish at short notice for nothing and put it back, and the only trace is the rate shown with those changes.
+- **Should a duty that's moved across midnight count as one change?** It's two. Moving 23:30–07:30 to 00:00–08:00 is priced as 16 hours disturbed, and not as 30 minutes.
+- **Should a change cost the same in two publications as in one?** It can cost less. At 21 hours' notice, replacing 06:00–10:00 with 10:00–22:00 earns 12 hours, but cancelling it and then adding the new duty earns 10.
+- **Does notice run for an officer who hasn't had the email?** Yes, even if their invitation is still open or their mailbox refuses it. Supervisors only see that the change is "Not seen".
+- **What happens to a leaver's duties?** They count as on duty until a planner cancels each one, which earns time off like any cancellation. Each drafted one stops publication until it's undone.
+- **Can a name or an address be corrected?** Not once there's a duty or the invitation is accepted. An officer who's invited at the wrong address has to be disabled and invited afresh, and what they've earned stays with the old account. Two officers with the same name look alike on the roster.
 
 ## Rules that must always hold
 Who may do what. Each role may also do all that those above it may.
@@ -36,14 +42,14 @@ Who may do what. Each role may also do all that those above it may.
 - Spaces around a post, or extra ones between its words, aren't a change.
 - Notice runs to the old start or the new one, whichever is earlier. Exactly 24 hours isn't "under 24 hours". A price is rounded up to a whole minute.
 - Times are those of the unit's time zone, and rest and notice are the time that really passes when the clocks change. A time that the clocks skip is refused, and one that they repeat means the first.
-- The time zone can't be changed once there's a duty, in the draft or published.
+- The time zone can't be changed while there's a duty, in the draft or published.
 - The minimum rest can't be raised while a published duty that hasn't started would break it.
 - A new scale applies to later publications only.
 - The planners share one draft. It may break the minimum rest, which is flagged. A supervisor can publish all of it, or just the changes up to a date.
 - A drafted change whose duty has started in the meantime has to be undone before the rest can be published.
-- Nobody joins without an invitation. Only officers are given duties, and they can be given them before they accept. Someone who is promoted or disabled keeps their duties until those are cancelled, and keeps their compensation.
-- Time off is recorded once for each officer and day, and is under 24 hours. It doesn't alter the roster, so a duty that's cancelled to make room for it is priced like any other. A mistake is struck out, and stays visible.
-- Each publication emails the officers that it affects, with a link and no details. Notice runs from publication, whenever they read it.
+- Nobody joins without an invitation. Only officers are given duties, and they can be given them before they accept. Someone who is promoted or disabled keeps their duties until those are cancelled, and keeps their compensation. A promoted officer has no link to My duties, except in a publication's email.
+- Time off is recorded once for each officer and day, past or future, and is under 24 hours. It doesn't alter the roster, so a duty that's cancelled to make room for it is priced like any other. A mistake is struck out, and stays visible.
+- Each publication emails the officers that it affects, unless they're disabled, with a link and no details. Notice runs from publication, whenever they read it.
 - Inviting someone again before they accept sends a new link. Only an admin can do that for anyone but an officer, or change their role by it. A supervisor can withdraw the invitation of an officer or a planner.
 - Once an officer has a drafted duty or has ever had a published one, their invitation can't be withdrawn, or sent again under another name. Disable them instead.
 - Repeating a week copies it only to officers who have no duty in the new one.

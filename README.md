@@ -27,10 +27,13 @@ The numbers are those of the rules in NOTES.md. Every proof takes Stet's word fo
 - No mutation leaves a published duty that hasn't started with less than the minimum rest after any earlier one, whether by publishing or by raising the minimum (1).
 - Every published change is in a bulletin to its officer, once. It's priced against the duty that it replaced, on the scale of the time, as of the moment of publication. Nothing else earns time off (2, 3).
 - What a publication has earned is never changed or erased (5).
-- A duty that has started is never changed, and none is added in the past (9). The time zone is fixed once there's a duty.
+- A duty that has started is never changed, and none is added in the past (9). The time zone is fixed while there's a duty.
 - Nobody takes more time off than they've earned (10). What's been recorded can only be struck out.
+- Someone who has a duty, or has ever been told of one, is never renamed or removed (11).
 
-The proofs of 1 and 10 show that a new unit keeps the rule and that no mutation breaks it. They don't cover rows that another release saved, and 1 supposes that the server's clock isn't set back. They rest on each duty's being saved under its own day, which is proved too, and tested when a release starts.
+All of these trust the server's clock. If it's set back, a duty that has started can be changed again, and the notice is overstated. The proofs of 1 and 10 show that a new unit keeps the rule and that no mutation breaks it, so they don't cover rows that another release saved. They rest on each duty's being saved under its own day, which is proved too, and tested when a release starts.
+
+**Proved of roles** (src/main.stet and src/people.stet): only an admin's call changes anyone's role, even by an invitation. Whoever sets ADMIN_EMAIL can add an admin.
 
 **Proved of the price** (src/duty.stet and share/scale.stet):
 - Notice runs exactly to the earlier of the old and new starts. A change disturbs the free time that's lost or the duty that's spared, whichever is more. It earns the best rate of any band that the notice is under, rounded up to a whole minute.
@@ -51,6 +54,8 @@ The first two cover the exports that privacy.stet lists, which today are all tha
 **Only tested:**
 - Turning a shift's hours into instants, in the unit's time zone and when the clocks change. The proofs above take those instants as given.
 - That a fair request is accepted, since a server that refused everything would keep most of these rules. That includes raising no false alarm about rest.
+- That the draft holds what a planner entered, and that the review leaves none of it out.
+- That the duties and changes that an officer is sent are the ones that were saved.
 - Swapping, repeating a week, the board's prices and flags, the next rise in price, accounts, mail, and everything on the page.
 
 The tests include people acting at once, lost replies, a restart, scenes that are played with and without a secret, and a quarter's roster for 150 officers. Random edits, publications, discards, new rules and time off are compared with a plain model (src/plain_model.tests), to the minute, in seven time zones and over four changes of the clocks.
