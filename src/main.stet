@@ -27,7 +27,7 @@ claim never uses private_rows.read_as except [
   state.State.invariants,
 ]
 
-// Only this can change a role, whatever mutations are added later, and it does so only for an admin.
+// Only this can change a role, whatever mutations are added later, and only for an admin.
 claim never uses members.set_role except [people.set_role]
 
 fn main() {
