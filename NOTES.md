@@ -3,16 +3,8 @@
 ## Open questions
 The brief is silent on these. Each says what the app does today.
 
-- **Is a duty's first publication a change?** Yes. A day with no published duty is a day off, so a roster that first comes out at short notice is paid for like any other. Otherwise publishing late would be the cheapest way to plan. A unit that is moving over from paper should begin beyond the scale's longest notice.
-- **What is the scale, and the minimum rest?** An admin sets both. They begin at 11 hours of rest, and at 100% of the time that's changed for under 24 hours' notice, 50% for under 3 days, 25% for under 7 days and 10% for under 14 days.
-- **Does a cancelled duty earn anything?** Yes, as much as an added one, since the officer had planned around it.
-- **May officers see each other's published duties?** No. Anyone who watched them change could work out a colleague's compensation.
 - **Should a change to the scale be recorded, or wait before it applies?** Neither happens. So an admin can lower the scale, publish at short notice for nothing and put it back, and the only trace is the rate shown with those changes.
-- **Should a duty that's moved across midnight count as one change?** It's two. Moving 23:30–07:30 to 00:00–08:00 is priced as 16 hours disturbed, and not as 30 minutes.
-- **Should a change cost the same in two publications as in one?** It can cost less. At 21 hours' notice, replacing 06:00–10:00 with 10:00–22:00 earns 12 hours, but cancelling it and then adding the new duty earns 10.
-- **Does notice run for an officer who hasn't had the email?** Yes, even if their invitation is still open or their mailbox refuses it. Supervisors only see that the change is "Not seen".
 - **What happens to a leaver's duties?** They count as on duty until a planner cancels each one, which earns time off like any cancellation. Each drafted one stops publication until it's undone.
-- **Can a name or an address be corrected?** Not once there's a duty or the invitation is accepted. An officer who's invited at the wrong address has to be disabled and invited afresh, and what they've earned stays with the old account. Two officers with the same name look alike on the roster.
 
 ## Rules that must always hold
 Who may do what. Each role may also do all that those above it may.
@@ -37,6 +29,10 @@ Who may do what. Each role may also do all that those above it may.
 11. An officer's duties and compensation stay under the same name.
 
 ## Other rules
+- A day with no published duty is a day off, so a duty's first publication is priced like any other change.
+- A cancelled duty earns as much as an added one.
+- A unit begins with 11 hours of minimum rest. Its first scale pays 100% of the time that's disturbed for under 24 hours' notice, 50% for under 3 days, 25% for under 7 days and 10% for under 14 days.
+- Officers don't see their colleagues' duties, since anyone who watched those change could work out the compensation.
 - An officer has at most one duty that starts on each day. It lasts less than 24 hours by the clock, and may run past midnight. Moving it to another day is two changes.
 - The time that a change disturbs is the longer of the old and new duties, less the time that they share. A change of post alone is told, but disturbs nothing.
 - Spaces around a post, or extra ones between its words, aren't a change.

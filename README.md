@@ -9,6 +9,12 @@ A police duty roster that prices each revision by how little warning the affecte
 
 NOTES.md has the rules, and what was decided where the brief is silent.
 
+## Limits
+- A move across midnight is two changes. Moving 23:30–07:30 to 00:00–08:00 is priced as 16 hours disturbed, and not as 30 minutes.
+- Each publication is priced by itself, so two can cost less than one. At 21 hours' notice, replacing 06:00–10:00 with 10:00–22:00 earns 12 hours, but cancelling it and then adding the new duty earns 10.
+- Notice runs whether or not the email arrives. Supervisors only see that the change is "Not seen".
+- A name or an address can't be corrected once there's a duty, or once the invitation is accepted. Disable the account and invite them afresh. What they've earned stays with the old one.
+
 ## Starting it
     ADMIN_EMAIL=you@example.com ADMIN_PASSWORD=a-long-password stet run --watch
 
