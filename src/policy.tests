@@ -1,8 +1,12 @@
 import test_tabs { css }
 import server/scenarios { TestClient }
+import ../share/scale { Band }
 import ./account { signed_in }
+import ./duty { hours }
 import ./main { play }
 import ./people { invited }
+import ./planning { plan }
+import ./review { publish_draft }
 
 with scenarios
 
@@ -53,5 +57,32 @@ test "a supervisor can't change the rules" {
   play(() => {
     expect edit_policy(invited("sam", :supervisor).0, policy => policy.rest_hours = 1) fails e
       and e.message == "Only an admin can change the rules."
+  })
+}
+
+// ## A new scale's wait
+
+const the_cut: Scale = [Band { under_hours: 1, percent: 1 }]
+
+fn first_scale() -> Scale { State {}.policy.scale }
+
+fn save_scale(admin: TestClient, scale: Scale) { edit_policy(admin, terms => terms.scale = scale) }
+
+// The admin, Ann and her id, once a colleague's duty has been published.
+fn unit_that_has_published() -> (TestClient, TestClient, Text) {
+  (admin, (ann, id)) = (signed_in("admin"), invited("Ann"))
+  plan(admin, invited("Bo").1, 28, hours(6, 14))
+  _ = publish_draft(admin)
+  (admin, ann, id)
+}
+
+test "the scale can't be cut for one publication" {
+  play(() => {
+    (admin, _, id) = unit_that_has_published()
+    save_scale(admin, the_cut)
+    plan(admin, id, 3, hours(6, 14))
+    earned = publish_draft(admin)
+    save_scale(admin, first_scale())
+    expect earned == 240
   })
 }
