@@ -10,6 +10,9 @@ pub type Scale = List<Band>
   where is_graded(it),
     "List at least one band. Each needs more hours and a lower percentage than the one above it."
 
+// How long a new scale waits, once anything has been published.
+pub const warning_hours = 168
+
 pub fn is_graded(bands: [Band]) -> Bool {
   for i in 1..bands.size {
     (shorter, longer) = (bands[i - 1], bands[i])

@@ -71,7 +71,9 @@ fn cells_of(db: State, user: User, id: Str, days: [Date], today: Date, now: Mome
 
     if changes.first_where(change => change.day == day) is some(change) {
       cell.obstacle = draft.obstacle(db, id, change, now).map(reason => Text(reason))
-      if cell.obstacle is none { cell.minutes = change.price(db.policy.scale, now).minutes }
+      if cell.obstacle is none {
+        cell.minutes = change.price(db.policy.scale_at(now), now).minutes
+      }
     }
 
     cell
@@ -97,7 +99,7 @@ export query preview(
   if draft.obstacle(db, officer_id, change, now) is some(reason) { return :refused(reason) }
   changes = draft.changes(db, user, officer_id).filter(other => other.day != day) + [change]
   :priced(PricedEdit {
-    change: outlook.shown(change, change.price(db.policy.scale, now)),
+    change: outlook.shown(change, change.price(db.policy.scale_at(now), now)),
     short_rests: outlook.short_rests(db, officer_id, changes, now)
       .filter(rest => rest.touches(day)),
   })

@@ -4,7 +4,7 @@ import time { Date }
 import server/private_rows { Private }
 import ./duty { Duty }
 import ./own_rows { Numbered }
-import ./state { Bulletin, Leave, RestHours, State }
+import ./state { Bulletin, Leave, Policy, RestHours, State }
 
 // ## What the other proofs rest on
 
@@ -103,3 +103,15 @@ pub proof fn a_new_unit_is_in_credit() { claim is_in_credit(State {}) }
 
 // What a private row holds, which is never none.
 pub spec fn inside<T>(stored: Private<T>) -> T? { stored.read(private_rows.read_as(stored.owner)) }
+
+// ## Rule 12: warning of a new scale
+
+// For the next 168 hours, the scale is the one that's in force now, or the one that was already due
+// by then.
+pub spec fn is_no_surprise(before: Policy, after: Policy, now: Moment) -> Bool {
+  every then: Moment {
+    if now <= then < now + 168h {
+      after.scale_at(then) == before.scale_at(now) or after.scale_at(then) == before.scale_at(then)
+    }
+  }
+}

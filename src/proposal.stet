@@ -32,7 +32,7 @@ pub fn parts(db: State, user: User, through: Date?, now: Moment) -> List<Part> {
 
     changes = draft.changes(db, user, officer_id)
       .filter(change => change.day <= (through else change.day))
-      .map(change => PricedChange { change, price: change.price(db.policy.scale, now) })
+      .map(change => PricedChange { change, price: change.price(db.policy.scale_at(now), now) })
     if not changes.is_empty() { found.push(Part { officer_id, changes }) }
   }
 
@@ -51,7 +51,7 @@ pub spec fn Part.is_current(self, db: State, now: Moment) -> Bool {
     and @changes.all_distinct(priced => priced.change.day)
     and every priced in @changes {
       draft.is_drafted(db, @officer_id, priced.change)
-        and priced.price == priced.change.price(db.policy.scale, now)
+        and priced.price == priced.change.price(db.policy.scale_at(now), now)
     }
 }
 

@@ -55,7 +55,7 @@ export query current(user: User, db: State, now: Now, through: Date?) -> Review 
   officers = parts.map(part => reviewed(db, part, now)).sorted_by(officer => officer.name)
   problems = officers.sum(officer => officer.problems())
   local = calendar.zone_named(db.policy.zone)
-  rise = proposal.next_rise(parts, db.policy.scale, now)
+  rise = proposal.next_rise(parts, db.policy.scale_at(now), now)
     .map(((deadline, minutes)) => Rise { deadline: calendar.stamp(local, deadline), minutes })
   Review { quote, officers, problems, left_over: db.draft.size() - quote.changes, rise }
 }

@@ -4,7 +4,14 @@ import time { Date }
 import server/private_rows { Private }
 import ./duty { Change, Duty, PricedChange }
 import ./guarantees
-import ./state { Leave, State }
+import ./state { Leave, Policy, State }
+
+// The scale in force stays, and a waiting one is as it was or has all of its wait ahead of it.
+pub fn gives_warning(before: Policy, after: Policy, now: Moment) -> Bool {
+  if after.scale_at(now) != before.scale_at(now) { return false }
+  waiting = after.waiting_at(now) else return true
+  waiting == before.waiting_at(now) or waiting.applies_at == now + 168h
+}
 
 // A new duty has to be clear of the one before it and the one after. A new minimum has to suit
 // every duty that hasn't started.
@@ -58,7 +65,7 @@ pub inline fn prices_each_change(before: State, after: State, now: Moment) -> Bo
       and bulletin.changes.all(priced => {
         priced.change.was == before.duties.get((officer_id, priced.change.day))
           and priced.change.now == after.duties.get((officer_id, priced.change.day))
-          and priced.price == priced.change.price(before.policy.scale, now)
+          and priced.price == priced.change.price(before.policy.scale_at(now), now)
       })
   })
 }

@@ -21,8 +21,19 @@ pub data Person { name: UserName, is_rostered: Bool }
 
 pub type RestHours = Int where 1 <= it <= 24, "Enter from 1 to 24 hours."
 
-// What the unit has agreed with its officers.
-pub data Policy { zone: Text, rest_hours: RestHours, scale: Scale }
+pub data NextScale { scale: Scale, applies_at: Moment }
+
+// What the unit has agreed with its officers. Nothing is saved when `next` takes over from `scale`,
+// so ask `scale_at` which of them is in force.
+pub data Policy { zone: Text, rest_hours: RestHours, scale: Scale, next: NextScale? = none }
+
+pub fn Policy.scale_at(self, now: Moment) -> read Scale {
+  if @next is some(next) and next.applies_at <= now { next.scale } else { @scale }
+}
+
+pub fn Policy.waiting_at(self, now: Moment) -> NextScale? {
+  if @next is some(next) and now < next.applies_at { next } else { none }
+}
 
 pub fn Policy.minimum_rest(self) -> Duration { 1h * @rest_hours }
 
@@ -85,6 +96,8 @@ pub type State {
 pub State is store.Tables
 
 pub fn State.has_duties(self) -> Bool { @duties.size() > 0 or @draft.size() > 0 }
+
+pub fn State.has_published(self) -> Bool { @bulletins.size() > 0 }
 
 // Whether they have a duty, in the draft or published, or have ever been told of one.
 pub fn State.is_on_record(self, id: Str) -> Bool {
@@ -152,6 +165,19 @@ pub State is saved_state.Stored {
     kept_by_another =
       tx.keeps_rule("only a supervisor records time off, and not their own", by_another)
     proved require kept_by_another
+
+    // ## Changes to the policy
+
+    kept_warning = tx.keeps_rule(
+      "after the first publication, a new scale waits 168 hours",
+      not after.has_published() or rules.gives_warning(before.policy, after.policy, tx.now),
+    )
+    proved require kept_warning
+    if not tx.skips_proof {
+      proved require if before.has_published() {
+        guarantees.is_no_surprise(before.policy, after.policy, tx.now)
+      }
+    }
 
     // ## The roster and its cost
 
