@@ -3,7 +3,6 @@
 ## Open questions
 The brief is silent on these. Each says what the app does today.
 
-- **Should a change to the scale be recorded, or wait before it applies?** Neither happens. So an admin can lower the scale, publish at short notice for nothing and put it back, and the only trace is the rate shown with those changes.
 - **What happens to a leaver's duties?** They count as on duty until a planner cancels each one, which earns time off like any cancellation. Each drafted one stops publication until it's undone.
 
 ## Rules that must always hold
@@ -19,7 +18,7 @@ Who may do what. Each role may also do all that those above it may.
 1. No published roster gives an officer less than the minimum rest between two duties.
 2. Notice is measured from publication. Editing the draft earns nothing, and changes nothing that an officer sees.
 3. Every published change is told to its officer, and priced against what they were last told.
-4. Shorter notice never pays less for the same change.
+4. On any one scale, shorter notice never pays less for the same change.
 5. Compensation that's been earned is never changed or erased, even if the duty is changed back.
 6. Officers never see the draft, or a colleague's compensation.
 7. Only a supervisor publishes, and only the changes and the price that they were shown.
@@ -27,6 +26,7 @@ Who may do what. Each role may also do all that those above it may.
 9. A duty that has started is never changed, and none is added in the past.
 10. Nobody takes more time off than they've earned.
 11. An officer's duties and compensation stay under the same name.
+12. After the first publication, the scale that prices changes is never replaced without 168 hours' warning that every officer can see.
 
 ## Other rules
 - A day with no published duty is a day off, so a duty's first publication is priced like any other change.
@@ -40,7 +40,9 @@ Who may do what. Each role may also do all that those above it may.
 - Times are those of the unit's time zone, and rest and notice are the time that really passes when the clocks change. A time that the clocks skip is refused, and one that they repeat means the first.
 - The time zone can't be changed while there's a duty, in the draft or published.
 - The minimum rest can't be raised while a published duty that hasn't started would break it.
-- A new scale applies to later publications only.
+- Until the first publication, a new scale applies at once. After that it waits exactly 168 hours from when it's saved, whether it pays more or less, and prices publications from that moment. The minimum rest and the time zone always apply at once.
+- Only one scale waits. Saving a different one replaces it and starts the wait again, and saving the one in force withdraws it. Saving the waiting one again, as when only the rest or the zone is changed, keeps its time.
+- The draft is priced on the scale in force. Its warning gives the first time that its total will be higher than now, allowing for a waiting scale. That total includes changes that will be too late to publish by then.
 - The planners share one draft. It may break the minimum rest, which is flagged. A supervisor can publish all of it, or just the changes up to a date.
 - A drafted change whose duty has started in the meantime has to be undone before the rest can be published.
 - Nobody joins without an invitation. Only officers are given duties, and they can be given them before they accept. Someone who is promoted or disabled keeps their duties until those are cancelled, and keeps their compensation. A promoted officer has no link to My duties, except in a publication's email.

@@ -57,7 +57,8 @@ test "a new scale doesn't reprice what's been earned" {
     plan(admin, id, 2, hours(6, 14))
     _ = publish_draft(admin)
     edit_policy(admin, terms => terms.scale[0].percent = 60)
-    plan(admin, id, 2, none)
+    wait(169h)
+    plan(admin, id, 9, hours(6, 14))
     _ = publish_draft(admin)
     expect account_for(ann, id).earned == 480 + 288
   })

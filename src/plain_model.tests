@@ -50,6 +50,8 @@ pub data Model {
   now: Int,
   rest_hours: Int = 11,
   scale: List<(Int, Int)> = [(24, 100), (72, 50), (168, 25), (336, 10)],
+  waiting: (List<(Int, Int)>, Int)? = none,  // A scale, and the minute from which it applies.
+  has_published: Bool = false,
   is_serving: List<Bool> = [true, true],
   told: Map<(Int, Int), Work> = Map(),
   draft: Map<(Int, Int), Work> = Map(),
@@ -110,7 +112,7 @@ pub fn Model.publish(edit self, through: Int?) -> Bool {
   }
 
   if changed.is_empty() or not after.is_rested(@rest_hours) { return false }
-  self = after
+  self = Model { ..after, has_published: true }
   true
 }
 
@@ -128,6 +130,25 @@ pub fn Model.record(edit self, officer: Int, day: Int, minutes: Int) -> Bool {
 }
 
 // ## What follows from that
+
+pub fn Model.set_scale(edit self, scale: [(Int, Int)]) {
+  if not @has_published {
+    @scale = scale
+  } else if scale == @scale {
+    @waiting = none
+  } else if @waiting?.0 != scale {
+    @waiting = (scale, @now + 168 * 60)
+  }
+}
+
+// The model as it will be in that minute, if nobody does anything.
+pub fn Model.at(self, now: Int) -> Model {
+  if @waiting is some((scale, from)) and now >= from {
+    return Model { ..self, now, scale, waiting: none }
+  }
+
+  Model { ..self, now }
+}
 
 // Returns how many duties were copied, and how many were passed over.
 pub fn Model.repeat_week(edit self, monday: Int, weeks_ago: Int) -> (Int, Int) {
@@ -164,8 +185,11 @@ pub fn Model.cost(self) -> Int { @changed(none).sum(key => @price(key)) }
 
 // The model as it will be in the first minute in which the draft costs more.
 pub fn Model.at_next_rise(self) -> Model? {
-  limits = @changed(none).flat_map(key => @scale.map(band => @begins(key) - band.0 * 60))
-  limits.sorted().map(now => Model { ..self, now }).first_where(later => later.cost() > @cost())
+  (next_scale, switch) = @waiting else (@scale, @now)
+  bands = @scale + next_scale
+  limits = @changed(none).flat_map(key => bands.map(band => @begins(key) - band.0 * 60)) + [switch]
+  to_come = limits.filter(minute => minute > @now).sorted()
+  to_come.map(minute => @at(minute)).first_where(later => later.cost() > @cost())
 }
 
 pub fn Model.taken(self, officer: Int) -> Int {

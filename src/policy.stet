@@ -2,17 +2,22 @@
 import calls { Edit }
 import tzdata
 import server/backend { Tx, User }
-import ../share/scale { Scale }
+import ../share/scale { Scale, warning_hours }
 import ../share/words
 import ./access
 import ./guarantees
 import ./outlook
-import ./state { Policy, RestHours, State }
+import ./state { NextScale, Policy, RestHours, State }
 
+// What an admin last saved, and edits next. So its scale is the one that's waiting, if any is.
 pub data Terms { zone: Text, rest_hours: RestHours, scale: Scale }
 
 fn shown(policy: Policy) -> Terms {
-  Terms { zone: policy.zone, rest_hours: policy.rest_hours, scale: policy.scale }
+  Terms {
+    zone: policy.zone,
+    rest_hours: policy.rest_hours,
+    scale: policy.next?.scale else policy.scale,
+  }
 }
 
 export query current(_: User, db: State) -> Terms { shown(db.policy) }
@@ -32,9 +37,22 @@ export mutation change(edit db: State, edit tx: Tx, edited: Edit<Terms>) -> Term
     )
   }
 
-  db.policy = Policy { zone: terms.zone, rest_hours: terms.rest_hours, scale: terms.scale }
+  db.policy = amended(db.policy, terms, db.has_published(), tx.now)
   check_rest(db, tx.now)
   terms
+}
+
+fn amended(was: Policy, terms: Terms, has_published: Bool, now: Moment) -> Policy {
+  policy = Policy { ..was, zone: terms.zone, rest_hours: terms.rest_hours }
+  if terms.scale == shown(was).scale { return policy }
+
+  in_force = was.scale_at(now)
+  if terms.scale == in_force or not has_published {
+    return Policy { ..policy, scale: terms.scale, next: none }
+  }
+
+  next = NextScale { scale: terms.scale, applies_at: now + 1h * warning_hours }
+  Policy { ..policy, scale: in_force, next }
 }
 
 // A higher minimum mustn't leave the published roster breaking it.

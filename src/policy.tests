@@ -1,12 +1,15 @@
+import calls { Seen }
 import test_tabs { css }
-import server/scenarios { TestClient }
+import server/scenarios { TestClient, kill, start, wait }
 import ../share/scale { Band }
 import ./account { signed_in }
-import ./duty { hours }
+import ./board
+import ./compensation { account_for }
+import ./duty { hours, march }
 import ./main { play }
 import ./people { invited }
-import ./planning { plan }
-import ./review { publish_draft }
+import ./planning { cell_of, plan }
+import ./review { publish_draft, quote_of }
 
 with scenarios
 
@@ -84,5 +87,83 @@ test "the scale can't be cut for one publication" {
     earned = publish_draft(admin)
     save_scale(admin, first_scale())
     expect earned == 240
+  })
+}
+
+test "until the first publication, a new scale applies at once" {
+  play(() => {
+    (admin, (_, id)) = (signed_in("admin"), invited("Ann"))
+    plan(admin, id, 2, hours(6, 14))
+    save_scale(admin, the_cut)
+    expect publish_draft(admin) == 0
+  })
+}
+
+test "a scale applies after 168 hours, through a new minimum rest and a restart" {
+  play(() => {
+    (admin, _, id) = unit_that_has_published()
+    save_scale(admin, the_cut)
+    wait(72h)
+    edit_policy(admin, terms => terms.rest_hours = 12)
+    kill()
+    start([])
+
+    plan(admin, id, 9, hours(6, 14))
+    wait(96h - 1m)
+    shown = quote_of(admin)
+    expect shown.minutes == 480
+    is_late = each(false, true)
+    if is_late {
+      wait(1m)
+      expect admin.send(Server.review.publish(Seen.of(shown), "")) fails e
+        and e.message.contains("has changed since you looked")
+    }
+
+    price = if is_late { 0 } else { 480 }
+    expect cell_of(admin, id, 9).minutes == price
+    expect admin.send(Server.board.preview(id, march(9), hours(7, 15))) is :priced(preview)
+      and preview.change.minutes == price
+    expect publish_draft(admin) == price
+  })
+}
+
+test "a second scale replaces the one that's waiting, and starts the wait again" {
+  play(() => {
+    (admin, ann, id) = unit_that_has_published()
+    save_scale(admin, the_cut)
+    wait(96h)
+    save_scale(admin, [Band { under_hours: 24, percent: 200 }])
+    wait(73h)
+    plan(admin, id, 9, hours(6, 14))
+    expect publish_draft(admin) == 480
+    wait(96h)
+    plan(admin, id, 13, hours(6, 14))
+    expect publish_draft(admin) == 960
+    expect account_for(ann, id).earned == 480 + 960
+  })
+}
+
+test "once a scale has applied, going back to the old one waits too" {
+  play(() => {
+    (admin, _, id) = unit_that_has_published()
+    save_scale(admin, the_cut)
+    wait(168h)
+    save_scale(admin, first_scale())
+    plan(admin, id, 9, hours(6, 14))
+    expect publish_draft(admin) == 0
+    wait(168h)
+    plan(admin, id, 16, hours(6, 14))
+    expect publish_draft(admin) == 480
+  })
+}
+
+test "the draft warns of the rise that a waiting scale will bring" with test_tabs {
+  play(() => {
+    (admin, _, id) = unit_that_has_published()
+    edit_policy(admin, terms => terms.scale[3].percent = 20)
+    plan(admin, id, 20, hours(9, 17))
+    wait(6 * 24h + 3h)
+    expect admin.open_tab("/draft").texts(css(".stats dd"))[..2]
+      == ["48 min", "Rises to 1 h 36 min after Mon 8 Mar 2027, 09:00"]
   })
 }

@@ -4,7 +4,6 @@ import json { Json }
 import sha256
 import time { Date }
 import server/backend { User }
-import ../share/scale { Band }
 import ../share/shift { Shift }
 import ./access
 import ./draft
@@ -114,21 +113,4 @@ spec fn reads_as(one: PricedChange, other: PricedChange) -> Bool {
     and one.change.was?.shift == other.change.was?.shift
     and one.change.now?.shift == other.change.now?.shift
     and one.price.minutes == other.price.minutes
-}
-
-// The last moment at which the price still holds, and what it is after that.
-pub fn next_rise(parts: [Part], scale: [Band], now: Moment) -> (Moment, Int)? {
-  changes = parts.flat_map(part => part.changes)
-  deadline = try changes.filter_map(priced => holds_until(priced, scale, now)).min()
-  (deadline, changes.sum(priced => priced.change.price(scale, deadline + 1ms).minutes))
-}
-
-fn holds_until(priced: PricedChange, scale: [Band], now: Moment) -> Moment? {
-  limits = scale.map(band => priced.change.begins() - 1h * band.under_hours)
-  limits
-    .filter(
-      limit => limit >= now
-        and priced.change.price(scale, limit + 1ms).minutes > priced.price.minutes
-    )
-    .min()
 }

@@ -39,6 +39,7 @@ table Minute  | past: Int {
 }
 
 table Rates | bands: List<(Int, Int)> {
+  first     | [(24, 100), (72, 50), (168, 25), (336, 10)]
   flat      | [(8_784, 7)]
   steep     | [(1, 1_000), (30, 333), (200, 1)]
   doubled   | [(24, 200), (72, 100), (168, 50), (336, 20)]
@@ -70,6 +71,7 @@ type Event =
   | set_scale(Rates)
   | set_serving(Officer, Bool)
   | wait_for_rise(stops_short: Bool)
+  | wait_for_scale(stops_short: Bool)
 
 type Share = a_third | all_that_is_left | a_minute_too_much
 type Leave = take_off(Officer, Day, Share) | strike_out_latest
@@ -78,13 +80,14 @@ type Leave = take_off(Officer, Day, Share) | strike_out_latest
 data Round {
   duties: [(Officer, Day, Clock, Clock); 2],
   edits: [Edit; 2],
+  new_scale: Rates?,
   event: Event,
   passing: Clock,
   through: Day?,
   leave: [Leave; 2],
 }
 
-data Unit { admin: TestClient, officers: List<(TestClient, Text)>, model: Model }
+data Unit { admin: TestClient, officers: List<(TestClient, Text)>, model: Model, second: Int = 1 }
 
 test "officers are told and paid just what a plain model says" (
   place: Place,
@@ -94,7 +97,7 @@ test "officers are told and paid just what a plain model says" (
   set_time_limit(5m)
   play(() => {
     model = Model { place, now: (place.sunday - 2 - ahead) * 1_440 + 10 * 60 }
-    set_clock(model.now)
+    set_clock(model.now, 1)
     var unit = Unit { admin: signed_in("admin"), officers: [invited("ann"), invited("bo")], model }
     edit_policy(unit.admin, terms => terms.zone = place.zone)
     for round in rounds {
@@ -103,8 +106,8 @@ test "officers are told and paid just what a plain model says" (
       }
 
       for it in round.edits { unit.edit(it) }
-      unit.model.now += round.passing.minutes() + 1
-      set_clock(unit.model.now)
+      if round.new_scale is some(rates) { unit.act(:set_scale(rates)) }
+      unit.wait_until(unit.model.now + round.passing.minutes() + 1)
       unit.act(round.event)
       unit.compare_draft()
       unit.publish(round.through)
@@ -114,9 +117,15 @@ test "officers are told and paid just what a plain model says" (
   })
 }
 
-// Sets the server's clock to a second into that minute.
-fn set_clock(minute: Int) {
-  move_clock(march(1).start_of_day() + 1m * minute + 1s - Moment.from_ms(checkpoint().at))
+fn set_clock(minute: Int, second: Int) {
+  move_clock(march(1).start_of_day() + 1m * minute + 1s * second - Moment.from_ms(checkpoint().at))
+}
+
+// Each wait ends a second further into its minute, so that a scale that's due then has applied.
+fn Unit.wait_until(edit self, minute: Int) {
+  @model = @model.at(minute)
+  @second += 1
+  set_clock(minute, @second)
 }
 
 fn shift_of(hours: Hours?) -> Shift? {
@@ -204,7 +213,7 @@ fn Unit.act(edit self, event: Event) {
         == is_accepted(() => edit_policy(@admin, terms => terms.rest_hours = hours))
     }
     :set_scale(rates) => {
-      @model.scale = rates.bands
+      @model.set_scale(rates.bands)
       scale = rates.bands.map(((under_hours, percent)) => Band { under_hours, percent })
       edit_policy(@admin, terms => terms.scale = scale)
     }
@@ -215,9 +224,9 @@ fn Unit.act(edit self, event: Event) {
       )
     }
     :wait_for_rise(stops_short) => {
-      @model.now = (@model.at_next_rise()?.now else return) - Int(stops_short)
-      set_clock(@model.now)
+      @wait_until((@model.at_next_rise()?.now else return) - Int(stops_short))
     }
+    :wait_for_scale(stops_short) => @wait_until((@model.waiting?.1 else return) - Int(stops_short))
   }
 }
 

@@ -9,7 +9,8 @@ import ./draft
 import ./outlook { ShownChange, ShownRest }
 import ./proposal { Part, Quote }
 import ./publication
-import ./state { State }
+import ./rise
+import ./state { Policy, State }
 
 pub type Reason = state.Reason
 
@@ -54,10 +55,17 @@ export query current(user: User, db: State, now: Now, through: Date?) -> Review 
   quote = proposal.quote(parts, through)
   officers = parts.map(part => reviewed(db, part, now)).sorted_by(officer => officer.name)
   problems = officers.sum(officer => officer.problems())
-  local = calendar.zone_named(db.policy.zone)
-  rise = proposal.next_rise(parts, db.policy.scale_at(now), now)
-    .map(((deadline, minutes)) => Rise { deadline: calendar.stamp(local, deadline), minutes })
-  Review { quote, officers, problems, left_over: db.draft.size() - quote.changes, rise }
+  left_over = db.draft.size() - quote.changes
+  Review { quote, officers, problems, left_over, rise: next_rise(parts, db.policy, now) }
+}
+
+fn next_rise(parts: [Part], policy: Policy, now: Moment) -> Rise? {
+  changes = parts.flat_map(part => part.changes.map(priced => priced.change))
+  moment = try rise.next(changes, policy, now)
+  Rise {
+    deadline: calendar.stamp(calendar.zone_named(policy.zone), moment),
+    minutes: rise.cost(changes, policy.scale_at(moment), moment),
+  }
 }
 
 spec fn OfficerReview.shows(self, part: Part) -> Bool {

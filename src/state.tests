@@ -67,6 +67,30 @@ test "only a supervisor publishes, and not for themselves" {
   expect broken(db => publish(edit db, "sam", 4, duty(4, 6, 14))) == rule
 }
 
+test "after the first publication, a new scale waits 168 hours" {
+  rule = "after the first publication, a new scale waits 168 hours"
+  expect broken_by(:admin, State {}, db => db.policy.scale = cut_in(0s).scale) is none
+  expect broken(db => db.policy.scale = cut_in(0s).scale) == rule
+  expect broken(db => db.policy.next = cut_in(168h)) is none
+  expect broken(db => db.policy.next = cut_in(each(-1h, 0s, 168h - 1ms, 168h + 1ms))) == rule
+
+  var waiting = roster()
+  waiting.policy.next = cut_in(5h)
+  swapped = NextScale { ..cut_in(5h), scale: [Band { under_hours: 2, percent: 1 }] }
+  expect broken_by(:admin, waiting, db => db.policy.rest_hours = 8) is none
+  expect broken_by(:admin, waiting, db => db.policy.next = none) is none
+  expect broken_by(:admin, waiting, db => db.policy.next = cut_in(4h)) == rule
+  expect broken_by(:admin, waiting, db => db.policy.next = swapped) == rule
+
+  // Once it applies, withdrawing it would bring the old one back unannounced.
+  waiting.policy.next = cut_in(0s)
+  expect broken_by(:admin, waiting, db => db.policy.next = none) == rule
+}
+
+fn cut_in(time: Duration) -> NextScale {
+  NextScale { scale: [Band { under_hours: 1, percent: 1 }], applies_at: the_time() + time }
+}
+
 test "what's been earned is never changed or erased" {
   rule = "what's been earned is never changed or erased"
   emptied = Private("ann", Bulletin { published_at: the_time(), reason: "", changes: [] })
