@@ -8,7 +8,7 @@ import ./duty { hours, march }
 import ./main { play }
 import ./people { invited }
 import ./planning { cell_of, plan }
-import ./policy { Terms }
+import ./policy { Terms, Waiting }
 import ./proposal { Quote }
 import ./review { publish_draft, quote_of }
 import ./my_duties
@@ -113,21 +113,32 @@ test "an officer who has the right arguments is still refused the staff's calls"
 }
 
 // The arguments that would work for a supervisor, about one officer's 3 March.
-data Guesses { officer_id: Text, slot: Seen<Slot>, quote: Seen<Quote>, terms: Edit<Terms> }
+data Guesses {
+  officer_id: Text,
+  slot: Seen<Slot>,
+  quote: Seen<Quote>,
+  terms: Edit<Terms>,
+  waiting: Seen<Waiting>,
+}
 
 fn guesses_about(admin: TestClient, officer_id: Str) -> Guesses {
-  terms = admin.send(Server.policy.current())
+  terms = copy admin.send(Server.policy.current()).terms
   Guesses {
     officer_id,
     slot: Seen.of(cell_of(admin, officer_id, 3).slot),
     quote: Seen.of(quote_of(admin)),
     terms: Edit.of(terms, Terms { ..terms, zone: "Europe/Oslo", rest_hours: 24 }),
+    waiting: Seen.of(Waiting {
+      scale: terms.scale,
+      applies_at: march(8).start_of_day(),
+      applies: "",
+    }),
   }
 }
 
 // The generated tests can't make up arguments for these calls.
 fn staff_calls(officer: TestClient, guesses: Guesses) -> List<Reply> {
-  Guesses { officer_id, slot, quote, terms } = guesses
+  Guesses { officer_id, slot, quote, terms, waiting } = guesses
   [
     officer.post_call(Server.board.preview(officer_id, march(3), none)),
     officer.post_call(Server.planning.set(slot, none)),
@@ -135,6 +146,7 @@ fn staff_calls(officer: TestClient, guesses: Guesses) -> List<Reply> {
     officer.post_call(Server.review.publish(quote, "")),
     officer.post_call(Server.review.discard(quote)),
     officer.post_call(Server.policy.change(terms)),
+    officer.post_call(Server.policy.withdraw_scale(waiting)),
     officer.post_call(Server.leave.record(officer_id, march(9), 1, 0)),
     officer.post_call(Server.leave.strike_out(officer_id, 1)),
   ]
@@ -142,8 +154,8 @@ fn staff_calls(officer: TestClient, guesses: Guesses) -> List<Reply> {
 
 // List what a lower role may use after `except`, so that a route that's added later is refused too.
 const only_for_admins = """
-  /_calls/policy/change /_calls/people/* except /_calls/people/list /_calls/people/invite /_calls/people/withdraw
-  /_calls/people/set_disabled
+  /_calls/policy/change /_calls/policy/withdraw_scale /_calls/people/* except /_calls/people/list
+  /_calls/people/invite /_calls/people/withdraw /_calls/people/set_disabled
   """
 
 // Everything that an officer may use. A route that's added later has to refuse them, or be listed
@@ -158,7 +170,7 @@ const only_for_staff = """
 
 const only_for_supervisors = """
   /_calls/people/* /_calls/review/publish /_calls/policy/change /_calls/leave/record
-  /_calls/leave/strike_out
+  /_calls/leave/strike_out /_calls/policy/withdraw_scale
   """
 
 // This is called for each of two officers, on one server. Each has a duty that's been published

@@ -1,10 +1,11 @@
 // The scale, the minimum rest and the time zone. Everyone may read them, and an admin sets them.
-import calls { Edit }
+import calls { Edit, Seen }
 import tzdata
-import server/backend { Tx, User }
+import server/backend { Now, Tx, User }
 import ../share/scale { Scale, warning_hours }
 import ../share/words
 import ./access
+import ./calendar
 import ./guarantees
 import ./outlook
 import ./state { NextScale, Policy, RestHours, State }
@@ -20,7 +21,38 @@ fn shown(policy: Policy) -> Terms {
   }
 }
 
-export query current(_: User, db: State) -> Terms { shown(db.policy) }
+// `applies` is `applies_at` as the unit's clocks will show it.
+pub data Waiting { scale: Scale, applies_at: Moment, applies: Text }
+
+fn waiting(policy: Policy, now: Moment) -> Waiting? {
+  next = try policy.waiting_at(now)
+  applies = calendar.stamp(calendar.zone_named(policy.zone), next.applies_at)
+  Waiting { scale: next.scale, applies_at: next.applies_at, applies }
+}
+
+// Only an admin is told that a new scale `would_wait`, since it shows that someone has a duty.
+pub data Current { terms: Terms, in_force: Scale, waiting: Waiting?, would_wait: Bool }
+
+export query current(user: User, db: State, now: Now) -> Current {
+  // Everyone is told which scale will price a publication at any time to come.
+  claim succeeds and every then: Moment {
+    if now <= then {
+      db.policy.scale_at(then)
+        == if result.waiting is some(next) and then >= next.applies_at {
+          next.scale
+        } else {
+          result.in_force
+        }
+    }
+  }
+
+  Current {
+    terms: shown(db.policy),
+    in_force: db.policy.scale_at(now),
+    waiting: waiting(db.policy, now),
+    would_wait: access.may(user.role, :set_policy) and db.has_published(),
+  }
+}
 
 export query zones(_: User) -> List<Text> { tzdata.names() }
 
@@ -53,6 +85,14 @@ fn amended(was: Policy, terms: Terms, has_published: Bool, now: Moment) -> Polic
 
   next = NextScale { scale: terms.scale, applies_at: now + 1h * warning_hours }
   Policy { ..policy, scale: in_force, next }
+}
+
+export mutation withdraw_scale(edit db: State, edit tx: Tx, seen: Seen<Waiting>) {
+  access.permit(tx.role, :set_policy)
+  still_waiting = waiting(db.policy, tx.now)
+    else fail calls.invalid("That scale is no longer waiting. It has applied, or been withdrawn.")
+  seen.check_unchanged(still_waiting, "Another scale has replaced that one. Look again.")
+  db.policy.next = none
 }
 
 // A higher minimum mustn't leave the published roster breaking it.

@@ -1,5 +1,4 @@
-import calls { Seen }
-import test_tabs { css }
+import test_tabs { BrowserTab, css }
 import server/scenarios { TestClient, kill, start, wait }
 import ../share/scale { Band }
 import ./account { signed_in }
@@ -14,7 +13,7 @@ import ./review { publish_draft, quote_of }
 with scenarios
 
 pub fn edit_policy(admin: TestClient, make_edit: fn(edit Terms)) {
-  saved = admin.send(Server.policy.current())
+  saved = copy admin.send(Server.policy.current()).terms
   var edited = copy saved
   make_edit(edit edited)
   _ = admin.send(Server.policy.change(Edit.of(saved, edited)))
@@ -24,6 +23,7 @@ test "an admin changes the rules, and an officer reads them" with test_tabs {
   play(() => {
     tab = signed_in("admin").open_tab("/rules")
     tab.click("Change the rules")
+    expect tab.has_text(css("dialog"), "a new scale applies at once")
     tab.type("Minimum rest, in hours", "12")
     tab.type("Time zone", "Europe/Oslo")
     tab.type("Percent in band 1", "150")
@@ -165,5 +165,91 @@ test "the draft warns of the rise that a waiting scale will bring" with test_tab
     wait(6 * 24h + 3h)
     expect admin.open_tab("/draft").texts(css(".stats dd"))[..2]
       == ["48 min", "Rises to 1 h 36 min after Mon 8 Mar 2027, 09:00"]
+  })
+}
+
+fn rates_on(tab: BrowserTab, chart: Str) -> List<Text> {
+  tab.texts(css("[aria-label='{chart}'] strong"))
+}
+
+const first_rates: List<Text> = ["100%", "50%", "25%", "10%", "0%"]
+
+test "an officer sees a waiting scale, until saving the one in force withdraws it" with test_tabs {
+  play(() => {
+    (admin, ann, id) = unit_that_has_published()
+    save_scale(admin, the_cut)
+    tab = ann.open_tab("/rules")
+    expect rates_on(tab, "The scale") == first_rates
+    expect rates_on(tab, "The waiting scale") == ["1%", "0%"]
+    expect tab.is_visible("A new scale applies from Mon 8 Mar 2027, 09:00")
+    expect not tab.is_visible("Withdraw")
+
+    wait(1h)
+    plan(admin, id, 2, hours(6, 14))
+    expect publish_draft(admin) == 480
+    wait(1h)
+    save_scale(admin, first_scale())
+    tab.reload()
+    expect rates_on(tab, "The scale") == first_rates and tab.count(css(".waiting")) == 0
+  })
+}
+
+test "an admin is told of the wait, keeps it through a new rest, and withdraws the scale"
+    with test_tabs {
+  play(() => {
+    (admin, _, _) = unit_that_has_published()
+    tab = admin.open_tab("/rules")
+    tab.click("Change the rules")
+    expect tab.has_text(css("dialog"), "A new scale waits 168 hours from when you save it.")
+    tab.type("Percent in band 1", "150")
+    tab.click("Save")
+
+    wait(5m)
+    tab.click("Change the rules")
+    expect tab.has_text(css("dialog"), "the scale that's waiting until Mon 8 Mar 2027, 09:00")
+    tab.type("Minimum rest, in hours", "12")
+    tab.click("Save")
+    expect tab.texts(css(".stats dd")) == ["12 h", "UTC"]
+    expect rates_on(tab, "The waiting scale")[0] == "150%"
+    expect tab.is_visible("A new scale applies from Mon 8 Mar 2027, 09:00")
+
+    tab.click("Withdraw")
+    tab.click("Withdraw it")
+    expect rates_on(tab, "The scale") == first_rates and tab.count(css(".waiting")) == 0
+  })
+}
+
+fn waiting_for(reader: TestClient) -> Waiting? { copy reader.send(Server.policy.current()).waiting }
+
+test "only an admin withdraws a scale, and only the one that they saw, while it's waiting" {
+  play(() => {
+    ((admin, ann, _), sam) = (unit_that_has_published(), invited("Sam", :supervisor).0)
+    save_scale(admin, the_cut)
+    withdrawal = Server.policy.withdraw_scale(Seen.of(waiting_for(ann) else panic("none waits")))
+    expect sam.send(withdrawal) fails e and e.kind is :forbidden
+
+    if each(true, false) {
+      edit_policy(admin, terms => terms.scale[0].percent = 2)
+      expect admin.send(withdrawal) fails e and e.message.contains("has replaced that one")
+    } else {
+      wait(168h)
+      expect admin.send(withdrawal) fails e and e.message.contains("no longer waiting")
+      expect ann.send(Server.policy.current()).in_force == the_cut and waiting_for(ann) is none
+    }
+  })
+}
+
+test "a new time zone leaves a waiting scale's moment alone" {
+  play(() => {
+    (admin, id) = (signed_in("admin"), invited("Ann").1)
+    for shift in [some(hours(6, 14)), none] {
+      plan(admin, id, 28, shift)
+      _ = publish_draft(admin)
+    }
+
+    save_scale(admin, the_cut)
+    wait(1h)
+    edit_policy(admin, terms => terms.zone = "Asia/Kathmandu")
+    expect waiting_for(admin)?.applies == "Mon 8 Mar 2027, 14:45"
   })
 }

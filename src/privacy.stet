@@ -98,7 +98,7 @@ pub fn no_query_tells(
     :schedule(from) => is_blind(user, one, other, db => my_duties.schedule(user, db, now, from))
     :balance => is_blind(user, one, other, db => my_duties.balance(user, db))
     :unseen => is_blind(user, one, other, db => my_duties.unseen(user, db))
-    :policy => is_blind(user, one, other, db => policy.current(user, db))
+    :policy => is_blind(user, one, other, db => policy.current(user, db, now))
     :draft_size => is_blind(user, one, other, db => review.size(user, db))
     :review(through) => is_blind(user, one, other, db => review.current(user, db, now, through))
   }
@@ -114,6 +114,7 @@ pub type Mutation =
   | repeat_week(Date, planning.WeeksAgo)
   | set_patterns(Edit<Patterns>)
   | change_policy(Edit<policy.Terms>)
+  | withdraw_scale(Seen<policy.Waiting>)
   | publish(Seen<Quote>, review.Reason)
   | discard(Seen<Quote>)
 
@@ -129,6 +130,7 @@ fn run(user: User, edit db: State, edit tx: Tx, mutation: Mutation) {
       _ = planning.repeat_week(user, edit db, edit tx, week, weeks_ago)
     :set_patterns(edited) => _ = planning.set_patterns(edit db, edit tx, edited)
     :change_policy(edited) => _ = policy.change(edit db, edit tx, edited)
+    :withdraw_scale(seen) => policy.withdraw_scale(edit db, edit tx, seen)
     :publish(seen, reason) => review.publish(user, edit db, edit tx, seen, reason)
     :discard(seen) => review.discard(user, edit db, edit tx, seen)
   }
@@ -174,7 +176,7 @@ pub fn leaves_no_trace(
     :record(id, ..) | :strike_out(id, _) => id != officer_id
     :mark_seen(_) => tx.user_id != officer_id
     :publish(..) => db.draft.count_under(officer_id) == 0
-    :change_policy(_) => false
+    :change_policy(_) | :withdraw_scale(_) => false
   }
 
   run(user, edit db, edit tx, mutation) catch _ { return proof_only(true) }  // Nothing is saved.

@@ -4,11 +4,12 @@ import icons { Icon }
 import text_search
 import widgets/combobox { Combobox }
 import widgets/dialog
-import ../../src/policy { Terms }
+import ../../share/scale { warning_hours }
+import ../../src/policy { Current }
 import ./layout { Field }
 
-pub view PolicyDialog(terms: Terms, on.close) {
-  var draft = Draft.of(terms)
+pub view PolicyDialog(current: Current, on.close) {
+  var draft = Draft.of(current.terms)
 
   <dialog.Dialog aria-label="Rules" on.close={on.close()}>
     <h2>"Rules"</h2>
@@ -43,13 +44,23 @@ pub view PolicyDialog(terms: Terms, on.close) {
         }
         <button type="button" class="small" on.click={_ = @draft.scale.add()}>"Add a band"</button>
       </fieldset>
-      <p class="muted">"A new scale applies from now on. What's been earned doesn't change."</p>
+      <p class="alert" class.warning={current.would_wait}>{timing(current)}</p>
       <footer>
         <button type="button" on.click={on.close()}>"Cancel"</button>
         <button class="primary">"Save"</button>
       </footer>
     </form>
   </dialog.Dialog>
+}
+
+fn timing(current: Current) -> Text {
+  if not current.would_wait {
+    return "Nothing has been published yet, so a new scale applies at once. After the first publication, one waits {warning_hours} hours."
+  }
+
+  usual: Text = "A new scale waits {warning_hours} hours from when you save it. The minimum rest and the time zone apply at once."
+  waiting = current.waiting else return usual
+  "{usual} This form began with the scale that's waiting until {waiting.applies}. Leave that as it is to keep its time, or enter the scale in force to withdraw it."
 }
 
 view ZoneField(edit zone: Draft<Text>) {

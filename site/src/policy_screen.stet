@@ -1,9 +1,11 @@
 // The rules that the roster is priced and checked by.
+import calls
 import icons { Icon }
+import widgets/dialog
 import ../../share/scale { Band, minutes_off }
 import ../../share/words
 import ../../src/account
-import ../../src/policy
+import ../../src/policy { Waiting }
 import ./layout { Shell }
 import ./policy_form { PolicyDialog }
 
@@ -23,22 +25,48 @@ view PolicyScreen() at "/rules" in Shell {
     }
   </header>
   <dl class="stats">
-    <div><dt>"Minimum rest between duties"</dt><dd>"{@current.rest_hours} h"</dd></div>
-    <div><dt>"Time zone"</dt><dd>{@current.zone}</dd></div>
+    <div><dt>"Minimum rest between duties"</dt><dd>"{@current.terms.rest_hours} h"</dd></div>
+    <div><dt>"Time zone"</dt><dd>{@current.terms.zone}</dd></div>
   </dl>
   <div class="columns">
-    <section class="wide"><h2>"The scale"</h2><ScaleChart scale={@current.scale}/></section>
+    <section class="wide">
+      <h2>"The scale in force"</h2>
+      <ScaleChart label="The scale" scale={@current.in_force}/>
+      if @current.waiting is some(waiting) {
+        <WaitingScale waiting={waiting} may_withdraw={@me.may.has(:set_policy)}/>
+      }
+    </section>
     <section><h2>"How a change is priced"</h2><Explanation/></section>
   </div>
   if @is_editing {
-    <PolicyDialog terms={@current} on.close={@is_editing = false}/>
+    <PolicyDialog current={@current} on.close={@is_editing = false}/>
   }
 }
 
-view ScaleChart(scale: List<Band>) {
+view WaitingScale(waiting: Waiting, may_withdraw: Bool) {
+  live decision = calls.deciding_on(waiting)
+
+  fn withdraw() {
+    detail = "The scale in force stays. Saving this one again would start its wait afresh."
+    if await dialog.confirm("Withdraw the waiting scale?", detail, accept: "Withdraw it") {
+      await Server.policy.withdraw_scale(@decision.seen)
+    }
+  }
+
+  <article class="card stack waiting">
+    <div class="row">
+      <h3>"A new scale applies from {waiting.applies}"</h3>
+      if may_withdraw { <button class="end" on.click={await withdraw()}>"Withdraw"</button> }
+    </div>
+    <ScaleChart label="The waiting scale" scale={waiting.scale}/>
+    <p class="muted">"It will price what's published from then on."</p>
+  </article>
+}
+
+view ScaleChart(label: Str, scale: List<Band>) {
   live top_percent = scale.first()?.percent else 1
 
-  <ol class="scale" aria-label="The scale">
+  <ol class="scale" aria-label={label}>
     for band in scale key band.under_hours {
       <Step
         notice="Under {words.length(1h * band.under_hours)}"
