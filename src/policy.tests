@@ -253,3 +253,34 @@ test "a new time zone leaves a waiting scale's moment alone" {
     expect waiting_for(admin)?.applies == "Mon 8 Mar 2027, 14:45"
   })
 }
+
+// ## The list of changes
+
+const first_in_words = "100% under 24 h, 50% under 3 days, 25% under 7 days, 10% under 14 days"
+
+// Each row has when, who, what, from and to.
+fn listed_for(reader: TestClient) -> List<List<Text>> {
+  cells = reader.open_tab("/rules").texts(css(".amendments td:not([colspan])"))
+  var rows = List<List<Text>>()
+  for row in cells.chunks(5) { rows.push(row) }
+  rows
+}
+
+test "a scale that's cut and put back leaves a trace that an officer can see" with test_tabs {
+  play(() => {
+    ((_, ann, _), kim) = (unit_that_has_published(), invited("Kim", :admin).0)
+    save_scale(kim, the_cut)
+    wait(2h)
+    save_scale(kim, first_scale())
+    expect listed_for(ann) == [
+      ["Mon 1 Mar 2027, 11:00", "Kim", "Waiting scale withdrawn", "1% under 1 h", first_in_words],
+      [
+        "Mon 1 Mar 2027, 09:00",
+        "Kim",
+        "Scale, to apply from Mon 8 Mar 2027, 09:00",
+        first_in_words,
+        "1% under 1 h",
+      ],
+    ]
+  })
+}
