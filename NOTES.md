@@ -27,6 +27,7 @@ Who may do what. Each role may also do all that those above it may.
 10. Nobody takes more time off than they've earned.
 11. An officer's duties and compensation stay under the same name.
 12. After the first publication, the scale that prices changes is never replaced without 168 hours' warning that every officer can see.
+13. Every change to the scale, the minimum rest or the time zone is on a list that everyone can read, and nothing there is ever altered or removed.
 
 ## Other rules
 - A day with no published duty is a day off, so a duty's first publication is priced like any other change.

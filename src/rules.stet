@@ -4,13 +4,27 @@ import time { Date }
 import server/private_rows { Private }
 import ./duty { Change, Duty, PricedChange }
 import ./guarantees
-import ./state { Leave, Policy, State }
+import ./state { Amendment, Leave, Policy, State }
 
 // The scale in force stays, and a waiting one is as it was or has all of its wait ahead of it.
 pub fn gives_warning(before: Policy, after: Policy, now: Moment) -> Bool {
   if after.scale_at(now) != before.scale_at(now) { return false }
   waiting = after.waiting_at(now) else return true
   waiting == before.waiting_at(now) or waiting.applies_at == now + 168h
+}
+
+pub inline fn lists_each_amendment(before: State, after: State, user_id: Str, now: Moment) -> Bool {
+  (is_amended, next) = (after.policy != before.policy, before.amendments.size() + 1)
+  due = Amendment {
+    saved_at: now,
+    admin_id: user_id,
+    admin_name: before.people.get(user_id)?.name else "",
+    was: before.policy,
+    now: after.policy,
+  }
+
+  (not is_amended or after.amendments.get(next) == due)
+    and after.amendments.all_changes(before.amendments, (key, _, _) => is_amended and key == next)
 }
 
 // A new duty has to be clear of the one before it and the one after. A new minimum has to suit

@@ -48,6 +48,9 @@ const first_policy = Policy {
   ],
 }
 
+// One save that changed the policy. It has the admin's name as it was then.
+pub data Amendment { saved_at: Moment, admin_id: Text, admin_name: Text, was: Policy, now: Policy }
+
 // A day on which the draft differs from the published roster. A `duty` of none is a day off.
 pub data DraftEntry { duty: Duty? }
 
@@ -79,6 +82,7 @@ pub fn Leave.minutes_taken(self) -> Int {
 
 pub type State {
   pub policy: Policy = first_policy,
+  pub amendments: store.Table<Int, Amendment> = store.Table(),  // numbered from 1
   pub patterns: Patterns = shift.first_patterns(),
   pub people: store.Table<Text, Person> = store.Table(),  // by account id
 
@@ -124,7 +128,19 @@ pub State is saved_state.Stored {
   // This runs after every change, whichever mutation or job made it. If a rule is broken, nothing
   // is saved. Each that's followed by `proved require` is also proved for every mutation.
   fn rules(before: State, after: State, edit tx: saved_state.Tx) {
-    State { policy, patterns, people, duties, draft, bulletins, revisions, seen, leave } = after
+    State {
+      policy,
+      amendments,
+      patterns,
+      people,
+      duties,
+      draft,
+      bulletins,
+      revisions,
+      seen,
+      leave,
+    } = after
+
     is_supervisor = tx.role >= Role.supervisor.rank()
 
     // ## Who may change what
@@ -178,6 +194,18 @@ pub State is saved_state.Stored {
         guarantees.is_no_surprise(before.policy, after.policy, tx.now)
       }
     }
+
+    kept_the_list = tx.keeps_rule(
+      "nothing on the list of changes to the policy is altered or removed",
+      amendments.all_old_rows(before.amendments, _ => false),
+    )
+    proved require kept_the_list
+
+    kept_listed = tx.keeps_rule(
+      "every change to the policy is listed, and nothing else is",
+      rules.lists_each_amendment(before, after, tx.user_id, tx.now),
+    )
+    proved require kept_listed
 
     // ## The roster and its cost
 

@@ -6,11 +6,25 @@ import ./duty { Change, duty, march }
 fn the_time() -> Moment { march(2).at(o_clock(12)) }
 
 // Returns the name of the rule that this edit breaks, if Sam makes it in this role.
-fn broken_by(role: Role, before: State, make_edit: fn(edit State)) -> Text? {
+fn broken_by_just(role: Role, before: State, make_edit: fn(edit State)) -> Text? {
   var after = copy before, tx = saved_state.fake_tx("sam", the_time(), role.rank())
   make_edit(edit after)
   saved_state.run_rules(before, after, edit tx)
   tx.broken_rule.map(rule => Text(rule.text()))
+}
+
+// The same, but it lists any change to the policy, as the server would.
+fn broken_by(role: Role, before: State, make_edit: fn(edit State)) -> Text? {
+  broken_by_just(role, before, db => {
+    make_edit(edit db)
+    if db.policy != before.policy {
+      db.amendments.insert(db.amendments.size() + 1, by_sam(before.policy, db.policy))
+    }
+  })
+}
+
+fn by_sam(was: Policy, now: Policy) -> Amendment {
+  Amendment { saved_at: the_time(), admin_id: "sam", admin_name: "", was, now }
 }
 
 test "only a supervisor adds or changes someone else" {
@@ -89,6 +103,37 @@ test "after the first publication, a new scale waits 168 hours" {
 
 fn cut_in(time: Duration) -> NextScale {
   NextScale { scale: [Band { under_hours: 1, percent: 1 }], applies_at: the_time() + time }
+}
+
+test "every change to the policy is listed, and nothing else is" {
+  rule = "every change to the policy is listed, and nothing else is"
+  shorter = Policy { ..first_policy, rest_hours: 8 }
+  right = by_sam(first_policy, shorter)
+  expect broken_by_just(:admin, State {}, db => db.policy = shorter) == rule
+  expect broken(db => db.amendments.insert(1, by_sam(first_policy, first_policy))) == rule
+
+  (number, wrong) = each(
+    (2, copy right),
+    (1, Amendment { ..right, saved_at: the_time() - 1m }),
+    (1, Amendment { ..right, admin_id: "kim" }),
+    (1, Amendment { ..right, admin_name: "Kim" }),
+    (1, Amendment { ..right, was: shorter }),
+    (1, Amendment { ..right, now: first_policy }),
+  )
+  expect broken_by_just(:admin, State {}, db => {
+    db.policy = shorter
+    db.amendments.insert(number, wrong)
+  }) == rule
+}
+
+test "nothing on the list of changes to the policy is altered or removed" {
+  rule = "nothing on the list of changes to the policy is altered or removed"
+  listed = by_sam(Policy { ..first_policy, rest_hours: 8 }, first_policy)
+  var before = State {}
+  before.amendments.insert(1, listed)
+  disowned = Amendment { ..listed, admin_name: "Kim" }
+  expect broken_by(:admin, before, db => db.amendments.remove(1)) == rule
+  expect broken_by(:admin, before, db => db.amendments.put(1, disowned)) == rule
 }
 
 test "what's been earned is never changed or erased" {
