@@ -1,6 +1,7 @@
 // How dates and lengths of time are written, on the page and in the server's refusals alike. A
 // roster uses the 24-hour clock, whatever the reader's device prefers.
 import time { Date, TimeOfDay }
+import ./scale { Band }
 import ./shift { Shift }
 
 const weekdays: [Str; 7] = ["Mon", "Tue", "Wed", "Thu", "Fri", "Sat", "Sun"]
@@ -34,6 +35,10 @@ pub fn length(duration: Duration) -> Text {
   if duration < 48h { return minutes(duration / 1m) }
   (days, rest) = (duration / 24h, duration / 1h % 24)
   if rest == 0 { "{days} days" } else { "{days} days {rest} h" }
+}
+
+pub fn scale(bands: [Band]) -> Text {
+  bands.map(band => "{band.percent}% under {length(1h * band.under_hours)}").join(", ")
 }
 
 expect [0, 45, 60, 135].map(minutes) == ["0 min", "45 min", "1 h", "2 h 15 min"]

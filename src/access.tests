@@ -21,6 +21,7 @@ test "each route keeps users apart" with scenarios {
   set_time_limit(5m)
   access_test.run(play, set_up_users, [
     :shared("/_calls/reset/*"), :shared("/_calls/policy/current"), :shared("/_calls/policy/zones"),
+    :shared("/_calls/amendments/list"),
   ])
 }
 
@@ -166,6 +167,7 @@ const only_for_staff = """
   /_calls/my_duties/schedule /_calls/my_duties/balance /_calls/my_duties/unseen
   /_calls/my_duties/mark_seen /_calls/policy/current /_calls/policy/zones
   /_calls/compensation/account /_calls/compensation/statement /_calls/leave/list
+  /_calls/amendments/list
   """
 
 const only_for_supervisors = """

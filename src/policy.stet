@@ -5,6 +5,7 @@ import server/backend { Now, Tx, User }
 import ../share/scale { Scale, warning_hours }
 import ../share/words
 import ./access
+import ./amendments
 import ./calendar
 import ./guarantees
 import ./outlook
@@ -14,11 +15,7 @@ import ./state { NextScale, Policy, RestHours, State }
 pub data Terms { zone: Text, rest_hours: RestHours, scale: Scale }
 
 fn shown(policy: Policy) -> Terms {
-  Terms {
-    zone: policy.zone,
-    rest_hours: policy.rest_hours,
-    scale: policy.next?.scale else policy.scale,
-  }
+  Terms { zone: policy.zone, rest_hours: policy.rest_hours, scale: policy.latest_scale() }
 }
 
 // `applies` is `applies_at` as the unit's clocks will show it.
@@ -69,14 +66,14 @@ export mutation change(edit db: State, edit tx: Tx, edited: Edit<Terms>) -> Term
     )
   }
 
-  db.policy = amended(db.policy, terms, db.has_published(), tx.now)
+  amendments.save(edit db, tx, amended(db.policy, terms, db.has_published(), tx.now))
   check_rest(db, tx.now)
   terms
 }
 
 fn amended(was: Policy, terms: Terms, has_published: Bool, now: Moment) -> Policy {
   policy = Policy { ..was, zone: terms.zone, rest_hours: terms.rest_hours }
-  if terms.scale == shown(was).scale { return policy }
+  if terms.scale == was.latest_scale() { return policy }
 
   in_force = was.scale_at(now)
   if terms.scale == in_force or not has_published {
@@ -92,7 +89,7 @@ export mutation withdraw_scale(edit db: State, edit tx: Tx, seen: Seen<Waiting>)
   still_waiting = waiting(db.policy, tx.now)
     else fail calls.invalid("That scale is no longer waiting. It has applied, or been withdrawn.")
   seen.check_unchanged(still_waiting, "Another scale has replaced that one. Look again.")
-  db.policy.next = none
+  amendments.save(edit db, tx, Policy { ..db.policy, next: none })
 }
 
 // A higher minimum mustn't leave the published roster breaking it.

@@ -1,3 +1,4 @@
+import tasks
 import test_tabs { BrowserTab, css }
 import server/scenarios { TestClient, kill, start, wait }
 import ../share/scale { Band }
@@ -183,14 +184,15 @@ test "an officer sees a waiting scale, until saving the one in force withdraws i
     expect rates_on(tab, "The waiting scale") == ["1%", "0%"]
     expect tab.is_visible("A new scale applies from Mon 8 Mar 2027, 09:00")
     expect not tab.is_visible("Withdraw")
+    tab.close()
 
     wait(1h)
     plan(admin, id, 2, hours(6, 14))
     expect publish_draft(admin) == 480
     wait(1h)
     save_scale(admin, first_scale())
-    tab.reload()
-    expect rates_on(tab, "The scale") == first_rates and tab.count(css(".waiting")) == 0
+    later = ann.open_tab("/rules")
+    expect rates_on(later, "The scale") == first_rates and later.count(css(".waiting")) == 0
   })
 }
 
@@ -282,5 +284,88 @@ test "a scale that's cut and put back leaves a trace that an officer can see" wi
         "1% under 1 h",
       ],
     ]
+  })
+}
+
+test "each thing that a save changes is listed, and a save that changes nothing isn't"
+    with test_tabs {
+  play(() => {
+    (admin, (ann, _)) = (signed_in("admin"), invited("Ann"))
+    save_scale(admin, first_scale())
+    expect edit_policy(admin, terms => { (terms.zone, terms.scale) = ("Gotham", the_cut) }) fails _
+    expect ann.open_tab("/rules").is_visible("No changes have been recorded.")
+
+    edit_policy(admin, terms => terms = Terms {
+      zone: "Europe/Oslo",
+      rest_hours: 12,
+      scale: the_cut,
+    })
+
+    expect listed_for(ann) == [
+      ["Mon 1 Mar 2027, 10:00", "Admin", "Scale", first_in_words, "1% under 1 h"],
+      ["Mon 1 Mar 2027, 10:00", "Admin", "Minimum rest", "11 h", "12 h"],
+      ["Mon 1 Mar 2027, 10:00", "Admin", "Time zone", "UTC", "Europe/Oslo"],
+    ]
+  })
+}
+
+fn changes_for(reader: TestClient) -> List<Text> {
+  reader.send(Server.amendments.list(none)).entries.map(it => "{it.what}: {it.was} to {it.now}")
+}
+
+test "the list follows a scale that's replaced, kept, withdrawn or left to apply" {
+  play(() => {
+    (admin, ann, _) = unit_that_has_published()
+    save_scale(admin, the_cut)
+    wait(168h)
+    save_scale(admin, the_cut)
+    edit_policy(admin, terms => terms.rest_hours = 12)
+    for percent in [2, 2, 3] {
+      edit_policy(admin, terms => terms.scale[0].percent = percent)
+    }
+
+    edit_policy(admin, terms => terms.rest_hours = 10)
+    admin.send(Server.policy.withdraw_scale(Seen.of(waiting_for(ann) else panic("none waits"))))
+    expect changes_for(ann) == [
+      "Waiting scale withdrawn: 3% under 1 h to 1% under 1 h",
+      "Minimum rest: 12 h to 10 h",
+      "Waiting scale replaced, to apply from Mon 15 Mar 2027, 09:00: 2% under 1 h to 3% under 1 h",
+      "Scale, to apply from Mon 15 Mar 2027, 09:00: 1% under 1 h to 2% under 1 h",
+      "Minimum rest: 11 h to 12 h",
+      "Scale, to apply from Mon 8 Mar 2027, 09:00: {first_in_words} to 1% under 1 h",
+    ]
+  })
+}
+
+test "of two admins who save at once, one is listed and the other is refused" {
+  play(() => {
+    (admin, ann, _) = unit_that_has_published()
+    admins = [admin, invited("Kim", :admin).0]
+    saved = copy ann.send(Server.policy.current()).terms
+    wanted = [Terms { ..saved, scale: the_cut }, Terms { ..saved, rest_hours: 12 }]
+    replies =
+      tasks.map([0, 1], i => admins[i].post_call(Server.policy.change(Edit.of(saved, wanted[i]))))
+    winner = replies.find_where(reply => reply.status() < 300) else panic("neither was saved")
+    expect replies[1 - winner].contains("changed")
+    expect ann.send(Server.policy.current()).terms == wanted[winner]
+    expect ann.send(Server.amendments.list(none)).entries.map(it => it.admin)
+      == [["Admin", "Kim"][winner]]
+  })
+}
+
+test "every entry of a long list is on one of its pages" with test_tabs {
+  play(() => {
+    admin = signed_in("admin")
+    for number in 1..=21 {
+      edit_policy(admin, terms => {
+        (terms.rest_hours, terms.scale[0].percent) = (number, 100 + number)
+      })
+    }
+
+    tab = admin.open_tab("/rules")
+    expect tab.count(css(".amendments td", text: "Minimum rest")) == 20
+    tab.click("Older changes")
+    expect tab.texts(css(".amendments td"))[7..] == ["Minimum rest", "11 h", "1 h"]
+    expect not tab.is_visible("Older changes") and tab.is_visible("Newest changes")
   })
 }

@@ -5,6 +5,7 @@ import time { Date }
 import server/backend { Now, Tx, User }
 import ../share/shift { Patterns, Shift }
 import ./account
+import ./amendments
 import ./board
 import ./compensation
 import ./draft { Slot }
@@ -23,6 +24,7 @@ import ./state { State }
 // else may differ, including any table that's added later.
 spec fn differ_only_in_secrets(one: State, other: State, id: Text) -> Bool {
   identical(one.policy, other.policy)
+    and identical(one.amendments, other.amendments)
     and (every anyone: Text { identical(one.people.row(anyone), other.people.row(anyone)) })
     and (every day: Date {
       identical(one.duties.row((id, day)), other.duties.row((id, day)))
@@ -71,6 +73,7 @@ pub type Query =
   | balance
   | unseen
   | policy
+  | amendments(Int?)
   | draft_size
   | review(Date?)
 
@@ -99,6 +102,7 @@ pub fn no_query_tells(
     :balance => is_blind(user, one, other, db => my_duties.balance(user, db))
     :unseen => is_blind(user, one, other, db => my_duties.unseen(user, db))
     :policy => is_blind(user, one, other, db => policy.current(user, db, now))
+    :amendments(from) => is_blind(user, one, other, db => amendments.list(user, db, from))
     :draft_size => is_blind(user, one, other, db => review.size(user, db))
     :review(through) => is_blind(user, one, other, db => review.current(user, db, now, through))
   }

@@ -35,6 +35,9 @@ pub fn Policy.waiting_at(self, now: Moment) -> NextScale? {
   if @next is some(next) and now < next.applies_at { next } else { none }
 }
 
+// The scale that's waiting, or else the one in force.
+pub fn Policy.latest_scale(self) -> Scale { @next?.scale else @scale }
+
 pub fn Policy.minimum_rest(self) -> Duration { 1h * @rest_hours }
 
 const first_policy = Policy {

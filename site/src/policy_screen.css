@@ -4,6 +4,7 @@
 .track { height: 1.25rem; border-radius: 4px; background: var(--muted) }
 .bar { display: block; height: 100%; border-radius: inherit; background: var(--primary) }
 .waiting { margin-top: 1.5rem; border-color: var(--changed); box-shadow: inset 3px 0 var(--changed) }
+.waiting > :global(*) { margin-block: 0 }
 .explanation { display: grid; gap: .75rem; padding: 0; list-style: none }
 
 @media (width < 40rem) {

@@ -5,12 +5,15 @@ import widgets/dialog
 import ../../share/scale { Band, minutes_off }
 import ../../share/words
 import ../../src/account
+import ../../src/amendments
 import ../../src/policy { Waiting }
+import ./amendment_list { AmendmentList }
 import ./layout { Shell }
 import ./policy_form { PolicyDialog }
 
-view PolicyScreen() at "/rules" in Shell {
+view PolicyScreen(from: Int? = none) at "/rules" in Shell {
   live current = await Server.policy.current()
+  live listing = await Server.amendments.list(from)
   live me = await Server.account.me()
   var is_editing = false
 
@@ -38,6 +41,7 @@ view PolicyScreen() at "/rules" in Shell {
     </section>
     <section><h2>"How a change is priced"</h2><Explanation/></section>
   </div>
+  <AmendmentList listing={@listing} is_newest={from is none}/>
   if @is_editing {
     <PolicyDialog current={@current} on.close={@is_editing = false}/>
   }
@@ -56,7 +60,9 @@ view WaitingScale(waiting: Waiting, may_withdraw: Bool) {
   <article class="card stack waiting">
     <div class="row">
       <h3>"A new scale applies from {waiting.applies}"</h3>
-      if may_withdraw { <button class="end" on.click={await withdraw()}>"Withdraw"</button> }
+      if may_withdraw {
+        <button class="end" on.click={await withdraw()}>"Withdraw"</button>
+      }
     </div>
     <ScaleChart label="The waiting scale" scale={waiting.scale}/>
     <p class="muted">"It will price what's published from then on."</p>
