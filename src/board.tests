@@ -1,5 +1,6 @@
 import test_tabs { BrowserTab, css }
 import server/scenarios { becomes_true, wait }
+import ./account { signed_in }
 import ./duty { hours }
 import ./main { play }
 import ./people { invited }
@@ -170,5 +171,29 @@ test "the past is locked, and an officer is kept off the board" {
     tab = pat.open_tab("/roster?week=2027-02-24")
     expect tab.is_disabled("Ann, Sun 28 Feb") and tab.has_text(css(".alert"), "Times are in UTC")
     expect ann.open_tab("/roster").is_visible(access.Action.plan.refusal)
+  })
+}
+
+// ## Who counts as on duty
+
+test "from today on, a day's count leaves out a disabled officer, and their row says so" {
+  play(() => {
+    (admin, ann, bo, cy) = (signed_in("admin"), invited("Ann").1, invited("Bo").1, invited("Cy").1)
+    for id in [ann, copy bo, copy cy] {
+      for day in [2, 4] { plan(admin, id, day, hours(6, 14)) }
+    }
+
+    _ = publish_draft(admin)
+    wait(48h)
+    admin.send(Server.people.set_disabled(bo, true))
+    admin.send(Server.people.set_role(cy, :planner))
+    tab = admin.open_tab("/roster")
+    expect tab.texts(css("th small"))[1..4] == ["3 on duty", "0 on duty", "2 on duty"]
+    expect tab.texts(css("td:first-child :is(.officer, small)"))
+      == ["Ann", "Bo", "Disabled, so not counted from today", "Cy", "No longer rostered"]
+
+    admin.send(Server.people.set_disabled(bo, false))
+    expect becomes_true(5s, () => tab.texts(css("th small"))[3] == "3 on duty")
+    expect not tab.has_text(css("tbody"), "Disabled")
   })
 }
