@@ -5,7 +5,9 @@ import ./duty { hours }
 import ./main { play }
 import ./people { invited }
 import ./planning { cell_of, plan }
+import ./policy { edit_policy }
 import ./review { publish_draft }
+import ./roles { Role }
 
 with scenarios, test_tabs
 
@@ -195,5 +197,56 @@ test "from today on, a day's count leaves out a disabled officer, and their row 
     admin.send(Server.people.set_disabled(bo, false))
     expect becomes_true(5s, () => tab.texts(css("th small"))[3] == "3 on duty")
     expect not tab.has_text(css("tbody"), "Disabled")
+  })
+}
+
+type Stage = off | drafted | published | cancelled_in_draft
+type AccountStep = set_role(Role) | set_disabled(Bool)
+type Weekday = Int where 0 <= it <= 6
+
+data Career { week: [Stage; 7], steps: [AccountStep; 3] }
+
+test "a day counts everyone who's planned for it, unless it's to come and they can't sign in" (
+  careers: [Career; 3],
+  today: Weekday,
+) {
+  set_time_limit(2m)
+  play(() => {
+    admin = signed_in("admin")
+    edit_policy(admin, terms => terms.zone = "Pacific/Honolulu")
+    ids = ["Ann", "Bo", "Cy"].map(name => invited(name).1)
+    for is_published in [true, false] {
+      for i, career in careers {
+        for day, stage in career.week {
+          is_planned = stage is :published
+            or if is_published { stage is :cancelled_in_draft } else { stage is :drafted }
+          plan(admin, ids[i], 8 + day, if is_planned { hours(6, 14) } else { none })
+        }
+      }
+
+      if is_published and admin.send(Server.review.size()) > 0 { _ = publish_draft(admin) }
+    }
+
+    // That's 23:00 there, when it's already the next day in UTC.
+    wait(24h * (8 + today))
+    var counts = [0; 7]
+    for i, career in careers {
+      var has_left = false
+      for step in career.steps {
+        match step {
+          :set_role(role) => admin.send(Server.people.set_role(ids[i], role))
+          :set_disabled(is_disabled) => {
+            admin.send(Server.people.set_disabled(ids[i], is_disabled))
+            has_left = is_disabled
+          }
+        }
+      }
+
+      for day, stage in career.week {
+        if stage is :drafted | :published and (day < today or not has_left) { counts[day] += 1 }
+      }
+    }
+
+    expect admin.open_tab("/roster").texts(css("th small")) == counts.map(it => "{it} on duty")
   })
 }
