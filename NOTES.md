@@ -1,9 +1,7 @@
 # Notes
 
 ## Open questions
-The brief is silent on these. Each says what the app does today.
-
-- **What happens to a leaver's duties?** They count as on duty until a planner cancels each one, which earns time off like any cancellation. Each drafted one stops publication until it's undone.
+None.
 
 ## Rules that must always hold
 Who may do what. Each role may also do all that those above it may.
@@ -48,6 +46,7 @@ Who may do what. Each role may also do all that those above it may.
 - The planners share one draft. It may break the minimum rest, which is flagged. A supervisor can publish all of it, or just the changes up to a date.
 - A drafted change whose duty has started in the meantime has to be undone before the rest can be published.
 - Nobody joins without an invitation. Only officers are given duties, and they can be given them before they accept. Someone who is promoted or disabled keeps their duties until those are cancelled, and keeps their compensation. A promoted officer has no link to My duties, except in a publication's email.
+- From today on, a day's count of who's on duty leaves out anyone who is disabled. Earlier days count them, and a promoted officer always counts. Cancelling a leaver's duty earns like any cancellation, and a duty that's drafted for one stops publication until it's undone.
 - Time off is recorded once for each officer and day, past or future, and is under 24 hours. It doesn't alter the roster, so a duty that's cancelled to make room for it is priced like any other. A mistake is struck out, and stays visible.
 - Each publication emails the officers that it affects, unless they're disabled, with a link and no details. Notice runs from publication, whenever they read it.
 - Inviting someone again before they accept sends a new link. Only an admin can do that for anyone but an officer, or change their role by it. A supervisor can withdraw the invitation of an officer or a planner.

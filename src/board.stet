@@ -7,7 +7,7 @@ import ./access
 import ./calendar
 import ./draft { Slot }
 import ./outlook { ShownChange, ShownRest }
-import ./state { State }
+import ./state { database, State }
 
 pub data Cell {
   slot: Slot,
@@ -55,6 +55,14 @@ export query week(user: User, db: State, now: Now, day: Date?) -> Week {
     patterns: db.patterns,
     rows,
   }
+}
+
+// The ids of everyone who is disabled. Only an account tells a leaver from a promoted officer, and
+// a query that takes `db` can't read those.
+export query leavers(user: User) -> List<Text> {
+  access.permit(user.role, :plan)
+  accounts = database.members()
+  database.state().people.all().keys().filter(id => accounts.get(id)?.disabled == true)
 }
 
 fn cells_of(db: State, user: User, id: Str, days: [Date], today: Date, now: Moment) -> List<Cell> {

@@ -15,6 +15,7 @@ import ./repeat_menu { RepeatMenu }
 
 view BoardScreen(week: Date? = none) at "/roster" in Shell {
   live board = await Server.board.week(week)
+  live leavers = await Server.board.leavers()
   live sunday = @board.monday.plus_days(6) else @board.monday
   live cells = @board.rows.flat_map(row => row.cells)
   live changes = @cells.count(cell => cell.slot.planned != cell.slot.published)
@@ -64,10 +65,10 @@ view BoardScreen(week: Date? = none) at "/roster" in Shell {
       </span>
     </p>
   }
-  <Grid week={@board}/>
+  <Grid week={@board} leavers={@leavers}/>
 }
 
-view Grid(week: Week) {
+view Grid(week: Week, leavers: List<Text>) {
   live days = week.monday.through(week.monday.plus_days(6) else week.monday)
   live columns = [data_table.column("name", "Officer")]
     + @days.map(day => data_table.column("{day}", words.day(day), has_data: false))
@@ -101,7 +102,7 @@ view Grid(week: Week) {
   >
     view header(index, column) {
       if Date.parse(column.field) is some(day) {
-        <DayHeading week={week} day={day}/>
+        <DayHeading week={week} leavers={leavers} day={day}/>
       } else {
         <data_table.Header table={@table} index={index} column={column}/>
       }
@@ -111,7 +112,11 @@ view Grid(week: Week) {
         <DayButton name={row.name} cell={row.cells[at]} on.click={await press(row, at)}/>
       } else {
         <span class="officer">{row.name}</span>
-        if not row.is_rostered { <small class="muted">"No longer rostered"</small> }
+        if leavers.has(row.id) {
+          <small class="danger">"Disabled, so not counted from today"</small>
+        } else if not row.is_rostered {
+          <small class="muted">"No longer rostered"</small>
+        }
       }
     }
   </data_table.Table>
@@ -127,9 +132,10 @@ view Grid(week: Week) {
   }
 }
 
-view DayHeading(week: Week, day: Date) {
+view DayHeading(week: Week, leavers: List<Text>, day: Date) {
   live on_duty = week.rows.count(row => {
-    row.cells.any(cell => cell.slot.day == day and cell.slot.planned is not none)
+    (day < week.today or not leavers.has(row.id))
+      and row.cells.any(cell => cell.slot.day == day and cell.slot.planned is not none)
   })
 
   <th scope="col" class="day" aria-current={if day == week.today { "date" }}>
