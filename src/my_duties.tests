@@ -99,3 +99,19 @@ test "a night's duty is the current one until it ends" {
     expect ann.send(Server.my_duties.schedule(none)).next is none
   })
 }
+
+// ## The link to them
+
+test "an officer who's made a planner can still find their duties" with test_tabs {
+  play(() => {
+    (admin, (cy, id), (pat, _)) = (signed_in("admin"), invited("Cy"), invited("Pat", :planner))
+    plan(admin, id, 4, hours(6, 14))
+    _ = publish_draft(admin)
+    admin.send(Server.people.set_role(id, :planner))
+
+    tab = cy.open_tab("/")
+    tab.click("My duties")
+    expect tab.texts(css(".next > *")) == ["Next duty", "Thu 4 Mar", "06:00–14:00"]
+    expect not pat.open_tab("/").is_visible("My duties")
+  })
+}
