@@ -6,6 +6,7 @@ import ./main { play }
 import ./people { invited }
 import ./planning { plan }
 import ./review { publish_draft }
+import ./roles { Role }
 
 with scenarios
 
@@ -113,5 +114,48 @@ test "an officer who's made a planner can still find their duties" with test_tab
     tab.click("My duties")
     expect tab.texts(css(".next > *")) == ["Next duty", "Thu 4 Mar", "06:00–14:00"]
     expect not pat.open_tab("/").is_visible("My duties")
+  })
+}
+
+test "every officer has the link, and so has anyone else who was ever told of a duty"
+    with test_tabs {
+  set_time_limit(2m)
+  stage = each("none", "drafted", "published", "cancelled", "worked")
+  play(() => {
+    (admin, (cy, id)) = (signed_in("admin"), invited("Cy"))
+    was_told = stage != "none" and stage != "drafted"
+    if stage != "none" { plan(admin, id, 2, hours(6, 14)) }
+    if was_told { _ = publish_draft(admin) }
+    if stage == "worked" { wait(240h) }
+    if stage == "cancelled" {
+      plan(admin, id, 2, none)
+      _ = publish_draft(admin)
+    }
+
+    for role in Role.all {
+      admin.send(Server.people.set_role(id, role))
+      tab = cy.open_tab("/account")
+      expect tab.count(css("nav a", text: "My duties")) == Int(was_told or role is :officer)
+      tab.close()
+    }
+  })
+}
+
+test "the most links that anyone can have are all on the screen, however wide it is"
+    with test_tabs {
+  set_time_limit(2m)
+  play(() => {
+    (admin, (cy, id)) = (signed_in("admin"), invited("Cynthia Featherstone"))
+    for day in 2..15 { plan(admin, id, day, hours(6, 14)) }
+    _ = publish_draft(admin, through: march(2))
+    admin.send(Server.people.set_role(id, :admin))
+
+    tab = cy.open_tab("/duties")
+    for width in [320, 390, 767, 768, 860, 960, 1_024, 1_120, 1_280] {
+      tab.resize(width, 800)
+      expect tab.texts(css("header nav a")).size == 7
+      expect (width, tab.overflows_horizontally(css("html, header nav, header nav a")))
+        == (width, false)
+    }
   })
 }
