@@ -45,7 +45,7 @@ Who may do what. Each role may also do all that those above it may.
 - The draft is priced on the scale in force. Its warning gives the first time that its total will be higher than now, allowing for a waiting scale. That total includes changes that will be too late to publish by then.
 - The planners share one draft. It may break the minimum rest, which is flagged. A supervisor can publish all of it, or just the changes up to a date.
 - A drafted change whose duty has started in the meantime has to be undone before the rest can be published.
-- Nobody joins without an invitation. Only officers are given duties, and they can be given them before they accept. Someone who is promoted or disabled keeps their duties until those are cancelled, and keeps their compensation. A promoted officer has no link to My duties, except in a publication's email.
+- Nobody joins without an invitation. Only officers are given duties, and they can be given them before they accept. Someone who is promoted or disabled keeps their duties until those are cancelled, and keeps their compensation. Every officer has the My duties link, and so has anyone else who has ever had a published duty.
 - From today on, a day's count of who's on duty leaves out anyone who is disabled. Earlier days count them, and a promoted officer always counts. Cancelling a leaver's duty earns like any cancellation, and a duty that's drafted for one stops publication until it's undone.
 - Time off is recorded once for each officer and day, past or future, and is under 24 hours. It doesn't alter the roster, so a duty that's cancelled to make room for it is priced like any other. A mistake is struck out, and stays visible.
 - Each publication emails the officers that it affects, unless they're disabled, with a link and no details. Notice runs from publication, whenever they read it.

@@ -5,9 +5,11 @@
 .me { display: flex; align-items: center; gap: .5rem; color: inherit; text-decoration: none }
 .brand { white-space: nowrap }
 
-/* A supervisor's six links need the room on a tablet. */
-@media (width < 70rem) { .me .name { display: none } }
-@media (48rem <= width < 60rem) { .shell > header nav svg { display: none } }
+/* A supervisor's links, up to seven, need the room on a tablet or a phone. */
+@media (width < 76rem) { .me .name { display: none } }
+@media (48rem <= width < 64rem) { .shell > header nav svg { display: none } }
+@media (48rem < width < 56rem) { .shell > header:has(nav > :nth-child(7)) .brand { font-size: 0 } }
+@media (width < 26rem) { .shell > header nav a { flex: auto; padding-inline: 0 } }
 
 .stats { margin-bottom: .75rem }
 .short-form { max-width: 28rem }

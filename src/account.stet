@@ -8,8 +8,8 @@ pub type UserName = state.UserName
 
 pub fn name_of(db: State, user_id: Str) -> Text { db.people.get(user_id)?.name else "" }
 
-// The page offers only what's in `may`.
-pub data Me { id: Text, name: Text, role: Role, may: List<Action> }
+// The page offers only what's in `may`. `has_had_duty` counts any that was ever published.
+pub data Me { id: Text, name: Text, role: Role, may: List<Action>, has_had_duty: Bool }
 
 export query me(user: User, db: State) -> Me {
   Me {
@@ -17,6 +17,7 @@ export query me(user: User, db: State) -> Me {
     name: name_of(db, user.id),
     role: roles.with_rank(user.role),
     may: Action.all.filter(action => access.may(user.role, action)),
+    has_had_duty: db.bulletins.count_under(user.id) > 0,
   }
 }
 

@@ -151,11 +151,12 @@ test "the most links that anyone can have are all on the screen, however wide it
     admin.send(Server.people.set_role(id, :admin))
 
     tab = cy.open_tab("/duties")
-    for width in [320, 390, 767, 768, 860, 960, 1_024, 1_120, 1_280] {
+    for width in [320, 390, 416, 767, 768, 769, 860, 960, 1_024, 1_120, 1_216, 1_280] {
       tab.resize(width, 800)
       expect tab.texts(css("header nav a")).size == 7
-      expect (width, tab.overflows_horizontally(css("html, header nav, header nav a")))
-        == (width, false)
+
+      // The draft's badge hangs over its link's corner on purpose.
+      expect not tab.overflows_horizontally(css("html, header nav, header nav a:not(:has(.badge))"))
     }
   })
 }

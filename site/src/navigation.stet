@@ -6,13 +6,15 @@ import ../../src/review
 
 pub view Navigation(me: Me) {
   <nav>
+    if me.has_had_duty or not me.may.has(:plan) {
+      <Link section="duties"><Icon name={icons.calendar_days}/>"My duties"</Link>
+    }
     if me.may.has(:plan) {
       <Link section="roster"><Icon name={icons.calendar_range}/>"Roster"</Link>
       <Link section="draft"><Icon name={icons.file_pen_line}/>"Draft"<DraftSize/></Link>
       <Link section="published"><Icon name={icons.history}/>"Published"</Link>
       <Link section="time-off"><Icon name={icons.hourglass}/>"Time off"</Link>
     } else {
-      <Link section="duties"><Icon name={icons.calendar_days}/>"My duties"</Link>
       <a href="/time-off/{me.id}" aria-current={if is_in("time-off") { "page" }}>
         <Icon name={icons.hourglass}/>
         "My time off"
