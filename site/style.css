@@ -39,6 +39,9 @@
 .hours { font-variant-numeric: tabular-nums; white-space: nowrap }
 .earned { color: var(--changed); font-weight: 600; white-space: nowrap }
 
+/* A post can be one word that's wider than a phone. Menus and tooltips show posts too. */
+.has-post, .floating-panel { white-space: normal; overflow-wrap: anywhere }
+
 /* A row of buttons, one of which is pressed. */
 .choices { display: flex; flex-wrap: wrap; align-items: center; gap: .375rem }
 .choices > [aria-pressed] { color: var(--foreground); background: var(--shift-fill, var(--muted)) }

@@ -20,7 +20,7 @@ pub view ChangeTable(rows: List<ChangeRow>) {
   live columns = [
     data_table.column("name", "Officer"),
     data_table.column("change.day", "Day"),
-    data_table.column("duty", "Change", has_data: false),
+    data_table.column("duty", "Change", cell_class: "wrap", has_data: false),
     data_table.column("change.notice", "Notice", searchable: false),
     data_table.column("change.minutes", "Time off", searchable: false),
     data_table.actions_column("Status", width: 110),

@@ -46,7 +46,7 @@ pub view DayEditor(row: Row, at: Size, week: Week, on.close) {
   <dialog.Dialog aria-label="Edit a day" class="day-editor" on.close={on.close()}>
     <hgroup>
       <h2>"{row.name}, {words.day(@slot.day)}"</h2>
-      <p>"Last told: {shifts.describe(@slot.published)}"</p>
+      <p class="has-post">"Last told: {shifts.describe(@slot.published)}"</p>
     </hgroup>
     <form
       on.submit={
@@ -98,7 +98,9 @@ pub view DayEditor(row: Row, at: Size, week: Week, on.close) {
             view label() { "Swap with…" }
             for other in @colleagues {
               <menus.MenuItem on.click={await swap_with(other.cells[at].slot)}>
-                "{other.name}: {shifts.describe(other.cells[at].slot.planned)}"
+                <span class="has-post">
+                  "{other.name}: {shifts.describe(other.cells[at].slot.planned)}"
+                </span>
               </menus.MenuItem>
             }
           </menus.Menu>

@@ -63,7 +63,7 @@ view Next(next: NextDuty?) {
         if duty.has_started { "On duty now" } else { "Next duty" }
       </dt>
       <dd>{words.day(duty.date)}</dd>
-      <dd>{shifts.describe(duty.shift)}</dd>
+      <dd class="has-post">{shifts.describe(duty.shift)}</dd>
     } else {
       <dt>"Next duty"</dt>
       <dd>"None published"</dd>

@@ -21,7 +21,7 @@ pub fn describe(planned: Shift?) -> Text {
 }
 
 view Chip(shift: Shift?, ...span) {
-  <span class="shift-chip {tone(shift)}" ...>{describe(shift)}</span>
+  <span class="shift-chip has-post {tone(shift)}" ...>{describe(shift)}</span>
 }
 
 // What an officer had been told about a day, and what takes its place.
