@@ -369,3 +369,28 @@ test "every entry of a long list is on one of its pages" with test_tabs {
     expect not tab.is_visible("Older changes") and tab.is_visible("Newest changes")
   })
 }
+
+// ## A scale's size
+
+fn scale_of(bands: Int) -> Scale {
+  List.filled_by(bands, i => Band { under_hours: i + 1, percent: 1_000 - i })
+}
+
+test "a scale of 21 bands is refused and isn't listed, and one of 20 waits" with test_tabs {
+  play(() => {
+    (admin, ann, _) = unit_that_has_published()
+    why = "Keep the scale to 20 bands, since more would make the draft slow to price."
+    expect save_scale(admin, scale_of(21)) fails e and e.message == why
+    expect changes_for(ann).is_empty()
+    save_scale(admin, scale_of(20))
+    expect waiting_for(ann)?.scale == scale_of(20)
+
+    tab = admin.open_tab("/rules")
+    tab.click("Change the rules")
+    tab.click("Add a band")
+    tab.type("Hours in band 21", "21")
+    tab.type("Percent in band 21", "1")
+    tab.click("Save")
+    expect tab.has_text(css("dialog"), why) and changes_for(ann).size == 1
+  })
+}
