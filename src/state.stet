@@ -38,6 +38,8 @@ pub fn Policy.waiting_at(self, now: Moment) -> NextScale? {
 // The scale that's waiting, or else the one in force.
 pub fn Policy.latest_scale(self) -> Scale { @next?.scale else @scale }
 
+fn Policy.scales(self) -> [Scale; 2] { [@scale, @latest_scale()] }
+
 pub fn Policy.minimum_rest(self) -> Duration { 1h * @rest_hours }
 
 const first_policy = Policy {
@@ -197,6 +199,11 @@ pub State is saved_state.Stored {
         guarantees.is_no_surprise(before.policy, after.policy, tx.now)
       }
     }
+
+    // This isn't part of Scale's type, since a longer one that's already saved has to open.
+    is_small = policy.scales().all(it => it.size <= 20 or before.policy.scales().has(it))
+    kept_small = tx.keeps_rule("a new scale has at most 20 bands", is_small)
+    proved require kept_small
 
     kept_the_list = tx.keeps_rule(
       "nothing on the list of changes to the policy is altered or removed",

@@ -101,6 +101,17 @@ test "after the first publication, a new scale waits 168 hours" {
   expect broken_by(:admin, waiting, db => db.policy.next = none) == rule
 }
 
+test "a new scale has at most 20 bands" {
+  rule = "a new scale has at most 20 bands"
+  long: Scale = List.filled_by(21, i => Band { under_hours: i + 1, percent: 100 - i })
+  expect broken_by(:admin, State {}, db => db.policy.scale = long) == rule
+  expect broken(db => db.policy.next = NextScale { ..cut_in(168h), scale: long }) == rule
+
+  var before = roster()
+  before.policy.scale = long
+  expect broken_by(:admin, before, db => db.policy.next = cut_in(168h)) is none
+}
+
 fn cut_in(time: Duration) -> NextScale {
   NextScale { scale: [Band { under_hours: 1, percent: 1 }], applies_at: the_time() + time }
 }
