@@ -41,6 +41,7 @@ Who may do what. Each role may also do all that those above it may.
 - The minimum rest can't be raised while a published duty that hasn't started would break it.
 - Until the first publication, a new scale applies at once. After that it waits exactly 168 hours from when it's saved, whether it pays more or less, and prices publications from that moment. The minimum rest and the time zone always apply at once.
 - Only one scale waits. Saving a different one replaces it and starts the wait again, and an admin can withdraw it, which saving the one in force does too. The admin's form begins with the waiting scale, and saving that unchanged keeps its time.
+- A new scale has at most 20 bands. A longer one that's already saved works until it's replaced.
 - The list of changes to the rules has an entry for each thing that a save changes, and for each withdrawal. A scale's entry is from the one that was waiting, if any was. A save that's refused or changes nothing adds none, and nor does a scale's coming into force.
 - The draft is priced on the scale in force. Its warning gives the first time that its total will be higher than now, allowing for a waiting scale. That total includes changes that will be too late to publish by then.
 - The planners share one draft. It may break the minimum rest, which is flagged. A supervisor can publish all of it, or just the changes up to a date.

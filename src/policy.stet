@@ -11,6 +11,8 @@ import ./guarantees
 import ./outlook
 import ./state { NextScale, Policy, RestHours, State }
 
+const max_bands = 20
+
 // What an admin last saved, and edits next. So its scale is the one that's waiting, if any is.
 pub data Terms { zone: Text, rest_hours: RestHours, scale: Scale }
 
@@ -63,6 +65,12 @@ export mutation change(edit db: State, edit tx: Tx, edited: Edit<Terms>) -> Term
   if terms.zone != db.policy.zone and db.has_duties() {
     fail calls.invalid(
       "The time zone can't be changed once there's a duty, since that would move it."
+    )
+  }
+
+  if terms.scale.size > max_bands and terms.scale != db.policy.scale_at(tx.now) {
+    fail calls.invalid(
+      "Keep the scale to {max_bands} bands, since more would make the draft slow to price."
     )
   }
 

@@ -1,5 +1,6 @@
 import tasks
 import test_tabs { BrowserTab, css }
+import server/saved_state
 import server/scenarios { TestClient, kill, start, wait }
 import ../share/scale { Band }
 import ./account { signed_in }
@@ -10,6 +11,7 @@ import ./main { play }
 import ./people { invited }
 import ./planning { cell_of, plan }
 import ./review { publish_draft, quote_of }
+import ./roles { Role }
 
 with scenarios
 
@@ -393,4 +395,20 @@ test "a scale of 21 bands is refused and isn't listed, and one of 20 waits" with
     tab.click("Save")
     expect tab.has_text(css("dialog"), why) and changes_for(ann).size == 1
   })
+}
+
+test "a longer scale that's already saved can be kept, until another has applied" {
+  var db = State {}
+  db.policy.scale = scale_of(1_000)
+  db.policy.next = NextScale { scale: the_cut, applies_at: march(8).start_of_day() }
+  keeping = Edit.of(shown(db.policy), Terms { ..shown(db.policy), scale: scale_of(1_000) })
+
+  var tx = saved_state.fake_tx("kim", march(8).start_of_day(), Role.admin.rank())
+  expect change(edit db, edit tx, keeping) fails calls.CallError(e)
+    and e.message.contains("20 bands")
+
+  tx = saved_state.fake_tx("kim", march(7).start_of_day(), Role.admin.rank())
+  kept = change(edit db, edit tx, keeping)
+  _ = change(edit db, edit tx, Edit.of(kept, Terms { ..kept, rest_hours: 12 }))
+  expect db.policy == Policy { zone: "UTC", rest_hours: 12, scale: scale_of(1_000) }
 }
