@@ -59,6 +59,7 @@ pub fn publish(edit db: State, edit tx: Tx, parts: [Part], reason: Reason) {
     every key: (Text, Date) { may_move(old db, db, key, tx) }
   }
 
+  claim if succeeds and guarantees.is_valid(old db) { guarantees.is_valid(db) }
   claim if succeeds and guarantees.is_valid(old db) and guarantees.is_rested(old db, tx.now) {
     guarantees.is_rested(db, tx.now)
   }
