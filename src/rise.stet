@@ -54,6 +54,7 @@ fn first_over(minutes: Int, changes: [Change], scale: [Band], from: Moment) -> M
   if cost(changes, scale, dear) <= minutes { return none }
 
   while dear.micros() - cheap.micros() > 1 {
+    // The rise is always after `cheap`, and no later than `dear`.
     invariant from <= cheap
       and total(changes, scale, cheap) <= minutes < total(changes, scale, dear)
 
