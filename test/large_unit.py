@@ -41,6 +41,10 @@ def run():
     for number in range(OFFICERS):
         call("people/invite", name=f"Officer {number}", email=f"{number}@example.com", role="officer")
 
+    terms = call("policy/current")["terms"]
+    longest_scale = [{"under_hours": 16 * band, "percent": 100 - band} for band in range(1, 21)]
+    call("policy/change", edited={"was": terms, "now": terms | {"scale": longest_scale}})
+
     # Every duty is over 14 days away, so none earns anything.
     first_week = datetime.date.today() + datetime.timedelta(weeks=4)
     for row in call("board/week", day=str(first_week))["rows"]:
