@@ -8,10 +8,10 @@ Who may do what. Each role may also do all that those above it may.
 
 | Role | May |
 |-|-|
-| Officer | See their own published duties, changes and compensation, and the scale. Say that they've seen a change. |
+| Officer | See their own published duties, changes and compensation, the rules, any waiting scale and the list of changes to the rules. Say that they've seen a change. |
 | Planner | See and edit the draft. See everyone's duties and compensation, and what has been published. |
 | Supervisor | Publish. Record time off that's been taken. Invite officers, and disable officers and planners. |
-| Admin | Set the scale, the minimum rest and the time zone. Give out roles. |
+| Admin | Set the scale, the minimum rest and the time zone. Withdraw a waiting scale. Give out roles. |
 
 1. No published roster gives an officer less than the minimum rest between two duties.
 2. Notice is measured from publication. Editing the draft earns nothing, and changes nothing that an officer sees.

@@ -5,7 +5,7 @@ A police duty roster that prices each revision by how little warning the affecte
 - **Planners** rearrange the week in a private draft. Each edit shows its price against what the officer was last told, and too little rest is flagged.
 - **Supervisors** review the draft, see when its price will next rise, and publish all of it or just the urgent part. They see who has read their changes, and record time off as it's taken.
 - **Officers** are emailed at each publication, and see their own duties, changes and compensation.
-- **Admins** set the scale, the minimum rest and the time zone, and give out roles. Any admin can demote or disable another.
+- **Admins** set the scale, the minimum rest and the time zone, and give out roles. After the first publication a new scale waits 168 hours. Everyone sees it under Rules, with a list of every change to the rules. Any admin can demote or disable another.
 
 NOTES.md has the rules, and what was decided where the brief is silent.
 
@@ -31,19 +31,24 @@ The numbers are those of the rules in NOTES.md. Every proof takes Stet's word fo
 **Proved for every mutation,** even one that's added later (src/state.stet and src/guarantees.stet). Each is also checked on every save.
 - Only a planner or above edits the draft, only a supervisor or above publishes or records time off, and only an admin changes the rules. Nobody publishes their own duties or records their own time off (7, 8).
 - No mutation leaves a published duty that hasn't started with less than the minimum rest after any earlier one, whether by publishing or by raising the minimum (1).
-- Every published change is in a bulletin to its officer, once. It's priced against the duty that it replaced, on the scale of the time, as of the moment of publication. Nothing else earns time off (2, 3).
+- Every published change is in a bulletin to its officer, once. It's priced against the duty that it replaced, on the scale in force, as of the moment of publication. Nothing else earns time off (2, 3).
 - What a publication has earned is never changed or erased (5).
 - A duty that has started is never changed, and none is added in the past (9). The time zone is fixed while there's a duty.
 - Nobody takes more time off than they've earned (10). What's been recorded can only be struck out.
 - Someone who has a duty, or has ever been told of one, is never renamed or removed (11).
+- Once anything has been published, no mutation replaces the scale in force, and a new one applies exactly 168 hours after it's saved. So for the next 168 hours, the scale is today's or one that was already waiting (12).
+- Each change to the scale, the minimum rest or the time zone, and each withdrawal, saves one record of who, when, and the rules before and after. Nothing else adds one, and none is ever altered or removed (13).
+- A new scale has at most 20 bands.
 
-All of these trust the server's clock. If it's set back, a duty that has started can be changed again, and the notice is overstated. The proofs of 1 and 10 show that a new unit keeps the rule and that no mutation breaks it, so they don't cover rows that another release saved. They rest on each duty's being saved under its own day, which is proved too, and tested when a release starts.
+All of these trust the server's clock. If it's set back, a duty that has started can be changed again, and the notice is overstated. If it's set forward, a scale's wait is cut short. The proofs of 1 and 10 show that a new unit keeps the rule and that no mutation breaks it, so they don't cover rows that another release saved. They rest on each duty's being saved under its own day, which is proved too, and tested when a release starts.
 
 **Proved of roles** (src/main.stet and src/people.stet): only an admin's call changes anyone's role, even by an invitation. Whoever sets ADMIN_EMAIL can add an admin.
 
 **Proved of the price** (src/duty.stet and share/scale.stet):
 - Notice runs exactly to the earlier of the old and new starts. A change disturbs the free time that's lost or the duty that's spared, whichever is more. It earns the best rate of any band that the notice is under, rounded up to a whole minute.
 - On the same scale, publishing a change later never pays less (4), and changing it back earns at least as much again. Disturbing even a minute at short notice earns something, and a change with enough notice earns nothing.
+- Anyone who asks for the rules is sent the scale that will price a publication at each time to come, unless an admin changes it (12, in src/policy.stet).
+- The next rise that's found for some changes is the first moment at which they'll cost more than now, allowing for a waiting scale. If none is found, they never will (src/rise.stet).
 - An officer's totals count all of their own rows, and nobody else's.
 
 **Proved of publishing** (7, in src/review.stet and src/proposal.stet): the review lists just the changes of its quote, and Publish moves just the changes that have the quote that was sent back. Short of a collision in SHA-256, a quote only fits the same officers, days, shifts and prices. That the page draws that list and sends back that quote is only tested.
@@ -53,7 +58,7 @@ All of these trust the server's clock. If it's set back, a duty that has started
 - Editing the draft, recording a colleague's time off and publishing while they have nothing drafted all leave their own rows as they were.
 - Only a planner or above can open a saved row of the draft, or of someone else's compensation.
 
-The first two cover the exports that privacy.stet lists, which today are all that take `db`, apart from those in src/people.stet that take `Staff`. A test fails if any new export is open to officers, until it's listed in src/access.tests, which says to add it to the proofs. They say nothing of how long a reply takes, of mail, or of what a supervisor writes as a publication's reason.
+The first two cover the exports that privacy.stet lists, which today are all that take `db`, apart from those in src/people.stet that take `Staff`. A test fails if any new export is open to officers, until it's listed in src/access.tests, which says to add it to the proofs. They say nothing of how long a reply takes, of mail, or of what a supervisor writes as a publication's reason. The rules and their list are no secret, and a scale that has to wait shows that something has been published.
 
 **Checked when it runs,** and not proved: only a supervisor adds or changes someone else, and a duty ends within three days of its day's start in UTC, which the look back for short rests relies on.
 
@@ -62,9 +67,11 @@ The first two cover the exports that privacy.stet lists, which today are all tha
 - That a fair request is accepted, since a server that refused everything would keep most of these rules. That includes raising no false alarm about rest.
 - That the draft holds what a planner entered, and that the review leaves none of it out.
 - That the duties and changes that an officer is sent are the ones that were saved.
-- Swapping, repeating a week, the board's prices and flags, the next rise in price, accounts, mail, and everything on the page.
+- That the scale that waits is the one that the admin entered, and that changing only the rest or the zone keeps it.
+- Turning the records of changes to the rules into the list that people read, and the draft and its next rise into the warning.
+- Swapping, repeating a week, the board's prices, flags and counts of who's on duty, who has the My duties link, accounts, mail, and everything on the page.
 
-The tests include people acting at once, lost replies, a restart, scenes that are played with and without a secret, and a quarter's roster for 150 officers. Random edits, publications, discards, new rules and time off are compared with a plain model (src/plain_model.tests), to the minute, in seven time zones and over four changes of the clocks.
+The tests include people acting at once, lost replies, a restart, scenes that are played with and without a secret, the widest post and the most links on screens of several widths, and a quarter's roster for 150 officers. Random edits, publications, discards, new rules, waiting scales and time off are compared with a plain model (src/plain_model.tests), to the minute, in seven time zones and over four changes of the clocks.
 
 ## Page parts
 Every table is extra/data_table, the week's board included. Its `grid` was left, since a day is several fields with a price and not one typed value. So was extra/sortable, since duties have no order to drag them into, and extra/diff_view, which compares text and not shifts.
@@ -73,6 +80,6 @@ Every table is extra/data_table, the week's board included. Its `grid` was left,
 For a hosting service, run `stet release --verify --target x86_64-linux-gnu` and then `stet deploy docker`, which adds a Dockerfile and out/backup. Ship everything in out/, and give it these settings. `stet doc DEPLOY BACKUPS` has the rest.
 - HOST=0.0.0.0 serves other machines, and PORT is 8080 by default. HOSTS lists the names that people call it by, separated by commas, such as roster.example.com. The server refuses any other, apart from an address or a local name such as localhost.
 - STET_BEHIND_PROXY=https says that a proxy in front of it handles TLS. With no proxy, as on a local network, set it to `none`. Passwords and cookies then travel unencrypted.
-- DATA is the folder that it saves in, which has to be on a disk that lasts. After the first start, set DATA_THERE=1, so that it won't start empty if that disk is missing. Back it up with `out/backup --from FOLDER --to NEW_FOLDER`, and never with cp.
+- DATA is the folder that it saves in, which has to be on a disk that lasts. After the first start, set DATA_THERE=1, so that it won't start empty if that disk is missing. Back it up with `out/backup --from FOLDER --to NEW_FOLDER`, and never with cp. Do that before an upgrade, since a release from before the list of changes to the rules can't open this one's data.
 - ADMIN_EMAIL and ADMIN_PASSWORD add an admin. Use an address that's yours, since its mail can reset the password. If no admin can sign in, a new address adds another.
 - SMTP is the mail relay's HOST:PORT, and SMTP_LOGIN is user:password@HOST if it needs a login. MAIL_FROM is the sender's address, and SITE_URL is where a mail's links lead. With none of these, each mail is printed to the log.
