@@ -8,24 +8,27 @@ Who may do what. Each role may also do all that those above it may.
 
 | Role | May |
 |-|-|
-| Officer | See their own published duties, changes and compensation, the rules, any waiting scale and the list of changes to the rules. Say that they've seen a change. |
-| Planner | See and edit the draft. See everyone's duties and compensation, and what has been published. |
-| Supervisor | Publish. Record time off that's been taken. Invite officers, and disable officers and planners. |
+| Officer | See their own published duties, changes and compensation, the rules, any waiting scale and the list of changes to the rules. Say that they've seen a change. Ask for time off, withdraw the request, and give back what was granted. |
+| Planner | See and edit the draft. See everyone's duties, compensation and requests, and what has been published. |
+| Supervisor | Publish, and recall someone from time off. Grant, decline, record and strike out time off. Invite officers, and disable officers and planners. |
 | Admin | Set the scale, the minimum rest and the time zone. Withdraw a waiting scale. Give out roles. |
 
 1. No published roster gives an officer less than the minimum rest between two duties.
 2. Notice is measured from publication. Editing the draft earns nothing, and changes nothing that an officer sees.
-3. Every published change is told to its officer, and priced against what they were last told.
+3. Every published change is told to its officer, and priced against what they were last told to work.
 4. On any one scale, shorter notice never pays less for the same change.
 5. Compensation that's been earned is never changed or erased, even if the duty is changed back.
-6. Officers never see the draft, or a colleague's compensation.
+6. Officers never see the draft, or a colleague's compensation or requests.
 7. Only a supervisor publishes, and only the changes and the price that they were shown.
-8. Nobody publishes a change to their own duties, or records their own time off.
+8. Nobody publishes a change to their own duties, or records, grants or declines their own time off.
 9. A duty that has started is never changed, and none is added in the past.
 10. Nobody takes more time off than they've earned.
 11. An officer's duties and compensation stay under the same name.
 12. After the first publication, the scale that prices changes is never replaced without 168 hours' warning that every officer can see.
 13. Every change to the scale, the minimum rest or the time zone is on a list that everyone can read, and nothing there is ever altered or removed.
+14. Until its duty starts, granted time off is only ended by its officer, or by a publication that returns all of it and is priced against the hours left to work.
+15. Asking, granting and giving back never earn anything.
+16. No new time off is ever longer than its published duty.
 
 ## Other rules
 - A day with no published duty is a day off, so a duty's first publication is priced like any other change.
@@ -48,8 +51,26 @@ Who may do what. Each role may also do all that those above it may.
 - A drafted change whose duty has started in the meantime has to be undone before the rest can be published.
 - Nobody joins without an invitation. Only officers are given duties, and they can be given them before they accept. Someone who is promoted or disabled keeps their duties until those are cancelled, and keeps their compensation. Every officer has the My duties link, and so has anyone else who has ever had a published duty.
 - From today on, a day's count of who's on duty leaves out anyone who is disabled. Earlier days count them, and a promoted officer always counts. Cancelling a leaver's duty earns like any cancellation, and a duty that's drafted for one stops publication until it's undone.
-- Time off is recorded once for each officer and day, past or future, and is under 24 hours. It doesn't alter the roster, so a duty that's cancelled to make room for it is priced like any other. A mistake is struck out, and stays visible.
 - Each publication emails the officers that it affects, unless they're disabled, with a link and no details. Notice runs from publication, whenever they read it.
 - Inviting someone again before they accept sends a new link. Only an admin can do that for anyone but an officer, or change their role by it. A supervisor can withdraw the invitation of an officer or a planner.
 - Once an officer has a drafted duty or has ever had a published one, their invitation can't be withdrawn, or sent again under another name. Disable them instead.
 - Repeating a week copies it only to officers who have no duty in the new one.
+
+### Time off
+- Anyone can ask for time off from a published duty of their own that hasn't started: all of it, or its first or last so many minutes, from one up to its length. It costs the time that really passes. The request is refused if the duty has changed since it was shown.
+- They can't ask for more than they have left, less their other waiting requests. A day can't have two lots of time off, whether waiting, granted or recorded.
+- Until the duty starts, they can withdraw a request, or give back what was granted and have it returned.
+- A waiting request lapses when its duty starts, or when a change to its hours or its cancellation is published. It stays lapsed if the duty is changed back.
+- My time off lists each request and what became of it.
+- The Time off screen lists the waiting requests, soonest duty first, each with the officer's time left and the roster's count for that day. A supervisor's link to it counts them all, even their own.
+- A supervisor grants or declines a request, with an optional reason of up to 300 characters. The officer is emailed a link, unless they're disabled, and the mail is the same either way.
+- A grant checks the time left again, whatever else is waiting, and counts as taken at once. It needs no publication.
+- The roster and My duties show granted time off and the hours left to work, under the duty's day. Where the clocks repeat a time and the second is meant, it says so.
+- Someone with all of a duty off isn't counted as on duty, and it isn't their next duty. The roster's count follows the draft, so they're counted again while it has new hours for them that day.
+- Minimum rest, and whether a duty has started, go by the whole published duty. During the part that they have off, My duties says "On time off now". Swapping and repeating a week copy the whole duty, never its time off.
+- Publishing new hours for a duty, or cancelling it, ends its time off and returns all of it. The change is priced, notice included, as if the old duty were just the hours left to work, or a day off if there were none. The officer is told of both, even if it earns nothing. A new post alone leaves time off and requests as they are.
+- The draft flags each change that would end time off. Publish and Discard are refused if time off for one of their changes has been granted or has ended since the review, even if that change is only a post, or the time off was granted and then given back.
+- Until the duty starts, a supervisor can recall someone else to all of it, at the price that they were shown, even someone who has been promoted or disabled. That's a publication of its own, which leaves the draft alone, returns the time off and is priced in the same way.
+- Granted time off can be struck out only once its duty has started. That returns it, and the roster shows the whole duty again.
+- A supervisor records time off only for a published duty that has started, for no more than its length and under 24 hours. It doesn't alter the roster. A mistake is struck out, and stays visible.
+- Time off that was recorded before there were requests stays as it is, whatever its day and length, and can be struck out at any time. A change to that day's duty is priced like any other, and doesn't return it.
