@@ -1,6 +1,6 @@
 import calls { Edit, Seen }
 import server/access_test { Customer }
-import server/scenarios { Reply, TestClient, anonymous }
+import server/scenarios { Reply, TestClient, anonymous, checkpoint, wait }
 import server/two_worlds
 import ./account { signed_in }
 import ./draft { Slot }
@@ -85,9 +85,10 @@ test "an officer can't tell that a colleague has taken time off, or had it struc
   is_struck_out = each(false, true)
   two_worlds.run(play, worlds => {
     (admin, (ann, ann_id), (bo, bo_id)) = (signed_in("admin"), invited("ann"), invited("bo"))
-    for id in [copy ann_id, copy bo_id] { plan(admin, id, 3, hours(6, 14)) }
+    for id in [copy ann_id, copy bo_id] { plan(admin, id, 1, hours(10, 18)) }
     _ = publish_draft(admin)
-    recording = Server.leave.record(ann_id, march(9), 4, 0)
+    wait(1h)
+    recording = Server.leave.record(ann_id, march(1), 4, 0)
     if is_struck_out { admin.send(recording) }
     guesses = guesses_about(admin, ann_id)
     _ = worlds.secretly(
@@ -101,7 +102,7 @@ test "an officer can't tell that a colleague has taken time off, or had it struc
     _ = staff_calls(bo, guesses)
 
     // Nor from the number of his own, on the same day.
-    admin.send(Server.leave.record(bo_id, march(9), 1, 0))
+    admin.send(Server.leave.record(bo_id, march(1), 1, 0))
   })
 }
 
@@ -148,7 +149,7 @@ fn staff_calls(officer: TestClient, guesses: Guesses) -> List<Reply> {
     officer.post_call(Server.review.discard(quote)),
     officer.post_call(Server.policy.change(terms)),
     officer.post_call(Server.policy.withdraw_scale(waiting)),
-    officer.post_call(Server.leave.record(officer_id, march(9), 1, 0)),
+    officer.post_call(Server.leave.record(officer_id, march(1), 1, 0)),
     officer.post_call(Server.leave.strike_out(officer_id, 1)),
   ]
 }
@@ -175,8 +176,8 @@ const only_for_supervisors = """
   /_calls/leave/strike_out /_calls/policy/withdraw_scale
   """
 
-// This is called for each of two officers, on one server. Each has a duty that's been published
-// and one that's only drafted.
+// This is called for each of two officers, on one server. Each has a duty that has started, two
+// that are to come, and one that's only drafted.
 fn set_up_users(name: Str) -> Customer {
   ((officer, id), signed_out, admin) = (invited(name), invited("old-{name}").0, signed_in("admin"))
   expect signed_out.post("/_calls/sign_out", "").status() == 204
@@ -184,8 +185,12 @@ fn set_up_users(name: Str) -> Customer {
   (supervisor, _) = invited("supervisor-{name}", :supervisor)
   (leaver, leaver_id) = invited("left-{name}", :supervisor)
   plan(planner, id, 3, hours(6, 14, "Post {name}"))
+  next_hour = Moment.from_ms(checkpoint().at).round_down(1h) + 1h
+  start = (next_hour - march(1).start_of_day()) / 1h
+  plan(planner, id, 1, hours(start, start + 8))
   _ = publish_draft(supervisor, "Reason {name}", through: march(4))
-  supervisor.send(Server.leave.record(id, march(9), 1, 0))
+  wait(1h)
+  supervisor.send(Server.leave.record(id, march(1), 1, 0))
   officer.send(Server.my_duties.mark_seen(1))
   plan(planner, id, 4, hours(6, 14, "Second post {name}"))
   _ = publish_draft(supervisor, "Second reason {name}", through: march(4))

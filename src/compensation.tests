@@ -89,7 +89,8 @@ test "the ledger has each officer's total, and an officer has only their own" wi
     plan(admin, id, 2, hours(6, 15))
     _ = publish_draft(admin, "Court")
     ann.send(Server.my_duties.mark_seen(2))
-    admin.send(Server.leave.record(id, march(9), 0, 30))
+    wait(22h)
+    admin.send(Server.leave.record(id, march(2), 0, 30))
 
     office = admin.open_tab("/time-off")
     expect office.texts(css(".stats dd")) == ["10 h 45 min", "11 h 15 min", "30 min"]

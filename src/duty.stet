@@ -9,6 +9,8 @@ pub data Duty { day: Date, shift: Shift, starts: Moment, ends: Moment } where st
 
 pub fn Duty.length(self) -> Duration { @ends - @starts }
 
+pub fn Duty.minutes(self) -> Int { @length() / 1m }
+
 // Whether this can be that day's duty. It ends by the next day, in a zone less than a day from UTC.
 pub fn Duty.is_on(self, day: Date) -> Bool { @day == day and @ends <= day.start_of_day() + 72h }
 

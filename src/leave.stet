@@ -44,6 +44,16 @@ export mutation record(
     fail calls.invalid("Say how long they took.", field: "hours")
   }
 
+  duty = db.duties.get((officer_id, day))
+    else fail calls.invalid("{totals.name} has no published duty that day.", field: "day")
+  if duty.starts > tx.now {
+    fail calls.invalid("That duty hasn't started, so they have to ask for it.", field: "day")
+  }
+
+  if length > duty.minutes() {
+    fail calls.invalid("That duty is only {words.minutes(duty.minutes())} long.", field: "hours")
+  }
+
   recorded = compensation.leave_of(db, user, officer_id)
   if recorded.any(((_, leave)) => leave.day == day and not leave.is_struck_out) {
     fail calls.invalid("Time off is already recorded for that day.", field: "day")

@@ -1,6 +1,6 @@
 import tasks
 import test_tabs { css }
-import server/scenarios { TestClient }
+import server/scenarios { TestClient, wait }
 import ./account { signed_in }
 import ./compensation { account_for }
 import ./duty { hours, march }
@@ -11,12 +11,28 @@ import ./review { publish_draft }
 
 with scenarios
 
-// A supervisor, and Ann, who has earned 8 hours.
+// A supervisor, and Ann, who has earned 8 hours by duties on the 5th, 6th and 7th that have all
+// started. The first is 12 hours long.
 fn owed_a_day() -> (TestClient, TestClient, Text) {
   (sam, (ann, id)) = (invited("Sam", :supervisor).0, invited("Ann"))
-  plan(sam, id, 2, hours(6, 14))
+  for (day, end) in [(5, 18), (6, 14), (7, 18)] { plan(sam, id, day, hours(6, end)) }
   _ = publish_draft(sam)
+  wait(144h)
   (sam, ann, id)
+}
+
+// The ticket's cases begin with Sam, and with Ann and Bo on earlies from Tuesday the 2nd to
+// Saturday the 6th, which have earned each of them 20 hours.
+pub data Week { sam: TestClient, ann: TestClient, ann_id: Text, bo: TestClient, bo_id: Text }
+
+pub fn week_of_earlies() -> Week {
+  (sam, (ann, ann_id), (bo, bo_id)) = (invited("Sam", :supervisor).0, invited("Ann"), invited("Bo"))
+  for day in 2..=6 {
+    for id in [copy ann_id, copy bo_id] { plan(sam, id, day, hours(6, 14)) }
+  }
+
+  expect publish_draft(sam) == 2 * 20 * 60
+  Week { sam, ann, ann_id, bo, bo_id }
 }
 
 test "a supervisor records time off and strikes it out, and the officer sees both" with test_tabs {
@@ -24,7 +40,7 @@ test "a supervisor records time off and strikes it out, and the officer sees bot
     (sam, ann, id) = owed_a_day()
     tab = sam.open_tab("/time-off/{id}")
     tab.click("Record time off")
-    tab.type("Day", "2027-03-12")
+    tab.type("Day", "2027-03-05")
     tab.type("Hours", "8")
     tab.type("Minutes", "15")
     tab.click("Record")
@@ -35,14 +51,14 @@ test "a supervisor records time off and strikes it out, and the officer sees bot
 
     hers = ann.open_tab("/time-off/{id}")
     expect hers.texts(css(".leave :is(span, small, strong)"))
-      == ["Fri 12 Mar 2027", "Recorded by Sam", "2 h 15 min"]
+      == ["Fri 5 Mar 2027", "Recorded by Sam", "2 h 15 min"]
     expect hers.count(css("main button")) == 0
 
-    tab.click("Strike out Fri 12 Mar 2027")
+    tab.click("Strike out Fri 5 Mar 2027")
     tab.click("Strike it out")
     hers.reload()
     expect hers.texts(css(".stats dd")) == ["8 h", "8 h", "0 min"] and hers.is_visible("Struck out")
-    sam.send(Server.leave.record(id, march(12), 8, 0))
+    sam.send(Server.leave.record(id, march(5), 8, 0))
   })
 }
 
@@ -53,7 +69,7 @@ test "two supervisors at once can't charge for one day twice, or overdraw a bala
     (days_apart, length) = each((0, 1), (1, 5))
     _ = tasks.map(
       [0, 1],
-      i => both[i].post_call(Server.leave.record(id, march(12 + i * days_apart), length, 0)),
+      i => both[i].post_call(Server.leave.record(id, march(5 + i * days_apart), length, 0)),
     )
     expect account_for(ann, id).taken == length * 60
   })
@@ -62,10 +78,25 @@ test "two supervisors at once can't charge for one day twice, or overdraw a bala
 test "no time at all is refused, and so is a supervisor's own" {
   play(() => {
     (sam, ann, id) = owed_a_day()
-    expect sam.send(Server.leave.record(id, march(12), 0, 0)) fails e and e.field == "hours"
-    sam.send(Server.leave.record(id, march(12), 1, 0))
+    expect sam.send(Server.leave.record(id, march(5), 0, 0)) fails e and e.field == "hours"
+    sam.send(Server.leave.record(id, march(5), 1, 0))
     signed_in("admin").send(Server.people.set_role(id, :supervisor))
     expect ann.send(Server.leave.strike_out(id, 1)) fails e
       and e.message.contains("your own time off")
+  })
+}
+
+test "time off is only recorded for a duty that has started, up to its length" {
+  play(() => {
+    Week { sam, ann, ann_id, .. } = week_of_earlies()
+    wait(27h)
+    expect sam.send(Server.leave.record(ann_id, march(2), 8, 1)) fails e
+      and e.message == "That duty is only 8 h long."
+    expect sam.send(Server.leave.record(ann_id, march(1), 1, 0)) fails e
+      and e.message == "Ann has no published duty that day."
+    expect sam.send(Server.leave.record(ann_id, march(3), 1, 0)) fails e
+      and e.message == "That duty hasn't started, so they have to ask for it."
+    sam.send(Server.leave.record(ann_id, march(2), 2, 0))
+    expect account_for(ann, ann_id).left == 18 * 60
   })
 }

@@ -62,6 +62,11 @@ pub data Model {
 pub fn Model.published(self, officer: Int, day: Int) -> Hours? { @told.get((officer, day))?.hours }
 pub fn Model.planned(self, officer: Int, day: Int) -> Hours? { @draft.get((officer, day))?.hours }
 
+// When their published duty starts, and how many minutes it lasts.
+pub fn Model.timing(self, officer: Int, day: Int) -> (Int, Int)? {
+  @told.get((officer, day)).map(work => (work.from, work.to - work.from))
+}
+
 fn set(edit roster: Map<(Int, Int), Work>, key: (Int, Int), work: Work?) {
   if work is some(it) { roster[key] = it } else { _ = roster.swap_remove(key) }
 }
@@ -123,6 +128,8 @@ pub fn Model.set_rest(edit self, hours: Int) -> Bool {
 }
 
 pub fn Model.record(edit self, officer: Int, day: Int, minutes: Int) -> Bool {
+  work = @told.get((officer, day)) else return false
+  if work.from > @now or minutes > work.to - work.from { return false }
   is_repeat = @time_off.any(it => it.officer == officer and it.day == day and not it.is_struck_out)
   if is_repeat or minutes == 0 or @taken(officer) + minutes > @earned[officer] { return false }
   @time_off.push(TimeOff { officer, day, minutes })

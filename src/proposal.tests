@@ -73,8 +73,12 @@ type Event =
   | wait_for_rise(stops_short: Bool)
   | wait_for_scale(stops_short: Bool)
 
-type Share = a_third | all_that_is_left | a_minute_too_much
-type Leave = take_off(Officer, Day, Share) | strike_out_latest
+type Share = a_third | all_that_is_left | a_minute_too_much | the_whole_duty | a_minute_too_long
+
+type Leave =
+  | take_off(Officer, Day, Share)
+  | strike_out_latest
+  | wait_for_start(Officer, Day, stops_short: Bool)
 
 // Every round has new duties and a publication, so that the other steps have something to act on.
 data Round {
@@ -230,16 +234,22 @@ fn Unit.act(edit self, event: Event) {
   }
 }
 
+fn Unit.minutes(self, officer: Int, day: Day, share: Share) -> Int {
+  left = @model.earned[officer] - @model.taken(officer)
+  length = @model.timing(officer, @day(day))?.1 else 60
+  match share {
+    :a_third => min(left, length) / 3
+    :all_that_is_left => left
+    :a_minute_too_much => left + 1
+    :the_whole_duty => length
+    :a_minute_too_long => length + 1
+  }
+}
+
 fn Unit.record(edit self, it: Leave) {
   match it {
     :take_off(officer, day, share) => {
-      left = @model.earned[officer] - @model.taken(officer)
-      minutes = min(1_439, match share {
-        :a_third => left / 3
-        :all_that_is_left => left
-        :a_minute_too_much => left + 1
-      })
-
+      minutes = min(1_439, @minutes(officer, day, share))
       recording = Server.leave.record(@id(officer), march(@day(day)), minutes / 60, minutes % 60)
       expect @model.record(officer, @day(day), minutes) == is_accepted(() => @admin.send(recording))
     }
@@ -248,6 +258,10 @@ fn Unit.record(edit self, it: Leave) {
       number = @model.time_off.count(row => row.officer == officer)
       @model.time_off[@model.time_off.size - 1].is_struck_out = true
       @admin.send(Server.leave.strike_out(@id(officer), number))
+    }
+    :wait_for_start(officer, day, stops_short) => {
+      start = @model.timing(officer, @day(day))?.0 else return
+      @wait_until(max(@model.now, start - Int(stops_short)))
     }
   }
 }

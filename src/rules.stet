@@ -97,6 +97,17 @@ pub inline fn keeps_leave(before: State, after: State) -> Bool {
   })
 }
 
+// A row that an earlier release saved may have no duty, and can still be struck out.
+pub inline fn records_within_a_duty(before: State, after: State, now: Moment) -> Bool {
+  after.leave.all_changes(before.leave, (key, was, added) => {
+    if was is not none { return true }
+    leave = opened(added else return true)
+    after.duties.get((key.0, leave.day)) is some(duty)
+      and duty.starts <= now
+      and 1m * leave.minutes <= duty.ends - duty.starts
+  })
+}
+
 pub fn covers_leave(before: State, after: State) -> Bool {
   after.leave.all_changes(before.leave, (key, _, _) => {
     earned = after.bulletins.all().under(key.0).values().sum(stored => opened(stored).minutes())

@@ -275,6 +275,12 @@ pub State is saved_state.Stored {
     )
     proved require kept_leave
 
+    kept_within = tx.keeps_rule(
+      "time off is only recorded for a duty that has started, and is no longer than it",
+      rules.records_within_a_duty(before, after, tx.now),
+    )
+    proved require kept_within
+
     tx.guard_rule(
       "nobody takes more time off than they've earned",
       rules.covers_leave(before, after),

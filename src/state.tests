@@ -236,8 +236,8 @@ test "only its officer says that a change has been seen" {
   expect broken(db => db.seen.put("ann", 1)) == "only its officer says that a change has been seen"
 }
 
-fn take_leave(edit db: State, id: Str, minutes: Int) {
-  leave = Leave { day: march(9), minutes, recorder_id: "sam" }
+fn take_leave(edit db: State, id: Str, minutes: Int, day: Int = 2) {
+  leave = Leave { day: march(day), minutes, recorder_id: "sam" }
   db.leave.insert((id, db.leave.count_under(id) + 1), Private(id, leave))
 }
 
@@ -253,7 +253,7 @@ test "time off stays on its officer's record, and can only be struck out" {
   var before = roster()
   take_leave(edit before, "ann", 60)
   key: (Text, Int) = ("ann", 1)
-  taken = Leave { day: march(9), minutes: 60, recorder_id: "sam" }
+  taken = Leave { day: march(2), minutes: 60, recorder_id: "sam" }
   struck_out = Leave { ..taken, is_struck_out: true }
   expect broken_by(:admin, before, db => db.leave.put(key, Private("ann", struck_out))) is none
   expect broken_by(:admin, before, db => db.leave.remove(key)) == rule
@@ -261,6 +261,19 @@ test "time off stays on its officer's record, and can only be struck out" {
   expect broken_by(:admin, before, db => db.leave.put(("ann", 3), Private("ann", taken))) == rule
   shortened = Private("ann", Leave { ..taken, minutes: 30 })
   expect broken_by(:admin, before, db => db.leave.put(key, shortened)) == rule
+}
+
+test "time off is only recorded for a duty that has started, and is no longer than it" {
+  rule = "time off is only recorded for a duty that has started, and is no longer than it"
+  expect broken(db => take_leave(edit db, "ann", 480)) is none
+  expect broken(db => take_leave(edit db, "ann", 481)) == rule
+  expect broken(db => take_leave(edit db, "ann", 60, day: each(1, 4))) == rule
+
+  var before = roster()
+  take_leave(edit before, "ann", 480, day: 9)
+  struck_out = Leave { day: march(9), minutes: 480, recorder_id: "sam", is_struck_out: true }
+  expect broken_by(:admin, before, db => db.leave.put(("ann", 1), Private("ann", struck_out)))
+    is none
 }
 
 test "nobody takes more time off than they've earned" {
