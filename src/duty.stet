@@ -14,62 +14,116 @@ pub fn Duty.minutes(self) -> Int { @length() / 1m }
 // Whether this can be that day's duty. It ends by the next day, in a zone less than a day from UTC.
 pub fn Duty.is_on(self, day: Date) -> Bool { @day == day and @ends <= day.start_of_day() + 72h }
 
-// `was` is what the officer was last told about the day. None is a day off.
-pub data Change { day: Date, was: Duty?, now: Duty? } where was != now
+// A stretch of time to be worked.
+pub data Period { starts: Moment, ends: Moment } where starts < ends
+
+pub fn Period.length(self) -> Duration { @ends - @starts }
+
+pub fn period_of(day: Duty?) -> Period? {
+  duty = try day
+  Period { starts: duty.starts, ends: duty.ends }
+}
+
+pub fn have_same_hours(one: Duty?, other: Duty?) -> Bool {
+  one?.starts == other?.starts and one?.ends == other?.ends
+}
+
+// So many minutes off one end of a duty. `hours` and `hours_left` are what the officer is told of
+// that part and of the rest, if there's any.
+pub data TimeOff { minutes: Int, is_at_start: Bool, hours: Text, hours_left: Text? }
+  where minutes > 0
+
+// What's left to work with that many minutes off.
+pub fn Duty.less(self, minutes: Int, is_at_start: Bool) -> Period? {
+  require minutes > 0
+  claim (result is none) == (minutes >= @minutes())
+  claim if result is some(left) {
+    if is_at_start {
+      left.starts - @starts == 1m * minutes and left.ends == @ends
+    } else {
+      left.starts == @starts and @ends - left.ends == 1m * minutes
+    }
+  }
+
+  if minutes >= @minutes() { return none }
+  if is_at_start {
+    return Period { starts: @starts + 1m * minutes, ends: @ends }
+  }
+
+  Period { starts: @starts, ends: @ends - 1m * minutes }
+}
+
+// `was` is the duty that the officer was last told of, and none is a day off. `time_off` had been
+// granted from it, and the change ends that. A recall does nothing else.
+pub data Change { day: Date, was: Duty?, now: Duty?, time_off: TimeOff? = none }
+  where was != now or (was is not none and time_off is not none)
+
+// The hours that the officer was going to work, which are what the change is priced against.
+pub fn Change.expected(self) -> Period? {
+  time_off = @time_off else return period_of(@was)
+  (try @was).less(time_off.minutes, time_off.is_at_start)
+}
 
 // `minutes` of time off is `percent` of the time that's disturbed.
 pub data Price { notice: Duration, disturbed: Duration, percent: Int, minutes: Size }
 
 pub data PricedChange { change: Change, price: Price }
 
-// When the change first touches the officer's life.
+// When the change first touches the officer's life. Cancelling a duty that they had all of off
+// never does, so that's given the duty's start.
 pub fn Change.begins(self) -> Moment {
-  claim if @was is some(duty) { result <= duty.starts }
+  claim if @expected() is some(work) { result <= work.starts }
   claim if @now is some(duty) { result <= duty.starts }
-  claim @was?.starts == result or @now?.starts == result
+  claim @expected()?.starts == result
+    or @now?.starts == result
+    or (@expected() is none and @now is none and @was?.starts == result)
 
-  match (@was, @now) {
+  match (@expected(), @now) {
     (some(was), some(now)) => min(was.starts, now.starts)
-    (some(duty), none) | (none, some(duty)) => duty.starts
-    (none, none) => panic("a change has a duty on one side")
+    (some(was), none) => was.starts
+    (none, some(now)) => now.starts
+    (none, none) => @was?.starts else panic("a change has a duty on one side")
   }
 }
 
-// The longer of the two duties, less the time that they share. So a duty that's moved by an hour
-// disturbs an hour, and so does one that's made an hour longer.
+// The longer of the old hours to work and the new, less the time that they share. So a duty that's
+// moved by an hour disturbs an hour, and so does one that's made an hour longer.
 pub fn Change.disturbed(self) -> Duration {
   claim result >= 0s
-  claim (result == 0s) == (@was?.starts == @now?.starts and @was?.ends == @now?.ends)
-  claim if @was is none and @now is some(added) { result == added.ends - added.starts }
-  claim if @now is none and @was is some(cancelled) { result == cancelled.ends - cancelled.starts }
+  claim (result == 0s) == (@expected() == period_of(@now))
+  claim if @expected() is none and @now is some(added) { result == added.ends - added.starts }
+  claim if @now is none and @expected() is some(cancelled) {
+    result == cancelled.ends - cancelled.starts
+  }
 
   // It's the free time that the officer loses or the duty that they're spared, whichever is more.
-  claim if @was is some(was) and @now is some(now) {
+  claim if @expected() is some(was) and period_of(@now) is some(now) {
     result == max(time_outside(now, was), time_outside(was, now))
   }
 
-  match (@was, @now) {
+  match (@expected(), period_of(@now)) {
     (some(was), some(now)) => {
       shared = max(0s, min(was.ends, now.ends) - max(was.starts, now.starts))
       max(was.length(), now.length()) - shared
     }
-    (some(duty), none) | (none, some(duty)) => duty.length()
-    (none, none) => panic("a change has a duty on one side")
+    (some(work), none) | (none, some(work)) => work.length()
+    (none, none) => 0s
   }
 }
 
 // How much of `duty` is before `other` starts or after it ends.
-spec fn time_outside(duty: Duty, other: Duty) -> Duration {
+spec fn time_outside(duty: Period, other: Period) -> Duration {
   max(0s, min(duty.ends, other.starts) - duty.starts)
     + max(0s, duty.ends - max(duty.starts, other.ends))
 }
 
 pub fn Change.price(self, scale: [Band], published_at: Moment) -> Price {
   // Notice runs from publication to the old start or the new one, whichever is earlier.
-  claim if @was is some(duty) { result.notice <= duty.starts - published_at }
+  claim if @expected() is some(work) { result.notice <= work.starts - published_at }
   claim if @now is some(duty) { result.notice <= duty.starts - published_at }
-  claim (@was is some(was) and result.notice == was.starts - published_at)
+  claim (@expected() is some(was) and result.notice == was.starts - published_at)
     or (@now is some(now) and result.notice == now.starts - published_at)
+    or (@expected() is none and @now is none and result.minutes == 0)
 
   // The rate is that of the best band that the notice is under, or nothing if there's none.
   claim every band in scale {
@@ -119,12 +173,14 @@ pub proof fn short_notice_is_never_free(change: Change, scale: [Band], published
 
 // Sliding a duty disturbs as much as it's moved by, up to its whole length.
 pub proof fn a_moved_duty_disturbs_its_distance(change: Change) {
-  claim if change.was is some(was) and change.now is some(now) and was.length() == now.length() {
+  claim if change.expected() is some(was)
+      and change.now is some(now)
+      and was.length() == now.length() {
     change.disturbed() == min((now.starts - was.starts).abs(), was.ends - was.starts)
   }
 }
 
-// Changing a duty back is no refund. It earns the officer at least as much again.
+// Changing the hours to work back is no refund. It earns the officer at least as much again.
 pub proof fn changing_back_earns_as_much_again(
   there: Change,
   back: Change,
@@ -132,7 +188,17 @@ pub proof fn changing_back_earns_as_much_again(
   first: Moment,
   second: Moment,
 ) {
-  claim if back.was == there.now and back.now == there.was and first <= second {
+  claim if back.expected() == period_of(there.now)
+      and period_of(back.now) == there.expected()
+      and first <= second {
     back.price(scale, second).minutes >= there.price(scale, first).minutes
+  }
+}
+
+// Someone who's recalled has just their time off disturbed, and no more or less.
+pub proof fn a_recall_disturbs_the_time_off(change: Change) {
+  claim if change.was is some(duty) and change.now == duty and change.time_off is some(time_off) {
+    change.disturbed()
+      == if time_off.minutes < duty.minutes() { 1m * time_off.minutes } else { duty.length() }
   }
 }

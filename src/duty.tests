@@ -40,6 +40,43 @@ test "notice runs to the earlier of the two starts" {
   expect on_the_third(late, none).price(scale, told).minutes == 240
 }
 
+pub fn off(from: Duty, minutes: Int, is_at_start: Bool) -> TimeOff {
+  calendar.time_off(Zone.new_utc(), from, minutes, is_at_start)
+}
+
+// The notice and the time that's disturbed, if an early on the 3rd is changed at midnight.
+fn ending(minutes: Int, is_at_start: Bool, now: Duty?) -> (Duration, Duration) {
+  early = duty(3, 6, 14)
+  change = Change { day: march(3), was: early, now, time_off: off(early, minutes, is_at_start) }
+  price = change.price([], march(3).start_of_day())
+  (price.notice, price.disturbed)
+}
+
+test "a change that ends time off is priced against the hours that were left to work" {
+  expect ending(120, true, duty(3, 8, 16)) == (8h, 2h)
+  expect ending(120, true, duty(3, 8, 14)) == (8h, 0s)
+  expect ending(120, true, none) == (8h, 6h)
+  expect ending(180, false, none) == (6h, 5h)
+  expect ending(180, each(true, false), duty(3, 6, 14)) == (6h, 3h)
+  expect ending(480, true, duty(3, 9, 17)) == (9h, 8h)
+  expect ending(480, true, none).1 == 0s
+}
+
+test "time off is told by the clock, and says which of a repeated time it means" {
+  london = tzdata.load("Europe/London") else panic("that's a zone")
+  autumn = Date.of(2027, 10, 30) else panic("that's a date")
+  (day, minutes, is_at_start, expected) = each(
+    (march(27), 240, true, ["22:00–03:00", "03:00–06:00"]),
+    (march(27), 420, true, ["22:00–06:00", ""]),
+    (march(27), 241, false, ["00:59–06:00", "22:00–00:59"]),
+    (autumn, 210, true, ["22:00–01:30", "01:30–06:00"]),
+    (autumn, 270, true, ["22:00–01:30 (the second)", "01:30 (the second)–06:00"]),
+  )
+  night = calendar.place(london, day, hours(22, 6))
+  time_off = calendar.time_off(london, night, minutes, is_at_start)
+  expect [time_off.hours[..], time_off.hours_left else ""] == expected
+}
+
 test "a duty lasts the time that really passes when the clocks change" {
   london = tzdata.load("Europe/London") else panic("that's a zone")
   autumn = Date.of(2027, 10, 30) else panic("that's a date")
