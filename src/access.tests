@@ -10,6 +10,7 @@ import ./people { invited }
 import ./planning { cell_of, plan }
 import ./policy { Terms, Waiting }
 import ./proposal { Quote }
+import ./requests { ask_for }
 import ./review { publish_draft, quote_of }
 import ./my_duties
 import ./leave
@@ -168,7 +169,7 @@ const only_for_staff = """
   /_calls/my_duties/schedule /_calls/my_duties/balance /_calls/my_duties/unseen
   /_calls/my_duties/mark_seen /_calls/policy/current /_calls/policy/zones
   /_calls/compensation/account /_calls/compensation/statement /_calls/leave/list
-  /_calls/amendments/list
+  /_calls/amendments/list /_calls/requests/list /_calls/requests/ask /_calls/requests/withdraw
   """
 
 const only_for_supervisors = """
@@ -194,6 +195,7 @@ fn set_up_users(name: Str) -> Customer {
   officer.send(Server.my_duties.mark_seen(1))
   plan(planner, id, 4, hours(6, 14, "Second post {name}"))
   _ = publish_draft(supervisor, "Second reason {name}", through: march(4))
+  ask_for(officer, 4, :first(60), post: "Second post {name}")
   plan(planner, id, 5, hours(6, 14, "Draft {name}"))
 
   Customer {

@@ -2,6 +2,7 @@
 // there's no total that could disagree with them.
 import calls
 import fields
+import time { Date }
 import server/backend { User }
 import server/private_rows { Private }
 import ./access
@@ -67,6 +68,14 @@ fn total_taken(user: User, rows: [((Text, Int), Private<Leave>)]) -> Int {
 pub fn leave_of(db: State, user: User, id: Str) -> List<(Int, Leave)> {
   access.permit_to_see(user, id)
   opened(user, own_rows.all(db.leave, id))
+}
+
+pub fn is_recorded(db: State, user: User, key: (Text, Date)) -> Bool {
+  has_day(leave_of(db, user, key.0), key.1)
+}
+
+fn has_day(rows: [(Int, Leave)], day: Date) -> Bool {
+  rows.any(((_, leave)) => leave.day == day and not leave.is_struck_out)
 }
 
 fn opened(user: User, rows: [((Text, Int), Private<Leave>)]) -> List<(Int, Leave)> {

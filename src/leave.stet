@@ -54,8 +54,7 @@ export mutation record(
     fail calls.invalid("That duty is only {words.minutes(duty.minutes())} long.", field: "hours")
   }
 
-  recorded = compensation.leave_of(db, user, officer_id)
-  if recorded.any(((_, leave)) => leave.day == day and not leave.is_struck_out) {
+  if compensation.is_recorded(db, user, (officer_id, day)) {
     fail calls.invalid("Time off is already recorded for that day.", field: "day")
   }
 

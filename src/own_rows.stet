@@ -1,5 +1,6 @@
 // Reads one officer's rows from a table that has everyone's. Each function's claim says that its
 // result depends on no other row, which is what privacy.stet rests on.
+import time { Date }
 import server/store
 
 pub type Numbered<V: Copy + Owned> = store.Table<(Text, Int), V>
@@ -112,4 +113,12 @@ pub fn same_rows_count_alike<V: Copy + Owned>(one: Numbered<V>, other: Numbered<
     prove every key in those { these.has(key) }
     same_members_sorted(these, those, (a, b) => a.1 < b.1)
   }
+}
+
+// ## Rows that are kept by day
+
+pub type Dated<V: Copy + Owned> = store.Table<(Text, Date), V>
+
+pub fn by_day<V: Copy + Owned>(table: Dated<V>, id: Str) -> List<((Text, Date), V)> {
+  table.all().under(id).to_list()
 }

@@ -3,19 +3,20 @@ part proofs/publication
 
 import calls
 import time { Date }
-import server/backend { Tx }
+import server/backend { Tx, User }
 import server/private_rows { Private }
 import ./access
 import ./account
+import ./bookings
 import ./draft
-import ./duty { Duty, PricedChange }
+import ./duty { Duty, PricedChange, have_same_hours }
 import ./guarantees
 import ./outlook
 import ./proposal { Part }
 import ./roster_mail
 import ./state { Bulletin, Reason, Revision, State }
 
-pub fn publish(edit db: State, edit tx: Tx, parts: [Part], reason: Reason) {
+pub fn publish(user: User, edit db: State, edit tx: Tx, parts: [Part], reason: Reason) {
   proved require proposal.are_current(parts, db, tx.now)
 
   // Just these changes reach the roster, and each officer is told just theirs.
@@ -42,6 +43,7 @@ pub fn publish(edit db: State, edit tx: Tx, parts: [Part], reason: Reason) {
     ..old db,
     duties: db.duties,
     draft: db.draft,
+    requests: db.requests,
     bulletins: db.bulletins,
     revisions: db.revisions,
   })
@@ -69,7 +71,7 @@ pub fn publish(edit db: State, edit tx: Tx, parts: [Part], reason: Reason) {
   }
 
   for part in parts { check_rest(db, part, tx.now) }
-  move_to_roster(edit db, tx, parts)
+  move_to_roster(user, edit db, tx, parts)
   proof moving_keeps_rest(old db, db, parts, tx.now)
 
   bulletins = tell_each(edit db, edit tx, parts, reason)
@@ -87,10 +89,10 @@ fn check_rest(db: State, part: Part, now: Moment) {
   }
 }
 
-fn move_to_roster(edit db: State, tx: Tx, parts: [Part]) {
+fn move_to_roster(user: User, edit db: State, tx: Tx, parts: [Part]) {
   proved require parts.all_distinct(part => part.officer_id)
   proved require every part in parts { part.changes.all_distinct(priced => priced.change.day) }
-  claim identical(db, State { ..old db, duties: db.duties, draft: db.draft })
+  claim identical(db, State { ..old db, duties: db.duties, draft: db.draft, requests: db.requests })
   claim if succeeds { has_moved(old db, db, parts) }
   claim if succeeds {
     every key: (Text, Date) { may_move(old db, db, key, tx) }
@@ -100,13 +102,13 @@ fn move_to_roster(edit db: State, tx: Tx, parts: [Part]) {
     invariant has_moved(old db, db, parts[..done])
     invariant every key: (Text, Date) { may_move(old db, db, key, tx) }
 
-    move_part(edit db, tx, part)
+    move_part(user, edit db, tx, part)
   }
 }
 
-fn move_part(edit db: State, tx: Tx, part: Part) {
+fn move_part(user: User, edit db: State, tx: Tx, part: Part) {
   proved require part.changes.all_distinct(priced => priced.change.day)
-  claim identical(db, State { ..old db, duties: db.duties, draft: db.draft })
+  claim identical(db, State { ..old db, duties: db.duties, draft: db.draft, requests: db.requests })
   claim if succeeds { has_made(db, part.officer_id, part.changes) }
   claim if succeeds {
     every key: (Text, Date) {
@@ -134,6 +136,7 @@ fn move_part(edit db: State, tx: Tx, part: Part) {
     }
 
     key = (id, change.day)
+    if not have_same_hours(db.duties.get(key), change.now) { bookings.close(user, edit db, key) }
     db.draft.remove(key)
     if change.now is some(duty) { db.duties.put(key, duty) } else { db.duties.remove(key) }
   }

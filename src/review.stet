@@ -104,7 +104,7 @@ export mutation publish(
 
   access.permit(tx.role, :publish)
   parts = as_quoted(db, user, seen, tx.now)
-  publication.publish(edit db, edit tx, parts, reason)
+  publication.publish(user, edit db, edit tx, parts, reason)
 }
 
 export mutation discard(user: User, edit db: State, edit tx: Tx, seen: Seen<Quote>) {

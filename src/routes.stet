@@ -12,6 +12,7 @@ import ./my_duties
 import ./people
 import ./planning
 import ./policy
+import ./requests
 import ./review
 import ./reset
 import ./roster_mail
@@ -35,6 +36,7 @@ pub fn add(edit router: backend.Router) {
   people.add_routes(edit router)
   planning.add_routes(edit router)
   policy.add_routes(edit router)
+  requests.add_routes(edit router)
   review.add_routes(edit router)
   reset.add_routes(edit router)
   backend.add_sign_out(edit router, database)

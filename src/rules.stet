@@ -2,9 +2,9 @@
 // and doesn't rely on the code that made the change.
 import time { Date }
 import server/private_rows { Private }
-import ./duty { Change, Duty, PricedChange }
+import ./duty { Change, Duty, PricedChange, have_same_hours }
 import ./guarantees
-import ./state { Amendment, Leave, Policy, State }
+import ./state { Amendment, Leave, Policy, Request, State, Status }
 
 // The scale in force stays, and a waiting one is as it was or has all of its wait ahead of it.
 pub fn gives_warning(before: Policy, after: Policy, now: Moment) -> Bool {
@@ -113,6 +113,57 @@ pub fn covers_leave(before: State, after: State) -> Bool {
     earned = after.bulletins.all().under(key.0).values().sum(stored => opened(stored).minutes())
     after.leave.all().under(key.0).values().sum(stored => opened(stored).minutes_taken()) <= earned
   })
+}
+
+pub inline fn has_the_say(before: State, after: State, user_id: Str, is_supervisor: Bool) -> Bool {
+  after.requests.all_changes(before.requests, (key, _, now) => {
+    if opened(now else return true).status is :waiting | :withdrawn {
+      key.0 == user_id
+    } else {
+      is_supervisor and key.0 != user_id
+    }
+  })
+}
+
+table may_follow(was: Status, now: Status) -> Bool {
+  :waiting | :withdrawn or :lapsed => true
+  _        | _                     => false
+}
+
+// A new request takes the place of a closed one, which is kept. After that it keeps what it asked
+// for, and only moves on before its duty starts.
+pub inline fn keeps_requests(before: State, after: State, now: Moment) -> Bool {
+  after.requests.all_changes(before.requests, (key, was, changed) => {
+    stored = changed else return false
+    duty = before.duties.get(key) else return false
+    request = opened(stored)
+    if stored.owner != key.0 or duty.starts <= now { return false }
+    earlier = opened(was else return request.status is :waiting)
+    if request.status is :waiting {
+      next = (key.0, before.past_requests.count_under(key.0) + 1)
+      not earlier.is_open() and after.past_requests.get(next) == was
+    } else {
+      may_follow(earlier.status, request.status)
+        and (request.number, request.duty, request.time_off)
+          == (earlier.number, earlier.duty, earlier.time_off)
+    }
+  })
+}
+
+pub inline fn fits_each_request(before: State, after: State) -> Bool {
+  after.requests.all_changes(before.requests, (key, _, now) => {
+    request = opened(now else return true)
+    not request.is_open()
+      or (after.duties.get(key) is some(duty)
+        and 1m * request.time_off.minutes <= duty.ends - duty.starts)
+  })
+    and after.duties.all_changes(before.duties, (key, was, now) => {
+      have_same_hours(was, now) or not opened(after.requests.get(key) else return true).is_open()
+    })
+}
+
+pub fn is_by_publication(row: Private<Request>?) -> Bool {
+  row is some(stored) and opened(stored).status is :lapsed
 }
 
 pub fn has_valid_rows(db: State) -> Bool {

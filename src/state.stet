@@ -7,7 +7,7 @@ import server/saved_state
 import server/store
 import ../share/scale { Band, Scale }
 import ../share/shift { Patterns }
-import ./duty { Duty, PricedChange }
+import ./duty { Duty, PricedChange, TimeOff }
 import ./guarantees
 import ./roles { Role }
 import ./rules
@@ -85,6 +85,19 @@ pub fn Leave.minutes_taken(self) -> Int {
   if @is_struck_out { 0 } else { @minutes }
 }
 
+pub type Status = waiting | withdrawn | lapsed
+
+// A request for time off from `duty`, as that was when they asked. Each day's are numbered from 1.
+pub data Request { number: Int, duty: Duty, time_off: TimeOff, status: Status = :waiting }
+
+// Whether it has its day to itself.
+pub fn Request.is_open(self) -> Bool { @status is :waiting }
+
+// Nothing is saved when a request lapses because its duty starts.
+pub fn Request.status_at(self, now: Moment) -> Status {
+  if @status is :waiting and @duty.starts <= now { :lapsed } else { @status }
+}
+
 pub type State {
   pub policy: Policy = first_policy,
   pub amendments: store.Table<Int, Amendment> = store.Table(),  // numbered from 1
@@ -100,6 +113,10 @@ pub type State {
   pub revisions: store.Table<Int, Revision> = store.Table(),  // numbered from 1
   pub seen: store.Table<Text, Int> = store.Table(),  // the last bulletin that each officer has seen
   pub leave: store.Table<(Text, Int), Private<Leave>> = store.Table(),  // numbered as bulletins are
+
+  // The latest request for each officer and day, and the closed ones whose places those took.
+  pub requests: store.Table<(Text, Date), Private<Request>> = store.Table(),
+  pub past_requests: store.Table<(Text, Int), Private<Request>> = store.Table(),
 }
 
 pub State is store.Tables
@@ -144,6 +161,8 @@ pub State is saved_state.Stored {
       revisions,
       seen,
       leave,
+      requests,
+      past_requests,
     } = after
 
     is_supervisor = tx.role >= Role.supervisor.rank()
@@ -186,6 +205,12 @@ pub State is saved_state.Stored {
     kept_by_another =
       tx.keeps_rule("only a supervisor records time off, and not their own", by_another)
     proved require kept_by_another
+
+    kept_whose_say = tx.keeps_rule(
+      "only its officer makes or takes back a request, and only another supervisor settles it",
+      rules.has_the_say(before, after, tx.user_id, is_supervisor),
+    )
+    proved require kept_whose_say
 
     // ## Changes to the policy
 
@@ -288,6 +313,26 @@ pub State is saved_state.Stored {
     if not tx.skips_proof {
       proved require if guarantees.is_in_credit(before) { guarantees.is_in_credit(after) }
     }
+
+    // ## Requests for time off
+
+    kept_on_record = tx.keeps_rule(
+      "a request stays on its officer's record, and only moves forward",
+      past_requests.all_old_rows(before.past_requests, _ => false)
+        and rules.keeps_requests(before, after, tx.now),
+    )
+    proved require kept_on_record
+
+    kept_to_its_duty = tx.keeps_rule(
+      "a request is no longer than its published duty, and doesn't outlast its hours",
+      rules.fits_each_request(before, after),
+    )
+    proved require kept_to_its_duty
+
+    earns_nothing = bulletins.all_changes(before.bulletins, (_, _, _) => false)
+      or requests.all_changes(before.requests, (_, _, now) => rules.is_by_publication(now))
+    kept_unpaid = tx.keeps_rule("asking, granting and giving back earn nothing", earns_nothing)
+    proved require kept_unpaid
   }
 
   // A new release tests the rows that it finds, starting from an empty `before`. From then on,

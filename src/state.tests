@@ -1,7 +1,7 @@
 // These tests break each rule in `State.rules` on purpose. The mutations never do, so nothing else
 // would notice if a rule were weakened or removed.
 import ../share/shift { o_clock }
-import ./duty { Change, duty, march }
+import ./duty { Change, duty, march, off }
 
 fn the_time() -> Moment { march(2).at(o_clock(12)) }
 
@@ -283,6 +283,87 @@ test "nobody takes more time off than they've earned" {
   expect broken_by(:admin, before, db => take_leave(edit db, "ann", 40)) is none
   expect broken_by(:admin, before, db => take_leave(edit db, "ann", 41))
     == "nobody takes more time off than they've earned"
+}
+
+// ## Requests for time off
+
+// Gives the request for that day's duty a status, or makes one for its last hour.
+fn put_request(edit db: State, id: Str, day: Int, status: Status, minutes: Int = 60) {
+  asked = db.duties.get((id, march(day))) else duty(day, 6, 14)
+  request = Request { number: 1, duty: asked, time_off: off(asked, minutes, false), status }
+  db.requests.put((id, march(day)), Private(id, request))
+}
+
+// Sam has the duties that Ann has, and each has a request with that status on the 2nd and the 4th.
+fn roster_with(status: Status) -> State {
+  var db = roster()
+  for it in [duty(2, 6, 14), duty(4, 14, 22), duty(6, 6, 14)] {
+    publish(edit db, "sam", it.day.day, it)
+  }
+
+  for id in ["ann", "sam"] {
+    for day in [2, 4] { put_request(edit db, id, day, status) }
+  }
+
+  db
+}
+
+test "only its officer makes or takes back a request, and only another supervisor settles it" {
+  rule = "only its officer makes or takes back a request, and only another supervisor settles it"
+  before = roster_with(:waiting)
+  for (day, status) in [(6, Status.waiting), (4, :withdrawn)] {
+    expect broken_by(:officer, before, db => put_request(edit db, "sam", day, status)) is none
+    expect broken_by(:admin, before, db => put_request(edit db, "ann", day, status)) == rule
+  }
+
+  for status in [Status.lapsed] {
+    expect broken_by(:supervisor, before, db => put_request(edit db, "ann", 4, status)) is none
+    expect broken_by(:planner, before, db => put_request(edit db, "ann", 4, status)) == rule
+    expect broken_by(:admin, before, db => put_request(edit db, "sam", 4, status)) == rule
+  }
+}
+
+test "a request stays on its officer's record, and only moves forward" {
+  rule = "a request stays on its officer's record, and only moves forward"
+  (waiting, closed) = (roster_with(:waiting), roster_with(:withdrawn))
+  expect broken_by(:admin, waiting, db => db.requests.remove(("sam", march(4)))) == rule
+  expect broken_by(:admin, waiting, db => put_request(edit db, "sam", 2, :withdrawn)) == rule
+  expect broken_by(:admin, waiting, db => put_request(edit db, "sam", 4, :withdrawn, minutes: 5))
+    == rule
+  expect broken_by(:admin, waiting, db => put_request(edit db, "sam", 5, :waiting)) == rule
+  expect broken_by(:admin, closed, db => put_request(edit db, "ann", 4, :lapsed)) == rule
+  expect broken_by(:admin, closed, db => put_request(edit db, "sam", 4, :waiting)) == rule
+
+  outcomes: List<(State, Text?)> = [(closed, none), (waiting, rule)]
+  for (before, expected) in outcomes {
+    expect broken_by(:admin, before, db => {
+      db.past_requests.insert(("sam", 1), db.requests.get(("sam", march(4))) else panic("he asked"))
+      put_request(edit db, "sam", 4, :waiting, minutes: 5)
+    }) == expected
+  }
+}
+
+test "a request is no longer than its published duty, and doesn't outlast its hours" {
+  rule = "a request is no longer than its published duty, and doesn't outlast its hours"
+  before = roster_with(:waiting)
+  expect broken_by(:admin, before, db => put_request(edit db, "sam", 6, :waiting, minutes: 480))
+    is none
+  expect broken_by(:admin, before, db => put_request(edit db, "sam", 6, :waiting, minutes: 481))
+    == rule
+  expect broken_by(:admin, before, db => publish(edit db, "ann", 4, duty(4, 14, 22, "Court")))
+    is none
+  expect broken_by(
+    :admin,
+    before,
+    db => publish(edit db, "ann", 4, each(none, some(duty(4, 14, 23)))),
+  ) == rule
+}
+
+test "asking, granting and giving back earn nothing" {
+  expect broken_by(:admin, roster_with(:waiting), db => {
+    put_request(edit db, "sam", 6, :waiting)
+    publish(edit db, "ann", 6, none)
+  }) == "asking, granting and giving back earn nothing"
 }
 
 test "a release doesn't start on a duty that's misfiled, or is nobody's" {

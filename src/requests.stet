@@ -1,0 +1,101 @@
+// Asking for time off from a duty of one's own, and what has become of each request.
+import calls { Seen }
+import time { Date }
+import server/backend { Now, Tx, User }
+import ../share/shift { Shift }
+import ../share/words
+import ./bookings
+import ./calendar
+import ./compensation
+import ./duty { TimeOff }
+import ./own_rows
+import ./state { Request, State, Status }
+
+pub data ShownRequest {
+  day: Date,
+  number: Int,
+  time_off: TimeOff,
+  status: Status,
+  has_started: Bool,
+}
+
+// The latest day comes first.
+export query list(user: User, db: State, now: Now, officer_id: Text) -> List<ShownRequest> {
+  latest = bookings.all_of(db, user, officer_id)
+  past = bookings.opened(user, own_rows.all(db.past_requests, officer_id))
+  shown = (past + latest).map(request => ShownRequest {
+    day: request.duty.day,
+    number: request.number,
+    time_off: request.time_off,
+    status: request.status_at(now),
+    has_started: request.duty.starts <= now,
+  })
+
+  shown.sorted_by(it => (it.day, it.number)).reversed()
+}
+
+pub data OwnDuty { day: Date, shift: Shift }
+
+pub type Portion = all | first(minutes: Int) | last(minutes: Int)
+
+export mutation ask(
+  user: User,
+  edit db: State,
+  edit tx: Tx,
+  seen: Seen<OwnDuty>,
+  portion: Portion,
+) {
+  key = (copy tx.user_id, seen.value.day)
+  duty = db.duties.get(key) else fail calls.invalid("You have no published duty that day.")
+  if duty.starts <= tx.now { fail calls.invalid("That duty has already started.") }
+  seen.check_unchanged(
+    OwnDuty { day: key.1, shift: duty.shift },
+    "That duty has just been changed. Look again.",
+  )
+
+  minutes = match portion {
+    :all => duty.minutes()
+    :first(count) | :last(count) => count
+  }
+
+  if not (1 <= minutes <= duty.minutes()) {
+    fail calls.invalid("Ask for from 1 min to {words.minutes(duty.minutes())}, which is all of it.")
+  }
+
+  earlier = bookings.latest(db, user, key)
+  if earlier?.is_open() == true or compensation.is_recorded(db, user, key) {
+    fail calls.invalid("You already have time off that day, or have asked for it.")
+  }
+
+  check_left(db, user, key.0, minutes, tx.now)
+  local = calendar.zone_named(db.policy.zone)
+  time_off = calendar.time_off(local, duty, minutes, portion is not :last(_))
+  if db.requests.get(key) is some(stored) {
+    db.past_requests.insert((key.0, db.past_requests.count_under(key.0) + 1), stored)
+  }
+
+  bookings.save(edit db, key, Request { number: (earlier?.number else 0) + 1, duty, time_off })
+}
+
+fn check_left(db: State, user: User, id: Str, minutes: Int, now: Moment) {
+  left = compensation.account_of(db, user, id).left
+  asked = minutes_waiting(bookings.all_of(db, user, id), now)
+  if minutes <= left - asked { return }
+  if asked == 0 {
+    fail calls.invalid("You have only {words.minutes(left)} left to take.")
+  }
+
+  fail calls.invalid(
+    "You have {words.minutes(left)} left to take, and have already asked for {words.minutes(asked)}."
+  )
+}
+
+fn minutes_waiting(requests: [Request], now: Moment) -> Int {
+  requests.sum(it => if it.status_at(now) is :waiting { it.time_off.minutes } else { 0 })
+}
+
+export mutation withdraw(user: User, edit db: State, edit tx: Tx, day: Date, number: Int) {
+  key = (copy tx.user_id, day)
+  request = bookings.waiting(db, user, key, number, tx.now)
+  bookings.save(edit db, key, Request { ..request, status: :withdrawn })
+}

@@ -1,0 +1,113 @@
+import tasks
+import server/scenarios { TestClient, wait }
+import ./compensation { account_for }
+import ./duty { hours, march }
+import ./leave { Week, week_of_earlies }
+import ./main { play }
+import ./planning { plan }
+import ./review { publish_draft }
+
+with scenarios
+
+pub fn own_duty(day: Int, shift: Shift = hours(6, 14)) -> Seen<OwnDuty> {
+  Seen.of(OwnDuty { day: march(day), shift })
+}
+
+// Asks for time off from an early on that day of March.
+pub fn ask_for(officer: TestClient, day: Int, portion: Portion = :all, post: Str = "") {
+  officer.send(Server.requests.ask(own_duty(day, hours(6, 14, post)), portion))
+}
+
+// Each request's day of the month, and what became of it.
+pub fn fates(reader: TestClient, id: Str) -> List<(Int, Status)> {
+  reader.send(Server.requests.list(id)).map(it => (Int(it.day.day), it.status))
+}
+
+test "an officer can't ask for more than is left after their waiting requests" {
+  play(() => {
+    Week { ann, ann_id, .. } = week_of_earlies()
+    for day in [3, 4] { ask_for(ann, day) }
+    expect ask_for(ann, 5, :last(241)) fails e
+      and e.message == "You have 20 h left to take, and have already asked for 16 h."
+    ask_for(ann, 5, :last(240))
+    expect account_for(ann, ann_id).left == 20 * 60
+
+    // A request that has lapsed holds nothing back.
+    expect ask_for(ann, 6, :first(1)) fails _
+    wait(45h)
+    ask_for(ann, 6)
+  })
+}
+
+test "a request is for one minute up to all of a duty that hasn't started, as it was shown" {
+  play(() => {
+    Week { ann, ann_id, .. } = week_of_earlies()
+    for count in [Int.min_value(), 0, 481, Int.max_value()] {
+      for portion in [Portion.first(count), :last(count)] {
+        expect ask_for(ann, 4, portion) fails e
+          and e.message == "Ask for from 1 min to 8 h, which is all of it."
+      }
+    }
+
+    expect ann.send(Server.requests.ask(own_duty(4, hours(7, 15)), :all)) fails e
+      and e.message == "That duty has just been changed. Look again."
+    ask_for(ann, 4, :first(1))
+    ask_for(ann, 5, :last(480))
+    expect ann.send(Server.requests.list(ann_id)).map(it => it.time_off.hours_left)
+      == [none, "06:01–14:00"]
+    wait(21h)
+    expect ask_for(ann, 2) fails e and e.message == "That duty has already started."
+  })
+}
+
+test "a day with no published duty is refused in the same words, whatever is drafted" {
+  play(() => {
+    Week { sam, ann, ann_id, .. } = week_of_earlies()
+    if each(false, true) { plan(sam, ann_id, 7, hours(6, 14)) }
+    expect ask_for(ann, 7) fails e and e.message == "You have no published duty that day."
+  })
+}
+
+test "a day has one request at a time, and a withdrawn one stays on the list" {
+  play(() => {
+    Week { ann, ann_id, bo, .. } = week_of_earlies()
+    ask_for(ann, 4)
+    expect ask_for(ann, 4, :last(60)) fails e and e.message.starts_with("You already have")
+    expect bo.send(Server.requests.withdraw(march(4), 1)) fails e and e.kind is :not_found
+    expect bo.send(Server.requests.list(ann_id)) fails e and e.kind is :not_found
+    ann.send(Server.requests.withdraw(march(4), 1))
+    ask_for(ann, 4, :last(60))
+    expect ann.send(Server.requests.withdraw(march(4), 1)) fails e
+      and e.message.starts_with("A newer request")
+    expect fates(ann, ann_id) == [(4, :waiting), (4, :withdrawn)]
+  })
+}
+
+test "a request lapses for good when its duty starts or its hours change, but not its post" {
+  play(() => {
+    Week { sam, ann, ann_id, .. } = week_of_earlies()
+    for day in 2..=5 { ask_for(ann, day, :first(60)) }
+    plan(sam, ann_id, 3, hours(6, 14, "Custody"))
+    plan(sam, ann_id, 4, none)
+    plan(sam, ann_id, 5, hours(7, 15))
+    expect fates(ann, ann_id).all(it => it.1 is :waiting)
+    _ = publish_draft(sam)
+    plan(sam, ann_id, 5, hours(6, 14))
+    _ = publish_draft(sam)
+    wait(20h + 59m)
+    expect fates(ann, ann_id) == [(5, :lapsed), (4, :lapsed), (3, :waiting), (2, :waiting)]
+    wait(1m)
+    expect fates(ann, ann_id).last() == (2, Status.lapsed)
+    expect ann.send(Server.requests.withdraw(march(2), 1)) fails e and e.message.contains("lapsed")
+    ask_for(ann, 5)
+  })
+}
+
+test "requests that are sent at once can't share a day, or be for more than is left" {
+  play(() => {
+    Week { ann, ann_id, .. } = week_of_earlies()
+    (days, accepted) = each(([3, 3, 3], 1), ([3, 4, 5], 2))
+    _ = tasks.map(days, day => ann.post_call(Server.requests.ask(own_duty(day), :all)))
+    expect fates(ann, ann_id).size == accepted
+  })
+}
