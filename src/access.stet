@@ -12,6 +12,7 @@ pub table Action  | least: Role | refusal: Str {
   plan            | :planner    | "Only planners and supervisors can see or change the unit's roster."
   publish         | :supervisor | "Only a supervisor can publish the roster."
   record_time_off | :supervisor | "Only a supervisor can record time off."
+  decide_time_off | :supervisor | "Only a supervisor can grant or decline time off."
   manage_people   | :supervisor | "Only a supervisor can manage people."
   give_roles      | :admin      | "Only an admin can give or change a role."
   set_policy      | :admin      | "Only an admin can change the rules."

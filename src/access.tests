@@ -3,6 +3,7 @@ import server/access_test { Customer }
 import server/scenarios { Reply, TestClient, anonymous, checkpoint, wait }
 import server/two_worlds
 import ./account { signed_in }
+import ./decisions
 import ./draft { Slot }
 import ./duty { hours, march }
 import ./main { play }
@@ -152,6 +153,8 @@ fn staff_calls(officer: TestClient, guesses: Guesses) -> List<Reply> {
     officer.post_call(Server.policy.withdraw_scale(waiting)),
     officer.post_call(Server.leave.record(officer_id, march(1), 1, 0)),
     officer.post_call(Server.leave.strike_out(officer_id, 1)),
+    officer.post_call(Server.decisions.grant(officer_id, march(3), 1, "")),
+    officer.post_call(Server.decisions.decline(officer_id, march(3), 1, "")),
   ]
 }
 
@@ -174,7 +177,8 @@ const only_for_staff = """
 
 const only_for_supervisors = """
   /_calls/people/* /_calls/review/publish /_calls/policy/change /_calls/leave/record
-  /_calls/leave/strike_out /_calls/policy/withdraw_scale
+  /_calls/leave/strike_out /_calls/policy/withdraw_scale /_calls/decisions/grant
+  /_calls/decisions/decline
   """
 
 // This is called for each of two officers, on one server. Each has a duty that has started, two

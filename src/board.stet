@@ -4,8 +4,10 @@ import time { Date }
 import server/backend { Now, User }
 import ../share/shift { Patterns, Shift }
 import ./access
+import ./bookings
 import ./calendar
 import ./draft { Slot }
+import ./duty { Change }
 import ./outlook { ShownChange, ShownRest }
 import ./state { database, State }
 
@@ -103,7 +105,9 @@ export query preview(
 ) -> Preview {
   access.permit(user.role, :plan)
   proposed = draft.change_to(db, officer_id, day, shift) catch e { return :refused(e.message) }
-  change = proposed else return :as_published
+  Change { was, now: wanted, .. } = proposed else return :as_published
+  time_off = bookings.ended_by(db, user, (officer_id, day), was, wanted)
+  change = Change { day, was, now: wanted, time_off }
   if draft.obstacle(db, officer_id, change, now) is some(reason) { return :refused(reason) }
   changes = draft.changes(db, user, officer_id).filter(other => other.day != day) + [change]
   :priced(PricedEdit {

@@ -5,12 +5,18 @@ import server/backend { User }
 import server/private_rows { Private }
 import ./access
 import ./guarantees
+import ./duty { Duty, TimeOff, have_same_hours }
 import ./own_rows
 import ./state { Request, State }
 
 pub fn latest(db: State, user: User, key: (Text, Date)) -> Request? {
   stored = try db.requests.get(key)
   copy access.compensation(user, stored)
+}
+
+// The time off that would end if that day's duty went from `was` to `now`.
+pub fn ended_by(db: State, user: User, key: (Text, Date), was: Duty?, now: Duty?) -> TimeOff? {
+  if have_same_hours(was, now) { none } else { (try latest(db, user, key)).granted() }
 }
 
 // The latest request for each of an officer's days.
@@ -52,6 +58,7 @@ pub fn is_to_come(db: State, key: (Text, Date), now: Moment) -> Bool {
 pub fn close(user: User, edit db: State, key: (Text, Date)) {
   request = latest(db, user, key) else return
   if request.status is :waiting { save(edit db, key, Request { ..request, status: :lapsed }) }
+  if request.status is :granted { save(edit db, key, Request { ..request, status: :ended }) }
 }
 
 pub fn save(edit db: State, key: (Text, Date), request: Request) {

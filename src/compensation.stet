@@ -9,7 +9,7 @@ import ./access
 import ./bulletins { ShownBulletin }
 import ./guarantees
 import ./own_rows
-import ./state { Bulletin, Leave, State }
+import ./state { Bulletin, Leave, Request, State }
 
 pub data Account { key id: Text, name: Text, earned: Int, taken: Int, left: Int, unseen: Int }
 
@@ -36,7 +36,7 @@ pub fn account_of(db: State, user: User, id: Str) -> Account {
   // Every one of their rows is counted, and nobody else's.
   claim if succeeds {
     result.earned == guarantees.earned(db.bulletins, id)
-      and result.taken == guarantees.taken(db.leave, id)
+      and result.taken == guarantees.taken(db.leave, id) + guarantees.granted(db.requests, id)
       and result.left == result.earned - result.taken
   }
 
@@ -44,6 +44,7 @@ pub fn account_of(db: State, user: User, id: Str) -> Account {
   person = db.people.get(id) else fail calls.not_found("There's no such officer.")
   earned = total_earned(user, own_rows.all(db.bulletins, id))
   taken = total_taken(user, own_rows.all(db.leave, id))
+    + total_granted(user, own_rows.by_day(db.requests, id))
   unseen = db.bulletins.count_under(id) - bulletins.last_seen(db, id)
   Account { id, name: person.name, earned, taken, left: earned - taken, unseen }
 }
@@ -58,6 +59,14 @@ fn total_earned(user: User, rows: [((Text, Int), Private<Bulletin>)]) -> Int {
 
 fn total_taken(user: User, rows: [((Text, Int), Private<Leave>)]) -> Int {
   claim if succeeds { result == rows.sum(row => guarantees.minutes_taken(row.1)) }
+
+  var total = 0
+  for row in rows { total += access.compensation(user, row.1).minutes_taken() }
+  total
+}
+
+fn total_granted(user: User, rows: [((Text, Date), Private<Request>)]) -> Int {
+  claim if succeeds { result == rows.sum(row => guarantees.minutes_granted(row.1)) }
 
   var total = 0
   for row in rows { total += access.compensation(user, row.1).minutes_taken() }

@@ -6,6 +6,7 @@ import server/backend { User }
 import server/private_rows { Private }
 import ../share/shift { Shift }
 import ./access
+import ./bookings
 import ./calendar
 import ./duty { Change, Duty }
 import ./guarantees
@@ -43,7 +44,8 @@ pub fn changes(db: State, user: User, officer_id: Str) -> List<Change> {
     }
 
     (was, now) = (db.duties.get(row.key()), access.draft_entry(user, row.value()).duty)
-    found.push(Change { day: row.key().1, was, now })
+    time_off = bookings.ended_by(db, user, row.key(), was, now)
+    found.push(Change { day: row.key().1, was, now, time_off })
   }
 
   found
@@ -57,7 +59,8 @@ pub spec fn is_drafted(db: State, officer_id: Str, change: Change) -> Bool {
     and change.now == entry.duty
 }
 
-// What it would change to plan `shift` for this day, or none if that's what is published.
+// What it would change to plan `shift` for this day, or none if that's what is published. It
+// doesn't look for any time off that would end.
 pub fn change_to(db: State, officer_id: Str, day: Date, shift: Shift?) -> Change? {
   was = db.duties.get((officer_id, day))
   if reads_the_same(was?.shift, shift) { return none }

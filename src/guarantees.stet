@@ -3,8 +3,8 @@
 import time { Date }
 import server/private_rows { Private }
 import ./duty { Duty }
-import ./own_rows { Numbered }
-import ./state { Bulletin, Leave, Policy, RestHours, State }
+import ./own_rows { Dated, Numbered }
+import ./state { Bulletin, Leave, Policy, Request, RestHours, State }
 
 // ## What the other proofs rest on
 
@@ -59,7 +59,9 @@ pub proof fn waiting_keeps_a_unit_rested(db: State, now: Moment, later: Moment) 
 // ## Rule 10: nobody is overdrawn
 
 pub spec fn is_in_credit(db: State) -> Bool {
-  every id: Text { taken(db.leave, id) <= earned(db.bulletins, id) }
+  every id: Text {
+    taken(db.leave, id) + granted(db.requests, id) <= earned(db.bulletins, id)
+  }
 }
 
 pub spec fn earned(bulletins: Numbered<Private<Bulletin>>, id: Str) -> Int {
@@ -82,6 +84,18 @@ pub spec fn taken(leave: Numbered<Private<Leave>>, id: Str) -> Int {
 
 pub spec fn minutes_taken(stored: Private<Leave>) -> Int {
   if inside(stored) is some(leave) and not leave.is_struck_out { leave.minutes } else { 0 }
+}
+
+pub spec fn granted(requests: Dated<Private<Request>>, id: Str) -> Int {
+  requests.entries().sum(row => if row.0.0 == id { minutes_granted(row.1) } else { 0 })
+}
+
+pub spec fn minutes_granted(stored: Private<Request>) -> Int {
+  if inside(stored) is some(request) and request.status is :granted {
+    request.time_off.minutes
+  } else {
+    0
+  }
 }
 
 pub proof fn one_row_moves_one_total(

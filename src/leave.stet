@@ -6,6 +6,7 @@ import server/private_rows { Private }
 import ../share/words
 import ./access
 import ./account
+import ./bookings
 import ./compensation
 import ./guarantees
 import ./state { Leave, State }
@@ -56,6 +57,10 @@ export mutation record(
 
   if compensation.is_recorded(db, user, (officer_id, day)) {
     fail calls.invalid("Time off is already recorded for that day.", field: "day")
+  }
+
+  if bookings.latest(db, user, (officer_id, day))?.granted() is not none {
+    fail calls.invalid("Time off has already been granted for that day.", field: "day")
   }
 
   if length > totals.left {

@@ -6,12 +6,14 @@ import time { Date }
 import server/backend { User }
 import ../share/shift { Shift }
 import ./access
+import ./bookings
 import ./draft
 import ./duty { PricedChange }
 import ./state { State }
 
-// One officer's changes, of which there's at least one.
-pub data Part { officer_id: Text, changes: List<PricedChange> }
+// One officer's changes, of which there's at least one. `grants_and_ends` goes up whenever time off
+// for one of their days is granted, or ends.
+pub data Part { officer_id: Text, changes: List<PricedChange>, grants_and_ends: Int }
 
 // The changes up to and including the day `through`, or else all of them.
 pub fn parts(db: State, user: User, through: Date?, now: Moment) -> List<Part> {
@@ -32,10 +34,19 @@ pub fn parts(db: State, user: User, through: Date?, now: Moment) -> List<Part> {
     changes = draft.changes(db, user, officer_id)
       .filter(change => change.day <= (through else change.day))
       .map(change => PricedChange { change, price: change.price(db.policy.scale_at(now), now) })
-    if not changes.is_empty() { found.push(Part { officer_id, changes }) }
+    if not changes.is_empty() {
+      grants_and_ends = count_grants_and_ends(db, user, officer_id, changes)
+      found.push(Part { officer_id, changes, grants_and_ends })
+    }
   }
 
   found
+}
+
+fn count_grants_and_ends(db: State, user: User, id: Str, changes: [PricedChange]) -> Int {
+  changes.sum(
+    priced => bookings.latest(db, user, (id, priced.change.day))?.grants_and_ends() else 0
+  )
 }
 
 // Nobody is listed twice, and nor is any of their days. Each change is the draft's, and is priced
@@ -55,10 +66,20 @@ pub spec fn Part.is_current(self, db: State, now: Moment) -> Bool {
 }
 
 // What a supervisor agrees to by publishing. The fingerprint stands for every change and its price,
-// so it differs after any edit, and once time has moved a change into a dearer band.
+// so it differs after any edit, once time has moved a change into a dearer band, and once time off
+// for one has been granted or has ended.
 pub data Quote { through: Date?, changes: Int, minutes: Int, fingerprint: Text }
 
-data Term { officer_id: Text, day: Date, was: Shift?, now: Shift?, minutes: Int }
+data Term {
+  officer_id: Text,
+  day: Date,
+  was: Shift?,
+  now: Shift?,
+  minutes: Int,
+  returned: Int?,
+  grants_and_ends: Int,
+}
+
 Term is Json
 
 fn terms(parts: [Part]) -> List<Term> {
@@ -68,6 +89,8 @@ fn terms(parts: [Part]) -> List<Term> {
     was: priced.change.was?.shift,
     now: priced.change.now?.shift,
     minutes: priced.price.minutes,
+    returned: priced.change.time_off?.minutes,
+    grants_and_ends: part.grants_and_ends,
   }))
 }
 
@@ -86,7 +109,7 @@ pub fn quote(parts: [Part], through: Date?) -> Quote {
 }
 
 // Short of a collision in SHA-256, a quote only fits changes that were shown with it: for the same
-// officer and day, from and to the same shifts, and at the same price.
+// officer and day, from and to the same shifts, at the same price and returning as much time off.
 pub fn a_quote_fits_only_what_was_shown(shown: [Part], published: [Part]) -> ProofOnly<Bool> {
   claim result
 
@@ -113,4 +136,5 @@ spec fn reads_as(one: PricedChange, other: PricedChange) -> Bool {
     and one.change.was?.shift == other.change.was?.shift
     and one.change.now?.shift == other.change.now?.shift
     and one.price.minutes == other.price.minutes
+    and one.change.time_off?.minutes == other.change.time_off?.minutes
 }

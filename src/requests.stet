@@ -4,6 +4,7 @@ import time { Date }
 import server/backend { Now, Tx, User }
 import ../share/shift { Shift }
 import ../share/words
+import ./account
 import ./bookings
 import ./calendar
 import ./compensation
@@ -11,11 +12,14 @@ import ./duty { TimeOff }
 import ./own_rows
 import ./state { Request, State, Status }
 
+pub data Answer { decider: Text, reason: Text }
+
 pub data ShownRequest {
   day: Date,
   number: Int,
   time_off: TimeOff,
   status: Status,
+  answer: Answer?,
   has_started: Bool,
 }
 
@@ -28,6 +32,10 @@ export query list(user: User, db: State, now: Now, officer_id: Text) -> List<Sho
     number: request.number,
     time_off: request.time_off,
     status: request.status_at(now),
+    answer: request.decision.map(it => Answer {
+      decider: account.name_of(db, it.decider_id),
+      reason: it.reason,
+    }),
     has_started: request.duty.starts <= now,
   })
 
@@ -74,7 +82,8 @@ export mutation ask(
     db.past_requests.insert((key.0, db.past_requests.count_under(key.0) + 1), stored)
   }
 
-  bookings.save(edit db, key, Request { number: (earlier?.number else 0) + 1, duty, time_off })
+  (number, grants) = ((earlier?.number else 0) + 1, earlier?.grants else 0)
+  bookings.save(edit db, key, Request { number, duty, time_off, grants })
 }
 
 fn check_left(db: State, user: User, id: Str, minutes: Int, now: Moment) {

@@ -132,7 +132,7 @@ fn as_quoted(db: State, user: User, seen: Seen<Quote>, now: Moment) -> List<Part
 
   seen.check_unchanged(
     proposal.quote(parts, seen.value.through),
-    "The draft or its price has changed since you looked. Check it again.",
+    "The draft, its price or the time off that it affects has changed since you looked. Check it again.",
   )
   parts
 }

@@ -6,6 +6,7 @@ import ./account_mail
 import ./amendments
 import ./board
 import ./compensation
+import ./decisions
 import ./history
 import ./leave
 import ./my_duties
@@ -30,6 +31,7 @@ pub fn add(edit router: backend.Router) {
   amendments.add_routes(edit router)
   board.add_routes(edit router)
   compensation.add_routes(edit router)
+  decisions.add_routes(edit router)
   history.add_routes(edit router)
   leave.add_routes(edit router)
   my_duties.add_routes(edit router)

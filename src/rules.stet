@@ -2,7 +2,7 @@
 // and doesn't rely on the code that made the change.
 import time { Date }
 import server/private_rows { Private }
-import ./duty { Change, Duty, PricedChange, have_same_hours }
+import ./duty { Change, Duty, PricedChange, TimeOff, have_same_hours }
 import ./guarantees
 import ./state { Amendment, Leave, Policy, Request, State, Status }
 
@@ -53,7 +53,30 @@ pub inline fn tells_each_change(before: State, after: State) -> Bool {
   after.duties.all_changes(before.duties, (key, was, now) => {
     (officer_id, day) = key
     stored = after.bulletins.get(next_key(before, officer_id)) else return false
-    is_listed_once(opened(stored).changes, Change { day, was, now })
+    is_listed_once(opened(stored).changes, Change {
+      day,
+      was,
+      now,
+      time_off: ended(before, after, key),
+    })
+  })
+}
+
+// The time off that had been granted for that day, if it no longer is.
+fn ended(before: State, after: State, key: (Text, Date)) -> TimeOff? {
+  if after.requests.get(key) is some(stored) and opened(stored).status is :granted { return none }
+  opened(try before.requests.get(key)).granted()
+}
+
+// `prices_each_change` then prices the change that's listed.
+pub inline fn tells_each_ending(before: State, after: State, user_id: Str, now: Moment) -> Bool {
+  after.requests.all_changes(before.requests, (key, _, _) => {
+    time_off = ended(before, after, key) else return true
+    duty = before.duties.get(key) else return false
+    if duty.starts <= now or key.0 == user_id { return true }
+    stored = after.bulletins.get(next_key(before, key.0)) else return false
+    change = Change { day: key.1, was: duty, now: after.duties.get(key), time_off }
+    is_listed_once(opened(stored).changes, change)
   })
 }
 
@@ -79,6 +102,7 @@ pub inline fn prices_each_change(before: State, after: State, now: Moment) -> Bo
       and bulletin.changes.all(priced => {
         priced.change.was == before.duties.get((officer_id, priced.change.day))
           and priced.change.now == after.duties.get((officer_id, priced.change.day))
+          and priced.change.time_off == ended(before, after, (officer_id, priced.change.day))
           and priced.price == priced.change.price(before.policy.scale_at(now), now)
       })
   })
@@ -109,10 +133,17 @@ pub inline fn records_within_a_duty(before: State, after: State, now: Moment) ->
 }
 
 pub fn covers_leave(before: State, after: State) -> Bool {
-  after.leave.all_changes(before.leave, (key, _, _) => {
-    earned = after.bulletins.all().under(key.0).values().sum(stored => opened(stored).minutes())
-    after.leave.all().under(key.0).values().sum(stored => opened(stored).minutes_taken()) <= earned
-  })
+  after.leave.all_changes(before.leave, (key, _, _) => is_in_credit(after, key.0))
+    and after.requests.all_changes(before.requests, (key, _, now) => {
+      opened(now else return true).status is not :granted or is_in_credit(after, key.0)
+    })
+}
+
+fn is_in_credit(db: State, id: Str) -> Bool {
+  earned = db.bulletins.all().under(id).values().sum(stored => opened(stored).minutes())
+  recorded = db.leave.all().under(id).values().sum(stored => opened(stored).minutes_taken())
+  granted = db.requests.all().under(id).values().sum(stored => opened(stored).minutes_taken())
+  recorded + granted <= earned
 }
 
 pub inline fn has_the_say(before: State, after: State, user_id: Str, is_supervisor: Bool) -> Bool {
@@ -126,8 +157,9 @@ pub inline fn has_the_say(before: State, after: State, user_id: Str, is_supervis
 }
 
 table may_follow(was: Status, now: Status) -> Bool {
-  :waiting | :withdrawn or :lapsed => true
-  _        | _                     => false
+  :waiting | :withdrawn or :lapsed or :declined or :granted => true
+  :granted | :ended => true
+  _        | _      => false
 }
 
 // A new request takes the place of a closed one, which is kept. After that it keeps what it asked
@@ -163,7 +195,7 @@ pub inline fn fits_each_request(before: State, after: State) -> Bool {
 }
 
 pub fn is_by_publication(row: Private<Request>?) -> Bool {
-  row is some(stored) and opened(stored).status is :lapsed
+  row is some(stored) and opened(stored).status is :lapsed | :ended
 }
 
 pub fn has_valid_rows(db: State) -> Bool {

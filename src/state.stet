@@ -85,13 +85,40 @@ pub fn Leave.minutes_taken(self) -> Int {
   if @is_struck_out { 0 } else { @minutes }
 }
 
-pub type Status = waiting | withdrawn | lapsed
+pub type Status =
+  | waiting
+  | withdrawn
+  | lapsed
+  | declined
+  | granted
+  | ended  // by a change to the duty's hours
 
-// A request for time off from `duty`, as that was when they asked. Each day's are numbered from 1.
-pub data Request { number: Int, duty: Duty, time_off: TimeOff, status: Status = :waiting }
+pub data Decision { decider_id: Text, reason: Reason }
+
+// A request for time off from `duty`, as that was when they asked. Each day's are numbered from 1,
+// and `grants` is how many of them have been granted so far.
+pub data Request {
+  number: Int,
+  duty: Duty,
+  time_off: TimeOff,
+  grants: Int,
+  status: Status = :waiting,
+  decision: Decision? = none,
+}
 
 // Whether it has its day to itself.
-pub fn Request.is_open(self) -> Bool { @status is :waiting }
+pub fn Request.is_open(self) -> Bool { @status is :waiting | :granted }
+
+pub fn Request.granted(self) -> TimeOff? {
+  if @status is :granted { @time_off } else { none }
+}
+
+pub fn Request.minutes_taken(self) -> Int {
+  if @status is :granted { @time_off.minutes } else { 0 }
+}
+
+// This goes up by one whenever time off for that day is granted, and whenever that ends.
+pub fn Request.grants_and_ends(self) -> Int { 2 * @grants - Int(@status is :granted) }
 
 // Nothing is saved when a request lapses because its duty starts.
 pub fn Request.status_at(self, now: Moment) -> Status {
@@ -328,6 +355,12 @@ pub State is saved_state.Stored {
       rules.fits_each_request(before, after),
     )
     proved require kept_to_its_duty
+
+    kept_granted = tx.keeps_rule(
+      "until its duty starts, granted time off is only ended by its officer or a publication",
+      rules.tells_each_ending(before, after, tx.user_id, tx.now),
+    )
+    proved require kept_granted
 
     earns_nothing = bulletins.all_changes(before.bulletins, (_, _, _) => false)
       or requests.all_changes(before.requests, (_, _, now) => rules.is_by_publication(now))

@@ -1,7 +1,7 @@
 // These tests break each rule in `State.rules` on purpose. The mutations never do, so nothing else
 // would notice if a rule were weakened or removed.
 import ../share/shift { o_clock }
-import ./duty { Change, duty, march, off }
+import ./duty { Change, TimeOff, duty, march, off }
 
 fn the_time() -> Moment { march(2).at(o_clock(12)) }
 
@@ -49,8 +49,15 @@ test "only a planner edits the draft or the usual shifts" {
 }
 
 // Publishes one change as the server would, or as if that were done at another time.
-fn publish(edit db: State, id: Str, day: Int, now: Duty?, at: Moment = the_time()) {
-  change = Change { day: march(day), was: db.duties.get((id, march(day))), now }
+fn publish(
+  edit db: State,
+  id: Str,
+  day: Int,
+  now: Duty?,
+  at: Moment = the_time(),
+  time_off: TimeOff? = none,
+) {
+  change = Change { day: march(day), was: db.duties.get((id, march(day))), now, time_off }
   priced = PricedChange { change, price: change.price(db.policy.scale, at) }
   bulletin = Bulletin { published_at: at, reason: "", changes: [priced] }
   db.bulletins.insert((id, db.bulletins.count_under(id) + 1), Private(id, bulletin))
@@ -290,7 +297,14 @@ test "nobody takes more time off than they've earned" {
 // Gives the request for that day's duty a status, or makes one for its last hour.
 fn put_request(edit db: State, id: Str, day: Int, status: Status, minutes: Int = 60) {
   asked = db.duties.get((id, march(day))) else duty(day, 6, 14)
-  request = Request { number: 1, duty: asked, time_off: off(asked, minutes, false), status }
+  request = Request {
+    number: 1,
+    duty: asked,
+    time_off: off(asked, minutes, false),
+    grants: 0,
+    status,
+  }
+
   db.requests.put((id, march(day)), Private(id, request))
 }
 
@@ -316,7 +330,7 @@ test "only its officer makes or takes back a request, and only another superviso
     expect broken_by(:admin, before, db => put_request(edit db, "ann", day, status)) == rule
   }
 
-  for status in [Status.lapsed] {
+  for status in [Status.lapsed, :declined, :granted] {
     expect broken_by(:supervisor, before, db => put_request(edit db, "ann", 4, status)) is none
     expect broken_by(:planner, before, db => put_request(edit db, "ann", 4, status)) == rule
     expect broken_by(:admin, before, db => put_request(edit db, "sam", 4, status)) == rule
@@ -357,6 +371,35 @@ test "a request is no longer than its published duty, and doesn't outlast its ho
     before,
     db => publish(edit db, "ann", 4, each(none, some(duty(4, 14, 23)))),
   ) == rule
+}
+
+test "until its duty starts, granted time off is only ended by its officer or a publication" {
+  (before, last_hour) = (roster_with(:granted), off(duty(4, 14, 22), 60, false))
+  expect broken_by(:admin, before, db => put_request(edit db, "ann", 4, :ended))
+    == "until its duty starts, granted time off is only ended by its officer or a publication"
+  expect broken_by(:admin, before, db => {
+    put_request(edit db, "ann", 4, :ended)
+    publish(edit db, "ann", 4, none, time_off: last_hour)
+  }) is none
+
+  // It's priced against the whole duty, or against time off that isn't ended.
+  expect broken_by(:admin, before, db => {
+    put_request(edit db, "ann", 4, :ended)
+    publish(edit db, "ann", 4, none)
+  }) == "every published change is told to its officer"
+
+  expect broken_by(:admin, before, db => {
+    publish(edit db, "ann", 4, duty(4, 14, 22), time_off: last_hour)
+  }) == "time off is only earned by a published change, at the notice that it really gives"
+}
+
+test "granted time off counts against what's been earned" {
+  var before = roster()
+  take_leave(edit before, "ann", 780)
+  minutes = each(60, 61)
+  put_request(edit before, "ann", 4, :waiting, minutes)
+  expect broken_by(:admin, before, db => put_request(edit db, "ann", 4, :granted, minutes))
+    == if minutes > 60 { some("nobody takes more time off than they've earned") } else { none }
 }
 
 test "asking, granting and giving back earn nothing" {

@@ -1,0 +1,174 @@
+import calls { Seen }
+import tasks
+import server/scenarios { TestClient, kill, start, wait }
+import ../share/shift { Shift }
+import ./account { signed_in }
+import ./compensation { account_for }
+import ./duty { hours, march }
+import ./history
+import ./leave { Week, week_of_earlies }
+import ./main { play }
+import ./people { invited }
+import ./planning { plan }
+import ./requests { Portion, ask_for, fates }
+import ./review { publish_draft, quote_of }
+import ./state { Status }
+import ./my_duties
+
+with scenarios
+
+pub fn grant_to(supervisor: TestClient, id: Str, day: Int, number: Int = 1) {
+  supervisor.send(Server.decisions.grant(id, march(day), number, ""))
+}
+
+// The week of earlies, once Sam has granted Ann that much of Friday the 5th.
+pub fn friday_off(portion: Portion) -> Week {
+  week = week_of_earlies()
+  ask_for(week.ann, 5, portion)
+  grant_to(week.sam, week.ann_id, 5)
+  week
+}
+
+// What they have earned, taken and left, in whole hours.
+pub fn totals(reader: TestClient, id: Str) -> [Int; 3] {
+  account = account_for(reader, id)
+  expect account.earned % 60 == 0 and account.taken % 60 == 0
+  [account.earned / 60, account.taken / 60, account.left / 60]
+}
+
+test "a supervisor's grant is taken at once, outlasts a restart and publishes nothing" {
+  play(() => {
+    Week { sam, ann, ann_id, bo, bo_id } = week_of_earlies()
+    ask_for(ann, 4)
+    expect grant_to(invited("Pat", :planner).0, ann_id, 4) fails e and e.kind is :forbidden
+    grant_to(sam, ann_id, 4)
+    kill()
+    start([])
+    expect totals(ann, ann_id) == [20, 8, 12] and totals(bo, bo_id) == [20, 0, 20]
+    expect sam.send(Server.history.list(none)).revisions.size == 1
+    expect ask_for(ann, 4, :first(1)) fails e and e.message.starts_with("You already have")
+    expect ann.send(Server.requests.withdraw(march(4), 1)) fails e
+      and e.message == "That request is no longer waiting."
+
+    wait(72h)
+    expect sam.send(Server.leave.record(ann_id, march(4), 1, 0)) fails e
+      and e.message == "Time off has already been granted for that day."
+  })
+}
+
+test "a declined day can be asked for again, and nobody decides on their own" {
+  play(() => {
+    Week { sam, ann, ann_id, .. } = week_of_earlies()
+    for day in [3, 4] { ask_for(ann, day) }
+    ask_for(ann, 5, :last(240))
+    sam.send(Server.decisions.decline(ann_id, march(3), 1, "Match day"))
+    expect ann.send(Server.requests.list(ann_id)).last()?.answer
+      == requests.Answer { decider: "Sam", reason: "Match day" }
+    ask_for(ann, 3)
+    expect grant_to(sam, ann_id, 3, number: 1) fails e and e.message.starts_with("A newer request")
+
+    signed_in("admin").send(Server.people.set_role(ann_id, :supervisor))
+    expect grant_to(ann, ann_id, 3, number: 2) fails e and e.message.contains("your own time off")
+    expect ann.send(Server.decisions.decline(ann_id, march(3), 2, "")) fails e
+      and e.message.contains("your own time off")
+    grant_to(sam, ann_id, 3, number: 2)
+  })
+}
+
+test "a grant checks the time left again" {
+  play(() => {
+    Week { sam, ann, ann_id, .. } = week_of_earlies()
+    for day in [4, 5] { ask_for(ann, day) }
+    wait(27h)
+    sam.send(Server.leave.record(ann_id, march(2), 4, 1))
+    grant_to(sam, ann_id, 4)
+    expect grant_to(sam, ann_id, 5) fails e and e.message == "Ann has only 7 h 59 min left to take."
+  })
+}
+
+test "of a grant, a second grant, a refusal and a withdrawal at once, just one counts" {
+  play(() => {
+    Week { sam, ann, ann_id, .. } = week_of_earlies()
+    admin = signed_in("admin")
+    ask_for(ann, 4)
+    all = [
+      sam.new_call(Server.decisions.grant(ann_id, march(4), 1, "")),
+      admin.new_call(Server.decisions.grant(ann_id, march(4), 1, "")),
+      admin.new_call(Server.decisions.decline(ann_id, march(4), 1, "")),
+      ann.new_call(Server.requests.withdraw(march(4), 1)),
+    ]
+    first = each(0..4)
+    replies = tasks.map([0, 1, 2, 3], i => all[(first + i) % 4].send())
+    expect replies.count(reply => reply.status() < 300) == 1
+    expect totals(ann, ann_id)[1] == if fates(ann, ann_id) == [(4, :granted)] { 8 } else { 0 }
+  })
+}
+
+// ## Publishing over it
+
+test "new hours or a cancellation return all of a day off, and a new post leaves it" {
+  (shift, price, left, fate) = each<(Shift?, Int, Int, Status)>(
+    (hours(9, 17), 4, 24, :ended),
+    (none, 0, 20, :ended),
+    (hours(6, 14, "Custody"), 0, 12, :granted),
+  )
+  play(() => {
+    Week { sam, ann, ann_id, .. } = friday_off(:all)
+    wait(48h)
+    plan(sam, ann_id, 5, shift)
+    expect totals(ann, ann_id) == [20, 8, 12]
+    expect publish_draft(sam) == price * 60
+    expect totals(ann, ann_id)[2] == left and fates(ann, ann_id) == [(5, fate)]
+    told = copy ann.send(Server.my_duties.unseen())[0].changes[0]
+    expect told.now == shift and (told.time_off?.minutes == 480) == (fate is :ended)
+  })
+}
+
+test "rest goes by the whole duty, and a change's notice by the hours left to work" {
+  play(() => {
+    Week { sam, ann, ann_id, .. } = friday_off(:first(120))
+    plan(sam, ann_id, 4, hours(13, 21))
+    expect planning.cell_of(sam, ann_id, 5).short_rests.map(rest => rest.minutes) == [9 * 60]
+    expect publish_draft(sam) fails e and e.message.contains("hours of rest")
+    plan(sam, ann_id, 4, hours(6, 14))
+
+    wait(70h)
+    plan(sam, ann_id, 5, hours(8, 16))
+    expect publish_draft(sam) == 60
+    expect totals(ann, ann_id) == [21, 0, 21]
+  })
+}
+
+test "a grant since the review stops a publication, which otherwise lapses the request" {
+  play(() => {
+    Week { sam, ann, ann_id, .. } = week_of_earlies()
+    for day in [2, 5] { ask_for(ann, day) }
+    plan(sam, ann_id, 5, hours(7, 15))
+    publishing = Server.review.publish(Seen.of(quote_of(sam)), "")
+    if each(true, false) {
+      grant_to(signed_in("admin"), ann_id, 5)
+      expect sam.send(publishing) fails e and e.message.contains("has changed since you looked")
+      return
+    }
+
+    sam.send(publishing)
+    expect account_for(ann, ann_id).earned == 20 * 60 + 15
+    expect fates(ann, ann_id) == [(5, :lapsed), (2, :waiting)]
+    wait(21h)
+    expect grant_to(sam, ann_id, 2) fails e
+      and e.message == "That request lapsed when its duty started."
+  })
+}
+
+test "a swap and a repeated week copy the whole duty, and never its time off" {
+  play(() => {
+    Week { sam, ann_id, bo_id, .. } = friday_off(:last(180))
+    _ = sam.send(Server.planning.repeat_week(march(8), 1))
+    expect planning.cell_of(sam, ann_id, 12).slot.planned == hours(6, 14)
+    (anns, bos) = (planning.cell_of(sam, ann_id, 5).slot, planning.cell_of(sam, bo_id, 7).slot)
+    sam.send(Server.planning.swap(Seen.of(anns), Seen.of(bos)))
+    expect planning.cell_of(sam, bo_id, 7).slot.planned == hours(6, 14)
+    _ = publish_draft(sam)
+    expect fates(sam, ann_id) == [(5, :ended)] and fates(sam, bo_id).is_empty()
+  })
+}
