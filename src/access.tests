@@ -3,7 +3,7 @@ import server/access_test { Customer }
 import server/scenarios { Reply, TestClient, anonymous, checkpoint, wait }
 import server/two_worlds
 import ./account { signed_in }
-import ./decisions
+import ./decisions { grant_to }
 import ./draft { Slot }
 import ./duty { hours, march }
 import ./main { play }
@@ -11,7 +11,7 @@ import ./people { invited }
 import ./planning { cell_of, plan }
 import ./policy { Terms, Waiting }
 import ./proposal { Quote }
-import ./requests { ask_for }
+import ./requests { ask_for, own_duty }
 import ./review { publish_draft, quote_of }
 import ./my_duties
 import ./leave
@@ -155,6 +155,7 @@ fn staff_calls(officer: TestClient, guesses: Guesses) -> List<Reply> {
     officer.post_call(Server.leave.strike_out(officer_id, 1)),
     officer.post_call(Server.decisions.grant(officer_id, march(3), 1, "")),
     officer.post_call(Server.decisions.decline(officer_id, march(3), 1, "")),
+    officer.post_call(Server.decisions.strike_out(officer_id, march(3), 1)),
   ]
 }
 
@@ -173,16 +174,17 @@ const only_for_staff = """
   /_calls/my_duties/mark_seen /_calls/policy/current /_calls/policy/zones
   /_calls/compensation/account /_calls/compensation/statement /_calls/leave/list
   /_calls/amendments/list /_calls/requests/list /_calls/requests/ask /_calls/requests/withdraw
+  /_calls/requests/give_back
   """
 
 const only_for_supervisors = """
   /_calls/people/* /_calls/review/publish /_calls/policy/change /_calls/leave/record
   /_calls/leave/strike_out /_calls/policy/withdraw_scale /_calls/decisions/grant
-  /_calls/decisions/decline
+  /_calls/decisions/decline /_calls/decisions/strike_out
   """
 
 // This is called for each of two officers, on one server. Each has a duty that has started, two
-// that are to come, and one that's only drafted.
+// that are to come, and one that's only drafted, with time off at each stage.
 fn set_up_users(name: Str) -> Customer {
   ((officer, id), signed_out, admin) = (invited(name), invited("old-{name}").0, signed_in("admin"))
   expect signed_out.post("/_calls/sign_out", "").status() == 204
@@ -194,7 +196,12 @@ fn set_up_users(name: Str) -> Customer {
   start = (next_hour - march(1).start_of_day()) / 1h
   plan(planner, id, 1, hours(start, start + 8))
   _ = publish_draft(supervisor, "Reason {name}", through: march(4))
+  officer.send(Server.requests.ask(own_duty(1, hours(start, start + 8)), :last(60)))
+  grant_to(supervisor, id, 1)
+  ask_for(officer, 3, :all, post: "Post {name}")
+  grant_to(supervisor, id, 3)
   wait(1h)
+  supervisor.send(Server.decisions.strike_out(id, march(1), 1))
   supervisor.send(Server.leave.record(id, march(1), 1, 0))
   officer.send(Server.my_duties.mark_seen(1))
   plan(planner, id, 4, hours(6, 14, "Second post {name}"))

@@ -30,7 +30,7 @@ pub fn opened<K>(user: User, rows: [(K, Private<Request>)]) -> List<Request> {
 }
 
 // What a request asks for never changes, so its day and number say exactly what someone saw.
-pub fn numbered(db: State, user: User, key: (Text, Date), number: Int) -> Request {
+fn numbered(db: State, user: User, key: (Text, Date), number: Int) -> Request {
   request = latest(db, user, key) else fail calls.not_found("There's no such request.")
   if request.number != number {
     fail calls.invalid("A newer request for that day has taken its place. Look again.")
@@ -47,6 +47,13 @@ pub fn waiting(db: State, user: User, key: (Text, Date), number: Int, now: Momen
     fail calls.invalid("That request lapsed when its duty started.")
   }
 
+  request
+}
+
+// The same, if it has been granted and hasn't ended.
+pub fn granted(db: State, user: User, key: (Text, Date), number: Int) -> Request {
+  request = numbered(db, user, key, number)
+  if request.status is not :granted { fail calls.invalid("That time off is no longer granted.") }
   request
 }
 

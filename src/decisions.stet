@@ -6,6 +6,7 @@ import ../share/words
 import ./access
 import ./bookings
 import ./compensation
+import ./roster_mail
 import ./state { Decision, Request, State }
 
 pub type Reason = state.Reason
@@ -31,6 +32,7 @@ export mutation grant(
   decision = Decision { decider_id: tx.user_id, reason }
   granted = Request { ..request, status: :granted, decision, grants: request.grants + 1 }
   bookings.save(edit db, key, granted)
+  roster_mail.queue_answer(edit tx, officer_id)
 }
 
 export mutation decline(
@@ -47,4 +49,24 @@ export mutation decline(
   request = bookings.waiting(db, user, key, number, tx.now)
   decision = Decision { decider_id: tx.user_id, reason }
   bookings.save(edit db, key, Request { ..request, status: :declined, decision })
+  roster_mail.queue_answer(edit tx, officer_id)
+}
+
+// For granted time off that was worked after all. Until the duty starts, that takes a recall.
+export mutation strike_out(
+  user: User,
+  edit db: State,
+  edit tx: Tx,
+  officer_id: Text,
+  day: Date,
+  number: Int,
+) {
+  access.permit_for(tx, :record_time_off, officer_id)
+  key = (copy officer_id, day)
+  request = bookings.granted(db, user, key, number)
+  if not (db.duties.get(key) is some(duty) and duty.starts <= tx.now) {
+    fail calls.invalid("Granted time off can't be struck out until its duty has started.")
+  }
+
+  bookings.save(edit db, key, Request { ..request, status: :struck_out })
 }

@@ -104,6 +104,27 @@ test "of a grant, a second grant, a refusal and a withdrawal at once, just one c
   })
 }
 
+test "time off is given back until its duty starts, and only struck out after that" {
+  play(() => {
+    Week { sam, ann, ann_id, .. } = friday_off(:last(180))
+    giving_back = Server.requests.give_back(march(5), 1)
+    striking_out = Server.decisions.strike_out(ann_id, march(5), 1)
+    has_started = each(false, true)
+    wait(if has_started { 93h } else { 93h - 1m })
+    if has_started {
+      expect ann.send(giving_back) fails e and e.message == "That duty has already started."
+      sam.send(striking_out)
+    } else {
+      expect sam.send(striking_out) fails e and e.message.contains("until its duty has started")
+      ann.send(giving_back)
+    }
+
+    expect totals(ann, ann_id) == [20, 0, 20]
+    expect fates(ann, ann_id) == [(5, if has_started { :struck_out } else { :given_back })]
+    expect ann.send(giving_back) fails e and e.message == "That time off is no longer granted."
+  })
+}
+
 // ## Publishing over it
 
 test "new hours or a cancellation return all of a day off, and a new post leaves it" {
@@ -157,6 +178,41 @@ test "a grant since the review stops a publication, which otherwise lapses the r
     wait(21h)
     expect grant_to(sam, ann_id, 2) fails e
       and e.message == "That request lapsed when its duty started."
+  })
+}
+
+// A new post costs nothing with or without time off, so its price gives nothing away.
+test "a publication is refused if time off has come or gone since the review, even to no effect" {
+  play(() => {
+    Week { sam, ann, ann_id, .. } = friday_off(:all)
+    giving_back = Server.requests.give_back(march(5), 1)
+    (was_granted, is_granted) = (each(true, false), each(true, false))
+    if not was_granted { ann.send(giving_back) }
+    plan(sam, ann_id, 5, each(hours(6, 14, "Custody"), hours(7, 15)))
+    publishing = Server.review.publish(Seen.of(quote_of(sam)), "")
+
+    if was_granted { ann.send(giving_back) }
+    if is_granted or not was_granted {
+      ask_for(ann, 5)
+      grant_to(sam, ann_id, 5, number: 2)
+      if not is_granted { ann.send(Server.requests.give_back(march(5), 2)) }
+    }
+
+    expect sam.send(publishing) fails e and e.message.contains("has changed since you looked")
+  })
+}
+
+test "a publication isn't stopped by a new request, a refusal or another day's grant" {
+  play(() => {
+    Week { sam, ann, ann_id, .. } = friday_off(:all)
+    ann.send(Server.requests.give_back(march(5), 1))
+    plan(sam, ann_id, 5, hours(7, 15))
+    publishing = Server.review.publish(Seen.of(quote_of(sam)), "")
+    for day in [4, 5] { ask_for(ann, day) }
+    grant_to(sam, ann_id, 4)
+    if each(true, false) { sam.send(Server.decisions.decline(ann_id, march(5), 2, "")) }
+    sam.send(publishing)
+    expect account_for(ann, ann_id).taken == 8 * 60
   })
 }
 

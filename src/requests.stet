@@ -108,3 +108,13 @@ export mutation withdraw(user: User, edit db: State, edit tx: Tx, day: Date, num
   request = bookings.waiting(db, user, key, number, tx.now)
   bookings.save(edit db, key, Request { ..request, status: :withdrawn })
 }
+
+export mutation give_back(user: User, edit db: State, edit tx: Tx, day: Date, number: Int) {
+  key = (copy tx.user_id, day)
+  request = bookings.granted(db, user, key, number)
+  if not bookings.is_to_come(db, key, tx.now) {
+    fail calls.invalid("That duty has already started.")
+  }
+
+  bookings.save(edit db, key, Request { ..request, status: :given_back })
+}

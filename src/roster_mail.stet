@@ -1,5 +1,5 @@
 // Tells an officer by email that their roster has changed, since their notice runs from that
-// moment. Email isn't private, so it says nothing of the duties or their price.
+// moment, or that their request has an answer. Email isn't private, so it gives no details.
 import error
 import smtp
 import server/backend { Tx }
@@ -12,27 +12,50 @@ import ./state { database }
 data RosterMails {}
 RosterMails is jobs.Queue { name = "roster_mails" }
 
+data AnswerMails {}
+AnswerMails is jobs.Queue { name = "answer_mails" }
+
 // The job is saved with the publication, so a crash can't lose one without the other.
 pub fn queue(edit tx: Tx, officer_id: Str) { RosterMails {}.add(edit tx, officer_id, officer_id) }
 
-// Runs until the server stops. `account_mail.send_links` logs what's wrong with the settings.
+pub fn queue_answer(edit tx: Tx, officer_id: Str) {
+  AnswerMails {}.add(edit tx, officer_id, officer_id)
+}
+
+// These run until the server stops. `account_mail.send_links` logs what's wrong with the settings.
 pub fn send_queued() {
   mailer = mail_settings.mailer() catch _ { return }
   site_url = mail_settings.site_url() catch _ { return }
-  RosterMails {}.run_calls(database, :one_peer, job => send(mailer, site_url, job))
+  link: Href = "{site_url}/duties"
+  text =
+    "Your duties have changed. See what's new, and any time off that it has earned you:\n\n{link}\n"
+  RosterMails {}.run_calls(
+    database,
+    :one_peer,
+    job => send(mailer, job, "Your roster has changed", text),
+  )
 }
 
-fn send(mailer: Mailer, site_url: Href, job: jobs.Job<Text>) {
+pub fn send_answers() {
+  mailer = mail_settings.mailer() catch _ { return }
+  site_url = mail_settings.site_url() catch _ { return }
+  AnswerMails {}.run_calls(database, :one_peer, job => {
+    link: Href = "{site_url}/time-off/{job.value}"
+    text = "A supervisor has answered your request for time off. See what they said:\n\n{link}\n"
+    send(mailer, job, "Your request has been answered", text)
+  })
+}
+
+fn send(mailer: Mailer, job: jobs.Job<Text>, subject: Str, text: Str) {
   officer = database.members().get(job.value) else return
   if officer.disabled { return }
   address = smtp.Address.parse_international(officer.name)
     else fail jobs.give_up(error.other("an officer's address can't be mailed"))
-  link: Href = "{site_url}/duties"
   message = smtp.Mail {
     sender: smtp.Mailbox { name: "Duty Roster", address: mailer.sender },
     to: [smtp.Mailbox { name: "", address }],
-    subject: "Your roster has changed",
-    text: "Your duties have changed. See what's new, and any time off that it has earned you:\n\n{link}\n",
+    subject,
+    text,
   }
 
   jobs.require_sent(mail.try_send_smtp(mailer.relay, job.idempotency_key, message))

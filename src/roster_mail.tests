@@ -1,9 +1,12 @@
 import server/scenarios { checkpoint, wait }
 import ./account { signed_in }
 import ./duty { hours, march }
+import ./decisions
+import ./leave { Week, week_of_earlies }
 import ./main { play }
 import ./people { invited }
 import ./planning { plan }
+import ./requests { ask_for }
 import ./review { publish_draft }
 
 test "publication mails each affected officer once, and drafting mails nobody" with scenarios {
@@ -21,5 +24,28 @@ test "publication mails each affected officer once, and drafting mails nobody" w
     sent = since.outgoing_calls("MAIL ann@example.com")
     expect sent.size == 1 and since.outgoing_calls("MAIL").size == 1
     expect sent[0].contains("https://app.example/duties") and not sent[0].contains("Custody")
+  })
+}
+
+test "a grant or a refusal mails its officer a link, and no details" with scenarios {
+  play(() => {
+    Week { sam, ann, ann_id, .. } = week_of_earlies()
+    wait(1m)
+    since = checkpoint()
+    ask_for(ann, 4)
+    sam.send(
+      each(
+        Server.decisions.grant(ann_id, march(4), 1, "Match day"),
+        Server.decisions.decline(ann_id, march(4), 1, "Match day"),
+      )
+    )
+
+    wait(1m)
+    sent = since.outgoing_calls("MAIL ann@example.com")
+    expect sent.size == 1 and since.outgoing_calls("MAIL").size == 1
+    expect sent[0].body.lines().filter(line => not line.is_blank()) == [
+      "A supervisor has answered your request for time off. See what they said:",
+      "https://app.example/time-off/{ann_id}",
+    ]
   })
 }

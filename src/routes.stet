@@ -44,6 +44,7 @@ pub fn add(edit router: backend.Router) {
   backend.add_sign_out(edit router, database)
   router.background(() => account_mail.send_links(database))
   router.background(() => roster_mail.send_queued())
+  router.background(() => roster_mail.send_answers())
 }
 
 // Says who sent each request.

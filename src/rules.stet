@@ -148,7 +148,7 @@ fn is_in_credit(db: State, id: Str) -> Bool {
 
 pub inline fn has_the_say(before: State, after: State, user_id: Str, is_supervisor: Bool) -> Bool {
   after.requests.all_changes(before.requests, (key, _, now) => {
-    if opened(now else return true).status is :waiting | :withdrawn {
+    if opened(now else return true).status is :waiting | :withdrawn | :given_back {
       key.0 == user_id
     } else {
       is_supervisor and key.0 != user_id
@@ -158,18 +158,21 @@ pub inline fn has_the_say(before: State, after: State, user_id: Str, is_supervis
 
 table may_follow(was: Status, now: Status) -> Bool {
   :waiting | :withdrawn or :lapsed or :declined or :granted => true
-  :granted | :ended => true
-  _        | _      => false
+  :granted | :given_back or :ended or :struck_out => true
+  _        | _                                    => false
 }
 
 // A new request takes the place of a closed one, which is kept. After that it keeps what it asked
-// for, and only moves on before its duty starts.
+// for. It's only struck out once its duty has started, and all else happens before that.
 pub inline fn keeps_requests(before: State, after: State, now: Moment) -> Bool {
   after.requests.all_changes(before.requests, (key, was, changed) => {
     stored = changed else return false
     duty = before.duties.get(key) else return false
     request = opened(stored)
-    if stored.owner != key.0 or duty.starts <= now { return false }
+    if stored.owner != key.0 or (duty.starts <= now) != (request.status is :struck_out) {
+      return false
+    }
+
     earlier = opened(was else return request.status is :waiting)
     if request.status is :waiting {
       next = (key.0, before.past_requests.count_under(key.0) + 1)

@@ -91,7 +91,9 @@ pub type Status =
   | lapsed
   | declined
   | granted
+  | given_back
   | ended  // by a change to the duty's hours
+  | struck_out
 
 pub data Decision { decider_id: Text, reason: Reason }
 

@@ -382,6 +382,15 @@ test "until its duty starts, granted time off is only ended by its officer or a 
     publish(edit db, "ann", 4, none, time_off: last_hour)
   }) is none
 
+  expect broken_by(:officer, before, db => put_request(edit db, "sam", 4, :given_back)) is none
+  expect broken_by(:admin, before, db => put_request(edit db, "ann", 2, :struck_out)) is none
+  expect broken_by(:admin, before, db => put_request(edit db, "ann", 4, :given_back))
+    == "only its officer makes or takes back a request, and only another supervisor settles it"
+  for (id, day, status) in [("ann", 4, Status.struck_out), ("sam", 2, :given_back)] {
+    expect broken_by(:admin, before, db => put_request(edit db, id, day, status))
+      == "a request stays on its officer's record, and only moves forward"
+  }
+
   // It's priced against the whole duty, or against time off that isn't ended.
   expect broken_by(:admin, before, db => {
     put_request(edit db, "ann", 4, :ended)
