@@ -11,6 +11,7 @@ import ./people { invited }
 import ./planning { cell_of, plan }
 import ./policy { Terms, Waiting }
 import ./proposal { Quote }
+import ./recall
 import ./requests { ask_for, own_duty }
 import ./review { publish_draft, quote_of }
 import ./my_duties
@@ -143,6 +144,14 @@ fn guesses_about(admin: TestClient, officer_id: Str) -> Guesses {
 // The generated tests can't make up arguments for these calls.
 fn staff_calls(officer: TestClient, guesses: Guesses) -> List<Reply> {
   Guesses { officer_id, slot, quote, terms, waiting } = guesses
+  recalling = recall.Terms {
+    officer_id,
+    day: march(3),
+    number: 1,
+    shift: hours(6, 14),
+    minutes: 240,
+  }
+
   [
     officer.post_call(Server.board.preview(officer_id, march(3), none)),
     officer.post_call(Server.planning.set(slot, none)),
@@ -156,6 +165,8 @@ fn staff_calls(officer: TestClient, guesses: Guesses) -> List<Reply> {
     officer.post_call(Server.decisions.grant(officer_id, march(3), 1, "")),
     officer.post_call(Server.decisions.decline(officer_id, march(3), 1, "")),
     officer.post_call(Server.decisions.strike_out(officer_id, march(3), 1)),
+    officer.post_call(Server.recall.offer(officer_id, march(3), 1)),
+    officer.post_call(Server.recall.publish(Seen.of(recalling), "")),
   ]
 }
 
@@ -180,7 +191,7 @@ const only_for_staff = """
 const only_for_supervisors = """
   /_calls/people/* /_calls/review/publish /_calls/policy/change /_calls/leave/record
   /_calls/leave/strike_out /_calls/policy/withdraw_scale /_calls/decisions/grant
-  /_calls/decisions/decline /_calls/decisions/strike_out
+  /_calls/decisions/decline /_calls/decisions/strike_out /_calls/recall/*
   """
 
 // This is called for each of two officers, on one server. Each has a duty that has started, two

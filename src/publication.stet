@@ -14,7 +14,7 @@ import ./guarantees
 import ./outlook
 import ./proposal { Part }
 import ./roster_mail
-import ./state { Bulletin, Reason, Revision, State }
+import ./state { Bulletin, Reason, Request, Revision, State }
 
 pub fn publish(user: User, edit db: State, edit tx: Tx, parts: [Part], reason: Reason) {
   proved require proposal.are_current(parts, db, tx.now)
@@ -75,6 +75,20 @@ pub fn publish(user: User, edit db: State, edit tx: Tx, parts: [Part], reason: R
   proof moving_keeps_rest(old db, db, parts, tx.now)
 
   bulletins = tell_each(edit db, edit tx, parts, reason)
+  add_revision(edit db, tx, reason, bulletins)
+}
+
+// Publishes the end of someone's time off, and nothing else. Their duty and the draft stay.
+pub fn recall(user: User, edit db: State, edit tx: Tx, id: Str, priced: PricedChange, reason: Reason) {
+  key = (Text(id), priced.change.day)
+  request = bookings.latest(db, user, key) else panic("a recall is priced from its request")
+  bookings.save(edit db, key, Request { ..request, status: :recalled })
+  part = Part { officer_id: id, changes: [priced], grants_and_ends: request.grants_and_ends() }
+  bulletin = tell(edit db, edit tx, part, reason)
+  add_revision(edit db, tx, reason, [bulletin])
+}
+
+fn add_revision(edit db: State, tx: Tx, reason: Reason, bulletins: [(Text, Int)]) {
   revision = Revision { published_at: tx.now, publisher_id: tx.user_id, reason, bulletins }
   db.revisions.insert(db.revisions.size() + 1, revision)
 }

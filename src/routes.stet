@@ -13,6 +13,7 @@ import ./my_duties
 import ./people
 import ./planning
 import ./policy
+import ./recall
 import ./requests
 import ./review
 import ./reset
@@ -38,6 +39,7 @@ pub fn add(edit router: backend.Router) {
   people.add_routes(edit router)
   planning.add_routes(edit router)
   policy.add_routes(edit router)
+  recall.add_routes(edit router)
   requests.add_routes(edit router)
   review.add_routes(edit router)
   reset.add_routes(edit router)

@@ -158,7 +158,7 @@ pub inline fn has_the_say(before: State, after: State, user_id: Str, is_supervis
 
 table may_follow(was: Status, now: Status) -> Bool {
   :waiting | :withdrawn or :lapsed or :declined or :granted => true
-  :granted | :given_back or :ended or :struck_out => true
+  :granted | :given_back or :ended or :recalled or :struck_out => true
   _        | _                                    => false
 }
 
@@ -198,7 +198,7 @@ pub inline fn fits_each_request(before: State, after: State) -> Bool {
 }
 
 pub fn is_by_publication(row: Private<Request>?) -> Bool {
-  row is some(stored) and opened(stored).status is :lapsed | :ended
+  row is some(stored) and opened(stored).status is :lapsed | :ended | :recalled
 }
 
 pub fn has_valid_rows(db: State) -> Bool {

@@ -93,6 +93,7 @@ pub type Status =
   | granted
   | given_back
   | ended  // by a change to the duty's hours
+  | recalled
   | struck_out
 
 pub data Decision { decider_id: Text, reason: Reason }
