@@ -35,6 +35,7 @@
     color-mix(in oklab, var(--shift) 26%, var(--background))
   );
 }
+.booked { --shift: var(--muted-foreground); --shift-fill: var(--muted) }
 :root { --changed: light-dark(#a85a00, #f5b04c); --changed-fill: light-dark(#fff3dc, #3b2a0e) }
 .hours { font-variant-numeric: tabular-nums; white-space: nowrap }
 .earned { color: var(--changed); font-weight: 600; white-space: nowrap }

@@ -7,7 +7,7 @@ import ./access
 import ./bookings
 import ./calendar
 import ./draft { Slot }
-import ./duty { Change }
+import ./duty { Change, TimeOff, have_same_hours }
 import ./outlook { ShownChange, ShownRest }
 import ./state { database, State }
 
@@ -17,6 +17,9 @@ pub data Cell {
   obstacle: Text?,  // Why that change can't be published.
   short_rests: List<ShownRest>,
   is_locked: Bool,
+  time_off: TimeOff?,   // What's been granted from the published duty.
+  ends_time_off: Bool,  // Whether publishing this day's change would end that.
+  is_on_duty: Bool,
 }
 
 pub data Row { key id: Text, name: Text, is_rostered: Bool, cells: List<Cell> }
@@ -77,9 +80,13 @@ fn cells_of(db: State, user: User, id: Str, days: [Date], today: Date, now: Mome
       obstacle: none,
       short_rests: short_rests.filter(rest => rest.touches(day)),
       is_locked: day < today or (db.duties.get((id, day)) is some(duty) and duty.starts <= now),
+      time_off: bookings.latest(db, user, (id, day))?.granted(),
+      ends_time_off: false,
+      is_on_duty: is_on_duty(db, user, (id, day)),
     }
 
     if changes.first_where(change => change.day == day) is some(change) {
+      cell.ends_time_off = change.time_off is not none
       cell.obstacle = draft.obstacle(db, id, change, now).map(reason => Text(reason))
       if cell.obstacle is none {
         cell.minutes = change.price(db.policy.scale_at(now), now).minutes
@@ -88,6 +95,13 @@ fn cells_of(db: State, user: User, id: Str, days: [Date], today: Date, now: Mome
 
     cell
   })
+}
+
+// Whether they'd work any of that day's duty, once the draft was published.
+pub fn is_on_duty(db: State, user: User, key: (Text, Date)) -> Bool {
+  planned = draft.planned(db, user, key) else return false
+  time_off = bookings.latest(db, user, key)?.granted() else return true
+  not (time_off.is_all() and have_same_hours(db.duties.get(key), planned))
 }
 
 pub type Preview = as_published | refused(Text) | priced(PricedEdit)

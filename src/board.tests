@@ -1,11 +1,14 @@
 import test_tabs { BrowserTab, css }
 import server/scenarios { becomes_true, wait }
 import ./account { signed_in }
+import ./decisions { friday_off, grant_to }
 import ./duty { hours }
+import ./leave { Week }
 import ./main { play }
 import ./people { invited }
 import ./planning { cell_of, plan }
 import ./policy { edit_policy }
+import ./requests { ask_for }
 import ./review { publish_draft }
 import ./roles { Role }
 
@@ -13,7 +16,7 @@ with scenarios, test_tabs
 
 // What a day's button shows, piece by piece.
 pub fn day_on(tab: BrowserTab, label: Str) -> List<Text> {
-  tab.texts(css("[aria-label='{label}'] :is(strong, .muted, .post, .change > *, .flag)"))
+  tab.texts(css("[aria-label='{label}'] :is(strong, .muted, .time-off, .post, .change > *, .flag)"))
 }
 
 test "a planner sees what a duty would cost and that it leaves too little rest, and drafts it" {
@@ -173,6 +176,49 @@ test "the past is locked, and an officer is kept off the board" {
     tab = pat.open_tab("/roster?week=2027-02-24")
     expect tab.is_disabled("Ann, Sun 28 Feb") and tab.has_text(css(".alert"), "Times are in UTC")
     expect ann.open_tab("/roster").is_visible(access.Action.plan.refusal)
+  })
+}
+
+// ## Time off
+
+test "the board shows time off, and doesn't count someone who has all of a duty off" {
+  play(() => {
+    Week { sam, ann, ann_id, .. } = friday_off(:last(180))
+    ask_for(ann, 4)
+    tab = sam.open_tab("/roster")
+    expect day_on(tab, "Ann, Fri 5 Mar") == ["06:00–11:00", "Off 11:00–14:00"]
+    expect tab.texts(css("th small"))[3..5] == ["2 on duty", "2 on duty"]
+
+    grant_to(sam, ann_id, 4)
+    expect becomes_true(5s, () => tab.texts(css("th small"))[3..5] == ["1 on duty", "2 on duty"])
+    expect day_on(tab, "Ann, Thu 4 Mar") == ["Time off", "Off 06:00–14:00"]
+    expect day_on(tab, "Bo, Thu 4 Mar") == ["06:00–14:00"]
+  })
+}
+
+test "the editor, the board and the draft flag a change that would end time off, but not a post" {
+  play(() => {
+    Week { sam, ann_id, .. } = friday_off(:all)
+    wait(48h)
+    plan(sam, ann_id, 5, hours(6, 14, "Custody"))
+    tab = sam.open_tab("/draft")
+    expect tab.count(css(".ends")) == 0
+    tab.visit("/roster")
+    expect day_on(tab, "Ann, Fri 5 Mar")
+      == ["Time off", "Off 06:00–14:00", "Custody", "06:00–14:00"]
+    expect tab.texts(css("th small"))[4] == "1 on duty"
+
+    warning: Text = "Ends time off, and returns 8 h. Priced against a day off."
+    tab.click("Ann, Fri 5 Mar")
+    tab.click(css("dialog button", text: "Day"))
+    expect tab.texts(css(".preview :is(strong, small, p)"))
+      == ["Costs 4 h if published now", "47 h 59 min of notice · 50% of 8 h", warning]
+    tab.click("Save to draft")
+    expect day_on(tab, "Ann, Fri 5 Mar")
+      == ["09:00–17:00", "Custody", "06:00–14:00", "+4 h", "Ends 8 h off"]
+    expect tab.texts(css("th small"))[4] == "2 on duty"
+    tab.visit("/draft")
+    expect tab.texts(css(".ends, .earned")) == [warning, "4 h"]
   })
 }
 

@@ -20,13 +20,13 @@ pub fn Slot.has_duty(self) -> Bool { @published is not none or @planned is not n
 
 pub fn slot(db: State, user: User, officer_id: Str, day: Date) -> Slot {
   access.permit(user.role, :plan)
-  published = db.duties.get((officer_id, day))
-  planned = match db.draft.get((officer_id, day)) {
-    some(stored) => access.draft_entry(user, stored).duty
-    none => published
-  }
+  key = (Text(officer_id), day)
+  Slot { officer_id, day, published: db.duties.get(key)?.shift, planned: planned(db, user, key)?.shift }
+}
 
-  Slot { officer_id, day, published: published?.shift, planned: planned?.shift }
+pub fn planned(db: State, user: User, key: (Text, Date)) -> Duty? {
+  stored = db.draft.get(key) else return db.duties.get(key)
+  access.draft_entry(user, stored).duty
 }
 
 // What the draft would change for one officer, in order of days.

@@ -33,6 +33,8 @@ pub fn have_same_hours(one: Duty?, other: Duty?) -> Bool {
 pub data TimeOff { minutes: Int, is_at_start: Bool, hours: Text, hours_left: Text? }
   where minutes > 0
 
+pub fn TimeOff.is_all(self) -> Bool { @hours_left is none }
+
 // What's left to work with that many minutes off.
 pub fn Duty.less(self, minutes: Int, is_at_start: Bool) -> Period? {
   require minutes > 0

@@ -3,14 +3,24 @@ import calls
 import time { Date }
 import server/backend { Now, Tx, User }
 import ../share/shift { Shift }
+import ./bookings
 import ./bulletins { ShownBulletin }
 import ./calendar
 import ./compensation { Account }
-import ./state { State }
+import ./duty { Duty, TimeOff }
+import ./state { Request, State }
 
-pub data Day { key date: Date, shift: Shift? }
+// `time_off` has been granted.
+pub data Day { key date: Date, shift: Shift?, time_off: TimeOff? }
 
-pub data NextDuty { date: Date, shift: Shift, has_started: Bool }
+// `has_started` goes by the whole duty, and `is_off_now` means that this is the part they have off.
+pub data NextDuty {
+  date: Date,
+  shift: Shift,
+  has_started: Bool,
+  time_off: TimeOff? = none,
+  is_off_now: Bool = false,
+}
 
 // `last_duty` is the day of their last published duty. The days after it may not be planned yet.
 pub data Schedule { today: Date, days: List<Day>, next: NextDuty?, last_duty: Date? }
@@ -19,48 +29,74 @@ pub data Schedule { today: Date, days: List<Day>, next: NextDuty?, last_duty: Da
 export query schedule(user: User, db: State, now: Now, from: Date?) -> Schedule {
   today = calendar.today(db.policy.zone, now)
   monday = (from else today).monday()
+  requests = bookings.all_of(db, user, user.id)
   days = monday.through(calendar.days_after(monday, 27))
-    .map(date => Day { date, shift: db.duties.get((user.id, date))?.shift })
+    .map(date => shown_day(date, db.duties.get((user.id, date)), requests))
 
   // Last night's duty may still be going on.
-  next = match first_unfinished(db, user.id, calendar.days_after(today, -1), now) {
-    some(date) => db.duties.get((user.id, date))
-      .map(duty => NextDuty { date, shift: duty.shift, has_started: duty.starts <= now })
+  since = calendar.days_after(today, -1)
+  next = match first_unfinished(db, user.id, since, now, days_off(requests, since)) {
+    some(date) => db.duties.get((user.id, date)).map(duty => shown_next(duty, requests, now))
     none => none
   }
 
   Schedule { today, days, next, last_duty: last_day(db, user.id) }
 }
 
-// The first day from `since` on whose duty hasn't ended.
-fn first_unfinished(db: State, id: Str, since: Date, now: Moment) -> Date? {
-  claim if result is some(day) { day >= since and is_unfinished(db, id, day, now) }
+fn request_on(date: Date, requests: [Request]) -> Request? {
+  requests.last_where(request => request.duty.day == date)
+}
+
+fn shown_day(date: Date, duty: Duty?, requests: [Request]) -> Day {
+  Day { date, shift: duty?.shift, time_off: request_on(date, requests)?.granted() }
+}
+
+fn shown_next(duty: Duty, requests: [Request], now: Moment) -> NextDuty {
+  next = NextDuty { date: duty.day, shift: duty.shift, has_started: duty.starts <= now }
+  time_off = request_on(duty.day, requests)?.granted() else return next
+  is_working = duty.less(time_off.minutes, time_off.is_at_start) is some(left)
+    and left.starts <= now < left.ends
+  NextDuty { ..next, time_off, is_off_now: next.has_started and not is_working }
+}
+
+// The days from `since` on whose whole duty they have off.
+fn days_off(requests: [Request], since: Date) -> List<Date> {
+  requests
+    .filter(it => it.duty.day >= since and it.granted()?.is_all() == true)
+    .map(it => it.duty.day)
+}
+
+// The first day from `since` on whose duty hasn't ended, apart from those in `off`.
+fn first_unfinished(db: State, id: Str, since: Date, now: Moment, off: [Date]) -> Date? {
+  claim if result is some(day) { day >= since and is_unfinished(db, id, day, now, off) }
   claim every day: Date {
-    if day >= since and is_unfinished(db, id, day, now) { result is some(first) and first <= day }
+    if day >= since and is_unfinished(db, id, day, now, off) {
+      result is some(first) and first <= day
+    }
   }
 
   var found: Date? = none
   for row in db.duties.all().under(id).reversed() {
-    invariant if found is some(day) { day >= since and is_unfinished(db, id, day, now) }
+    invariant if found is some(day) { day >= since and is_unfinished(db, id, day, now, off) }
     invariant every day: Date {
       if _rest.rows_left().get((id, day)) is not none and found is some(first) { day < first }
     }
 
     invariant every day: Date {
-      if is_unfinished(db, id, day, now) and _rest.rows_left().get((id, day)) is none {
+      if is_unfinished(db, id, day, now, off) and _rest.rows_left().get((id, day)) is none {
         found is some(first) and first <= day
       }
     }
 
     if row.key().1 < since { break }
-    if row.value().ends > now { found = row.key().1 }
+    if row.value().ends > now and not off.has(row.key().1) { found = row.key().1 }
   }
 
   found
 }
 
-spec fn is_unfinished(db: State, id: Str, day: Date, now: Moment) -> Bool {
-  db.duties.row((id, day)) is some(duty) and duty.ends > now
+spec fn is_unfinished(db: State, id: Str, day: Date, now: Moment, off: [Date]) -> Bool {
+  db.duties.row((id, day)) is some(duty) and duty.ends > now and not off.has(day)
 }
 
 fn last_day(db: State, id: Str) -> Date? {

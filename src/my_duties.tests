@@ -1,10 +1,14 @@
 import test_tabs { css }
 import server/scenarios { becomes_true, wait }
 import ./account { signed_in }
+import ./decisions { friday_off, grant_to }
 import ./duty { hours, march }
+import ./leave { Week, week_of_earlies }
 import ./main { play }
 import ./people { invited }
 import ./planning { plan }
+import ./policy { edit_policy }
+import ./requests { ask_for, own_duty }
 import ./review { publish_draft }
 import ./roles { Role }
 
@@ -98,6 +102,70 @@ test "a night's duty is the current one until it ends" {
     expect ann.send(Server.my_duties.schedule(none)).next?.has_started == true
     wait(3h)
     expect ann.send(Server.my_duties.schedule(none)).next is none
+  })
+}
+
+// ## Time off
+
+test "a duty that's all off isn't the next one, and a colleague is shown nothing" with test_tabs {
+  play(() => {
+    Week { sam, ann, ann_id, bo, .. } = week_of_earlies()
+    ask_for(ann, 4)
+    wait(54h)
+    his = bo.open_tab("/duties").screen()
+    expect ann.send(Server.my_duties.schedule(none)).next?.date == march(4)
+    grant_to(sam, ann_id, 4)
+    tab = ann.open_tab("/duties")
+    expect tab.texts(css(".next > *")) == ["Next duty", "Fri 5 Mar", "06:00–14:00"]
+    expect tab.texts(css(".booked :is(time, strong, small)"))
+      == ["Thu 4 Mar", "Time off", "Off 06:00–14:00"]
+    expect bo.open_tab("/duties").screen() == his
+  })
+}
+
+test "a duty that's partly off has the hours left to work, and says when they're off"
+    with test_tabs {
+  play(() => {
+    Week { ann, .. } = friday_off(:last(180))
+    for (passing, heading) in [(92h, "Next duty"), (1h, "On duty now"), (5h, "On time off now")] {
+      wait(passing)
+      expect ann.open_tab("/duties").texts(css(".next > *"))
+        == [heading, "Fri 5 Mar", "06:00–11:00", "Off 11:00–14:00"]
+    }
+  })
+}
+
+test "time off costs what really passes when the clocks change, and stays under its duty's day" {
+  play(() => {
+    edit_policy(signed_in("admin"), terms => terms.zone = "Europe/London")
+    Week { sam, ann, ann_id, .. } = week_of_earlies()
+    plan(sam, ann_id, 27, hours(22, 6))
+    _ = publish_draft(sam)
+    (portion, cost, left) =
+      each<(requests.Portion, Int, Text?)>((:all, 7, none), (:first(240), 4, "03:00–06:00"))
+    ann.send(Server.requests.ask(own_duty(27, hours(22, 6)), portion))
+    grant_to(sam, ann_id, 27)
+    expect ann.send(Server.my_duties.balance()).taken == cost * 60
+    days = copy ann.send(Server.my_duties.schedule(none)).days
+    expect days[26].time_off is some(off) and off.hours_left == left and days[27].time_off is none
+  })
+}
+
+test "an officer is told that a cancellation has returned their time off, though it earns nothing"
+    with test_tabs {
+  play(() => {
+    Week { sam, ann, ann_id, .. } = friday_off(:all)
+    ann.send(Server.my_duties.mark_seen(1))
+    wait(48h)
+    plan(sam, ann_id, 5, none)
+    _ = publish_draft(sam)
+    expect ann.open_tab("/duties").texts(css(".bulletin li :is(.shift-chip, small, .price)")) == [
+      "06:00–14:00",
+      "Off",
+      "Ends time off, and returns 8 h. Priced against a day off.",
+      "44 h 59 min of notice · Nothing due",
+      "0 min",
+    ]
   })
 }
 

@@ -135,7 +135,7 @@ view Grid(week: Week, leavers: List<Text>) {
 view DayHeading(week: Week, leavers: List<Text>, day: Date) {
   live on_duty = week.rows.count(row => {
     (day < week.today or not leavers.has(row.id))
-      and row.cells.any(cell => cell.slot.day == day and cell.slot.planned is not none)
+      and row.cells.any(cell => cell.slot.day == day and cell.is_on_duty)
   })
 
   <th scope="col" class="day" aria-current={if day == week.today { "date" }}>

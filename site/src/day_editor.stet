@@ -47,6 +47,9 @@ pub view DayEditor(row: Row, at: Size, week: Week, on.close) {
     <hgroup>
       <h2>"{row.name}, {words.day(@slot.day)}"</h2>
       <p class="has-post">"Last told: {shifts.describe(@slot.published)}"</p>
+      if row.cells[at].time_off is some(time_off) {
+        <p>"Has {time_off.hours} off. " <a href="/time-off/{row.id}">"See their time off"</a></p>
+      }
     </hgroup>
     <form
       on.submit={
@@ -134,6 +137,9 @@ view Preview(slot: Slot, shift: Shift?) {
           <small>{shifts.notice_and_working(priced.change)}</small>
         </div>
       </div>
+      if priced.change.time_off is some(time_off) {
+        <p class="alert warning">{shifts.ending(time_off)}</p>
+      }
       for rest in priced.short_rests key rest.later_day {
         <p class="alert danger">{shifts.rest_warning(rest)}</p>
       }

@@ -6,7 +6,7 @@ import ../../src/bulletins { ShownBulletin }
 import ../../src/my_duties { Day, NextDuty, Schedule }
 import ./bulletin_card { BulletinCard }
 import ./layout { Shell }
-import ./shifts
+import ./shifts { Hours }
 
 view DutiesScreen(from: Date? = none) at "/duties" in Shell {
   live schedule = await Server.my_duties.schedule(from)
@@ -60,10 +60,11 @@ view Next(next: NextDuty?) {
   <div class="next">
     if next is some(duty) {
       <dt>
-        if duty.has_started { "On duty now" } else { "Next duty" }
+        if duty.is_off_now { "On time off now" } else if duty.has_started { "On duty now" } else { "Next duty" }
       </dt>
       <dd>{words.day(duty.date)}</dd>
-      <dd class="has-post">{shifts.describe(duty.shift)}</dd>
+      <dd class="has-post">{shifts.describe_work(duty.shift, duty.time_off)}</dd>
+      if duty.time_off is some(time_off) { <dd>"Off {time_off.hours}"</dd> }
     } else {
       <dt>"Next duty"</dt>
       <dd>"None published"</dd>
@@ -91,14 +92,14 @@ view DayTile(day: Day, schedule: Schedule, is_changed: Bool) {
     day.date >= schedule.today and not (schedule.last_duty is some(last) and day.date <= last)
 
   <li
-    class={shifts.tone(day.shift)}
+    class={shifts.day_tone(day.shift, day.time_off)}
     class.past={day.date < schedule.today}
     class.beyond={@is_beyond}
     aria-current={if day.date == schedule.today { "date" }}
   >
     <time datetime="{day.date}">{words.day(day.date)}</time>
     if day.shift is some(shift) {
-      <strong class="hours">{words.hours(shift)}</strong>
+      <Hours shift={shift} granted={day.time_off}/>
       if not shift.post.is_blank() { <small>{shift.post}</small> }
     } else {
       <span class="muted">

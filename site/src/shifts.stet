@@ -2,6 +2,7 @@
 import icons { Icon }
 import ../../share/shift { Shift }
 import ../../share/words
+import ../../src/duty { TimeOff }
 import ../../src/outlook { ShownChange, ShownRest }
 
 // The class that gives a shift its color.
@@ -17,7 +18,32 @@ pub fn tone(shift: Shift?) -> Literal {
 
 pub fn describe(planned: Shift?) -> Text {
   shift = planned else return "Off"
-  if shift.post.is_blank() { words.hours(shift) } else { "{words.hours(shift)}, {shift.post}" }
+  with_post(words.hours(shift), shift)
+}
+
+// The same, for just the hours that are left to work.
+pub fn describe_work(planned: Shift?, granted: TimeOff?) -> Text {
+  (some(shift), some(time_off)) = (planned, granted) else return describe(planned)
+  with_post(time_off.hours_left else return "Time off", shift)
+}
+
+fn with_post(hours: Str, shift: Shift) -> Text {
+  if shift.post.is_blank() { Text(hours) } else { "{hours}, {shift.post}" }
+}
+
+// The hours to work, and then any that have been granted off.
+pub view Hours(shift: Shift, granted: TimeOff?) {
+  if granted is some(time_off) {
+    <strong class="to-work">{time_off.hours_left else "Time off"}</strong>
+    <small class="time-off">"Off {time_off.hours}"</small>
+  } else {
+    <strong class="to-work hours">{words.hours(shift)}</strong>
+  }
+}
+
+// The class for a day's tile, which has no color if there's nothing left to work.
+pub fn day_tone(shift: Shift?, granted: TimeOff?) -> Literal {
+  if granted is some(time_off) and time_off.hours_left is none { "booked" } else { tone(shift) }
 }
 
 view Chip(shift: Shift?, ...span) {
@@ -30,13 +56,19 @@ pub view BeforeAndAfter(change: ShownChange) {
     <Chip shift={change.was} class="was"/>
     <span role="img" aria-label="becomes"><Icon name={icons.arrow_right}/></span>
     <Chip shift={change.now}/>
+    if change.time_off is some(time_off) { <small class="ends">{ending(time_off)}</small> }
   </span>
+}
+
+pub fn ending(time_off: TimeOff) -> Text {
+  against = time_off.hours_left else "a day off"
+  "Ends time off, and returns {words.minutes(time_off.minutes)}. Priced against {against}."
 }
 
 // The sum behind a price.
 pub fn working(change: ShownChange) -> Text {
-  if change.disturbed == 0 { return "Same hours" }
-  if change.percent == 0 { return "Nothing due" }
+  if change.disturbed == 0 and change.time_off is none { return "Same hours" }
+  if change.disturbed == 0 or change.percent == 0 { return "Nothing due" }
   "{change.percent}% of {words.minutes(change.disturbed)}"
 }
 
