@@ -21,7 +21,12 @@ pub fn Slot.has_duty(self) -> Bool { @published is not none or @planned is not n
 pub fn slot(db: State, user: User, officer_id: Str, day: Date) -> Slot {
   access.permit(user.role, :plan)
   key = (Text(officer_id), day)
-  Slot { officer_id, day, published: db.duties.get(key)?.shift, planned: planned(db, user, key)?.shift }
+  Slot {
+    officer_id,
+    day,
+    published: db.duties.get(key)?.shift,
+    planned: planned(db, user, key)?.shift,
+  }
 }
 
 pub fn planned(db: State, user: User, key: (Text, Date)) -> Duty? {

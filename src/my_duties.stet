@@ -10,8 +10,14 @@ import ./compensation { Account }
 import ./duty { Duty, TimeOff }
 import ./state { Request, State }
 
-// `time_off` has been granted.
-pub data Day { key date: Date, shift: Shift?, time_off: TimeOff? }
+pub data Day {
+  key date: Date,
+  shift: Shift?,
+  minutes: Int,        // How long its duty really lasts.
+  time_off: TimeOff?,  // What's been granted.
+  is_asked_for: Bool,  // Whether a request is waiting.
+  may_ask: Bool,
+}
 
 // `has_started` goes by the whole duty, and `is_off_now` means that this is the part they have off.
 pub data NextDuty {
@@ -31,7 +37,7 @@ export query schedule(user: User, db: State, now: Now, from: Date?) -> Schedule 
   monday = (from else today).monday()
   requests = bookings.all_of(db, user, user.id)
   days = monday.through(calendar.days_after(monday, 27))
-    .map(date => shown_day(date, db.duties.get((user.id, date)), requests))
+    .map(date => shown_day(date, db.duties.get((user.id, date)), requests, now))
 
   // Last night's duty may still be going on.
   since = calendar.days_after(today, -1)
@@ -47,8 +53,16 @@ fn request_on(date: Date, requests: [Request]) -> Request? {
   requests.last_where(request => request.duty.day == date)
 }
 
-fn shown_day(date: Date, duty: Duty?, requests: [Request]) -> Day {
-  Day { date, shift: duty?.shift, time_off: request_on(date, requests)?.granted() }
+fn shown_day(date: Date, duty: Duty?, requests: [Request], now: Moment) -> Day {
+  request = request_on(date, requests)
+  Day {
+    date,
+    shift: duty?.shift,
+    minutes: duty?.minutes() else 0,
+    time_off: request?.granted(),
+    is_asked_for: request?.status_at(now) is some(:waiting),
+    may_ask: duty is some(it) and it.starts > now and request?.is_open() != true,
+  }
 }
 
 fn shown_next(duty: Duty, requests: [Request], now: Moment) -> NextDuty {

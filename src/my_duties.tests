@@ -37,7 +37,7 @@ test "an officer sees nothing until publication, and then just their own changes
       "27 days 12 h of notice · Nothing due",
       "0 min",
     ]
-    expect tab.texts(css(".calendar li:not(.off) > *"))
+    expect tab.texts(css(".calendar li:not(.off) > :not(button)"))
       == ["Wed 3 Mar", "06:00–14:00", "Custody", "Changed", "Sun 28 Mar", "22:00–06:00", "Changed"]
 
     wait(1s)

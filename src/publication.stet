@@ -79,7 +79,14 @@ pub fn publish(user: User, edit db: State, edit tx: Tx, parts: [Part], reason: R
 }
 
 // Publishes the end of someone's time off, and nothing else. Their duty and the draft stay.
-pub fn recall(user: User, edit db: State, edit tx: Tx, id: Str, priced: PricedChange, reason: Reason) {
+pub fn recall(
+  user: User,
+  edit db: State,
+  edit tx: Tx,
+  id: Str,
+  priced: PricedChange,
+  reason: Reason,
+) {
   key = (Text(id), priced.change.day)
   request = bookings.latest(db, user, key) else panic("a recall is priced from its request")
   bookings.save(edit db, key, Request { ..request, status: :recalled })

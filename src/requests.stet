@@ -10,7 +10,9 @@ import ./calendar
 import ./compensation
 import ./duty { TimeOff }
 import ./own_rows
-import ./state { Request, State, Status }
+import ./state { Request, State }
+
+pub type Status = state.Status
 
 pub data Answer { decider: Text, reason: Text }
 

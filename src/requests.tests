@@ -1,6 +1,8 @@
 import tasks
+import test_tabs { BrowserTab, css }
 import server/scenarios { TestClient, wait }
 import ./compensation { account_for }
+import ./decisions { friday_off }
 import ./duty { hours, march }
 import ./leave { Week, week_of_earlies }
 import ./main { play }
@@ -109,5 +111,70 @@ test "requests that are sent at once can't share a day, or be for more than is l
     (days, accepted) = each(([3, 3, 3], 1), ([3, 4, 5], 2))
     _ = tasks.map(days, day => ann.post_call(Server.requests.ask(own_duty(day), :all)))
     expect fates(ann, ann_id).size == accepted
+  })
+}
+
+// ## Through the page
+
+// What each request's row shows, piece by piece.
+pub fn requests_on(tab: BrowserTab) -> List<Text> {
+  tab.texts(css(".requests :is(span, small, strong, button)"))
+}
+
+test "an officer asks from My duties, and withdraws from My time off" with test_tabs {
+  play(() => {
+    Week { sam, ann, ann_id, .. } = week_of_earlies()
+    wait(22h)
+    tab = ann.open_tab("/duties")
+    expect tab.count(css(".ask")) == 4
+    for day in ["Wed 3", "Thu 4"] {
+      tab.click("Ask for time off on {day} Mar")
+      expect tab.has_text(css("dialog"), "All of it (8 h)")
+      tab.click("Ask")
+    }
+
+    tab.click("Ask for time off on Fri 5 Mar")
+    tab.type("How much", "The last part")
+    tab.type("Hours", "4")
+    tab.type("Minutes", "1")
+    tab.click("Ask")
+    expect tab.is_visible("You have 20 h left to take, and have already asked for 16 h.")
+    tab.type("Minutes", "0")
+    tab.click("Ask")
+    expect tab.count(css(".asked")) == 3 and tab.count(css(".ask")) == 1
+
+    sam.send(Server.decisions.decline(ann_id, march(3), 1, "Match day"))
+    tab.click("My time off")
+    tab.click("Withdraw Thu 4 Mar 2027")
+    expect tab.texts(css(".stats dd")) == ["20 h", "20 h", "0 min"]
+    expect requests_on(tab) == [
+      "Fri 5 Mar 2027, 10:00–14:00", "Withdraw", "Waiting", "4 h",
+      "Thu 4 Mar 2027, 06:00–14:00", "Withdrawn", "8 h",
+      "Wed 3 Mar 2027, 06:00–14:00", "Declined by Sam: Match day", "Declined", "8 h",
+    ]
+  })
+}
+
+test "an officer gives time off back, or once its duty has started a supervisor strikes it out"
+    with test_tabs {
+  play(() => {
+    Week { sam, ann, ann_id, .. } = friday_off(:first(120))
+    has_started = each(false, true)
+    if has_started { wait(93h) }
+    (hers, his) = (ann.open_tab("/time-off/{ann_id}"), sam.open_tab("/time-off/{ann_id}"))
+    expect hers.texts(css(".stats dd")) == ["18 h", "20 h", "2 h"]
+    expect hers.is_visible("Give back Fri 5 Mar 2027") == not has_started
+    expect his.is_visible("Strike out Fri 5 Mar 2027") == has_started
+
+    (tab, verb, confirmation, outcome) = if has_started {
+      (his, "Strike out", "Strike it out", "Struck out")
+    } else {
+      (hers, "Give back", "Give it back", "Given back")
+    }
+
+    tab.click("{verb} Fri 5 Mar 2027")
+    tab.click(confirmation)
+    expect requests_on(tab) == ["Fri 5 Mar 2027, 06:00–08:00", "Granted by Sam", outcome, "2 h"]
+    expect tab.texts(css(".stats dd")) == ["20 h", "20 h", "0 min"]
   })
 }

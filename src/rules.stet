@@ -159,7 +159,7 @@ pub inline fn has_the_say(before: State, after: State, user_id: Str, is_supervis
 table may_follow(was: Status, now: Status) -> Bool {
   :waiting | :withdrawn or :lapsed or :declined or :granted => true
   :granted | :given_back or :ended or :recalled or :struck_out => true
-  _        | _                                    => false
+  _        | _ => false
 }
 
 // A new request takes the place of a closed one, which is kept. After that it keeps what it asked

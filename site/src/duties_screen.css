@@ -9,6 +9,7 @@
 .calendar .past { opacity: .55 }
 .calendar [aria-current] { outline: 2px solid var(--primary) }
 .calendar [aria-current] time { font-weight: 600; color: var(--primary-text) }
+.calendar :is(.ask, .asked) { margin-block: .15rem; font-size: .75rem; text-align: start; white-space: normal }
 .calendar .badge { margin-top: auto }
 
 @media (width < 52rem) {

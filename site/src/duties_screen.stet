@@ -4,6 +4,8 @@ import time { Date }
 import ../../share/words
 import ../../src/bulletins { ShownBulletin }
 import ../../src/my_duties { Day, NextDuty, Schedule }
+import ../../src/requests { OwnDuty }
+import ./ask_dialog { AskDialog }
 import ./bulletin_card { BulletinCard }
 import ./layout { Shell }
 import ./shifts { Hours }
@@ -15,6 +17,7 @@ view DutiesScreen(from: Date? = none) at "/duties" in Shell {
   live first = @schedule.days.first()?.date else @schedule.today
   live last = @schedule.days.last()?.date else @schedule.today
   live changed_days = @unseen.flat_map(bulletin => bulletin.changes.map(change => change.day))
+  var asking: Date? = none
 
   <title>"My duties"</title>
   <h1>"My duties"</h1>
@@ -23,7 +26,7 @@ view DutiesScreen(from: Date? = none) at "/duties" in Shell {
     <div class="balance">
       <dt>"Time off left to take"</dt>
       <dd>{words.minutes(@totals.left)}</dd>
-      <dd><a href="/time-off/{@totals.id}">"See how it was earned"</a></dd>
+      <dd><a href="/time-off/{@totals.id}">"See your requests, and how it was earned"</a></dd>
     </div>
   </dl>
   if not @unseen.is_empty() { <News unseen={@unseen}/> }
@@ -50,17 +53,38 @@ view DutiesScreen(from: Date? = none) at "/duties" in Shell {
     </header>
     <ol class="calendar">
       for day in @schedule.days {
-        <DayTile day={day} schedule={@schedule} is_changed={@changed_days.has(day.date)}/>
+        <DayTile
+          day={day}
+          schedule={@schedule}
+          is_changed={@changed_days.has(day.date)}
+          on.ask={@asking = day.date}
+        />
       }
     </ol>
   </section>
+  if @schedule.days.first_where(it => it.date == @asking) is some(day)
+      and day.shift is some(shift) {
+    <AskDialog
+      key={day.date}
+      duty={OwnDuty { day: day.date, shift }}
+      length={day.minutes}
+      left={@totals.left}
+      on.close={@asking = none}
+    />
+  }
 }
 
 view Next(next: NextDuty?) {
   <div class="next">
     if next is some(duty) {
       <dt>
-        if duty.is_off_now { "On time off now" } else if duty.has_started { "On duty now" } else { "Next duty" }
+        if duty.is_off_now {
+          "On time off now"
+        } else if duty.has_started {
+          "On duty now"
+        } else {
+          "Next duty"
+        }
       </dt>
       <dd>{words.day(duty.date)}</dd>
       <dd class="has-post">{shifts.describe_work(duty.shift, duty.time_off)}</dd>
@@ -87,7 +111,7 @@ view News(unseen: List<ShownBulletin>) {
   </section>
 }
 
-view DayTile(day: Day, schedule: Schedule, is_changed: Bool) {
+view DayTile(day: Day, schedule: Schedule, is_changed: Bool, on.ask) {
   live is_beyond =
     day.date >= schedule.today and not (schedule.last_duty is some(last) and day.date <= last)
 
@@ -105,6 +129,16 @@ view DayTile(day: Day, schedule: Schedule, is_changed: Bool) {
       <span class="muted">
         if @is_beyond { "No duty yet" } else { "Off" }
       </span>
+    }
+    if day.is_asked_for { <small class="asked muted">"Time off asked for"</small> }
+    if day.may_ask {
+      <button
+        class="link ask"
+        aria-label="Ask for time off on {words.day(day.date)}"
+        on.click={on.ask()}
+      >
+        "Ask for time off"
+      </button>
     }
     if is_changed { <span class="badge warning">"Changed"</span> }
   </li>

@@ -1,4 +1,4 @@
-// The time off that an officer has taken, with a supervisor's buttons to record it.
+// The time off that's been recorded for an officer, with a supervisor's buttons to record it.
 import icons { Icon }
 import widgets/dialog
 import ../../share/words
@@ -10,12 +10,12 @@ pub view LeaveList(officer_id: Text, taken: List<Taken>, may_record: Bool) {
 
   <section>
     <header>
-      <h2>"Taken"</h2>
+      <h2>"Recorded"</h2>
       if may_record {
         <button on.click={@is_recording = true}><Icon name={icons.plus}/>"Record time off"</button>
       }
     </header>
-    if taken.is_empty() { <p class="muted">"None has been taken yet."</p> }
+    if taken.is_empty() { <p class="muted">"None has been recorded yet."</p> }
     <ul class="list leave">
       for row in taken {
         <LeaveRow officer_id={officer_id} row={row} may_record={may_record}/>
@@ -69,7 +69,9 @@ view RecordDialog(officer_id: Text, on.close) {
         <Field label="Hours" name="hours" inputmode="numeric" value="0" required/>
         <Field label="Minutes" name="minutes" inputmode="numeric" value="0" required/>
       </div>
-      <p class="muted">"This comes off their balance. It doesn't change the roster."</p>
+      <p class="muted">
+        "This is for a duty that has started. It comes off their balance, and doesn't change the roster."
+      </p>
       <footer>
         <button type="button" on.click={on.close()}>"Cancel"</button>
         <button class="primary">"Record"</button>

@@ -2,16 +2,19 @@
 import ../../src/account
 import ../../src/compensation
 import ../../src/leave
+import ../../src/requests
 import ./bulletin_card { BulletinCard }
 import ./layout { Shell }
 import ./leave_list { LeaveList }
 import ./ledger_screen { Totals }
+import ./request_list { RequestList }
 
 view StatementScreen(id: Text, from: Int? = none) at "/time-off/{id}" in Shell {
   live me = await Server.account.me()
   live totals = await Server.compensation.account(id)
   live statement = await Server.compensation.statement(id, from)
   live taken = await Server.leave.list(id)
+  live asked = await Server.requests.list(id)
   live may_record = @me.may.has(:record_time_off) and id != @me.id
   live heading = if id == @me.id { "My time off" } else { @totals.name }
 
@@ -23,6 +26,7 @@ view StatementScreen(id: Text, from: Int? = none) at "/time-off/{id}" in Shell {
     </hgroup>
   </header>
   <Totals earned={@totals.earned} taken={@totals.taken}/>
+  <RequestList officer_id={id} requests={@asked} is_own={id == @me.id} may_settle={@may_record}/>
   if @may_record or not @taken.is_empty() {
     <LeaveList officer_id={id} taken={@taken} may_record={@may_record}/>
   }
