@@ -8,6 +8,7 @@
 /* A supervisor's links, up to seven, need the room on a tablet or a phone. */
 @media (width < 76rem) { .me .name { display: none } }
 @media (48rem <= width < 64rem) { .shell > header nav svg { display: none } }
+@media (64rem <= width < 68rem) { .shell > header nav:has(> :nth-child(7)) svg { display: none } }
 @media (48rem < width < 56rem) { .shell > header:has(nav > :nth-child(7)) .brand { display: none } }
 @media (width < 26rem) { .shell > header nav a { flex: auto; padding-inline: 0 } }
 

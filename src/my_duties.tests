@@ -214,16 +214,18 @@ test "the most links that anyone can have are all on the screen, however wide it
   set_time_limit(2m)
   play(() => {
     (admin, (cy, id)) = (signed_in("admin"), invited("Cynthia Featherstone"))
-    for day in 2..15 { plan(admin, id, day, hours(6, 14)) }
-    _ = publish_draft(admin, through: march(2))
+    for day in 2..26 { plan(admin, id, day, hours(6, 14)) }
+    _ = publish_draft(admin, through: march(13))
+    for day in 2..14 { ask_for(cy, day, :last(1)) }
     admin.send(Server.people.set_role(id, :admin))
 
     tab = cy.open_tab("/duties")
-    for width in [320, 390, 416, 767, 768, 769, 860, 960, 1_024, 1_120, 1_216, 1_280] {
+    for width in [320, 390, 416, 767, 768, 769, 860, 896, 960, 1_024, 1_088, 1_120, 1_216, 1_280] {
       tab.resize(width, 800)
       expect tab.texts(css("header nav a")).size == 7
+        and tab.texts(css("nav .badge")) == ["12", "12"]
 
-      // The draft's badge hangs over its link's corner on purpose.
+      // A badge hangs over its link's corner on purpose.
       expect not tab.overflows_horizontally(css("html, header nav, header nav a:not(:has(.badge))"))
     }
   })

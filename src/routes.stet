@@ -19,6 +19,7 @@ import ./review
 import ./reset
 import ./roster_mail
 import ./state { database }
+import ./waiting
 
 pub fn config() -> http.Config {
   http.Config {
@@ -43,6 +44,7 @@ pub fn add(edit router: backend.Router) {
   requests.add_routes(edit router)
   review.add_routes(edit router)
   reset.add_routes(edit router)
+  waiting.add_routes(edit router)
   backend.add_sign_out(edit router, database)
   router.background(() => account_mail.send_links(database))
   router.background(() => roster_mail.send_queued())

@@ -1,11 +1,18 @@
 // Everyone's time off, for planners and supervisors.
 import extra/data_table { DataTable }
 import ../../share/words
+import ../../src/account
+import ../../src/board
 import ../../src/compensation
+import ../../src/waiting
 import ./layout { Shell }
+import ./waiting_table { WaitingTable }
 
 view LedgerScreen() at "/time-off" in Shell {
   live accounts = await Server.compensation.ledger()
+  live queue = await Server.waiting.list()
+  live leavers = await Server.board.leavers()
+  live me = await Server.account.me()
   live columns = [
     data_table.column("name", "Officer"),
     data_table.column("unseen", "Latest changes", numeric: false, searchable: false),
@@ -13,7 +20,7 @@ view LedgerScreen() at "/time-off" in Shell {
     data_table.column("taken", "Taken", searchable: false),
     data_table.column("left", "Left", searchable: false),
   ]
-  live table = data_table.table(@accounts, account => account.id, @columns, default_sort: "name")
+  live table = data_table.table(@accounts, it => it.id, @columns, default_sort: "name")
 
   <title>"Time off"</title>
   <header>
@@ -23,17 +30,21 @@ view LedgerScreen() at "/time-off" in Shell {
     </hgroup>
   </header>
   <Totals earned={@accounts.sum(it => it.earned)} taken={@accounts.sum(it => it.taken)}/>
-  <DataTable table={@table} label="Time off" empty="There are no officers yet.">
-    view cell(account, field) {
-      match field {
-        "name" => <a class="row-link" href="/time-off/{account.id}">{account.name}</a>
-        "unseen" => <SeenStatus is_seen={account.unseen == 0}/>
-        "earned" => "{words.minutes(account.earned)}"
-        "taken" => "{words.minutes(account.taken)}"
-        else => <strong>{words.minutes(account.left)}</strong>
+  <WaitingTable queue={@queue} leavers={@leavers} me={@me}/>
+  <section>
+    <h2>"Balances"</h2>
+    <DataTable table={@table} label="Time off" empty="There are no officers yet.">
+      view cell(totals, field) {
+        match field {
+          "name" => <a class="row-link" href="/time-off/{totals.id}">{totals.name}</a>
+          "unseen" => <SeenStatus is_seen={totals.unseen == 0}/>
+          "earned" => "{words.minutes(totals.earned)}"
+          "taken" => "{words.minutes(totals.taken)}"
+          else => <strong>{words.minutes(totals.left)}</strong>
+        }
       }
-    }
-  </DataTable>
+    </DataTable>
+  </section>
 }
 
 pub view SeenStatus(is_seen: Bool) {

@@ -3,6 +3,7 @@ import icons { Icon }
 import router
 import ../../src/account { Me }
 import ../../src/review
+import ../../src/waiting
 
 pub view Navigation(me: Me) {
   <nav>
@@ -13,7 +14,11 @@ pub view Navigation(me: Me) {
       <Link section="roster"><Icon name={icons.calendar_range}/>"Roster"</Link>
       <Link section="draft"><Icon name={icons.file_pen_line}/>"Draft"<DraftSize/></Link>
       <Link section="published"><Icon name={icons.history}/>"Published"</Link>
-      <Link section="time-off"><Icon name={icons.hourglass}/>"Time off"</Link>
+      <Link section="time-off">
+        <Icon name={icons.hourglass}/>
+        "Time off"
+        if me.may.has(:decide_time_off) { <WaitingCount/> }
+      </Link>
     } else {
       <a href="/time-off/{me.id}" aria-current={if is_in("time-off") { "page" }}>
         <Icon name={icons.hourglass}/>
@@ -37,6 +42,12 @@ view Link(section: Str, children: view()) {
 
 view DraftSize() {
   live size = Server.review.size()
+
+  if @size is some(count) and count > 0 { <span class="badge">"{count}"</span> }
+}
+
+view WaitingCount() {
+  live size = Server.waiting.count()
 
   if @size is some(count) and count > 0 { <span class="badge">"{count}"</span> }
 }
