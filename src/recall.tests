@@ -1,4 +1,5 @@
 import tasks
+import test_tabs { css }
 import server/scenarios { TestClient, checkpoint, wait }
 import ./account { signed_in }
 import ./decisions { friday_off, grant_to, totals }
@@ -8,7 +9,7 @@ import ./leave { Week }
 import ./main { play }
 import ./people { invited }
 import ./planning { cell_of, plan }
-import ./requests { ask_for, fates }
+import ./requests { ask_for, fates, requests_on }
 import ./review { publish_draft, quote_of }
 
 with scenarios
@@ -93,5 +94,35 @@ test "of two recalls, a publication and a giving back at once, just one ends the
     }
 
     expect totals(ann, ann_id) == [earned, 0, earned]
+  })
+}
+
+test "a supervisor is shown a recall's price, and then again if it rises before they press"
+    with test_tabs {
+  play(() => {
+    Week { sam, ann, ann_id, .. } = friday_off(:last(180))
+    wait(68h + 59m)
+    tab = sam.open_tab("/time-off/{ann_id}")
+    expect not tab.is_visible("Strike out Fri 5 Mar 2027")
+    tab.click("Recall for Fri 5 Mar 2027")
+    expect tab.texts(css("dialog .alert :is(strong, small)")) == [
+      "Costs 1 h 30 min",
+      "24 h of notice · 50% of 3 h",
+      "Ends time off, and returns 3 h. Priced against 06:00–11:00.",
+    ]
+
+    wait(2m)
+    tab.type("Reason, which they will see", "Match day")
+    tab.click("Recall now")
+    expect tab.has_text(css("dialog"), "has changed since you looked")
+      and tab.is_visible("Costs 3 h")
+    tab.click("Recall now")
+    expect tab.is_visible("The recall has been published.")
+    expect requests_on(tab) == ["Fri 5 Mar 2027, 11:00–14:00", "Granted by Sam", "Recalled", "3 h"]
+    expect ann.open_tab("/duties").texts(css(".bulletin :is(h3, .badge)"))[..2]
+      == ["Match day", "Earned 3 h"]
+    tab.visit("/published/2")
+    expect tab.texts(css(".ends, .earned"))
+      == ["Ends time off, and returns 3 h. Priced against 06:00–11:00.", "3 h"]
   })
 }

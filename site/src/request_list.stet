@@ -2,7 +2,9 @@
 import widgets/dialog
 import ../../share/words
 import ../../src/decisions
+import ../../src/recall { Offer }
 import ../../src/requests { ShownRequest, Status }
+import ./recall_dialog { RecallDialog }
 
 table outcome(status: Status) -> Str {
   :waiting    => "Waiting"
@@ -57,6 +59,11 @@ view RequestRow(officer_id: Text, request: ShownRequest, is_own: Bool, may_settl
   live day = "{words.day(request.day)} {request.day.year}"
   live length = words.minutes(request.time_off.minutes)
   live is_granted = request.status is :granted
+  var offer: Offer? = none
+
+  fn price_recall() {
+    @offer = await Server.recall.offer(officer_id, request.day, request.number)
+  }
 
   fn give_back() {
     detail = "You'll be on duty for all of it, and get the {@length} back."
@@ -96,6 +103,11 @@ view RequestRow(officer_id: Text, request: ShownRequest, is_own: Bool, may_settl
         "Give back"
       </button>
     }
+    if may_settle and @is_granted and not request.has_started {
+      <button class="ghost small" aria-label="Recall for {@day}" on.click={await price_recall()}>
+        "Recall"
+      </button>
+    }
     if may_settle and @is_granted and request.has_started {
       <button class="ghost small" aria-label="Strike out {@day}" on.click={await strike_out()}>
         "Strike out"
@@ -103,5 +115,8 @@ view RequestRow(officer_id: Text, request: ShownRequest, is_own: Bool, may_settl
     }
     <span class="badge {tone(request.status)}">{outcome(request.status)}</span>
     <strong class="hours" class.muted={not @is_granted}>{@length}</strong>
+    if @offer is some(offer) {
+      <RecallDialog offer={offer} on.outdated={await price_recall()} on.close={@offer = none}/>
+    }
   </li>
 }
