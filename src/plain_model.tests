@@ -44,6 +44,11 @@ fn minutes_outside(work: Work?, other: Work?) -> Int {
 
 pub data TimeOff { officer: Int, day: Int, minutes: Int, is_struck_out: Bool = false }
 
+pub type Fate = waiting | withdrawn | lapsed | declined | granted | given_back | ended | recalled | struck_out
+
+// A request for the minutes from `from` up to `to`. Each day's are numbered from 1.
+pub data Asked { officer: Int, day: Int, number: Int, from: Int, to: Int, fate: Fate = :waiting }
+
 // Each roster is by officer and day. The minute `now` has always started.
 pub data Model {
   place: Place,
@@ -57,6 +62,7 @@ pub data Model {
   draft: Map<(Int, Int), Work> = Map(),
   earned: List<Int> = [0, 0],
   time_off: List<TimeOff> = [],
+  asked: List<Asked> = [],
 }
 
 pub fn Model.published(self, officer: Int, day: Int) -> Hours? { @told.get((officer, day))?.hours }
@@ -113,7 +119,12 @@ pub fn Model.publish(edit self, through: Int?) -> Bool {
   for key in changed {
     if not @may_change(key, @draft.get(key)) { return false }
     set(edit after.told, key, @draft.get(key))
-    after.earned[key.0] += @price(key)
+    after.earned[key.0] += @price(key, @draft.get(key))
+    for edit it in after.asked {
+      if (it.officer, it.day) != key or not @moves_hours(key, @draft.get(key)) { continue }
+      if it.fate is :waiting { it.fate = :lapsed }
+      if it.fate is :granted { it.fate = :ended }
+    }
   }
 
   if changed.is_empty() or not after.is_rested(@rest_hours) { return false }
@@ -130,9 +141,41 @@ pub fn Model.set_rest(edit self, hours: Int) -> Bool {
 pub fn Model.record(edit self, officer: Int, day: Int, minutes: Int) -> Bool {
   work = @told.get((officer, day)) else return false
   if work.from > @now or minutes > work.to - work.from { return false }
-  is_repeat = @time_off.any(it => it.officer == officer and it.day == day and not it.is_struck_out)
-  if is_repeat or minutes == 0 or @taken(officer) + minutes > @earned[officer] { return false }
+  if @has_time_off(officer, day) or minutes == 0 or minutes > @left(officer) { return false }
   @time_off.push(TimeOff { officer, day, minutes })
+  true
+}
+
+// `minutes` of none is all of the duty.
+pub fn Model.ask(edit self, officer: Int, day: Int, minutes: Int?, is_first: Bool) -> Bool {
+  work = copy (@told.get((officer, day)) else return false)
+  count = minutes else (work.to - work.from)
+  if work.from <= @now or count < 1 or count > work.to - work.from { return false }
+  if @has_time_off(officer, day) or count > @left(officer) - @minutes_that_are(:waiting, officer) {
+    return false
+  }
+
+  from = if is_first { work.from } else { work.to - count }
+  number = @asked.count(it => it.officer == officer and it.day == day) + 1
+  @asked.push(Asked { officer, day, number, from, to: from + count })
+  true
+}
+
+// Withdraws, declines, grants, gives back, recalls or strikes out the request at that place.
+pub fn Model.settle(edit self, at: Int, fate: Fate) -> Bool {
+  it = copy @asked[at]
+  key = (it.officer, it.day)
+  has_started = (@told.get(key) else return false).from <= @now
+  is_allowed = match fate {
+    :withdrawn | :declined => it.fate is :waiting
+    :granted => it.fate is :waiting and it.to - it.from <= @left(it.officer)
+    :given_back | :recalled => it.fate is :granted and not has_started
+    else => it.fate is :granted and has_started
+  }
+
+  if not is_allowed { return false }
+  if fate is :recalled { @earned[it.officer] += @recall_price(key) }
+  @asked[at].fate = fate
   true
 }
 
@@ -150,11 +193,15 @@ pub fn Model.set_scale(edit self, scale: [(Int, Int)]) {
 
 // The model as it will be in that minute, if nobody does anything.
 pub fn Model.at(self, now: Int) -> Model {
-  if @waiting is some((scale, from)) and now >= from {
-    return Model { ..self, now, scale, waiting: none }
+  var later = Model { ..self, now }
+  for edit it in later.asked {
+    if it.fate is :waiting and @told.get((it.officer, it.day)) is some(work) and work.from <= now {
+      it.fate = :lapsed
+    }
   }
 
-  Model { ..self, now }
+  if @waiting is some((scale, from)) and now >= from { return Model { ..later, scale, waiting: none } }
+  later
 }
 
 // Returns how many duties were copied, and how many were passed over.
@@ -178,29 +225,85 @@ pub fn Model.changed(self, through: Int?) -> List<(Int, Int)> {
   keys.filter(key => key.1 <= (through else key.1) and @told.get(key) != @draft.get(key))
 }
 
-fn Model.begins(self, key: (Int, Int)) -> Int {
-  min(@told.get(key)?.from else Int.max_value(), @draft.get(key)?.from else Int.max_value())
+fn Model.moves_hours(self, key: (Int, Int), work: Work?) -> Bool {
+  (@told.get(key)?.from, @told.get(key)?.to) != (work?.from, work?.to)
 }
 
-fn Model.price(self, key: (Int, Int)) -> Int {
-  (was, work) = (@told.get(key), @draft.get(key))
-  percent = @scale.first_where(band => @begins(key) - @now <= band.0 * 60)?.1 else 0
+// What's left of their published duty, once any time off that's been granted is taken out.
+fn Model.to_work(self, key: (Int, Int)) -> Work? {
+  work = try @told.get(key)
+  off = @asked.first_where(it => (it.officer, it.day) == key and it.fate is :granted) else return work
+  if off.from > work.from { return Work { ..work, to: off.from } }
+  if off.to < work.to { return Work { ..work, from: off.to } }
+  none
+}
+
+fn begins(was: Work?, work: Work?) -> Int { min(was?.from else 1_000_000, work?.from else 1_000_000) }
+
+fn Model.price(self, key: (Int, Int), work: Work?) -> Int {
+  if @moves_hours(key, work) { @price_between(@to_work(key), work) } else { 0 }
+}
+
+pub fn Model.recall_price(self, key: (Int, Int)) -> Int {
+  @price_between(@to_work(key), @told.get(key))
+}
+
+fn Model.price_between(self, was: Work?, work: Work?) -> Int {
+  percent = @scale.first_where(band => begins(was, work) - @now <= band.0 * 60)?.1 else 0
   (max(minutes_outside(was, work), minutes_outside(work, was)) * percent + 99) / 100
 }
 
-pub fn Model.cost(self) -> Int { @changed(none).sum(key => @price(key)) }
+pub fn Model.cost(self) -> Int { @changed(none).sum(key => @price(key, @draft.get(key))) }
+
+// How many of the draft's changes would end time off.
+pub fn Model.endings(self) -> Int {
+  @changed(none).count(key => @moves_hours(key, @draft.get(key)) and @to_work(key) != @told.get(key))
+}
+
+pub fn Model.is_on_duty(self, officer: Int, day: Int) -> Bool {
+  key = (officer, day)
+  @draft.has(key) and (@moves_hours(key, @draft.get(key)) or @to_work(key) is not none)
+}
+
+// The day of their first duty that hasn't ended, and that they don't have all of off.
+pub fn Model.next_duty(self, officer: Int) -> Int? {
+  days = @told.keys().filter(key => key.0 == officer and @to_work(key) is not none)
+  days.filter(key => @told.get(key) is some(work) and work.to > @now).map(key => key.1).min()
+}
 
 // The model as it will be in the first minute in which the draft costs more.
 pub fn Model.at_next_rise(self) -> Model? {
   (next_scale, switch) = @waiting else (@scale, @now)
   bands = @scale + next_scale
-  limits = @changed(none).flat_map(key => bands.map(band => @begins(key) - band.0 * 60)) + [switch]
+  limits = @changed(none).flat_map(key => {
+    bands.map(band => begins(@to_work(key), @draft.get(key)) - band.0 * 60)
+  }) + [switch]
   to_come = limits.filter(minute => minute > @now).sorted()
-  to_come.map(minute => @at(minute)).first_where(later => later.cost() > @cost())
+
+  // A scale is saved some seconds into a minute, so the old one lasts into the minute of the switch.
+  for minute in to_come {
+    on_the_minute = Model { ..@at(minute - 1), now: minute }
+    if on_the_minute.cost() > @cost() { return on_the_minute }
+    if @at(minute).cost() > @cost() { return @at(minute) }
+  }
+
+  none
 }
 
 pub fn Model.taken(self, officer: Int) -> Int {
   @time_off.filter(it => it.officer == officer and not it.is_struck_out).sum(it => it.minutes)
+    + @minutes_that_are(:granted, officer)
+}
+
+pub fn Model.left(self, officer: Int) -> Int { @earned[officer] - @taken(officer) }
+
+pub fn Model.minutes_that_are(self, fate: Fate, officer: Int) -> Int {
+  @asked.filter(it => it.officer == officer and it.fate == fate).sum(it => it.to - it.from)
+}
+
+fn Model.has_time_off(self, officer: Int, day: Int) -> Bool {
+  @time_off.any(it => it.officer == officer and it.day == day and not it.is_struck_out)
+    or @asked.any(it => it.officer == officer and it.day == day and it.fate is :waiting | :granted)
 }
 
 fn Model.is_rested(self, hours: Int) -> Bool {

@@ -6,16 +6,20 @@ import server/scenarios { TestClient, checkpoint, move_clock }
 import ../share/scale { Band }
 import ./account { signed_in }
 import ./compensation { account_for }
+import ./decisions
 import ./draft { Slot }
 import ./duty { march }
 import ./leave
 import ./main { play }
 import ./my_duties
 import ./people { invited }
-import ./plain_model { Hours, Model, Place }
+import ./plain_model { Fate, Hours, Model, Place }
 import ./planning { Copied }
 import ./policy { edit_policy }
+import ./recall
+import ./requests { OwnDuty, Portion }
 import ./review { publish_draft, quote_of }
+import ./waiting
 
 type Officer = Int where 0 <= it <= 1
 type Hour = Int where 0 <= it <= 23
@@ -80,6 +84,22 @@ type Leave =
   | strike_out_latest
   | wait_for_start(Officer, Day, stops_short: Bool)
 
+table Verdict | fate: Fate {
+  withdraw    | :withdrawn
+  decline     | :declined
+  grant       | :granted
+  give_back   | :given_back
+  recall      | :recalled
+  strike_out  | :struck_out
+}
+
+type Extent = all | first(Share) | last(Share)
+type Back = Int where 0 <= it <= 3
+
+// It's for one of the round's new duties, and may be granted at once. The verdict is on one of the
+// latest requests.
+data Booking { extent: Extent, is_granted: Bool, verdict: Verdict, back: Back }
+
 // Every round has new duties and a publication, so that the other steps have something to act on.
 data Round {
   duties: [(Officer, Day, Clock, Clock); 2],
@@ -89,6 +109,7 @@ data Round {
   passing: Clock,
   through: Day?,
   leave: [Leave; 2],
+  bookings: [Booking; 2],
 }
 
 data Unit { admin: TestClient, officers: List<(TestClient, Text)>, model: Model, second: Int = 1 }
@@ -115,7 +136,9 @@ test "officers are told and paid just what a plain model says" (
       unit.act(round.event)
       unit.compare_draft()
       unit.publish(round.through)
+      for i, (officer, day, _, _) in round.duties { unit.book(officer, day, round.bookings[i]) }
       for it in round.leave { unit.record(it) }
+      for it in round.bookings { unit.settle(unit.model.asked.size - 1 - it.back, it.verdict) }
       unit.compare_officers()
     }
   })
@@ -127,9 +150,16 @@ fn set_clock(minute: Int, second: Int) {
 
 // Each wait ends a second further into its minute, so that a scale that's due then has applied.
 fn Unit.wait_until(edit self, minute: Int) {
+  is_new_week = minute / 10_080 != @model.now / 10_080
   @model = @model.at(minute)
   @second += 1
   set_clock(minute, @second)
+
+  // A session lasts 30 days, and a run may be longer.
+  if is_new_week {
+    (@admin, @officers[0].0, @officers[1].0) =
+      (signed_in("admin"), signed_in("ann"), signed_in("bo"))
+  }
 }
 
 fn shift_of(hours: Hours?) -> Shift? {
@@ -234,8 +264,9 @@ fn Unit.act(edit self, event: Event) {
   }
 }
 
-fn Unit.minutes(self, officer: Int, day: Day, share: Share) -> Int {
-  left = @model.earned[officer] - @model.taken(officer)
+fn Unit.minutes(self, officer: Int, day: Day, share: Share, is_asking: Bool = false) -> Int {
+  left = @model.left(officer)
+    - if is_asking { @model.minutes_that_are(:waiting, officer) } else { 0 }
   length = @model.timing(officer, @day(day))?.1 else 60
   match share {
     :a_third => min(left, length) / 3
@@ -244,6 +275,43 @@ fn Unit.minutes(self, officer: Int, day: Day, share: Share) -> Int {
     :the_whole_duty => length
     :a_minute_too_long => length + 1
   }
+}
+
+fn Unit.book(edit self, officer: Int, day: Day, booking: Booking) {
+  (portion, minutes): (Portion, Int?) = match booking.extent {
+    :all => (:all, none)
+    :first(share) | :last(share) => {
+      count = @minutes(officer, day, share, is_asking: true)
+      (if booking.extent is :first(_) { :first(count) } else { :last(count) }, count)
+    }
+  }
+
+  shift = shift_of(@model.published(officer, @day(day))) else duty.hours(6, 14)
+  asking = Server.requests.ask(Seen.of(OwnDuty { day: march(@day(day)), shift }), portion)
+  is_asked = @model.ask(officer, @day(day), minutes, booking.extent is :first(_))
+  expect is_asked == is_accepted(() => @officers[officer].0.send(asking))
+  if is_asked and booking.is_granted { @settle(@model.asked.size - 1, :grant) }
+}
+
+fn Unit.settle(edit self, at: Int, verdict: Verdict) {
+  it = copy (@model.asked.get(at) else return)
+  (officer, id, day, number) =
+    (copy @officers[it.officer].0, @id(it.officer), march(it.day), it.number)
+  price = @model.recall_price((it.officer, it.day))
+  expect @model.settle(at, verdict.fate) == is_accepted(() => {
+    match verdict {
+      :withdraw => officer.send(Server.requests.withdraw(day, number))
+      :give_back => officer.send(Server.requests.give_back(day, number))
+      :decline => @admin.send(Server.decisions.decline(id, day, number, ""))
+      :grant => @admin.send(Server.decisions.grant(id, day, number, ""))
+      :strike_out => @admin.send(Server.decisions.strike_out(id, day, number))
+      :recall => {
+        terms = copy @admin.send(Server.recall.offer(id, day, number)).terms
+        expect terms.minutes == price
+        @admin.send(Server.recall.publish(Seen.of(terms), ""))
+      }
+    }
+  })
 }
 
 fn Unit.record(edit self, it: Leave) {
@@ -281,6 +349,16 @@ fn Unit.compare_draft(self) {
   review = @admin.send(Server.review.current(none))
   expect review.quote.changes == @model.changed(none).size and review.quote.minutes == @model.cost()
   expect review.rise?.minutes == @model.at_next_rise()?.cost()
+  expect review.officers.sum(it => it.lines.count(line => line.change.time_off is not none))
+    == @model.endings()
+
+  queue = @admin.send(Server.waiting.list())
+  expect queue.rows.size == @model.asked.count(it => it.fate is :waiting)
+  for count in queue.headcounts {
+    day = (count.day.start_of_day() - march(0).start_of_day()) / 24h
+    expect count.rostered + count.others.size
+      == [0, 1].count(officer => @model.is_on_duty(officer, day))
+  }
 }
 
 fn Unit.compare_officers(self) {
@@ -288,7 +366,14 @@ fn Unit.compare_officers(self) {
   for number, (officer, id) in @officers {
     account = account_for(officer, id)
     expect account.earned == @model.earned[number] and account.taken == @model.taken(number)
-    for i, day in officer.send(Server.my_duties.schedule(march(first))).days {
+    asked = @model.asked.filter(it => it.officer == number).sorted_by(it => (-it.day, -it.number))
+    expect officer.send(Server.requests.list(id))
+        .map(it => (it.day, it.time_off.minutes, Text(it.status.name)))
+      == asked.map(it => (march(it.day), it.to - it.from, Text(it.fate.name)))
+
+    schedule = officer.send(Server.my_duties.schedule(march(first)))
+    expect schedule.next?.date == @model.next_duty(number).map(march)
+    for i, day in schedule.days {
       expect day.shift == shift_of(@model.published(number, first + i))
     }
   }
