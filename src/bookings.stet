@@ -7,9 +7,11 @@ import ./access
 import ./guarantees
 import ./duty { Duty, TimeOff, have_same_hours }
 import ./own_rows
-import ./state { Request, State }
+import ./state { Request, State, Status }
 
 pub fn latest(db: State, user: User, key: (Text, Date)) -> Request? {
+  claim if succeeds { identical(result, guarantees.request_at(db, key)) }
+
   stored = try db.requests.get(key)
   copy access.compensation(user, stored)
 }
@@ -63,11 +65,65 @@ pub fn is_to_come(db: State, key: (Text, Date), now: Moment) -> Bool {
 
 // For a duty whose hours are being changed, or that's being cancelled.
 pub fn close(user: User, edit db: State, key: (Text, Date)) {
+  claim identical(db, State { ..old db, requests: db.requests })
+  claim db.requests.differs_only_at((old db).requests, key)
+  claim if succeeds { has_closed(old db, db, key) }
+  claim takes_no_more(old db, db)
+
   request = latest(db, user, key) else return
   if request.status is :waiting { save(edit db, key, Request { ..request, status: :lapsed }) }
   if request.status is :granted { save(edit db, key, Request { ..request, status: :ended }) }
 }
 
+// Whether a waiting request has lapsed, granted time off has ended, and any other is as it was.
+pub spec fn has_closed(before: State, after: State, key: (Text, Date)) -> Bool {
+  if guarantees.request_at(before, key) is some(request) and request.is_open() {
+    status: Status = if request.status is :waiting { :lapsed } else { :ended }
+    after.requests.row(key)?.owner == key.0
+      and guarantees.request_at(after, key) == Request { ..request, status }
+  } else {
+    identical(after.requests.row(key), before.requests.row(key))
+  }
+}
+
+pub spec fn takes_no_more(before: State, after: State) -> Bool {
+  every id: Text {
+    guarantees.granted(after.requests, id) <= guarantees.granted(before.requests, id)
+  }
+}
+
+// Saves a new request, and keeps the one whose place it takes.
+pub fn add(edit db: State, key: (Text, Date), request: Request) {
+  if db.requests.get(key) is some(stored) {
+    db.past_requests.insert((key.0, db.past_requests.count_under(key.0) + 1), stored)
+  }
+
+  save(edit db, key, request)
+}
+
 pub fn save(edit db: State, key: (Text, Date), request: Request) {
-  db.requests.put(key, Private(key.0, request))
+  claim identical(db, State { ..old db, requests: db.requests })
+  claim db.requests.differs_only_at((old db).requests, key)
+  claim identical(db.requests.row(key), some(sealed(key.0, request)))
+  claim db.requests.row(key)?.owner == key.0
+    and identical(guarantees.request_at(db, key), some(request))
+  claim every id: Text {
+    id == key.0 or guarantees.granted(db.requests, id) == guarantees.granted((old db).requests, id)
+  }
+
+  claim guarantees.granted(db.requests, key.0)
+    == guarantees.granted((old db).requests, key.0)
+      + request.minutes_taken()
+      - (guarantees.granted_at(old db, key)?.minutes else 0)
+
+  db.requests.put(key, sealed(key.0, request))
+  proof guarantees.one_request_moves_one_total((old db).requests, db.requests, key)
+}
+
+// This is `Private(…)`, with what the proofs need to know of its contents.
+fn sealed(officer_id: Str, request: Request) -> Private<Request> {
+  claim result.owner == officer_id and identical(guarantees.inside(result), some(request))
+  claim guarantees.minutes_granted(result) == request.minutes_taken()
+
+  Private(officer_id, request)
 }

@@ -42,11 +42,24 @@ pub fn account_of(db: State, user: User, id: Str) -> Account {
 
   access.permit_to_see(user, id)
   person = db.people.get(id) else fail calls.not_found("There's no such officer.")
-  earned = total_earned(user, own_rows.all(db.bulletins, id))
-  taken = total_taken(user, own_rows.all(db.leave, id))
-    + total_granted(user, own_rows.by_day(db.requests, id))
+  (earned, taken) = totals(
+    user,
+    own_rows.all(db.bulletins, id),
+    own_rows.all(db.leave, id),
+    own_rows.by_day(db.requests, id),
+  )
   unseen = db.bulletins.count_under(id) - bulletins.last_seen(db, id)
   Account { id, name: person.name, earned, taken, left: earned - taken, unseen }
+}
+
+// What's been earned and taken. This isn't given the State, so it can't depend on any other rows.
+fn totals(
+  user: User,
+  told: [((Text, Int), Private<Bulletin>)],
+  leave: [((Text, Int), Private<Leave>)],
+  requests: [((Text, Date), Private<Request>)],
+) -> (Int, Int) {
+  (total_earned(user, told), total_taken(user, leave) + total_granted(user, requests))
 }
 
 fn total_earned(user: User, rows: [((Text, Int), Private<Bulletin>)]) -> Int {

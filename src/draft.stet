@@ -8,7 +8,7 @@ import ../share/shift { Shift }
 import ./access
 import ./bookings
 import ./calendar
-import ./duty { Change, Duty }
+import ./duty { Change, Duty, have_same_hours }
 import ./guarantees
 import ./state { DraftEntry, State }
 
@@ -56,12 +56,20 @@ pub fn changes(db: State, user: User, officer_id: Str) -> List<Change> {
   found
 }
 
-// Whether the change leads from what's published to what's in the draft.
+// Whether the change leads from what's published to what's in the draft, and ends any time off
+// unless it leaves the hours alone.
 pub spec fn is_drafted(db: State, officer_id: Str, change: Change) -> Bool {
   change.was == db.duties.row((officer_id, change.day))
     and db.draft.row((officer_id, change.day)) is some(stored)
     and guarantees.inside(stored) is some(entry)
     and change.now == entry.duty
+    and change.was != change.now
+    and change.time_off
+      == if have_same_hours(change.was, change.now) {
+        none
+      } else {
+        guarantees.granted_at(db, (officer_id, change.day))
+      }
 }
 
 // What it would change to plan `shift` for this day, or none if that's what is published. It

@@ -2,7 +2,7 @@
 // written from NOTES.md and not from the code that it judges.
 import time { Date }
 import server/private_rows { Private }
-import ./duty { Duty }
+import ./duty { Change, Duty, TimeOff }
 import ./own_rows { Dated, Numbered }
 import ./state { Bulletin, Leave, Policy, Request, RestHours, State }
 
@@ -113,6 +113,21 @@ pub proof fn one_row_moves_one_total(
   }
 }
 
+pub proof fn one_request_moves_one_total(
+  before: Dated<Private<Request>>,
+  after: Dated<Private<Request>>,
+  key: (Text, Date),
+) {
+  require after.differs_only_at(before, key) and after.row(key) is not none
+  claim every id: Text { id == key.0 or granted(after, id) == granted(before, id) }
+  claim if after.row(key) is some(now) {
+    granted(after, key.0)
+      == granted(before, key.0)
+        + minutes_granted(now)
+        - if before.row(key) is some(was) { minutes_granted(was) } else { 0 }
+  }
+}
+
 pub proof fn a_new_unit_is_in_credit() { claim is_in_credit(State {}) }
 
 // What a private row holds, which is never none.
@@ -129,3 +144,39 @@ pub spec fn is_no_surprise(before: Policy, after: Policy, now: Moment) -> Bool {
     }
   }
 }
+
+// ## Rules 14 to 16: time off that's been asked for
+
+pub spec fn request_at(db: State, key: (Text, Date)) -> Request? {
+  inside(try db.requests.row(key))
+}
+
+pub spec fn granted_at(db: State, key: (Text, Date)) -> TimeOff? {
+  request = try request_at(db, key)
+  if request.status is :granted { request.time_off } else { none }
+}
+
+// The time off that had been granted for that day, if it no longer is.
+pub spec fn ended_at(before: State, after: State, key: (Text, Date)) -> TimeOff? {
+  if granted_at(after, key) is none { granted_at(before, key) } else { none }
+}
+
+// Whether this is just what has happened to that officer's day.
+pub spec fn describes(change: Change, before: State, after: State, id: Text) -> Bool {
+  change.was == before.duties.row((id, change.day))
+    and change.now == after.duties.row((id, change.day))
+    and change.time_off == ended_at(before, after, (id, change.day))
+}
+
+// Each request that's waiting or granted is for the hours that are published, and is no longer.
+pub spec fn requests_fit(db: State) -> Bool {
+  every key: (Text, Date) {
+    if request_at(db, key) is some(request) and request.status is :waiting | :granted {
+      db.duties.row(key) is some(duty)
+        and (duty.starts, duty.ends) == (request.duty.starts, request.duty.ends)
+        and 1m * request.time_off.minutes <= duty.ends - duty.starts
+    }
+  }
+}
+
+pub proof fn a_new_unit_has_no_request_that_misfits() { claim requests_fit(State {}) }

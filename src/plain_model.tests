@@ -44,7 +44,16 @@ fn minutes_outside(work: Work?, other: Work?) -> Int {
 
 pub data TimeOff { officer: Int, day: Int, minutes: Int, is_struck_out: Bool = false }
 
-pub type Fate = waiting | withdrawn | lapsed | declined | granted | given_back | ended | recalled | struck_out
+pub type Fate =
+  | waiting
+  | withdrawn
+  | lapsed
+  | declined
+  | granted
+  | given_back
+  | ended
+  | recalled
+  | struck_out
 
 // A request for the minutes from `from` up to `to`. Each day's are numbered from 1.
 pub data Asked { officer: Int, day: Int, number: Int, from: Int, to: Int, fate: Fate = :waiting }
@@ -200,7 +209,10 @@ pub fn Model.at(self, now: Int) -> Model {
     }
   }
 
-  if @waiting is some((scale, from)) and now >= from { return Model { ..later, scale, waiting: none } }
+  if @waiting is some((scale, from)) and now >= from {
+    return Model { ..later, scale, waiting: none }
+  }
+
   later
 }
 
@@ -232,13 +244,16 @@ fn Model.moves_hours(self, key: (Int, Int), work: Work?) -> Bool {
 // What's left of their published duty, once any time off that's been granted is taken out.
 fn Model.to_work(self, key: (Int, Int)) -> Work? {
   work = try @told.get(key)
-  off = @asked.first_where(it => (it.officer, it.day) == key and it.fate is :granted) else return work
+  off = @asked.first_where(it => (it.officer, it.day) == key and it.fate is :granted)
+    else return work
   if off.from > work.from { return Work { ..work, to: off.from } }
   if off.to < work.to { return Work { ..work, from: off.to } }
   none
 }
 
-fn begins(was: Work?, work: Work?) -> Int { min(was?.from else 1_000_000, work?.from else 1_000_000) }
+fn begins(was: Work?, work: Work?) -> Int {
+  min(was?.from else 1_000_000, work?.from else 1_000_000)
+}
 
 fn Model.price(self, key: (Int, Int), work: Work?) -> Int {
   if @moves_hours(key, work) { @price_between(@to_work(key), work) } else { 0 }
@@ -257,7 +272,8 @@ pub fn Model.cost(self) -> Int { @changed(none).sum(key => @price(key, @draft.ge
 
 // How many of the draft's changes would end time off.
 pub fn Model.endings(self) -> Int {
-  @changed(none).count(key => @moves_hours(key, @draft.get(key)) and @to_work(key) != @told.get(key))
+  @changed(none)
+    .count(key => @moves_hours(key, @draft.get(key)) and @to_work(key) != @told.get(key))
 }
 
 pub fn Model.is_on_duty(self, officer: Int, day: Int) -> Bool {
@@ -278,9 +294,11 @@ pub fn Model.at_next_rise(self) -> Model? {
   limits = @changed(none).flat_map(key => {
     bands.map(band => begins(@to_work(key), @draft.get(key)) - band.0 * 60)
   }) + [switch]
+
   to_come = limits.filter(minute => minute > @now).sorted()
 
-  // A scale is saved some seconds into a minute, so the old one lasts into the minute of the switch.
+  // A scale is saved some seconds into a minute, so the old one lasts into the minute of the
+  // switch.
   for minute in to_come {
     on_the_minute = Model { ..@at(minute - 1), now: minute }
     if on_the_minute.cost() > @cost() { return on_the_minute }

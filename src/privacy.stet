@@ -1,5 +1,6 @@
 // Proves rule 6: nothing that an officer is sent depends on the draft, or on a colleague's duties,
-// compensation or time off. Nothing calls this code. Add each new export that takes `db` to it.
+// compensation, requests or time off. Nothing calls this code. Add each new export that takes `db`
+// to it.
 import calls { Edit, Seen }
 import time { Date }
 import server/backend { Now, Tx, User }
@@ -7,7 +8,9 @@ import ../share/shift { Patterns, Shift }
 import ./account
 import ./amendments
 import ./board
+import ./bookings
 import ./compensation
+import ./decisions
 import ./draft { Slot }
 import ./history
 import ./leave
@@ -16,9 +19,12 @@ import ./own_rows
 import ./planning
 import ./policy
 import ./proposal { Quote }
+import ./recall
+import ./requests
 import ./review
 import ./roles { Role }
 import ./state { State }
+import ./waiting
 
 // Two units that have the same rules and people, and the same rows for this one officer. Everything
 // else may differ, including any table that's added later.
@@ -31,6 +37,8 @@ spec fn differ_only_in_secrets(one: State, other: State, id: Text) -> Bool {
     })
     and own_rows.are_same(one.bulletins, other.bulletins, id)
     and own_rows.are_same(one.leave, other.leave, id)
+    and own_rows.have_same_days(one.requests, other.requests, id)
+    and own_rows.are_same(one.past_requests, other.past_requests, id)
     and one.seen.row(id) == other.seen.row(id)
 }
 
@@ -47,15 +55,23 @@ inline fn is_blind<T, E>(
   other: State,
   ask: fn(State) -> T fails E,
 ) -> ProofOnly<Bool> {
+  if user.role < Role.planner.rank() { is_alike(user, one, other, ask) } else { proof_only(true) }
+}
+
+// The same, whatever their role.
+inline fn is_alike<T, E>(
+  user: User,
+  one: State,
+  other: State,
+  ask: fn(State) -> T fails E,
+) -> ProofOnly<Bool> {
   (first, second) = (outcome(() => ask(one)), outcome(() => ask(other)))
   own_rows.same_rows_count_alike(one.bulletins, other.bulletins, user.id)
   proof own_rows.same_rows_list_alike(one.bulletins, other.bulletins, user.id)
   proof own_rows.same_rows_list_alike(one.leave, other.leave, user.id)
-  proof_only(
-    if user.role < Role.planner.rank() and differ_only_in_secrets(one, other, user.id) {
-      identical(first, second)
-    }
-  )
+  proof own_rows.same_days_list_alike(one.requests, other.requests, user.id)
+  proof own_rows.same_rows_list_alike(one.past_requests, other.past_requests, user.id)
+  proof_only(if differ_only_in_secrets(one, other, user.id) { identical(first, second) })
 }
 
 // Every query that takes `db`, with its arguments.
@@ -76,6 +92,10 @@ pub type Query =
   | amendments(Int?)
   | draft_size
   | review(Date?)
+  | requests(Text)
+  | waiting
+  | waiting_count
+  | recall_offer(Text, Date, Int)
 
 pub fn no_query_tells(
   user: User,
@@ -105,6 +125,11 @@ pub fn no_query_tells(
     :amendments(from) => is_blind(user, one, other, db => amendments.list(user, db, from))
     :draft_size => is_blind(user, one, other, db => review.size(user, db))
     :review(through) => is_blind(user, one, other, db => review.current(user, db, now, through))
+    :requests(id) => is_blind(user, one, other, db => requests.list(user, db, now, id))
+    :waiting => is_blind(user, one, other, db => waiting.list(user, db, now))
+    :waiting_count => is_blind(user, one, other, db => waiting.count(user, db, now))
+    :recall_offer(id, day, number) =>
+      is_blind(user, one, other, db => recall.offer(user, db, now, id, day, number))
   }
 }
 
@@ -121,6 +146,13 @@ pub type Mutation =
   | withdraw_scale(Seen<policy.Waiting>)
   | publish(Seen<Quote>, review.Reason)
   | discard(Seen<Quote>)
+  | ask(Seen<requests.OwnDuty>, requests.Portion)
+  | withdraw(Date, Int)
+  | give_back(Date, Int)
+  | grant(Text, Date, Int, decisions.Reason)
+  | decline(Text, Date, Int, decisions.Reason)
+  | strike_out_grant(Text, Date, Int)
+  | recall(Seen<recall.Terms>, recall.Reason)
 
 fn run(user: User, edit db: State, edit tx: Tx, mutation: Mutation) {
   match mutation {
@@ -137,11 +169,21 @@ fn run(user: User, edit db: State, edit tx: Tx, mutation: Mutation) {
     :withdraw_scale(seen) => policy.withdraw_scale(edit db, edit tx, seen)
     :publish(seen, reason) => review.publish(user, edit db, edit tx, seen, reason)
     :discard(seen) => review.discard(user, edit db, edit tx, seen)
+    :ask(seen, portion) => requests.ask(user, edit db, edit tx, seen, portion)
+    :withdraw(day, number) => requests.withdraw(user, edit db, edit tx, day, number)
+    :give_back(day, number) => requests.give_back(user, edit db, edit tx, day, number)
+    :grant(id, day, number, reason) =>
+      decisions.grant(user, edit db, edit tx, id, day, number, reason)
+    :decline(id, day, number, reason) =>
+      decisions.decline(user, edit db, edit tx, id, day, number, reason)
+    :strike_out_grant(id, day, number) =>
+      decisions.strike_out(user, edit db, edit tx, id, day, number)
+    :recall(seen, reason) => recall.publish(user, edit db, edit tx, seen, reason)
   }
 }
 
 // An officer's mutation ends in the same way in both units, and copies no secret to where they
-// could read it later. They are refused all but `mark_seen`, which returns nothing.
+// could read it later. They are refused all but the four on their own rows, which return nothing.
 pub fn no_mutation_tells(
   user: User,
   edit one: State,
@@ -152,13 +194,63 @@ pub fn no_mutation_tells(
   claim result
 
   if tx.user_id != user.id or tx.role >= Role.planner.rank() { return proof_only(true) }
+
+  if mutation is :ask(seen, portion) {
+    return asking_tells_nothing(user, edit one, edit other, edit tx, seen, portion)
+  }
+
   first = outcome(() => run(user, edit one, edit tx, mutation))
   second = outcome(() => run(user, edit other, edit tx, mutation))
+  prove if differ_only_in_secrets(old one, old other, user.id) { identical(first, second) }
   proof_only(
     if differ_only_in_secrets(old one, old other, user.id) {
       identical(first, second)
         and differ_only_in_secrets(one, other, user.id)
-        and (first is :refused(_) or mutation is :mark_seen(_))
+        and (first is :refused(_) or mutation is :mark_seen(_) | :withdraw(..) | :give_back(..))
+    }
+  )
+}
+
+// Whether someone may ask for a day depends on no secret, whatever their role.
+fn standing_is_blind(
+  user: User,
+  one: State,
+  other: State,
+  day: Date,
+  now: Moment,
+) -> ProofOnly<Bool> fails nothing {
+  claim result
+
+  totals = is_alike(user, one, other, db => compensation.account_of(db, user, user.id))
+  prove totals
+  asked = is_alike(user, one, other, db => bookings.all_of(db, user, user.id))
+  prove asked
+  recorded = is_alike(user, one, other, db => compensation.is_recorded(db, user, (user.id, day)))
+  prove recorded
+  is_alike(user, one, other, db => requests.standing(db, user, user.id, day, now))
+}
+
+// This case of `no_mutation_tells` reads the most, so it's proved by itself.
+fn asking_tells_nothing(
+  user: User,
+  edit one: State,
+  edit other: State,
+  edit tx: Tx,
+  seen: Seen<requests.OwnDuty>,
+  portion: requests.Portion,
+) -> ProofOnly<Bool> fails nothing {
+  proved require tx.user_id == user.id
+  claim result
+
+  own_rows.same_rows_count_alike(one.past_requests, other.past_requests, user.id)
+  is_same = standing_is_blind(user, one, other, seen.value.day, tx.now)
+  prove is_same
+  first = outcome(() => requests.ask(user, edit one, edit tx, seen, portion))
+  second = outcome(() => requests.ask(user, edit other, edit tx, seen, portion))
+  prove if differ_only_in_secrets(old one, old other, user.id) { identical(first, second) }
+  proof_only(
+    if differ_only_in_secrets(old one, old other, user.id) {
+      identical(first, second) and differ_only_in_secrets(one, other, user.id)
     }
   )
 }
@@ -178,7 +270,9 @@ pub fn leaves_no_trace(
   is_secret = match mutation {
     :set(..) | :swap(..) | :repeat_week(..) | :set_patterns(_) | :discard(_) => true
     :record(id, ..) | :strike_out(id, _) => id != officer_id
-    :mark_seen(_) => tx.user_id != officer_id
+    :grant(id, ..) | :decline(id, ..) | :strike_out_grant(id, ..) => id != officer_id
+    :recall(seen, _) => seen.value.officer_id != officer_id
+    :mark_seen(_) | :ask(..) | :withdraw(..) | :give_back(..) => tx.user_id != officer_id
     :publish(..) => db.draft.count_under(officer_id) == 0
     :change_policy(_) | :withdraw_scale(_) => false
   }

@@ -24,6 +24,15 @@ pub fn publish(user: User, edit db: State, edit tx: Tx, parts: [Part], reason: R
     has_moved(old db, db, parts) and has_told(old db, db, parts, reason, tx.now)
   }
 
+  // Each change says just what happened to its day, with any time off that it ended.
+  claim if succeeds {
+    every part in parts {
+      every priced in part.changes {
+        guarantees.describes(priced.change, old db, db, part.officer_id)
+      }
+    }
+  }
+
   // Nobody loses what they've earned.
   claim every id: Text {
     guarantees.earned(db.bulletins, id) >= guarantees.earned((old db).bulletins, id)
@@ -60,6 +69,12 @@ pub fn publish(user: User, edit db: State, edit tx: Tx, parts: [Part], reason: R
   claim if succeeds {
     every key: (Text, Date) { may_move(old db, db, key, tx) }
   }
+
+  claim if succeeds {
+    every key: (Text, Date) { follows_its_duty(old db, db, key) }
+  }
+
+  claim if succeeds { bookings.takes_no_more(old db, db) }
 
   claim if succeeds and guarantees.is_valid(old db) { guarantees.is_valid(db) }
   claim if succeeds and guarantees.is_valid(old db) and guarantees.is_rested(old db, tx.now) {
@@ -119,9 +134,17 @@ fn move_to_roster(user: User, edit db: State, tx: Tx, parts: [Part]) {
     every key: (Text, Date) { may_move(old db, db, key, tx) }
   }
 
+  claim if succeeds {
+    every key: (Text, Date) { follows_its_duty(old db, db, key) }
+  }
+
+  claim if succeeds { bookings.takes_no_more(old db, db) }
+
   for done, part in parts {
     invariant has_moved(old db, db, parts[..done])
     invariant every key: (Text, Date) { may_move(old db, db, key, tx) }
+    invariant every key: (Text, Date) { follows_its_duty(old db, db, key) }
+    invariant bookings.takes_no_more(old db, db)
 
     move_part(user, edit db, tx, part)
   }
@@ -141,6 +164,12 @@ fn move_part(user: User, edit db: State, tx: Tx, part: Part) {
     every key: (Text, Date) { may_move(old db, db, key, tx) }
   }
 
+  claim if succeeds {
+    every key: (Text, Date) { follows_its_duty(old db, db, key) }
+  }
+
+  claim if succeeds { bookings.takes_no_more(old db, db) }
+
   id = part.officer_id
   access.permit_for(tx, :publish, id)
   for done, priced in part.changes {
@@ -150,6 +179,8 @@ fn move_part(user: User, edit db: State, tx: Tx, part: Part) {
     }
 
     invariant every key: (Text, Date) { may_move(old db, db, key, tx) }
+    invariant every key: (Text, Date) { follows_its_duty(old db, db, key) }
+    invariant bookings.takes_no_more(old db, db)
 
     change = priced.change
     if draft.obstacle(db, id, change, tx.now) is some(reason) {

@@ -8,7 +8,7 @@ import ./account
 import ./bookings
 import ./calendar
 import ./compensation
-import ./duty { TimeOff }
+import ./duty { Duty, TimeOff }
 import ./own_rows
 import ./state { Request, State }
 
@@ -56,10 +56,38 @@ export mutation ask(
   portion: Portion,
 ) {
   key = (copy tx.user_id, seen.value.day)
-  duty = db.duties.get(key) else fail calls.invalid("You have no published duty that day.")
-  if duty.starts <= tx.now { fail calls.invalid("That duty has already started.") }
+  request = checked(standing(db, user, key.0, key.1, tx.now), seen, portion, tx.now)
+  bookings.add(edit db, key, request)
+}
+
+// All that decides whether someone may ask for a day. `asked` is the minutes that are waiting.
+pub data Standing {
+  zone: Text,
+  duty: Duty?,
+  earlier: Request?,
+  is_recorded: Bool,
+  left: Int,
+  asked: Int,
+}
+
+pub fn standing(db: State, user: User, id: Str, day: Date, now: Moment) -> Standing {
+  key = (Text(id), day)
+  Standing {
+    zone: db.policy.zone,
+    duty: db.duties.get(key),
+    earlier: bookings.latest(db, user, key),
+    is_recorded: compensation.is_recorded(db, user, key),
+    left: compensation.account_of(db, user, id).left,
+    asked: minutes_waiting(bookings.all_of(db, user, id), now),
+  }
+}
+
+// The request that they're making, unless it's refused.
+fn checked(facts: Standing, seen: Seen<OwnDuty>, portion: Portion, now: Moment) -> Request {
+  duty = facts.duty else fail calls.invalid("You have no published duty that day.")
+  if duty.starts <= now { fail calls.invalid("That duty has already started.") }
   seen.check_unchanged(
-    OwnDuty { day: key.1, shift: duty.shift },
+    OwnDuty { day: duty.day, shift: duty.shift },
     "That duty has just been changed. Look again.",
   )
 
@@ -72,33 +100,27 @@ export mutation ask(
     fail calls.invalid("Ask for from 1 min to {words.minutes(duty.minutes())}, which is all of it.")
   }
 
-  earlier = bookings.latest(db, user, key)
-  if earlier?.is_open() == true or compensation.is_recorded(db, user, key) {
+  if facts.earlier?.is_open() == true or facts.is_recorded {
     fail calls.invalid("You already have time off that day, or have asked for it.")
   }
 
-  check_left(db, user, key.0, minutes, tx.now)
-  local = calendar.zone_named(db.policy.zone)
-  time_off = calendar.time_off(local, duty, minutes, portion is not :last(_))
-  if db.requests.get(key) is some(stored) {
-    db.past_requests.insert((key.0, db.past_requests.count_under(key.0) + 1), stored)
+  if minutes > facts.left - facts.asked { fail calls.invalid(too_much(facts.left, facts.asked)) }
+  Request {
+    number: (facts.earlier?.number else 0) + 1,
+    duty,
+    time_off: calendar.time_off(
+      calendar.zone_named(facts.zone),
+      duty,
+      minutes,
+      portion is not :last(_),
+    ),
+    grants: facts.earlier?.grants else 0,
   }
-
-  (number, grants) = ((earlier?.number else 0) + 1, earlier?.grants else 0)
-  bookings.save(edit db, key, Request { number, duty, time_off, grants })
 }
 
-fn check_left(db: State, user: User, id: Str, minutes: Int, now: Moment) {
-  left = compensation.account_of(db, user, id).left
-  asked = minutes_waiting(bookings.all_of(db, user, id), now)
-  if minutes <= left - asked { return }
-  if asked == 0 {
-    fail calls.invalid("You have only {words.minutes(left)} left to take.")
-  }
-
-  fail calls.invalid(
-    "You have {words.minutes(left)} left to take, and have already asked for {words.minutes(asked)}."
-  )
+fn too_much(left: Int, asked: Int) -> Text {
+  if asked == 0 { return "You have only {words.minutes(left)} left to take." }
+  "You have {words.minutes(left)} left to take, and have already asked for {words.minutes(asked)}."
 }
 
 fn minutes_waiting(requests: [Request], now: Moment) -> Int {

@@ -50,46 +50,51 @@ fn is_rested(db: State, key: (Text, Date), duty: Duty) -> Bool {
 }
 
 pub inline fn tells_each_change(before: State, after: State) -> Bool {
-  after.duties.all_changes(before.duties, (key, was, now) => {
-    (officer_id, day) = key
-    stored = after.bulletins.get(next_key(before, officer_id)) else return false
-    is_listed_once(opened(stored).changes, Change {
-      day,
-      was,
-      now,
-      time_off: ended(before, after, key),
-    })
-  })
+  after.duties.all_changes(before.duties, (key, _, _) => is_told(before, after, key))
+}
+
+// `prices_each_change` then checks what's said of that day.
+inline fn is_told(before: State, after: State, key: (Text, Date)) -> Bool {
+  stored = after.bulletins.get(next_key(before, key.0)) else return false
+  is_listed_once(opened(stored).changes, key.1)
 }
 
 // The time off that had been granted for that day, if it no longer is.
 fn ended(before: State, after: State, key: (Text, Date)) -> TimeOff? {
+  claim result == guarantees.ended_at(before, after, key)
+
   if after.requests.get(key) is some(stored) and opened(stored).status is :granted { return none }
   opened(try before.requests.get(key)).granted()
 }
 
-// `prices_each_change` then prices the change that's listed.
 pub inline fn tells_each_ending(before: State, after: State, user_id: Str, now: Moment) -> Bool {
   after.requests.all_changes(before.requests, (key, _, _) => {
-    time_off = ended(before, after, key) else return true
-    duty = before.duties.get(key) else return false
-    if duty.starts <= now or key.0 == user_id { return true }
-    stored = after.bulletins.get(next_key(before, key.0)) else return false
-    change = Change { day: key.1, was: duty, now: after.duties.get(key), time_off }
-    is_listed_once(opened(stored).changes, change)
+    ended(before, after, key) is none
+      or has_started(before, key, now)
+      or key.0 == user_id
+      or is_told(before, after, key)
   })
 }
 
-fn is_listed_once(changes: [PricedChange], change: Change) -> Bool {
+fn is_listed_once(changes: [PricedChange], day: Date) -> Bool {
   claim if result {
-    any priced in changes { priced.change == change }
+    any priced in changes { priced.change.day == day }
   }
 
   claim if changes.all_distinct(priced => priced.change.day) {
-    result == any priced in changes { priced.change == change }
+    result == any priced in changes { priced.change.day == day }
   }
 
-  changes.count(priced => priced.change == change) == 1
+  changes.count(priced => priced.change.day == day) == 1
+}
+
+fn describes(change: Change, before: State, after: State, id: Text) -> Bool {
+  claim result == guarantees.describes(change, before, after, id)
+
+  key = (id, change.day)
+  change.was == before.duties.get(key)
+    and change.now == after.duties.get(key)
+    and change.time_off == ended(before, after, key)
 }
 
 pub inline fn prices_each_change(before: State, after: State, now: Moment) -> Bool {
@@ -100,9 +105,7 @@ pub inline fn prices_each_change(before: State, after: State, now: Moment) -> Bo
       and stored.owner == officer_id
       and bulletin.published_at == now
       and bulletin.changes.all(priced => {
-        priced.change.was == before.duties.get((officer_id, priced.change.day))
-          and priced.change.now == after.duties.get((officer_id, priced.change.day))
-          and priced.change.time_off == ended(before, after, (officer_id, priced.change.day))
+        describes(priced.change, before, after, officer_id)
           and priced.price == priced.change.price(before.policy.scale_at(now), now)
       })
   })
@@ -167,9 +170,8 @@ table may_follow(was: Status, now: Status) -> Bool {
 pub inline fn keeps_requests(before: State, after: State, now: Moment) -> Bool {
   after.requests.all_changes(before.requests, (key, was, changed) => {
     stored = changed else return false
-    duty = before.duties.get(key) else return false
     request = opened(stored)
-    if stored.owner != key.0 or (duty.starts <= now) != (request.status is :struck_out) {
+    if stored.owner != key.0 or has_started(before, key, now) != (request.status is :struck_out) {
       return false
     }
 
@@ -185,7 +187,7 @@ pub inline fn keeps_requests(before: State, after: State, now: Moment) -> Bool {
   })
 }
 
-pub inline fn fits_each_request(before: State, after: State) -> Bool {
+pub fn fits_each_request(before: State, after: State) -> Bool {
   after.requests.all_changes(before.requests, (key, _, now) => {
     request = opened(now else return true)
     not request.is_open()
@@ -219,6 +221,10 @@ pub fn has_valid_rows(db: State) -> Bool {
   }
 
   true
+}
+
+fn has_started(db: State, key: (Text, Date), now: Moment) -> Bool {
+  db.duties.get(key) is some(duty) and duty.starts <= now
 }
 
 fn next_key(before: State, officer_id: Str) -> (Text, Int) {

@@ -353,11 +353,13 @@ pub State is saved_state.Stored {
     )
     proved require kept_on_record
 
-    kept_to_its_duty = tx.keeps_rule(
+    tx.guard_rule(
       "a request is no longer than its published duty, and doesn't outlast its hours",
       rules.fits_each_request(before, after),
     )
-    proved require kept_to_its_duty
+    if not tx.skips_proof {
+      proved require if guarantees.requests_fit(before) { guarantees.requests_fit(after) }
+    }
 
     kept_granted = tx.keeps_rule(
       "until its duty starts, granted time off is only ended by its officer or a publication",

@@ -344,7 +344,6 @@ test "a request stays on its officer's record, and only moves forward" {
   expect broken_by(:admin, waiting, db => put_request(edit db, "sam", 2, :withdrawn)) == rule
   expect broken_by(:admin, waiting, db => put_request(edit db, "sam", 4, :withdrawn, minutes: 5))
     == rule
-  expect broken_by(:admin, waiting, db => put_request(edit db, "sam", 5, :waiting)) == rule
   expect broken_by(:admin, closed, db => put_request(edit db, "ann", 4, :lapsed)) == rule
   expect broken_by(:admin, closed, db => put_request(edit db, "sam", 4, :waiting)) == rule
 
@@ -360,6 +359,7 @@ test "a request stays on its officer's record, and only moves forward" {
 test "a request is no longer than its published duty, and doesn't outlast its hours" {
   rule = "a request is no longer than its published duty, and doesn't outlast its hours"
   before = roster_with(:waiting)
+  expect broken_by(:admin, before, db => put_request(edit db, "sam", 5, :waiting)) == rule
   expect broken_by(:admin, before, db => put_request(edit db, "sam", 6, :waiting, minutes: 480))
     is none
   expect broken_by(:admin, before, db => put_request(edit db, "sam", 6, :waiting, minutes: 481))
@@ -395,7 +395,7 @@ test "until its duty starts, granted time off is only ended by its officer or a 
   expect broken_by(:admin, before, db => {
     put_request(edit db, "ann", 4, :ended)
     publish(edit db, "ann", 4, none)
-  }) == "every published change is told to its officer"
+  }) == "time off is only earned by a published change, at the notice that it really gives"
 
   expect broken_by(:admin, before, db => {
     publish(edit db, "ann", 4, duty(4, 14, 22), time_off: last_hour)

@@ -26,11 +26,21 @@ spec fn has_day(changes: [PricedChange], day: Date) -> Bool {
 spec fn is_untouched(before: State, after: State, key: (Text, Date)) -> Bool {
   identical(after.duties.row(key), before.duties.row(key))
     and identical(after.draft.row(key), before.draft.row(key))
+    and identical(after.requests.row(key), before.requests.row(key))
 }
 
 pub spec fn may_move(before: State, after: State, key: (Text, Date), tx: Tx) -> Bool {
   (was, now) = (before.duties.row(key), after.duties.row(key))
   now == was or (key.0 != tx.user_id and is_to_come(was, tx.now) and is_to_come(now, tx.now))
+}
+
+// A request is closed if its duty's hours have changed, and is otherwise left alone.
+pub spec fn follows_its_duty(before: State, after: State, key: (Text, Date)) -> Bool {
+  if have_same_hours(before.duties.row(key), after.duties.row(key)) {
+    identical(after.requests.row(key), before.requests.row(key))
+  } else {
+    bookings.has_closed(before, after, key)
+  }
 }
 
 spec fn is_to_come(day: Duty?, now: Moment) -> Bool {
