@@ -1,43 +1,14 @@
 #!/usr/bin/env python3
-"""Plans and publishes 12 weeks for 150 officers on the built server, and prints how long that took."""
-import datetime, json, os, subprocess, time, urllib.error, urllib.request
+"""Plans and publishes 12 weeks for 150 officers on the built server, books time off from them, and
+prints how long that took. ASKERS is how many officers ask for time off from every duty."""
+import datetime, os, re
+from built_server import PASSWORD, call, running, sign_in, timed
 
-OFFICERS, WEEKS = 150, 12
-URL = os.environ["URL"]
-browser = urllib.request.build_opener(urllib.request.ProxyHandler({}))
-cookies = {}
-
-
-def call(export, **arguments):
-    headers = {"content-type": "application/json", "origin": URL, "cookie": "; ".join(cookies.values())}
-    request = urllib.request.Request(f"{URL}/_calls/{export}", json.dumps(arguments).encode(), headers)
-    try:
-        with browser.open(request, timeout=60) as reply:
-            for header in reply.headers.get_all("set-cookie") or []:
-                cookies[header.split("=")[0]] = header.split(";")[0]
-            return json.loads(reply.read() or "null")
-    except urllib.error.HTTPError as refusal:
-        raise SystemExit(f"{export}: {refusal.code} {refusal.read().decode()}")
+OFFICERS, WEEKS, ASKERS = 150, 12, int(os.environ.get("ASKERS", 5))
+FIRST_WEEK = datetime.date.today() + datetime.timedelta(weeks=4)
 
 
-def timed(export, **arguments):
-    start = time.monotonic()
-    result = call(export, **arguments)
-    print(f"{export}: {time.monotonic() - start:.3f} s")
-    return result
-
-
-def wait_for_server():
-    for _ in range(300):
-        try:
-            return browser.open(f"{URL}/healthz", timeout=5).close()
-        except OSError:
-            time.sleep(0.1)
-    raise SystemExit("the server didn't start")
-
-
-def run():
-    call("account/sign_in", email="admin@example.com", password="a-long-password")
+def publish_the_quarter():
     for number in range(OFFICERS):
         call("people/invite", name=f"Officer {number}", email=f"{number}@example.com", role="officer")
 
@@ -46,14 +17,13 @@ def run():
     call("policy/change", edited={"was": terms, "now": terms | {"scale": longest_scale}})
 
     # Every duty is over 14 days away, so none earns anything.
-    first_week = datetime.date.today() + datetime.timedelta(weeks=4)
-    for row in call("board/week", day=str(first_week))["rows"]:
+    for row in call("board/week", day=str(FIRST_WEEK))["rows"]:
         for cell in row["cells"][:5]:
             call("planning/set", seen=cell["slot"], shift={"start": "06:00", "end": "14:00", "post": ""})
     for week in range(1, WEEKS):
-        call("planning/repeat_week", week=str(first_week + datetime.timedelta(weeks=week)), weeks_ago=1)
+        call("planning/repeat_week", week=str(FIRST_WEEK + datetime.timedelta(weeks=week)), weeks_ago=1)
 
-    assert len(timed("board/week", day=str(first_week))["rows"]) == OFFICERS
+    assert len(timed("board/week", day=str(FIRST_WEEK))["rows"]) == OFFICERS
     quote = timed("review/current")["quote"]
     assert (quote["changes"], quote["minutes"]) == (OFFICERS * WEEKS * 5, 0), quote
     timed("review/publish", seen=quote, reason="The whole quarter")
@@ -62,12 +32,41 @@ def run():
     assert call("review/size") == 0
 
 
-settings = {"ADMIN_EMAIL": "admin@example.com", "ADMIN_PASSWORD": "a-long-password", "SMTP": "log"}
-with open("server.log", "w") as log:
-    server = subprocess.Popen([os.environ["PROGRAM"]], env=os.environ | settings, stdout=log, stderr=log)
-    try:
-        wait_for_server()
-        run()
-    finally:
-        server.kill()
-        server.wait()
+def ask_for_every_duty(number):
+    with open("server.log") as log:
+        code = re.search(rf'to "{number}@example.com".*?/reset#(\w+)', log.read(), re.DOTALL)[1]
+    call("reset/set_password", code=code, password=PASSWORD)
+    sign_in(f"{number}@example.com")
+    for week in range(0, WEEKS, 4):
+        for day in call("my_duties/schedule", **{"from": str(FIRST_WEEK + datetime.timedelta(weeks=week))})["days"]:
+            if day["may_ask"]:
+                call("requests/ask", seen={"day": day["date"], "shift": day["shift"]}, portion={"last": 1})
+
+
+def book_time_off():
+    # A duty in three days' time earns them enough for a minute off each of the others.
+    soon = datetime.date.today() + datetime.timedelta(days=3)
+    for row in call("board/week", day=str(soon))["rows"]:
+        call("planning/set", seen=row["cells"][soon.weekday()]["slot"], shift={"start": "06:00", "end": "14:00", "post": ""})
+    call("review/publish", seen=call("review/current")["quote"], reason="")
+    for number in range(ASKERS):
+        ask_for_every_duty(number)
+
+    sign_in("admin@example.com")
+    waiting = timed("waiting/list")["rows"]
+    assert len(waiting) == timed("waiting/count") == ASKERS * WEEKS * 5
+    for row in waiting:
+        call("decisions/grant", officer_id=row["officer_id"], day=row["day"], number=row["number"], reason="")
+        slot = {"officer_id": row["officer_id"], "day": row["day"]}
+        early = {"start": "06:00", "end": "14:00", "post": ""}
+        call("planning/set", seen=slot | {"published": early, "planned": early}, shift=early | {"end": "15:00"})
+    assert sum(account["taken"] for account in timed("compensation/ledger")) == len(waiting)
+
+    timed("board/week", day=str(FIRST_WEEK))
+    timed("review/publish", seen=timed("review/current")["quote"], reason="Longer earlies")
+    assert sum(account["taken"] for account in call("compensation/ledger")) == 0
+
+
+with running():
+    publish_the_quarter()
+    book_time_off()
