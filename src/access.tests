@@ -57,6 +57,7 @@ test "an officer can't tell what's in the draft, even about themselves" with sce
     )
 
     _ = staff_calls(ann, guesses)
+    ask_for(ann, 3, :last(60))
 
     // What she's told next mustn't give it away either.
     plan(admin, id, 2, hours(6, 14))
@@ -106,6 +107,34 @@ test "an officer can't tell that a colleague has taken time off, or had it struc
 
     // Nor from the number of his own, on the same day.
     admin.send(Server.leave.record(bo_id, march(1), 1, 0))
+  })
+}
+
+test "an officer can't tell that a colleague has asked for time off, been granted it or recalled"
+    with scenarios {
+  set_time_limit(5m)
+  stage = each("asked", "granted", "recalled")
+  two_worlds.run(play, worlds => {
+    (admin, (ann, ann_id), (bo, bo_id)) = (signed_in("admin"), invited("ann"), invited("bo"))
+    for id in [copy ann_id, copy bo_id] { plan(admin, id, 3, hours(6, 14)) }
+    _ = publish_draft(admin)
+    var secret = ann.new_call(Server.requests.ask(own_duty(3), :last(60)))
+    if stage != "asked" {
+      _ = secret.send()
+      secret = admin.new_call(Server.decisions.grant(ann_id, march(3), 1, ""))
+    }
+
+    if stage == "recalled" {
+      _ = secret.send()
+      secret = admin.new_call(Server.recall.publish(recall.terms_of(admin, ann_id, 3), ""))
+    }
+
+    guesses = guesses_about(admin, ann_id)
+    _ = worlds.secretly(owner: ann, outsiders: [bo, anonymous()], () => secret.send())
+    _ = staff_calls(bo, guesses)
+
+    // Nor from his own request, for the same day.
+    ask_for(bo, 3, :last(60))
   })
 }
 

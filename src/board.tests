@@ -219,6 +219,7 @@ test "the editor, the board and the draft flag a change that would end time off,
     expect tab.texts(css("th small"))[4] == "2 on duty"
     tab.visit("/draft")
     expect tab.texts(css(".ends, .earned")) == [warning, "4 h"]
+      and tab.is_visible("1 will end time off")
   })
 }
 

@@ -60,6 +60,10 @@ test "the widest post stays within the screen wherever it's shown" {
       check_post_fits(tab, width)
     }
 
+    phone.visit("/duties")
+    phone.click("Ask for time off on Tue 2 Mar")
+    check_post_fits(phone, width, within: "dialog")
+
     // The board scrolls sideways in its own box, and cuts a post short.
     office.visit("/roster")
     expect not office.overflows_horizontally(css("html, .day-button"))

@@ -178,3 +178,14 @@ test "an officer gives time off back, or once its duty has started a supervisor 
     expect tab.texts(css(".stats dd")) == ["20 h", "20 h", "0 min"]
   })
 }
+
+test "the longest reason can all be read on a phone" with test_tabs {
+  play(() => {
+    Week { sam, ann, ann_id, .. } = week_of_earlies()
+    ask_for(ann, 4)
+    sam.send(Server.decisions.decline(ann_id, march(4), 1, "W".repeat(300)))
+    tab = ann.open_tab("/time-off/{ann_id}")
+    tab.resize(320, 800)
+    expect not tab.overflows_horizontally(css("html, .requests, .requests :is(div, span, small)"))
+  })
+}

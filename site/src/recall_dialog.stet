@@ -28,8 +28,8 @@ pub view RecallDialog(offer: Offer, on.outdated, on.close) {
       <p class="has-post">"They're told at once to work all of {shifts.describe(@change.now)}."</p>
     </hgroup>
     <form on.submit={await publish(form)}>
-      <div class="alert" class.warning={@change.minutes > 0}>
-        <div class="stack">
+      <div class="alert price" class.warning={@change.minutes > 0}>
+        <div>
           <strong>"Costs {words.minutes(@change.minutes)}"</strong>
           <small>{shifts.notice_and_working(@change)}</small>
           if @change.time_off is some(time_off) { <small>{shifts.ending(time_off)}</small> }

@@ -1,3 +1,4 @@
-.requests li { flex-wrap: wrap; justify-content: end }
-.requests li > div { flex: 1 1 14rem; min-width: 0; overflow-wrap: anywhere }
-.requests strong { min-width: 5rem; text-align: end }
+.requests > li { flex-wrap: wrap; justify-content: end }
+.requests > li > div { flex: 1 1 24rem; min-width: 0 }
+.requests > li > div > * { white-space: normal; overflow-wrap: anywhere }
+.requests strong { min-width: 5.5rem; text-align: end }

@@ -55,6 +55,8 @@ view ReviewScreen(edit through: Date? = none) at "/draft" in Shell {
 }
 
 view Summary(review: Review) {
+  live endings = review.officers.sum(it => it.lines.count(line => line.change.time_off is not none))
+
   <dl class="stats">
     <div>
       <dt>"Cost if published now"</dt>
@@ -66,6 +68,7 @@ view Summary(review: Review) {
     <div>
       <dt>"Changes"</dt>
       <dd>"{review.quote.changes}"</dd>
+      if @endings > 0 { <dd class="warning">"{@endings} will end time off"</dd> }
       if review.left_over > 0 { <dd>"{review.left_over} more will stay in the draft"</dd> }
     </div>
     <div><dt>"Officers affected"</dt><dd>"{review.officers.size}"</dd></div>

@@ -1,0 +1,1 @@
+.price small { display: block }
