@@ -62,6 +62,14 @@ pub data Change { day: Date, was: Duty?, now: Duty?, time_off: TimeOff? = none }
 
 // The hours that the officer was going to work, which are what the change is priced against.
 pub fn Change.expected(self) -> Period? {
+  claim if @time_off is none or @was is none {
+    result?.starts == @was?.starts and result?.ends == @was?.ends
+  }
+
+  claim if @was is some(duty) and @time_off is some(off) {
+    result == duty.less(off.minutes, off.is_at_start)
+  }
+
   time_off = @time_off else return period_of(@was)
   (try @was).less(time_off.minutes, time_off.is_at_start)
 }

@@ -115,5 +115,9 @@ view Explanation() {
       <strong>"What's earned stays earned. "</strong>
       "Changing a duty back is one more change, with a price of its own."
     </li>
+    <li>
+      <strong>"Time off that's been granted is returned if its duty's hours change. "</strong>
+      "That change, or a recall, is priced against the hours that were left to work."
+    </li>
   </ul>
 }
