@@ -1,7 +1,7 @@
 # Notes
 
 ## Open questions
-None.
+- What should become of a request for the last 3 h of a duty that's cut to 2 h? The ticket keeps it at 3 h, which rule 16 forbids. For now it goes on waiting, for all 2 h, and is for the last 3 h again if the duty grows. It could lapse instead, or stay a request for the whole duty.
 
 ## Rules that must always hold
 Who may do what. Each role may also do all that those above it may.
@@ -29,6 +29,8 @@ Who may do what. Each role may also do all that those above it may.
 14. Until its duty starts, granted time off is only ended by its officer, or by a publication that returns all of it and is priced against the hours left to work.
 15. Asking, granting and giving back never earn anything.
 16. No new time off is ever longer than its published duty.
+17. A supervisor only ever grants the hours that they were shown.
+18. A waiting request never alters a price, and never stops a publication.
 
 ## Other rules
 - A day with no published duty is a day off, so a duty's first publication is priced like any other change.
@@ -58,17 +60,21 @@ Who may do what. Each role may also do all that those above it may.
 
 ### Time off
 - Anyone can ask for time off from a published duty of their own that hasn't started: all of it, or its first or last so many minutes, from one up to its length. It costs the time that really passes. The request is refused if the duty has changed since it was shown.
-- They can't ask for more than they have left, less their other waiting requests. A day can't have two lots of time off, whether waiting, granted or recorded.
+- They can't ask for more than they have left, less their other waiting requests. While any is waiting, the form says how much more that leaves, or that it leaves none. A day can't have two lots of time off, whether waiting, granted or recorded.
 - Until the duty starts, they can withdraw a request, or give back what was granted and have it returned.
-- A waiting request lapses when its duty starts, or when a change to its hours or its cancellation is published. It stays lapsed if the duty is changed back.
+- When new hours are published for a duty, its waiting request follows them, and is still the same request. It's for the first or last so many minutes of the new hours, or for all of them if it was for the whole duty when it was made, however that was entered. It stays with its officer and its day in a swap.
+- A request for part of a duty is for all of it while the duty is no longer than that part. It never grows beyond the minutes that were asked for.
+- A request for a whole duty goes on waiting even if it grows beyond what its officer has left, but can't be granted until they have enough.
+- A waiting request lapses when its duty starts, by the hours that are published now, or when its cancellation is published. It stays lapsed if the duty is published again.
 - My time off lists each request and what became of it.
 - The Time off screen lists the waiting requests, soonest duty first, each with the officer's time left and the roster's count for that day. A supervisor's link to it counts them all, even their own.
 - A supervisor grants or declines a request, with an optional reason of up to 300 characters. The officer is emailed a link, unless they're disabled, and the mail is the same either way.
+- A grant or a decline is refused if new hours have been published for the duty since the supervisor was shown the request, even if the request's own hours are the same, or the duty has been changed back.
 - A grant checks the time left again, whatever else is waiting, and counts as taken at once. It needs no publication.
 - The roster and My duties show granted time off and the hours left to work, under the duty's day. Where the clocks repeat a time and the second is meant, it says so.
 - Someone with all of a duty off isn't counted as on duty, and it isn't their next duty. The roster's count follows the draft, so they're counted again while it has new hours for them that day.
 - Minimum rest, and whether a duty has started, go by the whole published duty. During the part that they have off, My duties says "On time off now". Swapping and repeating a week copy the whole duty, never its time off.
-- Publishing new hours for a duty, or cancelling it, ends its time off and returns all of it. The change is priced, notice included, as if the old duty were just the hours left to work, or a day off if there were none. The officer is told of both, even if it earns nothing. A new post alone leaves time off and requests as they are.
+- Publishing new hours for a duty, or cancelling it, ends its granted time off and returns all of it. The change is priced, notice included, as if the old duty were just the hours left to work, or a day off if there were none. The officer is told of both, even if it earns nothing. A new post alone leaves time off and requests as they are.
 - The draft flags each change that would end time off. Publish and Discard are refused if time off for one of their changes has been granted or has ended since the review, even if that change is only a post, or the time off was granted and then given back.
 - Until the duty starts, a supervisor can recall someone else to all of it, at the price that they were shown, even someone who has been promoted or disabled. That's a publication of its own, which leaves the draft alone, returns the time off and is priced in the same way.
 - Granted time off can be struck out only once its duty has started. That returns it, and the roster shows the whole duty again.
