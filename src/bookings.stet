@@ -4,6 +4,7 @@ import time { Date }
 import server/backend { User }
 import server/private_rows { Private }
 import ./access
+import ./calendar
 import ./guarantees
 import ./duty { Duty, TimeOff, have_same_hours }
 import ./own_rows
@@ -31,7 +32,7 @@ pub fn opened<K>(user: User, rows: [(K, Private<Request>)]) -> List<Request> {
   rows.map(((_, stored)) => copy access.compensation(user, stored))
 }
 
-// What a request asks for never changes, so its day and number say exactly what someone saw.
+// A day's requests never share a number, so this is the one that someone saw.
 fn numbered(db: State, user: User, key: (Text, Date), number: Int) -> Request {
   request = latest(db, user, key) else fail calls.not_found("There's no such request.")
   if request.number != number {
@@ -63,24 +64,44 @@ pub fn is_to_come(db: State, key: (Text, Date), now: Moment) -> Bool {
   db.duties.get(key) is some(duty) and duty.starts > now
 }
 
-// For a duty whose hours are being changed, or that's being cancelled.
-pub fn close(user: User, edit db: State, key: (Text, Date)) {
+// For a duty that's being given the hours of `now`, or cancelled.
+pub fn follow(user: User, edit db: State, key: (Text, Date), now: Duty?) {
   claim identical(db, State { ..old db, requests: db.requests })
   claim db.requests.differs_only_at((old db).requests, key)
-  claim if succeeds { has_closed(old db, db, key) }
+  claim if succeeds { has_followed(old db, db, key, now) }
   claim takes_no_more(old db, db)
 
   request = latest(db, user, key) else return
-  if request.status is :waiting { save(edit db, key, Request { ..request, status: :lapsed }) }
-  if request.status is :granted { save(edit db, key, Request { ..request, status: :ended }) }
+  match (request.status, now) {
+    (:waiting, some(duty)) => save(edit db, key, moved(request, duty, db.policy.zone))
+    (:waiting, none) => save(edit db, key, Request { ..request, status: :lapsed })
+    (:granted, _) => save(edit db, key, Request { ..request, status: :ended })
+    else => {}
+  }
 }
 
-// Whether a waiting request has lapsed, granted time off has ended, and any other is as it was.
-pub spec fn has_closed(before: State, after: State, key: (Text, Date)) -> Bool {
+fn moved(request: Request, duty: Duty, zone: Str) -> Request {
+  claim guarantees.has_moved_to(duty, request, result)
+
+  // No time off is longer than its duty (rule 16), so a part that doesn't fit is all of it for now.
+  asked = request.as_asked()
+  minutes = if asked.is_all() { duty.minutes() } else { min(asked.minutes, duty.minutes()) }
+  time_off = calendar.time_off(calendar.zone_named(zone), duty, minutes, asked.is_at_start)
+  Request { ..request, duty, time_off, moves: request.moves + 1, before_moves: asked }
+}
+
+// Whether a waiting request has moved to the new hours or lapsed with a cancellation, granted time
+// off has ended, and any other is as it was.
+pub spec fn has_followed(before: State, after: State, key: (Text, Date), now: Duty?) -> Bool {
   if guarantees.request_at(before, key) is some(request) and request.is_open() {
     status: Status = if request.status is :waiting { :lapsed } else { :ended }
     after.requests.row(key)?.owner == key.0
-      and guarantees.request_at(after, key) == Request { ..request, status }
+      and guarantees.request_at(after, key) is some(changed)
+      and if request.status is :waiting and now is some(duty) {
+        guarantees.has_moved_to(duty, request, changed)
+      } else {
+        changed == Request { ..request, status }
+      }
   } else {
     identical(after.requests.row(key), before.requests.row(key))
   }

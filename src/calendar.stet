@@ -34,6 +34,7 @@ pub fn place(local: Zone, day: Date, shift: Shift) -> Duty {
 pub fn time_off(local: Zone, duty: Duty, minutes: Int, is_at_start: Bool) -> TimeOff {
   require minutes > 0
   claim result.minutes == minutes and result.is_at_start == is_at_start
+  claim result.is_all() == (minutes >= duty.minutes())
 
   left = duty.less(minutes, is_at_start)
     else return TimeOff { minutes, is_at_start, hours: words.hours(duty.shift), hours_left: none }

@@ -160,7 +160,7 @@ test "rest goes by the whole duty, and a change's notice by the hours left to wo
   })
 }
 
-test "a grant since the review stops a publication, which otherwise lapses the request" {
+test "a grant since the review stops a publication, which otherwise leaves the request waiting" {
   play(() => {
     Week { sam, ann, ann_id, .. } = week_of_earlies()
     for day in [2, 5] { ask_for(ann, day) }
@@ -174,7 +174,7 @@ test "a grant since the review stops a publication, which otherwise lapses the r
 
     sam.send(publishing)
     expect account_for(ann, ann_id).earned == 20 * 60 + 15
-    expect fates(ann, ann_id) == [(5, :lapsed), (2, :waiting)]
+    expect fates(ann, ann_id) == [(5, :waiting), (2, :waiting)]
     wait(21h)
     expect grant_to(sam, ann_id, 2) fails e
       and e.message == "That request lapsed when its duty started."

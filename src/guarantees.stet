@@ -145,7 +145,7 @@ pub spec fn is_no_surprise(before: Policy, after: Policy, now: Moment) -> Bool {
   }
 }
 
-// ## Rules 14 to 16: time off that's been asked for
+// ## Rules 14 to 18: time off that's been asked for
 
 pub spec fn request_at(db: State, key: (Text, Date)) -> Request? {
   inside(try db.requests.row(key))
@@ -166,6 +166,20 @@ pub spec fn describes(change: Change, before: State, after: State, id: Text) -> 
   change.was == before.duties.row((id, change.day))
     and change.now == after.duties.row((id, change.day))
     and change.time_off == ended_at(before, after, (id, change.day))
+}
+
+// Whether it's the same request, for the same end of this duty. It's for all of the duty if it was
+// made for all of one, and otherwise for as many of the minutes that were asked for as will fit.
+pub spec fn has_moved_to(duty: Duty, was: Request, now: Request) -> Bool {
+  (asked, off, length) = (was.before_moves else was.time_off, now.time_off, duty.minutes())
+  now == Request { ..was, duty, time_off: off, moves: now.moves, before_moves: asked }
+    and now.moves == was.moves + 1
+    and off.is_at_start == asked.is_at_start
+    and if asked.is_all() or asked.minutes >= length {
+      off.is_all() and off.minutes == length
+    } else {
+      not off.is_all() and off.minutes == asked.minutes
+    }
 }
 
 // Each request that's waiting or granted is for the hours that are published, and is no longer.

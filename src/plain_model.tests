@@ -55,8 +55,27 @@ pub type Fate =
   | recalled
   | struck_out
 
+type Wish = whole | first(Int) | last(Int)
+
+// The minutes that it's for, in this duty.
+fn Wish.within(self, work: Work) -> (Int, Int) {
+  match self {
+    :whole => (work.from, work.to)
+    :first(count) => (work.from, min(work.from + count, work.to))
+    :last(count) => (max(work.to - count, work.from), work.to)
+  }
+}
+
 // A request for the minutes from `from` up to `to`. Each day's are numbered from 1.
-pub data Asked { officer: Int, day: Int, number: Int, from: Int, to: Int, fate: Fate = :waiting }
+pub data Asked {
+  officer: Int,
+  day: Int,
+  number: Int,
+  wish: Wish,
+  from: Int,
+  to: Int,
+  fate: Fate = :waiting,
+}
 
 // Each roster is by officer and day. The minute `now` has always started.
 pub data Model {
@@ -131,8 +150,13 @@ pub fn Model.publish(edit self, through: Int?) -> Bool {
     after.earned[key.0] += @price(key, @draft.get(key))
     for edit it in after.asked {
       if (it.officer, it.day) != key or not @moves_hours(key, @draft.get(key)) { continue }
-      if it.fate is :waiting { it.fate = :lapsed }
       if it.fate is :granted { it.fate = :ended }
+      if it.fate is not :waiting { continue }
+      if @draft.get(key) is some(work) {
+        (it.from, it.to) = it.wish.within(work)
+      } else {
+        it.fate = :lapsed
+      }
     }
   }
 
@@ -164,9 +188,17 @@ pub fn Model.ask(edit self, officer: Int, day: Int, minutes: Int?, is_first: Boo
     return false
   }
 
-  from = if is_first { work.from } else { work.to - count }
+  wish: Wish = if count == work.to - work.from {
+    :whole
+  } else if is_first {
+    :first(count)
+  } else {
+    :last(count)
+  }
+
+  (from, to) = wish.within(work)
   number = @asked.count(it => it.officer == officer and it.day == day) + 1
-  @asked.push(Asked { officer, day, number, from, to: from + count })
+  @asked.push(Asked { officer, day, number, wish, from, to })
   true
 }
 

@@ -188,7 +188,10 @@ fn move_part(user: User, edit db: State, tx: Tx, part: Part) {
     }
 
     key = (id, change.day)
-    if not have_same_hours(db.duties.get(key), change.now) { bookings.close(user, edit db, key) }
+    if not have_same_hours(db.duties.get(key), change.now) {
+      bookings.follow(user, edit db, key, change.now)
+    }
+
     db.draft.remove(key)
     if change.now is some(duty) { db.duties.put(key, duty) } else { db.duties.remove(key) }
   }

@@ -115,6 +115,8 @@ fn checked(facts: Standing, seen: Seen<OwnDuty>, portion: Portion, now: Moment) 
       portion is not :last(_),
     ),
     grants: facts.earlier?.grants else 0,
+    moves: 0,
+    before_moves: none,
   }
 }
 

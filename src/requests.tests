@@ -85,7 +85,7 @@ test "a day has one request at a time, and a withdrawn one stays on the list" {
   })
 }
 
-test "a request lapses for good when its duty starts or its hours change, but not its post" {
+test "a request lapses for good when its duty starts or is cancelled, and not when it changes" {
   play(() => {
     Week { sam, ann, ann_id, .. } = week_of_earlies()
     for day in 2..=5 { ask_for(ann, day, :first(60)) }
@@ -94,14 +94,14 @@ test "a request lapses for good when its duty starts or its hours change, but no
     plan(sam, ann_id, 5, hours(7, 15))
     expect fates(ann, ann_id).all(it => it.1 is :waiting)
     _ = publish_draft(sam)
-    plan(sam, ann_id, 5, hours(6, 14))
+    for day in [4, 5] { plan(sam, ann_id, day, hours(6, 14)) }
     _ = publish_draft(sam)
     wait(20h + 59m)
-    expect fates(ann, ann_id) == [(5, :lapsed), (4, :lapsed), (3, :waiting), (2, :waiting)]
+    expect fates(ann, ann_id) == [(5, :waiting), (4, :lapsed), (3, :waiting), (2, :waiting)]
     wait(1m)
     expect fates(ann, ann_id).last() == (2, Status.lapsed)
     expect ann.send(Server.requests.withdraw(march(2), 1)) fails e and e.message.contains("lapsed")
-    ask_for(ann, 5)
+    ask_for(ann, 4)
   })
 }
 

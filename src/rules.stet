@@ -150,13 +150,21 @@ fn is_in_credit(db: State, id: Str) -> Bool {
 }
 
 pub inline fn has_the_say(before: State, after: State, user_id: Str, is_supervisor: Bool) -> Bool {
-  after.requests.all_changes(before.requests, (key, _, now) => {
-    if opened(now else return true).status is :waiting | :withdrawn | :given_back {
+  after.requests.all_changes(before.requests, (key, was, now) => {
+    status = opened(now else return true).status
+    if status is :waiting | :withdrawn | :given_back and not is_move(was, now) {
       key.0 == user_id
     } else {
       is_supervisor and key.0 != user_id
     }
   })
+}
+
+// Whether the same request goes on waiting. `keeps_requests` only allows that for new hours.
+fn is_move(was: Private<Request>?, now: Private<Request>?) -> Bool {
+  earlier = opened(was else return false)
+  request = opened(now else return false)
+  earlier.status is :waiting and request.status is :waiting and request.number == earlier.number
 }
 
 table may_follow(was: Status, now: Status) -> Bool {
@@ -166,7 +174,8 @@ table may_follow(was: Status, now: Status) -> Bool {
 }
 
 // A new request takes the place of a closed one, which is kept. After that it keeps what it asked
-// for. It's only struck out once its duty has started, and all else happens before that.
+// for, and its hours only change with its duty's, while it waits. It's only struck out once its
+// duty has started, and all else happens before that.
 pub inline fn keeps_requests(before: State, after: State, now: Moment) -> Bool {
   after.requests.all_changes(before.requests, (key, was, changed) => {
     stored = changed else return false
@@ -176,31 +185,44 @@ pub inline fn keeps_requests(before: State, after: State, now: Moment) -> Bool {
     }
 
     earlier = opened(was else return request.status is :waiting)
-    if request.status is :waiting {
+    if is_move(was, changed) {
+      not have_same_hours(before.duties.get(key), after.duties.get(key))
+        and asks_the_same(earlier, request)
+    } else if request.status is :waiting {
       next = (key.0, before.past_requests.count_under(key.0) + 1)
-      not earlier.is_open() and after.past_requests.get(next) == was
+      not earlier.is_open()
+        and request.number > earlier.number
+        and after.past_requests.get(next) == was
     } else {
       may_follow(earlier.status, request.status)
-        and (request.number, request.duty, request.time_off)
-          == (earlier.number, earlier.duty, earlier.time_off)
+        and (request.number, request.moves, request.duty, request.time_off)
+          == (earlier.number, earlier.moves, earlier.duty, earlier.time_off)
     }
   })
 }
 
-pub fn fits_each_request(before: State, after: State) -> Bool {
-  after.requests.all_changes(before.requests, (key, _, now) => {
-    request = opened(now else return true)
-    not request.is_open()
-      or (after.duties.get(key) is some(duty)
-        and 1m * request.time_off.minutes <= duty.ends - duty.starts)
-  })
-    and after.duties.all_changes(before.duties, (key, was, now) => {
-      have_same_hours(was, now) or not opened(after.requests.get(key) else return true).is_open()
-    })
+fn asks_the_same(earlier: Request, moved: Request) -> Bool {
+  (asked, length) = (earlier.as_asked(), moved.duty.minutes())
+  moved.moves > earlier.moves
+    and moved.as_asked() == asked
+    and moved.time_off.is_at_start == asked.is_at_start
+    and moved.time_off.minutes == if asked.is_all() { length } else { min(asked.minutes, length) }
 }
 
-pub fn is_by_publication(row: Private<Request>?) -> Bool {
-  row is some(stored) and opened(stored).status is :lapsed | :ended | :recalled
+pub fn fits_each_request(before: State, after: State) -> Bool {
+  after.requests.all_changes(before.requests, (key, _, _) => fits_its_duty(after, key))
+    and after.duties.all_changes(before.duties, (key, _, _) => fits_its_duty(after, key))
+}
+
+fn fits_its_duty(db: State, key: (Text, Date)) -> Bool {
+  request = opened(db.requests.get(key) else return true)
+  not request.is_open()
+    or (have_same_hours(db.duties.get(key), request.duty)
+      and 1m * request.time_off.minutes <= request.duty.length())
+}
+
+pub fn is_by_publication(was: Private<Request>?, now: Private<Request>?) -> Bool {
+  is_move(was, now) or opened(now else return false).status is :lapsed | :ended | :recalled
 }
 
 pub fn has_valid_rows(db: State) -> Bool {

@@ -98,8 +98,8 @@ pub type Status =
 
 pub data Decision { decider_id: Text, reason: Reason }
 
-// A request for time off from `duty`, as that was when they asked. Each day's are numbered from 1,
-// and `grants` is how many of them have been granted so far.
+// A request for time off from `duty`, whose hours it follows while it waits. Each day's are
+// numbered from 1, and `grants` is how many of them have been granted so far.
 pub data Request {
   number: Int,
   duty: Duty,
@@ -107,7 +107,12 @@ pub data Request {
   grants: Int,
   status: Status = :waiting,
   decision: Decision? = none,
+  moves: Int = 0,  // How many times it has followed its duty to new hours.
+  before_moves: TimeOff? = none,
 }
+
+// What the officer asked for. `time_off` can't tell, once the duty has been too short for that.
+pub fn Request.as_asked(self) -> TimeOff { @before_moves else @time_off }
 
 // Whether it has its day to itself.
 pub fn Request.is_open(self) -> Bool { @status is :waiting | :granted }
@@ -368,7 +373,7 @@ pub State is saved_state.Stored {
     proved require kept_granted
 
     earns_nothing = bulletins.all_changes(before.bulletins, (_, _, _) => false)
-      or requests.all_changes(before.requests, (_, _, now) => rules.is_by_publication(now))
+      or requests.all_changes(before.requests, (_, was, now) => rules.is_by_publication(was, now))
     kept_unpaid = tx.keeps_rule("asking, granting and giving back earn nothing", earns_nothing)
     proved require kept_unpaid
   }

@@ -295,15 +295,16 @@ test "nobody takes more time off than they've earned" {
 // ## Requests for time off
 
 // Gives the request for that day's duty a status, or makes one for its last hour.
-fn put_request(edit db: State, id: Str, day: Int, status: Status, minutes: Int = 60) {
+fn put_request(
+  edit db: State,
+  id: Str,
+  day: Int,
+  status: Status,
+  minutes: Int = 60,
+  number: Int = 1,
+) {
   asked = db.duties.get((id, march(day))) else duty(day, 6, 14)
-  request = Request {
-    number: 1,
-    duty: asked,
-    time_off: off(asked, minutes, false),
-    grants: 0,
-    status,
-  }
+  request = Request { number, duty: asked, time_off: off(asked, minutes, false), grants: 0, status }
 
   db.requests.put((id, march(day)), Private(id, request))
 }
@@ -345,13 +346,18 @@ test "a request stays on its officer's record, and only moves forward" {
   expect broken_by(:admin, waiting, db => put_request(edit db, "sam", 4, :withdrawn, minutes: 5))
     == rule
   expect broken_by(:admin, closed, db => put_request(edit db, "ann", 4, :lapsed)) == rule
-  expect broken_by(:admin, closed, db => put_request(edit db, "sam", 4, :waiting)) == rule
+  expect broken_by(:admin, closed, db => put_request(edit db, "sam", 4, :waiting, number: 2))
+    == rule
 
-  outcomes: List<(State, Text?)> = [(closed, none), (waiting, rule)]
-  for (before, expected) in outcomes {
+  outcomes: List<(State, Int, Text?)> = [
+    (copy closed, 2, none),
+    (closed, 1, rule),
+    (waiting, 2, rule),
+  ]
+  for (before, number, expected) in outcomes {
     expect broken_by(:admin, before, db => {
       db.past_requests.insert(("sam", 1), db.requests.get(("sam", march(4))) else panic("he asked"))
-      put_request(edit db, "sam", 4, :waiting, minutes: 5)
+      put_request(edit db, "sam", 4, :waiting, minutes: 5, number)
     }) == expected
   }
 }
@@ -371,6 +377,51 @@ test "a request is no longer than its published duty, and doesn't outlast its ho
     before,
     db => publish(edit db, "ann", 4, each(none, some(duty(4, 14, 23)))),
   ) == rule
+}
+
+test "a waiting request only moves with its duty, and still asks for the same" {
+  rule = "a request stays on its officer's record, and only moves forward"
+  key: (Text, Date) = ("ann", march(4))
+  (later, last_hour) = (duty(4, 15, 23), off(duty(4, 14, 22), 60, false))
+  right = Request {
+    number: 1,
+    duty: later,
+    time_off: off(later, 60, false),
+    grants: 0,
+    moves: 1,
+    before_moves: last_hour,
+  }
+
+  before = roster_with(:waiting)
+  expect broken_by(:supervisor, before, db => db.requests.put(key, Private("ann", right))) == rule
+
+  outcomes: List<(Request, Text?)> = [
+    (right, none),
+    (
+      Request { ..right, number: 2 },
+      "only its officer makes or takes back a request, and only another supervisor settles it",
+    ),
+    (Request { ..right, moves: 0 }, rule),
+    (Request { ..right, before_moves: none }, rule),
+    (Request { ..right, time_off: off(later, 61, false) }, rule),
+    (Request { ..right, time_off: off(later, 60, true) }, rule),
+    (Request { ..right, status: :granted }, rule),
+    (
+      Request { ..right, duty: duty(4, 16, 23) },
+      "a request is no longer than its published duty, and doesn't outlast its hours",
+    ),
+  ]
+  for (request, expected) in outcomes {
+    expect broken_by(:supervisor, before, db => {
+      publish(edit db, "ann", 4, later)
+      db.requests.put(key, Private("ann", request))
+    }) == expected
+  }
+}
+
+test "granted time off doesn't outlast its duty's hours" {
+  expect broken_by(:admin, roster_with(:granted), db => publish(edit db, "ann", 4, duty(4, 14, 23)))
+    == "a request is no longer than its published duty, and doesn't outlast its hours"
 }
 
 test "until its duty starts, granted time off is only ended by its officer or a publication" {

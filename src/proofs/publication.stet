@@ -34,12 +34,12 @@ pub spec fn may_move(before: State, after: State, key: (Text, Date), tx: Tx) -> 
   now == was or (key.0 != tx.user_id and is_to_come(was, tx.now) and is_to_come(now, tx.now))
 }
 
-// A request is closed if its duty's hours have changed, and is otherwise left alone.
+// A request is moved or closed if its duty's hours have changed, and is otherwise left alone.
 pub spec fn follows_its_duty(before: State, after: State, key: (Text, Date)) -> Bool {
   if have_same_hours(before.duties.row(key), after.duties.row(key)) {
     identical(after.requests.row(key), before.requests.row(key))
   } else {
-    bookings.has_closed(before, after, key)
+    bookings.has_followed(before, after, key, after.duties.row(key))
   }
 }
 
