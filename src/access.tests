@@ -121,7 +121,7 @@ test "an officer can't tell that a colleague has asked for time off, been grante
     var secret = ann.new_call(Server.requests.ask(own_duty(3), :last(60)))
     if stage != "asked" {
       _ = secret.send()
-      secret = admin.new_call(Server.decisions.grant(ann_id, march(3), 1, ""))
+      secret = admin.new_call(Server.decisions.grant(ann_id, march(3), 1, 0, ""))
     }
 
     if stage == "recalled" {
@@ -191,8 +191,8 @@ fn staff_calls(officer: TestClient, guesses: Guesses) -> List<Reply> {
     officer.post_call(Server.policy.withdraw_scale(waiting)),
     officer.post_call(Server.leave.record(officer_id, march(1), 1, 0)),
     officer.post_call(Server.leave.strike_out(officer_id, 1)),
-    officer.post_call(Server.decisions.grant(officer_id, march(3), 1, "")),
-    officer.post_call(Server.decisions.decline(officer_id, march(3), 1, "")),
+    officer.post_call(Server.decisions.grant(officer_id, march(3), 1, 0, "")),
+    officer.post_call(Server.decisions.decline(officer_id, march(3), 1, 0, "")),
     officer.post_call(Server.decisions.strike_out(officer_id, march(3), 1)),
     officer.post_call(Server.recall.offer(officer_id, march(3), 1)),
     officer.post_call(Server.recall.publish(Seen.of(recalling), "")),

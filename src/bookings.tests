@@ -31,7 +31,7 @@ test "a request for the whole duty, however it was entered, becomes all of the n
     ask_for(ann, 4, each(Portion.all, :first(480), :last(480)))
     expect change_hours(sam, ann_id, 4, hours(6, 16)) == 60
     expect waiting_for(ann, ann_id) == [("06:00–16:00", 600)]
-    grant_to(sam, ann_id, 4)
+    grant_to(sam, ann_id, 4, moves: 1)
     expect totals(ann, ann_id) == [21, 10, 11]
   })
 }
@@ -61,7 +61,8 @@ test "a request that grows beyond what's left stops no publication, but can't be
     ann.send(Server.requests.ask(requests.own_duty(6, hours(6, 10)), :all))
     expect change_hours(sam, ann_id, 6, hours(6, 14)) == 60
     expect waiting_for(ann, ann_id) == [("06:00–14:00", 480)]
-    expect grant_to(sam, ann_id, 6) fails e and e.message == "Ann has only 6 h left to take."
+    expect grant_to(sam, ann_id, 6, moves: 1) fails e
+      and e.message == "Ann has only 6 h left to take."
   })
 }
 

@@ -19,11 +19,12 @@ export mutation grant(
   officer_id: Text,
   day: Date,
   number: Int,
+  moves: Int,
   reason: Reason,
 ) {
   access.permit_for(tx, :decide_time_off, officer_id)
   key = (copy officer_id, day)
-  request = bookings.waiting(db, user, key, number, tx.now)
+  request = as_shown(db, user, key, number, moves, tx.now)
   totals = compensation.account_of(db, user, officer_id)
   if request.time_off.minutes > totals.left {
     fail calls.invalid("{totals.name} has only {words.minutes(totals.left)} left to take.")
@@ -42,14 +43,32 @@ export mutation decline(
   officer_id: Text,
   day: Date,
   number: Int,
+  moves: Int,
   reason: Reason,
 ) {
   access.permit_for(tx, :decide_time_off, officer_id)
   key = (copy officer_id, day)
-  request = bookings.waiting(db, user, key, number, tx.now)
+  request = as_shown(db, user, key, number, moves, tx.now)
   decision = Decision { decider_id: tx.user_id, reason }
   bookings.save(edit db, key, Request { ..request, status: :declined, decision })
   roster_mail.queue_answer(edit tx, officer_id)
+}
+
+// A request's hours only change when it moves, so its number and its moves say what someone saw.
+fn as_shown(
+  db: State,
+  user: User,
+  key: (Text, Date),
+  number: Int,
+  moves: Int,
+  now: Moment,
+) -> Request {
+  request = bookings.waiting(db, user, key, number, now)
+  if request.moves != moves {
+    fail calls.invalid("That duty's hours have changed since you looked. Look again.")
+  }
+
+  request
 }
 
 // For granted time off that was worked after all. Until the duty starts, that takes a recall.

@@ -3,6 +3,7 @@ import tasks
 import server/scenarios { TestClient, kill, start, wait }
 import ../share/shift { Shift }
 import ./account { signed_in }
+import ./bookings { change_hours }
 import ./compensation { account_for }
 import ./duty { hours, march }
 import ./history
@@ -17,8 +18,8 @@ import ./my_duties
 
 with scenarios
 
-pub fn grant_to(supervisor: TestClient, id: Str, day: Int, number: Int = 1) {
-  supervisor.send(Server.decisions.grant(id, march(day), number, ""))
+pub fn grant_to(supervisor: TestClient, id: Str, day: Int, number: Int = 1, moves: Int = 0) {
+  supervisor.send(Server.decisions.grant(id, march(day), number, moves, ""))
 }
 
 // The week of earlies, once Sam has granted Ann that much of Friday the 5th.
@@ -61,7 +62,7 @@ test "a declined day can be asked for again, and nobody decides on their own" {
     Week { sam, ann, ann_id, .. } = week_of_earlies()
     for day in [3, 4] { ask_for(ann, day) }
     ask_for(ann, 5, :last(240))
-    sam.send(Server.decisions.decline(ann_id, march(3), 1, "Match day"))
+    sam.send(Server.decisions.decline(ann_id, march(3), 1, 0, "Match day"))
     expect ann.send(Server.requests.list(ann_id)).last()?.answer
       == requests.Answer { decider: "Sam", reason: "Match day" }
     ask_for(ann, 3)
@@ -69,7 +70,7 @@ test "a declined day can be asked for again, and nobody decides on their own" {
 
     signed_in("admin").send(Server.people.set_role(ann_id, :supervisor))
     expect grant_to(ann, ann_id, 3, number: 2) fails e and e.message.contains("your own time off")
-    expect ann.send(Server.decisions.decline(ann_id, march(3), 2, "")) fails e
+    expect ann.send(Server.decisions.decline(ann_id, march(3), 2, 0, "")) fails e
       and e.message.contains("your own time off")
     grant_to(sam, ann_id, 3, number: 2)
   })
@@ -92,15 +93,54 @@ test "of a grant, a second grant, a refusal and a withdrawal at once, just one c
     admin = signed_in("admin")
     ask_for(ann, 4)
     all = [
-      sam.new_call(Server.decisions.grant(ann_id, march(4), 1, "")),
-      admin.new_call(Server.decisions.grant(ann_id, march(4), 1, "")),
-      admin.new_call(Server.decisions.decline(ann_id, march(4), 1, "")),
+      sam.new_call(Server.decisions.grant(ann_id, march(4), 1, 0, "")),
+      admin.new_call(Server.decisions.grant(ann_id, march(4), 1, 0, "")),
+      admin.new_call(Server.decisions.decline(ann_id, march(4), 1, 0, "")),
       ann.new_call(Server.requests.withdraw(march(4), 1)),
     ]
     first = each(0..4)
     replies = tasks.map([0, 1, 2, 3], i => all[(first + i) % 4].send())
     expect replies.count(reply => reply.status() < 300) == 1
     expect totals(ann, ann_id)[1] == if fates(ann, ann_id) == [(4, :granted)] { 8 } else { 0 }
+  })
+}
+
+test "an answer is refused after any new hours that it wasn't shown, but not after a new post" {
+  play(() => {
+    Week { sam, ann, ann_id, .. } = week_of_earlies()
+    ask_for(ann, 5, :last(180))
+    _ = change_hours(sam, ann_id, 5, hours(6, 14, "Custody"))
+
+    // Each of these leaves the request at 11:00–14:00.
+    shifts = each<List<Shift>>([], [hours(7, 14)], [hours(7, 15), hours(6, 14)])
+    for moves, shift in shifts {
+      _ = change_hours(sam, ann_id, 5, shift)
+      expect grant_to(sam, ann_id, 5, moves: moves) fails e
+        and e.message.contains("hours have changed")
+      expect sam.send(Server.decisions.decline(ann_id, march(5), 1, moves, "")) fails e
+        and e.message.contains("hours have changed")
+    }
+
+    grant_to(sam, ann_id, 5, moves: shifts.size)
+    expect account_for(ann, ann_id).taken == 180
+  })
+}
+
+test "of a grant and a publication of new hours at once, just one counts" {
+  play(() => {
+    Week { sam, ann, ann_id, .. } = week_of_earlies()
+    admin = signed_in("admin")
+    ask_for(ann, 4)
+    plan(sam, ann_id, 4, hours(6, 18))
+    both = [
+      sam.new_call(Server.decisions.grant(ann_id, march(4), 1, 0, "")),
+      admin.new_call(Server.review.publish(Seen.of(quote_of(admin)), "")),
+    ]
+    first = each(0, 1)
+    replies = tasks.map([0, 1], i => both[(first + i) % 2].send())
+    expect replies.count(reply => reply.status() < 300) == 1
+    expect totals(ann, ann_id)
+      == if fates(ann, ann_id) == [(4, :granted)] { [20, 8, 12] } else { [22, 0, 22] }
   })
 }
 
@@ -210,7 +250,10 @@ test "a publication isn't stopped by a new request, a refusal or another day's g
     publishing = Server.review.publish(Seen.of(quote_of(sam)), "")
     for day in [4, 5] { ask_for(ann, day) }
     grant_to(sam, ann_id, 4)
-    if each(true, false) { sam.send(Server.decisions.decline(ann_id, march(5), 2, "")) }
+    if each(true, false) {
+      sam.send(Server.decisions.decline(ann_id, march(5), 2, 0, ""))
+    }
+
     sam.send(publishing)
     expect account_for(ann, ann_id).taken == 8 * 60
   })

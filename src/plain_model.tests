@@ -75,6 +75,7 @@ pub data Asked {
   from: Int,
   to: Int,
   fate: Fate = :waiting,
+  moves: Int = 0,
 }
 
 // Each roster is by officer and day. The minute `now` has always started.
@@ -154,6 +155,7 @@ pub fn Model.publish(edit self, through: Int?) -> Bool {
       if it.fate is not :waiting { continue }
       if @draft.get(key) is some(work) {
         (it.from, it.to) = it.wish.within(work)
+        it.moves += 1
       } else {
         it.fate = :lapsed
       }

@@ -149,8 +149,8 @@ pub type Mutation =
   | ask(Seen<requests.OwnDuty>, requests.Portion)
   | withdraw(Date, Int)
   | give_back(Date, Int)
-  | grant(Text, Date, Int, decisions.Reason)
-  | decline(Text, Date, Int, decisions.Reason)
+  | grant(Text, Date, Int, Int, decisions.Reason)
+  | decline(Text, Date, Int, Int, decisions.Reason)
   | strike_out_grant(Text, Date, Int)
   | recall(Seen<recall.Terms>, recall.Reason)
 
@@ -172,10 +172,10 @@ fn run(user: User, edit db: State, edit tx: Tx, mutation: Mutation) {
     :ask(seen, portion) => requests.ask(user, edit db, edit tx, seen, portion)
     :withdraw(day, number) => requests.withdraw(user, edit db, edit tx, day, number)
     :give_back(day, number) => requests.give_back(user, edit db, edit tx, day, number)
-    :grant(id, day, number, reason) =>
-      decisions.grant(user, edit db, edit tx, id, day, number, reason)
-    :decline(id, day, number, reason) =>
-      decisions.decline(user, edit db, edit tx, id, day, number, reason)
+    :grant(id, day, number, moves, reason) =>
+      decisions.grant(user, edit db, edit tx, id, day, number, moves, reason)
+    :decline(id, day, number, moves, reason) =>
+      decisions.decline(user, edit db, edit tx, id, day, number, moves, reason)
     :strike_out_grant(id, day, number) =>
       decisions.strike_out(user, edit db, edit tx, id, day, number)
     :recall(seen, reason) => recall.publish(user, edit db, edit tx, seen, reason)

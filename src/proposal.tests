@@ -302,8 +302,8 @@ fn Unit.settle(edit self, at: Int, verdict: Verdict) {
     match verdict {
       :withdraw => officer.send(Server.requests.withdraw(day, number))
       :give_back => officer.send(Server.requests.give_back(day, number))
-      :decline => @admin.send(Server.decisions.decline(id, day, number, ""))
-      :grant => @admin.send(Server.decisions.grant(id, day, number, ""))
+      :decline => @admin.send(Server.decisions.decline(id, day, number, it.moves, ""))
+      :grant => @admin.send(Server.decisions.grant(id, day, number, it.moves, ""))
       :strike_out => @admin.send(Server.decisions.strike_out(id, day, number))
       :recall => {
         terms = copy @admin.send(Server.recall.offer(id, day, number)).terms

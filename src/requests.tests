@@ -143,7 +143,7 @@ test "an officer asks from My duties, and withdraws from My time off" with test_
     tab.click("Ask")
     expect tab.count(css(".asked")) == 3 and tab.count(css(".ask")) == 1
 
-    sam.send(Server.decisions.decline(ann_id, march(3), 1, "Match day"))
+    sam.send(Server.decisions.decline(ann_id, march(3), 1, 0, "Match day"))
     tab.click("My time off")
     tab.click("Withdraw Thu 4 Mar 2027")
     expect tab.texts(css(".stats dd")) == ["20 h", "20 h", "0 min"]
@@ -183,7 +183,7 @@ test "the longest reason can all be read on a phone" with test_tabs {
   play(() => {
     Week { sam, ann, ann_id, .. } = week_of_earlies()
     ask_for(ann, 4)
-    sam.send(Server.decisions.decline(ann_id, march(4), 1, "W".repeat(300)))
+    sam.send(Server.decisions.decline(ann_id, march(4), 1, 0, "W".repeat(300)))
     tab = ann.open_tab("/time-off/{ann_id}")
     tab.resize(320, 800)
     expect not tab.overflows_horizontally(css("html, .requests, .requests :is(div, span, small)"))

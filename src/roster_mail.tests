@@ -35,8 +35,8 @@ test "a grant or a refusal mails its officer a link, and no details" with scenar
     ask_for(ann, 4)
     sam.send(
       each(
-        Server.decisions.grant(ann_id, march(4), 1, "Match day"),
-        Server.decisions.decline(ann_id, march(4), 1, "Match day"),
+        Server.decisions.grant(ann_id, march(4), 1, 0, "Match day"),
+        Server.decisions.decline(ann_id, march(4), 1, 0, "Match day"),
       )
     )
 

@@ -10,12 +10,13 @@ import ./calendar
 import ./compensation
 import ./state { Request, State }
 
-// `left` is the officer's time left to take.
+// An answer sends back `number` and `moves`. `left` is the officer's time left to take.
 pub data Row {
   officer_id: Text,
   name: Text,
   day: Date,
   number: Int,
+  moves: Int,
   hours: Text,
   minutes: Int,
   left: Int,
@@ -47,6 +48,7 @@ export query list(user: User, db: State, now: Now) -> Queue {
             name: totals.name,
             day: request.duty.day,
             number: request.number,
+            moves: request.moves,
             hours: request.time_off.hours,
             minutes: request.time_off.minutes,
             left: totals.left,

@@ -1,6 +1,8 @@
 import test_tabs { BrowserTab, css }
 import server/scenarios { becomes_true, wait }
 import ./account { signed_in }
+import ./bookings { change_hours }
+import ./compensation { account_for }
 import ./decisions { grant_to, totals }
 import ./duty { hours, march }
 import ./leave { Week, week_of_earlies }
@@ -85,5 +87,27 @@ test "a supervisor isn't offered their own request, and can't grant one that's b
     wait(5s)
     tab.click("Grant it")
     expect tab.has_text(css("dialog"), "A newer request") and totals(bo, bo_id)[1] == 0
+  })
+}
+
+test "a supervisor whose request moves as they answer is refused, and looks again" {
+  play(() => {
+    Week { sam, ann, ann_id, .. } = week_of_earlies()
+    ask_for(ann, 5, :last(180))
+    (tab, verb) = (sam.open_tab("/time-off"), each("Grant", "Decline"))
+    tab.click("{verb} Ann, Fri 5 Mar")
+    _ = change_hours(signed_in("admin"), ann_id, 5, hours(7, 15))
+    wait(5s)
+    expect tab.is_visible("Asks for 11:00–14:00 off, which is 3 h.")
+    tab.click("{verb} it")
+    expect tab.is_visible("That duty's hours have changed since you looked. Look again.")
+    expect account_for(ann, ann_id).taken == 0 and badge(tab) == ["1"]
+
+    tab.click("Cancel")
+    expect tab.is_visible("12:00–15:00 (3 h)")
+    tab.click("Grant Ann, Fri 5 Mar")
+    expect tab.is_visible("Asks for 12:00–15:00 off, which is 3 h.")
+    tab.click("Grant it")
+    expect account_for(ann, ann_id).taken == 180
   })
 }

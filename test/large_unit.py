@@ -56,7 +56,7 @@ def book_time_off():
     waiting = timed("waiting/list")["rows"]
     assert len(waiting) == timed("waiting/count") == ASKERS * WEEKS * 5
     for row in waiting:
-        call("decisions/grant", officer_id=row["officer_id"], day=row["day"], number=row["number"], reason="")
+        call("decisions/grant", officer_id=row["officer_id"], day=row["day"], number=row["number"], moves=row["moves"], reason="")
         slot = {"officer_id": row["officer_id"], "day": row["day"]}
         early = {"start": "06:00", "end": "14:00", "post": ""}
         call("planning/set", seen=slot | {"published": early, "planned": early}, shift=early | {"end": "15:00"})

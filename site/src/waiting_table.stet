@@ -69,11 +69,13 @@ pub view WaitingTable(queue: Queue, leavers: List<Text>, me: Me) {
   }
 }
 
+// `row` is as it was when they chose it, so that its hours can't change while they type a reason.
 view AnswerDialog(row: Row, verdict: Verdict, on.close) {
   fn answer(reason: decisions.Reason) {
+    Row { officer_id, day, number, moves, .. } = row
     match verdict {
-      :grant => await Server.decisions.grant(row.officer_id, row.day, row.number, reason)
-      :decline => await Server.decisions.decline(row.officer_id, row.day, row.number, reason)
+      :grant => await Server.decisions.grant(officer_id, day, number, moves, reason)
+      :decline => await Server.decisions.decline(officer_id, day, number, moves, reason)
     }
 
     await on.close()
