@@ -1,13 +1,17 @@
 // What becomes of a waiting request when new hours are published for its duty.
-import server/scenarios { TestClient, checkpoint, wait }
+import calls { Seen }
+import test_tabs { css }
+import server/scenarios { TestClient, checkpoint, kill, start, wait }
 import ../share/shift { Shift }
+import ./account { signed_in }
 import ./compensation { account_for }
 import ./decisions { grant_to, totals }
 import ./duty { hours, march }
 import ./leave { Week, week_of_earlies }
 import ./main { play }
-import ./planning { plan }
-import ./requests { Portion, ask_for, fates }
+import ./planning { cell_of, plan }
+import ./policy { edit_policy }
+import ./requests { Portion, ask_for, fates, own_duty, requests_on }
 import ./review { publish_draft }
 
 with scenarios
@@ -49,6 +53,20 @@ test "a part is all of a duty that's no longer than it, and is that part again o
   })
 }
 
+test "a request stays with its officer in a swap, and costs the time that really passes" {
+  play(() => {
+    edit_policy(signed_in("admin"), terms => terms.zone = "Europe/London")
+    Week { sam, ann, ann_id, bo, bo_id } = week_of_earlies()
+    plan(sam, ann_id, 27, hours(14, 22))
+    _ = change_hours(sam, bo_id, 27, hours(22, 6))
+    ann.send(Server.requests.ask(own_duty(27, hours(14, 22)), :all))
+    (anns, bos) = (cell_of(sam, ann_id, 27).slot, cell_of(sam, bo_id, 27).slot)
+    sam.send(Server.planning.swap(Seen.of(anns), Seen.of(bos)))
+    _ = publish_draft(sam)
+    expect waiting_for(ann, ann_id) == [("22:00–06:00", 7 * 60)] and fates(bo, bo_id).is_empty()
+  })
+}
+
 test "a request that grows beyond what's left stops no publication, but can't be granted" {
   play(() => {
     Week { sam, ann, ann_id, .. } = week_of_earlies()
@@ -58,7 +76,7 @@ test "a request that grows beyond what's left stops no publication, but can't be
     }
 
     _ = change_hours(sam, ann_id, 6, hours(6, 10))
-    ann.send(Server.requests.ask(requests.own_duty(6, hours(6, 10)), :all))
+    ann.send(Server.requests.ask(own_duty(6, hours(6, 10)), :all))
     expect change_hours(sam, ann_id, 6, hours(6, 14)) == 60
     expect waiting_for(ann, ann_id) == [("06:00–14:00", 480)]
     expect grant_to(sam, ann_id, 6, moves: 1) fails e
@@ -90,5 +108,67 @@ test "new hours still end granted time off, and a cancellation lapses a request 
     expect fates(ann, ann_id) == [(4, :ended), (3, :lapsed)] and totals(ann, ann_id)[2] == 28
     _ = change_hours(sam, ann_id, 3, each(hours(6, 14), hours(7, 15)))
     expect fates(ann, ann_id) == [(4, :ended), (3, :lapsed)]
+  })
+}
+
+// ## Through the page
+
+test "a request follows its duty once that's published, and outlasts a restart" with test_tabs {
+  play(() => {
+    Week { sam, ann, ann_id, .. } = week_of_earlies()
+    ask_for(ann, 5, :last(180))
+    plan(sam, ann_id, 5, hours(7, 15))
+    expect waiting_for(ann, ann_id) == [("11:00–14:00", 180)]
+    expect publish_draft(sam) == 15
+    kill()
+    start([])
+
+    (hers, his) = (ann.open_tab("/time-off/{ann_id}"), sam.open_tab("/time-off"))
+    expect requests_on(hers) == ["Fri 5 Mar 2027, 12:00–15:00", "Withdraw", "Waiting", "3 h"]
+    expect his.texts(css("nav a[href='/time-off'] .badge")) == ["1"]
+    his.click("Grant Ann, Fri 5 Mar")
+    his.click("Grant it")
+    hers.visit("/duties")
+    expect hers.has_text(css(".calendar li:nth-child(5)"), "07:00–12:00")
+    expect hers.is_visible("17 h 15 min")
+  })
+}
+
+test "a request follows its duty there and back, and is then granted like any other"
+    with test_tabs {
+  play(() => {
+    Week { sam, ann, ann_id, .. } = week_of_earlies()
+    ask_for(ann, 6, :first(120))
+    _ = change_hours(sam, ann_id, 6, hours(22, 6))
+    expect waiting_for(ann, ann_id) == [("22:00–00:00", 120)]
+    _ = change_hours(sam, ann_id, 6, hours(6, 14))
+    expect waiting_for(ann, ann_id) == [("06:00–08:00", 120)]
+    grant_to(sam, ann_id, 6, moves: 2)
+    expect totals(ann, ann_id) == [24, 2, 22]
+    expect sam.open_tab("/roster").texts(css("th small"))[5] == "2 on duty"
+
+    wait(123h)
+    expect sam.send(Server.leave.record(ann_id, march(6), 1, 0)) fails e
+      and e.message == "Time off has already been granted for that day."
+  })
+}
+
+test "a request is sorted, and lapses, by its duty's new start" with test_tabs {
+  play(() => {
+    Week { sam, ann, ann_id, bo, bo_id } = week_of_earlies()
+    ask_for(ann, 2)
+    ask_for(bo, 2, :first(60))
+    _ = change_hours(sam, ann_id, 2, hours(9, 17))
+    expect sam.open_tab("/time-off").texts(css(".waiting td:is(:nth-child(1), :nth-child(3))"))
+      == ["Bo", "06:00–07:00 (1 h)", "Ann", "09:00–17:00 (8 h)"]
+
+    wait(23h)
+    expect fates(bo, bo_id) == [(2, :lapsed)] and fates(ann, ann_id) == [(2, :waiting)]
+    if each(true, false) { return grant_to(sam, ann_id, 2, moves: 1) }
+    wait(59m)
+    expect fates(ann, ann_id) == [(2, :waiting)]
+    wait(1m)
+    expect fates(ann, ann_id) == [(2, :lapsed)]
+    expect grant_to(sam, ann_id, 2, moves: 1) fails e and e.message.contains("lapsed")
   })
 }
