@@ -32,6 +32,10 @@ pub fn opened<K>(user: User, rows: [(K, Private<Request>)]) -> List<Request> {
   rows.map(((_, stored)) => copy access.compensation(user, stored))
 }
 
+pub fn minutes_waiting(requests: [Request], now: Moment) -> Int {
+  requests.sum(it => if it.status_at(now) is :waiting { it.time_off.minutes } else { 0 })
+}
+
 // A day's requests never share a number, so this is the one that someone saw.
 fn numbered(db: State, user: User, key: (Text, Date), number: Int) -> Request {
   request = latest(db, user, key) else fail calls.not_found("There's no such request.")

@@ -29,7 +29,8 @@ pub data NextDuty {
 }
 
 // `last_duty` is the day of their last published duty. The days after it may not be planned yet.
-pub data Schedule { today: Date, days: List<Day>, next: NextDuty?, last_duty: Date? }
+// `asked` is the minutes of all their waiting requests, on these days or any others.
+pub data Schedule { today: Date, days: List<Day>, next: NextDuty?, last_duty: Date?, asked: Int }
 
 // Four weeks, from the one that `from` is in, or else from this one.
 export query schedule(user: User, db: State, now: Now, from: Date?) -> Schedule {
@@ -46,7 +47,8 @@ export query schedule(user: User, db: State, now: Now, from: Date?) -> Schedule 
     none => none
   }
 
-  Schedule { today, days, next, last_duty: last_day(db, user.id) }
+  asked = bookings.minutes_waiting(requests, now)
+  Schedule { today, days, next, last_duty: last_day(db, user.id), asked }
 }
 
 fn request_on(date: Date, requests: [Request]) -> Request? {

@@ -372,6 +372,7 @@ fn Unit.compare_officers(self) {
       == asked.map(it => (march(it.day), it.to - it.from, Text(it.fate.name)))
 
     schedule = officer.send(Server.my_duties.schedule(march(first)))
+    expect schedule.asked == @model.minutes_that_are(:waiting, number)
     expect schedule.next?.date == @model.next_duty(number).map(march)
     for i, day in schedule.days {
       expect day.shift == shift_of(@model.published(number, first + i))

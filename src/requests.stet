@@ -78,7 +78,7 @@ pub fn standing(db: State, user: User, id: Str, day: Date, now: Moment) -> Stand
     earlier: bookings.latest(db, user, key),
     is_recorded: compensation.is_recorded(db, user, key),
     left: compensation.account_of(db, user, id).left,
-    asked: minutes_waiting(bookings.all_of(db, user, id), now),
+    asked: bookings.minutes_waiting(bookings.all_of(db, user, id), now),
   }
 }
 
@@ -123,10 +123,6 @@ fn checked(facts: Standing, seen: Seen<OwnDuty>, portion: Portion, now: Moment) 
 fn too_much(left: Int, asked: Int) -> Text {
   if asked == 0 { return "You have only {words.minutes(left)} left to take." }
   "You have {words.minutes(left)} left to take, and have already asked for {words.minutes(asked)}."
-}
-
-fn minutes_waiting(requests: [Request], now: Moment) -> Int {
-  requests.sum(it => if it.status_at(now) is :waiting { it.time_off.minutes } else { 0 })
 }
 
 export mutation withdraw(user: User, edit db: State, edit tx: Tx, day: Date, number: Int) {

@@ -1,8 +1,9 @@
 import tasks
 import test_tabs { BrowserTab, css }
 import server/scenarios { TestClient, wait }
+import ./bookings { change_hours }
 import ./compensation { account_for }
-import ./decisions { friday_off }
+import ./decisions { friday_off, grant_to }
 import ./duty { hours, march }
 import ./leave { Week, week_of_earlies }
 import ./main { play }
@@ -152,6 +153,38 @@ test "an officer asks from My duties, and withdraws from My time off" with test_
       "Thu 4 Mar 2027, 06:00–14:00", "Withdrawn", "8 h",
       "Wed 3 Mar 2027, 06:00–14:00", "Declined by Sam: Match day", "Declined", "8 h",
     ]
+  })
+}
+
+// What the form for Friday says that they have.
+fn allowance_of(officer: TestClient) -> Text {
+  tab = officer.open_tab("/duties")
+  tab.click("Ask for time off on Fri 5 Mar")
+  said = tab.texts(css("dialog form p")).join("")
+  tab.close()
+  said.replace(" It's taken once it's granted.", "")
+}
+
+test "while anything is waiting, the form says how much more they can ask for" with test_tabs {
+  play(() => {
+    Week { sam, ann, ann_id, .. } = week_of_earlies()
+    expect allowance_of(ann) == "You have 20 h left."
+    for day in [3, 4] { ask_for(ann, day) }
+    expect allowance_of(ann)
+      == "You have 20 h left, and can ask for 4 h more, since 16 h is waiting."
+
+    // A day beyond the four weeks that are shown counts too, and may outgrow what's left.
+    _ = change_hours(sam, ann_id, 40, hours(6, 10))
+    ann.send(Server.requests.ask(own_duty(40, hours(6, 10)), :all))
+    expect allowance_of(ann) == "You have 20 h left, but can't ask for more, since 20 h is waiting."
+    _ = change_hours(sam, ann_id, 40, hours(6, 11))
+    expect allowance_of(ann) == "You have 20 h left, but can't ask for more, since 21 h is waiting."
+
+    // One that has lapsed or been granted isn't waiting.
+    wait(45h)
+    grant_to(sam, ann_id, 4)
+    expect allowance_of(ann)
+      == "You have 12 h left, and can ask for 7 h more, since 5 h is waiting."
   })
 }
 

@@ -11,8 +11,17 @@ import ./shifts
 type Part = all | first | last
 type Hours = Size where it >= 0, "Enter a whole number of hours."
 
-// `length` is how many minutes the duty really lasts, and `left` is how many they have to take.
-pub view AskDialog(duty: OwnDuty, length: Int, left: Int, on.close) {
+fn allowance(left: Int, asked: Int) -> Text {
+  has = "You have {words.minutes(left)} left"
+  if asked == 0 { return "{has}." }
+  more =
+    if asked < left { "and can ask for {words.minutes(left - asked)} more" } else { "but can't ask for more" }
+  "{has}, {more}, since {words.minutes(asked)} is waiting."
+}
+
+// `length` is how many minutes the duty really lasts, `left` is how many they have to take, and
+// `asked` is how many their waiting requests are for.
+pub view AskDialog(duty: OwnDuty, length: Int, left: Int, asked: Int, on.close) {
   live decision = calls.deciding_on(duty)
   var part = Part.all
   var hours: Hours? = 0
@@ -51,7 +60,7 @@ pub view AskDialog(duty: OwnDuty, length: Int, left: Int, on.close) {
           <Field label="Minutes" inputmode="numeric" value={edit @minutes} required/>
         </div>
       }
-      <p class="muted">"You have {words.minutes(left)} left. It's taken once it's granted."</p>
+      <p class="muted">"{allowance(left, asked)} It's taken once it's granted."</p>
       <footer>
         <button type="button" on.click={on.close()}>"Cancel"</button>
         <button class="primary">"Ask"</button>

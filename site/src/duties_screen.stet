@@ -69,6 +69,7 @@ view DutiesScreen(from: Date? = none) at "/duties" in Shell {
       duty={OwnDuty { day: day.date, shift }}
       length={day.minutes}
       left={@totals.left}
+      asked={@schedule.asked}
       on.close={@asking = none}
     />
   }
