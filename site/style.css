@@ -48,3 +48,7 @@
 .choices { display: flex; flex-wrap: wrap; align-items: center; gap: .375rem }
 .choices > [aria-pressed] { color: var(--foreground); background: var(--shift-fill, var(--muted)) }
 .choices > [aria-pressed=true] { box-shadow: inset 0 0 0 2px var(--shift, var(--foreground)) }
+
+/* A small button's fill alone would pass for a badge's. */
+.outlined { border: 1px solid var(--muted-foreground) }
+.outlined + .outlined { margin-inline-start: .5rem }

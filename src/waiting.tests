@@ -111,3 +111,16 @@ test "a supervisor whose request moves as they answer is refused, and looks agai
     expect account_for(ann, ann_id).taken == 180
   })
 }
+
+test "Grant and Decline are outlined buttons, which stand apart and fit any screen" {
+  width = each(320, 800, 1_280)
+  play(() => {
+    Week { sam, ann, .. } = week_of_earlies()
+    ask_for(ann, 4)
+    tab = sam.open_tab("/time-off")
+    tab.resize(width, 800)
+    [grant, decline] = tab.bounding_boxes(css(".waiting .outlined")) else panic("there are two")
+    expect grant.x + grant.width < decline.x and decline.x + decline.width <= F64(width)
+    expect not tab.overflows_horizontally(css("html, .waiting td:last-child"))
+  })
+}

@@ -104,7 +104,7 @@ view RequestRow(officer_id: Text, request: ShownRequest, is_own: Bool, may_settl
       </button>
     }
     if may_settle and @is_granted and not request.has_started {
-      <button class="ghost small" aria-label="Recall for {@day}" on.click={await price_recall()}>
+      <button class="outlined small" aria-label="Recall for {@day}" on.click={await price_recall()}>
         "Recall"
       </button>
     }

@@ -45,7 +45,7 @@ pub view WaitingTable(queue: Queue, leavers: List<Text>, me: Me) {
             } else {
               for verdict in Verdict.all {
                 <button
-                  class="ghost small"
+                  class="outlined small"
                   aria-label="{verdict.verb} {row.name}, {words.day(row.day)}"
                   on.click={@answering = (row, verdict)}
                 >
