@@ -43,6 +43,12 @@ def ask_for_every_duty(number):
                 call("requests/ask", seen={"day": day["date"], "shift": day["shift"]}, portion={"last": 1})
 
 
+def draft_a_later_end(row, was, now):
+    slot = {"officer_id": row["officer_id"], "day": row["day"]}
+    shift = {"start": "06:00", "end": was, "post": ""}
+    call("planning/set", seen=slot | {"published": shift, "planned": shift}, shift=shift | {"end": now})
+
+
 def book_time_off():
     # A duty in three days' time earns them enough for a minute off each of the others.
     soon = datetime.date.today() + datetime.timedelta(days=3)
@@ -53,13 +59,16 @@ def book_time_off():
         ask_for_every_duty(number)
 
     sign_in("admin@example.com")
+    for row in call("waiting/list")["rows"]:
+        draft_a_later_end(row, "14:00", "15:00")
+    timed("review/publish", seen=call("review/current")["quote"], reason="Every request moves")
+
     waiting = timed("waiting/list")["rows"]
+    assert all(row["hours"] == "14:59–15:00" for row in waiting)
     assert len(waiting) == timed("waiting/count") == ASKERS * WEEKS * 5
     for row in waiting:
         call("decisions/grant", officer_id=row["officer_id"], day=row["day"], number=row["number"], moves=row["moves"], reason="")
-        slot = {"officer_id": row["officer_id"], "day": row["day"]}
-        early = {"start": "06:00", "end": "14:00", "post": ""}
-        call("planning/set", seen=slot | {"published": early, "planned": early}, shift=early | {"end": "15:00"})
+        draft_a_later_end(row, "15:00", "16:00")
     assert sum(account["taken"] for account in timed("compensation/ledger")) == len(waiting)
 
     timed("board/week", day=str(FIRST_WEEK))
