@@ -75,6 +75,9 @@ pub fn follow(user: User, edit db: State, key: (Text, Date), now: Duty?) {
   claim if succeeds { has_followed(old db, db, key, now) }
   claim takes_no_more(old db, db)
 
+  // No request is a reason to refuse a publication.
+  claim if access.may(user.role, :publish) { succeeds }
+
   request = latest(db, user, key) else return
   match (request.status, now) {
     (:waiting, some(duty)) => save(edit db, key, moved(request, duty, db.policy.zone))

@@ -6,6 +6,7 @@ import ../share/words
 import ./access
 import ./bookings
 import ./compensation
+import ./guarantees
 import ./roster_mail
 import ./state { Decision, Request, State }
 
@@ -22,6 +23,10 @@ export mutation grant(
   moves: Int,
   reason: Reason,
 ) {
+  claim if succeeds {
+    answers_as_shown(old db, db, (officer_id, day), number, moves)
+  }
+
   access.permit_for(tx, :decide_time_off, officer_id)
   key = (copy officer_id, day)
   request = as_shown(db, user, key, number, moves, tx.now)
@@ -46,6 +51,10 @@ export mutation decline(
   moves: Int,
   reason: Reason,
 ) {
+  claim if succeeds {
+    answers_as_shown(old db, db, (officer_id, day), number, moves)
+  }
+
   access.permit_for(tx, :decide_time_off, officer_id)
   key = (copy officer_id, day)
   request = as_shown(db, user, key, number, moves, tx.now)
@@ -69,6 +78,20 @@ fn as_shown(
   }
 
   request
+}
+
+// Whether just that request was answered, for the hours that it had after that many moves.
+spec fn answers_as_shown(
+  before: State,
+  after: State,
+  key: (Text, Date),
+  number: Int,
+  moves: Int,
+) -> Bool {
+  after.requests.differs_only_at(before.requests, key)
+    and guarantees.request_at(before, key) is some(shown)
+    and (shown.number, shown.moves) == (number, moves)
+    and guarantees.request_at(after, key)?.time_off == shown.time_off
 }
 
 // For granted time off that was worked after all. Until the duty starts, that takes a recall.

@@ -14,8 +14,12 @@ type Hours = Size where it >= 0, "Enter a whole number of hours."
 fn allowance(left: Int, asked: Int) -> Text {
   has = "You have {words.minutes(left)} left"
   if asked == 0 { return "{has}." }
-  more =
-    if asked < left { "and can ask for {words.minutes(left - asked)} more" } else { "but can't ask for more" }
+  more = if asked < left {
+    "and can ask for {words.minutes(left - asked)} more"
+  } else {
+    "but can't ask for more"
+  }
+
   "{has}, {more}, since {words.minutes(asked)} is waiting."
 }
 
