@@ -27,60 +27,86 @@ Open http://127.0.0.1:8081 and sign in. Choose the time zone under Rules, and in
 The server is in src/, the page in site/, and what both use in share/. Start with src/duty.stet, which prices a change, src/state.stet, which has the data and its rules, and src/access.stet. Commit what `stet prove` saves in proofs/.
 
 ## What's proved, and what's tested
-The numbers are those of the rules in NOTES.md. Every proof takes Stet's word for its store and its sign-in, and says nothing of a call that panics, which saves nothing.
+The numbers are those of the rules in NOTES.md. The proofs share these gaps:
+- **They're about the server.** What the page shows and sends back, and all mail, are only tested. So where they say that an officer is told of a change, it's saved in that officer's list of changes.
+- **They mostly say what can't happen.** That a fair action is accepted is only tested, and that includes raising no false alarm about rest.
+- **They take a duty's start and end as given.** Working those out from its hours, in the unit's time zone and when the clocks change, is only tested.
+- **They trust the server's clock.** If it's set back, a duty that has started can be changed again, a request that lapsed then is waiting again, and notice is overstated. If it's set forward, a scale's wait is cut short.
+- **They trust Stet's store and sign-in,** and say nothing of a call that panics, which saves nothing.
 
-**Proved for every mutation,** even one that's added later (src/state.stet and src/guarantees.stet). Each is also checked on every save.
-- Only a planner or above edits the draft, only a supervisor or above publishes or records, grants, declines or strikes out time off, and only an admin changes the rules. Nobody publishes their own duties or does any of that to their own time off (7, 8). Only its officer makes, withdraws or gives back a request, and only another supervisor moves one.
-- No mutation leaves a published duty that hasn't started with less than the minimum rest after any earlier one, whether by publishing or by raising the minimum (1).
-- Every published change is in a bulletin to its officer, once. It's priced against the duty that it replaced, less any time off that it ended, on the scale in force, as of the moment of publication. Nothing else earns time off (2, 3). Only granted time off counts there, so a waiting request alters no price (18).
-- What a publication has earned is never changed or erased (5).
-- A duty that has started is never changed, and none is added in the past (9). The time zone is fixed while there's a duty.
-- Nobody takes more time off than they've earned, counting what's granted and what's recorded (10). What's been recorded can only be struck out.
-- Until its duty starts, granted time off only ends if its officer gives it back, or by a publication that tells them so and is priced as above. Then none of it counts as taken. It's only struck out once its duty has started (14).
-- A mutation that makes, withdraws, grants, declines or gives back a request earns nobody anything (15).
-- Time off is only recorded for a published duty that has started, and is no longer than it. A request that's waiting or granted is for the hours that are published now, and is no longer than them (16).
-- A request is never removed, and never changes what it asks for. Its hours only change while it's waiting, when its duty's do, and each such move is counted. It's then for the same minutes at the same end, or for all of the duty if it was made for all of one or no longer fits.
-- Someone who has a duty, or has ever been told of one, is never renamed or removed (11).
-- Once anything has been published, no mutation replaces the scale in force, and a new one applies exactly 168 hours after it's saved. So for the next 168 hours, the scale is today's or one that was already waiting (12).
-- Each change to the scale, the minimum rest or the time zone, and each withdrawal, saves one record of who, when, and the rules before and after. Nothing else adds one, and none is ever altered or removed (13).
+### Proved of everything that's saved
+These hold even for a feature that's added later, and each is also checked on every save (src/state.stet and src/guarantees.stet). Those marked † aren't proved of data that another release saved.
+
+Who may do what:
+- Only a planner or above edits the draft, and only an admin changes the rules.
+- Only a supervisor or above publishes, or records, grants, declines or strikes out time off, and never for themselves (7, 8).
+- Only its officer makes or withdraws a request, or gives back what was granted.
+
+The roster:
+- Every published duty that hasn't started has the minimum rest before it, even when the minimum is raised (1). †
+- A duty that has started is never changed, and none is added in the past (9).
+- The time zone can't be changed while there's a duty.
+- Someone who has a duty, or has ever had a published one, is never renamed or removed (11).
+
+What's earned:
+- Every published change is told to its officer, once. It's priced as of that moment, on the scale in force, against the hours that they were going to work (3). A waiting request doesn't alter those (18).
+- Nothing else earns time off. Editing the draft doesn't (2), and nor does making, withdrawing or answering a request, or giving time off back (15).
+- What's been earned is never changed or erased (5).
+
+Time off:
+- Nobody takes more than they've earned, counting what's granted and what's recorded (10). †
+- Time off is only recorded for a published duty that has started, and is no longer than it (16). After that it can only be struck out.
+- A request that's waiting or granted is for its duty as it's published now, and is no longer than it (16). †
+- A request is never removed. Its hours only change while it's waiting, when another supervisor publishes new hours for its duty. It's then for the same minutes at the same end, or for all of the duty if it was made for a whole one or no longer fits.
+- Until its duty starts, granted time off only ends if its officer gives it back, or by a publication that tells them so. All of it is then returned (14). Once the duty has started, a supervisor can strike it out, which returns it but earns nothing.
+
+The rules:
+- After the first publication, a new scale applies exactly 168 hours after it's saved. Until then, changes are priced on today's scale or one that was already waiting (12).
+- Each change to the scale, the minimum rest or the time zone, and each withdrawal of a scale, is recorded with who, when, and the rules before and after. Nothing else is recorded there, and no record is altered or removed (13).
 - A new scale has at most 20 bands.
 
-All of these trust the server's clock. If it's set back, a duty that has started can be changed again, and the notice is overstated. If it's set forward, a scale's wait is cut short. The proofs of 1, 10 and a request's length show that a new unit keeps the rule and that no mutation breaks it, so they don't cover rows that another release saved. The first two rest on each duty's being saved under its own day, which is proved too, and tested when a release starts.
+### Proved of the price
+These are in src/duty.stet, share/scale.stet, src/policy.stet, src/rise.stet and src/compensation.stet.
+- Notice runs to the old start or the new one, whichever is earlier.
+- A change disturbs the free time that's lost or the duty that's spared, whichever is more. It earns that time at the best rate of any band that the notice is under, rounded up to a whole minute.
+- If a change ends time off, the old duty counts as just the hours that were left to work, or as a day off if there were none. So a recall disturbs just the time off.
+- On any one scale, publishing a change later never pays less (4), and changing the hours back earns at least as much again.
+- Disturbing even a minute at short notice earns something, and a change with enough notice earns nothing.
+- Everyone who opens the rules is sent the scale in force, and any that's waiting, with its time (12).
+- The time that's found for a price's next rise is the first at which the changes will cost more than now, allowing for a waiting scale. If none is found, they never will.
+- An officer's totals count all that they've earned and taken, and nothing of anyone else's.
 
-**Proved of roles** (src/main.stet and src/people.stet): only an admin's call changes anyone's role, even by an invitation. Whoever sets ADMIN_EMAIL can add an admin.
+### Proved of a supervisor's decisions
+These are in src/review.stet, src/proposal.stet, src/publication.stet, src/bookings.stet, src/recall.stet and src/decisions.stet.
+- Publish publishes just what the supervisor reviewed: the same officers, days, shifts and prices, and the same amounts of time off returned (7). This relies on SHA-256 to tell two reviews apart.
+- When Publish changes a duty's hours, its waiting request follows them, and its granted time off ends. A cancellation lapses the request, or ends the time off. Requests for other duties are left alone.
+- Publish is never refused at the step that moves or lapses a request (18). That nothing else about a request stops it, such as being made after the review, is only tested.
+- A recall is for the officer, day, shift and price that the supervisor agreed to.
+- A grant or a decline only goes through for the request that the supervisor was shown, and only if it hasn't moved since. It leaves its hours as they were (17). That it saves the answer and the reason that they gave is only tested.
 
-**Proved of the price** (src/duty.stet and share/scale.stet):
-- A change that ends time off is priced on the old duty less just those minutes, or on a day off if they were all of it. A recall disturbs just the time off.
-- Notice runs exactly to the earlier of the old and new starts. A change disturbs the free time that's lost or the duty that's spared, whichever is more. It earns the best rate of any band that the notice is under, rounded up to a whole minute.
-- On the same scale, publishing a change later never pays less (4), and changing the hours to work back earns at least as much again. Disturbing even a minute at short notice earns something, and a change with enough notice earns nothing.
-- Anyone who asks for the rules is sent the scale that will price a publication at each time to come, unless an admin changes it (12, in src/policy.stet).
-- The next rise that's found for some changes is the first moment at which they'll cost more than now, allowing for a waiting scale. If none is found, they never will (src/rise.stet).
-- An officer's totals count all of their own rows, and nobody else's.
+### Proved of roles and privacy
+These are in src/main.stet, src/people.stet, src/access.stet and src/privacy.stet.
+- Only an admin changes anyone's role, even by an invitation. Whoever sets ADMIN_EMAIL can add an admin.
+- Only a planner or above can read the draft, or someone else's compensation or requests.
+- Every reply or refusal that an officer gets is the same, whatever the draft holds and whatever their colleagues' duties, compensation, requests and time off are. That includes counts and the order of lists (6).
+- Nothing of an officer's own is changed by editing the draft (2), by a colleague's time off or requests, or by publishing while they have nothing in the draft.
 
-**Proved of publishing** (7, in src/review.stet and src/proposal.stet): the review lists just the changes of its quote, and Publish moves just the changes that have the quote that was sent back. Short of a collision in SHA-256, a quote only fits the same officers, days, shifts and prices, and the same amounts of time off returned. Where Publish changes a duty's hours, a waiting request moves to them and granted time off ends. It lapses a request only by a cancellation, and leaves all others alone. The step that does this refuses nothing to a supervisor (18, in src/bookings.stet). A recall is for the officer, day, shift and price that were sent back (src/recall.stet). That the page draws these and sends them back is only tested.
+The last two cover the calls that src/privacy.stet lists. Today that's all of them but those about accounts and the list of time zones. A test fails if a new call is open to officers, and says to add it to the proofs. They don't cover how long a reply takes, or what a supervisor writes as a reason. The rules are no secret, and a scale that has to wait shows that something has been published.
 
-**Proved of an answer** (17, in src/decisions.stet): a grant or a decline only goes through for the request and the count of moves that were sent back, and leaves its hours as they were. So it's refused after any move since. That the list and the page show a request's hours with that count, and send it back, is only tested.
+### Checked when it runs, and not proved
+- Only a supervisor or above adds or changes someone else.
+- A duty ends within three days of the start of its day, which the search for short rests relies on.
+- When a release starts, each duty that it finds is saved under its own day. The proof of the minimum rest relies on that, and it's proved to stay true from then on.
 
-**Proved of what an officer can learn** (2 and 6, in src/privacy.stet):
-- Each reply and refusal that they get is the same whatever is in the draft, and whatever a colleague's duties, compensation, requests and time off are. That covers any count or order.
-- Editing the draft, anything that's done to a colleague's time off or requests, and publishing the draft while they have nothing drafted all leave their own rows as they were.
-- Only a planner or above can open a saved row of the draft, or of someone else's compensation or requests.
-
-The first two cover the exports that privacy.stet lists, which today are all that take `db`, apart from those in src/people.stet that take `Staff`. A test fails if any new export is open to officers, until it's listed in src/access.tests, which says to add it to the proofs. They say nothing of how long a reply takes, of mail, or of what a supervisor writes as a reason. The rules and their list are no secret, and a scale that has to wait shows that something has been published.
-
-**Checked when it runs,** and not proved: only a supervisor adds or changes someone else, and a duty ends within three days of its day's start in UTC, which the look back for short rests relies on.
-
-**Only tested:**
-- Turning a shift's hours into instants, in the unit's time zone and when the clocks change. The proofs above take those instants as given.
-- That a fair request is accepted, since a server that refused everything would keep most of these rules. That includes raising no false alarm about rest.
-- That the draft holds what a planner entered, and that the review leaves none of it out.
+### Also only tested
+- That the draft holds what a planner entered, and that the review leaves none of it out. Swapping, repeating a week and discarding.
 - That the duties and changes that an officer is sent are the ones that were saved.
-- That a request is for the part that was asked for, and how its hours read on the clock. That a day has only one lot of time off, and that waiting requests are held against what's left, as the form says.
-- That nothing else about a waiting request stops a publication, such as its being made after the review (18).
-- That Publish is refused after a grant or an ending that leaves its prices and the time off returned as they were, and that a recall leaves the draft alone.
-- That the scale that waits is the one that the admin entered, and that changing only the rest or the zone keeps it.
-- Turning the records of changes to the rules into the list that people read, and the draft and its next rise into the warning.
-- Swapping, repeating a week, the board's prices, flags and counts of who's on duty, the list of waiting requests, the next duty's passing over a day that's all off, who has the My duties link, accounts, mail, and everything on the page.
+- That a request is for the part that was asked for, and that the hours shown for it are right.
+- That a day has only one lot of time off, and that nobody can ask for more than is left after their waiting requests.
+- That Publish is refused if time off was granted or has ended since the review, where that alters neither the prices nor the time off returned.
+- That a recall leaves the draft alone.
+- That the scale that waits is the one that the admin entered, that its time is shown right, and that changing only the rest or the zone keeps it.
+- The board's prices, flags and counts of who's on duty, the draft's warning of a rise, the list of waiting requests, the list of changes to the rules, which duty is shown as next, who has the My duties link, and accounts.
 
 The tests include people acting at once, lost replies, a restart, scenes that are played with and without a secret, the widest post and the most links on screens of several widths, a quarter's roster for 150 officers, and data that the last two releases saved. Random edits, publications, discards, new rules, waiting scales, requests, grants, recalls and recorded time off are compared with a plain model (src/plain_model.tests), to the minute, in seven time zones and over four changes of the clocks.
 
