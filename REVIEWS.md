@@ -75,3 +75,6 @@ I saw each of these, and none breaks a rule in NOTES.md. Those that could hurt m
 - In Chromium: paging 61 officers and 26 waiting requests, names with accents and apostrophes, printing the roster, and ten windows at once.
 
 Not tried: `stet deploy docker` and out/backup, and the checking that `stet release --verify` adds, since this toolchain lacks their tools.
+
+### The gate sometimes fails in test/play.sh, through no fault of the program
+It did so when this review was first submitted, with "screenshots.mjs stopped: Error: ENOTEMPTY: directory not empty, rmdir '…/browser-…/Default'". That's the toolchain's script removing the browser's folder, probably while Chromium is still writing there. It happened in 1 of 25 more runs here, and in 8 of 52 runs of an untouched starter while the disk was kept busy. test/play.sh is the starter's own, and is unchanged.
