@@ -77,4 +77,4 @@ I saw each of these, and none breaks a rule in NOTES.md. Those that could hurt m
 Not tried: `stet deploy docker` and out/backup, and the checking that `stet release --verify` adds, since this toolchain lacks their tools.
 
 ### The gate sometimes fails in test/play.sh, through no fault of the program
-It did so when this review was first submitted, with "screenshots.mjs stopped: Error: ENOTEMPTY: directory not empty, rmdir '…/browser-…/Default'". That's the toolchain's script removing the browser's folder, probably while Chromium is still writing there. It happened in 1 of 25 more runs here, and in 8 of 52 runs of an untouched starter while the disk was kept busy. test/play.sh is the starter's own, and is unchanged.
+It did so when this review was first submitted, with "screenshots.mjs stopped: Error: ENOTEMPTY: directory not empty, rmdir '…/browser-…/Default'". That's the toolchain's script removing the browser's folder, probably while Chromium is still writing there. It happened again in 1 of 2 whole gates on a clean clone, and in 1 of 25 repeats of the scripts. With the disk kept busy, an untouched starter failed so in 8 of 52 runs, and this project in 3 of 8. With TMPDIR on a file system in memory, none of 8 such runs failed, but each left a folder of Chromium's behind. test/play.sh is the starter's own, and is unchanged.
