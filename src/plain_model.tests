@@ -21,6 +21,21 @@ fn Place.instant(self, day: Int, minute: Int) -> Int? {
   none
 }
 
+// The day and the time that the clocks show at this instant.
+fn Place.clock(self, instant: Int) -> (Int, Text) {
+  shown = instant + if instant < @switch { @before } else { @after }
+  (day, minute) = (shown.floor_div(1_440) + 1, shown.floor_mod(1_440))
+  repeat = if @instant(day, minute) == instant { "" } else { " (the second)" }
+  (day, "{(minute / 60).zero_pad(2)}:{(minute % 60).zero_pad(2)}{repeat}")
+}
+
+// How the minutes from `from` up to `to` read, under the day of their duty.
+pub fn Place.hours(self, duty_day: Int, from: Int, to: Int) -> Text {
+  ((day, start), (_, end)) = (@clock(from), @clock(to))
+  weekday = ["Sun", "Mon", "Tue", "Wed", "Thu", "Fri", "Sat"][day.floor_mod(7)]
+  if day == duty_day { "{start}–{end}" } else { "{weekday} {start}–{end}" }
+}
+
 // `start` and `end` are minutes after midnight, by the clock.
 pub data Hours { start: Int, end: Int, post: Text }
 
@@ -283,6 +298,13 @@ fn Model.to_work(self, key: (Int, Int)) -> Work? {
   if off.from > work.from { return Work { ..work, to: off.from } }
   if off.to < work.to { return Work { ..work, from: off.to } }
   none
+}
+
+// How the time off that's been granted for that day reads, and any hours that it leaves to work.
+pub fn Model.granted_hours(self, officer: Int, day: Int) -> (Text, Text?)? {
+  off = try @asked.first_where(it => it.officer == officer and it.day == day and it.fate is :granted)
+  left = @to_work((officer, day)).map(work => @place.hours(day, work.from, work.to))
+  (@place.hours(day, off.from, off.to), left)
 }
 
 fn begins(was: Work?, work: Work?) -> Int {

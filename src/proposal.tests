@@ -182,6 +182,12 @@ fn is_accepted(call: fn() fails CallError) -> Bool {
   true
 }
 
+fn day_number(date: Date) -> Int { (date.start_of_day() - march(0).start_of_day()) / 24h }
+
+fn hours_of(time_off: duty.TimeOff?) -> (Text, Text?)? {
+  time_off.map(it => (it.hours, it.hours_left))
+}
+
 fn Unit.day(self, day: Day) -> Int { @model.place.sunday + day.after_sunday }
 fn Unit.id(self, officer: Int) -> Text { copy @officers[officer].1 }
 
@@ -298,6 +304,7 @@ fn Unit.settle(edit self, at: Int, verdict: Verdict) {
   (officer, id, day, number) =
     (copy @officers[it.officer].0, @id(it.officer), march(it.day), it.number)
   price = @model.recall_price((it.officer, it.day))
+  granted = @model.granted_hours(it.officer, it.day)
   expect @model.settle(at, verdict.fate) == is_accepted(() => {
     match verdict {
       :withdraw => officer.send(Server.requests.withdraw(day, number))
@@ -306,9 +313,10 @@ fn Unit.settle(edit self, at: Int, verdict: Verdict) {
       :grant => @admin.send(Server.decisions.grant(id, day, number, it.moves, ""))
       :strike_out => @admin.send(Server.decisions.strike_out(id, day, number))
       :recall => {
-        terms = copy @admin.send(Server.recall.offer(id, day, number)).terms
-        expect terms.minutes == price
-        @admin.send(Server.recall.publish(Seen.of(terms), ""))
+        offer = @admin.send(Server.recall.offer(id, day, number))
+        expect offer.terms.minutes == price and hours_of(offer.change.time_off) == granted
+        @admin.send(Server.recall.publish(Seen.of(offer.terms), ""))
+        expect hours_of(officer.send(Server.my_duties.unseen())[0].changes[0].time_off) == granted
       }
     }
   })
@@ -354,8 +362,13 @@ fn Unit.compare_draft(self) {
 
   queue = @admin.send(Server.waiting.list())
   expect queue.rows.size == @model.asked.count(it => it.fate is :waiting)
+  expect queue.rows.map(row => row.hours).sorted()
+    == @model.asked
+      .filter(it => it.fate is :waiting)
+      .map(it => @model.place.hours(it.day, it.from, it.to))
+      .sorted()
   for count in queue.headcounts {
-    day = (count.day.start_of_day() - march(0).start_of_day()) / 24h
+    day = day_number(count.day)
     expect count.rostered + count.others.size
       == [0, 1].count(officer => @model.is_on_duty(officer, day))
   }
@@ -367,15 +380,26 @@ fn Unit.compare_officers(self) {
     account = account_for(officer, id)
     expect account.earned == @model.earned[number] and account.taken == @model.taken(number)
     asked = @model.asked.filter(it => it.officer == number).sorted_by(it => (-it.day, -it.number))
-    expect officer.send(Server.requests.list(id))
-        .map(it => (it.day, it.time_off.minutes, Text(it.status.name)))
+    listed = officer.send(Server.requests.list(id))
+    expect listed.map(it => (it.day, it.time_off.minutes, Text(it.status.name)))
       == asked.map(it => (march(it.day), it.to - it.from, Text(it.fate.name)))
+    expect listed.map(it => it.time_off.hours)
+      == asked.map(it => @model.place.hours(it.day, it.from, it.to))
 
     schedule = officer.send(Server.my_duties.schedule(march(first)))
     expect schedule.asked == @model.minutes_that_are(:waiting, number)
     expect schedule.next?.date == @model.next_duty(number).map(march)
+    if schedule.next is some(next) {
+      expect hours_of(next.time_off) == @model.granted_hours(number, day_number(next.date))
+    }
+
     for i, day in schedule.days {
+      granted = @model.granted_hours(number, first + i)
       expect day.shift == shift_of(@model.published(number, first + i))
+      expect hours_of(day.time_off) == granted
+      if granted is not none {
+        expect hours_of(planning.cell_of(@admin, id, first + i).time_off) == granted
+      }
     }
   }
 }
