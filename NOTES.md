@@ -31,6 +31,7 @@ Who may do what. Each role may also do all that those above it may.
 16. No new time off is ever longer than its published duty.
 17. A supervisor only ever grants the hours that they were shown.
 18. A waiting request never alters a price, and never stops a publication.
+19. Hours that begin on the day after their duty's day are never shown without saying so.
 
 ## Other rules
 - A day with no published duty is a day off, so a duty's first publication is priced like any other change.
@@ -72,6 +73,7 @@ Who may do what. Each role may also do all that those above it may.
 - A grant or a decline is refused if new hours have been published for the duty since the supervisor was shown the request, even if the request's own hours are the same, or the duty has been changed back.
 - A grant checks the time left again, whatever else is waiting, and counts as taken at once. It needs no publication.
 - The roster and My duties show granted time off and the hours left to work, under the duty's day. Where the clocks repeat a time and the second is meant, it says so.
+- Time off, or hours left to work, that begin at 00:00 or later on the day after their duty's have that weekday before them wherever they're shown, as in "Sun 01:00–06:00".
 - Someone with all of a duty off isn't counted as on duty, and it isn't their next duty. The roster's count follows the draft, so they're counted again while it has new hours for them that day.
 - Minimum rest, and whether a duty has started, go by the whole published duty. During the part that they have off, My duties says "On time off now". Swapping and repeating a week copy the whole duty, never its time off.
 - Publishing new hours for a duty, or cancelling it, ends its granted time off and returns all of it. The change is priced, notice included, as if the old duty were just the hours left to work, or a day off if there were none. The officer is told of both, even if it earns nothing. A new post alone leaves time off and requests as they are.

@@ -7,7 +7,7 @@ import ./access
 import ./bookings
 import ./calendar
 import ./draft { Slot }
-import ./duty { Change, TimeOff, have_same_hours }
+import ./duty { Change, ShownTimeOff, have_same_hours }
 import ./outlook { ShownChange, ShownRest }
 import ./state { database, State }
 
@@ -17,8 +17,8 @@ pub data Cell {
   obstacle: Text?,  // Why that change can't be published.
   short_rests: List<ShownRest>,
   is_locked: Bool,
-  time_off: TimeOff?,   // What's been granted from the published duty.
-  ends_time_off: Bool,  // Whether publishing this day's change would end that.
+  time_off: ShownTimeOff?,  // What's been granted from the published duty.
+  ends_time_off: Bool,      // Whether publishing this day's change would end that.
   is_on_duty: Bool,
 }
 
@@ -80,7 +80,7 @@ fn cells_of(db: State, user: User, id: Str, days: [Date], today: Date, now: Mome
       obstacle: none,
       short_rests: short_rests.filter(rest => rest.touches(day)),
       is_locked: day < today or (db.duties.get((id, day)) is some(duty) and duty.starts <= now),
-      time_off: bookings.latest(db, user, (id, day))?.granted(),
+      time_off: bookings.latest(db, user, (id, day))?.shown_grant(),
       ends_time_off: false,
       is_on_duty: is_on_duty(db, user, (id, day)),
     }

@@ -37,14 +37,11 @@ pub fn time_off(local: Zone, duty: Duty, minutes: Int, is_at_start: Bool) -> Tim
   claim result.is_all() == (minutes >= duty.minutes())
 
   left = duty.less(minutes, is_at_start)
-    else return TimeOff { minutes, is_at_start, hours: words.hours(duty.shift), hours_left: none }
+    else return TimeOff(minutes, is_at_start, words.hours(duty.shift), none)
   (from, to) = if is_at_start { (duty.starts, left.starts) } else { (left.ends, duty.ends) }
-  TimeOff {
-    minutes,
-    is_at_start,
-    hours: "{clock_at(local, from)}–{clock_at(local, to)}",
-    hours_left: "{clock_at(local, left.starts)}–{clock_at(local, left.ends)}",
-  }
+  hours = "{clock_at(local, from)}–{clock_at(local, to)}"
+  hours_left = "{clock_at(local, left.starts)}–{clock_at(local, left.ends)}"
+  TimeOff(minutes, is_at_start, hours, hours_left)
 }
 
 // A time that the clocks repeat means the first, unless it says otherwise.

@@ -7,15 +7,15 @@ import ./bookings
 import ./bulletins { ShownBulletin }
 import ./calendar
 import ./compensation { Account }
-import ./duty { Duty, TimeOff }
+import ./duty { Duty, ShownTimeOff }
 import ./state { Request, State }
 
 pub data Day {
   key date: Date,
   shift: Shift?,
-  minutes: Int,        // How long its duty really lasts.
-  time_off: TimeOff?,  // What's been granted.
-  is_asked_for: Bool,  // Whether a request is waiting.
+  minutes: Int,             // How long its duty really lasts.
+  time_off: ShownTimeOff?,  // What's been granted.
+  is_asked_for: Bool,       // Whether a request is waiting.
   may_ask: Bool,
 }
 
@@ -24,7 +24,7 @@ pub data NextDuty {
   date: Date,
   shift: Shift,
   has_started: Bool,
-  time_off: TimeOff? = none,
+  time_off: ShownTimeOff? = none,
   is_off_now: Bool = false,
 }
 
@@ -61,7 +61,7 @@ fn shown_day(date: Date, duty: Duty?, requests: [Request], now: Moment) -> Day {
     date,
     shift: duty?.shift,
     minutes: duty?.minutes() else 0,
-    time_off: request?.granted(),
+    time_off: request?.shown_grant(),
     is_asked_for: request?.status_at(now) is some(:waiting),
     may_ask: duty is some(it) and it.starts > now and request?.is_open() != true,
   }
@@ -69,7 +69,7 @@ fn shown_day(date: Date, duty: Duty?, requests: [Request], now: Moment) -> Day {
 
 fn shown_next(duty: Duty, requests: [Request], now: Moment) -> NextDuty {
   next = NextDuty { date: duty.day, shift: duty.shift, has_started: duty.starts <= now }
-  time_off = request_on(duty.day, requests)?.granted() else return next
+  time_off = request_on(duty.day, requests)?.shown_grant() else return next
   is_working = duty.less(time_off.minutes, time_off.is_at_start) is some(left)
     and left.starts <= now < left.ends
   NextDuty { ..next, time_off, is_off_now: next.has_started and not is_working }

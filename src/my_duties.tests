@@ -142,7 +142,7 @@ test "time off costs what really passes when the clocks change, and stays under 
     plan(sam, ann_id, 27, hours(22, 6))
     _ = publish_draft(sam)
     (portion, cost, left) =
-      each<(requests.Portion, Int, Text?)>((:all, 7, none), (:first(240), 4, "03:00–06:00"))
+      each<(requests.Portion, Int, Text?)>((:all, 7, none), (:first(240), 4, "Sun 03:00–06:00"))
     ann.send(Server.requests.ask(own_duty(27, hours(22, 6)), portion))
     grant_to(sam, ann_id, 27)
     expect ann.send(Server.my_duties.balance()).taken == cost * 60

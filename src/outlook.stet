@@ -1,7 +1,7 @@
 // What some changes would mean for an officer, if they were published now.
 import time { Date }
 import ../share/shift { Shift }
-import ./duty { Change, Duty, Price, TimeOff }
+import ./duty { Change, Duty, Price, ShownTimeOff }
 import ./guarantees
 import ./rest { ShortRest }
 import ./state { State }
@@ -11,7 +11,7 @@ pub data ShownChange {
   day: time.Date,
   was: Shift?,
   now: Shift?,
-  time_off: TimeOff?,  // What it ends and returns.
+  time_off: ShownTimeOff?,  // What it ends and returns.
   notice: Int,
   disturbed: Int,
   percent: Int,
@@ -22,7 +22,7 @@ pub spec fn ShownChange.shows(self, change: Change, price: Price) -> Bool {
   @day == change.day
     and @was == change.was?.shift
     and @now == change.now?.shift
-    and @time_off == change.time_off
+    and @time_off == change.shown_time_off()
     and @minutes == price.minutes
 }
 
@@ -31,7 +31,7 @@ pub fn shown(change: Change, price: Price) -> ShownChange {
     day: change.day,
     was: change.was?.shift,
     now: change.now?.shift,
-    time_off: change.time_off,
+    time_off: change.shown_time_off(),
     notice: max(0, price.notice / 1m),
     disturbed: price.disturbed / 1m,
     percent: price.percent,

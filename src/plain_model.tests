@@ -302,7 +302,9 @@ fn Model.to_work(self, key: (Int, Int)) -> Work? {
 
 // How the time off that's been granted for that day reads, and any hours that it leaves to work.
 pub fn Model.granted_hours(self, officer: Int, day: Int) -> (Text, Text?)? {
-  off = try @asked.first_where(it => it.officer == officer and it.day == day and it.fate is :granted)
+  off = try @asked.first_where(
+    it => it.officer == officer and it.day == day and it.fate is :granted
+  )
   left = @to_work((officer, day)).map(work => @place.hours(day, work.from, work.to))
   (@place.hours(day, off.from, off.to), left)
 }

@@ -184,7 +184,7 @@ fn is_accepted(call: fn() fails CallError) -> Bool {
 
 fn day_number(date: Date) -> Int { (date.start_of_day() - march(0).start_of_day()) / 24h }
 
-fn hours_of(time_off: duty.TimeOff?) -> (Text, Text?)? {
+fn hours_of(time_off: duty.ShownTimeOff?) -> (Text, Text?)? {
   time_off.map(it => (it.hours, it.hours_left))
 }
 

@@ -8,7 +8,7 @@ import ./account
 import ./bookings
 import ./calendar
 import ./compensation
-import ./duty { Duty, TimeOff }
+import ./duty { Duty, ShownTimeOff }
 import ./own_rows
 import ./state { Request, State }
 
@@ -19,7 +19,7 @@ pub data Answer { decider: Text, reason: Text }
 pub data ShownRequest {
   day: Date,
   number: Int,
-  time_off: TimeOff,
+  time_off: ShownTimeOff,
   status: Status,
   answer: Answer?,
   has_started: Bool,
@@ -32,7 +32,7 @@ export query list(user: User, db: State, now: Now, officer_id: Text) -> List<Sho
   shown = (past + latest).map(request => ShownRequest {
     day: request.duty.day,
     number: request.number,
-    time_off: request.time_off,
+    time_off: request.time_off.shown(request.duty),
     status: request.status_at(now),
     answer: request.decision.map(it => Answer {
       decider: account.name_of(db, it.decider_id),

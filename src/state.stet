@@ -7,7 +7,7 @@ import server/saved_state
 import server/store
 import ../share/scale { Band, Scale }
 import ../share/shift { Patterns }
-import ./duty { Duty, PricedChange, TimeOff }
+import ./duty { Duty, PricedChange, ShownTimeOff, TimeOff }
 import ./guarantees
 import ./roles { Role }
 import ./rules
@@ -120,6 +120,8 @@ pub fn Request.is_open(self) -> Bool { @status is :waiting | :granted }
 pub fn Request.granted(self) -> TimeOff? {
   if @status is :granted { @time_off } else { none }
 }
+
+pub fn Request.shown_grant(self) -> ShownTimeOff? { (try @granted()).shown(@duty) }
 
 pub fn Request.minutes_taken(self) -> Int {
   if @status is :granted { @time_off.minutes } else { 0 }

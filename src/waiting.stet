@@ -49,7 +49,7 @@ export query list(user: User, db: State, now: Now) -> Queue {
             day: request.duty.day,
             number: request.number,
             moves: request.moves,
-            hours: request.time_off.hours,
+            hours: request.time_off.shown(request.duty).hours,
             minutes: request.time_off.minutes,
             left: totals.left,
           },

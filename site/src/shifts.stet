@@ -2,7 +2,7 @@
 import icons { Icon }
 import ../../share/shift { Shift }
 import ../../share/words
-import ../../src/duty { TimeOff }
+import ../../src/duty { ShownTimeOff }
 import ../../src/outlook { ShownChange, ShownRest }
 
 // The class that gives a shift its color.
@@ -22,7 +22,7 @@ pub fn describe(planned: Shift?) -> Text {
 }
 
 // The same, for just the hours that are left to work.
-pub fn describe_work(planned: Shift?, granted: TimeOff?) -> Text {
+pub fn describe_work(planned: Shift?, granted: ShownTimeOff?) -> Text {
   (some(shift), some(time_off)) = (planned, granted) else return describe(planned)
   with_post(time_off.hours_left else return "Time off", shift)
 }
@@ -32,7 +32,7 @@ fn with_post(hours: Str, shift: Shift) -> Text {
 }
 
 // The hours to work, and then any that have been granted off.
-pub view Hours(shift: Shift, granted: TimeOff?) {
+pub view Hours(shift: Shift, granted: ShownTimeOff?) {
   if granted is some(time_off) {
     <strong class="to-work">{time_off.hours_left else "Time off"}</strong>
     <small class="time-off">"Off {time_off.hours}"</small>
@@ -42,7 +42,7 @@ pub view Hours(shift: Shift, granted: TimeOff?) {
 }
 
 // The class for a day's tile, which has no color if there's nothing left to work.
-pub fn day_tone(shift: Shift?, granted: TimeOff?) -> Literal {
+pub fn day_tone(shift: Shift?, granted: ShownTimeOff?) -> Literal {
   if granted is some(time_off) and time_off.hours_left is none { "booked" } else { tone(shift) }
 }
 
@@ -60,7 +60,7 @@ pub view BeforeAndAfter(change: ShownChange) {
   </span>
 }
 
-pub fn ending(time_off: TimeOff) -> Text {
+pub fn ending(time_off: ShownTimeOff) -> Text {
   against = time_off.hours_left else "a day off"
   "Ends time off, and returns {words.minutes(time_off.minutes)}. Priced against {against}."
 }
