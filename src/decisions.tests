@@ -1,5 +1,6 @@
 import calls { Seen }
 import tasks
+import test_tabs { css }
 import server/scenarios { TestClient, kill, start, wait }
 import ../share/shift { Shift }
 import ./account { signed_in }
@@ -11,7 +12,9 @@ import ./leave { Week, week_of_earlies }
 import ./main { play }
 import ./people { invited }
 import ./planning { plan }
-import ./requests { Portion, ask_for, fates }
+import ./policy { edit_policy }
+import ./recall
+import ./requests { Portion, ask_for, fates, own_duty }
 import ./review { publish_draft, quote_of }
 import ./state { Status }
 import ./my_duties
@@ -162,6 +165,53 @@ test "time off is given back until its duty starts, and only struck out after th
     expect totals(ann, ann_id) == [20, 0, 20]
     expect fates(ann, ann_id) == [(5, if has_started { :struck_out } else { :given_back })]
     expect ann.send(giving_back) fails e and e.message == "That time off is no longer granted."
+  })
+}
+
+test "granted time off that's still ahead can't be struck out, though its duty has started"
+    with test_tabs {
+  play(() => {
+    Week { sam, ann, ann_id, .. } = week_of_earlies()
+    ask_for(ann, 2, :last(240))
+    grant_to(sam, ann_id, 2)
+    wait(20h + 59m)
+    expect recall.terms_of(sam, ann_id, 2).value.minutes == 4 * 60
+
+    // That's until 06:01, and then until 13:59.
+    for passing in [2m, 7h + 58m] {
+      wait(passing)
+      expect sam.open_tab("/time-off/{ann_id}").count(css(".requests button")) == 0
+      expect sam.send(Server.decisions.strike_out(ann_id, march(2), 1)) fails e
+        and e.message == "Granted time off can't be struck out until all of it has passed."
+      expect ann.open_tab("/duties").texts(css(".next > *"))[2] == "06:00–10:00"
+      expect totals(ann, ann_id) == [20, 4, 16]
+    }
+
+    wait(1m)
+    tab = sam.open_tab("/time-off/{ann_id}")
+    tab.click("Strike out Tue 2 Mar 2027")
+    tab.click("Strike it out")
+    expect totals(ann, ann_id) == [20, 0, 20]
+  })
+}
+
+test "time off has passed when the unit's clocks reach its end, even if they go forward" {
+  play(() => {
+    edit_policy(signed_in("admin"), terms => terms.zone = "Europe/London")
+    Week { sam, ann, ann_id, .. } = week_of_earlies()
+    _ = change_hours(sam, ann_id, 27, hours(22, 6))
+    ann.send(Server.requests.ask(own_duty(27, hours(22, 6)), :first(240)))
+    grant_to(sam, ann_id, 27)
+    granted = copy ann.send(Server.requests.list(ann_id))[0].time_off
+    expect granted.hours == "22:00–03:00" and granted.hours_left == "Sun 03:00–06:00"
+
+    // That's until 01:59 in UTC on Sunday the 28th, which is 02:59 there.
+    wait(24h * 26 + 16h + 59m)
+    striking_out = Server.decisions.strike_out(ann_id, march(27), 1)
+    expect sam.send(striking_out) fails e and e.message.contains("until all of it has passed")
+    wait(1m)
+    sam.send(striking_out)
+    expect fates(ann, ann_id) == [(27, :struck_out)]
   })
 }
 
