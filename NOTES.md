@@ -26,7 +26,7 @@ Who may do what. Each role may also do all that those above it may.
 11. An officer's duties and compensation stay under the same name.
 12. After the first publication, the scale that prices changes is never replaced without 168 hours' warning that every officer can see.
 13. Every change to the scale, the minimum rest or the time zone is on a list that everyone can read, and nothing there is ever altered or removed.
-14. Until its duty starts, granted time off is only ended by its officer, or by a publication that returns all of it and is priced against the hours left to work.
+14. Until it's over, granted time off is only ended by its officer, or by a publication that returns all of it and is priced against the hours left to work.
 15. Asking, granting and giving back never earn anything.
 16. No new time off is ever longer than its published duty.
 17. A supervisor only ever grants the hours that they were shown.
@@ -79,6 +79,6 @@ Who may do what. Each role may also do all that those above it may.
 - Publishing new hours for a duty, or cancelling it, ends its granted time off and returns all of it. The change is priced, notice included, as if the old duty were just the hours left to work, or a day off if there were none. The officer is told of both, even if it earns nothing. A new post alone leaves time off and requests as they are.
 - The draft flags each change that would end time off. Publish and Discard are refused if time off for one of their changes has been granted or has ended since the review, even if that change is only a post, or the time off was granted and then given back.
 - Until the duty starts, a supervisor can recall someone else to all of it, at the price that they were shown, even someone who has been promoted or disabled. That's a publication of its own, which leaves the draft alone, returns the time off and is priced in the same way.
-- Granted time off can be struck out only once its duty has started. That returns it, and the roster shows the whole duty again.
-- A supervisor records time off only for a published duty that has started, for no more than its length and under 24 hours. It doesn't alter the roster. A mistake is struck out, and stays visible.
+- Granted time off can be struck out only once all of it has passed. That returns it, and the roster shows the whole duty again.
+- A supervisor records time off only for a published duty that has started, for no more than its length and under 24 hours. It doesn't alter the roster. A mistake can be struck out at once, and stays visible.
 - Time off that was recorded before there were requests stays as it is, whatever its day and length, and can be struck out at any time. A change to that day's duty is priced like any other, and doesn't return it.

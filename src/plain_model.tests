@@ -228,7 +228,7 @@ pub fn Model.settle(edit self, at: Int, fate: Fate) -> Bool {
     :withdrawn | :declined => it.fate is :waiting
     :granted => it.fate is :waiting and it.to - it.from <= @left(it.officer)
     :given_back | :recalled => it.fate is :granted and not has_started
-    else => it.fate is :granted and has_started
+    else => it.fate is :granted and it.to <= @now
   }
 
   if not is_allowed { return false }

@@ -83,6 +83,7 @@ type Leave =
   | take_off(Officer, Day, Share)
   | strike_out_latest
   | wait_for_start(Officer, Day, stops_short: Bool)
+  | strike_out_at_end(stops_short: Bool)
 
 table Verdict | fate: Fate {
   withdraw    | :withdrawn
@@ -338,6 +339,11 @@ fn Unit.record(edit self, it: Leave) {
     :wait_for_start(officer, day, stops_short) => {
       start = @model.timing(officer, @day(day))?.0 else return
       @wait_until(max(@model.now, start - Int(stops_short)))
+    }
+    :strike_out_at_end(stops_short) => {
+      at = @model.asked.find_last_where(asked => asked.fate is :granted) else return
+      @wait_until(max(@model.now, @model.asked[at].to - Int(stops_short)))
+      @settle(at, :strike_out)
     }
   }
 }

@@ -69,11 +69,14 @@ fn ended(before: State, after: State, key: (Text, Date)) -> TimeOff? {
 
 pub inline fn tells_each_ending(before: State, after: State, user_id: Str, now: Moment) -> Bool {
   after.requests.all_changes(before.requests, (key, _, _) => {
-    ended(before, after, key) is none
-      or has_started(before, key, now)
-      or key.0 == user_id
-      or is_told(before, after, key)
+    time_off = ended(before, after, key) else return true
+    is_over(before, key, time_off, now) or key.0 == user_id or is_told(before, after, key)
   })
+}
+
+fn is_over(db: State, key: (Text, Date), time_off: TimeOff, now: Moment) -> Bool {
+  duty = db.duties.get(key) else return false
+  duty.ends <= now or (time_off.is_at_start and now - duty.starts >= 1m * time_off.minutes)
 }
 
 fn is_listed_once(changes: [PricedChange], day: Date) -> Bool {

@@ -369,7 +369,7 @@ pub State is saved_state.Stored {
     }
 
     kept_granted = tx.keeps_rule(
-      "until its duty starts, granted time off is only ended by its officer or a publication",
+      "until it's over, granted time off is only ended by its officer or a publication",
       rules.tells_each_ending(before, after, tx.user_id, tx.now),
     )
     proved require kept_granted

@@ -424,17 +424,16 @@ test "granted time off doesn't outlast its duty's hours" {
     == "a request is no longer than its published duty, and doesn't outlast its hours"
 }
 
-test "until its duty starts, granted time off is only ended by its officer or a publication" {
+test "until it's over, granted time off is only ended by its officer or a publication" {
   (before, last_hour) = (roster_with(:granted), off(duty(4, 14, 22), 60, false))
   expect broken_by(:admin, before, db => put_request(edit db, "ann", 4, :ended))
-    == "until its duty starts, granted time off is only ended by its officer or a publication"
+    == "until it's over, granted time off is only ended by its officer or a publication"
   expect broken_by(:admin, before, db => {
     put_request(edit db, "ann", 4, :ended)
     publish(edit db, "ann", 4, none, time_off: last_hour)
   }) is none
 
   expect broken_by(:officer, before, db => put_request(edit db, "sam", 4, :given_back)) is none
-  expect broken_by(:admin, before, db => put_request(edit db, "ann", 2, :struck_out)) is none
   expect broken_by(:admin, before, db => put_request(edit db, "ann", 4, :given_back))
     == "only its officer makes or takes back a request, and only another supervisor settles it"
   for (id, day, status) in [("ann", 4, Status.struck_out), ("sam", 2, :given_back)] {
@@ -451,6 +450,29 @@ test "until its duty starts, granted time off is only ended by its officer or a 
   expect broken_by(:admin, before, db => {
     publish(edit db, "ann", 4, duty(4, 14, 22), time_off: last_hour)
   }) == "time off is only earned by a published change, at the notice that it really gives"
+}
+
+// It's 12:00, and Ann's duty is from 06:00 to 14:00, or was from 04:00 to 12:00.
+test "granted time off is only struck out once its last minute has passed" {
+  rule = "until it's over, granted time off is only ended by its officer or a publication"
+  (start, minutes, is_at_start, has_passed) = each(
+    (6, 360, true, true),
+    (6, 361, true, false),
+    (6, 60, false, false),
+    (6, 480, true, false),
+    (4, 60, false, true),
+    (4, 480, true, true),
+  )
+  key: (Text, Date) = ("ann", march(2))
+  today = duty(2, start, start + 8)
+  time_off = off(today, minutes, is_at_start)
+  granted = Request { number: 1, duty: today, time_off, grants: 1, status: :granted }
+  var before = roster()
+  before.duties.put(key, today)
+  before.requests.put(key, Private("ann", granted))
+  expect broken_by(:admin, before, db => {
+    db.requests.put(key, Private("ann", Request { ..granted, status: :struck_out }))
+  }) == if has_passed { none } else { some(Text(rule)) }
 }
 
 test "granted time off counts against what's been earned" {
