@@ -12,8 +12,9 @@ NOTES.md has the rules, and what was decided where the brief is silent.
 ## Limits
 - A move across midnight is two changes. Moving 23:30–07:30 to 00:00–08:00 is priced as 16 hours disturbed, and not as 30 minutes.
 - Each publication is priced by itself, so two can cost less than one. At 21 hours' notice, replacing 06:00–10:00 with 10:00–22:00 earns 12 hours, but cancelling it and then adding the new duty earns 10.
+- Once a duty has started, nobody can be recalled to it. Someone who is needed after all gets their time off back afterwards, when a supervisor strikes it out, and earns nothing more.
 - Notice runs whether or not the email arrives. Supervisors only see that the change is "Not seen".
-- Nobody is emailed when a request is made, moves or lapses, or when time off is given back. A screen that's left open shows a request as waiting past its duty's start, until the next save or reload, but it can't be granted then.
+- Nobody is emailed when a request is made, moves or lapses, or when time off is given back. A screen that's left open shows a request as waiting past its duty's start, until the next save or reload, but it can't be granted then. It takes a save or a reload for Strike out to appear, too.
 - A name or an address can't be corrected once there's a duty, or once the invitation is accepted. Disable the account and invite them afresh. What they've earned stays with the old one.
 
 ## Starting it
@@ -58,7 +59,7 @@ Time off:
 - Time off is only recorded for a published duty that has started, and is no longer than it (16). After that it can only be struck out.
 - A request that's waiting or granted is for its duty as it's published now, and is no longer than it (16). †
 - A request is never removed. Its hours only change while it's waiting, when another supervisor publishes new hours for its duty. It's then for the same minutes at the same end, or for all of the duty if it was made for a whole one or no longer fits.
-- Until its duty starts, granted time off only ends if its officer gives it back, or by a publication that tells them so. All of it is then returned (14). Once the duty has started, a supervisor can strike it out, which returns it but earns nothing.
+- Until all of it has passed, granted time off only ends if its officer gives it back, or by a publication that tells them so, and neither can happen once its duty has started. All of it is then returned (14). Only when it's over can a supervisor strike it out, which returns it but earns nothing.
 
 The rules:
 - After the first publication, a new scale applies exactly 168 hours after it's saved. Until then, changes are priced on today's scale or one that was already waiting (12).

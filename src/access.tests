@@ -236,11 +236,11 @@ fn set_up_users(name: Str) -> Customer {
   start = (next_hour - march(1).start_of_day()) / 1h
   plan(planner, id, 1, hours(start, start + 8))
   _ = publish_draft(supervisor, "Reason {name}", through: march(4))
-  officer.send(Server.requests.ask(own_duty(1, hours(start, start + 8)), :last(60)))
+  officer.send(Server.requests.ask(own_duty(1, hours(start, start + 8)), :first(1)))
   grant_to(supervisor, id, 1)
   ask_for(officer, 3, :all, post: "Post {name}")
   grant_to(supervisor, id, 3)
-  wait(1h)
+  wait(1h + 1m)
   supervisor.send(Server.decisions.strike_out(id, march(1), 1))
   supervisor.send(Server.leave.record(id, march(1), 1, 0))
   officer.send(Server.my_duties.mark_seen(1))

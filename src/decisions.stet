@@ -94,7 +94,8 @@ spec fn answers_as_shown(
     and guarantees.request_at(after, key)?.time_off == shown.time_off
 }
 
-// For granted time off that was worked after all. Until the duty starts, that takes a recall.
+// For granted time off that was worked after all. It earns nothing, so it can't end any that's
+// ahead.
 export mutation strike_out(
   user: User,
   edit db: State,
@@ -106,8 +107,8 @@ export mutation strike_out(
   access.permit_for(tx, :record_time_off, officer_id)
   key = (copy officer_id, day)
   request = bookings.granted(db, user, key, number)
-  if not (db.duties.get(key) is some(duty) and duty.starts <= tx.now) {
-    fail calls.invalid("Granted time off can't be struck out until its duty has started.")
+  if not (db.duties.get(key) is some(duty) and request.time_off.ends(duty) <= tx.now) {
+    fail calls.invalid("Granted time off can't be struck out until all of it has passed.")
   }
 
   bookings.save(edit db, key, Request { ..request, status: :struck_out })

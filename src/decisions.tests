@@ -147,18 +147,19 @@ test "of a grant and a publication of new hours at once, just one counts" {
   })
 }
 
-test "time off is given back until its duty starts, and only struck out after that" {
+test "time off is given back until its duty starts, and only struck out once it's over" {
   play(() => {
     Week { sam, ann, ann_id, .. } = friday_off(:last(180))
     giving_back = Server.requests.give_back(march(5), 1)
     striking_out = Server.decisions.strike_out(ann_id, march(5), 1)
     has_started = each(false, true)
     wait(if has_started { 93h } else { 93h - 1m })
+    expect sam.send(striking_out) fails e and e.message.contains("until all of it has passed")
     if has_started {
       expect ann.send(giving_back) fails e and e.message == "That duty has already started."
+      wait(8h)
       sam.send(striking_out)
     } else {
-      expect sam.send(striking_out) fails e and e.message.contains("until its duty has started")
       ann.send(giving_back)
     }
 

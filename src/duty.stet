@@ -44,6 +44,11 @@ pub fn TimeOff.new(minutes: Int, is_at_start: Bool, hours: Text, hours_left: Tex
 
 pub fn TimeOff.is_all(self) -> Bool { @hours_left is none }
 
+// When the last of it has passed. `duty` is the one that it's off.
+pub fn TimeOff.ends(self, duty: Duty) -> Moment {
+  if @is_at_start { duty.starts + 1m * @minutes } else { duty.ends }
+}
+
 // Time off as people are told of it. Hours that begin on the day after their duty's have a weekday.
 pub data ShownTimeOff { minutes: Int, is_at_start: Bool, hours: Text, hours_left: Text? }
 

@@ -389,6 +389,7 @@ fn Unit.compare_officers(self) {
     listed = officer.send(Server.requests.list(id))
     expect listed.map(it => (it.day, it.time_off.minutes, Text(it.status.name)))
       == asked.map(it => (march(it.day), it.to - it.from, Text(it.fate.name)))
+    expect listed.map(it => it.is_over) == asked.map(it => it.to <= @model.now)
     expect listed.map(it => it.time_off.hours)
       == asked.map(it => @model.place.hours(it.day, it.from, it.to))
 

@@ -22,7 +22,8 @@ pub data ShownRequest {
   time_off: ShownTimeOff,
   status: Status,
   answer: Answer?,
-  has_started: Bool,
+  has_started: Bool,  // Whether its duty has.
+  is_over: Bool,      // Whether all of the time off has passed.
 }
 
 // The latest day comes first.
@@ -39,6 +40,7 @@ export query list(user: User, db: State, now: Now, officer_id: Text) -> List<Sho
       reason: it.reason,
     }),
     has_started: request.duty.starts <= now,
+    is_over: request.time_off.ends(request.duty) <= now,
   })
 
   shown.sorted_by(it => (it.day, it.number)).reversed()

@@ -188,18 +188,20 @@ test "while anything is waiting, the form says how much more they can ask for" w
   })
 }
 
-test "an officer gives time off back, or once its duty has started a supervisor strikes it out"
+test "an officer gives time off back, or once it's over a supervisor strikes it out"
     with test_tabs {
   play(() => {
     Week { sam, ann, ann_id, .. } = friday_off(:first(120))
-    has_started = each(false, true)
-    if has_started { wait(93h) }
+    (passing, has_started, is_over) =
+      each((0h, false, false), (93h, true, false), (95h, true, true))
+    wait(passing)
     (hers, his) = (ann.open_tab("/time-off/{ann_id}"), sam.open_tab("/time-off/{ann_id}"))
     expect hers.texts(css(".stats dd")) == ["18 h", "20 h", "2 h"]
     expect hers.is_visible("Give back Fri 5 Mar 2027") == not has_started
-    expect his.is_visible("Strike out Fri 5 Mar 2027") == has_started
+    expect his.is_visible("Strike out Fri 5 Mar 2027") == is_over
+    if has_started and not is_over { return }
 
-    (tab, verb, confirmation, outcome) = if has_started {
+    (tab, verb, confirmation, outcome) = if is_over {
       (his, "Strike out", "Strike it out", "Struck out")
     } else {
       (hers, "Give back", "Give it back", "Given back")

@@ -108,7 +108,7 @@ view RequestRow(officer_id: Text, request: ShownRequest, is_own: Bool, may_settl
         "Recall"
       </button>
     }
-    if may_settle and @is_granted and request.has_started {
+    if may_settle and @is_granted and request.is_over {
       <button class="ghost small" aria-label="Strike out {@day}" on.click={await strike_out()}>
         "Strike out"
       </button>
