@@ -1,9 +1,9 @@
-import test_tabs { BrowserTab, css }
+import test_tabs { BoundingBox, BrowserTab, css }
 import server/scenarios { becomes_true, wait }
 import ./account { signed_in }
 import ./decisions { friday_off, grant_to }
 import ./duty { hours }
-import ./leave { Week }
+import ./leave { Week, week_of_earlies }
 import ./main { play }
 import ./people { invited }
 import ./planning { cell_of, plan }
@@ -295,5 +295,56 @@ test "a day counts everyone who's planned for it, unless it's to come and they c
     }
 
     expect admin.open_tab("/roster").texts(css("th small")) == counts.map(it => "{it} on duty")
+  })
+}
+
+// ## Scrolling
+
+// Sam's roster for the week of earlies, in a unit with that many officers.
+fn roster_of(officers: Int) -> BrowserTab {
+  sam = week_of_earlies().sam
+  for n in 2..officers {
+    sam.send(Server.people.invite("Cy {n}", "{n}@example.com", :officer))
+  }
+
+  sam.open_tab("/roster")
+}
+
+// Whether all of it is in the window and in the roster's box, and clear of the top bar and of the
+// column of names.
+fn is_readable(tab: BrowserTab, heading: BoundingBox, width: Int, height: Int) -> Bool {
+  (bar, box) = (tab.bounding_box(css(".shell > header")), tab.bounding_box(css(".board")))
+  names = tab.bounding_box(css(".board th:first-child"))
+  heading.y >= max(bar.y + bar.height, box.y)
+    and heading.y + heading.height <= F64(height)
+    and heading.x + 0.5 >= names.x + names.width
+    and heading.x + heading.width <= min(box.x + box.width, F64(width))
+}
+
+fn scroll_to_the_end(tab: BrowserTab) {
+  tab.scroll_by(css(".board"), 9_000.0, 9_000.0)
+  tab.scroll_by(css(".shell > header"), 0.0, 9_000.0)
+}
+
+test "a day's date and count can be read at the end of a long roster, and on its last page" {
+  set_time_limit(2m)
+  officers = each(14, 61)
+  play(() => {
+    tab = roster_of(officers)
+    expect tab.texts(css("th.day small"))[1] == "2 on duty"
+    tuesday = css("th.day", showing: "Tue 2 Mar")
+    for (width, height) in [(1_024, 768), (1_280, 800), (1_920, 1_080)] {
+      tab.resize(width, height)
+      scroll_to_the_end(tab)
+      expect is_readable(tab, tab.bounding_box(tuesday), width, height)
+      if officers == 14 { continue }
+
+      tab.click("Page 3")
+      expect tab.count(css(".officer")) == 11
+      expect is_readable(tab, tab.bounding_box(tuesday), width, height)
+      scroll_to_the_end(tab)
+      expect is_readable(tab, tab.bounding_box(tuesday), width, height)
+      tab.click("Page 1")
+    }
   })
 }
