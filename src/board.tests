@@ -348,3 +348,41 @@ test "a day's date and count can be read at the end of a long roster, and on its
     }
   })
 }
+
+type WindowWidth = Int where 1_024 <= it <= 2_560
+type WindowHeight = Int where 768 <= it <= 1_440
+type UnitSize = Int where 2 <= it <= 30
+type Pixels = Int where -2_000 <= it <= 2_000
+
+data Scroll { is_of_page: Bool, right: Pixels, down: Pixels }
+
+test "in any large window, every day can be read however the roster is scrolled" (
+  width: WindowWidth,
+  height: WindowHeight,
+  officers: UnitSize,
+  scrolls: [Scroll; 4],
+) {
+  set_time_limit(2m)
+  play(() => {
+    tab = roster_of(officers)
+    tab.resize(width, height)
+    for step in 0..=scrolls.size {
+      if scrolls.get(step) is some(it) {
+        over = css(if it.is_of_page { ".shell > header" } else { ".board" })
+        tab.scroll_by(over, F64(it.right), F64(it.down))
+      } else {
+        scroll_to_the_end(tab)
+      }
+
+      headings = tab.bounding_boxes(css("th.day"))
+      expect headings.size == 7 and headings.all(it => is_readable(tab, it, width, height))
+    }
+
+    expect not tab.overflows_horizontally(css("th.day, .day-button"))
+    if officers > 25 {
+      button = tab.bounding_box("Page 2")
+      expect button.y + button.height <= F64(height)
+        and not button.overlaps(tab.bounding_box(css(".board")))
+    }
+  })
+}
