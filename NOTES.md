@@ -57,6 +57,7 @@ Who may do what. Each role may also do all that those above it may.
 - Each publication emails the officers that it affects, unless they're disabled, with a link and no details. Notice runs from publication, whenever they read it.
 - Inviting someone again before they accept sends a new link. Only an admin can do that for anyone but an officer, or change their role by it. A supervisor can withdraw the invitation of an officer or a planner.
 - Once an officer has a drafted duty or has ever had a published one, their invitation can't be withdrawn, or sent again under another name. Disable them instead.
+- In a window of 1024 × 768 or more, each day's date and count on the roster can be read whenever an officer's row is in view, and the buttons for its other pages can be reached.
 - Repeating a week copies it only to officers who have no duty in the new one.
 
 ### Time off

@@ -1,3 +1,4 @@
+import random
 import test_tabs { BoundingBox, BrowserTab, css }
 import server/scenarios { becomes_true, wait }
 import ./account { signed_in }
@@ -349,40 +350,30 @@ test "a day's date and count can be read at the end of a long roster, and on its
   })
 }
 
-type WindowWidth = Int where 1_024 <= it <= 2_560
-type WindowHeight = Int where 768 <= it <= 1_440
-type UnitSize = Int where 2 <= it <= 30
-type Pixels = Int where -2_000 <= it <= 2_000
-
-data Scroll { is_of_page: Bool, right: Pixels, down: Pixels }
-
-test "in any large window, every day can be read however the roster is scrolled" (
-  width: WindowWidth,
-  height: WindowHeight,
-  officers: UnitSize,
-  scrolls: [Scroll; 4],
-) {
+// A tab in Chromium is slow to open, so each is tried at many sizes.
+test "in any large window, every day can be read however the roster is scrolled" {
   set_time_limit(2m)
+  officers = each(2, 7, 9, 14, 30)
   play(() => {
     tab = roster_of(officers)
-    tab.resize(width, height)
-    for step in 0..=scrolls.size {
-      if scrolls.get(step) is some(it) {
-        over = css(if it.is_of_page { ".shell > header" } else { ".board" })
-        tab.scroll_by(over, F64(it.right), F64(it.down))
-      } else {
-        scroll_to_the_end(tab)
+    var rng = random.new(u64(officers))
+    drawn = List.filled_by(6, _ => (1_024 + rng.below(1_536), 768 + rng.below(672)))
+    for (width, height) in [(1_024, 768)] + drawn {
+      tab.resize(width, height)
+      for step in 0..=4 {
+        over = css(if rng.below(2) == 0 { ".shell > header" } else { ".board" })
+        tab.scroll_by(over, F64(rng.below(4_000) - 2_000), F64(rng.below(4_000) - 2_000))
+        if step == 4 { scroll_to_the_end(tab) }
+        headings = tab.bounding_boxes(css("th.day"))
+        expect headings.size == 7 and headings.all(it => is_readable(tab, it, width, height))
       }
 
-      headings = tab.bounding_boxes(css("th.day"))
-      expect headings.size == 7 and headings.all(it => is_readable(tab, it, width, height))
-    }
-
-    expect not tab.overflows_horizontally(css("th.day, .day-button"))
-    if officers > 25 {
-      button = tab.bounding_box("Page 2")
-      expect button.y + button.height <= F64(height)
-        and not button.overlaps(tab.bounding_box(css(".board")))
+      expect not tab.overflows_horizontally(css("th.day, .day-button"))
+      if officers > 25 {
+        button = tab.bounding_box("Page 2")
+        expect button.y + button.height <= F64(height)
+          and not button.overlaps(tab.bounding_box(css(".board")))
+      }
     }
   })
 }
