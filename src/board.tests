@@ -142,6 +142,24 @@ test "the editor fills in a usual shift" {
   })
 }
 
+test "the editor warns of too little rest for the published hours, which still cost nothing" {
+  play(() => {
+    Week { sam, ann_id, .. } = week_of_earlies()
+    for day in [5, 6] { plan(sam, ann_id, day, hours(14, 22)) }
+    _ = publish_draft(sam)
+    for day in [5, 6] { plan(sam, ann_id, day, hours(6, 14)) }
+    is_undone = each(false, true)
+    if is_undone { plan(sam, ann_id, 6, hours(14, 22)) }
+
+    tab = sam.open_tab("/roster")
+    tab.click("Ann, Fri 5 Mar")
+    tab.click(css("dialog button", text: "Late"))
+    free: Text = "That's what they were last told, so it costs nothing."
+    warning: Text = "Only 8 h of rest between Fri 5 Mar 14:00–22:00 and Sat 6 Mar 06:00–14:00."
+    expect tab.texts(css(".preview p")) == if is_undone { [free] } else { [free, warning] }
+  })
+}
+
 test "a planner repeats last week" {
   play(() => {
     (pat, ann) = (invited("pat", :planner).0, invited("Ann").1)
