@@ -1,6 +1,7 @@
 import random
 import test_tabs { BoundingBox, BrowserTab, css }
 import server/scenarios { becomes_true, wait }
+import ../share/words
 import ./account { signed_in }
 import ./decisions { friday_off, grant_to }
 import ./duty { hours }
@@ -157,6 +158,44 @@ test "the editor warns of too little rest for the published hours, which still c
     free: Text = "That's what they were last told, so it costs nothing."
     warning: Text = "Only 8 h of rest between Fri 5 Mar 14:00–22:00 and Sat 6 Mar 06:00–14:00."
     expect tab.texts(css(".preview p")) == if is_undone { [free] } else { [free, warning] }
+  })
+}
+
+table Usual | label: Str | start: Int? {
+  early     | "Early"    | 6
+  day       | "Day"      | 9
+  late      | "Late"     | 14
+  night     | "Night"    | 22
+  off       | "Day off"  | none
+}
+
+fn Usual.shift(self) -> Shift? { @start.map(start => hours(start, (start + 8) % 24)) }
+
+// The hours between these, on one day and the next, if that's under the minimum.
+fn too_little_rest(earlier: Usual, later: Usual) -> Int? {
+  rest = 24 + (try later.start) - (try earlier.start) - 8
+  if rest < 11 { rest } else { none }
+}
+
+test "whatever hours are entered, the editor warns of just the short rests that they'd leave" (
+  told: Usual,
+  drafted: [Usual; 3],
+) {
+  play(() => {
+    (sam, ann) = (invited("Sam", :supervisor).0, invited("Ann").1)
+    plan(sam, ann, 5, told.shift())
+    if told is not :off { _ = publish_draft(sam) }
+    for i, usual in drafted { plan(sam, ann, 4 + i, usual.shift()) }
+
+    tab = sam.open_tab("/roster")
+    tab.click("Ann, Fri 5 Mar")
+    for entered in Usual.all {
+      tab.click(css("dialog button", text: entered.label))
+      rests = [too_little_rest(drafted[0], entered), too_little_rest(entered, drafted[2])]
+      expect tab.texts(css(".preview .danger")).map(it => Text(it.cut_text(" of rest").0))
+        == rests.filter_map(rest => rest.map(it => "Only {words.minutes(it * 60)}"))
+      expect tab.has_text(css(".preview"), "costs nothing") == (entered == told)
+    }
   })
 }
 
