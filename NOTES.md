@@ -51,6 +51,7 @@ Who may do what. Each role may also do all that those above it may.
 - The list of changes to the rules has an entry for each thing that a save changes, and for each withdrawal. A scale's entry is from the one that was waiting, if any was. A save that's refused or changes nothing adds none, and nor does a scale's coming into force.
 - The draft is priced on the scale in force. Its warning gives the first time that its total will be higher than now, allowing for a waiting scale. That total includes changes that will be too late to publish by then.
 - The planners share one draft. It may break the minimum rest, which is flagged. A supervisor can publish all of it, or just the changes up to a date.
+- The day's editor warns of too little rest for whatever hours are entered, even the published ones, which cost nothing.
 - A drafted change whose duty has started in the meantime has to be undone before the rest can be published.
 - Nobody joins without an invitation. Only officers are given duties, and they can be given them before they accept. Someone who is promoted or disabled keeps their duties until those are cancelled, and keeps their compensation. Every officer has the My duties link, and so has anyone else who has ever had a published duty.
 - From today on, a day's count of who's on duty leaves out anyone who is disabled. Earlier days count them, and a promoted officer always counts. Cancelling a leaver's duty earns like any cancellation, and a duty that's drafted for one stops publication until it's undone.

@@ -104,9 +104,10 @@ pub fn is_on_duty(db: State, user: User, key: (Text, Date)) -> Bool {
   not (time_off.is_all() and have_same_hours(db.duties.get(key), planned))
 }
 
-pub type Preview = as_published | refused(Text) | priced(PricedEdit)
+pub type Preview = refused(Text) | allowed(AllowedEdit)
 
-pub data PricedEdit { change: ShownChange, short_rests: List<ShownRest> }
+// `change` is none if the edit is to what's published.
+pub data AllowedEdit { change: ShownChange?, short_rests: List<ShownRest> }
 
 // What an edit would cost, before it's made.
 export query preview(
@@ -119,13 +120,18 @@ export query preview(
 ) -> Preview {
   access.permit(user.role, :plan)
   proposed = draft.change_to(db, officer_id, day, shift) catch e { return :refused(e.message) }
-  Change { was, now: wanted, .. } = proposed else return :as_published
-  time_off = bookings.ended_by(db, user, (officer_id, day), was, wanted)
-  change = Change { day, was, now: wanted, time_off }
-  if draft.obstacle(db, officer_id, change, now) is some(reason) { return :refused(reason) }
-  changes = draft.changes(db, user, officer_id).filter(other => other.day != day) + [change]
-  :priced(PricedEdit {
-    change: outlook.shown(change, change.price(db.policy.scale_at(now), now)),
+  var changes = draft.changes(db, user, officer_id).filter(other => other.day != day)
+  var shown: ShownChange? = none
+  if proposed is some(Change { was, now: wanted, .. }) {
+    time_off = bookings.ended_by(db, user, (officer_id, day), was, wanted)
+    change = Change { day, was, now: wanted, time_off }
+    if draft.obstacle(db, officer_id, change, now) is some(reason) { return :refused(reason) }
+    shown = outlook.shown(change, change.price(db.policy.scale_at(now), now))
+    changes.push(change)
+  }
+
+  :allowed(AllowedEdit {
+    change: shown,
     short_rests: outlook.short_rests(db, officer_id, changes, now)
       .filter(rest => rest.touches(day)),
   })

@@ -22,7 +22,7 @@ test "a short rest is found after a long duty that began two days ago, in any ti
     _ = publish_draft(admin)
     wait(until_evening)
 
-    expect admin.send(Server.board.preview(ann, march(4), hours(21, 23))) is :priced(preview)
+    expect admin.send(Server.board.preview(ann, march(4), hours(21, 23))) is :allowed(preview)
       and preview.short_rests.map(rest => rest.minutes) == [23 * 60]
     plan(admin, ann, 4, hours(21, 23))
     expect cell_of(admin, ann, 4).short_rests.map(rest => rest.minutes) == [23 * 60]

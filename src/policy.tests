@@ -124,8 +124,8 @@ test "a scale applies after 168 hours, through a new minimum rest and a restart"
 
     price = if is_late { 0 } else { 480 }
     expect cell_of(admin, id, 9).minutes == price
-    expect admin.send(Server.board.preview(id, march(9), hours(7, 15))) is :priced(preview)
-      and preview.change.minutes == price
+    expect admin.send(Server.board.preview(id, march(9), hours(7, 15))) is :allowed(preview)
+      and preview.change?.minutes == price
     expect publish_draft(admin) == price
   })
 }

@@ -126,21 +126,22 @@ view Preview(slot: Slot, shift: Shift?) {
 
   match @preview {
     none => <p class="alert">"Working out the price…"</p>
-    some(:as_published) => <p class="alert">
-      "That's what they were last told, so it costs nothing."
-    </p>
     some(:refused(reason)) => <p class="alert danger">{reason}</p>
-    some(:priced(priced)) => {
-      <div class="alert price" class.warning={priced.change.minutes > 0}>
-        <div>
-          <strong>"Costs {words.minutes(priced.change.minutes)} if published now"</strong>
-          <small>{shifts.notice_and_working(priced.change)}</small>
+    some(:allowed(allowed)) => {
+      if allowed.change is some(change) {
+        <div class="alert price" class.warning={change.minutes > 0}>
+          <div>
+            <strong>"Costs {words.minutes(change.minutes)} if published now"</strong>
+            <small>{shifts.notice_and_working(change)}</small>
+          </div>
         </div>
-      </div>
-      if priced.change.time_off is some(time_off) {
-        <p class="alert warning">{shifts.ending(time_off)}</p>
+        if change.time_off is some(time_off) {
+          <p class="alert warning">{shifts.ending(time_off)}</p>
+        }
+      } else {
+        <p class="alert">"That's what they were last told, so it costs nothing."</p>
       }
-      for rest in priced.short_rests key rest.later_day {
+      for rest in allowed.short_rests key rest.later_day {
         <p class="alert danger">{shifts.rest_warning(rest)}</p>
       }
     }
