@@ -1,6 +1,7 @@
-import test_tabs { css }
+import test_tabs { BrowserTab, css }
 import server/scenarios
 import ./duty { hours }
+import ./leave { Week, week_of_earlies }
 import ./main { play }
 import ./my_duties
 import ./people { invited }
@@ -49,5 +50,50 @@ test "the second page of revisions starts where the first one ends" {
     expect (first.revisions + second.revisions).map(it => it.number)
       == List.filled_by(21, i => 21 - i)
     expect second.older is none
+  })
+}
+
+// ## Searching the changes
+
+// The officer and the day of each row that's found.
+fn found_by(tab: BrowserTab, typed: Str) -> List<Text> {
+  tab.type(css("input[type=search]"), typed)
+  test_tabs.wait(1s)
+  cells = tab.texts(css("tbody tr:has(.before-and-after) td:nth-child(-n + 2)"))
+  cells.chunks(2).list().map(row => row.join(", "))
+}
+
+test "a search finds a change by its day or its post, and doesn't narrow what's published"
+    with test_tabs {
+  play(() => {
+    Week { sam, ann_id, bo_id, .. } = week_of_earlies()
+    plan(sam, ann_id, 3, hours(7, 15, "Custody"))
+    plan(sam, bo_id, 4, hours(7, 15))
+    tab = sam.open_tab("/draft")
+    for is_published in [false, true] {
+      if is_published {
+        tab.click("Publish")
+        tab.click("Publish now")
+        tab.visit("/published/2")
+      }
+
+      expect found_by(tab, "Fri").is_empty()
+      expect found_by(tab, "Thu 4 Mar") == ["Bo, Thu 4 Mar"]
+      for typed in ["Wed 3 Mar", "wed", "custody", "Ann", "2027-03-03"] {
+        expect found_by(tab, typed) == ["Ann, Wed 3 Mar"]
+      }
+    }
+  })
+}
+
+test "a search doesn't narrow what's discarded" with test_tabs {
+  play(() => {
+    Week { sam, ann_id, bo_id, .. } = week_of_earlies()
+    for id in [ann_id, bo_id] { plan(sam, id, 3, hours(7, 15)) }
+    tab = sam.open_tab("/draft")
+    expect found_by(tab, "Ann") == ["Ann, Wed 3 Mar"]
+    tab.click("Discard")
+    tab.click("Discard them")
+    expect sam.send(Server.review.size()) == 0
   })
 }
