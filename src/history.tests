@@ -1,4 +1,5 @@
 import test_tabs { BrowserTab, css }
+import unicode
 import server/scenarios
 import ./duty { hours }
 import ./leave { Week, week_of_earlies }
@@ -95,5 +96,63 @@ test "a search doesn't narrow what's discarded" with test_tabs {
     tab.click("Discard")
     tab.click("Discard them")
     expect sam.send(Server.review.size()) == 0
+  })
+}
+
+table Wording | text: Str {
+  plain       | "Custody"
+  spaced      | "Crown  Court\u{a0}2"
+  marked      | "K-9, \"dogs\" (50%)"
+  accented    | "Straße Süd"
+  greek       | "Οδός Σταδίου"
+  many_words  | "a b c d e f g h i j k l m n o p q r s t"
+}
+
+type DayOfMarch = Int where 2 <= it <= 365
+type Place = Int where 0 <= it <= 39
+
+// Some of the characters of `shown`, of which there's at least one.
+fn piece_of(shown: Str, from: Int, length: Int) -> Text {
+  var piece = "", at = 0
+  first = from % shown.char_count()
+  for char in shown.chars {
+    if first <= at <= first + length { piece.push_char(char) }
+    at += 1
+  }
+
+  piece
+}
+
+test "any piece of a row's officer, day or posts, as they're shown, finds it in any capitals" (
+  day: DayOfMarch,
+  was: Wording?,
+  now: Wording?,
+  from: Place,
+  length: Place,
+) with test_tabs {
+  if was is none and now is none { return }
+  play(() => {
+    (sam, id) = (invited("Sam", :supervisor).0, invited("Ann O Neill").1)
+    plan(sam, id, day, was.map(post => hours(6, 14, post.text)))
+    if was is not none { _ = publish_draft(sam) }
+    plan(sam, id, day, now.map(post => hours(7, 15, post.text)))
+
+    tab = sam.open_tab("/draft")
+    for is_published in [false, true] {
+      if is_published {
+        _ = publish_draft(sam)
+        tab.visit("/published/{1 + Int(was is not none)}")
+      }
+
+      posts =
+        tab.texts(css(".shift-chip")).filter_map(chip => chip.cut_text(", ").1.map(it => Text(it)))
+      expect posts.size == Int(was is not none) + Int(now is not none)
+      for shown in tab.texts(css("tbody td:nth-child(-n + 2)")) + posts {
+        piece = piece_of(shown, from, length)
+        for typed in [copy shown, unicode.upper(piece), unicode.lower(piece)] {
+          expect found_by(tab, typed).size == 1
+        }
+      }
+    }
   })
 }
