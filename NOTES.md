@@ -52,6 +52,7 @@ Who may do what. Each role may also do all that those above it may.
 - The draft is priced on the scale in force. Its warning gives the first time that its total will be higher than now, allowing for a waiting scale. That total includes changes that will be too late to publish by then.
 - The planners share one draft. It may break the minimum rest, which is flagged. A supervisor can publish all of it, or just the changes up to a date.
 - The day's editor warns of too little rest for whatever hours are entered, even the published ones, which cost nothing.
+- In the draft and in a revision, a search finds every row whose officer, day, or old or new post, as shown, contains what's typed, in any capitals. It looks for each word by itself, and in the date as 2027-03-03 too, so "Wed 3 Mar" also finds March's other Wednesdays. It doesn't narrow what's published or discarded.
 - A drafted change whose duty has started in the meantime has to be undone before the rest can be published.
 - Nobody joins without an invitation. Only officers are given duties, and they can be given them before they accept. Someone who is promoted or disabled keeps their duties until those are cancelled, and keeps their compensation. Every officer has the My duties link, and so has anyone else who has ever had a published duty.
 - From today on, a day's count of who's on duty leaves out anyone who is disabled. Earlier days count them, and a promoted officer always counts. Cancelling a leaver's duty earns like any cancellation, and a duty that's drafted for one stops publication until it's undone.

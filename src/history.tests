@@ -90,9 +90,10 @@ test "a search finds a change by its day or its post, and doesn't narrow what's 
 test "a search doesn't narrow what's discarded" with test_tabs {
   play(() => {
     Week { sam, ann_id, bo_id, .. } = week_of_earlies()
-    for id in [ann_id, bo_id] { plan(sam, id, 3, hours(7, 15)) }
+    plan(sam, bo_id, 2, none)
+    plan(sam, ann_id, 3, hours(7, 15, "Custody"))
     tab = sam.open_tab("/draft")
-    expect found_by(tab, "Ann") == ["Ann, Wed 3 Mar"]
+    expect found_by(tab, "Custody") == ["Ann, Wed 3 Mar"]
     tab.click("Discard")
     tab.click("Discard them")
     expect sam.send(Server.review.size()) == 0

@@ -12,15 +12,26 @@ import ./shifts { BeforeAndAfter }
 
 pub type Stage = drafted | published | seen
 
-pub data ChangeRow { officer_id: Text, name: Text, change: ShownChange, stage: Stage }
+// The search reads only a row's fields, so `day` is the change's day as it's shown.
+pub data ChangeRow { officer_id: Text, name: Text, day: Text, change: ShownChange, stage: Stage }
 
 pub ChangeRow is fields.Fields
+
+pub fn ChangeRow.new(officer_id: Text, name: Text, change: ShownChange, stage: Stage) -> ChangeRow {
+  ChangeRow { officer_id, name, day: words.day(change.day), change, stage }
+}
 
 pub view ChangeTable(rows: List<ChangeRow>) {
   live columns = [
     data_table.column("name", "Officer"),
-    data_table.column("change.day", "Day"),
-    data_table.column("duty", "Change", cell_class: "wrap", has_data: false),
+    data_table.column("change.day", "Day", also_shows: ["day"]),
+    data_table.column(
+      "duty",
+      "Change",
+      cell_class: "wrap",
+      also_shows: ["change.was.post", "change.now.post"],
+      has_data: false,
+    ),
     data_table.column("change.notice", "Notice", searchable: false),
     data_table.column("change.minutes", "Time off", searchable: false),
     data_table.actions_column("Status", width: 110),
@@ -36,7 +47,7 @@ pub view ChangeTable(rows: List<ChangeRow>) {
     view cell(row, field) {
       match field {
         "name" => "{row.name}"
-        "change.day" => <a href="/roster?week={row.change.day}">{words.day(row.change.day)}</a>
+        "change.day" => <a href="/roster?week={row.change.day}">{row.day}</a>
         "duty" => <BeforeAndAfter change={row.change}/>
         "change.notice" => "{words.length(1m * row.change.notice)}"
         "change.minutes" => {
@@ -63,7 +74,7 @@ view UndoButton(row: ChangeRow) {
 
   <button
     class="ghost small"
-    aria-label="Undo {row.name}, {words.day(row.change.day)}"
+    aria-label="Undo {row.name}, {row.day}"
     on.click={await Server.planning.set(@decision.seen, row.change.was)}
   >
     <Icon name={icons.undo_2}/>

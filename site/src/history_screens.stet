@@ -59,7 +59,7 @@ view RevisionScreen(number: Int) at "/published/{number}" in Shell {
   live summary = @details.summary
   live rows = @details.recipients.flat_map(officer => officer.bulletin.changes.map(change => {
     stage: Stage = if officer.bulletin.is_seen { :seen } else { :published }
-    ChangeRow { officer_id: officer.id, name: officer.name, change, stage }
+    ChangeRow(officer.id, officer.name, change, stage)
   }))
 
   <title>"Revision {number}"</title>

@@ -17,7 +17,7 @@ view ReviewScreen(edit through: Date? = none) at "/draft" in Shell {
   live review = await Server.review.current(@through)
   live me = await Server.account.me()
   live rows = @review.officers.flat_map(officer => officer.lines.map(line => {
-    ChangeRow { officer_id: officer.id, name: officer.name, change: line.change, stage: :drafted }
+    ChangeRow(officer.id, officer.name, line.change, :drafted)
   }))
 
   <title>"Draft"</title>
