@@ -1,8 +1,5 @@
 # Notes
 
-## Open questions
-- What should become of a request for the last 3 h of a duty that's cut to 2 h? The ticket keeps it at 3 h, which rule 16 forbids. For now it goes on waiting, for all 2 h, and is for the last 3 h again if the duty grows. It could lapse instead, or stay a request for the whole duty.
-
 ## Rules that must always hold
 Who may do what. Each role may also do all that those above it may.
 
@@ -67,7 +64,7 @@ Who may do what. Each role may also do all that those above it may.
 - They can't ask for more than they have left, less their other waiting requests. While any is waiting, the form says how much more that leaves, or that it leaves none. A day can't have two lots of time off, whether waiting, granted or recorded.
 - Until the duty starts, they can withdraw a request, or give back what was granted and have it returned.
 - When new hours are published for a duty, its waiting request follows them, and is still the same request. It's for the first or last so many minutes of the new hours, or for all of them if it was for the whole duty when it was made, however that was entered. It stays with its officer and its day in a swap.
-- A request for part of a duty is for all of it while the duty is no longer than that part. It never grows beyond the minutes that were asked for.
+- A request for part of a duty is for all of it while the duty is no longer than that part. It's that part again if the duty grows, and never more than the minutes that were asked for.
 - A request for a whole duty goes on waiting even if it grows beyond what its officer has left, but can't be granted until they have enough.
 - A waiting request lapses when its duty starts, by the hours that are published now, or when its cancellation is published. It stays lapsed if the duty is published again.
 - My time off lists each request and what became of it.
