@@ -102,14 +102,14 @@ The last two cover the calls that src/privacy.stet lists. Today that's all of th
 ### Also only tested
 - That the draft holds what a planner entered, and that the review leaves none of it out. Swapping, repeating a week and discarding.
 - That the duties and changes that an officer is sent are the ones that were saved.
-- That a request is for the part that was asked for, and that the hours shown for it are right.
+- That a request is for the part that was asked for, and that the hours shown for it are right, with their weekday if they begin on the next day (19).
 - That a day has only one lot of time off, and that nobody can ask for more than is left after their waiting requests.
 - That Publish is refused if time off was granted or has ended since the review, where that alters neither the prices nor the time off returned.
 - That a recall leaves the draft alone.
 - That the scale that waits is the one that the admin entered, that its time is shown right, and that changing only the rest or the zone keeps it.
-- The board's prices, flags and counts of who's on duty, the draft's warning of a rise, the list of waiting requests, the list of changes to the rules, which duty is shown as next, who has the My duties link, and accounts.
+- The board's prices, flags and counts of who's on duty, the editor's warnings, when Strike out is offered, searching the changes, the draft's warning of a rise, the list of waiting requests, the list of changes to the rules, which duty is shown as next, who has the My duties link, and accounts.
 
-The tests include people acting at once, lost replies, a restart, scenes that are played with and without a secret, the widest post and the most links on screens of several widths, a quarter's roster for 150 officers, and data that the last two releases saved. Random edits, publications, discards, new rules, waiting scales, requests, grants, recalls and recorded time off are compared with a plain model (src/plain_model.tests), to the minute, in seven time zones and over four changes of the clocks.
+The tests include people acting at once, lost replies, a restart, scenes that are played with and without a secret, the widest post and the most links on screens of several widths, the roster's headings as it's scrolled in large windows, a quarter's roster for 150 officers, and data that the last three releases saved. Random edits, publications, discards, new rules, waiting scales, requests, grants, recalls, strike-outs and recorded time off are compared with a plain model (src/plain_model.tests), to the minute, in seven time zones and over four changes of the clocks.
 
 ## Page parts
 Every table is extra/data_table, the week's board included. Its `grid` was left, since a day is several fields with a price and not one typed value. So was extra/sortable, since duties have no order to drag them into, and extra/diff_view, which compares text and not shifts.
