@@ -15,7 +15,7 @@ NOTES.md has the rules, and what was decided where the brief is silent.
 - Once a duty has started, nobody can be recalled to it. Someone who is needed after all gets their time off back afterwards, when a supervisor strikes it out, and earns nothing more.
 - Notice runs whether or not the email arrives. Supervisors only see that the change is "Not seen".
 - Nobody is emailed when a request is made, moves or lapses, or when time off is given back. A screen that's left open shows a request as waiting past its duty's start, until the next save or reload, but it can't be granted then. It takes a save or a reload for Strike out to appear, too.
-- A name or an address can't be corrected once there's a duty, or once the invitation is accepted. Disable the account and invite them afresh. What they've earned stays with the old one.
+- A name or an address can't be corrected once there's a duty, or once the invitation is accepted. Disable the account and invite them afresh, at another address. What they've earned stays with the old one.
 
 ## Starting it
     ADMIN_EMAIL=you@example.com ADMIN_PASSWORD=a-long-password stet run --watch
@@ -120,4 +120,4 @@ For a hosting service, run `stet release --verify --target x86_64-linux-gnu` and
 - STET_BEHIND_PROXY=https says that a proxy in front of it handles TLS. With no proxy, as on a local network, set it to `none`. Passwords and cookies then travel unencrypted.
 - DATA is the folder that it saves in, which has to be on a disk that lasts. After the first start, set DATA_THERE=1, so that it won't start empty if that disk is missing. Back it up with `out/backup --from FOLDER --to NEW_FOLDER`, and never with cp. Do that before an upgrade, since a release from before requests followed their duties can't open this one's data.
 - ADMIN_EMAIL and ADMIN_PASSWORD add an admin. Use an address that's yours, since its mail can reset the password. If no admin can sign in, a new address adds another.
-- SMTP is the mail relay's HOST:PORT, and SMTP_LOGIN is user:password@HOST if it needs a login. MAIL_FROM is the sender's address, and SITE_URL is where a mail's links lead. With none of these, each mail is printed to the log.
+- SMTP is the mail relay's HOST:PORT, and SMTP_LOGIN is user:password@HOST if it needs a login. MAIL_FROM is the sender's address, and SITE_URL is where a mail's links lead. With none of these, no mail is sent and nobody can be invited. SMTP=log prints each mail to the log instead.
