@@ -2,21 +2,22 @@ import calls { Edit, Seen }
 import server/access_test { Customer }
 import server/scenarios { Reply, TestClient, anonymous, checkpoint, wait }
 import server/two_worlds
-import ./account { signed_in }
-import ./decisions { grant_to }
+import ./board
+import ./decisions
 import ./draft { Slot }
-import ./duty { hours, march }
-import ./main { play }
-import ./people { invited }
-import ./planning { cell_of, plan }
+import ./helpers {
+  ask_for, cell_of, grant_to, hours, invited, march, own_duty, plan, play, publish_draft, quote_of,
+  signed_in, terms_of,
+}
+import ./leave
+import ./my_duties
+import ./people
+import ./planning
 import ./policy { Terms, Waiting }
 import ./proposal { Quote }
 import ./recall
-import ./requests { ask_for, own_duty }
-import ./review { publish_draft, quote_of }
-import ./my_duties
-import ./leave
-import ./board
+import ./requests
+import ./review
 
 // This fails if a user can see or change what's another's, or use what's only for staff. It finds
 // each export by itself.
@@ -126,7 +127,7 @@ test "an officer can't tell that a colleague has asked for time off, been grante
 
     if stage == "recalled" {
       _ = secret.send()
-      secret = admin.new_call(Server.recall.publish(recall.terms_of(admin, ann_id, 3), ""))
+      secret = admin.new_call(Server.recall.publish(terms_of(admin, ann_id, 3), ""))
     }
 
     guesses = guesses_about(admin, ann_id)

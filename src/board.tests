@@ -2,24 +2,15 @@ import random
 import test_tabs { BoundingBox, BrowserTab, css }
 import server/scenarios { becomes_true, wait }
 import ../share/words
-import ./account { signed_in }
-import ./decisions { friday_off, grant_to }
-import ./duty { hours }
-import ./leave { Week, week_of_earlies }
-import ./main { play }
-import ./people { invited }
-import ./planning { cell_of, plan }
-import ./policy { edit_policy }
-import ./requests { ask_for }
-import ./review { publish_draft }
+import ./helpers {
+  Week, ask_for, cell_of, day_on, edit_policy, friday_off, grant_to, hours, invited, plan, play,
+  publish_draft, signed_in, week_of_earlies,
+}
+import ./people
+import ./review
 import ./roles { Role }
 
 with scenarios, test_tabs
-
-// What a day's button shows, piece by piece.
-pub fn day_on(tab: BrowserTab, label: Str) -> List<Text> {
-  tab.texts(css("[aria-label='{label}'] :is(strong, .muted, .time-off, .post, .change > *, .flag)"))
-}
 
 test "a planner sees what a duty would cost and that it leaves too little rest, and drafts it" {
   play(() => {

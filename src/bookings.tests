@@ -3,24 +3,15 @@ import calls { Seen }
 import test_tabs { css }
 import server/scenarios { TestClient, checkpoint, kill, start, wait }
 import ../share/shift { Shift }
-import ./account { signed_in }
-import ./compensation { account_for }
-import ./decisions { grant_to, totals }
-import ./duty { hours, march }
-import ./leave { Week, week_of_earlies }
-import ./main { play }
-import ./planning { cell_of, plan }
-import ./policy { edit_policy }
-import ./requests { Portion, ask_for, fates, own_duty, requests_on }
-import ./review { publish_draft }
+import ./helpers {
+  Week, account_for, ask_for, cell_of, change_hours, edit_policy, fates, grant_to, hours, march,
+  own_duty, plan, play, publish_draft, requests_on, signed_in, totals, week_of_earlies,
+}
+import ./leave
+import ./planning
+import ./requests { Portion }
 
 with scenarios
-
-// Publishes that one change, and returns what it cost.
-pub fn change_hours(supervisor: TestClient, id: Str, day: Int, shift: Shift?) -> Int {
-  plan(supervisor, id, day, shift)
-  publish_draft(supervisor)
-}
 
 // The hours and the minutes of each of their requests that's waiting.
 fn waiting_for(reader: TestClient, id: Str) -> List<(Text, Int)> {

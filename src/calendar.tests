@@ -1,15 +1,11 @@
 // Hours that begin on the day after their duty's day.
 import test_tabs { css }
 import server/scenarios { wait }
-import ./account { signed_in }
-import ./board { day_on }
-import ./bookings { change_hours }
-import ./decisions { grant_to, totals }
-import ./duty { hours }
-import ./leave { Week, week_of_earlies }
-import ./main { play }
-import ./policy { edit_policy }
-import ./requests { Portion, ask_for, own_duty, requests_on }
+import ./helpers {
+  Week, ask_for, change_hours, day_on, edit_policy, grant_to, hours, own_duty, play, requests_on,
+  signed_in, totals, week_of_earlies,
+}
+import ./requests { Portion }
 
 with scenarios, test_tabs
 

@@ -1,20 +1,13 @@
 import test_tabs { css }
 import server/scenarios { TestClient, wait }
-import ./account { signed_in }
-import ./duty { hours, march }
-import ./main { play }
-import ./people { invited }
-import ./planning { plan }
-import ./policy { edit_policy }
-import ./review { publish_draft }
-import ./my_duties
+import ./helpers {
+  account_for, edit_policy, hours, invited, march, plan, play, publish_draft, signed_in,
+}
 import ./leave
+import ./my_duties
+import ./people
 
 with scenarios
-
-pub fn account_for(reader: TestClient, id: Str) -> Account {
-  reader.send(Server.compensation.account(id))
-}
 
 test "notice runs from publication, and changing a duty back earns more" {
   play(() => {

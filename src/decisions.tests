@@ -3,42 +3,21 @@ import tasks
 import test_tabs { css }
 import server/scenarios { TestClient, kill, start, wait }
 import ../share/shift { Shift }
-import ./account { signed_in }
-import ./bookings { change_hours }
-import ./compensation { account_for }
-import ./duty { hours, march }
+import ./helpers {
+  Week, account_for, ask_for, cell_of, change_hours, edit_policy, fates, friday_off, grant_to,
+  hours, invited, march, own_duty, plan, play, publish_draft, quote_of, signed_in, terms_of, totals,
+  week_of_earlies,
+}
 import ./history
-import ./leave { Week, week_of_earlies }
-import ./main { play }
-import ./people { invited }
-import ./planning { plan }
-import ./policy { edit_policy }
-import ./recall
-import ./requests { Portion, ask_for, fates, own_duty }
-import ./review { publish_draft, quote_of }
-import ./state { Status }
+import ./leave
 import ./my_duties
+import ./people
+import ./planning
+import ./requests { Portion }
+import ./review
+import ./state { Status }
 
 with scenarios
-
-pub fn grant_to(supervisor: TestClient, id: Str, day: Int, number: Int = 1, moves: Int = 0) {
-  supervisor.send(Server.decisions.grant(id, march(day), number, moves, ""))
-}
-
-// The week of earlies, once Sam has granted Ann that much of Friday the 5th.
-pub fn friday_off(portion: Portion) -> Week {
-  week = week_of_earlies()
-  ask_for(week.ann, 5, portion)
-  grant_to(week.sam, week.ann_id, 5)
-  week
-}
-
-// What they have earned, taken and left, in whole hours.
-pub fn totals(reader: TestClient, id: Str) -> [Int; 3] {
-  account = account_for(reader, id)
-  expect account.earned % 60 == 0 and account.taken % 60 == 0
-  [account.earned / 60, account.taken / 60, account.left / 60]
-}
 
 test "a supervisor's grant is taken at once, outlasts a restart and publishes nothing" {
   play(() => {
@@ -176,7 +155,7 @@ test "granted time off that's still ahead can't be struck out, though its duty h
     ask_for(ann, 2, :last(240))
     grant_to(sam, ann_id, 2)
     wait(20h + 59m)
-    expect recall.terms_of(sam, ann_id, 2).value.minutes == 4 * 60
+    expect terms_of(sam, ann_id, 2).value.minutes == 4 * 60
 
     // That's until 06:01, and then until 13:59.
     for passing in [2m, 7h + 58m] {
@@ -240,7 +219,7 @@ test "rest goes by the whole duty, and a change's notice by the hours left to wo
   play(() => {
     Week { sam, ann, ann_id, .. } = friday_off(:first(120))
     plan(sam, ann_id, 4, hours(13, 21))
-    expect planning.cell_of(sam, ann_id, 5).short_rests.map(rest => rest.minutes) == [9 * 60]
+    expect cell_of(sam, ann_id, 5).short_rests.map(rest => rest.minutes) == [9 * 60]
     expect publish_draft(sam) fails e and e.message.contains("hours of rest")
     plan(sam, ann_id, 4, hours(6, 14))
 
@@ -314,10 +293,10 @@ test "a swap and a repeated week copy the whole duty, and never its time off" {
   play(() => {
     Week { sam, ann_id, bo_id, .. } = friday_off(:last(180))
     _ = sam.send(Server.planning.repeat_week(march(8), 1))
-    expect planning.cell_of(sam, ann_id, 12).slot.planned == hours(6, 14)
-    (anns, bos) = (planning.cell_of(sam, ann_id, 5).slot, planning.cell_of(sam, bo_id, 7).slot)
+    expect cell_of(sam, ann_id, 12).slot.planned == hours(6, 14)
+    (anns, bos) = (cell_of(sam, ann_id, 5).slot, cell_of(sam, bo_id, 7).slot)
     sam.send(Server.planning.swap(Seen.of(anns), Seen.of(bos)))
-    expect planning.cell_of(sam, bo_id, 7).slot.planned == hours(6, 14)
+    expect cell_of(sam, bo_id, 7).slot.planned == hours(6, 14)
     _ = publish_draft(sam)
     expect fates(sam, ann_id) == [(5, :ended)] and fates(sam, bo_id).is_empty()
   })

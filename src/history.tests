@@ -1,13 +1,9 @@
 import test_tabs { BrowserTab, css }
 import unicode
 import server/scenarios
-import ./duty { hours }
-import ./leave { Week, week_of_earlies }
-import ./main { play }
+import ./helpers { Week, hours, invited, plan, play, publish_draft, week_of_earlies }
 import ./my_duties
-import ./people { invited }
-import ./planning { plan }
-import ./review { publish_draft }
+import ./review
 
 with scenarios
 

@@ -1,13 +1,10 @@
 import tasks
 import test_tabs { css }
 import server/scenarios { TestClient, wait }
-import ./account { signed_in }
-import ./compensation { account_for }
-import ./duty { hours, march }
-import ./main { play }
-import ./people { invited }
-import ./planning { plan }
-import ./review { publish_draft }
+import ./helpers {
+  Week, account_for, hours, invited, march, plan, play, publish_draft, signed_in, week_of_earlies,
+}
+import ./people
 
 with scenarios
 
@@ -19,20 +16,6 @@ fn owed_a_day() -> (TestClient, TestClient, Text) {
   _ = publish_draft(sam)
   wait(144h)
   (sam, ann, id)
-}
-
-// The ticket's cases begin with Sam, and with Ann and Bo on earlies from Tuesday the 2nd to
-// Saturday the 6th, which have earned each of them 20 hours.
-pub data Week { sam: TestClient, ann: TestClient, ann_id: Text, bo: TestClient, bo_id: Text }
-
-pub fn week_of_earlies() -> Week {
-  (sam, (ann, ann_id), (bo, bo_id)) = (invited("Sam", :supervisor).0, invited("Ann"), invited("Bo"))
-  for day in 2..=6 {
-    for id in [copy ann_id, copy bo_id] { plan(sam, id, day, hours(6, 14)) }
-  }
-
-  expect publish_draft(sam) == 2 * 20 * 60
-  Week { sam, ann, ann_id, bo, bo_id }
 }
 
 test "a supervisor records time off and strikes it out, and the officer sees both" with test_tabs {

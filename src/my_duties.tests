@@ -1,15 +1,11 @@
 import test_tabs { css }
 import server/scenarios { becomes_true, wait }
-import ./account { signed_in }
-import ./decisions { friday_off, grant_to }
-import ./duty { hours, march }
-import ./leave { Week, week_of_earlies }
-import ./main { play }
-import ./people { invited }
-import ./planning { plan }
-import ./policy { edit_policy }
-import ./requests { ask_for, own_duty }
-import ./review { publish_draft }
+import ./helpers {
+  Week, ask_for, edit_policy, friday_off, grant_to, hours, invited, march, own_duty, plan, play,
+  publish_draft, signed_in, week_of_earlies,
+}
+import ./people
+import ./requests
 import ./roles { Role }
 
 with scenarios

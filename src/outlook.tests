@@ -1,12 +1,8 @@
 import server/scenarios { wait }
-import ./account { signed_in }
 import ./board
-import ./duty { hours, march }
-import ./main { play }
-import ./people { invited }
-import ./planning { cell_of, plan }
-import ./policy { edit_policy }
-import ./review { publish_draft }
+import ./helpers {
+  cell_of, edit_policy, hours, invited, march, plan, play, publish_draft, signed_in,
+}
 
 with scenarios
 

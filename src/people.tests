@@ -1,26 +1,8 @@
 import test_tabs { open_tab }
 import server/scenarios { TestClient, anonymous, checkpoint }
-import ./account { mailed_code, signed_in }
-import ./main { play }
+import ./helpers { invited, id_of, listed, mailed_code, play, signed_in }
 import ./people
 import ./reset
-import ./roles { Role }
-
-// Returns someone whom the admin has invited, and their account's id.
-pub fn invited(name: Str, role: Role = :officer) -> (TestClient, Text) {
-  (admin, since) = (signed_in("admin"), checkpoint())
-  login = name.lower_ascii().replace(" ", ".")
-  admin.send(Server.people.invite(name, "{login}@example.com", role))
-  anonymous().send(Server.reset.set_password(mailed_code(login, since), "a-password"))
-  (signed_in(login), id_of(admin, login))
-}
-
-fn id_of(staff: TestClient, name: Str) -> Text { copy listed(staff, name).id }
-
-fn listed(staff: TestClient, name: Str) -> Person {
-  everyone = staff.send(Server.people.list())
-  copy (everyone.first_where(it => it.email == "{name}@example.com") else panic("not listed"))
-}
 
 test "an admin invites someone as a supervisor, demotes them, and disables them"
     with scenarios, test_tabs {

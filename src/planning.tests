@@ -1,25 +1,12 @@
 import tasks
 import server/scenarios { TestClient, wait }
-import ./account { signed_in }
 import ./board { Cell }
-import ./duty { hours, march }
-import ./main { play }
-import ./people { invited }
-import ./policy { edit_policy }
-import ./review { publish_draft }
+import ./helpers {
+  cell_of, edit_policy, hours, invited, march, plan, play, publish_draft, signed_in,
+}
+import ./people
 
 with scenarios
-
-pub fn cell_of(planner: TestClient, officer_id: Str, day: Int) -> Cell {
-  week = planner.send(Server.board.week(march(day)))
-  row = week.rows.first_where(it => it.id == officer_id) else panic("they aren't on the board")
-  copy row.cells[march(day).weekday() - 1]
-}
-
-// Drafts a shift, or a day off, for that day of March.
-pub fn plan(planner: TestClient, officer_id: Str, day: Int, shift: Shift?) {
-  planner.send(Server.planning.set(Seen.of(cell_of(planner, officer_id, day).slot), shift))
-}
 
 test "a drafted duty is priced by its notice, which shrinks while it waits" {
   play(() => {

@@ -3,24 +3,15 @@ import test_tabs { BrowserTab, css }
 import server/saved_state
 import server/scenarios { TestClient, kill, start, wait }
 import ../share/scale { Band }
-import ./account { signed_in }
 import ./board
-import ./compensation { account_for }
-import ./duty { hours, march }
-import ./main { play }
-import ./people { invited }
-import ./planning { cell_of, plan }
-import ./review { publish_draft, quote_of }
+import ./helpers {
+  account_for, cell_of, edit_policy, hours, invited, march, plan, play, publish_draft, quote_of,
+  signed_in,
+}
+import ./review
 import ./roles { Role }
 
 with scenarios
-
-pub fn edit_policy(admin: TestClient, make_edit: fn(edit Terms)) {
-  saved = copy admin.send(Server.policy.current()).terms
-  var edited = copy saved
-  make_edit(edit edited)
-  _ = admin.send(Server.policy.change(Edit.of(saved, edited)))
-}
 
 test "an admin changes the rules, and an officer reads them" with test_tabs {
   play(() => {

@@ -4,21 +4,20 @@ import calls { CallError, Seen }
 import time { TimeOfDay }
 import server/scenarios { TestClient, checkpoint, move_clock }
 import ../share/scale { Band }
-import ./account { signed_in }
-import ./compensation { account_for }
 import ./decisions
 import ./draft { Slot }
-import ./duty { march }
+import ./helpers {
+  account_for, cell_of, edit_policy, hours, invited, march, plan, play, publish_draft, quote_of,
+  signed_in,
+}
 import ./leave
-import ./main { play }
 import ./my_duties
-import ./people { invited }
+import ./people
 import ./plain_model { Fate, Hours, Model, Place }
 import ./planning { Copied }
-import ./policy { edit_policy }
 import ./recall
 import ./requests { OwnDuty, Portion }
-import ./review { publish_draft, quote_of }
+import ./review
 import ./waiting
 
 type Officer = Int where 0 <= it <= 1
@@ -293,7 +292,7 @@ fn Unit.book(edit self, officer: Int, day: Day, booking: Booking) {
     }
   }
 
-  shift = shift_of(@model.published(officer, @day(day))) else duty.hours(6, 14)
+  shift = shift_of(@model.published(officer, @day(day))) else hours(6, 14)
   asking = Server.requests.ask(Seen.of(OwnDuty { day: march(@day(day)), shift }), portion)
   is_asked = @model.ask(officer, @day(day), minutes, booking.extent is :first(_))
   expect is_asked == is_accepted(() => @officers[officer].0.send(asking))
@@ -405,7 +404,7 @@ fn Unit.compare_officers(self) {
       expect day.shift == shift_of(@model.published(number, first + i))
       expect hours_of(day.time_off) == granted
       if granted is not none {
-        expect hours_of(planning.cell_of(@admin, id, first + i).time_off) == granted
+        expect hours_of(cell_of(@admin, id, first + i).time_off) == granted
       }
     }
   }

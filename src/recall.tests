@@ -1,22 +1,16 @@
 import tasks
 import test_tabs { css }
 import server/scenarios { TestClient, checkpoint, wait }
-import ./account { signed_in }
-import ./decisions { friday_off, grant_to, totals }
-import ./duty { hours, march }
+import ./helpers {
+  Week, ask_for, cell_of, fates, friday_off, grant_to, hours, invited, march, plan, play, quote_of,
+  requests_on, signed_in, terms_of, totals,
+}
 import ./history
-import ./leave { Week }
-import ./main { play }
-import ./people { invited }
-import ./planning { cell_of, plan }
-import ./requests { ask_for, fates, requests_on }
-import ./review { publish_draft, quote_of }
+import ./people
+import ./requests
+import ./review
 
 with scenarios
-
-pub fn terms_of(supervisor: TestClient, id: Str, day: Int, number: Int = 1) -> Seen<Terms> {
-  Seen.of(supervisor.send(Server.recall.offer(id, march(day), number)).terms)
-}
 
 test "a recall is a publication of its own, which returns the time off and leaves the draft" {
   play(() => {

@@ -1,30 +1,13 @@
 import tasks
 import test_tabs { BrowserTab, css }
 import server/scenarios { TestClient, wait }
-import ./bookings { change_hours }
-import ./compensation { account_for }
-import ./decisions { friday_off, grant_to }
-import ./duty { hours, march }
-import ./leave { Week, week_of_earlies }
-import ./main { play }
-import ./planning { plan }
-import ./review { publish_draft }
+import ./decisions
+import ./helpers {
+  Week, account_for, ask_for, change_hours, fates, friday_off, grant_to, hours, march, own_duty,
+  plan, play, publish_draft, requests_on, week_of_earlies,
+}
 
 with scenarios
-
-pub fn own_duty(day: Int, shift: Shift = hours(6, 14)) -> Seen<OwnDuty> {
-  Seen.of(OwnDuty { day: march(day), shift })
-}
-
-// Asks for time off from an early on that day of March.
-pub fn ask_for(officer: TestClient, day: Int, portion: Portion = :all, post: Str = "") {
-  officer.send(Server.requests.ask(own_duty(day, hours(6, 14, post)), portion))
-}
-
-// Each request's day of the month, and what became of it.
-pub fn fates(reader: TestClient, id: Str) -> List<(Int, Status)> {
-  reader.send(Server.requests.list(id)).map(it => (Int(it.day.day), it.status))
-}
 
 test "an officer can't ask for more than is left after their waiting requests" {
   play(() => {
@@ -116,11 +99,6 @@ test "requests that are sent at once can't share a day, or be for more than is l
 }
 
 // ## Through the page
-
-// What each request's row shows, piece by piece.
-pub fn requests_on(tab: BrowserTab) -> List<Text> {
-  tab.texts(css(".requests :is(span, small, strong, button)"))
-}
 
 test "an officer asks from My duties, and withdraws from My time off" with test_tabs {
   play(() => {

@@ -1,25 +1,12 @@
 import tasks
 import test_tabs { css }
 import server/scenarios { TestClient, becomes_true, kill, start_build, wait }
-import ./account { signed_in }
-import ./duty { hours, march }
-import ./main { play }
-import ./people { invited }
-import ./planning { cell_of, plan }
-import ./policy { edit_policy }
+import ./helpers {
+  cell_of, edit_policy, hours, invited, march, plan, play, publish_draft, quote_of, signed_in,
+}
+import ./people
 
 with scenarios
-
-pub fn quote_of(planner: TestClient, through: Date? = none) -> Quote {
-  copy planner.send(Server.review.current(through)).quote
-}
-
-// Publishes the draft, and returns what that cost.
-pub fn publish_draft(supervisor: TestClient, reason: Reason = "", through: Date? = none) -> Int {
-  quote = quote_of(supervisor, through)
-  supervisor.send(Server.review.publish(Seen.of(quote), reason))
-  quote.minutes
-}
 
 // A supervisor, and the id of an officer called Ann.
 fn small_unit() -> (TestClient, Text) { (invited("Sam", :supervisor).0, invited("Ann").1) }

@@ -1,11 +1,11 @@
 import ../share/scale { Scale }
-import ./duty { duty, march }
+import ./helpers { duty_on, march }
 import ./state { NextScale }
 
 fn hour(number: Int) -> Moment { march(1).start_of_day() + 1h * number }
 
 fn added(day: Int, start: Int) -> Change {
-  Change { day: march(day), was: none, now: duty(day, start, (start + 8) % 24) }
+  Change { day: march(day), was: none, now: duty_on(day, start, (start + 8) % 24) }
 }
 
 table Rates | bands: List<(Int, Int)> {

@@ -1,13 +1,8 @@
 import server/scenarios { checkpoint, wait }
-import ./account { signed_in }
-import ./duty { hours, march }
 import ./decisions
-import ./leave { Week, week_of_earlies }
-import ./main { play }
-import ./people { invited }
-import ./planning { plan }
-import ./requests { ask_for }
-import ./review { publish_draft }
+import ./helpers {
+  Week, ask_for, hours, invited, march, plan, play, publish_draft, signed_in, week_of_earlies,
+}
 
 test "publication mails each affected officer once, and drafting mails nobody" with scenarios {
   play(() => {

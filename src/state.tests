@@ -1,7 +1,8 @@
 // These tests break each rule in `State.rules` on purpose. The mutations never do, so nothing else
 // would notice if a rule were weakened or removed.
 import ../share/shift { o_clock }
-import ./duty { Change, TimeOff, duty, march, off }
+import ./duty { Change, TimeOff }
+import ./helpers { duty_on, march, off }
 
 fn the_time() -> Moment { march(2).at(o_clock(12)) }
 
@@ -42,7 +43,7 @@ test "only an admin changes the policy" {
 
 test "only a planner edits the draft or the usual shifts" {
   rule = "only a planner edits the draft or the usual shifts"
-  entry = Private(planners, DraftEntry { duty: duty(3, 6, 14) })
+  entry = Private(planners, DraftEntry { duty: duty_on(3, 6, 14) })
   expect broken_by(:planner, State {}, db => db.draft.put(("ann", march(3)), entry)) is none
   expect broken_by(:officer, State {}, db => db.draft.put(("sam", march(3)), entry)) == rule
   expect broken_by(:officer, State {}, db => db.patterns = []) == rule
@@ -72,7 +73,7 @@ fn publish(
 fn roster() -> State {
   var db = State {}
   db.people.put("ann", Person { name: "Ann", is_rostered: true })
-  for it in [duty(2, 6, 14), duty(4, 14, 22), duty(6, 6, 14)] {
+  for it in [duty_on(2, 6, 14), duty_on(4, 14, 22), duty_on(6, 6, 14)] {
     publish(edit db, "ann", it.day.day, it)
   }
 
@@ -85,7 +86,7 @@ test "only a supervisor publishes, and not for themselves" {
   rule = "only a supervisor publishes, and not for themselves"
   expect broken_by(:supervisor, roster(), db => publish(edit db, "ann", 4, none)) is none
   expect broken_by(:planner, roster(), db => publish(edit db, "ann", 4, none)) == rule
-  expect broken(db => publish(edit db, "sam", 4, duty(4, 6, 14))) == rule
+  expect broken(db => publish(edit db, "sam", 4, duty_on(4, 6, 14))) == rule
 }
 
 test "after the first publication, a new scale waits 168 hours" {
@@ -171,35 +172,35 @@ test "duties and time off stay under the same name" {
   var before = State {}
   before.people.put("ann", Person { name: "Ann", is_rostered: true })
   expect broken_by(:admin, before, db => db.people.put("ann", bo)) is none
-  before.draft.put(("ann", march(3)), Private(planners, DraftEntry { duty: duty(3, 6, 14) }))
+  before.draft.put(("ann", march(3)), Private(planners, DraftEntry { duty: duty_on(3, 6, 14) }))
   expect broken_by(:admin, before, db => db.people.put("ann", bo)) == rule
   expect broken_by(:admin, before, db => db.people.remove("ann")) == rule
 }
 
 test "a duty that has started is never changed" {
   rule = "a duty that has started is never changed"
-  expect broken(db => publish(edit db, "ann", 2, each(none, some(duty(2, 14, 22))))) == rule
-  expect broken(db => publish(edit db, "bo", 2, duty(2, 12, 20))) == rule
+  expect broken(db => publish(edit db, "ann", 2, each(none, some(duty_on(2, 14, 22))))) == rule
+  expect broken(db => publish(edit db, "bo", 2, duty_on(2, 12, 20))) == rule
 }
 
 test "the time zone is fixed once there's a duty" {
   rule = "the time zone is fixed once there's a duty"
   var drafted = State {}
   expect broken_by(:admin, drafted, db => db.policy.zone = "Europe/Oslo") is none
-  drafted.draft.put(("ann", march(3)), Private(planners, DraftEntry { duty: duty(3, 6, 14) }))
+  drafted.draft.put(("ann", march(3)), Private(planners, DraftEntry { duty: duty_on(3, 6, 14) }))
   expect broken_by(:admin, drafted, db => db.policy.zone = "Europe/Oslo") == rule
   expect broken(db => db.policy.zone = "Europe/Oslo") == rule
 }
 
 test "no published roster breaks the minimum rest" {
   rule = "no published roster breaks the minimum rest"
-  expect broken(db => publish(edit db, "ann", 5, duty(5, 9, 19))) is none
-  expect broken(db => publish(edit db, "ann", 5, duty(5, 8, 19))) == rule
-  expect broken(db => publish(edit db, "ann", 5, duty(5, 9, 20))) == rule
-  expect broken(db => publish(edit db, each("al", "bo"), 5, duty(5, 1, 23))) is none
+  expect broken(db => publish(edit db, "ann", 5, duty_on(5, 9, 19))) is none
+  expect broken(db => publish(edit db, "ann", 5, duty_on(5, 8, 19))) == rule
+  expect broken(db => publish(edit db, "ann", 5, duty_on(5, 9, 20))) == rule
+  expect broken(db => publish(edit db, each("al", "bo"), 5, duty_on(5, 1, 23))) is none
 
   var tight = roster()
-  publish(edit tight, "ann", 5, duty(5, 9, 17))
+  publish(edit tight, "ann", 5, duty_on(5, 9, 17))
   expect broken_by(:admin, tight, db => db.policy.rest_hours = 12) == rule
 }
 
@@ -213,7 +214,7 @@ test "every published change is told to its officer" {
 }
 
 test "a change isn't paid twice by listing it twice" {
-  change = Change { day: march(4), was: duty(4, 14, 22), now: none }
+  change = Change { day: march(4), was: duty_on(4, 14, 22), now: none }
   priced = PricedChange { change, price: change.price(first_policy.scale, the_time()) }
   bulletin = Bulletin { published_at: the_time(), reason: "", changes: [priced, priced] }
   expect broken(db => {
@@ -227,7 +228,7 @@ test "time off is only earned by a published change, at the notice that it reall
   expect broken(db => publish(edit db, "ann", 4, none, at: the_time() - 240h)) == rule
   expect broken(db => {
     publish(edit db, "ann", 4, none)
-    db.duties.put(("ann", march(4)), duty(4, 14, 22))
+    db.duties.put(("ann", march(4)), duty_on(4, 14, 22))
   }) == rule
 
   expect broken(db => {
@@ -303,7 +304,7 @@ fn put_request(
   minutes: Int = 60,
   number: Int = 1,
 ) {
-  asked = db.duties.get((id, march(day))) else duty(day, 6, 14)
+  asked = db.duties.get((id, march(day))) else duty_on(day, 6, 14)
   request = Request { number, duty: asked, time_off: off(asked, minutes, false), grants: 0, status }
 
   db.requests.put((id, march(day)), Private(id, request))
@@ -312,7 +313,7 @@ fn put_request(
 // Sam has the duties that Ann has, and each has a request with that status on the 2nd and the 4th.
 fn roster_with(status: Status) -> State {
   var db = roster()
-  for it in [duty(2, 6, 14), duty(4, 14, 22), duty(6, 6, 14)] {
+  for it in [duty_on(2, 6, 14), duty_on(4, 14, 22), duty_on(6, 6, 14)] {
     publish(edit db, "sam", it.day.day, it)
   }
 
@@ -370,19 +371,19 @@ test "a request is no longer than its published duty, and doesn't outlast its ho
     is none
   expect broken_by(:admin, before, db => put_request(edit db, "sam", 6, :waiting, minutes: 481))
     == rule
-  expect broken_by(:admin, before, db => publish(edit db, "ann", 4, duty(4, 14, 22, "Court")))
+  expect broken_by(:admin, before, db => publish(edit db, "ann", 4, duty_on(4, 14, 22, "Court")))
     is none
   expect broken_by(
     :admin,
     before,
-    db => publish(edit db, "ann", 4, each(none, some(duty(4, 14, 23)))),
+    db => publish(edit db, "ann", 4, each(none, some(duty_on(4, 14, 23)))),
   ) == rule
 }
 
 test "a waiting request only moves with its duty, and still asks for the same" {
   rule = "a request stays on its officer's record, and only moves forward"
   key: (Text, Date) = ("ann", march(4))
-  (later, last_hour) = (duty(4, 15, 23), off(duty(4, 14, 22), 60, false))
+  (later, last_hour) = (duty_on(4, 15, 23), off(duty_on(4, 14, 22), 60, false))
   right = Request {
     number: 1,
     duty: later,
@@ -407,7 +408,7 @@ test "a waiting request only moves with its duty, and still asks for the same" {
     (Request { ..right, time_off: off(later, 60, true) }, rule),
     (Request { ..right, status: :granted }, rule),
     (
-      Request { ..right, duty: duty(4, 16, 23) },
+      Request { ..right, duty: duty_on(4, 16, 23) },
       "a request is no longer than its published duty, and doesn't outlast its hours",
     ),
   ]
@@ -420,12 +421,15 @@ test "a waiting request only moves with its duty, and still asks for the same" {
 }
 
 test "granted time off doesn't outlast its duty's hours" {
-  expect broken_by(:admin, roster_with(:granted), db => publish(edit db, "ann", 4, duty(4, 14, 23)))
-    == "a request is no longer than its published duty, and doesn't outlast its hours"
+  expect broken_by(
+    :admin,
+    roster_with(:granted),
+    db => publish(edit db, "ann", 4, duty_on(4, 14, 23)),
+  ) == "a request is no longer than its published duty, and doesn't outlast its hours"
 }
 
 test "until it's over, granted time off is only ended by its officer or a publication" {
-  (before, last_hour) = (roster_with(:granted), off(duty(4, 14, 22), 60, false))
+  (before, last_hour) = (roster_with(:granted), off(duty_on(4, 14, 22), 60, false))
   expect broken_by(:admin, before, db => put_request(edit db, "ann", 4, :ended))
     == "until it's over, granted time off is only ended by its officer or a publication"
   expect broken_by(:admin, before, db => {
@@ -448,7 +452,7 @@ test "until it's over, granted time off is only ended by its officer or a public
   }) == "time off is only earned by a published change, at the notice that it really gives"
 
   expect broken_by(:admin, before, db => {
-    publish(edit db, "ann", 4, duty(4, 14, 22), time_off: last_hour)
+    publish(edit db, "ann", 4, duty_on(4, 14, 22), time_off: last_hour)
   }) == "time off is only earned by a published change, at the notice that it really gives"
 }
 
@@ -464,7 +468,7 @@ test "granted time off is only struck out once its last minute has passed" {
     (4, 480, true, true),
   )
   key: (Text, Date) = ("ann", march(2))
-  today = duty(2, start, start + 8)
+  today = duty_on(2, start, start + 8)
   time_off = off(today, minutes, is_at_start)
   granted = Request { number: 1, duty: today, time_off, grants: 1, status: :granted }
   var before = roster()
@@ -495,12 +499,12 @@ test "a release doesn't start on a duty that's misfiled, or is nobody's" {
   expect rules.has_valid_rows(roster())
 
   var db = roster()
-  endless = Duty { ..duty(8, 6, 14), ends: march(12).start_of_day() }
+  endless = Duty { ..duty_on(8, 6, 14), ends: march(12).start_of_day() }
   match each("another day", "too long", "drafted", "nobody's") {
-    "another day" => db.duties.put(("ann", march(9)), duty(8, 6, 14))
+    "another day" => db.duties.put(("ann", march(9)), duty_on(8, 6, 14))
     "too long" => db.duties.put(("ann", march(8)), endless)
     "drafted" => db.draft.put(("ann", march(8)), Private(planners, DraftEntry { duty: endless }))
-    else => db.duties.put(("bo", march(8)), duty(8, 6, 14))
+    else => db.duties.put(("bo", march(8)), duty_on(8, 6, 14))
   }
 
   expect not rules.has_valid_rows(db)

@@ -1,16 +1,11 @@
 import test_tabs { BrowserTab, css }
 import server/scenarios { becomes_true, wait }
-import ./account { signed_in }
-import ./bookings { change_hours }
-import ./compensation { account_for }
-import ./decisions { grant_to, totals }
-import ./duty { hours, march }
-import ./leave { Week, week_of_earlies }
-import ./main { play }
-import ./people { invited }
-import ./planning { plan }
-import ./requests { ask_for, own_duty, requests_on }
-import ./review { publish_draft }
+import ./helpers {
+  Week, account_for, ask_for, change_hours, grant_to, hours, invited, march, own_duty, plan, play,
+  publish_draft, requests_on, signed_in, totals, week_of_earlies,
+}
+import ./people
+import ./requests
 
 with scenarios, test_tabs
 

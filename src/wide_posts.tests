@@ -1,12 +1,7 @@
 // A post is free text that a planner puts in the draft, and it's shown on many screens.
 import test_tabs { BrowserTab, css }
 import server/scenarios { TestClient }
-import ./account { signed_in }
-import ./duty { hours }
-import ./main { play }
-import ./people { invited }
-import ./planning
-import ./review { publish_draft }
+import ./helpers { hours, invited, plan, play, publish_draft, signed_in }
 
 with scenarios, test_tabs
 
@@ -15,9 +10,9 @@ const widest_post = "W".repeat(40)
 // The admin, Ann and her id. She has a published duty with that post, and a drafted one.
 fn unit_with_wide_posts() -> (TestClient, TestClient, Text) {
   (admin, (ann, id)) = (signed_in("admin"), invited("Ann"))
-  planning.plan(admin, id, 2, hours(6, 14, widest_post))
+  plan(admin, id, 2, hours(6, 14, widest_post))
   _ = publish_draft(admin)
-  planning.plan(admin, id, 4, hours(6, 14, widest_post))
+  plan(admin, id, 4, hours(6, 14, widest_post))
   (admin, ann, id)
 }
 
@@ -45,8 +40,8 @@ test "the widest post stays within the screen wherever it's shown" {
   width = each(320, 390, 800, 1_280)
   play(() => {
     (admin, ann, id) = unit_with_wide_posts()
-    planning.plan(admin, id, 2, hours(7, 15, widest_post))
-    planning.plan(admin, invited("Bo").1, 2, hours(9, 17, widest_post))
+    plan(admin, id, 2, hours(7, 15, widest_post))
+    plan(admin, invited("Bo").1, 2, hours(9, 17, widest_post))
     (phone, office) = (ann.open_tab("/"), admin.open_tab("/"))
     for tab in [phone, office] { tab.resize(width, 800) }
     screens: List<(BrowserTab, Text)> = [
