@@ -5,10 +5,7 @@ import server/two_worlds
 import ./board
 import ./decisions
 import ./draft { Slot }
-import ./helpers {
-  ask_for, cell_of, grant_to, hours, invited, march, own_duty, plan, play, publish_draft, quote_of,
-  signed_in, terms_of,
-}
+import ./helpers { ask_for, cell_of, grant_to, hours, invited, march, own_duty, plan, play, publish_draft, quote_of, signed_in, terms_of }
 import ./leave
 import ./my_duties
 import ./people
@@ -237,9 +234,9 @@ fn set_up_users(name: Str) -> Customer {
   start = (next_hour - march(1).start_of_day()) / 1h
   plan(planner, id, 1, hours(start, start + 8))
   _ = publish_draft(supervisor, "Reason {name}", through: march(4))
-  officer.send(Server.requests.ask(own_duty(1, hours(start, start + 8)), :first(1)))
+  ask_for(officer, 1, :first(1), shift: hours(start, start + 8))
   grant_to(supervisor, id, 1)
-  ask_for(officer, 3, :all, post: "Post {name}")
+  ask_for(officer, 3, shift: hours(6, 14, "Post {name}"))
   grant_to(supervisor, id, 3)
   wait(1h + 1m)
   supervisor.send(Server.decisions.strike_out(id, march(1), 1))
@@ -247,7 +244,7 @@ fn set_up_users(name: Str) -> Customer {
   officer.send(Server.my_duties.mark_seen(1))
   plan(planner, id, 4, hours(6, 14, "Second post {name}"))
   _ = publish_draft(supervisor, "Second reason {name}", through: march(4))
-  ask_for(officer, 4, :first(60), post: "Second post {name}")
+  ask_for(officer, 4, :first(60), shift: hours(6, 14, "Second post {name}"))
   plan(planner, id, 5, hours(6, 14, "Draft {name}"))
 
   Customer {

@@ -5,7 +5,7 @@ import server/scenarios { TestClient, checkpoint, kill, start, wait }
 import ../share/shift { Shift }
 import ./helpers {
   Week, account_for, ask_for, cell_of, change_hours, edit_policy, fates, grant_to, hours, march,
-  own_duty, plan, play, publish_draft, requests_on, signed_in, totals, week_of_earlies,
+  plan, play, publish_draft, requests_on, signed_in, totals, week_of_earlies,
 }
 import ./leave
 import ./planning
@@ -50,7 +50,7 @@ test "a request stays with its officer in a swap, and costs the time that really
     Week { sam, ann, ann_id, bo, bo_id } = week_of_earlies()
     plan(sam, ann_id, 27, hours(14, 22))
     _ = change_hours(sam, bo_id, 27, hours(22, 6))
-    ann.send(Server.requests.ask(own_duty(27, hours(14, 22)), :all))
+    ask_for(ann, 27, shift: hours(14, 22))
     (anns, bos) = (cell_of(sam, ann_id, 27).slot, cell_of(sam, bo_id, 27).slot)
     sam.send(Server.planning.swap(Seen.of(anns), Seen.of(bos)))
     _ = publish_draft(sam)
@@ -67,7 +67,7 @@ test "a request that grows beyond what's left stops no publication, but can't be
     }
 
     _ = change_hours(sam, ann_id, 6, hours(6, 10))
-    ann.send(Server.requests.ask(own_duty(6, hours(6, 10)), :all))
+    ask_for(ann, 6, shift: hours(6, 10))
     expect change_hours(sam, ann_id, 6, hours(6, 14)) == 60
     expect waiting_for(ann, ann_id) == [("06:00–14:00", 480)]
     expect grant_to(sam, ann_id, 6, moves: 1) fails e

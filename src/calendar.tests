@@ -2,8 +2,8 @@
 import test_tabs { css }
 import server/scenarios { wait }
 import ./helpers {
-  Week, ask_for, change_hours, day_on, edit_policy, grant_to, hours, own_duty, play, requests_on,
-  signed_in, totals, week_of_earlies,
+  Week, ask_for, change_hours, day_on, edit_policy, grant_to, hours, play, requests_on, signed_in,
+  totals, week_of_earlies,
 }
 import ./requests { Portion }
 
@@ -13,7 +13,7 @@ with scenarios, test_tabs
 fn saturday_night(portion: Portion) -> Week {
   week = week_of_earlies()
   expect change_hours(week.sam, week.ann_id, 6, hours(22, 6)) == 2 * 60
-  week.ann.send(Server.requests.ask(own_duty(6, hours(22, 6)), portion))
+  ask_for(week.ann, 6, portion, shift: hours(22, 6))
   week
 }
 

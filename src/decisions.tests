@@ -5,7 +5,7 @@ import server/scenarios { TestClient, kill, start, wait }
 import ../share/shift { Shift }
 import ./helpers {
   Week, account_for, ask_for, cell_of, change_hours, edit_policy, fates, friday_off, grant_to,
-  hours, invited, march, own_duty, plan, play, publish_draft, quote_of, signed_in, terms_of, totals,
+  hours, invited, march, plan, play, publish_draft, quote_of, signed_in, terms_of, totals,
   week_of_earlies,
 }
 import ./history
@@ -180,7 +180,7 @@ test "time off has passed when the unit's clocks reach its end, even if they go 
     edit_policy(signed_in("admin"), terms => terms.zone = "Europe/London")
     Week { sam, ann, ann_id, .. } = week_of_earlies()
     _ = change_hours(sam, ann_id, 27, hours(22, 6))
-    ann.send(Server.requests.ask(own_duty(27, hours(22, 6)), :first(240)))
+    ask_for(ann, 27, :first(240), shift: hours(22, 6))
     grant_to(sam, ann_id, 27)
     granted = copy ann.send(Server.requests.list(ann_id))[0].time_off
     expect granted.hours == "22:00–03:00" and granted.hours_left == "Sun 03:00–06:00"

@@ -162,9 +162,9 @@ pub fn own_duty(day: Int, shift: Shift = hours(6, 14)) -> Seen<OwnDuty> {
   Seen.of(OwnDuty { day: march(day), shift })
 }
 
-// Asks for time off from an early on that day of March.
-pub fn ask_for(officer: TestClient, day: Int, portion: Portion = :all, post: Str = "") {
-  officer.send(Server.requests.ask(own_duty(day, hours(6, 14, post)), portion))
+// Asks for time off from that day's duty, which they were shown as `shift`.
+pub fn ask_for(officer: TestClient, day: Int, portion: Portion = :all, shift: Shift = hours(6, 14)) {
+  officer.send(Server.requests.ask(own_duty(day, shift), portion))
 }
 
 pub fn grant_to(supervisor: TestClient, id: Str, day: Int, number: Int = 1, moves: Int = 0) {

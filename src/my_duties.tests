@@ -1,7 +1,7 @@
 import test_tabs { css }
 import server/scenarios { becomes_true, wait }
 import ./helpers {
-  Week, ask_for, edit_policy, friday_off, grant_to, hours, invited, march, own_duty, plan, play,
+  Week, ask_for, edit_policy, friday_off, grant_to, hours, invited, march, plan, play,
   publish_draft, signed_in, week_of_earlies,
 }
 import ./people
@@ -139,7 +139,7 @@ test "time off costs what really passes when the clocks change, and stays under 
     _ = publish_draft(sam)
     (portion, cost, left) =
       each<(requests.Portion, Int, Text?)>((:all, 7, none), (:first(240), 4, "Sun 03:00–06:00"))
-    ann.send(Server.requests.ask(own_duty(27, hours(22, 6)), portion))
+    ask_for(ann, 27, portion, shift: hours(22, 6))
     grant_to(sam, ann_id, 27)
     expect ann.send(Server.my_duties.balance()).taken == cost * 60
     days = copy ann.send(Server.my_duties.schedule(none)).days

@@ -35,7 +35,7 @@ test "a request is for one minute up to all of a duty that hasn't started, as it
       }
     }
 
-    expect ann.send(Server.requests.ask(own_duty(4, hours(7, 15)), :all)) fails e
+    expect ask_for(ann, 4, shift: hours(7, 15)) fails e
       and e.message == "That duty has just been changed. Look again."
     ask_for(ann, 4, :first(1))
     ask_for(ann, 5, :last(480))
@@ -153,7 +153,7 @@ test "while anything is waiting, the form says how much more they can ask for" w
 
     // A day beyond the four weeks that are shown counts too, and may outgrow what's left.
     _ = change_hours(sam, ann_id, 40, hours(6, 10))
-    ann.send(Server.requests.ask(own_duty(40, hours(6, 10)), :all))
+    ask_for(ann, 40, shift: hours(6, 10))
     expect allowance_of(ann) == "You have 20 h left, but can't ask for more, since 20 h is waiting."
     _ = change_hours(sam, ann_id, 40, hours(6, 11))
     expect allowance_of(ann) == "You have 20 h left, but can't ask for more, since 21 h is waiting."

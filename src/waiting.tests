@@ -1,7 +1,7 @@
 import test_tabs { BrowserTab, css }
 import server/scenarios { becomes_true, wait }
 import ./helpers {
-  Week, account_for, ask_for, change_hours, grant_to, hours, invited, march, own_duty, plan, play,
+  Week, account_for, ask_for, change_hours, grant_to, hours, invited, march, plan, play,
   publish_draft, requests_on, signed_in, totals, week_of_earlies,
 }
 import ./people
@@ -45,7 +45,7 @@ test "the soonest duty comes first, with its officer's time left and the roster'
     for id in [copy cy, copy di] { plan(sam, id, 3, hours(6, 14)) }
     _ = publish_draft(sam)
     for day in [5, 3, 2] { ask_for(ann, day, :last(60)) }
-    bo.send(Server.requests.ask(own_duty(5, hours(5, 13)), :all))
+    ask_for(bo, 5, shift: hours(5, 13))
     ask_for(bo, 3)
     grant_to(sam, bo_id, 3)
 
