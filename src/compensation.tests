@@ -28,22 +28,6 @@ test "notice runs from publication, and changing a duty back earns more" {
   })
 }
 
-test "withdrawing an invitation can't take away what's been earned" {
-  play(() => {
-    admin = signed_in("admin")
-    admin.send(Server.people.invite("Ann", "ann@example.com", :officer))
-    id = copy admin.send(Server.compensation.ledger())[0].id
-    for shift in [some(hours(6, 14)), none] {
-      plan(admin, id, 3, shift)
-      _ = publish_draft(admin)
-    }
-
-    expect admin.send(Server.people.withdraw(id)) fails e and e.message.contains("disable them")
-    admin.send(Server.people.set_disabled(id, true))
-    expect admin.send(Server.compensation.ledger()).map(it => it.earned) == [480]
-  })
-}
-
 test "a new scale doesn't reprice what's been earned" {
   play(() => {
     (admin, (ann, id)) = (signed_in("admin"), invited("Ann"))

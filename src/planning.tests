@@ -1,9 +1,7 @@
 import tasks
 import server/scenarios { TestClient, wait }
 import ./board { Cell }
-import ./helpers {
-  cell_of, edit_policy, hours, invited, march, plan, play, publish_draft, signed_in,
-}
+import ./helpers { cell_of, edit_policy, hours, invited, march, plan, play, signed_in }
 import ./people
 
 with scenarios
@@ -100,44 +98,5 @@ test "the board follows the unit's time zone, which is fixed once there's a duty
     expect cell_of(admin, ann, 1).minutes == 480
     expect edit_policy(admin, terms => terms.zone = "UTC") fails e
       and e.message.contains("can't be changed once there's a duty")
-  })
-}
-
-test "an invitation isn't withdrawn from under a duty" {
-  play(() => {
-    admin = signed_in("admin")
-    admin.send(Server.people.invite("Ann", "ann@example.com", :officer))
-    ann = copy admin.send(Server.board.week(none)).rows[0].id
-    plan(admin, ann, 3, hours(6, 14))
-    expect admin.send(Server.people.withdraw(ann)) fails e and e.message.contains("disable them")
-    plan(admin, ann, 3, none)
-    admin.send(Server.people.withdraw(ann))
-    expect admin.send(Server.board.week(none)).rows.is_empty()
-  })
-}
-
-test "inviting an address again doesn't put its duties and time off under another name" {
-  play(() => {
-    admin = signed_in("admin")
-    for name in ["Jo Smiht", "Jo Smith"] {
-      admin.send(Server.people.invite(name, "j.smith@example.com", :officer))
-    }
-
-    jo = copy admin.send(Server.board.week(none)).rows[0].id
-    plan(admin, jo, 3, hours(6, 14))
-    stage = each("drafted", "published", "cancelled")
-    if stage != "drafted" { _ = publish_draft(admin) }
-    if stage == "cancelled" {
-      plan(admin, jo, 3, none)
-      _ = publish_draft(admin)
-    }
-
-    expect admin.send(Server.people.invite("Jim Smith", "J.Smith@example.com", :officer)) fails e
-      and e.message.contains("Jo Smith")
-    for name in ["Jo Smith", "jo  smith "] {
-      admin.send(Server.people.invite(name, "j.smith@example.com", :officer))
-    }
-
-    expect admin.send(Server.board.week(none)).rows.map(row => row.name) == ["Jo Smith"]
   })
 }

@@ -1,11 +1,13 @@
-// Plays random steps against the real server and a plain model. They're on the days around a change
-// of the clocks and a week later, so that they often meet.
+// Plays random steps against the real server and plain_model.tests. They're on the days around a
+// change of the clocks and a week later, so that they often meet.
 import calls { CallError, Seen }
-import time { TimeOfDay }
+import time { Date, TimeOfDay }
 import server/scenarios { TestClient, checkpoint, move_clock }
 import ../share/scale { Band }
+import ../share/shift { Shift }
 import ./decisions
 import ./draft { Slot }
+import ./duty
 import ./helpers {
   account_for, cell_of, edit_policy, hours, invited, march, plan, play, publish_draft, quote_of,
   signed_in,
