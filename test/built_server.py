@@ -1,5 +1,5 @@
 """Starts the built server for a script, and calls its exports."""
-import contextlib, json, os, subprocess, time, urllib.error, urllib.request
+import contextlib, json, os, subprocess, tarfile, time, urllib.error, urllib.request
 
 URL, PASSWORD = os.environ["URL"], "a-long-password"
 browser = urllib.request.build_opener(urllib.request.ProxyHandler({}))
@@ -51,3 +51,10 @@ def running():
         finally:
             server.kill()
             server.wait()
+
+
+def running_on(archive_name):
+    """The same, on the data that an earlier release saved in that archive."""
+    with tarfile.open(os.path.join(os.path.dirname(__file__), archive_name)) as archive:
+        archive.extractall()
+    return running()

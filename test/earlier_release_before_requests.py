@@ -3,8 +3,7 @@
 
 There Ann earned 16 hours. She has 8 recorded for 7 March 2099, which is a day off, and 1 for the 5th,
 which has a duty."""
-import os, tarfile
-from built_server import call, running
+from built_server import call, running_on
 
 
 def totals():
@@ -12,10 +11,7 @@ def totals():
     return account["earned"], account["taken"], account["left"]
 
 
-with tarfile.open(os.path.join(os.path.dirname(__file__), "earlier_release.tar.gz")) as archive:
-    archive.extractall()
-
-with running():
+with running_on("earlier_release_before_requests.tar.gz"):
     assert totals() == (960, 540, 420)
     [row] = call("board/week", day="2099-03-05")["rows"]
     thursday = row["cells"][3]

@@ -3,13 +3,9 @@
 
 There Ann has three nights of 22:00–06:00 in March 2099. She's waiting for the last 3 hours of
 Thursday the 5th, has the first 2 of Friday off, and was recalled from the first 3 of Saturday."""
-import os, tarfile
-from built_server import call, running
+from built_server import call, running_on
 
-with tarfile.open(os.path.join(os.path.dirname(__file__), "after_midnight.tar.gz")) as archive:
-    archive.extractall()
-
-with running():
+with running_on("earlier_release_before_weekdays.tar.gz"):
     [account] = call("compensation/ledger")
     assert (account["earned"], account["taken"]) == (600, 120), account
 

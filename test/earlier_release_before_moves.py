@@ -3,13 +3,9 @@
 
 There Ann has 20 hours left, and earlies in March 2099. She's waiting for the first 8 hours of the
 2nd and the last 3 of the 3rd. Her request for the 4th lapsed when that duty was changed."""
-import os, tarfile
-from built_server import call, running
+from built_server import call, running_on
 
-with tarfile.open(os.path.join(os.path.dirname(__file__), "waiting_requests.tar.gz")) as archive:
-    archive.extractall()
-
-with running():
+with running_on("earlier_release_before_moves.tar.gz"):
     [ann] = call("board/week", day="2099-03-02")["rows"]
     for cell in ann["cells"][:3]:
         call("planning/set", seen=cell["slot"], shift={"start": "07:00", "end": "17:00", "post": ""})
