@@ -5,7 +5,10 @@ import server/two_worlds
 import ./board
 import ./decisions
 import ./draft { Slot }
-import ./helpers { ask_for, cell_of, grant_to, hours, invited, march, own_duty, plan, play, publish_draft, quote_of, signed_in, terms_of }
+import ./helpers {
+  ask_for, cell_of, grant_to, hours, invited, march, own_duty, plan, play, publish_draft, quote_of,
+  signed_in, terms_of,
+}
 import ./leave
 import ./my_duties
 import ./people

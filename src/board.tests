@@ -4,7 +4,7 @@ import server/scenarios { becomes_true, wait }
 import ../share/words
 import ./helpers {
   Week, ask_for, cell_of, day_on, edit_policy, friday_off, grant_to, hours, invited, plan, play,
-  publish_draft, signed_in, week_of_earlies,
+  publish_draft, quote_of, signed_in, totals, week_of_earlies,
 }
 import ./people
 import ./review
@@ -216,6 +216,75 @@ test "the board shows what a change replaces, and locks a duty as it starts" {
     expect day_on(tab, "Ann, Thu 4 Mar") == ["Off", "10:00–18:00", "+4 h"]
     expect tab.texts(css("th small"))[..4] == ["1 on duty", "0 on duty", "1 on duty", "0 on duty"]
     expect tab.is_disabled("Ann, Mon 1 Mar")
+  })
+}
+
+test "duties that overlap are flagged in the editor, on the board and in the draft" {
+  play(() => {
+    tab = week_of_earlies().sam.open_tab("/roster")
+    tab.click("Ann, Thu 4 Mar")
+    tab.type("Starts", "22:00")
+    tab.type("Ends", "07:00")
+    warning: Text = "Thu 4 Mar 22:00–07:00 overlaps Fri 5 Mar 06:00–14:00."
+    expect tab.texts(css(".preview :is(strong, p)"))
+      == ["Costs 4 h 30 min if published now", warning]
+    tab.click("Save to draft")
+    expect day_on(tab, "Ann, Fri 5 Mar") == ["06:00–14:00", "Overlaps"]
+    tab.visit("/draft")
+    expect tab.texts(css(".problems li")) == ["Ann: {warning}"] and tab.is_disabled("Publish")
+  })
+}
+
+test "the editor gives no price for a start that has passed, or that the clocks skip" {
+  play(() => {
+    edit_policy(signed_in("admin"), terms => terms.zone = "Europe/London")
+    sam = week_of_earlies().sam
+    tab = sam.open_tab("/roster")
+    tab.click("Ann, Mon 1 Mar")
+    tab.click(css("dialog button", text: "Early"))
+    expect tab.texts(css(".preview")) == ["That start time has passed."]
+
+    later = sam.open_tab("/roster?week=2027-03-28")
+    later.click("Ann, Sun 28 Mar")
+    later.type("Starts", "01:30")
+    later.type("Ends", "09:00")
+    expect later.texts(css(".preview"))
+      == ["The clocks skip 01:30 on Sun 28 Mar. Choose another time."]
+  })
+}
+
+test "a change that's left until its duty has started is flagged, and is undone from the board" {
+  play(() => {
+    Week { sam, ann, ann_id, .. } = week_of_earlies()
+    plan(sam, ann_id, 2, hours(7, 15))
+    wait(21h + 1m)
+    tab = sam.open_tab("/draft")
+    expect tab.texts(css(".problems li"))
+      == ["Ann, Tue 2 Mar: This duty has already started. Undo that change."]
+    expect tab.is_disabled("Publish")
+
+    tab.visit("/roster")
+    expect day_on(tab, "Ann, Tue 2 Mar") == ["07:00–15:00", "06:00–14:00", "Can't publish"]
+    tab.click("Ann, Tue 2 Mar")
+    tab.click("Undo change")
+    expect day_on(tab, "Ann, Tue 2 Mar") == ["06:00–14:00"] and tab.is_disabled("Ann, Tue 2 Mar")
+    expect totals(ann, ann_id) == [20, 0, 20]
+  })
+}
+
+test "repeating a week says what it left out, and when there was nothing to copy" {
+  play(() => {
+    sam = week_of_earlies().sam
+    wait(8 * 24h)
+    tab = sam.open_tab("/roster")
+    for report in [
+      "Copied 8 duties into the draft. Left out 2 whose time has passed or is skipped by a clock change.",
+      "There was nothing to copy. Only officers with an empty week are filled in.",
+    ] {
+      tab.click("Repeat a week")
+      tab.click("Week of 1 Mar")
+      expect tab.is_visible(report) and quote_of(sam).minutes == 36 * 60
+    }
   })
 }
 

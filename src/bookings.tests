@@ -4,8 +4,8 @@ import test_tabs { css }
 import server/scenarios { TestClient, checkpoint, kill, start, wait }
 import ../share/shift { Shift }
 import ./helpers {
-  Week, account_for, ask_for, cell_of, change_hours, edit_policy, fates, grant_to, hours, march,
-  plan, play, publish_draft, requests_on, signed_in, totals, week_of_earlies,
+  Week, account_for, ask_for, cell_of, change_hours, edit_policy, fates, friday_off, grant_to,
+  hours, march, plan, play, publish_draft, requests_on, signed_in, totals, week_of_earlies,
 }
 import ./leave
 import ./planning
@@ -161,5 +161,28 @@ test "a request is sorted, and lapses, by its duty's new start" with test_tabs {
     wait(1m)
     expect fates(ann, ann_id) == [(2, :lapsed)]
     expect grant_to(sam, ann_id, 2, moves: 1) fails e and e.message.contains("lapsed")
+  })
+}
+
+test "one publication changes a post, lapses a request and returns time off" with test_tabs {
+  play(() => {
+    Week { sam, ann, ann_id, .. } = friday_off(:last(180))
+    ask_for(ann, 4)
+    plan(sam, ann_id, 3, hours(6, 14, "Custody"))
+    plan(sam, ann_id, 4, none)
+    plan(sam, ann_id, 5, hours(7, 15))
+    expect publish_draft(sam) == 5 * 60
+
+    tab = ann.open_tab("/time-off/{ann_id}")
+    expect tab.texts(css(".bulletin li > :is(strong, small, .price)"))[..9] == [
+      "Wed 3 Mar", "44 h 59 min of notice · Same hours", "0 min",
+      "Thu 4 Mar", "2 days 20 h of notice · 50% of 8 h", "4 h",
+      "Fri 5 Mar", "3 days 20 h of notice · 25% of 4 h", "1 h",
+    ]
+    expect requests_on(tab) == [
+      "Fri 5 Mar 2027, 11:00–14:00", "Granted by Sam", "Returned by a change", "3 h",
+      "Thu 4 Mar 2027, 06:00–14:00", "Lapsed", "8 h",
+    ]
+    expect tab.texts(css(".stats dd")) == ["25 h", "25 h", "0 min"]
   })
 }

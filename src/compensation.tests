@@ -5,7 +5,6 @@ import ./helpers {
 }
 import ./leave
 import ./my_duties
-import ./people
 
 with scenarios
 

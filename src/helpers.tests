@@ -163,7 +163,12 @@ pub fn own_duty(day: Int, shift: Shift = hours(6, 14)) -> Seen<OwnDuty> {
 }
 
 // Asks for time off from that day's duty, which they were shown as `shift`.
-pub fn ask_for(officer: TestClient, day: Int, portion: Portion = :all, shift: Shift = hours(6, 14)) {
+pub fn ask_for(
+  officer: TestClient,
+  day: Int,
+  portion: Portion = :all,
+  shift: Shift = hours(6, 14),
+) {
   officer.send(Server.requests.ask(own_duty(day, shift), portion))
 }
 

@@ -1,7 +1,7 @@
 import test_tabs { BrowserTab, css }
 import unicode
 import server/scenarios
-import ./helpers { Week, hours, invited, plan, play, publish_draft, week_of_earlies }
+import ./helpers { Week, change_hours, hours, invited, plan, play, publish_draft, week_of_earlies }
 import ./my_duties
 import ./review
 
@@ -47,6 +47,43 @@ test "the second page of revisions starts where the first one ends" {
     expect (first.revisions + second.revisions).map(it => it.number)
       == List.filled_by(21, i => 21 - i)
     expect second.older is none
+  })
+}
+
+test "a list has links to its other pages only once it's longer than one" with test_tabs {
+  play(() => {
+    Week { sam, ann, ann_id, .. } = week_of_earlies()
+    (hers, his) = (ann.open_tab("/time-off/{ann_id}"), sam.open_tab("/published"))
+    (notices, revisions, links) = (css(".bulletin"), css("tbody tr"), css("[aria-label=Pages] a"))
+    for count in 2..=21 {
+      _ = change_hours(sam, ann_id, 18 + count, hours(6, 14))
+      if count is 10 | 11 {
+        hers.reload()
+        expect hers.count(notices) == 10
+        expect hers.texts(links) == if count == 11 { ["Older changes"] } else { [] }
+      }
+
+      if count is 20 | 21 {
+        his.reload()
+        expect his.count(revisions) == 20
+        expect his.texts(links) == if count == 21 { ["Older revisions"] } else { [] }
+      }
+    }
+
+    his.click("Older revisions")
+    expect his.texts(css("tbody td:is(:first-child, :last-child)")) == ["Revision 1", "40 h"]
+    expect his.texts(links) == ["Newest revisions"]
+    his.click("Newest revisions")
+    expect his.address() == "/published" and his.count(revisions) == 20
+
+    hers.reload()
+    hers.click("Older changes")
+    expect hers.count(notices) == 10 and hers.texts(links) == ["Newest changes", "Older changes"]
+    hers.click("Older changes")
+    expect hers.count(notices) == 1 and hers.texts(css(".bulletin .badge")) == ["Earned 20 h"]
+    expect hers.texts(links) == ["Newest changes"]
+    hers.click("Newest changes")
+    expect hers.address() == "/time-off/{ann_id}" and hers.count(notices) == 10
   })
 }
 

@@ -2,7 +2,8 @@ import tasks
 import test_tabs { css }
 import server/scenarios { TestClient, wait }
 import ./helpers {
-  Week, account_for, hours, invited, march, plan, play, publish_draft, signed_in, week_of_earlies,
+  Week, account_for, ask_for, fates, hours, invited, march, plan, play, publish_draft, signed_in,
+  totals, week_of_earlies,
 }
 import ./people
 
@@ -81,5 +82,17 @@ test "time off is only recorded for a duty that has started, up to its length" {
       and e.message == "That duty hasn't started, so they have to ask for it."
     sam.send(Server.leave.record(ann_id, march(2), 2, 0))
     expect account_for(ann, ann_id).left == 18 * 60
+  })
+}
+
+test "a day whose request has lapsed can have time off recorded, once" {
+  play(() => {
+    Week { sam, ann, ann_id, .. } = week_of_earlies()
+    ask_for(ann, 2)
+    wait(21h + 1m)
+    sam.send(Server.leave.record(ann_id, march(2), 2, 0))
+    expect fates(ann, ann_id) == [(2, :lapsed)] and totals(ann, ann_id) == [20, 2, 18]
+    expect sam.send(Server.leave.record(ann_id, march(2), 1, 0)) fails e
+      and e.message == "Time off is already recorded for that day."
   })
 }
