@@ -78,7 +78,7 @@ These are in src/duty.stet, share/scale.stet, src/policy.stet, src/rise.stet and
 - An officer's totals count all that they've earned and taken, and nothing of anyone else's.
 
 ### Proved of a supervisor's decisions
-These are in src/review.stet, src/proposal.stet, src/publication.stet, src/bookings.stet, src/recall.stet and src/decisions.stet.
+These are in src/review.stet, src/proposal.stet, src/publication.stet, src/request_rows.stet, src/recall.stet and src/decisions.stet.
 - Publish publishes just what the supervisor reviewed: the same officers, days, shifts and prices, and the same amounts of time off returned (7). This relies on SHA-256 to tell two reviews apart.
 - When Publish changes a duty's hours, its waiting request follows them, and its granted time off ends. A cancellation lapses the request, or ends the time off. Requests for other duties are left alone.
 - Publish is never refused at the step that moves or lapses a request (18). That nothing else about a request stops it, such as being made after the review, is only tested.

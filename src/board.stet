@@ -4,11 +4,11 @@ import time { Date }
 import server/backend { Now, User }
 import ../share/shift { Patterns, Shift }
 import ./access
-import ./bookings
 import ./calendar
 import ./draft { Slot }
 import ./duty { Change, ShownTimeOff, have_same_hours }
 import ./outlook { ShownChange, ShownRest }
+import ./request_rows
 import ./state { database, State }
 
 pub data Cell {
@@ -80,7 +80,7 @@ fn cells_of(db: State, user: User, id: Str, days: [Date], today: Date, now: Mome
       obstacle: none,
       short_rests: short_rests.filter(rest => rest.touches(day)),
       is_locked: day < today or (db.duties.get((id, day)) is some(duty) and duty.starts <= now),
-      time_off: bookings.latest(db, user, (id, day))?.shown_grant(),
+      time_off: request_rows.latest(db, user, (id, day))?.shown_grant(),
       ends_time_off: false,
       is_on_duty: is_on_duty(db, user, (id, day)),
     }
@@ -100,7 +100,7 @@ fn cells_of(db: State, user: User, id: Str, days: [Date], today: Date, now: Mome
 // Whether they'd work any of that day's duty, once the draft was published.
 pub fn is_on_duty(db: State, user: User, key: (Text, Date)) -> Bool {
   planned = draft.planned(db, user, key) else return false
-  time_off = bookings.latest(db, user, key)?.granted() else return true
+  time_off = request_rows.latest(db, user, key)?.granted() else return true
   not (time_off.is_all() and have_same_hours(db.duties.get(key), planned))
 }
 
@@ -123,7 +123,7 @@ export query preview(
   var changes = draft.changes(db, user, officer_id).filter(other => other.day != day)
   var shown: ShownChange? = none
   if proposed is some(Change { was, now: wanted, .. }) {
-    time_off = bookings.ended_by(db, user, (officer_id, day), was, wanted)
+    time_off = request_rows.ended_by(db, user, (officer_id, day), was, wanted)
     change = Change { day, was, now: wanted, time_off }
     if draft.obstacle(db, officer_id, change, now) is some(reason) { return :refused(reason) }
     shown = outlook.shown(change, change.price(db.policy.scale_at(now), now))

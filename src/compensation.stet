@@ -11,6 +11,7 @@ import ./guarantees
 import ./own_rows
 import ./state { Bulletin, Leave, Request, State }
 
+// `taken` is the time off that's been recorded and the time off that's been granted, together.
 pub data Account { key id: Text, name: Text, earned: Int, taken: Int, left: Int, unseen: Int }
 
 pub Account is fields.Fields
@@ -36,7 +37,7 @@ pub fn account_of(db: State, user: User, id: Str) -> Account {
   // Every one of their rows is counted, and nobody else's.
   claim if succeeds {
     result.earned == guarantees.earned(db.bulletins, id)
-      and result.taken == guarantees.taken(db.leave, id) + guarantees.granted(db.requests, id)
+      and result.taken == guarantees.recorded(db.leave, id) + guarantees.granted(db.requests, id)
       and result.left == result.earned - result.taken
   }
 
@@ -59,7 +60,7 @@ fn totals(
   leave: [((Text, Int), Private<Leave>)],
   requests: [((Text, Date), Private<Request>)],
 ) -> (Int, Int) {
-  (total_earned(user, told), total_taken(user, leave) + total_granted(user, requests))
+  (total_earned(user, told), total_recorded(user, leave) + total_granted(user, requests))
 }
 
 fn total_earned(user: User, rows: [((Text, Int), Private<Bulletin>)]) -> Int {
@@ -70,11 +71,13 @@ fn total_earned(user: User, rows: [((Text, Int), Private<Bulletin>)]) -> Int {
   total
 }
 
-fn total_taken(user: User, rows: [((Text, Int), Private<Leave>)]) -> Int {
-  claim if succeeds { result == rows.sum(row => guarantees.minutes_taken(row.1)) }
+fn total_recorded(user: User, rows: [((Text, Int), Private<Leave>)]) -> Int {
+  claim if succeeds {
+    result == rows.sum(row => guarantees.minutes_recorded(row.1))
+  }
 
   var total = 0
-  for row in rows { total += access.compensation(user, row.1).minutes_taken() }
+  for row in rows { total += access.compensation(user, row.1).minutes_recorded() }
   total
 }
 
@@ -82,7 +85,7 @@ fn total_granted(user: User, rows: [((Text, Date), Private<Request>)]) -> Int {
   claim if succeeds { result == rows.sum(row => guarantees.minutes_granted(row.1)) }
 
   var total = 0
-  for row in rows { total += access.compensation(user, row.1).minutes_taken() }
+  for row in rows { total += access.compensation(user, row.1).minutes_granted() }
   total
 }
 

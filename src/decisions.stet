@@ -4,9 +4,9 @@ import time { Date }
 import server/backend { Tx, User }
 import ../share/words
 import ./access
-import ./bookings
 import ./compensation
 import ./guarantees
+import ./request_rows
 import ./roster_mail
 import ./state { Decision, Request, State }
 
@@ -37,7 +37,7 @@ export mutation grant(
 
   decision = Decision { decider_id: tx.user_id, reason }
   granted = Request { ..request, status: :granted, decision, grants: request.grants + 1 }
-  bookings.save(edit db, key, granted)
+  request_rows.save(edit db, key, granted)
   roster_mail.queue_answer(edit tx, officer_id)
 }
 
@@ -59,7 +59,7 @@ export mutation decline(
   key = (copy officer_id, day)
   request = as_shown(db, user, key, number, moves, tx.now)
   decision = Decision { decider_id: tx.user_id, reason }
-  bookings.save(edit db, key, Request { ..request, status: :declined, decision })
+  request_rows.save(edit db, key, Request { ..request, status: :declined, decision })
   roster_mail.queue_answer(edit tx, officer_id)
 }
 
@@ -72,7 +72,7 @@ fn as_shown(
   moves: Int,
   now: Moment,
 ) -> Request {
-  request = bookings.waiting(db, user, key, number, now)
+  request = request_rows.waiting(db, user, key, number, now)
   if request.moves != moves {
     fail calls.invalid("That duty's hours have changed since you looked. Look again.")
   }
@@ -106,10 +106,10 @@ export mutation strike_out(
 ) {
   access.permit_for(tx, :record_time_off, officer_id)
   key = (copy officer_id, day)
-  request = bookings.granted(db, user, key, number)
+  request = request_rows.granted(db, user, key, number)
   if not (db.duties.get(key) is some(duty) and request.time_off.ends(duty) <= tx.now) {
     fail calls.invalid("Granted time off can't be struck out until all of it has passed.")
   }
 
-  bookings.save(edit db, key, Request { ..request, status: :struck_out })
+  request_rows.save(edit db, key, Request { ..request, status: :struck_out })
 }

@@ -6,10 +6,10 @@ import server/backend { User }
 import server/private_rows { Private }
 import ../share/shift { Shift }
 import ./access
-import ./bookings
 import ./calendar
 import ./duty { Change, Duty, have_same_hours }
 import ./guarantees
+import ./request_rows
 import ./state { DraftEntry, State }
 
 // One officer's day, as a planner sees it. An edit sends this back, and is refused if someone else
@@ -49,7 +49,7 @@ pub fn changes(db: State, user: User, officer_id: Str) -> List<Change> {
     }
 
     (was, now) = (db.duties.get(row.key()), access.draft_entry(user, row.value()).duty)
-    time_off = bookings.ended_by(db, user, row.key(), was, now)
+    time_off = request_rows.ended_by(db, user, row.key(), was, now)
     found.push(Change { day: row.key().1, was, now, time_off })
   }
 

@@ -60,7 +60,7 @@ pub proof fn waiting_keeps_a_unit_rested(db: State, now: Moment, later: Moment) 
 
 pub spec fn is_in_credit(db: State) -> Bool {
   every id: Text {
-    taken(db.leave, id) + granted(db.requests, id) <= earned(db.bulletins, id)
+    recorded(db.leave, id) + granted(db.requests, id) <= earned(db.bulletins, id)
   }
 }
 
@@ -78,11 +78,11 @@ pub spec fn minutes_earned(stored: Private<Bulletin>) -> Int {
   }
 }
 
-pub spec fn taken(leave: Numbered<Private<Leave>>, id: Str) -> Int {
-  leave.entries().sum(row => if row.0.0 == id { minutes_taken(row.1) } else { 0 })
+pub spec fn recorded(leave: Numbered<Private<Leave>>, id: Str) -> Int {
+  leave.entries().sum(row => if row.0.0 == id { minutes_recorded(row.1) } else { 0 })
 }
 
-pub spec fn minutes_taken(stored: Private<Leave>) -> Int {
+pub spec fn minutes_recorded(stored: Private<Leave>) -> Int {
   if inside(stored) is some(leave) and not leave.is_struck_out { leave.minutes } else { 0 }
 }
 
@@ -104,12 +104,12 @@ pub proof fn one_row_moves_one_total(
   key: (Text, Int),
 ) {
   require after.differs_only_at(before, key) and after.row(key) is not none
-  claim every id: Text { id == key.0 or taken(after, id) == taken(before, id) }
+  claim every id: Text { id == key.0 or recorded(after, id) == recorded(before, id) }
   claim if after.row(key) is some(now) {
-    taken(after, key.0)
-      == taken(before, key.0)
-        + minutes_taken(now)
-        - if before.row(key) is some(was) { minutes_taken(was) } else { 0 }
+    recorded(after, key.0)
+      == recorded(before, key.0)
+        + minutes_recorded(now)
+        - if before.row(key) is some(was) { minutes_recorded(was) } else { 0 }
   }
 }
 

@@ -1,4 +1,5 @@
-// Time off that's been taken, which a supervisor records against what an officer has earned.
+// Leave is the time off that a supervisor records, for a duty that has started. Time off that's
+// asked for in advance is a request.
 import calls
 import time { Date }
 import server/backend { Tx, User }
@@ -6,16 +7,22 @@ import server/private_rows { Private }
 import ../share/words
 import ./access
 import ./account
-import ./bookings
 import ./compensation
 import ./guarantees
+import ./request_rows
 import ./state { Leave, State }
 
-pub data Taken { key number: Int, day: Date, minutes: Int, recorder: Text, is_struck_out: Bool }
+pub data ShownLeave {
+  key number: Int,
+  day: Date,
+  minutes: Int,
+  recorder: Text,
+  is_struck_out: Bool,
+}
 
 // The latest day comes first.
-export query list(user: User, db: State, officer_id: Text) -> List<Taken> {
-  taken = compensation.leave_of(db, user, officer_id).map(((number, leave)) => Taken {
+export query list(user: User, db: State, officer_id: Text) -> List<ShownLeave> {
+  recorded = compensation.leave_of(db, user, officer_id).map(((number, leave)) => ShownLeave {
     number,
     day: leave.day,
     minutes: leave.minutes,
@@ -23,7 +30,7 @@ export query list(user: User, db: State, officer_id: Text) -> List<Taken> {
     is_struck_out: leave.is_struck_out,
   })
 
-  taken.sorted_by(it => it.day).reversed()
+  recorded.sorted_by(it => it.day).reversed()
 }
 
 pub type Hours = Int where 0 <= it <= 23, "Enter from 0 to 23 hours."
@@ -59,7 +66,7 @@ export mutation record(
     fail calls.invalid("Time off is already recorded for that day.", field: "day")
   }
 
-  if bookings.latest(db, user, (officer_id, day))?.granted() is not none {
+  if request_rows.latest(db, user, (officer_id, day))?.granted() is not none {
     fail calls.invalid("Time off has already been granted for that day.", field: "day")
   }
 
@@ -85,7 +92,7 @@ export mutation strike_out(user: User, edit db: State, edit tx: Tx, officer_id: 
 // This is `Private(…)`, with what the proofs need to know of its contents.
 fn sealed(officer_id: Str, leave: Leave) -> Private<Leave> {
   claim result.owner == officer_id and guarantees.inside(result) == leave
-  claim guarantees.minutes_taken(result) == if leave.is_struck_out { 0 } else { leave.minutes }
+  claim guarantees.minutes_recorded(result) == if leave.is_struck_out { 0 } else { leave.minutes }
 
   Private(officer_id, leave)
 }

@@ -3,11 +3,11 @@ import calls
 import time { Date }
 import server/backend { Now, Tx, User }
 import ../share/shift { Shift }
-import ./bookings
 import ./bulletins { ShownBulletin }
 import ./calendar
 import ./compensation { Account }
 import ./duty { Duty, ShownTimeOff }
+import ./request_rows
 import ./state { Request, State }
 
 pub data Day {
@@ -36,7 +36,7 @@ pub data Schedule { today: Date, days: List<Day>, next: NextDuty?, last_duty: Da
 export query schedule(user: User, db: State, now: Now, from: Date?) -> Schedule {
   today = calendar.today(db.policy.zone, now)
   monday = (from else today).monday()
-  requests = bookings.all_of(db, user, user.id)
+  requests = request_rows.all_of(db, user, user.id)
   days = monday.through(calendar.days_after(monday, 27))
     .map(date => shown_day(date, db.duties.get((user.id, date)), requests, now))
 
@@ -47,7 +47,7 @@ export query schedule(user: User, db: State, now: Now, from: Date?) -> Schedule 
     none => none
   }
 
-  asked = bookings.minutes_waiting(requests, now)
+  asked = request_rows.minutes_waiting(requests, now)
   Schedule { today, days, next, last_duty: last_day(db, user.id), asked }
 }
 

@@ -81,7 +81,7 @@ type Event =
 type Share = a_third | all_that_is_left | a_minute_too_much | the_whole_duty | a_minute_too_long
 
 type Leave =
-  | take_off(Officer, Day, Share)
+  | record_off(Officer, Day, Share)
   | strike_out_latest
   | wait_for_start(Officer, Day, stops_short: Bool)
   | strike_out_at_end(stops_short: Bool)
@@ -100,7 +100,7 @@ type Back = Int where 0 <= it <= 3
 
 // It's for one of the round's new duties, and may be granted at once. The verdict is on one of the
 // latest requests.
-data Booking { extent: Extent, is_granted: Bool, verdict: Verdict, back: Back }
+data Asking { extent: Extent, is_granted: Bool, verdict: Verdict, back: Back }
 
 // Every round has new duties and a publication, so that the other steps have something to act on.
 data Round {
@@ -111,7 +111,7 @@ data Round {
   passing: Clock,
   through: Day?,
   leave: [Leave; 2],
-  bookings: [Booking; 2],
+  askings: [Asking; 2],
 }
 
 data Unit { admin: TestClient, officers: List<(TestClient, Text)>, model: Model, second: Int = 1 }
@@ -138,9 +138,9 @@ test "officers are told and paid just what a plain model says" (
       unit.act(round.event)
       unit.compare_draft()
       unit.publish(round.through)
-      for i, (officer, day, _, _) in round.duties { unit.book(officer, day, round.bookings[i]) }
+      for i, (officer, day, _, _) in round.duties { unit.ask(officer, day, round.askings[i]) }
       for it in round.leave { unit.record(it) }
-      for it in round.bookings { unit.settle(unit.model.asked.size - 1 - it.back, it.verdict) }
+      for it in round.askings { unit.settle(unit.model.asked.size - 1 - it.back, it.verdict) }
       unit.compare_officers()
     }
   })
@@ -285,20 +285,20 @@ fn Unit.minutes(self, officer: Int, day: Day, share: Share, is_asking: Bool = fa
   }
 }
 
-fn Unit.book(edit self, officer: Int, day: Day, booking: Booking) {
-  (portion, minutes): (Portion, Int?) = match booking.extent {
+fn Unit.ask(edit self, officer: Int, day: Day, it: Asking) {
+  (portion, minutes): (Portion, Int?) = match it.extent {
     :all => (:all, none)
     :first(share) | :last(share) => {
       count = @minutes(officer, day, share, is_asking: true)
-      (if booking.extent is :first(_) { :first(count) } else { :last(count) }, count)
+      (if it.extent is :first(_) { :first(count) } else { :last(count) }, count)
     }
   }
 
   shift = shift_of(@model.published(officer, @day(day))) else hours(6, 14)
   asking = Server.requests.ask(Seen.of(OwnDuty { day: march(@day(day)), shift }), portion)
-  is_asked = @model.ask(officer, @day(day), minutes, booking.extent is :first(_))
+  is_asked = @model.ask(officer, @day(day), minutes, it.extent is :first(_))
   expect is_asked == is_accepted(() => @officers[officer].0.send(asking))
-  if is_asked and booking.is_granted { @settle(@model.asked.size - 1, :grant) }
+  if is_asked and it.is_granted { @settle(@model.asked.size - 1, :grant) }
 }
 
 fn Unit.settle(edit self, at: Int, verdict: Verdict) {
@@ -326,7 +326,7 @@ fn Unit.settle(edit self, at: Int, verdict: Verdict) {
 
 fn Unit.record(edit self, it: Leave) {
   match it {
-    :take_off(officer, day, share) => {
+    :record_off(officer, day, share) => {
       minutes = min(1_439, @minutes(officer, day, share))
       recording = Server.leave.record(@id(officer), march(@day(day)), minutes / 60, minutes % 60)
       expect @model.record(officer, @day(day), minutes) == is_accepted(() => @admin.send(recording))

@@ -8,7 +8,6 @@ import ../share/shift { Patterns, Shift }
 import ./account
 import ./amendments
 import ./board
-import ./bookings
 import ./compensation
 import ./decisions
 import ./draft { Slot }
@@ -20,6 +19,7 @@ import ./planning
 import ./policy
 import ./proposal { Quote }
 import ./recall
+import ./request_rows
 import ./requests
 import ./review
 import ./roles { Role }
@@ -223,7 +223,7 @@ fn standing_is_blind(
 
   totals = is_alike(user, one, other, db => compensation.account_of(db, user, user.id))
   prove totals
-  asked = is_alike(user, one, other, db => bookings.all_of(db, user, user.id))
+  asked = is_alike(user, one, other, db => request_rows.all_of(db, user, user.id))
   prove asked
   recorded = is_alike(user, one, other, db => compensation.is_recorded(db, user, (user.id, day)))
   prove recorded

@@ -6,9 +6,9 @@ import time { Date }
 import server/backend { User }
 import ../share/shift { Shift }
 import ./access
-import ./bookings
 import ./draft
 import ./duty { PricedChange }
+import ./request_rows
 import ./state { State }
 
 // One officer's changes, of which there's at least one. `grants_and_ends` goes up whenever time off
@@ -45,7 +45,7 @@ pub fn parts(db: State, user: User, through: Date?, now: Moment) -> List<Part> {
 
 fn count_grants_and_ends(db: State, user: User, id: Str, changes: [PricedChange]) -> Int {
   changes.sum(
-    priced => bookings.latest(db, user, (id, priced.change.day))?.grants_and_ends() else 0
+    priced => request_rows.latest(db, user, (id, priced.change.day))?.grants_and_ends() else 0
   )
 }
 

@@ -7,12 +7,12 @@ import server/backend { Tx, User }
 import server/private_rows { Private }
 import ./access
 import ./account
-import ./bookings
 import ./draft
 import ./duty { Duty, PricedChange, have_same_hours }
 import ./guarantees
 import ./outlook
 import ./proposal { Part }
+import ./request_rows
 import ./roster_mail
 import ./state { Bulletin, Reason, Request, Revision, State }
 
@@ -74,7 +74,7 @@ pub fn publish(user: User, edit db: State, edit tx: Tx, parts: [Part], reason: R
     every key: (Text, Date) { follows_its_duty(old db, db, key) }
   }
 
-  claim if succeeds { bookings.takes_no_more(old db, db) }
+  claim if succeeds { request_rows.takes_no_more(old db, db) }
 
   claim if succeeds and guarantees.is_valid(old db) { guarantees.is_valid(db) }
   claim if succeeds and guarantees.is_valid(old db) and guarantees.is_rested(old db, tx.now) {
@@ -103,8 +103,8 @@ pub fn recall(
   reason: Reason,
 ) {
   key = (Text(id), priced.change.day)
-  request = bookings.latest(db, user, key) else panic("a recall is priced from its request")
-  bookings.save(edit db, key, Request { ..request, status: :recalled })
+  request = request_rows.latest(db, user, key) else panic("a recall is priced from its request")
+  request_rows.save(edit db, key, Request { ..request, status: :recalled })
   part = Part { officer_id: id, changes: [priced], grants_and_ends: request.grants_and_ends() }
   bulletin = tell(edit db, edit tx, part, reason)
   add_revision(edit db, tx, reason, [bulletin])
@@ -138,13 +138,13 @@ fn move_to_roster(user: User, edit db: State, tx: Tx, parts: [Part]) {
     every key: (Text, Date) { follows_its_duty(old db, db, key) }
   }
 
-  claim if succeeds { bookings.takes_no_more(old db, db) }
+  claim if succeeds { request_rows.takes_no_more(old db, db) }
 
   for done, part in parts {
     invariant has_moved(old db, db, parts[..done])
     invariant every key: (Text, Date) { may_move(old db, db, key, tx) }
     invariant every key: (Text, Date) { follows_its_duty(old db, db, key) }
-    invariant bookings.takes_no_more(old db, db)
+    invariant request_rows.takes_no_more(old db, db)
 
     move_part(user, edit db, tx, part)
   }
@@ -168,7 +168,7 @@ fn move_part(user: User, edit db: State, tx: Tx, part: Part) {
     every key: (Text, Date) { follows_its_duty(old db, db, key) }
   }
 
-  claim if succeeds { bookings.takes_no_more(old db, db) }
+  claim if succeeds { request_rows.takes_no_more(old db, db) }
 
   id = part.officer_id
   access.permit_for(tx, :publish, id)
@@ -180,7 +180,7 @@ fn move_part(user: User, edit db: State, tx: Tx, part: Part) {
 
     invariant every key: (Text, Date) { may_move(old db, db, key, tx) }
     invariant every key: (Text, Date) { follows_its_duty(old db, db, key) }
-    invariant bookings.takes_no_more(old db, db)
+    invariant request_rows.takes_no_more(old db, db)
 
     change = priced.change
     if draft.obstacle(db, id, change, tx.now) is some(reason) {
@@ -189,7 +189,7 @@ fn move_part(user: User, edit db: State, tx: Tx, part: Part) {
 
     key = (id, change.day)
     if not have_same_hours(db.duties.get(key), change.now) {
-      bookings.follow(user, edit db, key, change.now)
+      request_rows.follow(user, edit db, key, change.now)
     }
 
     db.draft.remove(key)

@@ -4,10 +4,10 @@ import time { Date }
 import server/backend { Now, Tx, User }
 import ../share/shift { Shift }
 import ./access
-import ./bookings
 import ./duty { Change, PricedChange }
 import ./outlook { ShownChange }
 import ./publication
+import ./request_rows
 import ./state { State }
 
 pub type Reason = state.Reason
@@ -60,8 +60,11 @@ export mutation publish(
 }
 
 fn priced_now(db: State, user: User, key: (Text, Date), number: Int, now: Moment) -> PricedChange {
-  request = bookings.granted(db, user, key, number)
-  if not bookings.is_to_come(db, key, now) { fail calls.invalid("That duty has already started.") }
+  request = request_rows.granted(db, user, key, number)
+  if not request_rows.is_to_come(db, key, now) {
+    fail calls.invalid("That duty has already started.")
+  }
+
   duty = db.duties.get(key)
   change = Change { day: key.1, was: duty, now: duty, time_off: request.time_off }
   PricedChange { change, price: change.price(db.policy.scale_at(now), now) }

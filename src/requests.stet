@@ -5,11 +5,11 @@ import server/backend { Now, Tx, User }
 import ../share/shift { Shift }
 import ../share/words
 import ./account
-import ./bookings
 import ./calendar
 import ./compensation
 import ./duty { Duty, ShownTimeOff }
 import ./own_rows
+import ./request_rows
 import ./state { Request, State }
 
 pub type Status = state.Status
@@ -28,8 +28,8 @@ pub data ShownRequest {
 
 // The latest day comes first.
 export query list(user: User, db: State, now: Now, officer_id: Text) -> List<ShownRequest> {
-  latest = bookings.all_of(db, user, officer_id)
-  past = bookings.opened(user, own_rows.all(db.past_requests, officer_id))
+  latest = request_rows.all_of(db, user, officer_id)
+  past = request_rows.opened(user, own_rows.all(db.past_requests, officer_id))
   shown = (past + latest).map(request => ShownRequest {
     day: request.duty.day,
     number: request.number,
@@ -59,7 +59,7 @@ export mutation ask(
 ) {
   key = (copy tx.user_id, seen.value.day)
   request = checked(standing(db, user, key.0, key.1, tx.now), seen, portion, tx.now)
-  bookings.add(edit db, key, request)
+  request_rows.add(edit db, key, request)
 }
 
 // All that decides whether someone may ask for a day. `asked` is the minutes that are waiting.
@@ -77,10 +77,10 @@ pub fn standing(db: State, user: User, id: Str, day: Date, now: Moment) -> Stand
   Standing {
     zone: db.policy.zone,
     duty: db.duties.get(key),
-    earlier: bookings.latest(db, user, key),
+    earlier: request_rows.latest(db, user, key),
     is_recorded: compensation.is_recorded(db, user, key),
     left: compensation.account_of(db, user, id).left,
-    asked: bookings.minutes_waiting(bookings.all_of(db, user, id), now),
+    asked: request_rows.minutes_waiting(request_rows.all_of(db, user, id), now),
   }
 }
 
@@ -129,16 +129,16 @@ fn too_much(left: Int, asked: Int) -> Text {
 
 export mutation withdraw(user: User, edit db: State, edit tx: Tx, day: Date, number: Int) {
   key = (copy tx.user_id, day)
-  request = bookings.waiting(db, user, key, number, tx.now)
-  bookings.save(edit db, key, Request { ..request, status: :withdrawn })
+  request = request_rows.waiting(db, user, key, number, tx.now)
+  request_rows.save(edit db, key, Request { ..request, status: :withdrawn })
 }
 
 export mutation give_back(user: User, edit db: State, edit tx: Tx, day: Date, number: Int) {
   key = (copy tx.user_id, day)
-  request = bookings.granted(db, user, key, number)
-  if not bookings.is_to_come(db, key, tx.now) {
+  request = request_rows.granted(db, user, key, number)
+  if not request_rows.is_to_come(db, key, tx.now) {
     fail calls.invalid("That duty has already started.")
   }
 
-  bookings.save(edit db, key, Request { ..request, status: :given_back })
+  request_rows.save(edit db, key, Request { ..request, status: :given_back })
 }

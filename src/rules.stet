@@ -147,8 +147,8 @@ pub fn covers_leave(before: State, after: State) -> Bool {
 
 fn is_in_credit(db: State, id: Str) -> Bool {
   earned = db.bulletins.all().under(id).values().sum(stored => opened(stored).minutes())
-  recorded = db.leave.all().under(id).values().sum(stored => opened(stored).minutes_taken())
-  granted = db.requests.all().under(id).values().sum(stored => opened(stored).minutes_taken())
+  recorded = db.leave.all().under(id).values().sum(stored => opened(stored).minutes_recorded())
+  granted = db.requests.all().under(id).values().sum(stored => opened(stored).minutes_granted())
   recorded + granted <= earned
 }
 

@@ -77,11 +77,11 @@ pub data Revision {
   bulletins: List<(Text, Int)>,
 }
 
-// Time off that an officer has taken. A mistake is struck out, so that they can still see it.
+// Time off that a supervisor has recorded. A mistake is struck out, so that it can still be seen.
 pub data Leave { day: Date, minutes: Int, recorder_id: Text, is_struck_out: Bool = false }
   where minutes > 0
 
-pub fn Leave.minutes_taken(self) -> Int {
+pub fn Leave.minutes_recorded(self) -> Int {
   if @is_struck_out { 0 } else { @minutes }
 }
 
@@ -123,7 +123,7 @@ pub fn Request.granted(self) -> TimeOff? {
 
 pub fn Request.shown_grant(self) -> ShownTimeOff? { (try @granted()).shown(@duty) }
 
-pub fn Request.minutes_taken(self) -> Int {
+pub fn Request.minutes_granted(self) -> Int {
   if @status is :granted { @time_off.minutes } else { 0 }
 }
 

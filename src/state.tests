@@ -244,41 +244,41 @@ test "only its officer says that a change has been seen" {
   expect broken(db => db.seen.put("ann", 1)) == "only its officer says that a change has been seen"
 }
 
-fn take_leave(edit db: State, id: Str, minutes: Int, day: Int = 2) {
+fn record_leave(edit db: State, id: Str, minutes: Int, day: Int = 2) {
   leave = Leave { day: march(day), minutes, recorder_id: "sam" }
   db.leave.insert((id, db.leave.count_under(id) + 1), Private(id, leave))
 }
 
 test "only a supervisor records time off, and not their own" {
   rule = "only a supervisor records time off, and not their own"
-  expect broken_by(:supervisor, roster(), db => take_leave(edit db, "ann", 60)) is none
-  expect broken_by(:planner, roster(), db => take_leave(edit db, "ann", 60)) == rule
-  expect broken(db => take_leave(edit db, "sam", 60)) == rule
+  expect broken_by(:supervisor, roster(), db => record_leave(edit db, "ann", 60)) is none
+  expect broken_by(:planner, roster(), db => record_leave(edit db, "ann", 60)) == rule
+  expect broken(db => record_leave(edit db, "sam", 60)) == rule
 }
 
 test "time off stays on its officer's record, and can only be struck out" {
   rule = "time off stays on its officer's record, and can only be struck out"
   var before = roster()
-  take_leave(edit before, "ann", 60)
+  record_leave(edit before, "ann", 60)
   key: (Text, Int) = ("ann", 1)
-  taken = Leave { day: march(2), minutes: 60, recorder_id: "sam" }
-  struck_out = Leave { ..taken, is_struck_out: true }
+  recorded = Leave { day: march(2), minutes: 60, recorder_id: "sam" }
+  struck_out = Leave { ..recorded, is_struck_out: true }
   expect broken_by(:admin, before, db => db.leave.put(key, Private("ann", struck_out))) is none
   expect broken_by(:admin, before, db => db.leave.remove(key)) == rule
   expect broken_by(:admin, before, db => db.leave.put(key, Private("bo", struck_out))) == rule
-  expect broken_by(:admin, before, db => db.leave.put(("ann", 3), Private("ann", taken))) == rule
-  shortened = Private("ann", Leave { ..taken, minutes: 30 })
+  expect broken_by(:admin, before, db => db.leave.put(("ann", 3), Private("ann", recorded))) == rule
+  shortened = Private("ann", Leave { ..recorded, minutes: 30 })
   expect broken_by(:admin, before, db => db.leave.put(key, shortened)) == rule
 }
 
 test "time off is only recorded for a duty that has started, and is no longer than it" {
   rule = "time off is only recorded for a duty that has started, and is no longer than it"
-  expect broken(db => take_leave(edit db, "ann", 480)) is none
-  expect broken(db => take_leave(edit db, "ann", 481)) == rule
-  expect broken(db => take_leave(edit db, "ann", 60, day: each(1, 4))) == rule
+  expect broken(db => record_leave(edit db, "ann", 480)) is none
+  expect broken(db => record_leave(edit db, "ann", 481)) == rule
+  expect broken(db => record_leave(edit db, "ann", 60, day: each(1, 4))) == rule
 
   var before = roster()
-  take_leave(edit before, "ann", 480, day: 9)
+  record_leave(edit before, "ann", 480, day: 9)
   struck_out = Leave { day: march(9), minutes: 480, recorder_id: "sam", is_struck_out: true }
   expect broken_by(:admin, before, db => db.leave.put(("ann", 1), Private("ann", struck_out)))
     is none
@@ -287,9 +287,9 @@ test "time off is only recorded for a duty that has started, and is no longer th
 test "nobody takes more time off than they've earned" {
   // Ann's three duties have earned 8, 4 and 2 hours.
   var before = roster()
-  take_leave(edit before, "ann", 800)
-  expect broken_by(:admin, before, db => take_leave(edit db, "ann", 40)) is none
-  expect broken_by(:admin, before, db => take_leave(edit db, "ann", 41))
+  record_leave(edit before, "ann", 800)
+  expect broken_by(:admin, before, db => record_leave(edit db, "ann", 40)) is none
+  expect broken_by(:admin, before, db => record_leave(edit db, "ann", 41))
     == "nobody takes more time off than they've earned"
 }
 
@@ -481,7 +481,7 @@ test "granted time off is only struck out once its last minute has passed" {
 
 test "granted time off counts against what's been earned" {
   var before = roster()
-  take_leave(edit before, "ann", 780)
+  record_leave(edit before, "ann", 780)
   minutes = each(60, 61)
   put_request(edit before, "ann", 4, :waiting, minutes)
   expect broken_by(:admin, before, db => put_request(edit db, "ann", 4, :granted, minutes))

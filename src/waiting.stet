@@ -5,9 +5,9 @@ import time { Date }
 import server/backend { Now, User }
 import ./access
 import ./board
-import ./bookings
 import ./calendar
 import ./compensation
+import ./request_rows
 import ./state { Request, State }
 
 // An answer sends back `number` and `moves`. `left` is the officer's time left to take.
@@ -78,7 +78,7 @@ fn earliest_day(db: State, now: Moment) -> Date {
 
 fn waiting_for(db: State, user: User, id: Str, since: Date, now: Moment) -> List<Request> {
   rows = db.requests.all().under(id).from((id, since)).to_list()
-  bookings.opened(user, rows).filter(request => request.status_at(now) is :waiting)
+  request_rows.opened(user, rows).filter(request => request.status_at(now) is :waiting)
 }
 
 fn headcount(db: State, user: User, day: Date) -> Headcount {

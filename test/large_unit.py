@@ -1,5 +1,5 @@
 #!/usr/bin/env python3
-"""Plans and publishes 12 weeks for 150 officers on the built server, books time off from them, and
+"""Plans and publishes 12 weeks for 150 officers on the built server, grants time off from them, and
 prints how long that took. ASKERS is how many officers ask for time off from every duty."""
 import datetime, os, re
 from built_server import PASSWORD, call, running, sign_in, timed
@@ -49,7 +49,7 @@ def draft_a_later_end(row, was, now):
     call("planning/set", seen=slot | {"published": shift, "planned": shift}, shift=shift | {"end": now})
 
 
-def book_time_off():
+def ask_for_and_grant_time_off():
     # A duty in three days' time earns them enough for a minute off each of the others.
     soon = datetime.date.today() + datetime.timedelta(days=3)
     for row in call("board/week", day=str(soon))["rows"]:
@@ -78,4 +78,4 @@ def book_time_off():
 
 with running():
     publish_the_quarter()
-    book_time_off()
+    ask_for_and_grant_time_off()

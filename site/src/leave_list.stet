@@ -2,10 +2,10 @@
 import icons { Icon }
 import widgets/dialog
 import ../../share/words
-import ../../src/leave { Taken }
+import ../../src/leave { ShownLeave }
 import ./layout { Field }
 
-pub view LeaveList(officer_id: Text, taken: List<Taken>, may_record: Bool) {
+pub view LeaveList(officer_id: Text, recorded: List<ShownLeave>, may_record: Bool) {
   var is_recording = false
 
   <section>
@@ -15,9 +15,9 @@ pub view LeaveList(officer_id: Text, taken: List<Taken>, may_record: Bool) {
         <button on.click={@is_recording = true}><Icon name={icons.plus}/>"Record time off"</button>
       }
     </header>
-    if taken.is_empty() { <p class="muted">"None has been recorded yet."</p> }
+    if recorded.is_empty() { <p class="muted">"None has been recorded yet."</p> }
     <ul class="list leave">
-      for row in taken {
+      for row in recorded {
         <LeaveRow officer_id={officer_id} row={row} may_record={may_record}/>
       }
     </ul>
@@ -27,7 +27,7 @@ pub view LeaveList(officer_id: Text, taken: List<Taken>, may_record: Bool) {
   }
 }
 
-view LeaveRow(officer_id: Text, row: Taken, may_record: Bool) {
+view LeaveRow(officer_id: Text, row: ShownLeave, may_record: Bool) {
   live day = "{words.day(row.day)} {row.day.year}"
 
   fn strike_out() {

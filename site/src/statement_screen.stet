@@ -13,7 +13,7 @@ view StatementScreen(id: Text, from: Int? = none) at "/time-off/{id}" in Shell {
   live me = await Server.account.me()
   live totals = await Server.compensation.account(id)
   live statement = await Server.compensation.statement(id, from)
-  live taken = await Server.leave.list(id)
+  live recorded = await Server.leave.list(id)
   live asked = await Server.requests.list(id)
   live may_record = @me.may.has(:record_time_off) and id != @me.id
   live heading = if id == @me.id { "My time off" } else { @totals.name }
@@ -27,8 +27,8 @@ view StatementScreen(id: Text, from: Int? = none) at "/time-off/{id}" in Shell {
   </header>
   <Totals earned={@totals.earned} taken={@totals.taken}/>
   <RequestList officer_id={id} requests={@asked} is_own={id == @me.id} may_settle={@may_record}/>
-  if @may_record or not @taken.is_empty() {
-    <LeaveList officer_id={id} taken={@taken} may_record={@may_record}/>
+  if @may_record or not @recorded.is_empty() {
+    <LeaveList officer_id={id} recorded={@recorded} may_record={@may_record}/>
   }
   <section>
     <h2>"Changes"</h2>

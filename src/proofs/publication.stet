@@ -39,7 +39,7 @@ pub spec fn follows_its_duty(before: State, after: State, key: (Text, Date)) -> 
   if have_same_hours(before.duties.row(key), after.duties.row(key)) {
     identical(after.requests.row(key), before.requests.row(key))
   } else {
-    bookings.has_followed(before, after, key, after.duties.row(key))
+    request_rows.has_followed(before, after, key, after.duties.row(key))
   }
 }
 

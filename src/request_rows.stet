@@ -141,7 +141,7 @@ pub fn save(edit db: State, key: (Text, Date), request: Request) {
 
   claim guarantees.granted(db.requests, key.0)
     == guarantees.granted((old db).requests, key.0)
-      + request.minutes_taken()
+      + request.minutes_granted()
       - (guarantees.granted_at(old db, key)?.minutes else 0)
 
   db.requests.put(key, sealed(key.0, request))
@@ -151,7 +151,7 @@ pub fn save(edit db: State, key: (Text, Date), request: Request) {
 // This is `Private(…)`, with what the proofs need to know of its contents.
 fn sealed(officer_id: Str, request: Request) -> Private<Request> {
   claim result.owner == officer_id and identical(guarantees.inside(result), some(request))
-  claim guarantees.minutes_granted(result) == request.minutes_taken()
+  claim guarantees.minutes_granted(result) == request.minutes_granted()
 
   Private(officer_id, request)
 }
