@@ -58,7 +58,7 @@ fn entries(number: Int, amendment: Amendment, local: Zone) -> List<Entry> {
   if before.zone != after.zone { changes.push(("Time zone", before.zone, after.zone)) }
 
   (saved, admin) = (calendar.stamp(local, amendment.saved_at), amendment.admin_name)
-  changes.map(((what, was, now)) => Entry { number, saved, admin, what, was, now })
+  changes.map(((what, was, new)) => Entry { number, saved, admin, what, was, now: new })
 }
 
 fn scale_change(amendment: Amendment, local: Zone) -> Text {

@@ -48,9 +48,9 @@ pub fn changes(db: State, user: User, officer_id: Str) -> List<Change> {
       is_drafted(db, officer_id, change) and _rest.rows_left().get((officer_id, change.day)) is none
     }
 
-    (was, now) = (db.duties.get(row.key()), access.draft_entry(user, row.value()).duty)
-    time_off = request_rows.ended_by(db, user, row.key(), was, now)
-    found.push(Change { day: row.key().1, was, now, time_off })
+    (was, new_duty) = (db.duties.get(row.key()), access.draft_entry(user, row.value()).duty)
+    time_off = request_rows.ended_by(db, user, row.key(), was, new_duty)
+    found.push(Change { day: row.key().1, was, now: new_duty, time_off })
   }
 
   found
@@ -78,8 +78,8 @@ pub fn change_to(db: State, officer_id: Str, day: Date, shift: Shift?) -> Change
   was = db.duties.get((officer_id, day))
   if reads_the_same(was?.shift, shift) { return none }
   local = calendar.zone_named(db.policy.zone)
-  now: Duty? = if shift is some(wanted) { calendar.place(local, day, wanted) } else { none }
-  Change { day, was, now }
+  new_duty: Duty? = if shift is some(wanted) { calendar.place(local, day, wanted) } else { none }
+  Change { day, was, now: new_duty }
 }
 
 // A page doesn't show how a post is spaced, so an officer couldn't see a change to that.

@@ -102,8 +102,9 @@ pub fn Duty.less(self, minutes: Int, is_at_start: Bool) -> Period? {
   Period { starts: @starts, ends: @ends - 1m * minutes }
 }
 
-// `was` is the duty that the officer was last told of, and none is a day off. `time_off` had been
-// granted from it, and the change ends that. A recall does nothing else.
+// `was` is the duty that the officer was last told of, `now` takes its place, and none is a day
+// off. `time_off` had been granted from `was`, and the change ends that. A recall does nothing
+// else.
 pub data Change { day: Date, was: Duty?, now: Duty?, time_off: TimeOff? = none }
   where was != now or (was is not none and time_off is not none)
 
@@ -138,9 +139,9 @@ pub fn Change.begins(self) -> Moment {
     or (@expected() is none and @now is none and @was?.starts == result)
 
   match (@expected(), @now) {
-    (some(was), some(now)) => min(was.starts, now.starts)
+    (some(was), some(new)) => min(was.starts, new.starts)
     (some(was), none) => was.starts
-    (none, some(now)) => now.starts
+    (none, some(new)) => new.starts
     (none, none) => @was?.starts else panic("a change has a duty on one side")
   }
 }
@@ -156,14 +157,14 @@ pub fn Change.disturbed(self) -> Duration {
   }
 
   // It's the free time that the officer loses or the duty that they're spared, whichever is more.
-  claim if @expected() is some(was) and period_of(@now) is some(now) {
-    result == max(time_outside(now, was), time_outside(was, now))
+  claim if @expected() is some(was) and period_of(@now) is some(new) {
+    result == max(time_outside(new, was), time_outside(was, new))
   }
 
   match (@expected(), period_of(@now)) {
-    (some(was), some(now)) => {
-      shared = max(0s, min(was.ends, now.ends) - max(was.starts, now.starts))
-      max(was.length(), now.length()) - shared
+    (some(was), some(new)) => {
+      shared = max(0s, min(was.ends, new.ends) - max(was.starts, new.starts))
+      max(was.length(), new.length()) - shared
     }
     (some(work), none) | (none, some(work)) => work.length()
     (none, none) => 0s
@@ -181,7 +182,7 @@ pub fn Change.price(self, scale: [Band], published_at: Moment) -> Price {
   claim if @expected() is some(work) { result.notice <= work.starts - published_at }
   claim if @now is some(duty) { result.notice <= duty.starts - published_at }
   claim (@expected() is some(was) and result.notice == was.starts - published_at)
-    or (@now is some(now) and result.notice == now.starts - published_at)
+    or (@now is some(new) and result.notice == new.starts - published_at)
     or (@expected() is none and @now is none and result.minutes == 0)
 
   // The rate is that of the best band that the notice is under, or nothing if there's none.
@@ -233,9 +234,9 @@ pub proof fn short_notice_is_never_free(change: Change, scale: [Band], published
 // Sliding a duty disturbs as much as it's moved by, up to its whole length.
 pub proof fn a_moved_duty_disturbs_its_distance(change: Change) {
   claim if change.expected() is some(was)
-      and change.now is some(now)
-      and was.length() == now.length() {
-    change.disturbed() == min((now.starts - was.starts).abs(), was.ends - was.starts)
+      and change.now is some(new)
+      and was.length() == new.length() {
+    change.disturbed() == min((new.starts - was.starts).abs(), was.ends - was.starts)
   }
 }
 

@@ -1,7 +1,9 @@
 import ../share/shift { o_clock }
 import ./helpers { duty_on, march, off }
 
-fn on_the_third(was: Duty?, now: Duty?) -> Change { Change { day: march(3), was, now } }
+fn on_the_third(was: Duty?, new_duty: Duty?) -> Change {
+  Change { day: march(3), was, now: new_duty }
+}
 
 test "a change disturbs the time that isn't as it was" {
   early = duty_on(3, 6, 14)
@@ -24,9 +26,15 @@ test "notice runs to the earlier of the two starts" {
 }
 
 // The notice and the time that's disturbed, if an early on the 3rd is changed at midnight.
-fn ending(minutes: Int, is_at_start: Bool, now: Duty?) -> (Duration, Duration) {
+fn ending(minutes: Int, is_at_start: Bool, new_duty: Duty?) -> (Duration, Duration) {
   early = duty_on(3, 6, 14)
-  change = Change { day: march(3), was: early, now, time_off: off(early, minutes, is_at_start) }
+  change = Change {
+    day: march(3),
+    was: early,
+    now: new_duty,
+    time_off: off(early, minutes, is_at_start),
+  }
+
   price = change.price([], march(3).start_of_day())
   (price.notice, price.disturbed)
 }

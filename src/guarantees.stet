@@ -105,10 +105,10 @@ pub proof fn one_row_moves_one_total(
 ) {
   require after.differs_only_at(before, key) and after.row(key) is not none
   claim every id: Text { id == key.0 or recorded(after, id) == recorded(before, id) }
-  claim if after.row(key) is some(now) {
+  claim if after.row(key) is some(new) {
     recorded(after, key.0)
       == recorded(before, key.0)
-        + minutes_recorded(now)
+        + minutes_recorded(new)
         - if before.row(key) is some(was) { minutes_recorded(was) } else { 0 }
   }
 }
@@ -120,10 +120,10 @@ pub proof fn one_request_moves_one_total(
 ) {
   require after.differs_only_at(before, key) and after.row(key) is not none
   claim every id: Text { id == key.0 or granted(after, id) == granted(before, id) }
-  claim if after.row(key) is some(now) {
+  claim if after.row(key) is some(new) {
     granted(after, key.0)
       == granted(before, key.0)
-        + minutes_granted(now)
+        + minutes_granted(new)
         - if before.row(key) is some(was) { minutes_granted(was) } else { 0 }
   }
 }
@@ -170,10 +170,10 @@ pub spec fn describes(change: Change, before: State, after: State, id: Text) -> 
 
 // Whether it's the same request, for the same end of this duty. It's for all of the duty if it was
 // made for all of one, and otherwise for as many of the minutes that were asked for as will fit.
-pub spec fn has_moved_to(duty: Duty, was: Request, now: Request) -> Bool {
-  (asked, off, length) = (was.before_moves else was.time_off, now.time_off, duty.minutes())
-  now == Request { ..was, duty, time_off: off, moves: now.moves, before_moves: asked }
-    and now.moves == was.moves + 1
+pub spec fn has_moved_to(duty: Duty, was: Request, moved: Request) -> Bool {
+  (asked, off, length) = (was.before_moves else was.time_off, moved.time_off, duty.minutes())
+  moved == Request { ..was, duty, time_off: off, moves: moved.moves, before_moves: asked }
+    and moved.moves == was.moves + 1
     and off.is_at_start == asked.is_at_start
     and if asked.is_all() or asked.minutes >= length {
       off.is_all() and off.minutes == length

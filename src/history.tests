@@ -160,16 +160,16 @@ fn piece_of(shown: Str, from: Int, length: Int) -> Text {
 test "any piece of a row's officer, day or posts, as they're shown, finds it in any capitals" (
   day: DayOfMarch,
   was: Wording?,
-  now: Wording?,
+  new: Wording?,
   from: Place,
   length: Place,
 ) with test_tabs {
-  if was is none and now is none { return }
+  if was is none and new is none { return }
   play(() => {
     (sam, id) = (invited("Sam", :supervisor).0, invited("Ann O Neill").1)
     plan(sam, id, day, was.map(post => hours(6, 14, post.text)))
     if was is not none { _ = publish_draft(sam) }
-    plan(sam, id, day, now.map(post => hours(7, 15, post.text)))
+    plan(sam, id, day, new.map(post => hours(7, 15, post.text)))
 
     tab = sam.open_tab("/draft")
     for is_published in [false, true] {
@@ -180,7 +180,7 @@ test "any piece of a row's officer, day or posts, as they're shown, finds it in 
 
       posts =
         tab.texts(css(".shift-chip")).filter_map(chip => chip.cut_text(", ").1.map(it => Text(it)))
-      expect posts.size == Int(was is not none) + Int(now is not none)
+      expect posts.size == Int(was is not none) + Int(new is not none)
       for shown in tab.texts(css("tbody td:nth-child(-n + 2)")) + posts {
         piece = piece_of(shown, from, length)
         for typed in [copy shown, unicode.upper(piece), unicode.lower(piece)] {

@@ -1,4 +1,4 @@
-// Moves changes from the draft to the published roster, and tells and credits their officers.
+// Takes changes from the draft to the published roster, and tells and credits their officers.
 part proofs/publication
 
 import calls
@@ -21,7 +21,7 @@ pub fn publish(user: User, edit db: State, edit tx: Tx, parts: [Part], reason: R
 
   // Just these changes reach the roster, and each officer is told just theirs.
   claim if succeeds {
-    has_moved(old db, db, parts) and has_told(old db, db, parts, reason, tx.now)
+    are_on_roster(old db, db, parts) and has_told(old db, db, parts, reason, tx.now)
   }
 
   // Each change says just what happened to its day, with any time off that it ended.
@@ -67,7 +67,7 @@ pub fn publish(user: User, edit db: State, edit tx: Tx, parts: [Part], reason: R
   }
 
   claim if succeeds {
-    every key: (Text, Date) { may_move(old db, db, key, tx) }
+    every key: (Text, Date) { may_change(old db, db, key, tx) }
   }
 
   claim if succeeds {
@@ -86,8 +86,8 @@ pub fn publish(user: User, edit db: State, edit tx: Tx, parts: [Part], reason: R
   }
 
   for part in parts { check_rest(db, part, tx.now) }
-  move_to_roster(user, edit db, tx, parts)
-  proof moving_keeps_rest(old db, db, parts, tx.now)
+  put_on_roster(user, edit db, tx, parts)
+  proof publishing_keeps_rest(old db, db, parts, tx.now)
 
   bulletins = tell_each(edit db, edit tx, parts, reason)
   add_revision(edit db, tx, reason, bulletins)
@@ -125,13 +125,13 @@ fn check_rest(db: State, part: Part, now: Moment) {
   }
 }
 
-fn move_to_roster(user: User, edit db: State, tx: Tx, parts: [Part]) {
+fn put_on_roster(user: User, edit db: State, tx: Tx, parts: [Part]) {
   proved require parts.all_distinct(part => part.officer_id)
   proved require every part in parts { part.changes.all_distinct(priced => priced.change.day) }
   claim identical(db, State { ..old db, duties: db.duties, draft: db.draft, requests: db.requests })
-  claim if succeeds { has_moved(old db, db, parts) }
+  claim if succeeds { are_on_roster(old db, db, parts) }
   claim if succeeds {
-    every key: (Text, Date) { may_move(old db, db, key, tx) }
+    every key: (Text, Date) { may_change(old db, db, key, tx) }
   }
 
   claim if succeeds {
@@ -141,16 +141,16 @@ fn move_to_roster(user: User, edit db: State, tx: Tx, parts: [Part]) {
   claim if succeeds { request_rows.takes_no_more(old db, db) }
 
   for done, part in parts {
-    invariant has_moved(old db, db, parts[..done])
-    invariant every key: (Text, Date) { may_move(old db, db, key, tx) }
+    invariant are_on_roster(old db, db, parts[..done])
+    invariant every key: (Text, Date) { may_change(old db, db, key, tx) }
     invariant every key: (Text, Date) { follows_its_duty(old db, db, key) }
     invariant request_rows.takes_no_more(old db, db)
 
-    move_part(user, edit db, tx, part)
+    put_part(user, edit db, tx, part)
   }
 }
 
-fn move_part(user: User, edit db: State, tx: Tx, part: Part) {
+fn put_part(user: User, edit db: State, tx: Tx, part: Part) {
   proved require part.changes.all_distinct(priced => priced.change.day)
   claim identical(db, State { ..old db, duties: db.duties, draft: db.draft, requests: db.requests })
   claim if succeeds { has_made(db, part.officer_id, part.changes) }
@@ -161,7 +161,7 @@ fn move_part(user: User, edit db: State, tx: Tx, part: Part) {
   }
 
   claim if succeeds {
-    every key: (Text, Date) { may_move(old db, db, key, tx) }
+    every key: (Text, Date) { may_change(old db, db, key, tx) }
   }
 
   claim if succeeds {
@@ -178,7 +178,7 @@ fn move_part(user: User, edit db: State, tx: Tx, part: Part) {
       is_untouched(old db, db, key) or (key.0 == id and has_day(part.changes[..done], key.1))
     }
 
-    invariant every key: (Text, Date) { may_move(old db, db, key, tx) }
+    invariant every key: (Text, Date) { may_change(old db, db, key, tx) }
     invariant every key: (Text, Date) { follows_its_duty(old db, db, key) }
     invariant request_rows.takes_no_more(old db, db)
 

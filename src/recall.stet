@@ -61,7 +61,7 @@ export mutation publish(
 
 fn priced_now(db: State, user: User, key: (Text, Date), number: Int, now: Moment) -> PricedChange {
   request = request_rows.granted(db, user, key, number)
-  if not request_rows.is_to_come(db, key, now) {
+  if not request_rows.has_duty_to_come(db, key, now) {
     fail calls.invalid("That duty has already started.")
   }
 

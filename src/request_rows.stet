@@ -17,9 +17,9 @@ pub fn latest(db: State, user: User, key: (Text, Date)) -> Request? {
   copy access.compensation(user, stored)
 }
 
-// The time off that would end if that day's duty went from `was` to `now`.
-pub fn ended_by(db: State, user: User, key: (Text, Date), was: Duty?, now: Duty?) -> TimeOff? {
-  if have_same_hours(was, now) { none } else { (try latest(db, user, key)).granted() }
+// The time off that would end if that day's duty went from `was` to `new_duty`.
+pub fn ended_by(db: State, user: User, key: (Text, Date), was: Duty?, new_duty: Duty?) -> TimeOff? {
+  if have_same_hours(was, new_duty) { none } else { (try latest(db, user, key)).granted() }
 }
 
 // The latest request for each of an officer's days.
@@ -50,7 +50,7 @@ fn numbered(db: State, user: User, key: (Text, Date), number: Int) -> Request {
 pub fn waiting(db: State, user: User, key: (Text, Date), number: Int, now: Moment) -> Request {
   request = numbered(db, user, key, number)
   if request.status is not :waiting { fail calls.invalid("That request is no longer waiting.") }
-  if not is_to_come(db, key, now) {
+  if not has_duty_to_come(db, key, now) {
     fail calls.invalid("That request lapsed when its duty started.")
   }
 
@@ -64,22 +64,22 @@ pub fn granted(db: State, user: User, key: (Text, Date), number: Int) -> Request
   request
 }
 
-pub fn is_to_come(db: State, key: (Text, Date), now: Moment) -> Bool {
+pub fn has_duty_to_come(db: State, key: (Text, Date), now: Moment) -> Bool {
   db.duties.get(key) is some(duty) and duty.starts > now
 }
 
-// For a duty that's being given the hours of `now`, or cancelled.
-pub fn follow(user: User, edit db: State, key: (Text, Date), now: Duty?) {
+// For a duty that's being given the hours of `new_duty`, or cancelled.
+pub fn follow(user: User, edit db: State, key: (Text, Date), new_duty: Duty?) {
   claim identical(db, State { ..old db, requests: db.requests })
   claim db.requests.differs_only_at((old db).requests, key)
-  claim if succeeds { has_followed(old db, db, key, now) }
+  claim if succeeds { has_followed(old db, db, key, new_duty) }
   claim takes_no_more(old db, db)
 
   // No request is a reason to refuse a publication.
   claim if access.may(user.role, :publish) { succeeds }
 
   request = latest(db, user, key) else return
-  match (request.status, now) {
+  match (request.status, new_duty) {
     (:waiting, some(duty)) => save(edit db, key, moved(request, duty, db.policy.zone))
     (:waiting, none) => save(edit db, key, Request { ..request, status: :lapsed })
     (:granted, _) => save(edit db, key, Request { ..request, status: :ended })
@@ -99,12 +99,12 @@ fn moved(request: Request, duty: Duty, zone: Str) -> Request {
 
 // Whether a waiting request has moved to the new hours or lapsed with a cancellation, granted time
 // off has ended, and any other is as it was.
-pub spec fn has_followed(before: State, after: State, key: (Text, Date), now: Duty?) -> Bool {
+pub spec fn has_followed(before: State, after: State, key: (Text, Date), new_duty: Duty?) -> Bool {
   if guarantees.request_at(before, key) is some(request) and request.is_open() {
     status: Status = if request.status is :waiting { :lapsed } else { :ended }
     after.requests.row(key)?.owner == key.0
       and guarantees.request_at(after, key) is some(changed)
-      and if request.status is :waiting and now is some(duty) {
+      and if request.status is :waiting and new_duty is some(duty) {
         guarantees.has_moved_to(duty, request, changed)
       } else {
         changed == Request { ..request, status }

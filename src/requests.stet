@@ -136,7 +136,7 @@ export mutation withdraw(user: User, edit db: State, edit tx: Tx, day: Date, num
 export mutation give_back(user: User, edit db: State, edit tx: Tx, day: Date, number: Int) {
   key = (copy tx.user_id, day)
   request = request_rows.granted(db, user, key, number)
-  if not request_rows.is_to_come(db, key, tx.now) {
+  if not request_rows.has_duty_to_come(db, key, tx.now) {
     fail calls.invalid("That duty has already started.")
   }
 

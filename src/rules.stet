@@ -116,8 +116,8 @@ pub inline fn prices_each_change(before: State, after: State, now: Moment) -> Bo
 
 // A new row takes its officer's next number, which says nothing of anyone else's time off.
 pub inline fn keeps_leave(before: State, after: State) -> Bool {
-  after.leave.all_changes(before.leave, (key, was, now) => {
-    stored = now else return false
+  after.leave.all_changes(before.leave, (key, was, new) => {
+    stored = new else return false
     stored.owner == key.0
       and if was is some(earlier) {
         opened(stored) == Leave { ..opened(earlier), is_struck_out: true }
@@ -140,8 +140,8 @@ pub inline fn records_within_a_duty(before: State, after: State, now: Moment) ->
 
 pub fn covers_leave(before: State, after: State) -> Bool {
   after.leave.all_changes(before.leave, (key, _, _) => is_in_credit(after, key.0))
-    and after.requests.all_changes(before.requests, (key, _, now) => {
-      opened(now else return true).status is not :granted or is_in_credit(after, key.0)
+    and after.requests.all_changes(before.requests, (key, _, new) => {
+      opened(new else return true).status is not :granted or is_in_credit(after, key.0)
     })
 }
 
@@ -153,9 +153,9 @@ fn is_in_credit(db: State, id: Str) -> Bool {
 }
 
 pub inline fn has_the_say(before: State, after: State, user_id: Str, is_supervisor: Bool) -> Bool {
-  after.requests.all_changes(before.requests, (key, was, now) => {
-    status = opened(now else return true).status
-    if status is :waiting | :withdrawn | :given_back and not is_move(was, now) {
+  after.requests.all_changes(before.requests, (key, was, new) => {
+    status = opened(new else return true).status
+    if status is :waiting | :withdrawn | :given_back and not is_move(was, new) {
       key.0 == user_id
     } else {
       is_supervisor and key.0 != user_id
@@ -164,13 +164,13 @@ pub inline fn has_the_say(before: State, after: State, user_id: Str, is_supervis
 }
 
 // Whether the same request goes on waiting. `keeps_requests` only allows that for new hours.
-fn is_move(was: Private<Request>?, now: Private<Request>?) -> Bool {
+fn is_move(was: Private<Request>?, new: Private<Request>?) -> Bool {
   earlier = opened(was else return false)
-  request = opened(now else return false)
+  request = opened(new else return false)
   earlier.status is :waiting and request.status is :waiting and request.number == earlier.number
 }
 
-table may_follow(was: Status, now: Status) -> Bool {
+table may_become(was: Status, new: Status) -> Bool {
   :waiting | :withdrawn or :lapsed or :declined or :granted => true
   :granted | :given_back or :ended or :recalled or :struck_out => true
   _        | _ => false
@@ -197,7 +197,7 @@ pub inline fn keeps_requests(before: State, after: State, now: Moment) -> Bool {
         and request.number > earlier.number
         and after.past_requests.get(next) == was
     } else {
-      may_follow(earlier.status, request.status)
+      may_become(earlier.status, request.status)
         and (request.number, request.moves, request.duty, request.time_off)
           == (earlier.number, earlier.moves, earlier.duty, earlier.time_off)
     }
@@ -224,8 +224,8 @@ fn fits_its_duty(db: State, key: (Text, Date)) -> Bool {
       and 1m * request.time_off.minutes <= request.duty.length())
 }
 
-pub fn is_by_publication(was: Private<Request>?, now: Private<Request>?) -> Bool {
-  is_move(was, now) or opened(now else return false).status is :lapsed | :ended | :recalled
+pub fn is_by_publication(was: Private<Request>?, new: Private<Request>?) -> Bool {
+  is_move(was, new) or opened(new else return false).status is :lapsed | :ended | :recalled
 }
 
 pub fn has_valid_rows(db: State) -> Bool {

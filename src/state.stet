@@ -291,8 +291,8 @@ pub State is saved_state.Stored {
     proved require kept_stays_earned
 
     // Staff know an officer's rows only by the name that's shown with them.
-    stays_theirs = people.all_changes(before.people, (id, was, now) => {
-      was is none or now?.name == was?.name or not before.is_on_record(id)
+    stays_theirs = people.all_changes(before.people, (id, was, new) => {
+      was is none or new?.name == was?.name or not before.is_on_record(id)
     })
 
     kept_stays_theirs = tx.keeps_rule("duties and time off stay under the same name", stays_theirs)
@@ -375,7 +375,7 @@ pub State is saved_state.Stored {
     proved require kept_granted
 
     earns_nothing = bulletins.all_changes(before.bulletins, (_, _, _) => false)
-      or requests.all_changes(before.requests, (_, was, now) => rules.is_by_publication(was, now))
+      or requests.all_changes(before.requests, (_, was, new) => rules.is_by_publication(was, new))
     kept_unpaid = tx.keeps_rule("asking, granting and giving back earn nothing", earns_nothing)
     proved require kept_unpaid
   }

@@ -24,8 +24,8 @@ fn broken_by(role: Role, before: State, make_edit: fn(edit State)) -> Text? {
   })
 }
 
-fn by_sam(was: Policy, now: Policy) -> Amendment {
-  Amendment { saved_at: the_time(), admin_id: "sam", admin_name: "", was, now }
+fn by_sam(was: Policy, new: Policy) -> Amendment {
+  Amendment { saved_at: the_time(), admin_id: "sam", admin_name: "", was, now: new }
 }
 
 test "only a supervisor adds or changes someone else" {
@@ -54,15 +54,15 @@ fn publish(
   edit db: State,
   id: Str,
   day: Int,
-  now: Duty?,
+  new_duty: Duty?,
   at: Moment = the_time(),
   time_off: TimeOff? = none,
 ) {
-  change = Change { day: march(day), was: db.duties.get((id, march(day))), now, time_off }
+  change = Change { day: march(day), was: db.duties.get((id, march(day))), now: new_duty, time_off }
   priced = PricedChange { change, price: change.price(db.policy.scale, at) }
   bulletin = Bulletin { published_at: at, reason: "", changes: [priced] }
   db.bulletins.insert((id, db.bulletins.count_under(id) + 1), Private(id, bulletin))
-  if now is some(duty) {
+  if new_duty is some(duty) {
     db.duties.put((id, duty.day), duty)
   } else {
     db.duties.remove((id, march(day)))

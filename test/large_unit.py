@@ -43,10 +43,10 @@ def ask_for_every_duty(number):
                 call("requests/ask", seen={"day": day["date"], "shift": day["shift"]}, portion={"last": 1})
 
 
-def draft_a_later_end(row, was, now):
+def draft_a_later_end(row, was, new):
     slot = {"officer_id": row["officer_id"], "day": row["day"]}
     shift = {"start": "06:00", "end": was, "post": ""}
-    call("planning/set", seen=slot | {"published": shift, "planned": shift}, shift=shift | {"end": now})
+    call("planning/set", seen=slot | {"published": shift, "planned": shift}, shift=shift | {"end": new})
 
 
 def ask_for_and_grant_time_off():

@@ -1,10 +1,10 @@
 // The steps of a publication, as its proofs see them.
 part of publication
 
-// ## Moving the changes
+// ## Putting the changes on the roster
 
 // Whether just these changes have gone from the draft to the roster.
-pub spec fn has_moved(before: State, after: State, parts: [Part]) -> Bool {
+pub spec fn are_on_roster(before: State, after: State, parts: [Part]) -> Bool {
   (every part in parts { has_made(after, part.officer_id, part.changes) })
     and every key: (Text, Date) {
       is_untouched(before, after, key)
@@ -29,9 +29,10 @@ spec fn is_untouched(before: State, after: State, key: (Text, Date)) -> Bool {
     and identical(after.requests.row(key), before.requests.row(key))
 }
 
-pub spec fn may_move(before: State, after: State, key: (Text, Date), tx: Tx) -> Bool {
-  (was, now) = (before.duties.row(key), after.duties.row(key))
-  now == was or (key.0 != tx.user_id and is_to_come(was, tx.now) and is_to_come(now, tx.now))
+pub spec fn may_change(before: State, after: State, key: (Text, Date), tx: Tx) -> Bool {
+  (was, new) = (before.duties.row(key), after.duties.row(key))
+  new == was
+    or (key.0 != tx.user_id and not has_started(was, tx.now) and not has_started(new, tx.now))
 }
 
 // A request is moved or closed if its duty's hours have changed, and is otherwise left alone.
@@ -43,9 +44,7 @@ pub spec fn follows_its_duty(before: State, after: State, key: (Text, Date)) -> 
   }
 }
 
-spec fn is_to_come(day: Duty?, now: Moment) -> Bool {
-  if day is some(duty) { duty.starts > now }
-}
+spec fn has_started(day: Duty?, now: Moment) -> Bool { day is some(duty) and duty.starts <= now }
 
 // ## Telling the officers
 
@@ -99,8 +98,8 @@ spec fn would_have(db: State, part: Part, duty: Duty) -> Bool {
     or (db.duties.row((part.officer_id, duty.day)) == duty and not has_day(part.changes, duty.day))
 }
 
-proof fn moving_keeps_rest(before: State, after: State, parts: [Part], now: Moment) {
-  require proposal.are_current(parts, before, now) and has_moved(before, after, parts)
+proof fn publishing_keeps_rest(before: State, after: State, parts: [Part], now: Moment) {
+  require proposal.are_current(parts, before, now) and are_on_roster(before, after, parts)
   require after.policy.rest_hours == before.policy.rest_hours
   claim if guarantees.is_valid(before)
       and guarantees.is_rested(before, now)
