@@ -6,10 +6,11 @@ import ../share/shift { Patterns, Shift }
 import ./access
 import ./calendar
 import ./draft { Slot }
-import ./duty { Change, ShownTimeOff, have_same_hours }
+import ./duty { Change, have_same_hours }
 import ./outlook { ShownChange, ShownRest }
 import ./request_rows
 import ./state { database, State }
+import ./time_off { ShownTimeOff }
 
 pub data Cell {
   slot: Slot,
@@ -101,7 +102,7 @@ fn cells_of(db: State, user: User, id: Str, days: [Date], today: Date, now: Mome
 pub fn is_on_duty(db: State, user: User, key: (Text, Date)) -> Bool {
   planned = draft.planned(db, user, key) else return false
   time_off = request_rows.latest(db, user, key)?.granted() else return true
-  not (time_off.is_all() and have_same_hours(db.duties.get(key), planned))
+  not (have_same_hours(db.duties.get(key), planned) and time_off.is_all_of(planned))
 }
 
 pub type Preview = refused(Text) | allowed(AllowedEdit)

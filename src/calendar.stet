@@ -5,7 +5,7 @@ import tzdata
 import zone { LocalTime, Zone }
 import ../share/shift { Shift }
 import ../share/words
-import ./duty { Duty, TimeOff }
+import ./duty { Duty }
 
 pub fn zone_named(name: Str) -> Zone {
   tzdata.load(name) else panic("the policy's zone was found when it was saved")
@@ -29,26 +29,6 @@ pub fn place(local: Zone, day: Date, shift: Shift) -> Duty {
   duty = Duty { day, shift, starts, ends }
   if not duty.is_on(day) { panic("no zone is a day from UTC") }
   duty
-}
-
-pub fn time_off(local: Zone, duty: Duty, minutes: Int, is_at_start: Bool) -> TimeOff {
-  require minutes > 0
-  claim result.minutes == minutes and result.is_at_start == is_at_start
-  claim result.is_all() == (minutes >= duty.minutes())
-
-  left = duty.less(minutes, is_at_start)
-    else return TimeOff(minutes, is_at_start, words.hours(duty.shift), none)
-  (from, to) = if is_at_start { (duty.starts, left.starts) } else { (left.ends, duty.ends) }
-  hours = "{clock_at(local, from)}–{clock_at(local, to)}"
-  hours_left = "{clock_at(local, left.starts)}–{clock_at(local, left.ends)}"
-  TimeOff(minutes, is_at_start, hours, hours_left)
-}
-
-// A time that the clocks repeat means the first, unless it says otherwise.
-fn clock_at(local: Zone, moment: Moment) -> Text {
-  shown = local.to_local(moment)
-  is_second = local.to_moment(shown) is :ambiguous(first, _) and first != moment
-  if is_second { "{words.clock(shown.time)} (the second)" } else { words.clock(shown.time) }
 }
 
 fn instant(local: Zone, day: Date, clock: TimeOfDay) -> Moment {

@@ -1,10 +1,9 @@
-// A duty is a shift on a particular day, and a change replaces one day's duty. Nothing here knows
-// about the store or the clock.
-import time { Date, TimeOfDay }
-import server/store
+// A duty is a shift on a particular day, a change replaces one day's duty, and `Change.price` says
+// what that earns. Nothing here knows about the store or the clock.
+import time { Date }
 import ../share/scale { Band, minutes_off, percent_for }
 import ../share/shift { Shift }
-import ../share/words
+import ./time_off { TimeOff }
 
 // `shift` is what the officer is told, and `starts` and `ends` are the instants that it stands for.
 pub data Duty { day: Date, shift: Shift, starts: Moment, ends: Moment } where starts < ends
@@ -30,58 +29,6 @@ pub fn have_same_hours(one: Duty?, other: Duty?) -> Bool {
   one?.starts == other?.starts and one?.ends == other?.ends
 }
 
-// So many minutes off one end of a duty. `hours` and `hours_left` are the clock times of that part
-// and of the rest, if there's any. They don't say which day they're on, so only `shown` gives them
-// out.
-pub type TimeOff { pub minutes: Int, pub is_at_start: Bool, hours: Text, hours_left: Text? }
-  where minutes > 0
-
-pub TimeOff is store.Row
-
-pub fn TimeOff.new(minutes: Int, is_at_start: Bool, hours: Text, hours_left: Text?) -> TimeOff {
-  TimeOff { minutes, is_at_start, hours, hours_left }
-}
-
-pub fn TimeOff.is_all(self) -> Bool { @hours_left is none }
-
-// When the last of it has passed. `duty` is the one that it's off.
-pub fn TimeOff.ends(self, duty: Duty) -> Moment {
-  if @is_at_start { duty.starts + 1m * @minutes } else { duty.ends }
-}
-
-// Time off as people are told of it. Hours that begin on the day after their duty's have a weekday.
-pub data ShownTimeOff { minutes: Int, is_at_start: Bool, hours: Text, hours_left: Text? }
-
-// `duty` is the one that it's off.
-pub fn TimeOff.shown(self, duty: Duty) -> ShownTimeOff {
-  claim result.minutes == @minutes and result.is_at_start == @is_at_start
-  claim (result.hours_left is none) == @is_all()
-
-  (off_after, work_after) = if @is_at_start {
-    (0, @minutes)
-  } else {
-    (duty.minutes() - @minutes, 0)
-  }
-
-  ShownTimeOff {
-    minutes: @minutes,
-    is_at_start: @is_at_start,
-    hours: duty.with_weekday(@hours, off_after),
-    hours_left: @hours_left.map(hours => duty.with_weekday(hours, work_after)),
-  }
-}
-
-// For hours that begin that many minutes into the duty. By then the clock has lost a day if it has
-// passed midnight, and at most an hour or two if it's been put back. This doesn't ask the unit's
-// time zone, which may have been changed since the duty was cancelled.
-fn Duty.with_weekday(self, hours: Str, after: Int) -> Text {
-  clock = TimeOfDay.parse(hours.first_bytes(5)) else panic("hours begin with a time")
-  gained = Duration.from_ms(clock.ms_since_midnight() - @shift.start.ms_since_midnight())
-  if 1m * after - gained < 12h { return hours }
-  next_day = @day.plus_days(1) else panic("a duty ends within the calendar")
-  "{words.weekday(next_day)} {hours}"
-}
-
 // What's left to work with that many minutes off.
 pub fn Duty.less(self, minutes: Int, is_at_start: Bool) -> Period? {
   require minutes > 0
@@ -102,6 +49,8 @@ pub fn Duty.less(self, minutes: Int, is_at_start: Bool) -> Period? {
   Period { starts: @starts, ends: @ends - 1m * minutes }
 }
 
+// ## A change and its price
+
 // `was` is the duty that the officer was last told of, `now` takes its place, and none is a day
 // off. `time_off` had been granted from `was`, and the change ends that. A recall does nothing
 // else.
@@ -121,8 +70,6 @@ pub fn Change.expected(self) -> Period? {
   time_off = @time_off else return period_of(@was)
   (try @was).less(time_off.minutes, time_off.is_at_start)
 }
-
-pub fn Change.shown_time_off(self) -> ShownTimeOff? { (try @time_off).shown(try @was) }
 
 // `minutes` of time off is `percent` of the time that's disturbed.
 pub data Price { notice: Duration, disturbed: Duration, percent: Int, minutes: Size }
@@ -209,6 +156,8 @@ pub fn Change.price(self, scale: [Band], published_at: Moment) -> Price {
   percent = percent_for(scale, notice)
   Price { notice, disturbed: @disturbed(), percent, minutes: minutes_off(@disturbed(), percent) }
 }
+
+// ## What follows from that
 
 // The unit never saves anything by sitting on a change.
 pub proof fn publishing_later_never_pays_less(

@@ -2,9 +2,10 @@
 // written from NOTES.md and not from the code that it judges.
 import time { Date }
 import server/private_rows { Private }
-import ./duty { Change, Duty, TimeOff }
+import ./duty { Change, Duty }
 import ./own_rows { Dated, Numbered }
 import ./state { Bulletin, Leave, Policy, Request, RestHours, State }
+import ./time_off { TimeOff }
 
 // ## What the other proofs rest on
 
@@ -175,10 +176,10 @@ pub spec fn has_moved_to(duty: Duty, was: Request, moved: Request) -> Bool {
   moved == Request { ..was, duty, time_off: off, moves: moved.moves, before_moves: asked }
     and moved.moves == was.moves + 1
     and off.is_at_start == asked.is_at_start
-    and if asked.is_all() or asked.minutes >= length {
-      off.is_all() and off.minutes == length
+    and if asked.was_made_for_all() or asked.minutes >= length {
+      off.was_made_for_all() and off.minutes == length
     } else {
-      not off.is_all() and off.minutes == asked.minutes
+      not off.was_made_for_all() and off.minutes == asked.minutes
     }
 }
 

@@ -12,7 +12,7 @@ import ./board { Cell }
 import ./calendar
 import ./compensation { Account }
 import ./decisions
-import ./duty { Duty, TimeOff }
+import ./duty { Duty }
 import ./main
 import ./people { Person }
 import ./planning
@@ -24,6 +24,7 @@ import ./reset
 import ./review
 import ./roles { Role }
 import ./state { Reason, Status }
+import ./time_off { TimeOff }
 
 // ## Days, shifts and duties
 
@@ -44,7 +45,7 @@ pub fn duty_on(day: Int, start: Int, end: Int, post: Str = "") -> Duty {
 }
 
 pub fn off(from: Duty, minutes: Int, is_at_start: Bool) -> TimeOff {
-  calendar.time_off(Zone.new_utc(), from, minutes, is_at_start)
+  TimeOff(Zone.new_utc(), from, minutes, is_at_start)
 }
 
 // ## The server and its people

@@ -6,9 +6,10 @@ import ../share/shift { Shift }
 import ./bulletins { ShownBulletin }
 import ./calendar
 import ./compensation { Account }
-import ./duty { Duty, ShownTimeOff }
+import ./duty { Duty }
 import ./request_rows
 import ./state { Request, State }
+import ./time_off { ShownTimeOff }
 
 pub data Day {
   key date: Date,
@@ -78,7 +79,7 @@ fn shown_next(duty: Duty, requests: [Request], now: Moment) -> NextDuty {
 // The days from `since` on whose whole duty they have off.
 fn days_off(requests: [Request], since: Date) -> List<Date> {
   requests
-    .filter(it => it.duty.day >= since and it.granted()?.is_all() == true)
+    .filter(it => it.duty.day >= since and it.granted()?.is_all_of(it.duty) == true)
     .map(it => it.duty.day)
 }
 

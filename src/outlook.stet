@@ -1,10 +1,11 @@
 // What some changes would mean for an officer, if they were published now.
 import time { Date }
 import ../share/shift { Shift }
-import ./duty { Change, Duty, Price, ShownTimeOff }
+import ./duty { Change, Duty, Price }
 import ./guarantees
 import ./rest { ShortRest }
 import ./state { State }
+import ./time_off { ShownTimeOff }
 
 // A change and its price, for the page. Its lengths of time are in whole minutes.
 pub data ShownChange {
@@ -22,7 +23,7 @@ pub spec fn ShownChange.shows(self, change: Change, price: Price) -> Bool {
   @day == change.day
     and @was == change.was?.shift
     and @now == change.now?.shift
-    and @time_off == change.shown_time_off()
+    and @time_off == shown_time_off(change)
     and @minutes == price.minutes
 }
 
@@ -31,13 +32,15 @@ pub fn shown(change: Change, price: Price) -> ShownChange {
     day: change.day,
     was: change.was?.shift,
     now: change.now?.shift,
-    time_off: change.shown_time_off(),
+    time_off: shown_time_off(change),
     notice: max(0, price.notice / 1m),
     disturbed: price.disturbed / 1m,
     percent: price.percent,
     minutes: price.minutes,
   }
 }
+
+fn shown_time_off(change: Change) -> ShownTimeOff? { (try change.time_off).shown(try change.was) }
 
 // `minutes` is negative if the duties overlap.
 pub data ShownRest {

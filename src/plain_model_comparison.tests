@@ -7,7 +7,6 @@ import ../share/scale { Band }
 import ../share/shift { Shift }
 import ./decisions
 import ./draft { Slot }
-import ./duty
 import ./helpers {
   account_for, cell_of, edit_policy, hours, invited, march, plan, play, publish_draft, quote_of,
   signed_in,
@@ -20,6 +19,7 @@ import ./planning { Copied }
 import ./recall
 import ./requests { OwnDuty, Portion }
 import ./review
+import ./time_off { ShownTimeOff }
 import ./waiting
 
 type Officer = Int where 0 <= it <= 1
@@ -186,7 +186,7 @@ fn is_accepted(call: fn() fails CallError) -> Bool {
 
 fn day_number(date: Date) -> Int { (date.start_of_day() - march(0).start_of_day()) / 24h }
 
-fn hours_of(time_off: duty.ShownTimeOff?) -> (Text, Text?)? {
+fn hours_of(time_off: ShownTimeOff?) -> (Text, Text?)? {
   time_off.map(it => (it.hours, it.hours_left))
 }
 

@@ -5,10 +5,11 @@ import server/backend { User }
 import server/private_rows { Private }
 import ./access
 import ./calendar
+import ./duty { Duty, have_same_hours }
 import ./guarantees
-import ./duty { Duty, TimeOff, have_same_hours }
 import ./own_rows
 import ./state { Request, State, Status }
+import ./time_off { TimeOff }
 
 pub fn latest(db: State, user: User, key: (Text, Date)) -> Request? {
   claim if succeeds { identical(result, guarantees.request_at(db, key)) }
@@ -92,8 +93,13 @@ fn moved(request: Request, duty: Duty, zone: Str) -> Request {
 
   // No time off is longer than its duty (rule 16), so a part that doesn't fit is all of it for now.
   asked = request.as_asked()
-  minutes = if asked.is_all() { duty.minutes() } else { min(asked.minutes, duty.minutes()) }
-  time_off = calendar.time_off(calendar.zone_named(zone), duty, minutes, asked.is_at_start)
+  minutes = if asked.was_made_for_all() {
+    duty.minutes()
+  } else {
+    min(asked.minutes, duty.minutes())
+  }
+
+  time_off = TimeOff(calendar.zone_named(zone), duty, minutes, asked.is_at_start)
   Request { ..request, duty, time_off, moves: request.moves + 1, before_moves: asked }
 }
 

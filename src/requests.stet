@@ -7,10 +7,11 @@ import ../share/words
 import ./account
 import ./calendar
 import ./compensation
-import ./duty { Duty, ShownTimeOff }
+import ./duty { Duty }
 import ./own_rows
 import ./request_rows
 import ./state { Request, State }
+import ./time_off { ShownTimeOff, TimeOff }
 
 pub type Status = state.Status
 
@@ -110,12 +111,7 @@ fn checked(facts: Standing, seen: Seen<OwnDuty>, portion: Portion, now: Moment) 
   Request {
     number: (facts.earlier?.number else 0) + 1,
     duty,
-    time_off: calendar.time_off(
-      calendar.zone_named(facts.zone),
-      duty,
-      minutes,
-      portion is not :last(_),
-    ),
+    time_off: TimeOff(calendar.zone_named(facts.zone), duty, minutes, portion is not :last(_)),
     grants: facts.earlier?.grants else 0,
     moves: 0,
     before_moves: none,

@@ -2,9 +2,10 @@
 // and doesn't rely on the code that made the change.
 import time { Date }
 import server/private_rows { Private }
-import ./duty { Change, Duty, PricedChange, TimeOff, have_same_hours }
+import ./duty { Change, Duty, PricedChange, have_same_hours }
 import ./guarantees
 import ./state { Amendment, Leave, Policy, Request, State, Status }
+import ./time_off { TimeOff }
 
 // The scale in force stays, and a waiting one is as it was or has all of its wait ahead of it.
 pub fn gives_warning(before: Policy, after: Policy, now: Moment) -> Bool {
@@ -209,7 +210,8 @@ fn asks_the_same(earlier: Request, moved: Request) -> Bool {
   moved.moves > earlier.moves
     and moved.as_asked() == asked
     and moved.time_off.is_at_start == asked.is_at_start
-    and moved.time_off.minutes == if asked.is_all() { length } else { min(asked.minutes, length) }
+    and moved.time_off.minutes
+      == if asked.was_made_for_all() { length } else { min(asked.minutes, length) }
 }
 
 pub fn fits_each_request(before: State, after: State) -> Bool {

@@ -7,10 +7,11 @@ import server/saved_state
 import server/store
 import ../share/scale { Band, Scale }
 import ../share/shift { Patterns }
-import ./duty { Duty, PricedChange, ShownTimeOff, TimeOff }
+import ./duty { Duty, PricedChange }
 import ./guarantees
 import ./roles { Role }
 import ./rules
+import ./time_off { ShownTimeOff, TimeOff }
 
 // A form shows the message that follows each `where`.
 pub type UserName = Text

@@ -1,8 +1,9 @@
 // These tests break each rule in `State.rules` on purpose. The mutations never do, so nothing else
 // would notice if a rule were weakened or removed.
 import ../share/shift { o_clock }
-import ./duty { Change, TimeOff }
+import ./duty { Change }
 import ./helpers { duty_on, march, off }
+import ./time_off { TimeOff }
 
 fn the_time() -> Moment { march(2).at(o_clock(12)) }
 

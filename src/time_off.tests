@@ -4,7 +4,6 @@ import time { Date }
 import tzdata
 import server/scenarios { wait }
 import ../share/shift { Shift, o_clock }
-import ../share/words
 import ./calendar
 import ./helpers {
   Week, ask_for, change_hours, day_on, edit_policy, grant_to, hours, march, play, requests_on,
@@ -13,6 +12,13 @@ import ./helpers {
 import ./requests { Portion }
 
 with scenarios, test_tabs
+
+test "a clock that shows an earlier time has passed midnight, unless it has just gone back" {
+  expect has_passed_midnight(o_clock(22), o_clock(0), 2h)
+  expect has_passed_midnight(o_clock(23), o_clock(22), each(21h, 23h, 25h))
+  expect not has_passed_midnight(o_clock(0), o_clock(23), each(21h, 23h, 25h))
+  expect not has_passed_midnight(o_clock(2), o_clock(1), 1h)
+}
 
 test "time off is told by the clock, and says which of a repeated time it means" {
   london = tzdata.load("Europe/London") else panic("that's a zone")
@@ -25,7 +31,7 @@ test "time off is told by the clock, and says which of a repeated time it means"
     (autumn, 270, true, ["22:00–01:30 (the second)", "Sun 01:30 (the second)–06:00"]),
   )
   night = calendar.place(london, day, hours(22, 6))
-  time_off = calendar.time_off(london, night, minutes, is_at_start).shown(night)
+  time_off = TimeOff(london, night, minutes, is_at_start).shown(night)
   expect [time_off.hours[..], time_off.hours_left else ""] == expected
 }
 
@@ -51,8 +57,8 @@ test "hours have a weekday just when they begin on the next day, however the clo
       for first in 15..long.minutes() by 15 {
         begins = local.to_local(long.starts + 1m * first)
         weekday = if begins.date == date { "" } else { "{words.weekday(begins.date)} " }
-        first_off = calendar.time_off(local, long, first, true).shown(long)
-        rest_off = calendar.time_off(local, long, long.minutes() - first, false).shown(long)
+        first_off = TimeOff(local, long, first, true).shown(long)
+        rest_off = TimeOff(local, long, long.minutes() - first, false).shown(long)
         expect first_off.hours.starts_with(words.clock(start))
         expect rest_off.hours.starts_with("{weekday}{words.clock(begins.time)}")
         expect first_off.hours_left == rest_off.hours and rest_off.hours_left == first_off.hours

@@ -2,8 +2,8 @@
 import icons { Icon }
 import ../../share/shift { Shift }
 import ../../share/words
-import ../../src/duty { ShownTimeOff }
 import ../../src/outlook { ShownChange, ShownRest }
+import ../../src/time_off { ShownTimeOff }
 
 // The class that gives a shift its color.
 pub fn tone(shift: Shift?) -> Literal {
