@@ -39,8 +39,6 @@ pub fn Policy.waiting_at(self, now: Moment) -> NextScale? {
 // The scale that's waiting, or else the one in force.
 pub fn Policy.latest_scale(self) -> Scale { @next?.scale else @scale }
 
-fn Policy.scales(self) -> [Scale; 2] { [@scale, @latest_scale()] }
-
 pub fn Policy.minimum_rest(self) -> Duration { 1h * @rest_hours }
 
 const first_policy = Policy {
@@ -186,199 +184,47 @@ pub State is saved_state.Stored {
   staff_role = Role.supervisor.rank()  // The lowest rank for an export that takes `Staff`.
 
   // This runs after every change, whichever mutation or job made it. If a rule is broken, nothing
-  // is saved. Each that's followed by `proved require` is also proved for every mutation.
+  // is saved. rules.stet has each rule's test, under its number in NOTES.md.
   fn rules(before: State, after: State, edit tx: saved_state.Tx) {
+    // A new table won't compile until it's listed here, so that its rules aren't forgotten.
     State {
-      policy,
-      amendments,
-      patterns,
-      people,
-      duties,
-      draft,
-      bulletins,
-      revisions,
-      seen,
-      leave,
-      requests,
-      past_requests,
+      policy: _,
+      amendments: _,
+      patterns: _,
+      people: _,
+      duties: _,
+      draft: _,
+      bulletins: _,
+      revisions: _,
+      seen: _,
+      leave: _,
+      requests: _,
+      past_requests: _,
     } = after
 
-    is_supervisor = tx.role >= Role.supervisor.rank()
+    rules.of_roles(before, after, edit tx)
+    rules.of_the_policy(before, after, edit tx)
+    rules.of_the_roster(before, after, edit tx)
+    rules.of_time_off(before, after, edit tx)
 
-    // ## Who may change what
-
-    only_own_row = people.all_changes(before.people, (id, _, _) => id == tx.user_id)
-    tx.guard_rule("only a supervisor adds or changes someone else", only_own_row or is_supervisor)
-
-    by_admin = policy == before.policy or tx.role >= Role.admin.rank()
-    kept_by_admin = tx.keeps_rule("only an admin changes the policy", by_admin)
-    proved require kept_by_admin
-
-    by_planner = tx.role >= Role.planner.rank()
-      or (patterns == before.patterns and draft.all_changes(before.draft, (_, _, _) => false))
-    kept_by_planner =
-      tx.keeps_rule("only a planner edits the draft or the usual shifts", by_planner)
-    proved require kept_by_planner
-
-    by_supervisor = duties.all_changes(
-      before.duties,
-      (key, _, _) => is_supervisor and key.0 != tx.user_id,
-    )
-      and bulletins.all_changes(
-        before.bulletins,
-        (key, _, _) => is_supervisor and key.0 != tx.user_id,
-      )
-      and revisions.all_changes(before.revisions, (_, _, _) => is_supervisor)
-    kept_by_supervisor =
-      tx.keeps_rule("only a supervisor publishes, and not for themselves", by_supervisor)
-    proved require kept_by_supervisor
-
-    by_its_officer = seen.all_changes(before.seen, (id, _, _) => id == tx.user_id)
-    kept_by_its_officer =
-      tx.keeps_rule("only its officer says that a change has been seen", by_its_officer)
-    proved require kept_by_its_officer
-
-    by_another =
-      leave.all_changes(before.leave, (key, _, _) => is_supervisor and key.0 != tx.user_id)
-    kept_by_another =
-      tx.keeps_rule("only a supervisor records time off, and not their own", by_another)
-    proved require kept_by_another
-
-    kept_whose_say = tx.keeps_rule(
-      "only its officer makes or takes back a request, and only another supervisor settles it",
-      rules.has_the_say(before, after, tx.user_id, is_supervisor),
-    )
-    proved require kept_whose_say
-
-    // ## Changes to the policy
-
-    kept_warning = tx.keeps_rule(
-      "after the first publication, a new scale waits 168 hours",
-      not after.has_published() or rules.gives_warning(before.policy, after.policy, tx.now),
-    )
-    proved require kept_warning
+    // These are proved as guarantees.stet words them, and never run.
     if not tx.skips_proof {
-      proved require if before.has_published() {
-        guarantees.is_no_surprise(before.policy, after.policy, tx.now)
-      }
-    }
-
-    // This isn't part of Scale's type, since a longer one that's already saved has to open.
-    is_small = policy.scales().all(it => it.size <= 20 or before.policy.scales().has(it))
-    kept_small = tx.keeps_rule("a new scale has at most 20 bands", is_small)
-    proved require kept_small
-
-    kept_the_list = tx.keeps_rule(
-      "nothing on the list of changes to the policy is altered or removed",
-      amendments.all_old_rows(before.amendments, _ => false),
-    )
-    proved require kept_the_list
-
-    kept_listed = tx.keeps_rule(
-      "every change to the policy is listed, and nothing else is",
-      rules.lists_each_amendment(before, after, tx.user_id, tx.now),
-    )
-    proved require kept_listed
-
-    // ## The roster and its cost
-
-    stays_earned = bulletins.all_old_rows(before.bulletins, _ => false)
-      and revisions.all_old_rows(before.revisions, _ => false)
-      and people.all_changes(
-        before.people,
-        (id, _, _) => people.has(id) or bulletins.count_under(id) == 0,
-      )
-    kept_stays_earned = tx.keeps_rule("what's been earned is never changed or erased", stays_earned)
-    proved require kept_stays_earned
-
-    // Staff know an officer's rows only by the name that's shown with them.
-    stays_theirs = people.all_changes(before.people, (id, was, new) => {
-      was is none or new?.name == was?.name or not before.is_on_record(id)
-    })
-
-    kept_stays_theirs = tx.keeps_rule("duties and time off stay under the same name", stays_theirs)
-    proved require kept_stays_theirs
-
-    spares_the_past = duties.all_old_rows(before.duties, duty => duty.starts > tx.now)
-      and duties.all_new_values(before.duties, duty => duty.starts, starts => starts > tx.now)
-    kept_the_past = tx.keeps_rule("a duty that has started is never changed", spares_the_past)
-    proved require kept_the_past
-
-    // A duty's instants are worked out once, so another zone would leave them at odds with its
-    // hours.
-    is_in_place = policy.zone == before.policy.zone or not before.has_duties()
-    kept_the_zone = tx.keeps_rule("the time zone is fixed once there's a duty", is_in_place)
-    proved require kept_the_zone
-
-    tx.guard_rule(
-      "no published roster breaks the minimum rest",
-      rules.keeps_rest(before, after, tx.now),
-    )
-    if not tx.skips_proof {
+      // Rule 1.
       proved require if guarantees.is_valid(before) and guarantees.is_rested(before, tx.now) {
         guarantees.is_rested(after, tx.now)
       }
-    }
 
-    kept_told = tx.keeps_rule(
-      "every published change is told to its officer",
-      rules.tells_each_change(before, after),
-    )
-    proved require kept_told
-
-    kept_priced = tx.keeps_rule(
-      "time off is only earned by a published change, at the notice that it really gives",
-      rules.prices_each_change(before, after, tx.now),
-    )
-    proved require kept_priced
-
-    kept_leave = tx.keeps_rule(
-      "time off stays on its officer's record, and can only be struck out",
-      rules.keeps_leave(before, after),
-    )
-    proved require kept_leave
-
-    kept_within = tx.keeps_rule(
-      "time off is only recorded for a duty that has started, and is no longer than it",
-      rules.records_within_a_duty(before, after, tx.now),
-    )
-    proved require kept_within
-
-    tx.guard_rule(
-      "nobody takes more time off than they've earned",
-      rules.covers_leave(before, after),
-    )
-    if not tx.skips_proof {
+      // Rule 10.
       proved require if guarantees.is_in_credit(before) { guarantees.is_in_credit(after) }
-    }
 
-    // ## Requests for time off
+      // Rule 12.
+      proved require if before.has_published() {
+        guarantees.is_no_surprise(before.policy, after.policy, tx.now)
+      }
 
-    kept_on_record = tx.keeps_rule(
-      "a request stays on its officer's record, and only moves forward",
-      past_requests.all_old_rows(before.past_requests, _ => false)
-        and rules.keeps_requests(before, after, tx.now),
-    )
-    proved require kept_on_record
-
-    tx.guard_rule(
-      "a request is no longer than its published duty, and doesn't outlast its hours",
-      rules.fits_each_request(before, after),
-    )
-    if not tx.skips_proof {
+      // Rule 16.
       proved require if guarantees.requests_fit(before) { guarantees.requests_fit(after) }
     }
-
-    kept_granted = tx.keeps_rule(
-      "until it's over, granted time off is only ended by its officer or a publication",
-      rules.tells_each_ending(before, after, tx.user_id, tx.now),
-    )
-    proved require kept_granted
-
-    earns_nothing = bulletins.all_changes(before.bulletins, (_, _, _) => false)
-      or requests.all_changes(before.requests, (_, was, new) => rules.is_by_publication(was, new))
-    kept_unpaid = tx.keeps_rule("asking, granting and giving back earn nothing", earns_nothing)
-    proved require kept_unpaid
   }
 
   // A new release tests the rows that it finds, starting from an empty `before`. From then on,
