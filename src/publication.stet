@@ -1,4 +1,5 @@
-// Takes changes from the draft to the published roster, and tells and credits their officers.
+// Publishing has four steps: check each officer's rest, put the changes on the roster, tell and
+// credit each officer, and add the revision. The claims' terms are in proofs/publication.stet.
 part proofs/publication
 
 import calls
@@ -25,27 +26,14 @@ pub fn publish(user: User, edit db: State, edit tx: Tx, parts: [Part], reason: R
   }
 
   // Each change says just what happened to its day, with any time off that it ended.
-  claim if succeeds {
-    every part in parts {
-      every priced in part.changes {
-        guarantees.describes(priced.change, old db, db, part.officer_id)
-      }
-    }
-  }
+  claim if succeeds { describe_their_days(old db, db, parts) }
 
-  // Nobody loses what they've earned.
-  claim every id: Text {
-    guarantees.earned(db.bulletins, id) >= guarantees.earned((old db).bulletins, id)
-  }
+  // Nobody loses what they've earned, and no duty or request is changed that mustn't be.
+  claim earns_no_less(old db, db)
+  claim if succeeds { is_fair(old db, db, tx) }
 
-  // Someone who has nothing in the draft is left out.
-  claim if succeeds {
-    every id: Text {
-      if (old db).draft.count_in(:under(id)) == 0 {
-        every part in parts { part.officer_id != id }
-      }
-    }
-  }
+  // Someone who has nothing in the draft is left out, and is told nothing.
+  claim if succeeds { spares_everyone_else(old db, db, parts) }
 
   // The proofs of `State.rules` need these too.
   claim identical(db, State {
@@ -57,25 +45,8 @@ pub fn publish(user: User, edit db: State, edit tx: Tx, parts: [Part], reason: R
     revisions: db.revisions,
   })
 
-  claim every number: Int {
-    (old db).revisions.row(number) is none
-      or identical(db.revisions.row(number), (old db).revisions.row(number))
-  }
-
-  claim if succeeds {
-    every part in parts { part.officer_id != tx.user_id }
-  }
-
-  claim if succeeds {
-    every key: (Text, Date) { may_change(old db, db, key, tx) }
-  }
-
-  claim if succeeds {
-    every key: (Text, Date) { follows_its_duty(old db, db, key) }
-  }
-
-  claim if succeeds { request_rows.takes_no_more(old db, db) }
-
+  claim keeps_revisions(old db, db)
+  claim if succeeds { leave_out(tx.user_id, parts) }
   claim if succeeds and guarantees.is_valid(old db) { guarantees.is_valid(db) }
   claim if succeeds and guarantees.is_valid(old db) and guarantees.is_rested(old db, tx.now) {
     guarantees.is_rested(db, tx.now)
@@ -110,10 +81,7 @@ pub fn recall(
   add_revision(edit db, tx, reason, [bulletin])
 }
 
-fn add_revision(edit db: State, tx: Tx, reason: Reason, bulletins: [(Text, Int)]) {
-  revision = Revision { published_at: tx.now, publisher_id: tx.user_id, reason, bulletins }
-  db.revisions.insert(db.revisions.size() + 1, revision)
-}
+// ## The steps
 
 fn check_rest(db: State, part: Part, now: Moment) {
   claim if succeeds and guarantees.has_valid_roster(db) { would_be_rested(db, part, now) }
@@ -130,21 +98,11 @@ fn put_on_roster(user: User, edit db: State, tx: Tx, parts: [Part]) {
   proved require every part in parts { part.changes.all_distinct(priced => priced.change.day) }
   claim identical(db, State { ..old db, duties: db.duties, draft: db.draft, requests: db.requests })
   claim if succeeds { are_on_roster(old db, db, parts) }
-  claim if succeeds {
-    every key: (Text, Date) { may_change(old db, db, key, tx) }
-  }
-
-  claim if succeeds {
-    every key: (Text, Date) { follows_its_duty(old db, db, key) }
-  }
-
-  claim if succeeds { request_rows.takes_no_more(old db, db) }
+  claim if succeeds { is_fair(old db, db, tx) }
 
   for done, part in parts {
     invariant are_on_roster(old db, db, parts[..done])
-    invariant every key: (Text, Date) { may_change(old db, db, key, tx) }
-    invariant every key: (Text, Date) { follows_its_duty(old db, db, key) }
-    invariant request_rows.takes_no_more(old db, db)
+    invariant is_fair(old db, db, tx)
 
     put_part(user, edit db, tx, part)
   }
@@ -154,33 +112,15 @@ fn put_part(user: User, edit db: State, tx: Tx, part: Part) {
   proved require part.changes.all_distinct(priced => priced.change.day)
   claim identical(db, State { ..old db, duties: db.duties, draft: db.draft, requests: db.requests })
   claim if succeeds { has_made(db, part.officer_id, part.changes) }
-  claim if succeeds {
-    every key: (Text, Date) {
-      is_untouched(old db, db, key) or (key.0 == part.officer_id and has_day(part.changes, key.1))
-    }
-  }
-
-  claim if succeeds {
-    every key: (Text, Date) { may_change(old db, db, key, tx) }
-  }
-
-  claim if succeeds {
-    every key: (Text, Date) { follows_its_duty(old db, db, key) }
-  }
-
-  claim if succeeds { request_rows.takes_no_more(old db, db) }
+  claim if succeeds { touches_only(old db, db, part.officer_id, part.changes) }
+  claim if succeeds { is_fair(old db, db, tx) }
 
   id = part.officer_id
   access.permit_for(tx, :publish, id)
   for done, priced in part.changes {
     invariant has_made(db, id, part.changes[..done])
-    invariant every key: (Text, Date) {
-      is_untouched(old db, db, key) or (key.0 == id and has_day(part.changes[..done], key.1))
-    }
-
-    invariant every key: (Text, Date) { may_change(old db, db, key, tx) }
-    invariant every key: (Text, Date) { follows_its_duty(old db, db, key) }
-    invariant request_rows.takes_no_more(old db, db)
+    invariant touches_only(old db, db, id, part.changes[..done])
+    invariant is_fair(old db, db, tx)
 
     change = priced.change
     if draft.obstacle(db, id, change, tx.now) is some(reason) {
@@ -200,24 +140,17 @@ fn put_part(user: User, edit db: State, tx: Tx, part: Part) {
 fn tell_each(edit db: State, edit tx: Tx, parts: [Part], reason: Reason) -> List<(Text, Int)> {
   proved require parts.all_distinct(part => part.officer_id)
   claim identical(db, State { ..old db, bulletins: db.bulletins })
-  claim every id: Text {
-    guarantees.earned(db.bulletins, id) >= guarantees.earned((old db).bulletins, id)
-  }
-
+  claim earns_no_less(old db, db)
   claim if succeeds { has_told(old db, db, parts, reason, tx.now) }
-  claim if succeeds {
-    every part in parts { part.officer_id != tx.user_id }
-  }
+  claim if succeeds { leave_out(tx.user_id, parts) }
 
   var keys = List<(Text, Int)>()
   for done, part in parts {
     invariant has_told(old db, db, parts[..done], reason, tx.now)
-    invariant every earlier in parts[..done] { earlier.officer_id != tx.user_id }
-    invariant every id: Text {
-      guarantees.earned(db.bulletins, id) >= guarantees.earned((old db).bulletins, id)
-    }
+    invariant leave_out(tx.user_id, parts[..done])
+    invariant earns_no_less(old db, db)
 
-    prove every earlier in parts[..done] { earlier.officer_id != part.officer_id }
+    prove leave_out(part.officer_id, parts[..done])
     prove db.bulletins.count_in(:under(part.officer_id))
       == (old db).bulletins.count_in(:under(part.officer_id))
     keys.push(tell(edit db, edit tx, part, reason))
@@ -229,10 +162,7 @@ fn tell_each(edit db: State, edit tx: Tx, parts: [Part], reason: Reason) -> List
 // Returns the key of the officer's new bulletin.
 fn tell(edit db: State, edit tx: Tx, part: Part, reason: Reason) -> (Text, Int) {
   claim identical(db, State { ..old db, bulletins: db.bulletins })
-  claim every id: Text {
-    guarantees.earned(db.bulletins, id) >= guarantees.earned((old db).bulletins, id)
-  }
-
+  claim earns_no_less(old db, db)
   claim if succeeds {
     part.officer_id != tx.user_id
       and result == (part.officer_id, (old db).bulletins.count_in(:under(part.officer_id)) + 1)
@@ -247,4 +177,9 @@ fn tell(edit db: State, edit tx: Tx, part: Part, reason: Reason) -> (Text, Int) 
   db.bulletins.insert(key, Private(id, bulletin))
   roster_mail.queue(edit tx, id)
   key
+}
+
+fn add_revision(edit db: State, tx: Tx, reason: Reason, bulletins: [(Text, Int)]) {
+  revision = Revision { published_at: tx.now, publisher_id: tx.user_id, reason, bulletins }
+  db.revisions.insert(db.revisions.size() + 1, revision)
 }

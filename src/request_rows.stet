@@ -74,7 +74,7 @@ pub fn follow(user: User, edit db: State, key: (Text, Date), new_duty: Duty?) {
   claim identical(db, State { ..old db, requests: db.requests })
   claim db.requests.differs_only_at((old db).requests, key)
   claim if succeeds { has_followed(old db, db, key, new_duty) }
-  claim takes_no_more(old db, db)
+  claim grants_no_more(old db, db)
 
   // No request is a reason to refuse a publication.
   claim if access.may(user.role, :publish) { succeeds }
@@ -120,7 +120,7 @@ pub spec fn has_followed(before: State, after: State, key: (Text, Date), new_dut
   }
 }
 
-pub spec fn takes_no_more(before: State, after: State) -> Bool {
+pub spec fn grants_no_more(before: State, after: State) -> Bool {
   every id: Text {
     guarantees.granted(after.requests, id) <= guarantees.granted(before.requests, id)
   }

@@ -23,10 +23,8 @@ pub fn of_roles(before: State, after: State, edit tx: Tx) {
   by_admin = tx.keeps_rule("only an admin changes the policy", may_change_policy(before, after, tx))
   proved require by_admin
 
-  by_planner = tx.keeps_rule(
-    "only a planner edits the draft or the usual shifts",
-    may_plan(before, after, tx),
-  )
+  by_planner =
+    tx.keeps_rule("only a planner edits the draft or the usual shifts", may_plan(before, after, tx))
   proved require by_planner
 
   // Rules 7 and 8.
@@ -189,10 +187,8 @@ pub fn of_the_roster(before: State, after: State, edit tx: Tx) {
   tx.guard_rule("no published roster breaks the minimum rest", keeps_rest(before, after, tx.now))
 
   // Rule 3.
-  told = tx.keeps_rule(
-    "every published change is told to its officer",
-    tells_each_change(before, after),
-  )
+  told =
+    tx.keeps_rule("every published change is told to its officer", tells_each_change(before, after))
   proved require told
 
   // Rules 2 and 3, and the prices in 14 and 18.
@@ -391,8 +387,9 @@ inline fn keeps_past_requests(before: State, after: State) -> Bool {
 }
 
 // A new request takes the place of a closed one, which is kept. After that it keeps what it asked
-// for, and its hours only change with its duty's, while it waits. Once its duty has started, all that
-// can happen is a striking out, which `tells_each_ending` holds back until the time off is over.
+// for, and its hours only change with its duty's, while it waits. Once its duty has started, all
+// that can happen is a striking out, which `tells_each_ending` holds back until the time off is
+// over.
 inline fn keeps_requests(before: State, after: State, now: Moment) -> Bool {
   after.requests.all_changes(before.requests, (key, was, changed) => {
     stored = changed else return false

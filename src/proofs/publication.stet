@@ -1,6 +1,42 @@
 // The steps of a publication, as its proofs see them.
 part of publication
 
+// ## The publication as a whole
+
+pub spec fn describe_their_days(before: State, after: State, parts: [Part]) -> Bool {
+  every part in parts {
+    every priced in part.changes {
+      guarantees.describes(priced.change, before, after, part.officer_id)
+    }
+  }
+}
+
+pub spec fn earns_no_less(before: State, after: State) -> Bool {
+  every id: Text {
+    guarantees.earned(after.bulletins, id) >= guarantees.earned(before.bulletins, id)
+  }
+}
+
+pub spec fn spares_everyone_else(before: State, after: State, parts: [Part]) -> Bool {
+  every id: Text {
+    if before.draft.count_in(:under(id)) == 0 {
+      leave_out(id, parts)
+        and after.bulletins.count_in(:under(id)) == before.bulletins.count_in(:under(id))
+    }
+  }
+}
+
+pub spec fn leave_out(id: Str, parts: [Part]) -> Bool {
+  every part in parts { part.officer_id != id }
+}
+
+pub spec fn keeps_revisions(before: State, after: State) -> Bool {
+  every number: Int {
+    before.revisions.row(number) is none
+      or identical(after.revisions.row(number), before.revisions.row(number))
+  }
+}
+
 // ## Putting the changes on the roster
 
 // Whether just these changes have gone from the draft to the roster.
@@ -23,20 +59,35 @@ spec fn has_day(changes: [PricedChange], day: Date) -> Bool {
   any priced in changes { priced.change.day == day }
 }
 
+spec fn touches_only(before: State, after: State, id: Str, changes: [PricedChange]) -> Bool {
+  every key: (Text, Date) {
+    is_untouched(before, after, key) or (key.0 == id and has_day(changes, key.1))
+  }
+}
+
 spec fn is_untouched(before: State, after: State, key: (Text, Date)) -> Bool {
   identical(after.duties.row(key), before.duties.row(key))
     and identical(after.draft.row(key), before.draft.row(key))
     and identical(after.requests.row(key), before.requests.row(key))
 }
 
-pub spec fn may_change(before: State, after: State, key: (Text, Date), tx: Tx) -> Bool {
+// What `State.rules` asks of the duties and requests, which holds after each change in turn. Nobody
+// has changed their own duty or one that has started (rules 8 and 9), every request still fits its
+// duty (16), and nobody has been granted more time off, so nobody is newly overdrawn (10).
+pub spec fn is_fair(before: State, after: State, tx: Tx) -> Bool {
+  (every key: (Text, Date) { may_change(before, after, key, tx) })
+    and (every key: (Text, Date) { follows_its_duty(before, after, key) })
+    and request_rows.grants_no_more(before, after)
+}
+
+spec fn may_change(before: State, after: State, key: (Text, Date), tx: Tx) -> Bool {
   (was, new) = (before.duties.row(key), after.duties.row(key))
   new == was
     or (key.0 != tx.user_id and not has_started(was, tx.now) and not has_started(new, tx.now))
 }
 
 // A request is moved or closed if its duty's hours have changed, and is otherwise left alone.
-pub spec fn follows_its_duty(before: State, after: State, key: (Text, Date)) -> Bool {
+spec fn follows_its_duty(before: State, after: State, key: (Text, Date)) -> Bool {
   if have_same_hours(before.duties.row(key), after.duties.row(key)) {
     identical(after.requests.row(key), before.requests.row(key))
   } else {
