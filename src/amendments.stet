@@ -5,6 +5,7 @@ import server/backend { Tx, User }
 import ../share/words
 import ./account
 import ./calendar
+import ./paging
 import ./state { Amendment, Policy, State }
 
 // Replaces the policy, and lists that unless it changes nothing.
@@ -34,12 +35,12 @@ const page_size = 20
 
 // The amendments, going back from the number `from`, or else from the newest.
 export query list(_: User, db: State, from: Int?) -> Listing {
-  newest = (from else db.amendments.size()).clamp(0, db.amendments.size())
-  page = db.amendments.all().through(newest).reversed().limit(page_size).to_list()
+  page = paging.page(db.amendments.size(), from, page_size)
+  rows = db.amendments.all().from(page.oldest).through(page.newest).reversed().to_list()
   local = calendar.zone_named(db.policy.zone)
   Listing {
-    entries: page.flat_map(((number, amendment)) => entries(number, amendment, local)),
-    older: if newest > page_size { newest - page_size } else { none },
+    entries: rows.flat_map(((number, amendment)) => entries(number, amendment, local)),
+    older: page.older,
   }
 }
 

@@ -9,6 +9,7 @@ import ./access
 import ./bulletins { ShownBulletin }
 import ./guarantees
 import ./own_rows
+import ./paging
 import ./state { Bulletin, Leave, Request, State }
 
 // `taken` is the time off that's been recorded and the time off that's been granted, together.
@@ -115,10 +116,9 @@ pub data Statement { bulletins: List<ShownBulletin>, older: Int? }
 // An officer's bulletins, going back from the number `from`, or else from their newest.
 export query statement(user: User, db: State, officer_id: Text, from: Int?) -> Statement {
   access.permit_to_see(user, officer_id)
-  count = db.bulletins.count_under(officer_id)
-  newest = (from else count).clamp(0, count)
+  page = paging.page(db.bulletins.count_under(officer_id), from, page_size)
   Statement {
-    bulletins: bulletins.between(db, user, officer_id, newest - page_size + 1, newest),
-    older: if newest > page_size { newest - page_size } else { none },
+    bulletins: bulletins.between(db, user, officer_id, page.oldest, page.newest),
+    older: page.older,
   }
 }

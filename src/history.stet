@@ -6,6 +6,7 @@ import ./access
 import ./account
 import ./bulletins { ShownBulletin }
 import ./calendar
+import ./paging
 import ./state { Revision, State }
 
 pub data Summary {
@@ -33,11 +34,11 @@ const page_size = 20
 // The revisions, going back from the number `from`, or else from the newest.
 export query list(user: User, db: State, from: Int?) -> Listing {
   access.permit(user.role, :plan)
-  newest = (from else db.revisions.size()).clamp(0, db.revisions.size())
-  page = db.revisions.all().through(newest).reversed().limit(page_size).to_list()
+  page = paging.page(db.revisions.size(), from, page_size)
+  rows = db.revisions.all().from(page.oldest).through(page.newest).reversed().to_list()
   Listing {
-    revisions: page.map(((number, revision)) => details(db, user, number, revision).summary),
-    older: if newest > page_size { newest - page_size } else { none },
+    revisions: rows.map(((number, revision)) => details(db, user, number, revision).summary),
+    older: page.older,
   }
 }
 

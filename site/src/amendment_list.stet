@@ -1,6 +1,7 @@
 // Each change that an admin has made to the rules, newest first.
 import extra/data_table
 import ../../src/amendments { Listing }
+import ./page_links { PageLinks }
 
 pub view AmendmentList(listing: Listing, is_newest: Bool) {
   live columns = [
@@ -26,11 +27,6 @@ pub view AmendmentList(listing: Listing, is_newest: Bool) {
       label="Changes to the rules"
       empty="No changes have been recorded."
     />
-    <nav class="row" aria-label="Pages">
-      if not is_newest { <a href="/rules">"Newest changes"</a> }
-      if listing.older is some(older) {
-        <a class="end" href="/rules?from={older}">"Older changes"</a>
-      }
-    </nav>
+    <PageLinks address="/rules" items="changes" is_newest={is_newest} older={listing.older}/>
   </section>
 }

@@ -5,6 +5,7 @@ import ../../src/history
 import ./change_table { ChangeRow, ChangeTable, Stage }
 import ./layout { Shell }
 import ./ledger_screen { SeenStatus }
+import ./page_links { PageLinks }
 
 view HistoryScreen(from: Int? = none) at "/published" in Shell {
   live listing = await Server.history.list(from)
@@ -41,12 +42,12 @@ view HistoryScreen(from: Int? = none) at "/published" in Shell {
       }
     }
   </data_table.Table>
-  <nav class="row" aria-label="Pages">
-    if from is not none { <a href="/published">"Newest revisions"</a> }
-    if @listing.older is some(older) {
-      <a class="end" href="/published?from={older}">"Older revisions"</a>
-    }
-  </nav>
+  <PageLinks
+    address="/published"
+    items="revisions"
+    is_newest={from is none}
+    older={@listing.older}
+  />
 }
 
 fn title(revision: history.Summary) -> Text {

@@ -7,6 +7,7 @@ import ./bulletin_card { BulletinCard }
 import ./layout { Shell }
 import ./leave_list { LeaveList }
 import ./ledger_screen { Totals }
+import ./page_links { PageLinks }
 import ./request_list { RequestList }
 
 view StatementScreen(id: Text, from: Int? = none) at "/time-off/{id}" in Shell {
@@ -34,11 +35,11 @@ view StatementScreen(id: Text, from: Int? = none) at "/time-off/{id}" in Shell {
     <h2>"Changes"</h2>
     if @statement.bulletins.is_empty() { <p class="empty">"No duties have been published yet."</p> }
     for bulletin in @statement.bulletins { <BulletinCard bulletin={bulletin}/> }
-    <nav class="row" aria-label="Pages">
-      if from is not none { <a href="/time-off/{id}">"Newest changes"</a> }
-      if @statement.older is some(older) {
-        <a class="end" href="/time-off/{id}?from={older}">"Older changes"</a>
-      }
-    </nav>
+    <PageLinks
+      address="/time-off/{id}"
+      items="changes"
+      is_newest={from is none}
+      older={@statement.older}
+    />
   </section>
 }
