@@ -10,6 +10,7 @@ import ../../src/draft { Slot }
 import ../../src/planning
 import ./brushes { PatternButton }
 import ./layout { Field }
+import ./price_box { PriceBox }
 import ./shifts
 
 pub view DayEditor(row: Row, at: Size, week: Week, on.close) {
@@ -129,12 +130,7 @@ view Preview(slot: Slot, shift: Shift?) {
     some(:refused(reason)) => <p class="alert danger">{reason}</p>
     some(:allowed(allowed)) => {
       if allowed.change is some(change) {
-        <div class="alert price" class.warning={change.minutes > 0}>
-          <div>
-            <strong>"Costs {words.minutes(change.minutes)} if published now"</strong>
-            <small>{shifts.notice_and_working(change)}</small>
-          </div>
-        </div>
+        <PriceBox change={change} condition=" if published now"/>
         if change.time_off is some(time_off) {
           <p class="alert warning">{shifts.ending(time_off)}</p>
         }

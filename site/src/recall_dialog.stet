@@ -5,6 +5,7 @@ import widgets/toasts
 import ../../share/words
 import ../../src/recall { Offer }
 import ./layout { Field }
+import ./price_box { PriceBox }
 import ./shifts
 
 // `on.outdated` asks for a new offer, since time alone can raise the price.
@@ -28,13 +29,7 @@ pub view RecallDialog(offer: Offer, on.outdated, on.close) {
       <p class="has-post">"They're told at once to work all of {shifts.describe(@change.now)}."</p>
     </hgroup>
     <form on.submit={await publish(form)}>
-      <div class="alert price" class.warning={@change.minutes > 0}>
-        <div>
-          <strong>"Costs {words.minutes(@change.minutes)}"</strong>
-          <small>{shifts.notice_and_working(@change)}</small>
-          if @change.time_off is some(time_off) { <small>{shifts.ending(time_off)}</small> }
-        </div>
-      </div>
+      <PriceBox change={@change} note={@change.time_off.map(shifts.ending)}/>
       <Field label="Reason, which they will see" name="reason" autocomplete="off"/>
       <footer>
         <button type="button" on.click={on.close()}>"Cancel"</button>
