@@ -175,7 +175,7 @@ fn tell(edit db: State, edit tx: Tx, part: Part, reason: Reason) -> (Text, Int) 
   key = (id, db.bulletins.count_under(id) + 1)
   bulletin = Bulletin { published_at: tx.now, reason, changes: part.changes }
   db.bulletins.insert(key, Private(id, bulletin))
-  roster_mail.queue(edit tx, id)
+  roster_mail.queue_change(edit tx, id)
   key
 }
 

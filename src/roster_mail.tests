@@ -22,6 +22,7 @@ test "publication mails each affected officer once, and drafting mails nobody" w
     sent = since.outgoing_calls("MAIL ann@example.com")
     expect sent.size == 1 and since.outgoing_calls("MAIL").size == 1
     expect sent[0].contains("https://app.example/duties") and not sent[0].contains("Custody")
+    expect sent[0].body.starts_with("Your duties have changed.")
   })
 }
 

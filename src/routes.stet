@@ -47,7 +47,7 @@ pub fn add(edit router: backend.Router) {
   waiting.add_routes(edit router)
   backend.add_sign_out(edit router, database)
   router.background(() => account_mail.send_links(database))
-  router.background(() => roster_mail.send_queued())
+  router.background(() => roster_mail.send_changes())
   router.background(() => roster_mail.send_answers())
 }
 
