@@ -120,12 +120,13 @@ export query preview(
   shift: Shift?,
 ) -> Preview {
   access.permit(user.role, :plan)
-  proposed = draft.change_to(db, officer_id, day, shift) catch e { return :refused(e.message) }
+  proposed = draft.change_to(db, user, officer_id, day, shift) catch e {
+    return :refused(e.message)
+  }
+
   var changes = draft.changes(db, user, officer_id).filter(other => other.day != day)
   var shown: ShownChange? = none
-  if proposed is some(Change { was, now: wanted, .. }) {
-    time_off = request_rows.ended_by(db, user, (officer_id, day), was, wanted)
-    change = Change { day, was, now: wanted, time_off }
+  if proposed is some(change) {
     if draft.obstacle(db, officer_id, change, now) is some(reason) { return :refused(reason) }
     shown = outlook.shown(change, change.price(db.policy.scale_at(now), now))
     changes.push(change)

@@ -49,11 +49,27 @@ pub fn changes(db: State, user: User, officer_id: Str) -> List<Change> {
     }
 
     (was, new_duty) = (db.duties.get(row.key()), access.draft_entry(user, row.value()).duty)
-    time_off = request_rows.ended_by(db, user, row.key(), was, new_duty)
-    found.push(Change { day: row.key().1, was, now: new_duty, time_off })
+    found.push(change_between(db, user, row.key(), was, new_duty))
   }
 
   found
+}
+
+// New hours or a cancellation end any time off that's been granted, and a new post doesn't.
+fn change_between(
+  db: State,
+  user: User,
+  key: (Text, Date),
+  take was: Duty?,
+  take new_duty: Duty?,
+) -> Change {
+  time_off = if have_same_hours(was, new_duty) {
+    none
+  } else {
+    request_rows.latest(db, user, key)?.granted()
+  }
+
+  Change { day: key.1, was, now: new_duty, time_off }
 }
 
 // Whether the change leads from what's published to what's in the draft, and ends any time off
@@ -72,14 +88,14 @@ pub spec fn is_drafted(db: State, officer_id: Str, change: Change) -> Bool {
       }
 }
 
-// What it would change to plan `shift` for this day, or none if that's what is published. It
-// doesn't look for any time off that would end.
-pub fn change_to(db: State, officer_id: Str, day: Date, shift: Shift?) -> Change? {
-  was = db.duties.get((officer_id, day))
+// What it would change to plan `shift` for this day, or none if that's what is published.
+pub fn change_to(db: State, user: User, officer_id: Str, day: Date, shift: Shift?) -> Change? {
+  key = (Text(officer_id), day)
+  was = db.duties.get(key)
   if reads_the_same(was?.shift, shift) { return none }
   local = calendar.zone_named(db.policy.zone)
   new_duty: Duty? = if shift is some(wanted) { calendar.place(local, day, wanted) } else { none }
-  Change { day, was, now: new_duty }
+  change_between(db, user, key, was, new_duty)
 }
 
 // A page doesn't show how a post is spaced, so an officer couldn't see a change to that.
@@ -102,11 +118,12 @@ pub fn obstacle(db: State, officer_id: Str, change: Change, now: Moment) -> Str?
 }
 
 // Planning what's published takes the day out of the draft, so edits that cancel out cost nothing.
-pub fn plan(edit db: State, officer_id: Str, day: Date, shift: Shift?, now: Moment) {
+pub fn plan(user: User, edit db: State, officer_id: Str, day: Date, shift: Shift?, now: Moment) {
   claim identical(db, State { ..old db, draft: db.draft })
   claim if guarantees.has_valid_draft(old db) { guarantees.has_valid_draft(db) }
 
-  change = change_to(db, officer_id, day, shift) else return db.draft.remove((officer_id, day))
+  change =
+    change_to(db, user, officer_id, day, shift) else return db.draft.remove((officer_id, day))
   if obstacle(db, officer_id, change, now) is some(reason) { fail calls.invalid(reason) }
   db.draft.put((officer_id, day), Private(state.planners, DraftEntry { duty: change.now }))
 }

@@ -12,15 +12,15 @@ import ./state { State }
 export mutation set(user: User, edit db: State, edit tx: Tx, seen: Seen<Slot>, shift: Shift?) {
   access.permit(tx.role, :plan)
   slot = unchanged(db, user, seen)
-  draft.plan(edit db, slot.officer_id, slot.day, shift, tx.now)
+  draft.plan(user, edit db, slot.officer_id, slot.day, shift, tx.now)
 }
 
 // Gives each of two officers the other's duty, or day off.
 export mutation swap(user: User, edit db: State, edit tx: Tx, one: Seen<Slot>, other: Seen<Slot>) {
   access.permit(tx.role, :plan)
   (first, second) = (unchanged(db, user, one), unchanged(db, user, other))
-  draft.plan(edit db, first.officer_id, first.day, second.planned, tx.now)
-  draft.plan(edit db, second.officer_id, second.day, first.planned, tx.now)
+  draft.plan(user, edit db, first.officer_id, first.day, second.planned, tx.now)
+  draft.plan(user, edit db, second.officer_id, second.day, first.planned, tx.now)
 }
 
 pub type WeeksAgo = Int where 1 <= it <= 52
@@ -45,7 +45,7 @@ export mutation repeat_week(
     for day in days {
       shift =
         draft.slot(db, user, id, calendar.days_after(day, -7 * weeks_ago)).planned else continue
-      draft.plan(edit db, id, day, shift, tx.now) catch _ {
+      draft.plan(user, edit db, id, day, shift, tx.now) catch _ {
         copied.passed_over += 1
         continue
       }

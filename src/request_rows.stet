@@ -18,11 +18,6 @@ pub fn latest(db: State, user: User, key: (Text, Date)) -> Request? {
   copy access.compensation(user, stored)
 }
 
-// The time off that would end if that day's duty went from `was` to `new_duty`.
-pub fn ended_by(db: State, user: User, key: (Text, Date), was: Duty?, new_duty: Duty?) -> TimeOff? {
-  if have_same_hours(was, new_duty) { none } else { (try latest(db, user, key)).granted() }
-}
-
 // The latest request for each of an officer's days.
 pub fn all_of(db: State, user: User, id: Str) -> List<Request> {
   access.permit_to_see(user, id)
