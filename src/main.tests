@@ -1,1 +1,5 @@
-import ./helpers { play, signed_in }  // so that stet eval has them
+// `stet eval src/main.stet` runs its lines in this file's `play`, and can use these helpers.
+import server/scenarios
+import ./helpers { ask_for, grant_to, invited, signed_in, week_of_earlies }
+
+pub fn play(scene: fn()) { helpers.play(scene) }
